@@ -1,0 +1,2 @@
+# bend
+A Stet package that learns a person's preferred setting for each condition from their manual corrections.
