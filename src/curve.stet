@@ -1,0 +1,101 @@
+// The default curve, which says what to choose before anything has been learned.
+
+import ./line
+
+// A brightness, a volume or the like, in the device's own steps. It's limited to 32 bits so that
+// interpolating between any two conditions is exact.
+pub type Setting = Int where -(1 << 31) <= it < 1 << 31
+
+// Curves are worked out in levels, which are fractions of a step, and rounded once at the end.
+// Stretching a curve that was already rounded would skip steps of a coarse control.
+pub type Level = Int where -(1 << 47) <= it <= (1 << 47) - levels_per_step
+
+pub const levels_per_step = 1 << 16
+
+pub fn to_level(setting: Setting) -> Level { setting * levels_per_step }
+
+pub fn nearest_setting(level: Level) -> Setting {
+  (level + levels_per_step / 2).floor_div(levels_per_step)
+}
+
+pub data Point { condition: Int, setting: Setting }
+
+// The settings that the device has, including both ends.
+pub data Limits { lowest: Setting, highest: Setting }
+
+pub fn Limits.has(self, setting: Int) -> Bool { @lowest <= setting <= @highest }
+
+// Why some points don't make a curve. A number is the index of the first point with that fault.
+pub type CurveError = out_of_range(Int) | out_of_order(Int) | falls(Int) | never_rises
+
+pub CurveError is Shown {
+  fn text(self) -> Text {
+    match self {
+      :out_of_range(at) => "the setting of points[{at}] is outside the range"
+      :out_of_order(at) => "the condition of points[{at}] isn't above the one before it"
+      :falls(at) => "the setting of points[{at}] is below the one before it"
+      :never_rises => "a curve needs a last point that's higher than its first"
+    }
+  }
+}
+
+// Straight lines join the points, and the curve is level before the first and after the last.
+pub type Curve { pub readonly points: List<Point>, pub readonly limits: Limits }
+  claim @points.size >= 2 and @points[0].setting < @points[@points.size - 1].setting
+  claim every point in @points { @limits.has(point.setting) }
+  claim every at in 1..@points.size {
+    @points[at - 1].condition < @points[at].condition
+      and @points[at - 1].setting <= @points[at].setting
+  }
+
+// Makes a curve from (condition, setting) pairs, for a device whose settings run from lowest to
+// highest.
+pub fn Curve.new(pairs: [(Int, Int)], lowest: Setting, highest: Setting) -> Curve fails CurveError {
+  claim succeeds == (rises(pairs) and every pair in pairs { lowest <= pair.1 <= highest })
+  claim if succeeds {
+    result.limits == Limits { lowest, highest }
+      and result.points.size == pairs.size
+      and every at, point in result.points { (point.condition, point.setting) == pairs[at] }
+  }
+
+  limits = Limits { lowest, highest }
+  if pairs.find_where(pair => not limits.has(pair.1)) is some(at) { fail :out_of_range(at) }
+  points = pairs.map(((condition, setting)) => Point { condition, setting })
+  for at in 1..points.size {
+    if points[at].condition <= points[at - 1].condition { fail :out_of_order(at) }
+    if points[at].setting < points[at - 1].setting { fail :falls(at) }
+  }
+
+  // Nearness is measured along the rise, so without one no correction could stay local.
+  if points.is_empty() or points[0].setting >= points[points.size - 1].setting { fail :never_rises }
+  Curve { points, limits }
+}
+
+spec fn rises(pairs: [(Int, Int)]) -> Bool {
+  pairs.size >= 2 and pairs[0].1 < pairs[pairs.size - 1].1 and every at in 1..pairs.size {
+    pairs[at - 1].0 < pairs[at].0 and pairs[at - 1].1 <= pairs[at].1
+  }
+}
+
+// The default setting for a condition, to the nearest step.
+pub fn Curve.setting(self, condition: Int) -> Setting { nearest_setting(@level(condition)) }
+
+internal fn Curve.level(self, condition: Int) -> Level {
+  claim to_level(@limits.lowest) <= result <= to_level(@limits.highest)
+
+  next = @first_beyond(condition)
+  if next == 0 { return to_level(@points[0].setting) }
+  from = @points[next - 1]
+  if next == @points.size { return to_level(from.setting) }
+  to = @points[next]
+  line.height(from.condition, to_level(from.setting), to.condition, to_level(to.setting), condition)
+}
+
+fn Curve.first_beyond(self, condition: Int) -> Size {
+  @points.find_where(point => point.condition > condition) else @points.size
+}
+
+pub proof fn default_never_falls(curve: Curve, low: Int, high: Int) {
+  require low <= high
+  claim curve.level(low) <= curve.level(high)
+}

@@ -1,0 +1,24 @@
+// Straight lines in whole numbers, from which every curve here is made.
+
+// The height at x of the line from (x0, y0) to (x1, y1), rounded down.
+pub fn height(x0: Int, y0: SafeInt, x1: Int, y1: SafeInt, x: Int) -> SafeInt {
+  require x0 <= x <= x1, x0 < x1, y0 <= y1
+  claim result == y0 + share(y1 - y0, x - x0, x1 - x0)
+  claim y0 <= result <= y1
+
+  y0 + Int(i128(y1 - y0) * (i128(x) - i128(x0)) / (i128(x1) - i128(x0)))
+}
+
+// The fraction part / whole of a total, rounded down.
+pub spec fn share(total: Int, part: Int, whole: Int) -> Int {
+  if whole > 0 { total * part / whole } else { 0 }
+}
+
+pub proof fn share_grows(total: Int, less: Int, more: Int, whole: Int) {
+  require total >= 0, 0 <= less <= more
+  claim share(total, less, whole) <= share(total, more, whole)
+}
+
+expect height(0, 10, 4, 20, 1) == 12
+expect height(-4, -20, 0, -10, -3) == -18
+expect height(Int.min_value(), 0, Int.max_value(), 1000, 0) == 500
