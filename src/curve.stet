@@ -18,6 +18,8 @@ pub fn nearest_setting(level: Level) -> Setting {
   (level + levels_per_step / 2).floor_div(levels_per_step)
 }
 
+pub type Percent = Int where 0 <= it <= 100
+
 pub data Point { condition: Int, setting: Setting }
 
 // The settings that the device has, including both ends.
@@ -89,6 +91,13 @@ internal fn Curve.level(self, condition: Int) -> Level {
   if next == @points.size { return to_level(from.setting) }
   to = @points[next]
   line.height(from.condition, to_level(from.setting), to.condition, to_level(to.setting), condition)
+}
+
+// A share of the rise from the first point to the last, in levels.
+internal fn Curve.percent_of_rise(self, percent: Percent) -> Int {
+  claim 0 <= result <= 1 << 48 and (result > 0) == (percent > 0)
+
+  (to_level(@points[@points.size - 1].setting) - to_level(@points[0].setting)) * percent / 100
 }
 
 fn Curve.first_beyond(self, condition: Int) -> Size {

@@ -1,0 +1,19 @@
+// What a person chose, and what it takes for several such choices to lie on one rising curve.
+
+import ./curve { Limits, Setting }
+
+pub type CorrectionId = distinct Int
+
+// A setting that the person chose for a condition, and when they last adjusted it.
+pub data Correction { id: CorrectionId, condition: Int, setting: Setting, at: Moment }
+
+// Whether one rising curve within the limits can pass through all of these corrections.
+pub spec fn are_consistent(corrections: [Correction], limits: Limits) -> Bool {
+  (every correction in corrections { limits.lowest <= correction.setting <= limits.highest })
+    and every a in corrections {
+      every b in corrections {
+        (if a.condition < b.condition { a.setting <= b.setting })
+          and (if a.condition == b.condition { a == b })
+      }
+    }
+}

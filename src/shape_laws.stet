@@ -1,0 +1,119 @@
+// Laws that compare several answers, or an answer with the default.
+
+part of shape
+
+proof fn gap_never_falls(gap: Gap, curve: Curve, reach: ReachPercent, low: Int, high: Int) {
+  require gap.fits(curve), gap.has(low), gap.has(high), low <= high
+  claim gap.level(curve, reach, low) <= gap.level(curve, reach, high)
+
+  default_never_falls(curve, gap.below?.condition else low, low)
+  default_never_falls(curve, low, high)
+  default_never_falls(curve, high, gap.above?.condition else high)
+  match gap.piece(curve, reach, low) {
+    :unbent | :exact(_) => {}
+    :fade_in(bump) | :fade_out(bump) => fades_never_fall(bump, curve.level(low), curve.level(high))
+    :bridge(from, to) =>
+      bridge_never_falls(from, to, low, curve.level(low), high, curve.level(high))
+  }
+}
+
+pub proof fn never_falls(
+  curve: Curve,
+  reach: ReachPercent,
+  corrections: [Correction],
+  low: Int,
+  high: Int,
+) {
+  require are_consistent(corrections, curve.limits), low <= high
+  claim setting(curve, reach, corrections, low) <= setting(curve, reach, corrections, high)
+
+  gap = Gap.around(corrections, low)
+  if gap.has(high) { gap_never_falls(gap, curve, reach, low, high) }
+}
+
+// Whether the default's setting for a condition is out of a correction's reach. The reach is
+// counted outward from the settings that the person moved between, with one step to spare for
+// rounding.
+pub spec fn is_distant(
+  curve: Curve,
+  reach: ReachPercent,
+  correction: Correction,
+  condition: Int,
+) -> Bool {
+  rise = curve.points[curve.points.size - 1].setting - curve.points[0].setting
+  (from, to, here) =
+    (curve.setting(correction.condition), correction.setting, curve.setting(condition))
+  distance = max(min(from, to) - here, here - max(from, to))
+  (distance - 1) * 100 >= rise * reach
+}
+
+pub proof fn stays_local(
+  curve: Curve,
+  reach: ReachPercent,
+  corrections: [Correction],
+  condition: Int,
+) {
+  require are_consistent(corrections, curve.limits)
+  require every correction in corrections { is_distant(curve, reach, correction, condition) }
+  claim setting(curve, reach, corrections, condition) == curve.setting(condition)
+}
+
+// Leaving out any corrections that an answer doesn't name gives the same setting.
+pub proof fn only_the_named_matter(
+  curve: Curve,
+  reach: ReachPercent,
+  corrections: [Correction],
+  fewer: [Correction],
+  condition: Int,
+) {
+  require are_consistent(corrections, curve.limits)
+  require every kept in fewer { corrections.has(kept) }
+  claim if explain(curve, reach, corrections, condition).shaped_by.all(named => fewer.has(named)) {
+    setting(curve, reach, fewer, condition) == setting(curve, reach, corrections, condition)
+  }
+
+  widening_changes_nothing(
+    Gap.around(corrections, condition),
+    Gap.around(fewer, condition),
+    curve,
+    reach,
+    condition,
+  )
+}
+
+// Moving a gap's ends outward leaves a piece as it was, if the piece doesn't use those ends.
+proof fn widening_changes_nothing(
+  gap: Gap,
+  wide: Gap,
+  curve: Curve,
+  reach: ReachPercent,
+  condition: Int,
+) {
+  require gap.fits(curve), gap.has(condition), wide.fits(curve)
+  require if wide.below is some(far) {
+    gap.below is some(near) and far.condition <= near.condition and far.setting <= near.setting
+  }
+
+  require if wide.above is some(far) {
+    gap.above is some(near) and far.condition >= near.condition and far.setting >= near.setting
+  }
+
+  spec keeps_its_ends = match gap.piece(curve, reach, condition) {
+    :unbent => true
+    :exact(_) | :fade_out(_) => wide.below == gap.below
+    :fade_in(_) => wide.above == gap.above
+    :bridge(_, _) => wide == gap
+  }
+
+  claim if keeps_its_ends {
+    wide.piece(curve, reach, condition) == gap.piece(curve, reach, condition)
+  }
+
+  if wide.below is some(far) and gap.below is some(near) {
+    default_never_falls(curve, far.condition, near.condition)
+  }
+
+  if wide.above is some(far) and gap.above is some(near) {
+    default_never_falls(curve, near.condition, far.condition)
+  }
+}
