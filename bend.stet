@@ -1,14 +1,102 @@
 // Learns a person's preferred setting for each condition from their manual corrections, by bending
 // a default curve near each one while keeping it in order.
+//
+// A condition is a reading such as the room's light, and a setting is what follows it, such as the
+// screen's brightness. A context is any name, such as "reading", and each has its own curve.
 
 pub module
 
 must only panic explicitly
 
+import ./src/correction
 import ./src/curve
+import ./src/history { History }
+import ./src/options
+import ./src/shape
+import ./src/bump
 
+pub type Percent = curve.Percent
+
+pub type ReachPercent = bump.ReachPercent
+
+pub type Answer = shape.Answer
+pub type Correction = correction.Correction
+pub type CorrectionId = correction.CorrectionId
 pub type Curve = curve.Curve
 pub type CurveError = curve.CurveError
 pub type Limits = curve.Limits
+pub type Options = options.Options
+pub type Outcome = history.Outcome
 pub type Point = curve.Point
 pub type Setting = curve.Setting
+
+// The person is said to have chosen a setting that the device doesn't have.
+pub data OutOfRange { setting: Int, limits: Limits }
+
+pub OutOfRange is Shown {
+  fn text(self) -> Text {
+    "the setting {@setting} isn't from {@limits.lowest} to {@limits.highest}"
+  }
+}
+
+// One person's curves. It reads no clock and no file.
+pub type Learner {
+  pub readonly default_curve: Curve,
+  pub readonly options: Options,
+  histories: Map<Text, History>,
+  last_id: Int,
+}
+  claim every _, history in @histories { history.is_sound(@default_curve.limits) }
+
+pub fn Learner.new(take default_curve: Curve, options: Options = Options {}) -> Learner {
+  claim result.default_curve == old default_curve and result.options == options
+  claim every context: Text { result.corrections(context).is_empty() }
+
+  Learner { default_curve, options, histories: Map(), last_id: 0 }
+}
+
+// The setting to use for a condition.
+pub fn Learner.setting(self, context: Str, condition: Int) -> Setting {
+  claim @default_curve.limits.lowest <= result <= @default_curve.limits.highest
+  claim if @corrections(context).is_empty() { result == @default_curve.setting(condition) }
+  claim every correction in @corrections(context) {
+    if correction.condition == condition { result == correction.setting }
+  }
+
+  shape.setting(@default_curve, @options.reach_percent, @corrections(context), condition)
+}
+
+// The setting to use for a condition, with the default's and the corrections that shaped it.
+pub fn Learner.explain(self, context: Str, condition: Int) -> Answer {
+  claim result.setting == @setting(context, condition)
+  claim result.default_setting == @default_curve.setting(condition)
+  claim result.shaped_by.size <= 2
+  claim every named in result.shaped_by { @corrections(context).has(named) }
+
+  shape.explain(@default_curve, @options.reach_percent, @corrections(context), condition)
+}
+
+// Reports a manual change, which takes effect at once.
+pub fn Learner.adjust(edit self, context: Str, condition: Int, setting: Int, at: Moment) -> Outcome
+    fails OutOfRange {
+  claim succeeds == (@default_curve.limits.lowest <= setting <= @default_curve.limits.highest)
+  claim if succeeds { @setting(context, condition) == setting } else { identical(self, old self) }
+  claim every other: Text {
+    other == context or @corrections(other) == (old self).corrections(other)
+  }
+
+  limits = @default_curve.limits
+  if not limits.has(setting) { fail OutOfRange { setting, limits } }
+
+  @last_id += 1
+  adjustment = Correction { id: CorrectionId(@last_id), condition, setting, at }
+  @histories.get_or_insert(context, History()).record(@default_curve, @options, adjustment)
+}
+
+// A context's corrections that are in force, oldest first.
+pub fn Learner.corrections(self, context: Str) -> [Correction] {
+  if @histories.get(context) is some(history) { history.corrections } else { [] }
+}
+
+// The contexts that have corrections.
+pub fn Learner.contexts(self) -> List<Text> { @histories.keys() }

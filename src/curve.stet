@@ -100,6 +100,11 @@ internal fn Curve.percent_of_rise(self, percent: Percent) -> Int {
   (to_level(@points[@points.size - 1].setting) - to_level(@points[0].setting)) * percent / 100
 }
 
+// Whether the curve climbs by at most this share of its rise between two conditions.
+internal fn Curve.is_within(self, percent: Percent, a: Int, b: Int) -> Bool {
+  (@level(a) - @level(b)).abs() <= @percent_of_rise(percent)
+}
+
 fn Curve.first_beyond(self, condition: Int) -> Size {
   @points.find_where(point => point.condition > condition) else @points.size
 }

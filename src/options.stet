@@ -1,0 +1,13 @@
+import ./bump { ReachPercent }
+import ./curve { Percent }
+
+// How a learner reads corrections. The default's "rise" is its last setting minus its first.
+pub data Options {
+  // How far a correction spreads, as a share of the rise. With a rise of 100 and a reach of 15,
+  // turning 40 up to 50 affects the conditions for which the default gives 25 to 65.
+  reach_percent: ReachPercent = 15,
+
+  // Sensors wobble, so two conditions count as the same if they're within this share of the larger
+  // one, and the default's settings for them are within this share of the rise.
+  tolerance_percent: Percent = 5,
+}
