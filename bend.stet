@@ -27,6 +27,7 @@ pub type CurveError = curve.CurveError
 pub type Limits = curve.Limits
 pub type Options = options.Options
 pub type Outcome = history.Outcome
+pub type Pause = options.Pause
 pub type Point = curve.Point
 pub type Setting = curve.Setting
 
@@ -76,13 +77,31 @@ pub fn Learner.explain(self, context: Str, condition: Int) -> Answer {
   shape.explain(@default_curve, @options.reach_percent, @corrections(context), condition)
 }
 
-// Reports a manual change, which takes effect at once.
+// Reports a manual change, which takes effect at once. Call it for every move of a slider or press
+// of a button: those that come close together, in time and in condition, make one correction.
 pub fn Learner.adjust(edit self, context: Str, condition: Int, setting: Int, at: Moment) -> Outcome
     fails OutOfRange {
   claim succeeds == (@default_curve.limits.lowest <= setting <= @default_curve.limits.highest)
   claim if succeeds { @setting(context, condition) == setting } else { identical(self, old self) }
   claim every other: Text {
     other == context or @corrections(other) == (old self).corrections(other)
+  }
+
+  // No other correction is lost unless it's reported, and none is retired without cause.
+  claim if succeeds {
+    every older in (old self).corrections(context) {
+      @corrections(context).has(older)
+        or result.retired.has(older)
+        or older.id == result.correction.id
+    }
+  }
+
+  claim if succeeds {
+    every older in result.retired {
+      (older.condition - condition) * (older.setting - setting) < 0
+        or (older.condition - condition).abs() * 100
+          <= max(older.condition.abs(), condition.abs()) * @options.tolerance_percent
+    }
   }
 
   limits = @default_curve.limits

@@ -54,3 +54,49 @@ test "the correction that's reported last wins, whatever the clock says" {
   _ = learner.adjust("", 500, 20, after(0h))
   expect choices(learner.corrections("")) == [(500, 20)]
 }
+
+test "a flurry is one correction, however long it goes on" {
+  var learner = diagonal()
+  first = learner.adjust("", 400, 41, after(0s)).correction
+  for press in 1..=20 {
+    _ = learner.adjust("", 400 + press % 3 * 50, 41 + press, after(10s * press))
+  }
+
+  expect learner.corrections("")
+    == [Correction { id: first.id, condition: 500, setting: 61, at: after(200s) }]
+}
+
+test "overshooting during a flurry loses no older correction" {
+  var learner = diagonal()
+  _ = learner.adjust("", 700, 65, after(0s))
+  expect choices(learner.adjust("", 400, 100, after(1h)).retired) == [(700, 65)]
+  expect learner.setting("", 700) == 100
+  expect learner.adjust("", 400, 50, after(1h + 1s)).retired.is_empty()
+  expect choices(learner.corrections("")) == [(700, 65), (400, 50)]
+}
+
+test "once a flurry is over, what it retired stays retired" {
+  var learner = diagonal()
+  _ = learner.adjust("", 700, 65, after(0h))
+  _ = learner.adjust("", 400, 100, after(1h))
+  _ = learner.adjust("", 400, 50, after(2h))
+  expect choices(learner.corrections("")) == [(400, 50)]
+}
+
+test "a pause or a sudden change of condition ends a flurry" {
+  (lux, pause, count) =
+    each((550, 10s, 1), (550, -10s, 1), (551, 0s, 2), (550, 10s + 1us, 2), (550, -11s, 2))
+  var learner = diagonal()
+  _ = learner.adjust("", 400, 45, after(0s))
+  _ = learner.adjust("", lux, 60, after(pause))
+  expect learner.corrections("").size == count
+}
+
+test "each context has its own flurry" {
+  var learner = diagonal()
+  _ = learner.adjust("music", 400, 45, after(0s))
+  _ = learner.adjust("directions", 400, 70, after(1s))
+  _ = learner.adjust("music", 500, 55, after(2s))
+  expect choices(learner.corrections("music")) == [(500, 55)]
+  expect choices(learner.corrections("directions")) == [(400, 70)]
+}

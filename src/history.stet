@@ -4,30 +4,67 @@ import ./correction { Correction, are_consistent }
 import ./curve { Curve, Limits, Percent }
 import ./options { Options }
 
-// What an adjustment did: the correction that it left, and the older ones that this retires.
+// What a flurry of adjustments has done so far: the correction that it leaves, and the older ones
+// that this retires. A later adjustment of the same flurry has the same correction id, and its
+// outcome replaces this one.
 pub data Outcome { correction: Correction, retired: List<Correction> }
 
-// The corrections are those in force, oldest first.
-pub type History { pub readonly corrections: List<Correction> }
+pub type History {
+  // Those in force, oldest first.
+  pub readonly corrections: List<Correction>,
 
-pub fn History.new() -> History { History { corrections: [] } }
+  // While the newest correction can still be adjusted, those that were in force before it. Each
+  // adjustment starts again from these, so that overshooting on the way retires nothing for good.
+  before_flurry: List<Correction>?,
+}
 
-pub spec fn History.is_sound(self, limits: Limits) -> Bool { are_consistent(@corrections, limits) }
+pub fn History.new() -> History { History { corrections: [], before_flurry: none } }
 
+pub spec fn History.is_sound(self, limits: Limits) -> Bool {
+  are_consistent(@corrections, limits)
+    and if @before_flurry is some(earlier) {
+      are_consistent(earlier, limits)
+        and every kept in @corrections { earlier.has(kept) or @corrections.last() == kept }
+    }
+}
+
+// Adds an adjustment. If it continues a flurry, it takes that correction's place and id.
 pub fn History.record(
   edit self,
   curve: Curve,
   options: Options,
-  correction: Correction,
+  adjustment: Correction,
 ) -> Outcome {
-  proved require @is_sound(curve.limits) and curve.limits.has(correction.setting)
-  claim @is_sound(curve.limits) and @corrections.has(correction)
+  proved require @is_sound(curve.limits) and curve.limits.has(adjustment.setting)
+  claim @is_sound(curve.limits) and @corrections.has(result.correction)
+  claim result.correction == Correction { ..adjustment, id: result.correction.id }
 
+  var correction = adjustment
+  if @before_flurry is some(earlier)
+      and @corrections.last() is some(previous)
+      and continues_flurry(curve, options, previous, adjustment) {
+    correction.id = previous.id
+    @corrections = earlier
+  }
+
+  @before_flurry = @corrections
   tolerance = options.tolerance_percent
   retired = @corrections.filter(older => contradicts(curve, tolerance, older, correction))
   @corrections.retain(older => not contradicts(curve, tolerance, older, correction))
   @corrections.push(correction)
   Outcome { correction, retired }
+}
+
+// A sudden change of condition, as in a tunnel, starts a new correction. The pause is measured in
+// either direction, since a clock can be set back.
+fn continues_flurry(
+  curve: Curve,
+  options: Options,
+  previous: Correction,
+  next: Correction,
+) -> Bool {
+  (next.at - previous.at).abs() <= options.flurry_gap
+    and curve.is_within(options.reach_percent, previous.condition, next.condition)
 }
 
 // Keeping both would make the curve fall, or jump between readings that a sensor can't tell apart.
