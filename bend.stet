@@ -48,6 +48,9 @@ pub type Learner {
   last_id: Int,
 }
   claim every _, history in @histories { history.is_sound(@default_curve.limits) }
+  claim every method {
+    @default_curve == old @default_curve and @options == old @options
+  }
 
 pub fn Learner.new(take default_curve: Curve, options: Options = Options {}) -> Learner {
   claim result.default_curve == old default_curve and result.options == options
@@ -83,9 +86,7 @@ pub fn Learner.adjust(edit self, context: Str, condition: Int, setting: Int, at:
     fails OutOfRange {
   claim succeeds == (@default_curve.limits.lowest <= setting <= @default_curve.limits.highest)
   claim if succeeds { @setting(context, condition) == setting } else { identical(self, old self) }
-  claim every other: Text {
-    other == context or @corrections(other) == (old self).corrections(other)
-  }
+  claim @differs_only_in(context, old self)
 
   // No other correction is lost unless it's reported, and none is retired without cause.
   claim if succeeds {
@@ -117,5 +118,38 @@ pub fn Learner.corrections(self, context: Str) -> [Correction] {
   if @histories.get(context) is some(history) { history.corrections } else { [] }
 }
 
-// The contexts that have corrections.
-pub fn Learner.contexts(self) -> List<Text> { @histories.keys() }
+// The contexts that have corrections, sorted by name.
+pub fn Learner.contexts(self) -> List<Text> { @histories.keys().sorted() }
+
+// Removes a correction, and returns whether it was in force. Those that it retired stay retired.
+pub fn Learner.remove(edit self, context: Str, id: CorrectionId) -> Bool {
+  claim result == (old self).corrections(context).any(held => held.id == id)
+  claim @corrections(context) == (old self).corrections(context).filter(held => held.id != id)
+  claim @differs_only_in(context, old self)
+
+  edit history = @histories.get(context) else return false
+  was_in_force = history.corrections.any(held => held.id == id)
+  history.remove(id)
+  if history.corrections.is_empty() { @reset_context(context) }
+  was_in_force
+}
+
+// Removes all of one context's corrections.
+pub fn Learner.reset_context(edit self, context: Str) {
+  claim @corrections(context).is_empty() and @differs_only_in(context, old self)
+
+  _ = @histories.swap_remove(context)
+}
+
+// Removes every correction.
+pub fn Learner.reset(edit self) {
+  claim every context: Text { @corrections(context).is_empty() }
+
+  @histories.clear()
+}
+
+spec fn Learner.differs_only_in(self, context: Str, before: Learner) -> Bool {
+  every other: Text {
+    other == context or @histories.get(other) == before.histories.get(other)
+  }
+}

@@ -100,3 +100,40 @@ test "each context has its own flurry" {
   expect choices(learner.corrections("music")) == [(500, 55)]
   expect choices(learner.corrections("directions")) == [(400, 70)]
 }
+
+test "removing each listed correction restores the default, even during a flurry" {
+  var learner = diagonal()
+  _ = learner.adjust("", 100, 5, after(0h))
+  _ = learner.adjust("", 700, 65, after(1h))
+  _ = learner.adjust("", 400, 100, after(2h))
+  for listed in copy learner.corrections("") {
+    expect learner.remove("", listed.id)
+    expect not learner.remove("", listed.id)
+  }
+
+  expect learner.contexts().is_empty()
+  for lux in 0..=1000 { expect learner.setting("", lux) == (lux + 5) / 10 }
+}
+
+test "a correction that's removed during a flurry doesn't come back" {
+  var learner = diagonal()
+  older = learner.adjust("", 700, 65, after(0s)).correction
+  first_try = each(45, 100)
+  _ = learner.adjust("", 400, first_try, after(1h))
+  expect learner.remove("", older.id) == (first_try == 45)
+  _ = learner.adjust("", 500, 55, after(1h + 1s))
+  expect choices(learner.corrections("")) == [(500, 55)]
+}
+
+test "a reset covers one context or all, and ids aren't reused after it" {
+  var learner = diagonal()
+  stale = learner.adjust("reading", 400, 60, after(0h)).correction.id
+  _ = learner.adjust("video", 400, 70, after(1h))
+  expect not learner.remove("video", stale)
+  learner.reset_context("reading")
+  expect learner.setting("reading", 400) == 40 and learner.setting("video", 400) == 70
+  learner.reset()
+  expect learner.setting("video", 400) == 40
+  _ = learner.adjust("reading", 400, 60, after(2h))
+  expect not learner.remove("reading", stale)
+}

@@ -1,6 +1,6 @@
 // One context's corrections, and the rules for which of them are kept.
 
-import ./correction { Correction, are_consistent }
+import ./correction { Correction, CorrectionId, are_consistent }
 import ./curve { Curve, Limits, Percent }
 import ./options { Options }
 
@@ -53,6 +53,19 @@ pub fn History.record(
   @corrections.retain(older => not contradicts(curve, tolerance, older, correction))
   @corrections.push(correction)
   Outcome { correction, retired }
+}
+
+// Removes a correction for good, even if a flurry has only set it aside. Nothing takes its place.
+pub fn History.remove(edit self, id: CorrectionId) {
+  claim every limits: Limits {
+    if (old self).is_sound(limits) { @is_sound(limits) }
+  }
+
+  claim @corrections == (old @corrections).filter(correction => correction.id != id)
+
+  if @corrections.last()?.id == id { @before_flurry = none }
+  if edit @before_flurry is some(earlier) { earlier.retain(correction => correction.id != id) }
+  @corrections.retain(correction => correction.id != id)
 }
 
 // A sudden change of condition, as in a tunnel, starts a new correction. The pause is measured in
