@@ -8,12 +8,14 @@ pub module
 
 must only panic explicitly
 
+import json
+import ./src/bump
 import ./src/correction
 import ./src/curve
 import ./src/history { History }
 import ./src/options
+import ./src/saved { Saved }
 import ./src/shape
-import ./src/bump
 
 pub type Percent = curve.Percent
 
@@ -25,6 +27,7 @@ pub type CorrectionId = correction.CorrectionId
 pub type Curve = curve.Curve
 pub type CurveError = curve.CurveError
 pub type Limits = curve.Limits
+pub type LoadError = saved.LoadError
 pub type Options = options.Options
 pub type Outcome = history.Outcome
 pub type Pause = options.Pause
@@ -146,6 +149,21 @@ pub fn Learner.reset(edit self) {
   claim every context: Text { @corrections(context).is_empty() }
 
   @histories.clear()
+}
+
+// All that has been learned, as JSON for `load`.
+pub fn Learner.save(self) -> Text {
+  json.encode(Saved { last_id: @last_id, contexts: @histories })
+}
+
+// Replaces every correction with those that `save` wrote. They bend this learner's default, which
+// needn't be the one that they were made on.
+pub fn Learner.load(edit self, text: [u8]) fails LoadError {
+  claim if fails { identical(self, old self) }
+
+  loaded = saved.read(text, @default_curve.limits)
+  @last_id = max(@last_id, loaded.last_id)
+  @histories = loaded.contexts
 }
 
 spec fn Learner.differs_only_in(self, context: Str, before: Learner) -> Bool {

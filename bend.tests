@@ -137,3 +137,47 @@ test "a reset covers one context or all, and ids aren't reused after it" {
   _ = learner.adjust("reading", 400, 60, after(2h))
   expect not learner.remove("reading", stale)
 }
+
+test "a learner that's loaded is the one that was saved" (
+  adjustments: List<(Text, Int, Percent, Moment)>,
+) {
+  var learner = diagonal(), loaded = diagonal()
+  for (context, lux, chosen, at) in adjustments { _ = learner.adjust(context, lux, chosen, at) }
+  loaded.load(learner.save())
+  expect loaded == learner
+}
+
+const saved_sample = `{"last_id":2,"contexts":{"reading":{"corrections":[`
+  + `{"id":1,"condition":200,"setting":30,"at":"2027-01-08T07:00:00.000Z"},`
+  + `{"id":2,"condition":400,"setting":50,"at":"2027-01-08T08:00:00.000Z"}]}}}`
+
+test "saved corrections still hold on a new default" {
+  var learner = Learner(Curve([(0, 40), (300, 90)], 0, 100))
+  learner.load(saved_sample)
+  expect learner.setting("reading", 200) == 30 and learner.setting("reading", 400) == 50
+}
+
+test "saved corrections that would break a rule are refused" {
+  (good, bad) = each((":50", ":101"), (":50", ":29"), (":400", ":200"))
+  var learner = diagonal()
+  expect learner.load(saved_sample.replace(good, bad)) fails :unusable("reading")
+  expect learner == diagonal()
+}
+
+test "damaged text is refused" {
+  (good, bad) = each(
+    ("]}}}", ""),
+    ("contexts", "other"),
+    (`_id":2`, `_id":1`),
+    (`_id":2`, `_id":9223372036854775807`),
+  )
+  var learner = diagonal()
+  expect learner.load(saved_sample.replace(good, bad)) fails :malformed(_)
+}
+
+test "the finest and farthest times are saved exactly" {
+  var learner = diagonal(), loaded = diagonal()
+  _ = learner.adjust("", Int.min_value(), 50, after(1us * each(1, 1 << 59, -(1 << 59))))
+  loaded.load(learner.save())
+  expect loaded == learner
+}

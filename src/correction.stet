@@ -1,11 +1,12 @@
 // What a person chose, and what it takes for several such choices to lie on one rising curve.
 
+import json { Json }
 import ./curve { Limits, Setting }
 
 pub type CorrectionId = distinct Int
 
 // A setting that the person chose for a condition, and when they last adjusted it.
-pub data Correction { id: CorrectionId, condition: Int, setting: Setting, at: Moment }
+pub data Correction is Json { id: CorrectionId, condition: Int, setting: Setting, at: Moment }
 
 // Whether one rising curve within the limits can pass through all of these corrections.
 pub spec fn are_consistent(corrections: [Correction], limits: Limits) -> Bool {
@@ -16,4 +17,17 @@ pub spec fn are_consistent(corrections: [Correction], limits: Limits) -> Bool {
           and (if a.condition == b.condition { a == b })
       }
     }
+}
+
+// The same test, for corrections that come from outside.
+pub fn fit_one_curve(corrections: [Correction], limits: Limits) -> Bool {
+  claim result == are_consistent(corrections, limits)
+
+  corrections.all(a => limits.has(a.setting) and corrections.all(b => a.can_stand_with(b)))
+}
+
+fn Correction.can_stand_with(self, other: Correction) -> Bool {
+  self == other
+    or @condition > other.condition
+    or (@condition < other.condition and @setting <= other.setting)
 }

@@ -1,6 +1,7 @@
 // One context's corrections, and the rules for which of them are kept.
 
-import ./correction { Correction, CorrectionId, are_consistent }
+import json { Json }
+import ./correction { Correction, CorrectionId, are_consistent, fit_one_curve }
 import ./curve { Curve, Limits, Percent }
 import ./options { Options }
 
@@ -18,6 +19,8 @@ pub type History {
   before_flurry: List<Correction>?,
 }
 
+pub History is Json
+
 pub fn History.new() -> History { History { corrections: [], before_flurry: none } }
 
 pub spec fn History.is_sound(self, limits: Limits) -> Bool {
@@ -26,6 +29,24 @@ pub spec fn History.is_sound(self, limits: Limits) -> Bool {
       are_consistent(earlier, limits)
         and every kept in @corrections { earlier.has(kept) or @corrections.last() == kept }
     }
+}
+
+// The same test, for a history that comes from outside.
+pub fn History.is_usable(self, limits: Limits) -> Bool {
+  claim result == @is_sound(limits)
+
+  if not fit_one_curve(@corrections, limits) { return false }
+  earlier = @before_flurry else return true
+  fit_one_curve(earlier, limits)
+    and @corrections.all(kept => earlier.has(kept) or @corrections.last() == kept)
+}
+
+pub fn History.has_ids_up_to(self, last_id: Int) -> Bool {
+  if @before_flurry is some(earlier) and earlier.any(held => Int(held.id) > last_id) {
+    return false
+  }
+
+  @corrections.all(held => Int(held.id) <= last_id)
 }
 
 // Adds an adjustment. If it continues a flurry, it takes that correction's place and id.

@@ -1,0 +1,41 @@
+// The JSON in which what's been learned is kept between runs. It leaves out the default curve and
+// the options, so that an app can change those and keep its users' corrections.
+
+import json { Json }
+import ./curve { Limits }
+import ./history { History }
+
+pub data Saved { last_id: Int, contexts: Map<Text, History> }
+
+pub Saved is Json { is_saved = true }
+
+// `malformed` says what's wrong with the text. `unusable` names a context whose corrections are
+// outside the range or contradict each other.
+pub type LoadError = malformed(Text) | unusable(Text)
+
+pub LoadError is Shown {
+  fn text(self) -> Text {
+    match self {
+      :malformed(why) => "these aren't saved corrections: {why}"
+      :unusable(context) => "the corrections for \"{context}\" are out of range or out of order"
+    }
+  }
+}
+
+// No learner counts this far, and one that started much higher could overflow.
+const highest_id = 1 << 62
+
+pub fn read(text: [u8], limits: Limits) -> Saved fails LoadError {
+  claim if succeeds {
+    every _, history in result.contexts { history.is_sound(limits) }
+  }
+
+  saved = json.decode_saved<Saved>(text) catch e { fail LoadError.malformed("{e}") }
+  if not (0 <= saved.last_id <= highest_id) { fail :malformed("last_id is out of range") }
+  for context, history in saved.contexts {
+    if not history.has_ids_up_to(saved.last_id) { fail :malformed("an id is above last_id") }
+    if not history.is_usable(limits) { fail :unusable(context) }
+  }
+
+  saved
+}
