@@ -1,0 +1,93 @@
+// Laws about several calls, stated through the package's own interface. Users can't import this.
+
+import ./bend { Learner }
+import ./src/shape
+
+pub proof fn never_slopes_the_wrong_way(learner: Learner, context: Text, low: Int, high: Int) {
+  require low <= high
+  claim learner.setting(context, low) <= learner.setting(context, high)
+
+  shape.never_falls(
+    learner.default_curve,
+    learner.options.reach_percent,
+    learner.corrections(context),
+    low,
+    high,
+  )
+}
+
+pub proof fn distant_conditions_get_the_default(learner: Learner, context: Text, condition: Int) {
+  require every correction in learner.corrections(context) {
+    shape.is_distant(learner.default_curve, learner.options.reach_percent, correction, condition)
+  }
+
+  claim learner.setting(context, condition) == learner.default_curve.setting(condition)
+
+  shape.stays_local(
+    learner.default_curve,
+    learner.options.reach_percent,
+    learner.corrections(context),
+    condition,
+  )
+}
+
+// A learner that has lost any of the corrections that an answer doesn't name gives the same
+// setting.
+pub proof fn an_explanation_is_complete(
+  learner: Learner,
+  lesser: Learner,
+  context: Text,
+  condition: Int,
+) {
+  require lesser.default_curve == learner.default_curve, lesser.options == learner.options
+  require every kept in lesser.corrections(context) { learner.corrections(context).has(kept) }
+  claim if learner.explain(context, condition).shaped_by
+      .all(named => lesser.corrections(context).has(named)) {
+    lesser.setting(context, condition) == learner.setting(context, condition)
+  }
+
+  shape.only_the_named_matter(
+    learner.default_curve,
+    learner.options.reach_percent,
+    learner.corrections(context),
+    lesser.corrections(context),
+    condition,
+  )
+}
+
+pub fn removing_each_restores_the_default(edit learner: Learner, context: Str) {
+  claim every condition: Int {
+    learner.setting(context, condition) == (old learner).default_curve.setting(condition)
+  }
+
+  listed = copy learner.corrections(context)
+  for at, correction in listed {
+    invariant learner.default_curve == (old learner).default_curve
+    invariant every left in learner.corrections(context) { listed[at..].has(left) }
+
+    _ = learner.remove(context, correction.id)
+  }
+}
+
+// Two people move a slider to the same setting at the same condition, one of them by a detour.
+pub fn a_detour_leaves_no_trace(
+  learner: Learner,
+  context: Str,
+  condition: Int,
+  detour: Int,
+  chosen: Int,
+  start: Moment,
+  end: Moment,
+) -> Bool {
+  require learner.default_curve.limits.has(detour), learner.default_curve.limits.has(chosen)
+  require 0s <= end - start <= learner.options.flurry_gap
+  claim succeeds and result
+
+  var wanderer = copy learner, direct = copy learner
+  first = wanderer.adjust(context, condition, detour, start)
+  last = wanderer.adjust(context, condition, chosen, end)
+  _ = direct.adjust(context, condition, chosen, start)
+  _ = direct.adjust(context, condition, chosen, end)
+  last.correction.id == first.correction.id
+    and wanderer.corrections(context) == direct.corrections(context)
+}
