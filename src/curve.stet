@@ -80,7 +80,13 @@ spec fn rises(pairs: [(Int, Int)]) -> Bool {
 }
 
 // The default setting for a condition, to the nearest step.
-pub fn Curve.setting(self, condition: Int) -> Setting { nearest_setting(@level(condition)) }
+pub fn Curve.setting(self, condition: Int) -> Setting {
+  claim every point in @points {
+    if point.condition == condition { result == point.setting }
+  }
+
+  nearest_setting(@level(condition))
+}
 
 internal fn Curve.level(self, condition: Int) -> Level {
   claim to_level(@limits.lowest) <= result <= to_level(@limits.highest)
