@@ -13,3 +13,13 @@
 5. My correction leaves distant conditions and other contexts alone.
 6. A flurry counts as one correction, and I lose an older one only if it contradicts where I ended up.
 7. The corrections that are named for an answer are all that it depends on.
+
+## Other rules
+- "Newer" means reported later. Times only decide what belongs to a flurry, and a pause is measured in either direction.
+- A flurry has no greatest length. Its correction keeps the first adjustment's id, and takes the last one's condition, setting and time.
+- A flurry goes on across adjustments in other contexts, and across a save and a load. Removing its correction ends it.
+- Choosing the setting that the curve already gives is still a correction, and holds the curve there.
+- Corrections don't expire with age.
+- The curve may be level, so equal settings at different conditions don't contradict each other.
+- Settings are rounded to the nearest step, and a half goes up.
+- An explanation names the nearest corrections that reach the condition, even where the setting comes out equal to the default.

@@ -1,2 +1,68 @@
 # bend
-A Stet package that learns a person's preferred setting for each condition from their manual corrections.
+A Stet package that learns a person's preferred setting for each condition from their manual corrections: screen brightness for room light, say, or volume for road noise. You give it a rising default curve and report each manual change. It bends the curve near each correction, and keeps it in order.
+
+Add it to your program with `stet add PATH/TO/THIS/FOLDER local/bend`.
+
+```stet
+import local/bend { Curve, Learner }
+
+fn main() {
+  // (lux, brightness) points, for a screen whose brightness runs from 1 to 100.
+  var learner = Learner(Curve([(0, 5), (10, 20), (100, 40), (1000, 70), (10_000, 100)], 1, 100))
+
+  // The person drags the slider too far, and comes back. That's one correction.
+  _ = learner.adjust("reading", 100, 80, Clock.now())
+  correction = learner.adjust("reading", 100, 50, Clock.now()).correction
+
+  Console.print("{learner.setting("reading", 100)}")  // 50, as chosen
+  Console.print("{learner.setting("reading", 300)}")  // 54, up from 47
+  Console.print("{learner.setting("reading", 1000)}")  // 70, the default
+  Console.print("{learner.explain("reading", 300).shaped_by == [correction]}")  // true
+
+  _ = learner.remove("reading", correction.id)
+  Console.print("{learner.setting("reading", 100)}")  // 40, the default
+}
+```
+
+demo/main.stet is a longer example. Build it with `stet build demo/main.stet -o tmp/demo`, and run tmp/demo.
+
+## Calls
+| Call | What it does |
+|-|-|
+| `Curve(points, lowest, highest)` | Joins the points with straight lines, and stays level beyond them. It fails if they're out of order or range, fall, or never rise. |
+| `Learner(curve, options)` | Starts with no corrections. The options can be left out. |
+| `adjust(context, condition, setting, at)` | Reports a manual change, and returns its correction and those that it retires. It fails if the setting is out of range. |
+| `setting(context, condition)` | Returns the setting to use. |
+| `explain(context, condition)` | Returns that, the default's setting, and the corrections that shaped it, of which there are at most two. |
+| `corrections(context)`, `contexts()` | List what's in force. |
+| `remove(context, id)`, `reset_context(context)`, `reset()` | Remove one correction, one context's, or all. |
+| `save()`, `load(text)` | Write what's been learned as JSON, and read it back, even onto a new default. `load` fails if the text is damaged or a correction is out of range. |
+
+Numbers are whole, so that "exactly" means exactly. A condition is any Int, and a setting fits in 32 bits. For fractions, use a smaller unit, such as millilux. A context is any text, and each has its own curve. The package reads no clock and no file.
+
+## How it learns
+The default's *rise* is its last setting minus its first. To change a number below, pass something like `Options { flurry_gap: 3s }`.
+
+- **Merging.** An adjustment replaces the context's previous one if it comes within `flurry_gap` (10s) of it, and the default's settings for their conditions differ by no more than the reach.
+- **Bending.** A correction fades out over its reach, which is `reach_percent` (15) of the rise. With a rise of 100, turning 40 up to 50 affects the conditions for which the default gives 25 to 65. Two corrections whose reaches overlap are joined directly.
+- **Retiring.** A correction retires the older ones that would make the curve fall, and those at the same condition. Since sensors wobble, two conditions are the same if they're within `tolerance_percent` (5) of the larger, and the default's settings for them are within that share of the rise.
+
+A lookup or an adjustment takes time in proportion to the context's corrections, and the tolerance keeps those few. In one trial, 20,000 corrections between 0 and 100,000 lux left 84, and a lookup took 0.2 µs.
+
+## What's proved
+For every default and all options, even after a `load` (see bend.stet and proved.stet):
+- Any setting in the range is accepted, and the same condition and context then give exactly that setting. So does each correction for as long as it's in force.
+- A higher condition never gives a lower setting, and no setting is outside the range.
+- Removing every correction, one by one or by a reset, restores the default exactly. The default passes through the points that you gave.
+- A condition that's at least a step beyond every correction's reach gets the default. Adjusting or removing in one context changes no other.
+- Two adjustments at one condition, within the gap, make one correction, and the first one's value leaves no trace.
+- An adjustment reports each correction that it retires. Each of those would have made the curve fall, or had a condition within the tolerance of the new one.
+- An explanation gives the same setting as `setting`, and leaving out any of the corrections that it doesn't name wouldn't change that setting.
+- A refused adjustment or load changes nothing.
+
+## What's only tested
+- The exact shape between points and corrections, longer flurries and where they end, and just which close conditions count as the same. These are compared with a plain model in tests/model.tests.
+- Corrections that all go one way never move a setting the other way.
+- What's saved loads back the same, and a learner doesn't give two corrections one id.
+
+The ranges of the options, and of `lowest` and `highest`, are in their types. A value outside them is caught in your own code, when it's built or else when it runs.
