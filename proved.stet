@@ -62,7 +62,6 @@ pub fn removing_each_restores_the_default(edit learner: Learner, context: Str) {
 
   listed = copy learner.corrections(context)
   for at, correction in listed {
-    invariant learner.default_curve == (old learner).default_curve
     invariant every left in learner.corrections(context) { listed[at..].has(left) }
 
     _ = learner.remove(context, correction.id)

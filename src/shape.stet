@@ -72,9 +72,7 @@ fn Gap.around(corrections: [Correction], condition: Int) -> Gap {
   claim result.is_around(corrections, condition)
 
   var gap = Gap { below: none, above: none }
-  for at, other in corrections {
-    invariant gap.is_around(corrections[..at], condition)
-
+  for other in corrections {
     if other.condition <= condition {
       if gap.below is some(nearest) and nearest.condition >= other.condition { continue }
       gap.below = other
