@@ -1,0 +1,78 @@
+// What a correction may do beyond its own reach, when that overlaps another's.
+
+import bend { Curve, Learner }
+
+fn diagonal() -> Curve { Curve([(0, 0), (1000, 100)], 0, 100) }
+
+fn phone() -> Curve {
+  Curve([(0, 5), (10, 20), (100, 40), (1000, 70), (10_000, 100)], 1, 100)
+}
+
+// A learner that's been given these (lux, setting) choices, an hour apart.
+fn taught(curve: Curve, choices: [(Int, Int)]) -> Learner {
+  var learner = Learner(curve)
+  for hour, (lux, chosen) in choices {
+    _ = learner.adjust("", lux, chosen, Moment.epoch() + 1h * hour)
+  }
+
+  learner
+}
+
+fn settings(learner: Learner, conditions: [Int]) -> List<Int> {
+  conditions.map(lux => Int(learner.setting("", lux)))
+}
+
+// The conditions of the corrections that an explanation names.
+fn named(learner: Learner, lux: Int) -> List<Int> {
+  learner.explain("", lux).shaped_by.map(correction => correction.condition)
+}
+
+test "a small correction leaves another's bend alone, whichever came first" {
+  learner = taught(diagonal(), each([(400, 20), (690, 70)], [(690, 70), (400, 20)]))
+  expect settings(learner, [450, 500, 530, 600]) == [32, 43, 50, 60]
+  expect named(learner, 500) == [400] and named(learner, 600) == [690]
+}
+
+test "choosing what's already given, and removing that, moves nothing distant" {
+  var learner = taught(diagonal(), [(200, 60)])
+  expect settings(learner, [400, 600, 700, 890]) == [65, 71, 74, 89]
+  second = learner.adjust("", 890, 89, Moment.epoch() + 1h).correction
+  expect settings(learner, [400, 600, 700]) == [65, 71, 74]
+  expect learner.remove("", second.id)
+  expect settings(learner, [400, 600, 700]) == [65, 71, 74]
+}
+
+test "a correction below a long bend leaves the rest of it alone" {
+  expect settings(taught(diagonal(), [(800, 40)]), [300, 400, 600]) == [26, 29, 35]
+  expect settings(taught(diagonal(), [(800, 40), (110, 11)]), [300, 400, 600]) == [26, 29, 35]
+}
+
+test "a second correction the same way adds nothing before its reach begins" {
+  expect taught(diagonal(), [(300, 40)]).setting("", 400) == 46
+  expect taught(diagonal(), [(300, 40), (600, 70)]).setting("", 400) == 46
+}
+
+test "a correction keeps to its reach on an uneven default" {
+  expect settings(taught(phone(), [(250, 25)]), [400, 550]) == [37, 49]
+  expect settings(taught(phone(), [(250, 25), (3250, 72)]), [400, 550]) == [37, 49]
+}
+
+test "a bend gives way to a distant correction for order, and names it" {
+  expect settings(taught(diagonal(), [(100, 90)]), [500, 700]) == [94, 97]
+  learner = taught(diagonal(), [(100, 90), (950, 90)])
+  expect settings(learner, [500, 700]) == [90, 90]
+  expect named(learner, 500) == [100, 950] and named(learner, 700) == [100, 950]
+}
+
+test "bends that pull toward each other are kept where order allows" {
+  expect settings(taught(diagonal(), [(200, 45)]), [300, 490]) == [49, 56]
+  expect settings(taught(diagonal(), [(900, 65)]), [610, 800]) == [54, 61]
+  learner = taught(diagonal(), [(200, 45), (900, 65)])
+  expect settings(learner, [200, 300, 800, 900]) == [45, 49, 61, 65]
+  expect settings(learner, List.filled_by(1001, lux => lux)).is_sorted()
+}
+
+test "corrections that reach each other are joined directly" {
+  learner = taught(diagonal(), [(400, 45), (500, 55)])
+  expect learner.setting("", 450) == 50 and named(learner, 450) == [400, 500]
+}
