@@ -1,6 +1,6 @@
 // Laws about several calls, stated through the package's own interface. Users can't import this.
 
-import ./bend { Learner }
+import ./bend { Correction, Learner }
 import ./src/shape
 
 pub proof fn never_slopes_the_wrong_way(learner: Learner, context: Text, low: Int, high: Int) {
@@ -29,6 +29,45 @@ pub proof fn distant_conditions_get_the_default(learner: Learner, context: Text,
     learner.corrections(context),
     condition,
   )
+}
+
+// Two learners have the same corrections within reach of a condition, and any others beyond it, as
+// before and after a distant correction is made or removed. One gives more than the other only if
+// order holds it up, or holds the other down.
+pub proof fn distant_corrections_only_keep_order(
+  one: Learner,
+  other: Learner,
+  context: Text,
+  condition: Int,
+) {
+  spec curve = one.default_curve
+  spec reach = one.options.reach_percent
+  spec these = one.corrections(context)
+  spec those = other.corrections(context)
+
+  require other.default_curve == curve, other.options == one.options
+  require every held in these {
+    those.has(held) or shape.is_distant(curve, reach, held, condition)
+  }
+
+  require every held in those {
+    these.has(held) or shape.is_distant(curve, reach, held, condition)
+  }
+
+  claim if one.setting(context, condition) > other.setting(context, condition) {
+    any cause: Correction {
+      any own: Int {
+        shape.gives_way(
+          curve,
+          reach,
+          if own < condition { these } else { those },
+          condition,
+          cause,
+          own,
+        )
+      }
+    }
+  }
 }
 
 // A learner that has lost any of the corrections that an answer doesn't name gives the same

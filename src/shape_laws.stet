@@ -31,20 +31,27 @@ pub proof fn never_falls(
   if gap.has(high) { gap_never_falls(gap, curve, reach, low, high) }
 }
 
-// Whether the default's setting for a condition is out of a correction's reach. The reach is
-// counted outward from the settings that the person moved between, with one step to spare for
-// rounding.
+// By how many levels the default at a condition is past a correction's reach. The reach is counted
+// outward from the settings that the person moved between.
+spec fn past_reach(
+  curve: Curve,
+  reach: ReachPercent,
+  correction: Correction,
+  condition: Int,
+) -> Int {
+  rise = to_level(curve.points[curve.points.size - 1].setting) - to_level(curve.points[0].setting)
+  (from, to, here) =
+    (curve.level(correction.condition), to_level(correction.setting), curve.level(condition))
+  max(min(from, to) - here, here - max(from, to)) - rise * reach / 100
+}
+
 pub spec fn is_distant(
   curve: Curve,
   reach: ReachPercent,
   correction: Correction,
   condition: Int,
 ) -> Bool {
-  rise = curve.points[curve.points.size - 1].setting - curve.points[0].setting
-  (from, to, here) =
-    (curve.setting(correction.condition), correction.setting, curve.setting(condition))
-  distance = max(min(from, to) - here, here - max(from, to))
-  (distance - 1) * 100 >= rise * reach
+  past_reach(curve, reach, correction, condition) > 0
 }
 
 pub proof fn stays_local(
@@ -56,6 +63,28 @@ pub proof fn stays_local(
   require are_consistent(corrections, curve.limits)
   require every correction in corrections { is_distant(curve, reach, correction, condition) }
   claim setting(curve, reach, corrections, condition) == curve.setting(condition)
+}
+
+// Whether a condition gives way to a distant correction, and no further than order needs. The curve
+// is level from there to `own`, where that correction alone would ask for at least as much. And
+// `own` is its own condition, or one where the corrections that give way have faded out.
+pub spec fn gives_way(
+  curve: Curve,
+  reach: ReachPercent,
+  corrections: [Correction],
+  condition: Int,
+  cause: Correction,
+  own: Int,
+) -> Bool {
+  if not (are_consistent(corrections, curve.limits) and corrections.has(cause)) { return false }
+  (given, asked) = (setting(curve, reach, corrections, own), setting(curve, reach, [cause], own))
+  is_distant(curve, reach, cause, condition)
+    and not is_distant(curve, reach, cause, own)
+    and setting(curve, reach, corrections, condition) == given
+    and (if own < condition { given <= asked } else { given >= asked })
+    and (own == cause.condition or every other in corrections {
+      is_distant(curve, reach, other, condition) or past_reach(curve, reach, other, own) >= 0
+    })
 }
 
 // Leaving out any corrections that an answer doesn't name gives the same setting.

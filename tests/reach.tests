@@ -76,3 +76,37 @@ test "corrections that reach each other are joined directly" {
   learner = taught(diagonal(), [(400, 45), (500, 55)])
   expect learner.setting("", 450) == 50 and named(learner, 450) == [400, 500]
 }
+
+type Light = Int where 0 <= it <= 100
+type Brightness = Int where 0 <= it <= 100
+
+// Few choices leave gaps that are wide enough to have a part that only one of them reaches.
+type Choices = List<(Light, Brightness)> where it.size <= 6
+
+// On this default a condition is its own setting, and the reach is 15.
+fn identity() -> Curve { Curve([(0, 0), (100, 100)], 0, 100) }
+
+fn reaches(choice: (Int, Int), lux: Int) -> Bool {
+  min(choice.0, choice.1) - 15 <= lux <= max(choice.0, choice.1) + 15
+}
+
+fn in_force(learner: Learner) -> List<(Int, Int)> {
+  learner.corrections("").map(held => (held.condition, Int(held.setting))).sorted()
+}
+
+test "a correction is only named beyond its reach if the setting depends on it" (choices: Choices) {
+  learner = taught(identity(), choices.map(((lux, chosen)) => (Int(lux), Int(chosen))))
+  held = in_force(learner)
+  for lux in 0..=100 {
+    near = held.filter(choice => reaches(choice, lux))
+    for far in held {
+      if near.has(far) or not named(learner, lux).has(far.0) { continue }
+
+      // Without it, either nothing or one of the others takes its place.
+      rivals = [near] + held.filter(other => other != far).map(other => near + [other])
+      expect rivals.any(
+        rival => taught(identity(), rival).setting("", lux) != learner.setting("", lux)
+      )
+    }
+  }
+}
