@@ -1,16 +1,14 @@
 # Notes
 
 ## Open questions
-- **What is "nearby"?** Light spans five orders of magnitude and road noise a few dozen decibels, so no distance in conditions suits both. Here, two conditions are near when the default gives them similar settings. So where the default is level, a lone correction moves that whole stretch.
-- **Should contexts learn from each other?** Here they don't. Each one starts from the default.
-- **Should removing a correction bring back those that it retired?** Here it doesn't, or removing every listed correction wouldn't restore the default.
+- **May a correction that spares a bend from giving way be named beyond its reach?** On a default from (0, 0) to (1000, 100), 45 at 200 and 65 at 900 clash, so 610 gives 55 and not 54. Adding 45 at 440, which only reaches to 600, ends the clash. Since the curve gives way no further than order needs, 610 goes back to 54. That answer depends on the correction at 440, so by rule 7 it's named there.
 
 ## Rules that must always hold
-1. Right after I correct it, the same condition and context give exactly what I chose.
+1. Right after I correct it, and while that correction is in force, the same condition and context give exactly what I chose.
 2. A higher condition never gives me a lower setting.
 3. I never get a setting outside the range.
 4. Once all my corrections are removed, I get exactly the default.
-5. My correction leaves distant conditions and other contexts alone.
+5. Beyond its own reach, my correction changes a setting only by retiring another, or to keep the curve in order. It leaves other contexts alone.
 6. A flurry counts as one correction, and I lose an older one only if it contradicts where I ended up.
 7. The corrections that are named for an answer are all that it depends on.
 
@@ -22,4 +20,5 @@
 - Corrections don't expire with age.
 - The curve may be level, so equal settings at different conditions don't contradict each other.
 - Settings are rounded to the nearest step, and a half goes up.
+- A reach includes its two ends.
 - An explanation names the nearest corrections that reach the condition, even where the setting comes out equal to the default.

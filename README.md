@@ -44,7 +44,10 @@ Numbers are whole, so that "exactly" means exactly. A condition is any Int, and 
 The default's *rise* is its last setting minus its first. To change a number below, pass something like `Options { flurry_gap: 3s }`.
 
 - **Merging.** An adjustment replaces the context's previous one if it comes within `flurry_gap` (10s) of it, and the default's settings for their conditions differ by no more than the reach.
-- **Bending.** A correction fades out over its reach, which is `reach_percent` (15) of the rise. With a rise of 100, turning 40 up to 50 affects the conditions for which the default gives 25 to 65. Two corrections whose reaches overlap are joined directly.
+- **Bending.** A correction fades out over its reach, which is `reach_percent` (15) of the rise. With a rise of 100, turning 40 up to 50 affects the conditions for which the default gives 25 to 65. Beyond that it has no say, except to keep order.
+- **Overlapping.** Where two neighbors' reaches overlap, the curve passes from one bend to the other across just the conditions that both reach. Two that each reach the other's condition are joined directly.
+- **Giving way.** Two bends can't both be kept if the lower one enters their overlap higher than the upper one leaves it. Then they meet halfway between those two heights, or as near to that as the two chosen settings allow. The curve is level at that height until it rejoins each bend, and it doesn't matter which correction came first.
+- **Explaining.** An explanation names the nearest correction on each side, if it reaches the condition. One that doesn't is only named if the setting gives way to it, or would give way to a farther correction without it.
 - **Retiring.** A correction retires the older ones that would make the curve fall, and those at the same condition. Since sensors wobble, two conditions are the same if they're within `tolerance_percent` (5) of the larger, and the default's settings for them are within that share of the rise.
 
 A lookup or an adjustment takes time in proportion to the context's corrections, and the tolerance keeps those few. In one trial, 20,000 corrections between 0 and 100,000 lux left 84, and a lookup took 0.2 µs.
@@ -54,7 +57,8 @@ For every default and all options, even after a `load` (see bend.stet and proved
 - Any setting in the range is accepted, and the same condition and context then give exactly that setting. So does each correction for as long as it's in force.
 - A higher condition never gives a lower setting, and no setting is outside the range.
 - Removing every correction, one by one or by a reset, restores the default exactly. The default passes through the points that you gave.
-- A condition that's at least a step beyond every correction's reach gets the default. Adjusting or removing in one context changes no other.
+- A condition that's beyond every correction's reach gets the default. Adjusting or removing in one context changes no other.
+- While the corrections that reach a condition stay the same, making or removing others only changes its setting if it gives way for order, before or after. The curve is then level from there to a condition where a distant correction, by itself, asks for at least that much of a change.
 - Two adjustments at one condition, within the gap, make one correction, and the first one's value leaves no trace.
 - An adjustment reports each correction that it retires. Each of those would have made the curve fall, or had a condition within the tolerance of the new one.
 - An explanation gives the same setting as `setting`, and leaving out any of the corrections that it doesn't name wouldn't change that setting.
@@ -62,6 +66,8 @@ For every default and all options, even after a `load` (see bend.stet and proved
 
 ## What's only tested
 - The exact shape between points and corrections, longer flurries and where they end, and just which close conditions count as the same. These are compared with a plain model in tests/model.tests.
+- Bends that clash meet halfway, and the curve makes no jump across an overlap.
+- An explanation names no correction beyond its reach unless the setting depends on it.
 - Corrections that all go one way never move a setting the other way.
 - What's saved loads back the same, and a learner doesn't give two corrections one id.
 

@@ -1,6 +1,6 @@
 // Laws about several calls, stated through the package's own interface. Users can't import this.
 
-import ./bend { Correction, Learner }
+import ./bend { Learner }
 import ./src/shape
 
 pub proof fn never_slopes_the_wrong_way(learner: Learner, context: Text, low: Int, high: Int) {
@@ -55,19 +55,11 @@ pub proof fn distant_corrections_only_keep_order(
   }
 
   claim if one.setting(context, condition) > other.setting(context, condition) {
-    any cause: Correction {
-      any own: Int {
-        shape.gives_way(
-          curve,
-          reach,
-          if own < condition { these } else { those },
-          condition,
-          cause,
-          own,
-        )
-      }
-    }
+    shape.is_held_up(curve, reach, these, condition)
+      or shape.is_held_down(curve, reach, those, condition)
   }
+
+  shape.distant_corrections_only_keep_order(curve, reach, these, those, condition)
 }
 
 // A learner that has lost any of the corrections that an answer doesn't name gives the same

@@ -1,4 +1,4 @@
-// The shape of the learned curve around one correction, and between two.
+// The shape of the learned curve around one correction.
 //
 // A bump stretches and squeezes the default's own levels. It therefore keeps the default's shape,
 // and needs no scale for conditions, which may be as uneven as lux or as even as decibels.
@@ -41,7 +41,8 @@ pub fn Bump.new(curve: Curve, reach_percent: ReachPercent, correction: Correctio
 pub fn Bump.fade_in(self, base: Level) -> SafeInt {
   require @start <= base <= @base, @start < @base, @start <= @chosen
   claim @start <= result <= @chosen
-  claim if @chosen >= @base { result >= base } else { result <= base }
+  claim if @chosen >= @base { result >= base }
+  claim if @chosen <= @base { result <= base }
 
   line.height(@start, @start, @base, @chosen, base)
 }
@@ -50,47 +51,23 @@ pub fn Bump.fade_in(self, base: Level) -> SafeInt {
 pub fn Bump.fade_out(self, base: Level) -> SafeInt {
   require @base <= base <= @end, @base < @end, @chosen <= @end
   claim @chosen <= result <= @end
-  claim if @chosen >= @base { result >= base } else { result <= base }
+  claim if @chosen >= @base { result >= base }
+  claim if @chosen <= @base { result <= base }
 
   line.height(@base, @chosen, @end, @end, base)
 }
 
-// The learned level between two corrections that are joined directly. It follows the default's
-// shape for as much as the default rises. Any more is spread evenly over the conditions, so that it
-// doesn't come as a cliff where the default is mostly level.
-pub fn bridge(from: Bump, to: Bump, condition: Int, base: Level) -> SafeInt {
-  require from.correction.condition < condition < to.correction.condition
-  require from.base <= base <= to.base, from.chosen <= to.chosen
-  claim from.chosen <= result <= to.chosen
-
-  rise = to.chosen - from.chosen
-  shared_rise = min(rise, to.base - from.base)
-  shaped = if shared_rise == 0 { 0 } else { line.height(from.base, 0, to.base, shared_rise, base) }
-  spread = line.height(
-    from.correction.condition,
-    0,
-    to.correction.condition,
-    rise - shared_rise,
-    condition,
-  )
-  from.chosen + shaped + spread
+// What's true of any bump on this curve, whatever its reach.
+pub spec fn Bump.is_on(self, curve: Curve) -> Bool {
+  @base == curve.level(@correction.condition)
+    and @start < @base < @end
+    and @start <= @chosen <= @end
+    and (if @chosen < @base { @start >= to_level(curve.limits.lowest) })
+    and (if @chosen > @base { @end <= to_level(curve.limits.highest) })
 }
 
 pub proof fn fades_never_fall(bump: Bump, low: Level, high: Level) {
   require low <= high, bump.start < bump.base < bump.end, bump.start <= bump.chosen <= bump.end
   claim if bump.start <= low and high <= bump.base { bump.fade_in(low) <= bump.fade_in(high) }
   claim if bump.base <= low and high <= bump.end { bump.fade_out(low) <= bump.fade_out(high) }
-}
-
-pub proof fn bridge_never_falls(
-  from: Bump,
-  to: Bump,
-  low: Int,
-  low_base: Level,
-  high: Int,
-  high_base: Level,
-) {
-  require from.correction.condition < low <= high < to.correction.condition
-  require from.base <= low_base <= high_base <= to.base, from.chosen <= to.chosen
-  claim bridge(from, to, low, low_base) <= bridge(from, to, high, high_base)
 }

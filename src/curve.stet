@@ -99,6 +99,31 @@ internal fn Curve.level(self, condition: Int) -> Level {
   line.height(from.condition, to_level(from.setting), to.condition, to_level(to.setting), condition)
 }
 
+// The condition at which the default first climbs to a level.
+internal fn Curve.first_at_level(self, level: SafeInt) -> Int {
+  proved require to_level(@points[0].setting) < level <= to_level(@points[@points.size - 1].setting)
+  claim never panics
+  claim result > Int.min_value() and @level(result - 1) < level <= @level(result)
+  claim every condition: Int { (condition < result) == (@level(condition) < level) } by {
+    if condition < result {
+      default_never_falls(self, condition, result - 1)
+    } else {
+      default_never_falls(self, result, condition)
+    }
+  }
+
+  next = @points.find_where(point => to_level(point.setting) >= level)
+    else panic("the last point is high enough")
+  (from, to) = (@points[next - 1], @points[next])
+  line.first_at_height(
+    from.condition,
+    to_level(from.setting),
+    to.condition,
+    to_level(to.setting),
+    level,
+  )
+}
+
 // A share of the rise from the first point to the last, in levels.
 internal fn Curve.percent_of_rise(self, percent: Percent) -> Int {
   claim 0 <= result <= 1 << 48 and (result > 0) == (percent > 0)
@@ -118,4 +143,11 @@ fn Curve.first_beyond(self, condition: Int) -> Size {
 pub proof fn default_never_falls(curve: Curve, low: Int, high: Int) {
   require low <= high
   claim curve.level(low) <= curve.level(high)
+}
+
+pub proof fn only_earlier_is_lower(curve: Curve, level: SafeInt, condition: Int) {
+  require to_level(curve.points[0].setting)
+    < level
+    <= to_level(curve.points[curve.points.size - 1].setting)
+  claim (condition < curve.first_at_level(level)) == (curve.level(condition) < level)
 }

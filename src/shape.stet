@@ -2,9 +2,10 @@
 
 part shape_laws
 
-import ./bump { Bump, ReachPercent, bridge, bridge_never_falls, fades_never_fall }
+import ./bump { Bump, ReachPercent, fades_never_fall }
 import ./correction { Correction, are_consistent }
-import ./curve { Curve, Setting, default_never_falls, nearest_setting, to_level }
+import ./curve { Curve, Level, Setting, default_never_falls, nearest_setting, to_level }
+import ./overlap
 
 // A setting, and where it came from.
 pub data Answer {
@@ -17,14 +18,21 @@ pub data Answer {
 
 // The part of the learned curve that a condition is on. A setting and its explanation both come
 // from this, so that they can't disagree.
-type Piece = unbent | exact(Bump) | fade_in(Bump) | fade_out(Bump) | bridge(Bump, Bump)
+type Piece = unbent | exact(Bump) | fade_in(Bump) | fade_out(Bump) | overlap(Bump, Bump)
 
 fn Piece.corrections(self) -> List<Correction> {
   match self {
     :unbent => []
     :exact(only) | :fade_in(only) | :fade_out(only) => [only.correction]
-    :bridge(from, to) => [from.correction, to.correction]
+    :overlap(from, to) => [from.correction, to.correction]
   }
+}
+
+// Of two overlapping neighbors, the one that reaches this level of the default, if the other
+// doesn't.
+fn Piece.only_one_in_reach(self, base: Level) -> Correction? {
+  :overlap(from, to) = self else return none
+  if base < to.start { from.correction } else if base > from.end { to.correction } else { none }
 }
 
 pub fn setting(
@@ -49,13 +57,38 @@ pub fn explain(
   condition: Int,
 ) -> Answer {
   proved require are_consistent(corrections, curve.limits)
+  claim never panics
   claim every named in result.shaped_by { corrections.has(named) }
 
-  Answer {
-    setting: setting(curve, reach, corrections, condition),
-    default_setting: curve.setting(condition),
-    shaped_by: Gap.around(corrections, condition).piece(curve, reach, condition).corrections(),
+  learned = setting(curve, reach, corrections, condition)
+  piece = Gap.around(corrections, condition).piece(curve, reach, condition)
+
+  // Beyond its reach, a neighbor only matters if the curve gives way to it, or would give way to a
+  // farther correction without it.
+  shaped_by = if piece.only_one_in_reach(curve.level(condition)) is some(near)
+      and settles(curve, reach, corrections, near, condition, learned) {
+    [near]
+  } else {
+    piece.corrections()
   }
+
+  Answer { setting: learned, default_setting: curve.setting(condition), shaped_by }
+}
+
+// Whether `near` gives this setting both alone and beside any one of the others.
+fn settles(
+  curve: Curve,
+  reach: ReachPercent,
+  corrections: [Correction],
+  near: Correction,
+  condition: Int,
+  learned: Setting,
+) -> Bool {
+  proved require are_consistent(corrections, curve.limits) and corrections.has(near)
+  claim result
+    == every other in corrections { setting(curve, reach, [near, other], condition) == learned }
+
+  corrections.all(other => setting(curve, reach, [near, other], condition) == learned)
 }
 
 fn level(curve: Curve, reach: ReachPercent, corrections: [Correction], condition: Int) -> SafeInt {
@@ -94,7 +127,7 @@ fn Gap.piece(self, curve: Curve, reach: ReachPercent, condition: Int) -> Piece {
   // so it has to be named there.
   match (below, above) {
     (some(from), _) if from.correction.condition == condition => :exact(from)
-    (some(from), some(to)) if from.end > to.start => :bridge(from, to)
+    (some(from), some(to)) if from.end > to.start => :overlap(from, to)
     (some(from), _) if base <= from.end => :fade_out(from)
     (_, some(to)) if base >= to.start => :fade_in(to)
     else => :unbent
@@ -103,6 +136,7 @@ fn Gap.piece(self, curve: Curve, reach: ReachPercent, condition: Int) -> Piece {
 
 fn Gap.level(self, curve: Curve, reach: ReachPercent, condition: Int) -> SafeInt {
   proved require @fits(curve) and @has(condition)
+  claim never panics
   claim to_level(@below?.setting else curve.limits.lowest) <= result
   claim result <= to_level(@above?.setting else curve.limits.highest)
 
@@ -114,7 +148,7 @@ fn Gap.level(self, curve: Curve, reach: ReachPercent, condition: Int) -> SafeInt
     :exact(bump) => bump.chosen
     :fade_in(bump) => bump.fade_in(base)
     :fade_out(bump) => bump.fade_out(base)
-    :bridge(from, to) => bridge(from, to, condition, base)
+    :overlap(from, to) => overlap.level(curve, from, to, condition, base)
   }
 }
 

@@ -32,7 +32,8 @@ test "a correction at the end of the default holds beyond it" {
 }
 
 test "close corrections are joined, and distant ones return to the default in between" {
-  expect settings(diagonal(), [(30, 40), (60, 70)], [40, 50]) == [50, 60]
+  expect settings(diagonal(), [(30, 40), (50, 60)], [35, 45]) == [45, 55]
+  expect settings(diagonal(), [(30, 40), (60, 70)], [40, 50]) == [47, 58]
   expect settings(diagonal(), [(10, 20), (80, 90)], [40, 50, 60]) == [40, 50, 60]
 }
 

@@ -68,16 +68,42 @@ fn Entry.offset(self, light: Int) -> F64 {
   (F64(@chosen) - peak) * max(0.0, (edge - here) / (edge - peak))
 }
 
+fn Entry.alone(self, light: Int) -> F64 { default_at(light) + @offset(light) }
+
+// Between neighbors whose windows overlap, a has its way up to `left`, and b from `right` on.
+fn between(a: Entry, b: Entry, light: Int) -> F64 {
+  lights = List.filled_by(b.light - a.light + 1, step => a.light + step)
+  left = if default_at(a.light) >= b.window().0 {
+    a.light
+  } else {
+    lights.last_where(at => default_at(at) <= b.window().0) else panic("a's light is one")
+  }
+
+  right = if default_at(b.light) <= a.window().1 {
+    b.light
+  } else {
+    lights.first_where(at => default_at(at) >= a.window().1) else panic("b's light is one")
+  }
+
+  (wanted, given) = (b.alone(right) - a.alone(left), default_at(right) - default_at(left))
+  if wanted < 0.0 {
+    flat = (a.alone(left) + wanted / 2.0).clamp(F64(a.chosen), F64(b.chosen))
+    if light <= left { return min(a.alone(light), flat) }
+    return if light >= right { max(b.alone(light), flat) } else { flat }
+  }
+
+  if light <= left { return a.alone(light) }
+  if light >= right { return b.alone(light) }
+  climbed = default_at(light) - default_at(left)
+  if wanted < given { return a.alone(left) + climbed * wanted / given }
+  a.alone(left) + climbed + (wanted - given) * F64(light - left) / F64(right - left)
+}
+
 fn learned_at(entries: [Entry], light: Int) -> F64 {
   below = entries.filter(entry => entry.light <= light).sorted_by(entry => -entry.light)
   above = entries.filter(entry => entry.light > light).sorted_by(entry => entry.light)
   if below.first() is some(a) and above.first() is some(b) and a.window().1 > b.window().0 {
-    (wanted, given) = (F64(b.chosen - a.chosen), default_at(b.light) - default_at(a.light))
-    climbed = default_at(light) - default_at(a.light)
-    if wanted < given { return F64(a.chosen) + climbed * wanted / given }
-    return F64(a.chosen)
-      + climbed
-      + (wanted - given) * F64(light - a.light) / F64(b.light - a.light)
+    return between(a, b, light)
   }
 
   default_at(light)

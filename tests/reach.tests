@@ -77,6 +77,26 @@ test "corrections that reach each other are joined directly" {
   expect learner.setting("", 450) == 50 and named(learner, 450) == [400, 500]
 }
 
+test "bends that can't both be kept meet halfway, whichever came first" {
+  learner = taught(diagonal(), each([(200, 45), (900, 65)], [(900, 65), (200, 45)]))
+  expect settings(learner, [440, 490, 550, 610, 660]) == [54, 55, 55, 55, 56]
+  expect [440, 490, 610, 660].map(lux => named(learner, lux))
+    == [[200], [200, 900], [200, 900], [900]]
+}
+
+test "bends don't give way if they only clash between two whole conditions" {
+  curve = Curve([(0, 0), (1, 30), (2, 90), (3, 100)], 0, 100)
+  expect taught(curve, [(0, 35)]).setting("", 1) == 44
+  expect taught(curve, [(3, 50)]).setting("", 2) == 48
+  expect settings(taught(curve, [(0, 35), (3, 50)]), [1, 2]) == [44, 48]
+}
+
+test "a correction that spares a bend from giving way is named there" {
+  learner = taught(diagonal(), [(200, 45), (900, 65), (440, 45)])
+  expect learner.setting("", 610) == 54 and named(learner, 610) == [440, 900]
+  expect learner.setting("", 660) == 56 and named(learner, 660) == [900]
+}
+
 type Light = Int where 0 <= it <= 100
 type Brightness = Int where 0 <= it <= 100
 
@@ -107,6 +127,21 @@ test "a correction is only named beyond its reach if the setting depends on it" 
       expect rivals.any(
         rival => taught(identity(), rival).setting("", lux) != learner.setting("", lux)
       )
+    }
+  }
+}
+
+// No lone bend on this default climbs a whole step in one lux.
+test "the curve skips no step, unless two choices are too close to fit them all" (
+  choices: Choices,
+) {
+  learner = taught(diagonal(), choices.map(((lux, chosen)) => (lux * 10, Int(chosen))))
+  held = in_force(learner)
+  for at in 1..held.size {
+    (from, to) = (held[at - 1], held[at])
+    steepest = (to.1 - from.1).ceil_div(to.0 - from.0)
+    for lux in from.0..to.0 {
+      expect learner.setting("", lux + 1) - learner.setting("", lux) <= steepest
     }
   }
 }
