@@ -19,12 +19,9 @@ pub proof fn never_falls(curve: Curve, from: Bump, to: Bump, low: Int, high: Int
     <= level(curve, from, to, high, curve.level(high))
 
   (first, last) = (first_pier(curve, from, to), last_pier(curve, from, to))
-  default_never_falls(curve, from.correction.condition, low)
   default_never_falls(curve, low, high)
-  default_never_falls(curve, high, to.correction.condition)
   fades_never_fall(from, curve.level(low), curve.level(high))
   fades_never_fall(to, curve.level(low), curve.level(high))
-  piers_are_in_order(curve, from, to)
   if low <= first.condition {
     default_never_falls(curve, low, first.condition)
     fades_never_fall(from, curve.level(low), first.base)
@@ -104,7 +101,6 @@ pub proof fn upper_is_kept_or_leveled(curve: Curve, from: Bump, to: Bump, condit
   }
 
   last = last_pier(curve, from, to)
-  piers_are_in_order(curve, from, to)
   only_earlier_is_lower(curve, from.end, condition)
   default_never_falls(curve, last.condition, condition)
   fades_never_fall(to, last.base, base)

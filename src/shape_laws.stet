@@ -6,9 +6,7 @@ proof fn gap_never_falls(gap: Gap, curve: Curve, reach: ReachPercent, low: Int, 
   require gap.fits(curve), gap.has(low), gap.has(high), low <= high
   claim gap.level(curve, reach, low) <= gap.level(curve, reach, high)
 
-  default_never_falls(curve, gap.below?.condition else low, low)
   default_never_falls(curve, low, high)
-  default_never_falls(curve, high, gap.above?.condition else high)
   match gap.piece(curve, reach, low) {
     :unbent | :exact(_) => {}
     :fade_in(bump) | :fade_out(bump) => fades_never_fall(bump, curve.level(low), curve.level(high))
@@ -96,9 +94,7 @@ pub proof fn stays_local(
   claim setting(curve, reach, corrections, condition) == curve.setting(condition)
 
   gap = Gap.around(corrections, condition)
-  prove gap.within_reach(curve, reach, condition) == Gap { below: none, above: none }
   reach_is_the_bump(gap, curve, reach, condition)
-  prove gap.piece(curve, reach, condition) == :unbent
 }
 
 // Whether a condition gives way to a distant correction, and no further than order needs. The curve
