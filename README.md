@@ -58,7 +58,7 @@ For every default and all options, even after a `load` (see bend.stet and proved
 - A higher condition never gives a lower setting, and no setting is outside the range.
 - Removing every correction, one by one or by a reset, restores the default exactly. The default passes through the points that you gave.
 - A condition that's beyond every correction's reach gets the default. Adjusting or removing in one context changes no other.
-- While the corrections that reach a condition stay the same, making or removing others only changes its setting if it gives way for order, before or after. The curve is then level from there to a condition where a distant correction, by itself, asks for at least that much of a change.
+- While the corrections that reach a condition stay the same, making or removing others only changes its setting if it gives way for order, before or after. The curve is then level from there into a distant correction's reach, and is held no higher, or no lower, than that correction alone would have it.
 - Two adjustments at one condition, within the gap, make one correction, and the first one's value leaves no trace.
 - An adjustment reports each correction that it retires. Each of those would have made the curve fall, or had a condition within the tolerance of the new one.
 - An explanation gives the same setting as `setting`, and leaving out any of the corrections that it doesn't name wouldn't change that setting.

@@ -1,6 +1,6 @@
 // Puts the learned curve together from the default and one context's corrections.
 
-part shape_laws
+part reach_laws, shape_laws
 
 import ./bump { Bump, ReachPercent, fades_never_fall }
 import ./correction { Correction, are_consistent }
