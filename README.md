@@ -47,7 +47,7 @@ The default's *rise* is its last setting minus its first. To change a number bel
 - **Bending.** A correction fades out over its reach, which is `reach_percent` (15) of the rise. With a rise of 100, turning 40 up to 50 affects the conditions for which the default gives 25 to 65. Beyond that it has no say, except to keep order.
 - **Overlapping.** Where two neighbors' reaches overlap, the curve passes from one bend to the other across just the conditions that both reach. Two that each reach the other's condition are joined directly.
 - **Giving way.** Two bends can't both be kept if the lower one enters their overlap higher than the upper one leaves it. Then they meet halfway between those two heights, or as near to that as the two chosen settings allow. The curve is level at that height until it rejoins each bend, and it doesn't matter which correction came first.
-- **Explaining.** An explanation names the nearest correction on each side, if it reaches the condition. One that doesn't is only named if the setting gives way to it, or would give way to a farther correction without it.
+- **Explaining.** An explanation names the nearest correction on each side, if it reaches the condition. One that doesn't is only named if the setting gives way to it, or would give way to a farther correction without it. At a correction's own condition, it names just that one.
 - **Retiring.** A correction retires the older ones that would make the curve fall, and those at the same condition. Since sensors wobble, two conditions are the same if they're within `tolerance_percent` (5) of the larger, and the default's settings for them are within that share of the rise.
 
 A lookup or an adjustment takes time in proportion to the context's corrections, and the tolerance keeps those few. In one trial, 20,000 corrections between 0 and 100,000 lux left 84, and a lookup took 0.2 µs.
