@@ -51,6 +51,7 @@ pub type Learner {
   last_id: Int,
 }
   claim every _, history in @histories { history.is_sound(@default_curve.limits) }
+  claim every _, history in @histories { not history.corrections.is_empty() }
   claim every method {
     @default_curve == old @default_curve and @options == old @options
   }
@@ -122,7 +123,11 @@ pub fn Learner.corrections(self, context: Str) -> [Correction] {
 }
 
 // The contexts that have corrections, sorted by name.
-pub fn Learner.contexts(self) -> List<Text> { @histories.keys().sorted() }
+pub fn Learner.contexts(self) -> List<Text> {
+  claim every context: Text { result.has(context) == not @corrections(context).is_empty() }
+
+  @histories.keys().sorted()
+}
 
 // Removes a correction, and returns whether it was in force. Those that it retired stay retired.
 pub fn Learner.remove(edit self, context: Str, id: CorrectionId) -> Bool {
@@ -133,7 +138,7 @@ pub fn Learner.remove(edit self, context: Str, id: CorrectionId) -> Bool {
   edit history = @histories.get(context) else return false
   was_in_force = history.corrections.any(held => held.id == id)
   history.remove(id)
-  if history.corrections.is_empty() { @reset_context(context) }
+  if history.corrections.is_empty() { _ = @histories.swap_remove(context) }
   was_in_force
 }
 

@@ -175,6 +175,13 @@ test "damaged text is refused" {
   expect learner.load(saved_sample.replace(good, bad)) fails :malformed(_)
 }
 
+test "a saved context with no corrections is refused" {
+  var learner = diagonal()
+  text = saved_sample.replace(`"reading"`, `"video":{"corrections":[]},"reading"`)
+  expect learner.load(text) fails :malformed("a context has no corrections")
+  expect learner.contexts().is_empty()
+}
+
 test "the finest and farthest times are saved exactly" {
   var learner = diagonal(), loaded = diagonal()
   _ = learner.adjust("", Int.min_value(), 50, after(1us * each(1, 1 << 59, -(1 << 59))))

@@ -27,12 +27,16 @@ const highest_id = 1 << 62
 
 pub fn read(text: [u8], limits: Limits) -> Saved fails LoadError {
   claim if succeeds {
-    every _, history in result.contexts { history.is_sound(limits) }
+    every _, history in result.contexts {
+      history.is_sound(limits) and not history.corrections.is_empty()
+    }
   }
 
   saved = json.decode_saved<Saved>(text) catch e { fail LoadError.malformed("{e}") }
   if not (0 <= saved.last_id <= highest_id) { fail :malformed("last_id is out of range") }
   for context, history in saved.contexts {
+    // A learner drops a context along with its last correction, so this text has lost some.
+    if history.corrections.is_empty() { fail :malformed("a context has no corrections") }
     if not history.has_ids_up_to(saved.last_id) { fail :malformed("an id is above last_id") }
     if not history.is_usable(limits) { fail :unusable(context) }
   }
