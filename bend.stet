@@ -13,6 +13,7 @@ import ./src/bump
 import ./src/correction
 import ./src/curve
 import ./src/history { History }
+import ./src/ids
 import ./src/options
 import ./src/saved { Saved }
 import ./src/shape
@@ -52,6 +53,7 @@ pub type Learner {
 }
   claim every _, history in @histories { history.is_sound(@default_curve.limits) }
   claim every _, history in @histories { not history.corrections.is_empty() }
+  claim ids.are_unique(@histories) and ids.are_up_to(@histories, @last_id)
   claim every method {
     @default_curve == old @default_curve and @options == old @options
   }
@@ -119,6 +121,8 @@ pub fn Learner.adjust(edit self, context: Str, condition: Int, setting: Int, at:
 
 // A context's corrections that are in force, oldest first.
 pub fn Learner.corrections(self, context: Str) -> [Correction] {
+  claim every held in result { @remembers(context, held.id) }
+
   if @histories.get(context) is some(history) { history.corrections } else { [] }
 }
 
@@ -133,7 +137,7 @@ pub fn Learner.contexts(self) -> List<Text> {
 pub fn Learner.remove(edit self, context: Str, id: CorrectionId) -> Bool {
   claim result == (old self).corrections(context).any(held => held.id == id)
   claim @corrections(context) == (old self).corrections(context).filter(held => held.id != id)
-  claim @differs_only_in(context, old self)
+  claim not @remembers(context, id) and @differs_only_in(context, old self)
 
   edit history = @histories.get(context) else return false
   was_in_force = history.corrections.any(held => held.id == id)
@@ -169,6 +173,11 @@ pub fn Learner.load(edit self, text: [u8]) fails LoadError {
   loaded = saved.read(text, @default_curve.limits)
   @last_id = max(@last_id, loaded.last_id)
   @histories = loaded.contexts
+}
+
+// Whether a correction is in force, or a flurry could yet bring it back.
+spec fn Learner.remembers(self, context: Str, id: CorrectionId) -> Bool {
+  @histories.get(context) is some(history) and history.has_id(id)
 }
 
 spec fn Learner.differs_only_in(self, context: Str, before: Learner) -> Bool {

@@ -182,6 +182,53 @@ test "a saved context with no corrections is refused" {
   expect learner.contexts().is_empty()
 }
 
+// A list of saved corrections, from (id, condition) pairs.
+fn saved_list(pairs: [(Int, Int)]) -> Text {
+  json.encode(pairs.map(((id, condition)) => Correction {
+    id: CorrectionId(id),
+    condition,
+    setting: 50,
+    at: after(0s),
+  }))
+}
+
+test "saved corrections that share an id are refused" {
+  first = (1, 200)
+  twin = (1, 400)
+  second = (2, 600)
+  (in_force, before_flurry, elsewhere) = each(
+    (saved_list([first, twin]), "null", saved_list([second])),
+    (saved_list([first, first]), "null", saved_list([second])),
+    (saved_list([first]), "null", saved_list([twin])),
+
+    // In these, it would take one more adjustment to put both in force.
+    (saved_list([first]), saved_list([twin]), saved_list([second])),
+    (saved_list([first]), saved_list([first]), saved_list([second])),
+    (saved_list([second]), saved_list([first, twin]), saved_list([(3, 800)])),
+    (saved_list([second]), saved_list([first]), saved_list([twin])),
+  )
+  text = `{"last_id":3,"contexts":{"reading":{"corrections":`
+    + in_force
+    + `,"before_flurry":`
+    + before_flurry
+    + `},"video":{"corrections":`
+    + elsewhere
+    + "}}}"
+  var learner = diagonal()
+  expect learner.load(text) fails :malformed("two corrections have the same id")
+  expect learner == diagonal()
+}
+
+test "saved ids may be in any order, and new ones are above them and the learner's own" {
+  (made, next_id) = each((0, 4), (5, 6))
+  var learner = diagonal()
+  for hour in 0..made { _ = learner.adjust("", 400, 50, after(1h * hour)) }
+  learner.load(
+    `{"last_id":3,"contexts":{"":{"corrections":` + saved_list([(3, 200), (1, 400)]) + "}}}"
+  )
+  expect learner.adjust("", 800, 80, after(9h)).correction.id == CorrectionId(next_id)
+}
+
 test "the finest and farthest times are saved exactly" {
   var learner = diagonal(), loaded = diagonal()
   _ = learner.adjust("", Int.min_value(), 50, after(1us * each(1, 1 << 59, -(1 << 59))))

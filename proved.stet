@@ -1,6 +1,6 @@
 // Laws about several calls, stated through the package's own interface. Users can't import this.
 
-import ./bend { Learner }
+import ./bend { CorrectionId, Learner }
 import ./src/shape
 
 pub proof fn never_slopes_the_wrong_way(learner: Learner, context: Text, low: Int, high: Int) {
@@ -84,6 +84,20 @@ pub proof fn an_explanation_is_complete(
     lesser.corrections(context),
     condition,
   )
+}
+
+pub proof fn no_two_corrections_share_an_id(learner: Learner, one: Text, other: Text) {
+  claim every i, a in learner.corrections(one) {
+    every j, b in learner.corrections(other) {
+      if a.id == b.id { one == other and i == j }
+    }
+  }
+}
+
+pub fn a_removal_takes_just_one(edit learner: Learner, context: Str, id: CorrectionId) -> Bool {
+  claim learner.corrections(context).size == (old learner).corrections(context).size - Int(result)
+
+  learner.remove(context, id)
 }
 
 pub fn removing_each_restores_the_default(edit learner: Learner, context: Str) {

@@ -31,3 +31,18 @@ fn Correction.can_stand_with(self, other: Correction) -> Bool {
     or @condition > other.condition
     or (@condition < other.condition and @setting <= other.setting)
 }
+
+pub spec fn have_distinct_ids(corrections: [Correction]) -> Bool {
+  corrections.all_distinct(held => held.id)
+}
+
+// The same test, for corrections that come from outside.
+pub fn repeat_an_id(corrections: [Correction]) -> Bool {
+  claim result == not have_distinct_ids(corrections)
+
+  for at, held in corrections {
+    if corrections[..at].any(earlier => earlier.id == held.id) { return true }
+  }
+
+  false
+}

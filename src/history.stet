@@ -1,7 +1,9 @@
 // One context's corrections, and the rules for which of them are kept.
 
 import json { Json }
-import ./correction { Correction, CorrectionId, are_consistent, fit_one_curve }
+import ./correction {
+  Correction, CorrectionId, are_consistent, fit_one_curve, have_distinct_ids, repeat_an_id,
+}
 import ./curve { Curve, Limits, Percent }
 import ./options { Options }
 
@@ -41,12 +43,35 @@ pub fn History.is_usable(self, limits: Limits) -> Bool {
     and @corrections.all(kept => earlier.has(kept) or @corrections.last() == kept)
 }
 
-pub fn History.has_ids_up_to(self, last_id: Int) -> Bool {
-  if @before_flurry is some(earlier) and earlier.any(held => Int(held.id) > last_id) {
-    return false
-  }
+// Whether a correction has this id, counting those that a flurry has only set aside.
+pub spec fn History.has_id(self, id: CorrectionId) -> Bool {
+  (any held in @corrections { held.id == id })
+    or (@before_flurry is some(earlier) and any held in earlier { held.id == id })
+}
 
-  @corrections.all(held => Int(held.id) <= last_id)
+pub fn History.ids(self) -> List<CorrectionId> {
+  claim every id: CorrectionId { result.has(id) == @has_id(id) }
+
+  in_force = @corrections.map(held => held.id)
+  earlier = @before_flurry else return in_force
+  in_force + earlier.map(held => held.id)
+}
+
+// No two corrections in force have one id, and that stays so whichever ones the flurry brings back.
+pub spec fn History.has_distinct_ids(self) -> Bool {
+  have_distinct_ids(@corrections)
+    and if @before_flurry is some(earlier) {
+      have_distinct_ids(earlier) and every held in earlier { @corrections.last()?.id != held.id }
+    }
+}
+
+// The same test, for a history that comes from outside.
+pub fn History.repeats_an_id(self) -> Bool {
+  claim result == not @has_distinct_ids()
+
+  if repeat_an_id(@corrections) { return true }
+  earlier = @before_flurry else return false
+  repeat_an_id(earlier) or earlier.any(held => @corrections.last()?.id == held.id)
 }
 
 // Adds an adjustment. If it continues a flurry, it takes that correction's place and id.
@@ -57,7 +82,13 @@ pub fn History.record(
   adjustment: Correction,
 ) -> Outcome {
   proved require @is_sound(curve.limits) and curve.limits.has(adjustment.setting)
+  proved require @has_distinct_ids() and not @has_id(adjustment.id)
   claim @is_sound(curve.limits) and @corrections.has(result.correction)
+  claim @has_distinct_ids()
+  claim every id: CorrectionId {
+    if @has_id(id) { (old self).has_id(id) or id == adjustment.id }
+  }
+
   claim result.correction == Correction { ..adjustment, id: result.correction.id }
 
   var correction = adjustment
@@ -83,6 +114,10 @@ pub fn History.remove(edit self, id: CorrectionId) {
   }
 
   claim @corrections == (old @corrections).filter(correction => correction.id != id)
+  claim if (old self).has_distinct_ids() { @has_distinct_ids() }
+  claim every left: CorrectionId {
+    if @has_id(left) { (old self).has_id(left) and left != id }
+  }
 
   if @corrections.last()?.id == id { @before_flurry = none }
   if edit @before_flurry is some(earlier) { earlier.retain(correction => correction.id != id) }

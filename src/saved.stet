@@ -4,6 +4,7 @@
 import json { Json }
 import ./curve { Limits }
 import ./history { History }
+import ./ids
 
 pub data Saved { last_id: Int, contexts: Map<Text, History> }
 
@@ -32,14 +33,23 @@ pub fn read(text: [u8], limits: Limits) -> Saved fails LoadError {
     }
   }
 
+  claim if succeeds {
+    ids.are_unique(result.contexts) and ids.are_up_to(result.contexts, result.last_id)
+  }
+
   saved = json.decode_saved<Saved>(text) catch e { fail LoadError.malformed("{e}") }
   if not (0 <= saved.last_id <= highest_id) { fail :malformed("last_id is out of range") }
   for context, history in saved.contexts {
     // A learner drops a context along with its last correction, so this text has lost some.
     if history.corrections.is_empty() { fail :malformed("a context has no corrections") }
-    if not history.has_ids_up_to(saved.last_id) { fail :malformed("an id is above last_id") }
+    if history.ids().any(id => Int(id) > saved.last_id) {
+      fail :malformed("an id is above last_id")
+    }
+
     if not history.is_usable(limits) { fail :unusable(context) }
   }
 
+  // Removing one of the two would take the other, or leave an app unsure which was meant.
+  if ids.has_repeat(saved.contexts) { fail :malformed("two corrections have the same id") }
   saved
 }
