@@ -53,7 +53,7 @@ pub type Learner {
 }
   claim every _, history in @histories { history.is_sound(@default_curve.limits) }
   claim every _, history in @histories { not history.corrections.is_empty() }
-  claim ids.are_unique(@histories) and ids.are_up_to(@histories, @last_id)
+  claim @last_id >= 0 and ids.are_unique(@histories) and ids.are_up_to(@histories, @last_id)
   claim every method {
     @default_curve == old @default_curve and @options == old @options
   }
@@ -137,10 +137,12 @@ pub fn Learner.contexts(self) -> List<Text> {
 pub fn Learner.remove(edit self, context: Str, id: CorrectionId) -> Bool {
   claim result == (old self).corrections(context).any(held => held.id == id)
   claim @corrections(context) == (old self).corrections(context).filter(held => held.id != id)
+  claim @corrections(context).size == (old self).corrections(context).size - Int(result)
   claim not @remembers(context, id) and @differs_only_in(context, old self)
 
   edit history = @histories.get(context) else return false
   was_in_force = history.corrections.any(held => held.id == id)
+  proof correction.an_id_picks_out_one(history.corrections, id)
   history.remove(id)
   if history.corrections.is_empty() { _ = @histories.swap_remove(context) }
   was_in_force
@@ -181,7 +183,12 @@ spec fn Learner.remembers(self, context: Str, id: CorrectionId) -> Bool {
 }
 
 spec fn Learner.differs_only_in(self, context: Str, before: Learner) -> Bool {
-  every other: Text {
-    other == context or @histories.get(other) == before.histories.get(other)
-  }
+  every other: Text { other == context or @agrees_with(before, other) }
 }
+
+// Whether a context has the same corrections in both, and the same flurry under way.
+internal spec fn Learner.agrees_with(self, other: Learner, context: Str) -> Bool {
+  @histories.get(context) == other.histories.get(context)
+}
+
+internal spec fn Learner.has_run_out_of_ids(self) -> Bool { @last_id > saved.highest_id }

@@ -157,6 +157,16 @@ test "saved corrections still hold on a new default" {
   expect learner.setting("reading", 200) == 30 and learner.setting("reading", 400) == 50
 }
 
+test "a correction that a flurry could bring back has to be in range too" {
+  var learner = diagonal(), narrower = Learner(Curve([(0, 0), (1000, 80)], 0, 80))
+  _ = learner.adjust("", 400, 90, after(0h))
+  _ = learner.adjust("", 400, 50, after(1h))
+  expect narrower.load(learner.save()) fails :unusable("")
+  _ = learner.adjust("", 400, 55, after(2h))
+  narrower.load(learner.save())
+  expect choices(narrower.corrections("")) == [(400, 55)]
+}
+
 test "saved corrections that would break a rule are refused" {
   (good, bad) = each((":50", ":101"), (":50", ":29"), (":400", ":200"))
   var learner = diagonal()

@@ -1,6 +1,6 @@
 // Laws about several calls, stated through the package's own interface. Users can't import this.
 
-import ./bend { CorrectionId, Learner }
+import ./bend { Learner }
 import ./src/shape
 
 pub proof fn never_slopes_the_wrong_way(learner: Learner, context: Text, low: Int, high: Int) {
@@ -94,12 +94,6 @@ pub proof fn no_two_corrections_share_an_id(learner: Learner, one: Text, other: 
   }
 }
 
-pub fn a_removal_takes_just_one(edit learner: Learner, context: Str, id: CorrectionId) -> Bool {
-  claim learner.corrections(context).size == (old learner).corrections(context).size - Int(result)
-
-  learner.remove(context, id)
-}
-
 pub fn removing_each_restores_the_default(edit learner: Learner, context: Str) {
   claim every condition: Int {
     learner.setting(context, condition) == (old learner).default_curve.setting(condition)
@@ -134,4 +128,25 @@ pub fn a_detour_leaves_no_trace(
   _ = direct.adjust(context, condition, chosen, end)
   last.correction.id == first.correction.id
     and wanderer.corrections(context) == direct.corrections(context)
+}
+
+// The two may have different defaults and options, and the loader may have corrections of its own.
+pub fn what_is_saved_loads_back(saver: Learner, edit loader: Learner) {
+  proved require not saver.has_run_out_of_ids()
+  require loader.default_curve.limits.lowest <= saver.default_curve.limits.lowest
+  require loader.default_curve.limits.highest >= saver.default_curve.limits.highest
+  claim succeeds
+  claim every context: Text {
+    loader.corrections(context) == saver.corrections(context) and loader.agrees_with(saver, context)
+  }
+
+  claim if loader.default_curve == saver.default_curve and loader.options == saver.options {
+    every context: Text {
+      every condition: Int {
+        loader.setting(context, condition) == saver.setting(context, condition)
+      }
+    }
+  }
+
+  loader.load(saver.save())
 }

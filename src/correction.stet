@@ -46,3 +46,11 @@ pub fn repeat_an_id(corrections: [Correction]) -> Bool {
 
   false
 }
+
+pub proof fn an_id_picks_out_one(corrections: [Correction], id: CorrectionId) {
+  require have_distinct_ids(corrections)
+  claim corrections.filter(held => held.id != id).size
+    == corrections.size - Int(corrections.any(held => held.id == id))
+
+  if corrections.size > 0 { an_id_picks_out_one(corrections[..corrections.size - 1], id) }
+}

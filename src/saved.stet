@@ -24,17 +24,22 @@ pub LoadError is Shown {
 }
 
 // No learner counts this far, and one that started much higher could overflow.
-const highest_id = 1 << 62
+pub const highest_id = 1 << 62
 
-pub fn read(text: [u8], limits: Limits) -> Saved fails LoadError {
-  claim if succeeds {
-    every _, history in result.contexts {
+// Whether a learner with these limits could hold it.
+spec fn Saved.fits(self, limits: Limits) -> Bool {
+  0 <= @last_id <= highest_id
+    and ids.are_unique(@contexts)
+    and ids.are_up_to(@contexts, @last_id)
+    and every _, history in @contexts {
       history.is_sound(limits) and not history.corrections.is_empty()
     }
-  }
+}
 
-  claim if succeeds {
-    ids.are_unique(result.contexts) and ids.are_up_to(result.contexts, result.last_id)
+pub fn read(text: [u8], limits: Limits) -> Saved fails LoadError {
+  claim if succeeds { result.fits(limits) }
+  claim every written: Saved {
+    if json.spells(text, written) and written.fits(limits) { succeeds and result == written }
   }
 
   saved = json.decode_saved<Saved>(text) catch e { fail LoadError.malformed("{e}") }
