@@ -92,6 +92,17 @@ test "a pause or a sudden change of condition ends a flurry" {
   expect learner.corrections("").size == count
 }
 
+test "the reach and the tolerance include their ends, whatever the default's fractions" {
+  curve = Curve([(1000, 0), (1100, each(7, 16, 100))], 0, 100)
+  (apart, pause, count) = each((15, 1s, 1), (16, 1s, 2), (5, 1h, 1), (6, 1h, 2))
+  for noise in 1000..=1080 {
+    var learner = Learner(curve)
+    _ = learner.adjust("", noise, 5, after(0s))
+    _ = learner.adjust("", noise + apart, 6, after(pause))
+    expect learner.corrections("").size == count
+  }
+}
+
 test "each context has its own flurry" {
   var learner = diagonal()
   _ = learner.adjust("music", 400, 45, after(0s))

@@ -1,5 +1,6 @@
 // The default curve, which says what to choose before anything has been learned.
 
+import ./fraction { Fraction }
 import ./line
 
 // A brightness, a volume or the like, in the device's own steps. It's limited to 32 bits so that
@@ -133,7 +134,45 @@ internal fn Curve.percent_of_rise(self, percent: Percent) -> Int {
 
 // Whether the curve climbs by at most this share of its rise between two conditions.
 internal fn Curve.is_within(self, percent: Percent, a: Int, b: Int) -> Bool {
-  (@level(a) - @level(b)).abs() <= @percent_of_rise(percent)
+  claim result == @climbs_at_most(percent, a, b)
+
+  rise = @points[@points.size - 1].setting - @points[0].setting
+  fraction.are_within(@unrounded(a), @unrounded(b), rise * percent)
+}
+
+fn Curve.unrounded(self, condition: Int) -> Fraction {
+  claim result.top == @on_the_line(condition).0 and result.bottom == @on_the_line(condition).1
+
+  next = @first_beyond(condition)
+  if next == 0 { return Fraction { top: @points[0].setting, bottom: 1 } }
+  from = @points[next - 1]
+  if next == @points.size { return Fraction { top: from.setting, bottom: 1 } }
+  to = @points[next]
+  width = i128(to.condition) - i128(from.condition)
+  climb = i128(to.setting - from.setting) * (i128(condition) - i128(from.condition))
+  Fraction { top: i128(from.setting) * width + climb, bottom: width }
+}
+
+// What the default means: the height of the straight line between the points on either side, as a
+// fraction's top and bottom.
+internal spec fn Curve.on_the_line(self, condition: Int) -> (Int, Int) {
+  at = @points.find_where(point => condition < point.condition)
+    else return (@points[@points.size - 1].setting, 1)
+  if at == 0 { return (@points[0].setting, 1) }
+  (left, right) = (@points[at - 1], @points[at])
+  (
+    left.setting * (right.condition - condition) + right.setting * (condition - left.condition),
+    right.condition - left.condition,
+  )
+}
+
+internal spec fn Curve.climbs_at_most(self, percent: Int, a: Int, b: Int) -> Bool {
+  opaque
+
+  (a_top, a_bottom) = @on_the_line(a)
+  (b_top, b_bottom) = @on_the_line(b)
+  rise = @points[@points.size - 1].setting - @points[0].setting
+  (a_top * b_bottom - b_top * a_bottom).abs() * 100 <= rise * percent * a_bottom * b_bottom
 }
 
 fn Curve.first_beyond(self, condition: Int) -> Size {
@@ -150,4 +189,13 @@ pub proof fn only_earlier_is_lower(curve: Curve, level: SafeInt, condition: Int)
     < level
     <= to_level(curve.points[curve.points.size - 1].setting)
   claim (condition < curve.first_at_level(level)) == (curve.level(condition) < level)
+}
+
+// A level is the line's height rounded down, and a setting is its nearest step, with a half going
+// up.
+pub proof fn default_follows_its_lines(curve: Curve, condition: Int) {
+  spec top = curve.on_the_line(condition).0
+  spec bottom = curve.on_the_line(condition).1
+  claim 0 <= top * 65_536 - curve.level(condition) * bottom < bottom
+  claim -bottom <= (top - curve.setting(condition) * bottom) * 2 < bottom
 }
