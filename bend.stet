@@ -12,9 +12,10 @@ import json
 import ./src/bump
 import ./src/correction
 import ./src/curve
-import ./src/history { History }
+import ./src/history { Flurry, History }
 import ./src/ids
 import ./src/options
+import ./src/rules
 import ./src/saved { Saved }
 import ./src/shape
 
@@ -55,7 +56,7 @@ pub type Learner {
   claim every _, history in @histories { not history.corrections.is_empty() }
   claim @last_id >= 0 and ids.are_unique(@histories) and ids.are_up_to(@histories, @last_id)
   claim every method {
-    @default_curve == old @default_curve and @options == old @options
+    @default_curve == old @default_curve and @options == old @options and @last_id >= old @last_id
   }
 
 pub fn Learner.new(take default_curve: Curve, options: Options = Options {}) -> Learner {
@@ -105,10 +106,28 @@ pub fn Learner.adjust(edit self, context: Str, condition: Int, setting: Int, at:
 
   claim if succeeds {
     every older in result.retired {
-      (older.condition - condition) * (older.setting - setting) < 0
-        or (older.condition - condition).abs() * 100
-          <= max(older.condition.abs(), condition.abs()) * @options.tolerance_percent
+      rules.clash(@default_curve, @options, older, result.correction)
     }
+  }
+
+  // It either goes on with the flurry that's under way, or starts one with an id that's new.
+  claim if succeeds {
+    @flurry(context) is some(now)
+      and if (old self).flurry_to_join(context, condition, at) is some(joined) {
+        now.before == joined.before and now.correction.id == joined.correction.id
+      } else {
+        now.before == (old self).corrections(context) and Int(now.correction.id) == old @last_id + 1
+      }
+  }
+
+  // What's kept depends only on what came before the flurry, and on where it has got to.
+  claim if succeeds {
+    @flurry(context) is some(now)
+      and now.correction == Correction { id: now.correction.id, condition, setting, at }
+      and result.correction == now.correction
+      and result.retired == rules.retired_by(@default_curve, @options, now.before, now.correction)
+      and @corrections(context)
+        == rules.left_by(@default_curve, @options, now.before, now.correction)
   }
 
   limits = @default_curve.limits
@@ -175,6 +194,17 @@ pub fn Learner.load(edit self, text: [u8]) fails LoadError {
   loaded = saved.read(text, @default_curve.limits)
   @last_id = max(@last_id, loaded.last_id)
   @histories = loaded.contexts
+}
+
+internal spec fn Learner.flurry(self, context: Str) -> Flurry? {
+  (try @histories.get(context)).flurry()
+}
+
+// The flurry that an adjustment at this condition and time would be part of.
+internal spec fn Learner.flurry_to_join(self, context: Str, condition: Int, at: Moment) -> Flurry? {
+  flurry = try @flurry(context)
+  previous = (flurry.correction.condition, flurry.correction.at)
+  if rules.are_close(@default_curve, @options, previous, (condition, at)) { flurry } else { none }
 }
 
 // Whether a correction is in force, or a flurry could yet bring it back.

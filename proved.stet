@@ -1,6 +1,7 @@
 // Laws about several calls, stated through the package's own interface. Users can't import this.
 
-import ./bend { Learner }
+import ./bend { Correction, Learner, Outcome }
+import ./src/rules
 import ./src/shape
 
 pub proof fn never_slopes_the_wrong_way(learner: Learner, context: Text, low: Int, high: Int) {
@@ -107,6 +108,58 @@ pub fn removing_each_restores_the_default(edit learner: Learner, context: Str) {
   }
 }
 
+pub data Move { condition: Int, setting: Int, at: Moment }
+
+// However long a flurry is, and wherever it strays, only its last move counts. This returns the
+// first move's outcome and the last one's.
+pub fn a_flurry_is_one_correction(
+  edit learner: Learner,
+  context: Str,
+  moves: [Move],
+) -> (Outcome, Outcome) {
+  spec curve = (old learner).default_curve
+  spec options = (old learner).options
+  spec before = (old learner).corrections(context)
+
+  require moves.size > 0
+  require every move in moves { learner.default_curve.limits.has(move.setting) }
+  proved require learner.flurry_to_join(context, moves[0].condition, moves[0].at) is none
+  proved require every i in 1..moves.size {
+    rules.are_close(
+      learner.default_curve,
+      learner.options,
+      (moves[i - 1].condition, moves[i - 1].at),
+      (moves[i].condition, moves[i].at),
+    )
+  }
+
+  claim succeeds
+    and result.1.correction.id == result.0.correction.id
+    and moves[moves.size - 1].made(result.1.correction)
+    and result.1.retired == rules.retired_by(curve, options, before, result.1.correction)
+    and learner.corrections(context) == rules.left_by(curve, options, before, result.1.correction)
+
+  first = learner.adjust(context, moves[0].condition, moves[0].setting, moves[0].at)
+  var last = first
+  for i in 1..moves.size {
+    invariant learner.default_curve == curve and learner.options == options
+    invariant learner.flurry(context) is some(flurry)
+      and flurry.before == before
+      and flurry.correction == last.correction
+    invariant moves[i - 1].made(last.correction) and last.correction.id == first.correction.id
+    invariant last.retired == rules.retired_by(curve, options, before, last.correction)
+    invariant learner.corrections(context) == rules.left_by(curve, options, before, last.correction)
+
+    last = learner.adjust(context, moves[i].condition, moves[i].setting, moves[i].at)
+  }
+
+  (first, last)
+}
+
+spec fn Move.made(self, correction: Correction) -> Bool {
+  @condition == correction.condition and @setting == correction.setting and @at == correction.at
+}
+
 // Two people move a slider to the same setting at the same condition, one of them by a detour.
 pub fn a_detour_leaves_no_trace(
   learner: Learner,
@@ -123,8 +176,20 @@ pub fn a_detour_leaves_no_trace(
 
   var wanderer = copy learner, direct = copy learner
   first = wanderer.adjust(context, condition, detour, start)
-  last = wanderer.adjust(context, condition, chosen, end)
   _ = direct.adjust(context, condition, chosen, start)
+
+  // Their flurries began from the same corrections, and the second move belongs to each.
+  prove rules.are_close(
+    learner.default_curve,
+    learner.options,
+    (condition, start),
+    (condition, end),
+  )
+  prove wanderer.flurry_to_join(context, condition, end) is some(one)
+    and direct.flurry_to_join(context, condition, end) is some(other)
+    and one.before == other.before
+    and one.correction.id == other.correction.id
+  last = wanderer.adjust(context, condition, chosen, end)
   _ = direct.adjust(context, condition, chosen, end)
   last.correction.id == first.correction.id
     and wanderer.corrections(context) == direct.corrections(context)

@@ -6,6 +6,7 @@ import ./correction {
 }
 import ./curve { Curve, Limits, Percent }
 import ./options { Options }
+import ./rules
 
 // What a flurry of adjustments has done so far: the correction that it leaves, and the older ones
 // that this retires. A later adjustment of the same flurry has the same correction id, and its
@@ -74,6 +75,13 @@ pub fn History.repeats_an_id(self) -> Bool {
   repeat_an_id(earlier) or earlier.any(held => @corrections.last()?.id == held.id)
 }
 
+// The correction that can still be adjusted, and those that were in force before it.
+pub spec data Flurry { correction: Correction, before: List<Correction> }
+
+pub spec fn History.flurry(self) -> Flurry? {
+  Flurry { correction: try @corrections.last(), before: try @before_flurry }
+}
+
 // Adds an adjustment. If it continues a flurry, it takes that correction's place and id.
 pub fn History.record(
   edit self,
@@ -90,6 +98,10 @@ pub fn History.record(
   }
 
   claim result.correction == Correction { ..adjustment, id: result.correction.id }
+  claim @flurry() is some(flurry)
+    and flurry.correction == result.correction
+    and @corrections == rules.left_by(curve, options, flurry.before, result.correction)
+    and result.retired == rules.retired_by(curve, options, flurry.before, result.correction)
 
   var correction = adjustment
   if @before_flurry is some(earlier)
@@ -100,9 +112,21 @@ pub fn History.record(
   }
 
   @before_flurry = @corrections
-  tolerance = options.tolerance_percent
-  retired = @corrections.filter(older => contradicts(curve, tolerance, older, correction))
-  @corrections.retain(older => not contradicts(curve, tolerance, older, correction))
+  retired = @corrections.filter(older => contradicts(curve, options, older, correction))
+  @corrections.retain(older => not contradicts(curve, options, older, correction))
+  prove have_distinct_ids(@corrections)
+  prove every kept in @corrections {
+    kept.id != correction.id and kept.condition != correction.condition
+  }
+
+  prove every kept in @corrections {
+    if kept.condition < correction.condition {
+      kept.setting <= correction.setting
+    } else {
+      kept.setting >= correction.setting
+    }
+  }
+
   @corrections.push(correction)
   Outcome { correction, retired }
 }
@@ -132,15 +156,20 @@ fn continues_flurry(
   previous: Correction,
   next: Correction,
 ) -> Bool {
+  claim result
+    == rules.are_close(curve, options, (previous.condition, previous.at), (next.condition, next.at))
+
   (next.at - previous.at).abs() <= options.flurry_gap
     and curve.is_within(options.reach_percent, previous.condition, next.condition)
 }
 
 // Keeping both would make the curve fall, or jump between readings that a sensor can't tell apart.
-fn contradicts(curve: Curve, tolerance: Percent, older: Correction, newer: Correction) -> Bool {
+fn contradicts(curve: Curve, options: Options, older: Correction, newer: Correction) -> Bool {
+  claim result == rules.clash(curve, options, older, newer)
+
   (older.condition < newer.condition and older.setting > newer.setting)
     or (older.condition > newer.condition and older.setting < newer.setting)
-    or is_same_condition(curve, tolerance, older.condition, newer.condition)
+    or is_same_condition(curve, options.tolerance_percent, older.condition, newer.condition)
 }
 
 fn is_same_condition(curve: Curve, tolerance: Percent, a: Int, b: Int) -> Bool {
