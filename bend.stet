@@ -82,6 +82,7 @@ pub fn Learner.explain(self, context: Str, condition: Int) -> Answer {
   claim result.setting == @setting(context, condition)
   claim result.default_setting == @default_curve.setting(condition)
   claim result.shaped_by.size <= 2
+  claim if result.shaped_by is [lower, upper] { lower.condition < condition < upper.condition }
   claim every named in result.shaped_by { @corrections(context).has(named) }
 
   shape.explain(@default_curve, @options.reach_percent, @corrections(context), condition)

@@ -87,6 +87,46 @@ pub proof fn an_explanation_is_complete(
   )
 }
 
+pub proof fn an_explanation_names_the_nearest_in_reach(
+  learner: Learner,
+  context: Text,
+  condition: Int,
+) {
+  spec curve = learner.default_curve
+  spec reach = learner.options.reach_percent
+  spec in_force = learner.corrections(context)
+  spec named = learner.explain(context, condition).shaped_by
+  claim every held in named { shape.is_nearest(in_force, held, condition) }
+  claim every held in in_force {
+    if shape.is_nearest(in_force, held, condition)
+        and not shape.is_distant(curve, reach, held, condition) {
+      named.has(held)
+    }
+  }
+
+  shape.the_nearest_in_reach_are_named(curve, reach, in_force, condition)
+}
+
+pub proof fn an_explanation_names_nothing_needless(
+  learner: Learner,
+  context: Text,
+  condition: Int,
+  far: Correction,
+) {
+  spec curve = learner.default_curve
+  spec reach = learner.options.reach_percent
+
+  require shape.is_distant(curve, reach, far, condition)
+
+  spec in_force = learner.corrections(context)
+  spec named = learner.explain(context, condition).shaped_by
+  claim if named.has(far) {
+    shape.is_needed(curve, reach, in_force, condition, named, far)
+  }
+
+  shape.none_is_named_needlessly(curve, reach, in_force, condition, far)
+}
+
 pub proof fn no_two_corrections_share_an_id(learner: Learner, one: Text, other: Text) {
   claim every i, a in learner.corrections(one) {
     every j, b in learner.corrections(other) {

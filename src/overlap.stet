@@ -35,6 +35,7 @@ pub fn level(curve: Curve, from: Bump, to: Bump, condition: Int, base: Level) ->
 pub fn first_pier(curve: Curve, from: Bump, to: Bump) -> Pier {
   proved require are_overlapping(curve, from, to)
   claim never panics
+  claim terminates
   claim result.base == curve.level(result.condition)
   claim from.correction.condition <= result.condition < to.correction.condition
   claim from.base <= result.base < from.end and result.level == from.fade_out(result.base)
@@ -52,6 +53,7 @@ pub fn first_pier(curve: Curve, from: Bump, to: Bump) -> Pier {
 pub fn last_pier(curve: Curve, from: Bump, to: Bump) -> Pier {
   proved require are_overlapping(curve, from, to)
   claim never panics
+  claim terminates
   claim result.base == curve.level(result.condition)
   claim from.correction.condition < result.condition <= to.correction.condition
   claim to.start < result.base <= to.base and result.level == to.fade_in(result.base)

@@ -1,6 +1,6 @@
 // Puts the learned curve together from the default and one context's corrections.
 
-part reach_laws, shape_laws
+part explanation_laws, reach_laws, shape_laws
 
 import ./bump { Bump, ReachPercent, fades_never_fall }
 import ./correction { Correction, are_consistent }
@@ -17,14 +17,20 @@ pub data Answer {
 }
 
 // The part of the learned curve that a condition is on. A setting and its explanation both come
-// from this, so that they can't disagree.
-type Piece = unbent | exact(Bump) | fade_in(Bump) | fade_out(Bump) | overlap(Bump, Bump)
+// from this, so that they can't disagree. A seam is where one bump ends just as the next begins.
+type Piece =
+  | unbent
+  | exact(Bump)
+  | fade_in(Bump)
+  | fade_out(Bump)
+  | seam(Bump, Bump)
+  | overlap(Bump, Bump)
 
 fn Piece.corrections(self) -> List<Correction> {
   match self {
     :unbent => []
     :exact(only) | :fade_in(only) | :fade_out(only) => [only.correction]
-    :overlap(from, to) => [from.correction, to.correction]
+    :seam(from, to) | :overlap(from, to) => [from.correction, to.correction]
   }
 }
 
@@ -128,6 +134,7 @@ fn Gap.piece(self, curve: Curve, reach: ReachPercent, condition: Int) -> Piece {
   match (below, above) {
     (some(from), _) if from.correction.condition == condition => :exact(from)
     (some(from), some(to)) if from.end > to.start => :overlap(from, to)
+    (some(from), some(to)) if base == from.end and base == to.start => :seam(from, to)
     (some(from), _) if base <= from.end => :fade_out(from)
     (_, some(to)) if base >= to.start => :fade_in(to)
     else => :unbent
@@ -144,7 +151,7 @@ fn Gap.level(self, curve: Curve, reach: ReachPercent, condition: Int) -> SafeInt
   proof default_never_falls(curve, condition, @above?.condition else condition)
   base = curve.level(condition)
   match @piece(curve, reach, condition) {
-    :unbent => base
+    :unbent | :seam(_, _) => base
     :exact(bump) => bump.chosen
     :fade_in(bump) => bump.fade_in(base)
     :fade_out(bump) => bump.fade_out(base)

@@ -8,7 +8,7 @@ proof fn gap_never_falls(gap: Gap, curve: Curve, reach: ReachPercent, low: Int, 
 
   default_never_falls(curve, low, high)
   match gap.piece(curve, reach, low) {
-    :unbent | :exact(_) => {}
+    :unbent | :exact(_) | :seam(_, _) => {}
     :fade_in(bump) | :fade_out(bump) => fades_never_fall(bump, curve.level(low), curve.level(high))
     :overlap(from, to) => overlap.never_falls(curve, from, to, low, high)
   }
@@ -93,7 +93,7 @@ proof fn widening_changes_nothing(
     :unbent => true
     :exact(_) | :fade_out(_) => wide.below == gap.below
     :fade_in(_) => wide.above == gap.above
-    :overlap(_, _) => wide == gap
+    :seam(_, _) | :overlap(_, _) => wide == gap
   }
 
   claim if keeps_its_ends {

@@ -97,6 +97,12 @@ test "a correction that spares a bend from giving way is named there" {
   expect learner.setting("", 660) == 56 and named(learner, 660) == [900]
 }
 
+test "where one reach ends and the next begins, both corrections are named" {
+  learner = taught(diagonal(), [(100, 20), (600, 50)])
+  expect settings(learner, [349, 350, 351]) == [35, 35, 35]
+  expect [349, 350, 351].map(lux => named(learner, lux)) == [[100], [100, 600], [600]]
+}
+
 type Light = Int where 0 <= it <= 100
 type Brightness = Int where 0 <= it <= 100
 
