@@ -1,159 +1,220 @@
 // Compares a Learner with a plain model that shares none of its code. The model keeps one entry for
 // every flurry that there's ever been, and draws its curve in floats.
 
-import bend { Correction, CorrectionId, Curve, Learner, Options }
+import bend { Correction, CorrectionId, Curve, Learner, Options, Percent }
+import ./drawn { Place, Seconds, Sketch, Tuning }
 
 type Context = reading | video
-type Light = Int where -8 <= it <= 104
-type Brightness = Int where 0 <= it <= 100
-type Seconds = Int where 0 <= it <= 15
 type Nudge = Int where -3 <= it <= 3
 
 type Step =
-  | adjust(Context, Brightness, Seconds)
-  | move(Light)
+  | adjust(Context, Percent, Seconds)
+  | move(Place)
   | nudge(Nudge)
+  | set_clock_back(Seconds)
   | remove(Context, u8)
+  | remove_stale(Context, u8)
   | restart
 
-// Widths that are powers of two keep the default exact in floats. It rises by 80, so the reach is
-// 12 and the tolerance 4.
-fn new_learner() -> Learner {
-  Learner(Curve([(0, 10), (16, 42), (32, 42), (96, 90)], 0, 100), Options {})
+// Drawn steps alone seldom leave several corrections in one context, so a run begins with these.
+type Start = List<(Place, Percent, Seconds)> where it.size <= 8
+
+fn steps_of(start: Start) -> List<Step> {
+  var steps = List<Step>()
+  for (place, percent, pause) in start {
+    steps.extend([:move(place), :adjust(:reading, percent, pause)])
+  }
+
+  steps
 }
 
-fn default_at(light: Int) -> F64 {
-  10.0 + 2.0 * F64(light.clamp(0, 16)) + 0.75 * F64(light.clamp(32, 96) - 32)
+// The model reads the curve's points and limits, and calls none of its methods.
+data Model { curve: Curve, options: Options }
+
+// Whether the default's exact settings differ by at most this share of its rise.
+fn Model.is_within(self, percent: Int, a: Int, b: Int) -> Bool {
+  (a_top, a_bottom) = drawn.exact_default(@curve, a)
+  (b_top, b_bottom) = drawn.exact_default(@curve, b)
+  (a_top * b_bottom - b_top * a_bottom).abs() * 100
+    <= drawn.rise(@curve) * percent * a_bottom * b_bottom
 }
 
-data Entry { light: Int, chosen: Int, second: Int, is_removed: Bool = false }
+// A bend starts from the default and the reach in 65,536ths of a step, rounded down.
+fn on_grid(top: Int, bottom: Int) -> F64 { F64((top * 65_536).floor_div(bottom)) / 65_536.0 }
 
-fn record(edit log: List<Entry>, entry: Entry) {
+fn Model.default_at(self, light: Int) -> F64 {
+  (top, bottom) = drawn.exact_default(@curve, light)
+  on_grid(top, bottom)
+}
+
+data Entry { id: CorrectionId, light: Int, chosen: Int, second: Int, is_removed: Bool = false }
+
+fn entries_of(corrections: [Correction]) -> List<Entry> {
+  corrections.map(held => Entry {
+    id: held.id,
+    light: held.condition,
+    chosen: held.setting,
+    second: held.at.seconds(),
+  })
+}
+
+// The learner chooses the entry's id, which has to be its flurry's, or else a new one.
+fn Model.record(self, edit log: List<Entry>, edit used: Set<CorrectionId>, entry: Entry) {
   if log.last() is some(last)
       and not last.is_removed
-      and entry.second - last.second <= 10
-      and (default_at(entry.light) - default_at(last.light)).abs() <= 12.0 {
+      and (entry.second - last.second).abs() <= @options.flurry_gap.seconds()
+      and @is_within(@options.reach_percent, entry.light, last.light) {
+    expect entry.id == last.id
     _ = log.pop()
+  } else {
+    expect used.add(entry.id)
   }
 
   log.push(entry)
 }
 
-fn clash(a: Entry, b: Entry) -> Bool {
+fn Model.clash(self, a: Entry, b: Entry) -> Bool {
+  tolerance = @options.tolerance_percent
   (a.light - b.light) * (a.chosen - b.chosen) < 0
-    or ((a.light - b.light).abs() * 20 <= max(a.light.abs(), b.light.abs())
-      and (default_at(a.light) - default_at(b.light)).abs() <= 4.0)
+    or ((a.light - b.light).abs() * 100 <= max(a.light.abs(), b.light.abs()) * tolerance
+      and @is_within(tolerance, a.light, b.light))
 }
 
-// The positions of the entries that are in force.
-fn in_force(log: [Entry]) -> List<Int> {
+fn Model.in_force(self, log: [Entry]) -> List<Entry> {
   List
     .filled_by(log.size, at => at)
-    .filter(at => not log[at].is_removed and not log[at + 1..].any(later => clash(log[at], later)))
+    .filter(at => not log[at].is_removed and not log[at + 1..].any(later => @clash(log[at], later)))
+    .map(at => log[at])
 }
 
 // The default's settings between which an entry has an effect.
-fn Entry.window(self) -> (F64, F64) {
-  (from, to) = (default_at(@light), F64(@chosen))
+fn Model.window(self, entry: Entry) -> (F64, F64) {
+  (from, to) = (@default_at(entry.light), F64(entry.chosen))
+  reach = on_grid(drawn.rise(@curve) * @options.reach_percent, 100)
   (
-    if to < from { max(to - 12.0, 0.0) } else { from - 12.0 },
-    if to > from { min(to + 12.0, 100.0) } else { from + 12.0 },
+    if to < from { max(to - reach, F64(@curve.limits.lowest)) } else { from - reach },
+    if to > from { min(to + reach, F64(@curve.limits.highest)) } else { from + reach },
   )
 }
 
 // What a lone entry adds to the default: a tent that peaks at the entry.
-fn Entry.offset(self, light: Int) -> F64 {
-  (here, peak) = (default_at(light), default_at(@light))
-  edge = if here < peak { @window().0 } else { @window().1 }
-  (F64(@chosen) - peak) * max(0.0, (edge - here) / (edge - peak))
+fn Model.offset(self, entry: Entry, light: Int) -> F64 {
+  (here, peak) = (@default_at(light), @default_at(entry.light))
+  edge = if here < peak { @window(entry).0 } else { @window(entry).1 }
+  (F64(entry.chosen) - peak) * max(0.0, (edge - here) / (edge - peak))
 }
 
-fn Entry.alone(self, light: Int) -> F64 { default_at(light) + @offset(light) }
+fn Model.alone(self, entry: Entry, light: Int) -> F64 { @default_at(light) + @offset(entry, light) }
 
 // Between neighbors whose windows overlap, a has its way up to `left`, and b from `right` on.
-fn between(a: Entry, b: Entry, light: Int) -> F64 {
+fn Model.between(self, a: Entry, b: Entry, light: Int) -> F64 {
   lights = List.filled_by(b.light - a.light + 1, step => a.light + step)
-  left = if default_at(a.light) >= b.window().0 {
+  (a_end, b_start) = (@window(a).1, @window(b).0)
+  left = if @default_at(a.light) >= b_start {
     a.light
   } else {
-    lights.last_where(at => default_at(at) <= b.window().0) else panic("a's light is one")
+    lights.last_where(at => @default_at(at) <= b_start) else panic("a's light is one")
   }
 
-  right = if default_at(b.light) <= a.window().1 {
+  right = if @default_at(b.light) <= a_end {
     b.light
   } else {
-    lights.first_where(at => default_at(at) >= a.window().1) else panic("b's light is one")
+    lights.first_where(at => @default_at(at) >= a_end) else panic("b's light is one")
   }
 
-  (wanted, given) = (b.alone(right) - a.alone(left), default_at(right) - default_at(left))
+  start = @alone(a, left)
+  (wanted, given) = (@alone(b, right) - start, @default_at(right) - @default_at(left))
   if wanted < 0.0 {
-    flat = (a.alone(left) + wanted / 2.0).clamp(F64(a.chosen), F64(b.chosen))
-    if light <= left { return min(a.alone(light), flat) }
-    return if light >= right { max(b.alone(light), flat) } else { flat }
+    flat = (start + wanted / 2.0).clamp(F64(a.chosen), F64(b.chosen))
+    if light <= left { return min(@alone(a, light), flat) }
+    return if light >= right { max(@alone(b, light), flat) } else { flat }
   }
 
-  if light <= left { return a.alone(light) }
-  if light >= right { return b.alone(light) }
-  climbed = default_at(light) - default_at(left)
-  if wanted < given { return a.alone(left) + climbed * wanted / given }
-  a.alone(left) + climbed + (wanted - given) * F64(light - left) / F64(right - left)
+  if light <= left { return @alone(a, light) }
+  if light >= right { return @alone(b, light) }
+  climbed = @default_at(light) - @default_at(left)
+  if wanted < given { return start + climbed * wanted / given }
+  start + climbed + (wanted - given) * F64(light - left) / F64(right - left)
 }
 
-fn learned_at(entries: [Entry], light: Int) -> F64 {
+fn Model.learned_at(self, entries: [Entry], light: Int) -> F64 {
   below = entries.filter(entry => entry.light <= light).sorted_by(entry => -entry.light)
   above = entries.filter(entry => entry.light > light).sorted_by(entry => entry.light)
-  if below.first() is some(a) and above.first() is some(b) and a.window().1 > b.window().0 {
-    return between(a, b, light)
+  if below.first() is some(a) and above.first() is some(b) and @window(a).1 > @window(b).0 {
+    return @between(a, b, light)
   }
 
-  default_at(light)
-    + (below.first()?.offset(light) else 0.0)
-    + (above.first()?.offset(light) else 0.0)
+  @default_at(light)
+    + (below.first().map(a => @offset(a, light)) else 0.0)
+    + (above.first().map(b => @offset(b, light)) else 0.0)
 }
 
-test "a learner agrees with the model" (steps: List<Step>) {
-  var learner = new_learner(), logs = Context.all.map(_ => List<Entry>()), light = 40, second = 0
+fn Model.compare(self, steps: [Step]) {
+  var learner = Learner(@curve, @options), logs = Context.all.map(_ => List<Entry>())
+  var used = Set<CorrectionId>(), light = drawn.condition_at(@curve, 40), second = 0
   for step in steps {
     match step {
-      :move(to) => light = to
+      :move(place) => light = drawn.condition_at(@curve, place)
       :nudge(change) => light += change
-      :adjust(context, chosen, pause) => {
-        second += pause
-        _ = learner.adjust(context.name, light, chosen, Moment.from_seconds(second))
-        record(edit logs[Int(context)], Entry { light, chosen, second })
-      }
-      :remove(context, pick) => {
+      :set_clock_back(seconds) => second -= seconds
+      :adjust(context, percent, pause) => {
         edit log = logs[Int(context)]
-        positions = in_force(log)
-        if positions.is_empty() { continue }
-        nth = Int(pick) % positions.size
-        log[positions[nth]].is_removed = true
-        expect learner.remove(context.name, learner.corrections(context.name)[nth].id)
+        second += pause
+        chosen = drawn.setting_at(@curve, percent)
+        outcome = learner.adjust(context.name, light, chosen, Moment.from_seconds(second))
+        entry = Entry { id: outcome.correction.id, light, chosen, second }
+        @record(edit log, edit used, entry)
+        expect entries_of(outcome.retired)
+          == @in_force(log[..log.size - 1]).filter(older => @clash(older, entry))
+      }
+      :remove(context, pick) | :remove_stale(context, pick) => {
+        edit log = logs[Int(context)]
+        held = @in_force(log)
+        targets = log.filter(entry => held.has(entry) == (step is :remove(_, _)))
+        if targets.is_empty() { continue }
+        target = targets[Int(pick) % targets.size]
+        expect learner.remove(context.name, target.id) == held.has(target)
+        for edit entry in log {
+          if entry.id == target.id { entry.is_removed = true }
+        }
       }
       :restart => {
         text = learner.save()
-        learner = new_learner()
+        learner = Learner(@curve, @options)
         learner.load(text)
       }
     }
 
     for context in Context.all {
-      log = logs[Int(context)]
-      expect learner.corrections(context.name).map(held => Entry {
-        light: held.condition,
-        chosen: held.setting,
-        second: held.at.seconds(),
-      }) == in_force(log).map(at => log[at])
+      held = @in_force(logs[Int(context)])
+      expect entries_of(learner.corrections(context.name)) == held
+      expect learner.contexts().has(context.name) == not held.is_empty()
     }
   }
 
+  expect learner.contexts().is_sorted()
   for context in Context.all {
-    log = logs[Int(context)]
-    entries = in_force(log).map(at => log[at])
-    for probe in -10..=110 {
+    entries = @in_force(logs[Int(context)])
+    for probe in drawn.probes(@curve) {
       // Half a step is for rounding, and the rest for the learner's own fractions of a step.
-      expect (F64(learner.setting(context.name, probe)) - learned_at(entries, probe)).abs()
+      expect (F64(learner.setting(context.name, probe)) - @learned_at(entries, probe)).abs()
         <= 0.5001
     }
   }
+}
+
+test "a learner agrees with the model" (start: Start, steps: List<Step>) {
+  curve = Curve([(0, 10), (16, 42), (32, 42), (96, 90)], 0, 100)
+  Model { curve, options: Options {} }.compare(steps_of(start) + steps)
+}
+
+test "it agrees on any default, and with any options" (
+  sketch: Sketch,
+  tuning: Tuning?,
+  start: Start,
+  steps: List<Step>,
+) {
+  Model { curve: sketch.curve(), options: tuning?.options() else Options {} }.compare(
+    steps_of(start) + steps
+  )
 }
