@@ -17,6 +17,20 @@ pub proof fn never_slopes_the_wrong_way(learner: Learner, context: Text, low: In
   )
 }
 
+pub proof fn never_goes_against_the_person(learner: Learner, context: Text, condition: Int) {
+  spec curve = learner.default_curve
+  spec in_force = learner.corrections(context)
+  claim if every held in in_force { held.setting > curve.setting(held.condition) } {
+    learner.setting(context, condition) >= curve.setting(condition)
+  }
+
+  claim if every held in in_force { held.setting < curve.setting(held.condition) } {
+    learner.setting(context, condition) <= curve.setting(condition)
+  }
+
+  shape.bends_the_way_it_was_turned(curve, learner.options.reach_percent, in_force, condition)
+}
+
 pub proof fn distant_conditions_get_the_default(learner: Learner, context: Text, condition: Int) {
   require every correction in learner.corrections(context) {
     shape.is_distant(learner.default_curve, learner.options.reach_percent, correction, condition)

@@ -105,3 +105,33 @@ pub proof fn upper_is_kept_or_leveled(curve: Curve, from: Bump, to: Bump, condit
   default_never_falls(curve, last.condition, condition)
   fades_never_fall(to, last.base, base)
 }
+
+// Between two bumps that are on the same side of the default, the curve stays on that side.
+pub proof fn follows_its_bumps(curve: Curve, from: Bump, to: Bump, condition: Int) {
+  require are_overlapping(curve, from, to)
+  require from.correction.condition < condition < to.correction.condition
+
+  spec base = curve.level(condition)
+  spec given = level(curve, from, to, condition, base)
+  claim if from.chosen >= from.base and to.chosen >= to.base { given >= base }
+  claim if from.chosen <= from.base and to.chosen <= to.base { given <= base }
+
+  (first, last) = (first_pier(curve, from, to), last_pier(curve, from, to))
+  piers_are_in_order(curve, from, to)
+  default_never_falls(curve, from.correction.condition, condition)
+  default_never_falls(curve, condition, to.correction.condition)
+  default_never_falls(curve, min(first.condition, condition), max(first.condition, condition))
+  default_never_falls(curve, min(last.condition, condition), max(last.condition, condition))
+  if first.condition < condition < last.condition and first.level <= last.level {
+    bridge_follows_its_piers(first, last, condition, base)
+  }
+}
+
+proof fn bridge_follows_its_piers(from: Pier, to: Pier, condition: Int, base: Level) {
+  require from.condition < condition < to.condition
+  require from.base <= base <= to.base, from.level <= to.level
+
+  spec given = bridge(from, to, condition, base)
+  claim if from.level >= from.base and to.level >= to.base { given >= base }
+  claim if from.level <= from.base and to.level <= to.base { given <= base }
+}

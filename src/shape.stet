@@ -1,6 +1,6 @@
 // Puts the learned curve together from the default and one context's corrections.
 
-part explanation_laws, reach_laws, shape_laws
+part direction_laws, explanation_laws, reach_laws, shape_laws
 
 import ./bump { Bump, ReachPercent, fades_never_fall }
 import ./correction { Correction, are_consistent }
