@@ -256,3 +256,23 @@ test "the finest and farthest times are saved exactly" {
   loaded.load(learner.save())
   expect loaded == learner
 }
+
+test "a saved count of ids can be up to 2^62" {
+  var learner = diagonal()
+  learner.load(saved_sample.replace(`_id":2`, `_id":` + "{1 << 62}"))
+  too_far = saved_sample.replace(`_id":2`, `_id":` + "{each(-1, (1 << 62) + 1)}")
+  expect learner.load(too_far) fails :malformed("last_id is out of range")
+}
+
+test "a refusal says what's wrong" {
+  limits = Limits { lowest: 1, highest: 100 }
+  expect "{OutOfRange { setting: 0, limits }}" == "the setting 0 isn't from 1 to 100"
+  expect "{CurveError.out_of_range(1)}" == "the setting of points[1] is outside the range"
+  expect "{CurveError.out_of_order(2)}"
+    == "the condition of points[2] isn't above the one before it"
+  expect "{CurveError.falls(3)}" == "the setting of points[3] is below the one before it"
+  expect "{CurveError.never_rises}" == "a curve needs a last point that's higher than its first"
+  expect "{LoadError.malformed("why")}" == "these aren't saved corrections: why"
+  expect "{LoadError.unusable("video")}"
+    == `the corrections for "video" are out of range or out of order`
+}
