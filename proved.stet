@@ -232,17 +232,13 @@ pub fn a_detour_leaves_no_trace(
   first = wanderer.adjust(context, condition, detour, start)
   _ = direct.adjust(context, condition, chosen, start)
 
-  // Their flurries began from the same corrections, and the second move belongs to each.
+  // The second move joins the flurry that each of them has under way.
   prove rules.are_close(
     learner.default_curve,
     learner.options,
     (condition, start),
     (condition, end),
   )
-  prove wanderer.flurry_to_join(context, condition, end) is some(one)
-    and direct.flurry_to_join(context, condition, end) is some(other)
-    and one.before == other.before
-    and one.correction.id == other.correction.id
   last = wanderer.adjust(context, condition, chosen, end)
   _ = direct.adjust(context, condition, chosen, end)
   last.correction.id == first.correction.id

@@ -30,8 +30,6 @@ proof fn gap_follows_its_ends(gap: Gap, curve: Curve, reach: ReachPercent, condi
   claim if lift(curve, gap.below) >= 0 and lift(curve, gap.above) >= 0 { moved >= 0 }
   claim if lift(curve, gap.below) <= 0 and lift(curve, gap.above) <= 0 { moved <= 0 }
 
-  default_never_falls(curve, gap.below?.condition else condition, condition)
-  default_never_falls(curve, condition, gap.above?.condition else condition)
   if gap.piece(curve, reach, condition) is :overlap(from, to) {
     overlap.follows_its_bumps(curve, from, to, condition)
   }

@@ -64,7 +64,6 @@ pub proof fn none_is_named_needlessly(
   learned = setting(curve, reach, corrections, condition)
   reach_is_the_bump(gap, curve, reach, condition)
   if named.has(far) {
-    prove gap.piece(curve, reach, condition).only_one_in_reach(curve.level(condition)) is not none
     if gap.piece(curve, reach, condition).only_one_in_reach(curve.level(condition)) is some(near) {
       prove corrections.has(near)
         and named.has(near)

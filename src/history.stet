@@ -112,6 +112,13 @@ pub fn History.record(
   }
 
   @before_flurry = @corrections
+
+  // The code's test picks out the same corrections as the rule does.
+  proof filter_same(
+    @corrections,
+    older => not contradicts(curve, options, older, correction),
+    older => not rules.clash(curve, options, older, correction),
+  )
   retired = @corrections.filter(older => contradicts(curve, options, older, correction))
   @corrections.retain(older => not contradicts(curve, options, older, correction))
   prove have_distinct_ids(@corrections)

@@ -117,9 +117,6 @@ pub proof fn follows_its_bumps(curve: Curve, from: Bump, to: Bump, condition: In
   claim if from.chosen <= from.base and to.chosen <= to.base { given <= base }
 
   (first, last) = (first_pier(curve, from, to), last_pier(curve, from, to))
-  piers_are_in_order(curve, from, to)
-  default_never_falls(curve, from.correction.condition, condition)
-  default_never_falls(curve, condition, to.correction.condition)
   default_never_falls(curve, min(first.condition, condition), max(first.condition, condition))
   default_never_falls(curve, min(last.condition, condition), max(last.condition, condition))
   if first.condition < condition < last.condition and first.level <= last.level {
