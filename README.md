@@ -36,7 +36,7 @@ demo/main.stet is a longer example. Build it with `stet build demo/main.stet -o 
 | `explain(context, condition)` | Returns that, the default's setting, and the corrections that shaped it, of which there are at most two. |
 | `corrections(context)`, `contexts()` | List what's in force. |
 | `remove(context, id)`, `reset_context(context)`, `reset()` | Remove one correction, one context's, or all. |
-| `save()`, `load(text)` | Write what's been learned as JSON, and read it back, even onto a new default. `load` fails if the text is damaged or a correction is out of range. |
+| `save()`, `load(text)` | Write what's been learned as JSON, and read it back, even onto a new default. `load` fails if a correction is out of range or the text is damaged, as when two corrections share an id or a context has none. |
 
 Numbers are whole, so that "exactly" means exactly. A condition is any Int, and a setting fits in 32 bits. For fractions, use a smaller unit, such as millilux. A context is any text, and each has its own curve. The package reads no clock and no file.
 
@@ -53,22 +53,39 @@ The default's *rise* is its last setting minus its first. To change a number bel
 A lookup or an adjustment takes time in proportion to the context's corrections, and the tolerance keeps those few. In one trial, 20,000 corrections between 0 and 100,000 lux left 84, and a lookup took 0.2 µs.
 
 ## What's proved
-For every default and all options, even after a `load` (see bend.stet and proved.stet):
+For every default and all options, even after a `load`. The claims are in bend.stet and proved.stet, and those about the default are in src/curve.stet.
+
+**Settings**
 - Any setting in the range is accepted, and the same condition and context then give exactly that setting. So does each correction for as long as it's in force.
 - A higher condition never gives a lower setting, and no setting is outside the range.
-- Removing every correction, one by one or by a reset, restores the default exactly. The default passes through the points that you gave.
-- A condition that's beyond every correction's reach gets the default. Adjusting or removing in one context changes no other.
+- Removing every correction, one by one or by a reset, restores the default exactly. The default passes through the points that you gave, and follows the straight lines between them to the nearest step.
+- If a context's corrections are all above the default, no setting is below it, and likewise the other way.
+- A condition that's beyond every correction's reach gets the default. Adjusting or removing in one context changes no other, and doesn't interrupt its flurry.
 - While the corrections that reach a condition stay the same, making or removing others only changes its setting if it gives way for order, before or after. The curve is then level from there into a distant correction's reach, and is held no higher, or no lower, than that correction alone would have it.
-- Two adjustments at one condition, within the gap, make one correction, and the first one's value leaves no trace.
-- An adjustment reports each correction that it retires. Each of those would have made the curve fall, or had a condition within the tolerance of the new one.
+
+**Flurries and retiring**
+- An adjustment joins the flurry that's under way exactly when it's within the gap and the reach of the previous one. Removing a flurry's correction ends it.
+- A flurry of any length makes one correction, with its first adjustment's id and its last one's condition, setting and time. Where it strayed on the way leaves no trace.
+- Of the corrections from before a flurry, it retires and reports exactly those that would make the curve fall, or are at the same condition by both halves of the tolerance rule. It keeps all the others, in their order.
+
+**Explanations**
 - An explanation gives the same setting as `setting`, and leaving out any of the corrections that it doesn't name wouldn't change that setting.
+- It names the nearest correction on each side if that reaches the condition, and never a farther one. At a correction's own condition, it names just that one.
+- It only names one that doesn't reach if the setting depends on it: leaving it out, alone or along with some that aren't named, would change the setting.
+
+**Ids, saving and loading**
+- No two of a learner's corrections have the same id, even in different contexts, and a new correction gets one that the learner has never had. A removal takes just that one correction, and no flurry brings it back.
+- `contexts()` lists exactly the contexts that have corrections.
+- What's saved loads into any learner whose range includes the saver's, with the same corrections and the same flurries under way. With the same default and options, it then gives the same settings. That holds until a learner's ids pass 2^62, and takes Stet's own claims about its JSON library as given.
 - A refused adjustment or load changes nothing.
 
+The claims on flurries and retiring use the default's exact settings. Those on how far a bend reaches measure in 65,536ths of a step, rounded down, as the code does. No claim covers a call that runs out of memory, or a count of ids that overflows 64 bits.
+
 ## What's only tested
-- The exact shape between points and corrections, longer flurries and where they end, and just which close conditions count as the same. These are compared with a plain model in tests/model.tests.
-- Bends that clash meet halfway, and the curve makes no jump across an overlap.
-- An explanation names no correction beyond its reach unless the setting depends on it.
-- Corrections that all go one way never move a setting the other way.
-- What's saved loads back the same, and a learner doesn't give two corrections one id.
+All but the last of these are tried on drawn defaults, which may be bent or level in places, with drawn ranges and options. Those defaults are small, with at most six points and a rise of 200.
+- The exact shape of a bend and of an overlap, and that bends that clash meet halfway. These are compared with a plain model in tests/model.tests.
+- The curve makes no jump, within a bend or across an overlap.
+- Removing an older correction doesn't disturb a flurry, and `contexts()` is sorted.
+- Which error a bad curve or a damaged text gets, and how it's worded.
 
 The ranges of the options, and of `lowest` and `highest`, are in their types. A value outside them is caught in your own code, when it's built or else when it runs.
