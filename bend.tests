@@ -168,14 +168,25 @@ test "saved corrections still hold on a new default" {
   expect learner.setting("reading", 200) == 30 and learner.setting("reading", 400) == 50
 }
 
-test "a correction that a flurry could bring back has to be in range too" {
-  var learner = diagonal(), narrower = Learner(Curve([(0, 0), (1000, 80)], 0, 80))
-  _ = learner.adjust("", 400, 90, after(0h))
+test "a retired correction doesn't stop a load onto a narrower range" {
+  var learner = diagonal(), narrower = Learner(Curve([(0, 20), (1000, 80)], 20, 80))
+  _ = learner.adjust("video", 100, 20, after(0h))
+  _ = learner.adjust("", 400, each(10, 90), after(0h))
   _ = learner.adjust("", 400, 50, after(1h))
-  expect narrower.load(learner.save()) fails :unusable("")
-  _ = learner.adjust("", 400, 55, after(2h))
   narrower.load(learner.save())
-  expect choices(narrower.corrections("")) == [(400, 55)]
+  expect choices(narrower.corrections("")) == [(400, 50)]
+  expect choices(narrower.corrections("video")) == [(100, 20)]
+}
+
+test "a flurry goes on in a narrower range, and only brings back what's within it" {
+  var learner = diagonal(), narrower = Learner(Curve([(0, 0), (1000, 80)], 0, 80))
+  _ = learner.adjust("", 700, 65, after(0h))
+  _ = learner.adjust("", 900, 90, after(1h))
+  _ = learner.adjust("", 950, 30, after(2h))
+  narrower.load(learner.save())
+  expect choices(narrower.corrections("")) == [(950, 30)]
+  _ = narrower.adjust("", 850, 70, after(2h + 1s))
+  expect choices(narrower.corrections("")) == [(700, 65), (850, 70)]
 }
 
 test "saved corrections that would break a rule are refused" {
