@@ -265,3 +265,19 @@ pub fn what_is_saved_loads_back(saver: Learner, edit loader: Learner) {
 
   loader.load(saver.save())
 }
+
+// Only the corrections in force decide whether a learner with another range can load them.
+pub fn what_is_in_range_loads(saver: Learner, edit loader: Learner) {
+  spec limits = (old loader).default_curve.limits
+
+  proved require not saver.has_run_out_of_ids()
+  claim succeeds == every context: Text {
+    every held in saver.corrections(context) { limits.has(held.setting) }
+  }
+
+  claim if succeeds {
+    every context: Text { loader.corrections(context) == saver.corrections(context) }
+  }
+
+  loader.load(saver.save())
+}
