@@ -3,7 +3,6 @@
 ## Open questions
 - **May a correction that spares a bend from giving way be named beyond its reach?** On a default from (0, 0) to (1000, 100), 45 at 200 and 65 at 900 clash, so 610 gives 55 and not 54. Adding 45 at 440, which only reaches to 600, ends the clash. Since the curve gives way no further than order needs, 610 goes back to 54. That answer depends on the correction at 440, so by rule 7 it's named there.
 - **Should a bend's ends be exact?** They're worked out in 65,536ths of a step, so a condition that's exactly at an end can fall just outside it. On a default from (0, 0) to (100, 16), 12 at 40 is named at 25, but 12 at 41 isn't named at 26. Both give the default there. The same tie can decide whether two corrections reach each other. Exact ends could change a few of a lone correction's answers, which were asked to stay as they are.
-- **Should a retired correction stop a load onto a narrower range?** A context's newest flurry remembers what it retired, in case it goes on. After 90 and, an hour later, 50 at one condition, the text is refused by a learner whose range ends at 80, although only the 50 is in force.
 
 ## Rules that must always hold
 1. Right after I correct it, and while that correction is in force, the same condition and context give exactly what I chose.
@@ -17,7 +16,7 @@
 ## Other rules
 - "Newer" means reported later. Times only decide what belongs to a flurry, and a pause is measured in either direction.
 - A flurry has no greatest length. Its correction keeps the first adjustment's id, and takes the last one's condition, setting and time.
-- A flurry goes on across adjustments in other contexts, and across a save and a load. Removing its correction ends it.
+- A flurry goes on across adjustments in other contexts, and across a save and a load. Removing its correction ends it. After a load onto a narrower range, it can't bring back a correction that's outside that range.
 - Choosing the setting that the curve already gives is still a correction, and holds the curve there.
 - Corrections don't expire with age.
 - The curve may be level, so equal settings at different conditions don't contradict each other.

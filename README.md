@@ -36,7 +36,7 @@ demo/main.stet is a longer example. Build it with `stet build demo/main.stet -o 
 | `explain(context, condition)` | Returns that, the default's setting, and the corrections that shaped it, of which there are at most two. |
 | `corrections(context)`, `contexts()` | List what's in force. |
 | `remove(context, id)`, `reset_context(context)`, `reset()` | Remove one correction, one context's, or all. |
-| `save()`, `load(text)` | Write what's been learned as JSON, and read it back, even onto a new default. `load` fails if a correction is out of range or the text is damaged, as when two corrections share an id or a context has none. |
+| `save()`, `load(text)` | Write what's been learned as JSON, and read it back, even onto a new default. `load` fails if a correction in force is out of range or the text is damaged, as when two corrections share an id or a context has none. |
 
 Numbers are whole, so that "exactly" means exactly. A condition is any Int, and a setting fits in 32 bits. For fractions, use a smaller unit, such as millilux. A context is any text, and each has its own curve. The package reads no clock and no file.
 
@@ -76,16 +76,17 @@ For every default and all options, even after a `load`. The claims are in bend.s
 **Ids, saving and loading**
 - No two of a learner's corrections have the same id, even in different contexts, and a new correction gets one that the learner has never had. A removal takes just that one correction, and no flurry brings it back.
 - `contexts()` lists exactly the contexts that have corrections.
-- What's saved loads into any learner whose range includes the saver's, with the same corrections and the same flurries under way. With the same default and options, it then gives the same settings. That holds until a learner's ids pass 2^62, and takes Stet's own claims about its JSON library as given.
+- What's saved loads into a learner exactly when every correction in force is within its range, and gives it those same corrections. If its range includes the saver's, the same flurries are under way. With the same default and options, it gives the same settings. All that holds until a learner's ids pass 2^62, and takes Stet's own claims about its JSON library as given.
 - A refused adjustment or load changes nothing.
 
 The claims on flurries and retiring use the default's exact settings. Those on how far a bend reaches measure in 65,536ths of a step, rounded down, as the code does. No claim covers a call that runs out of memory, or a count of ids that overflows 64 bits.
 
 ## What's only tested
-All but the last of these are tried on drawn defaults, which may be bent or level in places, with drawn ranges and options. Those defaults are small, with at most six points and a rise of 200.
+All but the last two of these are tried on drawn defaults, which may be bent or level in places, with drawn ranges and options. Those defaults are small, with at most six points and a rise of 200.
 - The exact shape of a bend and of an overlap, and that bends that clash meet halfway. These are compared with a plain model in tests/model.tests.
 - The curve makes no jump, within a bend or across an overlap.
 - Removing an older correction doesn't disturb a flurry, and `contexts()` is sorted.
+- A flurry goes on after a load onto a narrower range.
 - Which error a bad curve or a damaged text gets, and how it's worded.
 
 The ranges of the options, and of `lowest` and `highest`, are in their types. A value outside them is caught in your own code, when it's built or else when it runs.

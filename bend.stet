@@ -184,9 +184,9 @@ pub fn Learner.reset(edit self) {
 }
 
 // All that has been learned, as JSON for `load`.
-pub fn Learner.save(self) -> Text {
-  json.encode(Saved { last_id: @last_id, contexts: @histories })
-}
+pub fn Learner.save(self) -> Text { json.encode(@as_saved()) }
+
+internal fn Learner.as_saved(self) -> Saved { Saved { last_id: @last_id, contexts: @histories } }
 
 // Replaces every correction with those that `save` wrote. They bend this learner's default, which
 // needn't be the one that they were made on.

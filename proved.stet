@@ -279,5 +279,12 @@ pub fn what_is_in_range_loads(saver: Learner, edit loader: Learner) {
     every context: Text { loader.corrections(context) == saver.corrections(context) }
   }
 
+  spec written = saver.as_saved()
+  prove written.fits(saver.default_curve.limits)
+  prove written.is_in_range(limits) == every context: Text {
+    every held in saver.corrections(context) { limits.has(held.setting) }
+  }
+
+  prove written.is_in_range(limits) == written.narrowed(limits).fits(limits)
   loader.load(saver.save())
 }

@@ -44,6 +44,26 @@ pub fn History.is_usable(self, limits: Limits) -> Bool {
     and @corrections.all(kept => earlier.has(kept) or @corrections.last() == kept)
 }
 
+// Leaves out the retired corrections that are outside these limits, so that a flurry can't bring
+// them back.
+pub fn History.narrowed(self, limits: Limits) -> History {
+  claim result.corrections == @corrections
+  claim if @is_sound(limits) { result == self }
+  claim every wider: Limits {
+    if @is_sound(wider) and every held in @corrections { limits.has(held.setting) } {
+      result.is_sound(limits)
+    }
+  }
+
+  claim if @has_distinct_ids() { result.has_distinct_ids() }
+  claim every id: CorrectionId {
+    if result.has_id(id) { @has_id(id) }
+  }
+
+  before_flurry = @before_flurry.map(earlier => earlier.filter(held => limits.has(held.setting)))
+  History { ..copy self, before_flurry }
+}
+
 // Whether a correction has this id, counting those that a flurry has only set aside.
 pub spec fn History.has_id(self, id: CorrectionId) -> Bool {
   (any held in @corrections { held.id == id })

@@ -10,8 +10,8 @@ pub data Saved { last_id: Int, contexts: Map<Text, History> }
 
 pub Saved is Json { is_saved = true }
 
-// `malformed` says what's wrong with the text. `unusable` names a context whose corrections are
-// outside the range or contradict each other.
+// `malformed` says what's wrong with the text. `unusable` names a context whose corrections
+// contradict each other, or that has one in force outside the range.
 pub type LoadError = malformed(Text) | unusable(Text)
 
 pub LoadError is Shown {
@@ -27,7 +27,7 @@ pub LoadError is Shown {
 pub const highest_id = 1 << 62
 
 // Whether a learner with these limits could hold it.
-spec fn Saved.fits(self, limits: Limits) -> Bool {
+pub spec fn Saved.fits(self, limits: Limits) -> Bool {
   0 <= @last_id <= highest_id
     and ids.are_unique(@contexts)
     and ids.are_up_to(@contexts, @last_id)
@@ -36,13 +36,39 @@ spec fn Saved.fits(self, limits: Limits) -> Bool {
     }
 }
 
+// Whether every correction that's in force is within these limits.
+pub spec fn Saved.is_in_range(self, limits: Limits) -> Bool {
+  every _, history in @contexts {
+    every held in history.corrections { limits.has(held.setting) }
+  }
+}
+
+pub fn Saved.narrowed(take self, limits: Limits) -> Saved {
+  claim result.last_id == old @last_id
+  claim every context: Text {
+    result.contexts.get(context)
+      == (old @contexts).get(context).map(history => history.narrowed(limits))
+  }
+
+  claim every wider: Limits {
+    if (old self).fits(wider) and (old self).is_in_range(limits) { result.fits(limits) }
+  }
+
+  for _, edit history in @contexts { history = history.narrowed(limits) }
+  self
+}
+
 pub fn read(text: [u8], limits: Limits) -> Saved fails LoadError {
   claim if succeeds { result.fits(limits) }
   claim every written: Saved {
-    if json.spells(text, written) and written.fits(limits) { succeeds and result == written }
+    if json.spells(text, written) {
+      succeeds == written.narrowed(limits).fits(limits)
+        and if succeeds { result == written.narrowed(limits) }
+    }
   }
 
-  saved = json.decode_saved<Saved>(text) catch e { fail LoadError.malformed("{e}") }
+  decoded = json.decode_saved<Saved>(text) catch e { fail LoadError.malformed("{e}") }
+  saved = decoded.narrowed(limits)
   if not (0 <= saved.last_id <= highest_id) { fail :malformed("last_id is out of range") }
   for context, history in saved.contexts {
     // A learner drops a context along with its last correction, so this text has lost some.
