@@ -77,6 +77,20 @@ test "corrections that reach each other are joined directly" {
   expect learner.setting("", 450) == 50 and named(learner, 450) == [400, 500]
 }
 
+// The reach is 2.4 steps, which is 15 conditions.
+fn volume() -> Curve { Curve([(0, 0), (100, 16)], 0, 16) }
+
+test "corrections that only just reach each other are joined directly too" {
+  learner = taught(volume(), [(85, 10), (1000, 16)])
+  expect settings(learner, [100, 200, 500, 900]) == [12, 13, 14, 16]
+  expect named(learner, 500) == [85, 1000]
+}
+
+test "a correction is named at the very ends of its reach" {
+  expect [25, 26].map(noise => named(taught(volume(), [(41, 12)]), noise)) == [[], [41]]
+  expect [100, 9999].map(noise => named(taught(volume(), [(85, 10)]), noise)) == [[85], [85]]
+}
+
 test "bends that can't both be kept meet halfway, whichever came first" {
   learner = taught(diagonal(), each([(200, 45), (900, 65)], [(900, 65), (200, 45)]))
   expect settings(learner, [440, 490, 550, 610, 660]) == [54, 55, 55, 55, 56]
