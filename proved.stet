@@ -121,6 +121,16 @@ pub proof fn an_explanation_names_the_nearest_in_reach(
   shape.the_nearest_in_reach_are_named(curve, reach, in_force, condition)
 }
 
+// The other laws on reach measure in fractions of a step. That never cuts a reach short.
+pub proof fn a_reach_includes_its_ends(learner: Learner, held: Correction, condition: Int) {
+  spec curve = learner.default_curve
+  spec reach = learner.options.reach_percent
+
+  require rules.reaches(curve, reach, held, condition)
+
+  claim not shape.is_distant(curve, reach, held, condition)
+}
+
 pub proof fn an_explanation_names_nothing_needless(
   learner: Learner,
   context: Text,

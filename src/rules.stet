@@ -1,5 +1,5 @@
-// The rules for merging and retiring, as README.md words them. The claims hold the code in
-// history.stet to these, so keep the two apart.
+// The rules for merging, retiring and reaching, as README.md words them. The claims hold the code
+// to these, so keep the two apart.
 
 import ./correction { Correction }
 import ./curve { Curve }
@@ -44,4 +44,20 @@ pub spec fn left_by(
   newer: Correction,
 ) -> [Correction] {
   before.filter(older => not clash(curve, options, older, newer)) + [newer]
+}
+
+// Whether the default's exact setting for a condition is between those that the person moved
+// between, or within the reach of either.
+pub spec fn reaches(curve: Curve, reach_percent: Int, held: Correction, condition: Int) -> Bool {
+  hundredths =
+    (curve.points[curve.points.size - 1].setting - curve.points[0].setting) * reach_percent
+  (from, to, here) =
+    (curve.on_the_line(held.condition), (Int(held.setting), 1), curve.on_the_line(condition))
+  (exceeds_by_at_most(from, here, hundredths) or exceeds_by_at_most(to, here, hundredths))
+    and (exceeds_by_at_most(here, from, hundredths) or exceeds_by_at_most(here, to, hundredths))
+}
+
+// Each fraction is given by its top and bottom.
+pub spec fn exceeds_by_at_most(a: (Int, Int), b: (Int, Int), hundredths: Int) -> Bool {
+  (a.0 * b.1 - b.0 * a.1) * 100 <= hundredths * a.1 * b.1
 }

@@ -1,6 +1,6 @@
 // What a correction may do beyond its own reach, when that overlaps another's.
 
-import bend { Curve, Learner }
+import bend { Curve, Learner, Options }
 
 fn diagonal() -> Curve { Curve([(0, 0), (1000, 100)], 0, 100) }
 
@@ -9,8 +9,8 @@ fn phone() -> Curve {
 }
 
 // A learner that's been given these (lux, setting) choices, an hour apart.
-fn taught(curve: Curve, choices: [(Int, Int)]) -> Learner {
-  var learner = Learner(curve)
+fn taught(curve: Curve, choices: [(Int, Int)], options: Options = Options {}) -> Learner {
+  var learner = Learner(curve, options)
   for hour, (lux, chosen) in choices {
     _ = learner.adjust("", lux, chosen, Moment.epoch() + 1h * hour)
   }
@@ -164,4 +164,23 @@ test "the curve skips no step, unless two choices are too close to fit them all"
       expect learner.setting("", lux + 1) - learner.setting("", lux) <= steepest
     }
   }
+}
+
+type Rise = Int where 1 <= it <= 40
+type Reach = Int where 1 <= it <= 99
+
+// This default is level at each end, and climbs a hundredth of its rise for each condition between.
+// So two corrections that are the reach apart are exactly at each other's ends.
+test "between corrections that reach each other, a longer reach makes no difference" (
+  rise: Rise,
+  reach_percent: Reach,
+  percents: (Brightness, Brightness),
+) {
+  curve = Curve([(0, 0), (100, rise)], 0, rise)
+  (low, high) = each((-200, reach_percent), (100 - reach_percent, 300))
+  (lower, upper) = (min(percents.0, percents.1), max(percents.0, percents.1))
+  choices: List<(Int, Int)> = [(low, rise * lower / 100), (high, rise * upper / 100)]
+  between = List.filled_by(high - low, step => low + step)
+  expect settings(taught(curve, choices, Options { reach_percent }), between)
+    == settings(taught(curve, choices, Options { reach_percent: 100 }), between)
 }
