@@ -2,7 +2,6 @@
 
 ## Open questions
 - **May a correction that spares a bend from giving way be named beyond its reach?** On a default from (0, 0) to (1000, 100), 45 at 200 and 65 at 900 clash, so 610 gives 55 and not 54. Adding 45 at 440, which only reaches to 600, ends the clash. Since the curve gives way no further than order needs, 610 goes back to 54. That answer depends on the correction at 440, so by rule 7 it's named there.
-- **Should a bend's ends be exact?** They're worked out in 65,536ths of a step, so a condition that's exactly at an end can fall just outside it. On a default from (0, 0) to (100, 16), 12 at 40 is named at 25, but 12 at 41 isn't named at 26. Both give the default there. The same tie can decide whether two corrections reach each other. Exact ends could change a few of a lone correction's answers, which were asked to stay as they are.
 
 ## Rules that must always hold
 1. Right after I correct it, and while that correction is in force, the same condition and context give exactly what I chose.
@@ -21,6 +20,6 @@
 - Corrections don't expire with age.
 - The curve may be level, so equal settings at different conditions don't contradict each other.
 - Settings are rounded to the nearest step, and a half goes up.
-- A reach, the tolerance and the gap include their two ends. Merging and retiring compare the default's exact settings, before rounding. A bend's ends are only exact to 1/32,768 of a step.
+- A reach, the tolerance and the gap include their two ends. Merging and retiring compare the default's exact settings, before rounding. A correction may also reach a condition whose default is less than 1/32,768 of a step beyond its ends.
 - An explanation names the nearest corrections that reach the condition, even where the setting comes out equal to the default.
 - A load keeps the saved ids, which may be in any order. An id from before the load may then stand for one of the loaded corrections.

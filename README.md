@@ -79,7 +79,7 @@ For every default and all options, even after a `load`. The claims are in bend.s
 - What's saved loads into a learner exactly when every correction in force is within its range, and gives it those same corrections. If its range includes the saver's, the same flurries are under way. With the same default and options, it gives the same settings. All that holds until a learner's ids pass 2^62, and takes Stet's own claims about its JSON library as given.
 - A refused adjustment or load changes nothing.
 
-The claims on flurries and retiring use the default's exact settings. Those on how far a bend reaches measure in 65,536ths of a step, rounded down, as the code does. No claim covers a call that runs out of memory, or a count of ids that overflows 64 bits.
+The claims on flurries and retiring use the default's exact settings. Those on how far a bend reaches measure in 65,536ths of a step, as the code does. That's proved never to cut a reach short, but it can lengthen one by up to two of those. No claim covers a call that runs out of memory, or a count of ids that overflows 64 bits.
 
 ## What's only tested
 All but the last two of these are tried on drawn defaults, which may be bent or level in places, with drawn ranges and options. Those defaults are small, with at most six points and a rise of 200.

@@ -129,6 +129,8 @@ pub proof fn a_reach_includes_its_ends(learner: Learner, held: Correction, condi
   require rules.reaches(curve, reach, held, condition)
 
   claim not shape.is_distant(curve, reach, held, condition)
+
+  shape.rounding_cuts_no_reach_short(curve, reach, held, condition)
 }
 
 pub proof fn an_explanation_names_nothing_needless(

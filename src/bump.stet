@@ -11,12 +11,24 @@ pub type ReachPercent = Int where 1 <= it <= 100
 
 // The correction moves the default's level at its condition from `base` to `chosen`. The move fades
 // out where the default's level is `start`, and where it's `end`.
-pub data Bump { correction: Correction, base: Level, chosen: Level, start: SafeInt, end: SafeInt }
+pub data Bump {
+  correction: Correction,
+  base: Level,
+  chosen: Level,
+  start: SafeInt,
+  end: SafeInt,
+
+  // 1 if the reach had to be rounded down, so that its true ends may be a level farther out.
+  margin: Margin,
+}
+
+pub type Margin = Int where 0 <= it <= 1
 
 pub fn Bump.new(curve: Curve, reach_percent: ReachPercent, correction: Correction) -> Bump {
   base = curve.level(correction.condition)
   chosen = to_level(correction.setting)
-  reach = curve.percent_of_rise(reach_percent)
+  hundredths = curve.percent_of_rise(reach_percent)
+  reach = hundredths / 100
 
   // Toward the chosen level, the bump has to last until the default has caught up with it, or the
   // curve would fall. It stops at the limit, or the curve would leave the range.
@@ -34,8 +46,12 @@ pub fn Bump.new(curve: Curve, reach_percent: ReachPercent, correction: Correctio
     } else {
       base + reach
     },
+    margin: Int(hundredths % 100 > 0),
   }
 }
+
+// Whether it reaches a condition where the default's level is `base`. That includes its two ends.
+pub fn Bump.reaches(self, base: Level) -> Bool { @start - @margin <= base <= @end + @margin }
 
 // The learned level below the correction's condition, where the default's is `base`.
 pub fn Bump.fade_in(self, base: Level) -> SafeInt {

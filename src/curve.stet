@@ -125,11 +125,11 @@ internal fn Curve.first_at_level(self, level: SafeInt) -> Int {
   )
 }
 
-// A share of the rise from the first point to the last, in levels.
+// A share of the rise from the first point to the last, in hundredths of a level.
 internal fn Curve.percent_of_rise(self, percent: Percent) -> Int {
-  claim 0 <= result <= 1 << 48 and (result > 0) == (percent > 0)
+  claim percent * levels_per_step <= result <= 100 << 48
 
-  (to_level(@points[@points.size - 1].setting) - to_level(@points[0].setting)) * percent / 100
+  (to_level(@points[@points.size - 1].setting) - to_level(@points[0].setting)) * percent
 }
 
 // Whether the curve climbs by at most this share of its rise between two conditions.

@@ -64,7 +64,7 @@ pub proof fn none_is_named_needlessly(
   learned = setting(curve, reach, corrections, condition)
   reach_is_the_bump(gap, curve, reach, condition)
   if named.has(far) {
-    if gap.piece(curve, reach, condition).only_one_in_reach(curve.level(condition)) is some(near) {
+    if gap.within_reach(curve, reach, condition).ends() is [near] {
       prove corrections.has(near)
         and named.has(near)
         and not is_distant(curve, reach, near, condition)

@@ -40,9 +40,10 @@ pub fn first_pier(curve: Curve, from: Bump, to: Bump) -> Pier {
   claim from.correction.condition <= result.condition < to.correction.condition
   claim from.base <= result.base < from.end and result.level == from.fade_out(result.base)
   claim result.condition == from.correction.condition or result.base <= to.start
-  claim if from.base < to.start { result.condition == curve.first_at_level(to.start + 1) - 1 }
+  claim if not to.reaches(from.base) { result.condition == curve.first_at_level(to.start + 1) - 1 }
 
-  if to.start <= from.base { return Pier.at_peak(from) }
+  proof default_never_falls(curve, from.correction.condition, to.correction.condition)
+  if to.reaches(from.base) { return Pier.at_peak(from) }
   condition = curve.first_at_level(to.start + 1) - 1
   base = curve.level(condition)
   proof default_never_falls(curve, from.correction.condition, condition)
@@ -58,9 +59,10 @@ pub fn last_pier(curve: Curve, from: Bump, to: Bump) -> Pier {
   claim from.correction.condition < result.condition <= to.correction.condition
   claim to.start < result.base <= to.base and result.level == to.fade_in(result.base)
   claim result.condition == to.correction.condition or result.base >= from.end
-  claim if from.end < to.base { result.condition == curve.first_at_level(from.end) }
+  claim if not from.reaches(to.base) { result.condition == curve.first_at_level(from.end) }
 
-  if from.end >= to.base { return Pier.at_peak(to) }
+  proof default_never_falls(curve, from.correction.condition, to.correction.condition)
+  if from.reaches(to.base) { return Pier.at_peak(to) }
   condition = curve.first_at_level(from.end)
   base = curve.level(condition)
   proof default_never_falls(curve, condition, to.correction.condition)

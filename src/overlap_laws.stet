@@ -55,7 +55,7 @@ proof fn bridge_never_falls(
 // Before the upper reach begins, the curve is the lower bump, or else level as far as the last
 // pier.
 pub proof fn lower_is_kept_or_leveled(curve: Curve, from: Bump, to: Bump, condition: Int) {
-  require are_overlapping(curve, from, to), curve.level(condition) < to.start
+  require are_overlapping(curve, from, to), curve.level(condition) < to.start - to.margin
   require from.correction.condition < condition < to.correction.condition
   require from.base <= curve.level(condition)
 
@@ -82,7 +82,7 @@ pub proof fn lower_is_kept_or_leveled(curve: Curve, from: Bump, to: Bump, condit
 
 // And likewise after the lower reach ends.
 pub proof fn upper_is_kept_or_leveled(curve: Curve, from: Bump, to: Bump, condition: Int) {
-  require are_overlapping(curve, from, to), curve.level(condition) > from.end
+  require are_overlapping(curve, from, to), curve.level(condition) > from.end + from.margin
   require from.correction.condition < condition < to.correction.condition
   require curve.level(condition) <= to.base
 

@@ -3,26 +3,30 @@
 part of shape
 
 // By how many levels the default at a condition is past a correction's reach. The reach is counted
-// outward from the settings that the person moved between.
+// outward from the settings that the person moved between, and rounded down to a whole level.
 spec fn past_reach(
   curve: Curve,
   reach: ReachPercent,
   correction: Correction,
   condition: Int,
 ) -> Int {
-  rise = to_level(curve.points[curve.points.size - 1].setting) - to_level(curve.points[0].setting)
   (from, to, here) =
     (curve.level(correction.condition), to_level(correction.setting), curve.level(condition))
-  max(min(from, to) - here, here - max(from, to)) - rise * reach / 100
+  max(min(from, to) - here, here - max(from, to)) - rise_of(curve) * reach / 100
 }
 
+spec fn rise_of(curve: Curve) -> Int {
+  to_level(curve.points[curve.points.size - 1].setting) - to_level(curve.points[0].setting)
+}
+
+// Whether a condition is past the reach even when that's rounded up.
 pub spec fn is_distant(
   curve: Curve,
   reach: ReachPercent,
   correction: Correction,
   condition: Int,
 ) -> Bool {
-  past_reach(curve, reach, correction, condition) > 0
+  past_reach(curve, reach, correction, condition) > Int(rise_of(curve) * reach % 100 > 0)
 }
 
 // The gap without those of its ends that don't reach the condition.
@@ -45,16 +49,52 @@ proof fn reach_is_the_bump(gap: Gap, curve: Curve, reach: ReachPercent, conditio
   require gap.fits(curve), gap.has(condition)
   claim if gap.below is some(below) {
     is_distant(curve, reach, below, condition)
-      == (curve.level(condition) > Bump(curve, reach, below).end)
+      == not Bump(curve, reach, below).reaches(curve.level(condition))
   }
 
   claim if gap.above is some(above) {
     is_distant(curve, reach, above, condition)
-      == (curve.level(condition) < Bump(curve, reach, above).start)
+      == not Bump(curve, reach, above).reaches(curve.level(condition))
   }
 
   default_never_falls(curve, gap.below?.condition else condition, condition)
   default_never_falls(curve, condition, gap.above?.condition else condition)
+}
+
+pub proof fn rounding_cuts_no_reach_short(
+  curve: Curve,
+  reach: ReachPercent,
+  held: Correction,
+  condition: Int,
+) {
+  require rules.reaches(curve, reach, held, condition)
+  claim not is_distant(curve, reach, held, condition)
+
+  default_follows_its_lines(curve, condition)
+  default_follows_its_lines(curve, held.condition)
+  hundredths = (curve.points[curve.points.size - 1].setting - curve.points[0].setting) * reach
+  (here, from) = (curve.on_the_line(condition), curve.on_the_line(held.condition))
+  to = (Int(held.setting), 1)
+  levels_are_as_close(here, curve.level(condition), from, curve.level(held.condition), hundredths)
+  levels_are_as_close(here, curve.level(condition), to, to_level(held.setting), hundredths)
+}
+
+// Rounding two fractions down to levels adds less than one level to the distance between them.
+proof fn levels_are_as_close(
+  a: (Int, Int),
+  a_level: Int,
+  b: (Int, Int),
+  b_level: Int,
+  hundredths: Int,
+) {
+  require 0 <= a.0 * 65_536 - a_level * a.1 < a.1, 0 <= b.0 * 65_536 - b_level * b.1 < b.1
+  claim if rules.exceeds_by_at_most(a, b, hundredths) {
+    (a_level - b_level - 1) * 100 < hundredths * 65_536
+  }
+
+  claim if rules.exceeds_by_at_most(b, a, hundredths) {
+    (b_level - a_level - 1) * 100 < hundredths * 65_536
+  }
 }
 
 pub proof fn stays_local(
@@ -69,6 +109,8 @@ pub proof fn stays_local(
 
   gap = Gap.around(corrections, condition)
   reach_is_the_bump(gap, curve, reach, condition)
+  default_never_falls(curve, gap.below?.condition else condition, condition)
+  default_never_falls(curve, condition, gap.above?.condition else condition)
 }
 
 // Whether a condition gives way to a distant correction, and no further than order needs. The curve
@@ -139,7 +181,7 @@ proof fn gap_only_gives_way(
   default_never_falls(curve, condition, gap.above?.condition else condition)
   base = curve.level(condition)
   match gap.piece(curve, reach, condition) {
-    :overlap(from, to) if base < to.start => {
+    :overlap(from, to) if not to.reaches(base) => {
       overlap.lower_is_kept_or_leveled(curve, from, to, condition)
       prove wanted == from.fade_out(base)
       prove given == overlap.level(curve, from, to, condition, base)
@@ -152,7 +194,7 @@ proof fn gap_only_gives_way(
         )
       }
     }
-    :overlap(from, to) if base > from.end => {
+    :overlap(from, to) if not from.reaches(base) => {
       overlap.upper_is_kept_or_leveled(curve, from, to, condition)
       prove wanted == to.fade_in(base)
       prove given == overlap.level(curve, from, to, condition, base)

@@ -4,8 +4,11 @@ part direction_laws, explanation_laws, reach_laws, shape_laws
 
 import ./bump { Bump, ReachPercent, fades_never_fall }
 import ./correction { Correction, are_consistent }
-import ./curve { Curve, Level, Setting, default_never_falls, nearest_setting, to_level }
+import ./curve {
+  Curve, Setting, default_follows_its_lines, default_never_falls, nearest_setting, to_level,
+}
 import ./overlap
+import ./rules
 
 // A setting, and where it came from.
 pub data Answer {
@@ -16,30 +19,8 @@ pub data Answer {
   shaped_by: List<Correction>,
 }
 
-// The part of the learned curve that a condition is on. A setting and its explanation both come
-// from this, so that they can't disagree. A seam is where one bump ends just as the next begins.
-type Piece =
-  | unbent
-  | exact(Bump)
-  | fade_in(Bump)
-  | fade_out(Bump)
-  | seam(Bump, Bump)
-  | overlap(Bump, Bump)
-
-fn Piece.corrections(self) -> List<Correction> {
-  match self {
-    :unbent => []
-    :exact(only) | :fade_in(only) | :fade_out(only) => [only.correction]
-    :seam(from, to) | :overlap(from, to) => [from.correction, to.correction]
-  }
-}
-
-// Of two overlapping neighbors, the one that reaches this level of the default, if the other
-// doesn't.
-fn Piece.only_one_in_reach(self, base: Level) -> Correction? {
-  :overlap(from, to) = self else return none
-  if base < to.start { from.correction } else if base > from.end { to.correction } else { none }
-}
+// The part of the learned curve that a condition is on.
+type Piece = unbent | exact(Bump) | fade_in(Bump) | fade_out(Bump) | overlap(Bump, Bump)
 
 pub fn setting(
   curve: Curve,
@@ -67,15 +48,19 @@ pub fn explain(
   claim every named in result.shaped_by { corrections.has(named) }
 
   learned = setting(curve, reach, corrections, condition)
-  piece = Gap.around(corrections, condition).piece(curve, reach, condition)
+  gap = Gap.around(corrections, condition)
+  base = curve.level(condition)
+
+  // A bump that ends just here counts, since at a limit it can shield that from a farther bump.
+  near = gap.ends().filter(held => Bump(curve, reach, held).reaches(base))
 
   // Beyond its reach, a neighbor only matters if the curve gives way to it, or would give way to a
   // farther correction without it.
-  shaped_by = if piece.only_one_in_reach(curve.level(condition)) is some(near)
-      and settles(curve, reach, corrections, near, condition, learned) {
-    [near]
-  } else {
-    piece.corrections()
+  shaped_by = match (gap.piece(curve, reach, condition), near) {
+    (:exact(bump), _) => [bump.correction]
+    (:overlap(_, _), [only]) if not settles(curve, reach, corrections, only, condition, learned) =>
+      gap.ends()
+    else => near
   }
 
   Answer { setting: learned, default_setting: curve.setting(condition), shaped_by }
@@ -124,17 +109,22 @@ fn Gap.around(corrections: [Correction], condition: Int) -> Gap {
   gap
 }
 
+fn Gap.ends(self) -> List<Correction> {
+  match (@below, @above) {
+    (some(below), some(above)) => [below, above]
+    (some(only), none) | (none, some(only)) => [only]
+    (none, none) => []
+  }
+}
+
 fn Gap.piece(self, curve: Curve, reach: ReachPercent, condition: Int) -> Piece {
   base = curve.level(condition)
   below = @below.map(correction => Bump(curve, reach, correction))
   above = @above.map(correction => Bump(curve, reach, correction))
 
-  // A bump includes its ends. One that ends at a limit can shield that limit from a farther bump,
-  // so it has to be named there.
   match (below, above) {
     (some(from), _) if from.correction.condition == condition => :exact(from)
     (some(from), some(to)) if from.end > to.start => :overlap(from, to)
-    (some(from), some(to)) if base == from.end and base == to.start => :seam(from, to)
     (some(from), _) if base <= from.end => :fade_out(from)
     (_, some(to)) if base >= to.start => :fade_in(to)
     else => :unbent
@@ -151,7 +141,7 @@ fn Gap.level(self, curve: Curve, reach: ReachPercent, condition: Int) -> SafeInt
   proof default_never_falls(curve, condition, @above?.condition else condition)
   base = curve.level(condition)
   match @piece(curve, reach, condition) {
-    :unbent | :seam(_, _) => base
+    :unbent => base
     :exact(bump) => bump.chosen
     :fade_in(bump) => bump.fade_in(base)
     :fade_out(bump) => bump.fade_out(base)

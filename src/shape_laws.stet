@@ -8,7 +8,7 @@ proof fn gap_never_falls(gap: Gap, curve: Curve, reach: ReachPercent, low: Int, 
 
   default_never_falls(curve, low, high)
   match gap.piece(curve, reach, low) {
-    :unbent | :exact(_) | :seam(_, _) => {}
+    :unbent | :exact(_) => {}
     :fade_in(bump) | :fade_out(bump) => fades_never_fall(bump, curve.level(low), curve.level(high))
     :overlap(from, to) => overlap.never_falls(curve, from, to, low, high)
   }
@@ -45,11 +45,17 @@ pub proof fn only_the_named_matter(
   (gap, wide) = (Gap.around(corrections, condition), Gap.around(fewer, condition))
   named = explain(curve, reach, corrections, condition).shaped_by
   widening_changes_nothing(gap, wide, curve, reach, condition)
+  prove match gap.piece(curve, reach, condition) {
+    :unbent => true
+    :exact(only) | :fade_in(only) | :fade_out(only) => named.has(only.correction)
+    :overlap(from, to) => named.size == 1 or named == [from.correction, to.correction]
+  } by {
+    default_never_falls(curve, gap.below?.condition else condition, condition)
+    default_never_falls(curve, condition, gap.above?.condition else condition)
+  }
 
   // If just one end is named, `explain` has tried it with whatever the other end becomes.
-  if gap.piece(curve, reach, condition).only_one_in_reach(curve.level(condition)) is some(near)
-      and named.size == 1 {
-    prove named == [near]
+  if gap.piece(curve, reach, condition) is :overlap(_, _) and named is [near] {
     prove settles(
       curve,
       reach,
@@ -67,8 +73,6 @@ pub proof fn only_the_named_matter(
       prove setting(curve, reach, [near, other], condition)
         == setting(curve, reach, corrections, condition)
     }
-  } else {
-    prove named == gap.piece(curve, reach, condition).corrections()
   }
 }
 
@@ -93,7 +97,7 @@ proof fn widening_changes_nothing(
     :unbent => true
     :exact(_) | :fade_out(_) => wide.below == gap.below
     :fade_in(_) => wide.above == gap.above
-    :seam(_, _) | :overlap(_, _) => wide == gap
+    :overlap(_, _) => wide == gap
   }
 
   claim if keeps_its_ends {

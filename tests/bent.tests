@@ -24,7 +24,7 @@ fn fine_default(curve: Curve, condition: Int) -> Int {
 
 fn reaches(learner: Learner, held: Correction, condition: Int) -> Bool {
   curve = learner.default_curve
-  reach = drawn.rise(curve) * 65_536 * learner.options.reach_percent / 100
+  reach = (drawn.rise(curve) * 65_536 * learner.options.reach_percent).ceil_div(100)
   (from, to) = (fine_default(curve, held.condition), held.setting * 65_536)
   min(from, to) - reach <= fine_default(curve, condition) <= max(from, to) + reach
 }

@@ -97,6 +97,13 @@ fn Model.window(self, entry: Entry) -> (F64, F64) {
   )
 }
 
+// Whether an entry reaches a light. For that, the reach is rounded up.
+fn Model.reaches(self, entry: Entry, light: Int) -> Bool {
+  (from, to) = (@default_at(entry.light), F64(entry.chosen))
+  reach = -on_grid(-drawn.rise(@curve) * @options.reach_percent, 100)
+  min(from, to) - reach <= @default_at(light) <= max(from, to) + reach
+}
+
 // What a lone entry adds to the default: a tent that peaks at the entry.
 fn Model.offset(self, entry: Entry, light: Int) -> F64 {
   (here, peak) = (@default_at(light), @default_at(entry.light))
@@ -110,13 +117,13 @@ fn Model.alone(self, entry: Entry, light: Int) -> F64 { @default_at(light) + @of
 fn Model.between(self, a: Entry, b: Entry, light: Int) -> F64 {
   lights = List.filled_by(b.light - a.light + 1, step => a.light + step)
   (a_end, b_start) = (@window(a).1, @window(b).0)
-  left = if @default_at(a.light) >= b_start {
+  left = if @reaches(b, a.light) {
     a.light
   } else {
     lights.last_where(at => @default_at(at) <= b_start) else panic("a's light is one")
   }
 
-  right = if @default_at(b.light) <= a_end {
+  right = if @reaches(a, b.light) {
     b.light
   } else {
     lights.first_where(at => @default_at(at) >= a_end) else panic("b's light is one")
