@@ -64,7 +64,7 @@ For every default and all options, even after a `load`. The claims are in bend.s
 - While the corrections that reach a condition stay the same, making or removing others only changes its setting if it gives way for order, before or after. The curve is then level from there into a distant correction's reach, and is held no higher, or no lower, than that correction alone would have it.
 
 **Flurries and retiring**
-- An adjustment joins the flurry that's under way exactly when it's within the gap and the reach of the previous one. Removing a flurry's correction ends it.
+- An adjustment joins the flurry that's under way exactly when it's within the gap and the reach of the previous one. Removing a flurry's correction ends it, and removing any other doesn't.
 - A flurry of any length makes one correction, with its first adjustment's id and its last one's condition, setting and time. Where it strayed on the way leaves no trace.
 - Of the corrections from before a flurry, it retires and reports exactly those that would make the curve fall, or are at the same condition by both halves of the tolerance rule. It keeps all the others, in their order.
 
@@ -85,7 +85,7 @@ The claims on flurries and retiring use the default's exact settings. Those on h
 All but the last two of these are tried on drawn defaults, which may be bent or level in places, with drawn ranges and options. Those defaults are small, with at most six points and a rise of 200.
 - The exact shape of a bend and of an overlap, and that bends that clash meet halfway. These are compared with a plain model in tests/model.tests.
 - The curve makes no jump, within a bend or across an overlap.
-- Removing an older correction doesn't disturb a flurry, and `contexts()` is sorted.
+- `contexts()` is sorted.
 - A flurry goes on after a load onto a narrower range.
 - Which error a bad curve or a damaged text gets, and how it's worded.
 

@@ -159,6 +159,10 @@ pub fn Learner.remove(edit self, context: Str, id: CorrectionId) -> Bool {
   claim @corrections(context) == (old self).corrections(context).filter(held => held.id != id)
   claim @corrections(context).size == (old self).corrections(context).size - Int(result)
   claim if (old self).flurry(context)?.correction.id == id { @flurry(context) is none }
+  claim if (old self).flurry(context) is some(flurry) and flurry.correction.id != id {
+    @flurry(context) == Flurry { ..flurry, before: flurry.before.filter(held => held.id != id) }
+  }
+
   claim not @remembers(context, id) and @differs_only_in(context, old self)
 
   edit history = @histories.get(context) else return false
