@@ -57,7 +57,6 @@ proof fn reach_is_the_bump(gap: Gap, curve: Curve, reach: ReachPercent, conditio
       == not Bump(curve, reach, above).reaches(curve.level(condition))
   }
 
-  default_never_falls(curve, gap.below?.condition else condition, condition)
   default_never_falls(curve, condition, gap.above?.condition else condition)
 }
 
@@ -207,7 +206,7 @@ proof fn gap_only_gives_way(
         )
       }
     }
-    else => { prove given == wanted }
+    else => {}
   }
 }
 
