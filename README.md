@@ -50,7 +50,7 @@ The default's *rise* is its last setting minus its first. To change a number bel
 - **Explaining.** An explanation names the nearest correction on each side, if it reaches the condition. One that doesn't is only named if the setting gives way to it, or would give way to a farther correction without it. At a correction's own condition, it names just that one.
 - **Retiring.** A correction retires the older ones that would make the curve fall, and those at the same condition. Since sensors wobble, two conditions are the same if they're within `tolerance_percent` (5) of the larger, and the default's settings for them are within that share of the rise.
 
-A lookup or an adjustment takes time in proportion to the context's corrections, and the tolerance keeps those few. In one trial, 20,000 corrections between 0 and 100,000 lux left 84, and a lookup took 0.2 µs.
+A lookup or an adjustment takes time in proportion to the context's corrections, and the tolerance keeps those few. In one trial, 20,000 corrections between 0 and 100,000 lux left 84, and a lookup took 0.2 µs. A load takes time in proportion to the square of that number: with no tolerance, 20,000 in one context took 1.7 s.
 
 ## What's proved
 For every default and all options, even after a `load`. The claims are in bend.stet and proved.stet, and those about the default are in src/curve.stet.
@@ -59,7 +59,7 @@ For every default and all options, even after a `load`. The claims are in bend.s
 - Any setting in the range is accepted, and the same condition and context then give exactly that setting. So does each correction for as long as it's in force.
 - A higher condition never gives a lower setting, and no setting is outside the range.
 - Removing every correction, one by one or by a reset, restores the default exactly. The default passes through the points that you gave, and follows the straight lines between them to the nearest step.
-- If a context's corrections are all above the default, no setting is below it, and likewise the other way.
+- If a context's corrections are all above the default, no setting is below it, and likewise the other way. That compares with the default, and not with the curve before the latest correction, so turning it up can lower a nearby setting.
 - A condition that's beyond every correction's reach gets the default. Adjusting or removing in one context changes no other, and doesn't interrupt its flurry.
 - While the corrections that reach a condition stay the same, making or removing others only changes its setting if it gives way for order, before or after. The curve is then level from there into a distant correction's reach, and is held no higher, or no lower, than that correction alone would have it.
 
