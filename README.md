@@ -60,7 +60,7 @@ For every default and all options, even after a `load`. The claims are in bend.s
 - A higher condition never gives a lower setting, and no setting is outside the range.
 - Removing every correction, one by one or by a reset, restores the default exactly. The default passes through the points that you gave, and follows the straight lines between them to the nearest step.
 - If a context's corrections are all above the default, no setting is below it, and likewise the other way. That compares with the default, and not with the curve before the latest correction, so turning it up can lower a nearby setting.
-- A condition that's beyond every correction's reach gets the default. Adjusting or removing in one context changes no other, and doesn't interrupt its flurry.
+- A condition that's beyond every correction's exact reach gets the default. Adjusting or removing in one context changes no other, and doesn't interrupt its flurry.
 - While the corrections that reach a condition stay the same, making or removing others only changes its setting if it gives way for order, before or after. The curve is then level from there into a distant correction's reach, and is held no higher, or no lower, than that correction alone would have it.
 
 **Flurries and retiring**
@@ -79,7 +79,7 @@ For every default and all options, even after a `load`. The claims are in bend.s
 - What's saved loads into a learner exactly when every correction in force is within its range, and gives it those same corrections. If its range includes the saver's, the same flurries are under way. With the same default and options, it gives the same settings. All that holds until a learner's ids pass 2^62, and takes Stet's own claims about its JSON library as given.
 - A refused adjustment or load changes nothing.
 
-The claims on flurries and retiring use the default's exact settings. Those on how far a bend reaches measure in 65,536ths of a step, as the code does. That's proved never to cut a reach short, but it can lengthen one by up to two of those. No claim covers a call that runs out of memory, or a count of ids that overflows 64 bits.
+The claims on flurries and retiring use the default's exact settings, and so does the one on which conditions get the default. The others on how far a bend reaches measure in 65,536ths of a step, as the code does. That's proved never to cut a reach short, but it can lengthen one by up to two of those. No claim covers a call that runs out of memory, or a count of ids that overflows 64 bits.
 
 ## What's only tested
 All but the last two of these are tried on drawn defaults, which may be bent or level in places, with drawn ranges and options. Those defaults are small, with at most six points and a rise of 200.

@@ -33,7 +33,7 @@ pub proof fn never_goes_against_the_person(learner: Learner, context: Text, cond
 
 pub proof fn distant_conditions_get_the_default(learner: Learner, context: Text, condition: Int) {
   require every correction in learner.corrections(context) {
-    shape.is_distant(learner.default_curve, learner.options.reach_percent, correction, condition)
+    not rules.reaches(learner.default_curve, learner.options.reach_percent, correction, condition)
   }
 
   claim learner.setting(context, condition) == learner.default_curve.setting(condition)
@@ -121,7 +121,7 @@ pub proof fn an_explanation_names_the_nearest_in_reach(
   shape.the_nearest_in_reach_are_named(curve, reach, in_force, condition)
 }
 
-// The other laws on reach measure in fractions of a step. That never cuts a reach short.
+// The laws that say `is_distant` measure in fractions of a step. That never cuts a reach short.
 pub proof fn a_reach_includes_its_ends(learner: Learner, held: Correction, condition: Int) {
   spec curve = learner.default_curve
   spec reach = learner.options.reach_percent

@@ -96,6 +96,41 @@ proof fn levels_are_as_close(
   }
 }
 
+// Nor does it carry a bump past its exact ends. At worst, a condition beyond them is just where the
+// bump has faded out.
+proof fn rounding_stretches_no_bump(
+  curve: Curve,
+  reach: ReachPercent,
+  held: Correction,
+  condition: Int,
+) {
+  require not rules.reaches(curve, reach, held, condition)
+  claim past_reach(curve, reach, held, condition) >= 0
+
+  default_follows_its_lines(curve, condition)
+  default_follows_its_lines(curve, held.condition)
+  hundredths = (curve.points[curve.points.size - 1].setting - curve.points[0].setting) * reach
+  (here, from) = (curve.on_the_line(condition), curve.on_the_line(held.condition))
+  to = (Int(held.setting), 1)
+  levels_are_as_far(here, curve.level(condition), from, curve.level(held.condition), hundredths)
+  levels_are_as_far(here, curve.level(condition), to, to_level(held.setting), hundredths)
+}
+
+// Rounding two fractions down to levels takes less than one level off the distance between them.
+proof fn levels_are_as_far(
+  a: (Int, Int),
+  a_level: Int,
+  b: (Int, Int),
+  b_level: Int,
+  hundredths: Int,
+) {
+  require 0 <= a.0 * 65_536 - a_level * a.1 < a.1, 0 <= b.0 * 65_536 - b_level * b.1 < b.1
+  claim rules.exceeds_by_at_most(a, b, hundredths)
+    or (a_level - b_level + 1) * 100 > hundredths * 65_536
+  claim rules.exceeds_by_at_most(b, a, hundredths)
+    or (b_level - a_level + 1) * 100 > hundredths * 65_536
+}
+
 pub proof fn stays_local(
   curve: Curve,
   reach: ReachPercent,
@@ -103,11 +138,12 @@ pub proof fn stays_local(
   condition: Int,
 ) {
   require are_consistent(corrections, curve.limits)
-  require every correction in corrections { is_distant(curve, reach, correction, condition) }
+  require every correction in corrections { not rules.reaches(curve, reach, correction, condition) }
   claim setting(curve, reach, corrections, condition) == curve.setting(condition)
 
   gap = Gap.around(corrections, condition)
-  reach_is_the_bump(gap, curve, reach, condition)
+  if gap.below is some(below) { rounding_stretches_no_bump(curve, reach, below, condition) }
+  if gap.above is some(above) { rounding_stretches_no_bump(curve, reach, above, condition) }
   default_never_falls(curve, gap.below?.condition else condition, condition)
   default_never_falls(curve, condition, gap.above?.condition else condition)
 }

@@ -91,6 +91,14 @@ test "a correction is named at the very ends of its reach" {
   expect [100, 9999].map(noise => named(taught(volume(), [(85, 10)]), noise)) == [[85], [85]]
 }
 
+// Here a condition is less than a 65,536th of a step, and the reach ends at a half, 14.5.
+test "the default takes over as soon as the exact reach ends" {
+  curve = Curve([(0, 0), (17_000_000, 17)], 0, 17)
+  learner = taught(curve, [(11_950_000, 3)])
+  for noise in 14_500_001..14_500_100 { expect learner.setting("", noise) == 15 }
+  for noise in 449_900..450_000 { expect learner.setting("", noise) == 0 }
+}
+
 test "bends that can't both be kept meet halfway, whichever came first" {
   learner = taught(diagonal(), each([(200, 45), (900, 65)], [(900, 65), (200, 45)]))
   expect settings(learner, [440, 490, 550, 610, 660]) == [54, 55, 55, 55, 56]
