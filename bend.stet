@@ -12,8 +12,9 @@ import json
 import ./src/bump
 import ./src/correction
 import ./src/curve
-import ./src/history { Flurry, History }
+import ./src/history { History }
 import ./src/ids
+import ./src/ledger { Ledger }
 import ./src/options
 import ./src/rules
 import ./src/saved { Saved }
@@ -115,9 +116,11 @@ pub fn Learner.adjust(edit self, context: Str, condition: Int, setting: Int, at:
   claim if succeeds {
     @flurry(context) is some(now)
       and if (old self).flurry_to_join(context, condition, at) is some(joined) {
-        now.before == joined.before and now.correction.id == joined.correction.id
+        identical(now.before, joined.before) and now.correction.id == joined.correction.id
       } else {
-        now.before == (old self).corrections(context) and Int(now.correction.id) == old @last_id + 1
+        now.before.in_force() == (old self).corrections(context)
+          and now.before.listed() == (old self).recent(context)
+          and Int(now.correction.id) == old @last_id + 1
       }
   }
 
@@ -126,9 +129,10 @@ pub fn Learner.adjust(edit self, context: Str, condition: Int, setting: Int, at:
     @flurry(context) is some(now)
       and now.correction == Correction { id: now.correction.id, condition, setting, at }
       and result.correction == now.correction
-      and result.retired == rules.retired_by(@default_curve, @options, now.before, now.correction)
+      and result.retired
+        == rules.retired_by(@default_curve, @options, now.before.in_force(), now.correction)
       and @corrections(context)
-        == rules.left_by(@default_curve, @options, now.before, now.correction)
+        == rules.left_by(@default_curve, @options, now.before.in_force(), now.correction)
   }
 
   limits = @default_curve.limits
@@ -146,6 +150,13 @@ pub fn Learner.corrections(self, context: Str) -> [Correction] {
   if @histories.get(context) is some(history) { history.corrections } else { [] }
 }
 
+// A context's latest corrections, in force or retired, oldest first. There are at most 20.
+pub fn Learner.recent(self, context: Str) -> List<Correction> {
+  claim result.size <= 20
+
+  if @histories.get(context) is some(history) { history.listed() } else { [] }
+}
+
 // The contexts that have corrections, sorted by name.
 pub fn Learner.contexts(self) -> List<Text> {
   claim every context: Text { result.has(context) == not @corrections(context).is_empty() }
@@ -154,13 +165,16 @@ pub fn Learner.contexts(self) -> List<Text> {
 }
 
 // Removes a correction, and returns whether it was in force. Those that it retired stay retired.
+// If it was among the recent ones, it and all before it leave that list.
 pub fn Learner.remove(edit self, context: Str, id: CorrectionId) -> Bool {
   claim result == (old self).corrections(context).any(held => held.id == id)
   claim @corrections(context) == (old self).corrections(context).filter(held => held.id != id)
   claim @corrections(context).size == (old self).corrections(context).size - Int(result)
   claim if (old self).flurry(context)?.correction.id == id { @flurry(context) is none }
   claim if (old self).flurry(context) is some(flurry) and flurry.correction.id != id {
-    @flurry(context) == Flurry { ..flurry, before: flurry.before.filter(held => held.id != id) }
+    @flurry(context) is some(now)
+      and now.correction == flurry.correction
+      and now.before.in_force() == flurry.before.in_force().filter(held => held.id != id)
   }
 
   claim not @remembers(context, id) and @differs_only_in(context, old self)
@@ -168,7 +182,7 @@ pub fn Learner.remove(edit self, context: Str, id: CorrectionId) -> Bool {
   edit history = @histories.get(context) else return false
   was_in_force = history.corrections.any(held => held.id == id)
   proof correction.an_id_picks_out_one(history.corrections, id)
-  history.remove(id)
+  history.remove(Set.of([id]))
   if history.corrections.is_empty() { _ = @histories.swap_remove(context) }
   was_in_force
 }
@@ -202,8 +216,12 @@ pub fn Learner.load(edit self, text: [u8]) fails LoadError {
   @histories = loaded.contexts
 }
 
+// The correction that can still be adjusted, and how things stood before it.
+internal spec data Flurry { correction: Correction, before: Ledger }
+
 internal spec fn Learner.flurry(self, context: Str) -> Flurry? {
-  (try @histories.get(context)).flurry()
+  history = try @histories.get(context)
+  Flurry { correction: (try history.flurry).correction, before: history.ledger }
 }
 
 // The flurry that an adjustment at this condition and time would be part of.
@@ -213,7 +231,7 @@ internal spec fn Learner.flurry_to_join(self, context: Str, condition: Int, at: 
   if rules.are_close(@default_curve, @options, previous, (condition, at)) { flurry } else { none }
 }
 
-// Whether a correction is in force, or a flurry could yet bring it back.
+// Whether a correction is in force, is listed or could return.
 spec fn Learner.remembers(self, context: Str, id: CorrectionId) -> Bool {
   @histories.get(context) is some(history) and history.has_id(id)
 }

@@ -210,7 +210,7 @@ pub fn a_flurry_is_one_correction(
   for i in 1..moves.size {
     invariant learner.default_curve == curve and learner.options == options
     invariant learner.flurry(context) is some(flurry)
-      and flurry.before == before
+      and flurry.before.in_force() == before
       and flurry.correction == last.correction
     invariant moves[i - 1].made(last.correction) and last.correction.id == first.correction.id
     invariant last.retired == rules.retired_by(curve, options, before, last.correction)

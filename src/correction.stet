@@ -19,17 +19,14 @@ pub spec fn are_consistent(corrections: [Correction], limits: Limits) -> Bool {
     }
 }
 
-// The same test, for corrections that come from outside.
-pub fn fit_one_curve(corrections: [Correction], limits: Limits) -> Bool {
-  claim result == are_consistent(corrections, limits)
-
-  corrections.all(a => limits.has(a.setting) and corrections.all(b => a.can_stand_with(b)))
+// Whether the two are at different conditions, and one rising curve can pass through both.
+pub fn Correction.can_stand_with(self, other: Correction) -> Bool {
+  (@condition < other.condition and @setting <= other.setting)
+    or (@condition > other.condition and @setting >= other.setting)
 }
 
-fn Correction.can_stand_with(self, other: Correction) -> Bool {
-  self == other
-    or @condition > other.condition
-    or (@condition < other.condition and @setting <= other.setting)
+pub fn ids_of(corrections: [Correction]) -> Set<CorrectionId> {
+  Set.of(corrections.map(held => held.id))
 }
 
 pub spec fn have_distinct_ids(corrections: [Correction]) -> Bool {

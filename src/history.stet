@@ -2,11 +2,15 @@
 
 import json { Json }
 import ./correction {
-  Correction, CorrectionId, are_consistent, fit_one_curve, have_distinct_ids, repeat_an_id,
+  Correction, CorrectionId, are_consistent, have_distinct_ids, ids_of, repeat_an_id,
 }
 import ./curve { Curve, Limits, Percent }
+import ./ledger { Ledger }
 import ./options { Options }
 import ./rules
+
+// How many recent corrections a context lists.
+pub const most_listed = 20
 
 // What a flurry of adjustments has done so far: the correction that it leaves, and the older ones
 // that this retires. A later adjustment of the same flurry has the same correction id, and its
@@ -14,92 +18,116 @@ import ./rules
 pub data Outcome { correction: Correction, retired: List<Correction> }
 
 pub type History {
-  // Those in force, oldest first.
+  // Those in force, oldest first. They follow from the other fields, and are kept for lookups.
   pub readonly corrections: List<Correction>,
 
-  // While the newest correction can still be adjusted, those that were in force before it. Each
-  // adjustment starts again from these, so that overshooting on the way retires nothing for good.
-  before_flurry: List<Correction>?,
+  // All but the flurry that's under way. Each adjustment starts again from this, so that straying
+  // on the way does nothing for good.
+  pub readonly ledger: Ledger,
+  pub readonly flurry: Flurry?,
 }
 
-pub History is Json
+// The correction that can still be adjusted, and what it will do to the ledger if it isn't.
+pub data Flurry {
+  correction: Correction,
+  contradicted: Set<CorrectionId>,
 
-pub fn History.new() -> History { History { corrections: [], before_flurry: none } }
+  // Whether it pushes the oldest off the list.
+  overfills: Bool,
+}
+
+pub History is Json {
+  version = 2
+
+  // A flurry goes on. Its correction is the only one on the list, and is pushed off it.
+  fn upgrade(take old: HistoryV1) -> History {
+    HistoryV1 { corrections, before_flurry } = take old
+    if before_flurry is some(earlier) and corrections.last() is some(correction) {
+      in_force = ids_of(corrections)
+      contradicted = ids_of(earlier.filter(held => not in_force.has(held.id)))
+      flurry = Flurry { correction, contradicted, overfills: true }
+      return History { corrections, ledger: Ledger(earlier), flurry }
+    }
+
+    History { corrections, ledger: Ledger(corrections), flurry: none }
+  }
+}
+
+// What was saved before corrections were listed.
+data HistoryV1 { corrections: List<Correction>, before_flurry: List<Correction>? }
+
+pub HistoryV1 is Json
+
+pub fn History.new() -> History {
+  History { corrections: [], ledger: Ledger([]), flurry: none }
+}
+
+// The recent corrections, in force or retired, oldest first.
+pub fn History.listed(self) -> List<Correction> {
+  var listed = @ledger.listed()
+  flurry = @flurry else return listed
+  listed.push(flurry.correction)
+  if flurry.overfills { _ = listed.remove(0) }
+  listed
+}
+
+fn History.in_force(self) -> List<Correction> {
+  var in_force = @ledger.in_force()
+  flurry = @flurry else return in_force
+  in_force.retain(held => not flurry.contradicted.has(held.id))
+  in_force.push(flurry.correction)
+  in_force
+}
+
+// Every correction that's in force, is listed or could return, oldest first.
+pub fn History.kept(self) -> List<Correction> {
+  flurry = @flurry else return @ledger.kept
+  @ledger.kept + [flurry.correction]
+}
 
 pub spec fn History.is_sound(self, limits: Limits) -> Bool {
-  are_consistent(@corrections, limits)
-    and if @before_flurry is some(earlier) {
-      are_consistent(earlier, limits)
-        and every kept in @corrections { earlier.has(kept) or @corrections.last() == kept }
-    }
+  @is_usable() and every held in @kept() { limits.has(held.setting) }
 }
 
-// The same test, for a history that comes from outside.
-pub fn History.is_usable(self, limits: Limits) -> Bool {
-  claim result == @is_sound(limits)
-
-  if not fit_one_curve(@corrections, limits) { return false }
-  earlier = @before_flurry else return true
-  fit_one_curve(earlier, limits)
-    and @corrections.all(kept => earlier.has(kept) or @corrections.last() == kept)
+// Whether a history that comes from outside is one that these methods could have made.
+pub fn History.is_usable(self) -> Bool {
+  @ledger.is_usable()
+    and @corrections == @in_force()
+    and @ledger.listed().size <= most_listed
+    and @listed().size <= most_listed
+    and if @flurry is some(flurry) { flurry.can_follow(@ledger) } else { true }
 }
 
-// Leaves out the retired corrections that are outside these limits, so that a flurry can't bring
-// them back.
-pub fn History.narrowed(self, limits: Limits) -> History {
-  claim result.corrections == @corrections
-  claim if @is_sound(limits) { result == self }
-  claim every wider: Limits {
-    if @is_sound(wider) and every held in @corrections { limits.has(held.setting) } {
-      result.is_sound(limits)
-    }
-  }
-
-  claim if @has_distinct_ids() { result.has_distinct_ids() }
-  claim every id: CorrectionId {
-    if result.has_id(id) { @has_id(id) }
-  }
-
-  before_flurry = @before_flurry.map(earlier => earlier.filter(held => limits.has(held.setting)))
-  History { ..copy self, before_flurry }
+fn Flurry.can_follow(self, ledger: Ledger) -> Bool {
+  ids_of(ledger.kept).has_all(@contradicted)
+    and (not @overfills or [0, most_listed].has(ledger.listed().size))
+    and ledger.kept.all(held => @correction.can_stand_with(held) or @contradicted.has(held.id))
 }
 
-// Whether a correction has this id, counting those that a flurry has only set aside.
+// Removes the corrections that are outside these limits.
+pub fn History.narrowed(take self, limits: Limits) -> History {
+  outside = ids_of(@kept().filter(held => not limits.has(held.setting)))
+  if not outside.is_empty() { @remove(outside) }
+  self
+}
+
 pub spec fn History.has_id(self, id: CorrectionId) -> Bool {
-  (any held in @corrections { held.id == id })
-    or (@before_flurry is some(earlier) and any held in earlier { held.id == id })
+  any held in @kept() { held.id == id }
 }
 
 pub fn History.ids(self) -> List<CorrectionId> {
   claim every id: CorrectionId { result.has(id) == @has_id(id) }
 
-  in_force = @corrections.map(held => held.id)
-  earlier = @before_flurry else return in_force
-  in_force + earlier.map(held => held.id)
+  @kept().map(held => held.id)
 }
 
-// No two corrections in force have one id, and that stays so whichever ones the flurry brings back.
-pub spec fn History.has_distinct_ids(self) -> Bool {
-  have_distinct_ids(@corrections)
-    and if @before_flurry is some(earlier) {
-      have_distinct_ids(earlier) and every held in earlier { @corrections.last()?.id != held.id }
-    }
-}
+pub spec fn History.has_distinct_ids(self) -> Bool { have_distinct_ids(@kept()) }
 
 // The same test, for a history that comes from outside.
 pub fn History.repeats_an_id(self) -> Bool {
   claim result == not @has_distinct_ids()
 
-  if repeat_an_id(@corrections) { return true }
-  earlier = @before_flurry else return false
-  repeat_an_id(earlier) or earlier.any(held => @corrections.last()?.id == held.id)
-}
-
-// The correction that can still be adjusted, and those that were in force before it.
-pub spec data Flurry { correction: Correction, before: List<Correction> }
-
-pub spec fn History.flurry(self) -> Flurry? {
-  Flurry { correction: try @corrections.last(), before: try @before_flurry }
+  repeat_an_id(@kept())
 }
 
 // Adds an adjustment. If it continues a flurry, it takes that correction's place and id.
@@ -118,61 +146,54 @@ pub fn History.record(
   }
 
   claim result.correction == Correction { ..adjustment, id: result.correction.id }
-  claim @flurry() is some(flurry)
-    and flurry.correction == result.correction
-    and @corrections == rules.left_by(curve, options, flurry.before, result.correction)
-    and result.retired == rules.retired_by(curve, options, flurry.before, result.correction)
+  claim @flurry?.correction == result.correction
+    and @corrections == rules.left_by(curve, options, @ledger.in_force(), result.correction)
+    and result.retired == rules.retired_by(curve, options, @ledger.in_force(), result.correction)
 
   var correction = adjustment
-  if @before_flurry is some(earlier)
-      and @corrections.last() is some(previous)
-      and continues_flurry(curve, options, previous, adjustment) {
-    correction.id = previous.id
-    @corrections = earlier
+  if @flurry is some(flurry) and continues_flurry(curve, options, flurry.correction, adjustment) {
+    correction.id = flurry.correction.id
+  } else {
+    @end_flurry()
   }
 
-  @before_flurry = @corrections
-
-  // The code's test picks out the same corrections as the rule does.
-  proof filter_same(
-    @corrections,
-    older => not contradicts(curve, options, older, correction),
-    older => not rules.clash(curve, options, older, correction),
-  )
-  retired = @corrections.filter(older => contradicts(curve, options, older, correction))
-  @corrections.retain(older => not contradicts(curve, options, older, correction))
-  prove have_distinct_ids(@corrections)
-  prove every kept in @corrections {
-    kept.id != correction.id and kept.condition != correction.condition
-  }
-
-  prove every kept in @corrections {
-    if kept.condition < correction.condition {
-      kept.setting <= correction.setting
-    } else {
-      kept.setting >= correction.setting
-    }
-  }
-
-  @corrections.push(correction)
+  contradicted =
+    ids_of(@ledger.kept.filter(older => contradicts(curve, options, older, correction)))
+  retired = @ledger.in_force().filter(older => contradicted.has(older.id))
+  @flurry = Flurry { correction, contradicted, overfills: @ledger.listed().size == most_listed }
+  @corrections = @in_force()
   Outcome { correction, retired }
 }
 
-// Removes a correction for good, even if a flurry has only set it aside. Nothing takes its place.
-pub fn History.remove(edit self, id: CorrectionId) {
+// Enters the flurry in the ledger. That changes neither what's in force nor what's listed.
+fn History.end_flurry(edit self) {
+  flurry = @flurry.take() else return
+  @ledger.add(flurry.correction, flurry.contradicted)
+  if flurry.overfills { @ledger.make_final(@ledger.listed().first_items(1)) }
+}
+
+// Removes corrections for good, even if they're retired. Nothing takes their place.
+pub fn History.remove(edit self, gone: Set<CorrectionId>) {
   claim every limits: Limits {
     if (old self).is_sound(limits) { @is_sound(limits) }
   }
 
-  claim @corrections == (old @corrections).filter(correction => correction.id != id)
+  claim @corrections == (old @corrections).filter(held => not gone.has(held.id))
   claim if (old self).has_distinct_ids() { @has_distinct_ids() }
   claim every left: CorrectionId {
-    if @has_id(left) { (old self).has_id(left) and left != id }
+    if @has_id(left) { (old self).has_id(left) and not gone.has(left) }
   }
 
-  if @corrections.last()?.id == id { @before_flurry = none }
-  if edit @before_flurry is some(earlier) { earlier.retain(correction => correction.id != id) }
-  @corrections.retain(correction => correction.id != id)
+  if @flurry is some(flurry) and gone.has(flurry.correction.id) { @end_flurry() }
+  listed = @ledger.listed()
+  if listed.find_last_where(held => gone.has(held.id)) is some(last) {
+    @ledger.make_final(listed[..=last])
+    if edit @flurry is some(flurry) { flurry.overfills = false }
+  }
+
+  @ledger.forget(gone)
+  if edit @flurry is some(flurry) { flurry.contradicted.retain_all(ids_of(@ledger.kept)) }
+  @corrections.retain(held => not gone.has(held.id))
 }
 
 // A sudden change of condition, as in a tunnel, starts a new correction. The pause is measured in

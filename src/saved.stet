@@ -67,9 +67,11 @@ pub fn read(text: [u8], limits: Limits) -> Saved fails LoadError {
     }
   }
 
-  decoded = json.decode_saved<Saved>(text) catch e { fail LoadError.malformed("{e}") }
-  saved = decoded.narrowed(limits)
+  saved = json.decode_saved<Saved>(text) catch e { fail LoadError.malformed("{e}") }
   if not (0 <= saved.last_id <= highest_id) { fail :malformed("last_id is out of range") }
+
+  // Removing one of the two would take the other, or leave an app unsure which was meant.
+  if ids.has_repeat(saved.contexts) { fail :malformed("two corrections have the same id") }
   for context, history in saved.contexts {
     // A learner drops a context along with its last correction, so this text has lost some.
     if history.corrections.is_empty() { fail :malformed("a context has no corrections") }
@@ -77,10 +79,10 @@ pub fn read(text: [u8], limits: Limits) -> Saved fails LoadError {
       fail :malformed("an id is above last_id")
     }
 
-    if not history.is_usable(limits) { fail :unusable(context) }
+    if not (history.is_usable() and history.corrections.all(held => limits.has(held.setting))) {
+      fail :unusable(context)
+    }
   }
 
-  // Removing one of the two would take the other, or leave an app unsure which was meant.
-  if ids.has_repeat(saved.contexts) { fail :malformed("two corrections have the same id") }
-  saved
+  saved.narrowed(limits)
 }
