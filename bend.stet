@@ -46,6 +46,13 @@ pub OutOfRange is Shown {
   }
 }
 
+// The correction to take back isn't among that context's recent ones.
+pub data NotListed { id: CorrectionId }
+
+pub NotListed is Shown {
+  fn text(self) -> Text { "correction {Int(@id)} isn't one that can be taken back" }
+}
+
 // One person's curves. It reads no clock and no file.
 pub type Learner {
   pub readonly default_curve: Curve,
@@ -162,6 +169,21 @@ pub fn Learner.contexts(self) -> List<Text> {
   claim every context: Text { result.has(context) == not @corrections(context).is_empty() }
 
   @histories.keys().sorted()
+}
+
+// Takes back one of a context's recent corrections for good. Those that it retired come back,
+// unless a later one contradicts them too, and this returns them, oldest first.
+pub fn Learner.take_back(edit self, context: Str, id: CorrectionId) -> List<Correction>
+    fails NotListed {
+  claim succeeds == (old self).recent(context).any(held => held.id == id)
+  claim if succeeds { not @remembers(context, id) } else { identical(self, old self) }
+  claim @differs_only_in(context, old self)
+
+  edit history = @histories.get(context) else fail NotListed { id }
+  if not history.listed().any(held => held.id == id) { fail NotListed { id } }
+  came_back = history.take_back(id)
+  if history.corrections.is_empty() { _ = @histories.swap_remove(context) }
+  came_back
 }
 
 // Removes a correction, and returns whether it was in force. Those that it retired stay retired.

@@ -278,6 +278,7 @@ test "a saved count of ids can be up to 2^62" {
 test "a refusal says what's wrong" {
   limits = Limits { lowest: 1, highest: 100 }
   expect "{OutOfRange { setting: 0, limits }}" == "the setting 0 isn't from 1 to 100"
+  expect "{NotListed { id: CorrectionId(7) }}" == "correction 7 isn't one that can be taken back"
   expect "{CurveError.out_of_range(1)}" == "the setting of points[1] is outside the range"
   expect "{CurveError.out_of_order(2)}"
     == "the condition of points[2] isn't above the one before it"

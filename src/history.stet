@@ -169,7 +169,19 @@ pub fn History.record(
 fn History.end_flurry(edit self) {
   flurry = @flurry.take() else return
   @ledger.add(flurry.correction, flurry.contradicted)
-  if flurry.overfills { @ledger.make_final(@ledger.listed().first_items(1)) }
+  if flurry.overfills { @make_oldest_final(1) }
+}
+
+// Drops a listed correction as if it had never been made, and returns those that come back.
+pub fn History.take_back(edit self, id: CorrectionId) -> List<Correction> {
+  if @flurry?.correction.id == id { @end_flurry() }
+
+  // This makes room on the list, but not for one that has left it.
+  if @flurry?.overfills == true { @make_oldest_final(1) }
+  @forget(Set.of([id]))
+  before = ids_of(@corrections)
+  @corrections = @in_force()
+  @corrections.filter(held => not before.has(held.id))
 }
 
 // Removes corrections for good, even if they're retired. Nothing takes their place.
@@ -185,15 +197,23 @@ pub fn History.remove(edit self, gone: Set<CorrectionId>) {
   }
 
   if @flurry is some(flurry) and gone.has(flurry.correction.id) { @end_flurry() }
-  listed = @ledger.listed()
-  if listed.find_last_where(held => gone.has(held.id)) is some(last) {
-    @ledger.make_final(listed[..=last])
-    if edit @flurry is some(flurry) { flurry.overfills = false }
+  if @ledger.listed().find_last_where(held => gone.has(held.id)) is some(last) {
+    @make_oldest_final(last + 1)
   }
 
+  @forget(gone)
+  @corrections.retain(held => not gone.has(held.id))
+}
+
+// Makes the ledger's oldest listed corrections final, including any that the flurry has pushed off.
+fn History.make_oldest_final(edit self, count: Int) {
+  @ledger.make_final(@ledger.listed().first_items(count))
+  if edit @flurry is some(flurry) { flurry.overfills = false }
+}
+
+fn History.forget(edit self, gone: Set<CorrectionId>) {
   @ledger.forget(gone)
   if edit @flurry is some(flurry) { flurry.contradicted.retain_all(ids_of(@ledger.kept)) }
-  @corrections.retain(held => not gone.has(held.id))
 }
 
 // A sudden change of condition, as in a tunnel, starts a new correction. The pause is measured in

@@ -1,6 +1,6 @@
 // Listing recent corrections, and taking them back.
 
-import bend { Correction, Curve, Learner, Options }
+import bend { Correction, Curve, Learner, NotListed, Options }
 
 fn phone(options: Options = Options {}) -> Learner {
   Learner(Curve([(0, 5), (10, 20), (100, 40), (1000, 70), (10_000, 100)], 1, 100), options)
@@ -39,6 +39,96 @@ test "the list has retired corrections too, and a flurry counts as one" {
   expect learner.recent("video").is_empty()
 }
 
+test "taking back a one-off brings back all that it retired" {
+  var learner = phone()
+  (a, b, c, d) = learner.teach()
+  x = learner.choose(100, 5, 0s)
+  expect learner.setting("", 300) == 100
+  expect learner.take_back("", x.id) == [a, b, c, d]
+  expect learner.setting("", 300) == 41 and learner.recent("") == [a, b, c, d]
+  expect learner.take_back("", x.id) fails NotListed { .. }
+}
+
+test "an id that isn't listed in that context is refused, and changes nothing" {
+  var learner = phone()
+  _ = learner.teach()
+  elsewhere = learner.adjust("video", 5, 100, after(0s)).correction
+  before = copy learner
+  expect learner.take_back(each("", "music"), elsewhere.id) fails NotListed { .. }
+  expect learner == before
+}
+
+test "taking back a context's only correction restores the default" {
+  var learner = phone()
+  x = learner.choose(100, 5, 0s)
+  expect learner.take_back("", x.id).is_empty()
+  expect learner.contexts().is_empty() and learner.setting("", 100) == 40
+}
+
+test "a correction stays retired while any later one contradicts it" {
+  var learner = phone()
+  (a, b, c, d) = learner.teach()
+  repeats = learner.repeat_hourly(20)
+  expect learner.recent("") == repeats
+  expect learner.take_back("", d.id) fails NotListed { .. }
+  for repeat in repeats[..19] { expect learner.take_back("", repeat.id).is_empty() }
+  expect learner.take_back("", repeats[19].id) == [a, b, c, d]
+  expect learner.recent("").is_empty() and learner.setting("", 300) == 41
+}
+
+test "a later correction that's itself retired keeps one from coming back" {
+  var learner = phone()
+  (a, b, c, d) = learner.teach()
+  x = learner.choose(100, 5, 0s)
+  y = learner.choose(50, 50, 1h)
+  z = learner.choose(25, 50, 2h)
+  expect learner.take_back("", x.id) == [a, c, d]
+  expect learner.take_back("", y.id) == [b]
+  expect learner.corrections("") == [a, b, c, d, z]
+}
+
+test "what contradicts what stays as it was judged, after a load with other options" {
+  (made_with, loaded_with) = each((0, 5), (5, 0))
+  var learner = phone(Options { tolerance_percent: made_with })
+  var loaded = phone(Options { tolerance_percent: loaded_with })
+  older = learner.choose(30, 100, -1h)
+  x = learner.choose(100, 5, 0s)
+  _ = learner.choose(31, 102, 1h)
+  loaded.load(learner.save())
+  expect loaded.take_back("", x.id).has(older) == (made_with == 0)
+}
+
+test "taking back a flurry's correction ends it, and reopens no earlier one" {
+  var learner = phone()
+  first = learner.choose(8, 5, 0s)
+  second = learner.choose(90, 8000, 1s)
+  _ = learner.take_back("", second.id)
+  (setting, lux) = each((12, 6), (91, 8000))
+  third = learner.choose(setting, lux, 2s)
+  expect learner.corrections("") == [first, third] and third.id != second.id
+}
+
+test "taking back any other leaves the flurry going, and never lets that one return" {
+  var learner = phone()
+  (a, b, c, d) = learner.teach()
+  x = learner.choose(100, 5, 0s)
+  y = learner.choose(100, 6, 1h)
+  expect learner.take_back("", x.id) == [a]
+  expect learner.take_back("", c.id).is_empty()
+  moved = learner.choose(9, 6, 1h + 1s)
+  expect moved.id == y.id and learner.corrections("") == [a, b, d, moved]
+}
+
+test "taking one back makes no room for a correction that has left the list" {
+  var learner = phone()
+  repeats = learner.repeat_hourly(21)
+  taken = repeats[each(10, 20)]
+  _ = learner.take_back("", taken.id)
+  expect learner.recent("") == repeats[1..].filter(held => held != taken)
+  _ = learner.choose(99, 5, 20h + 1s)
+  expect learner.take_back("", repeats[0].id) fails NotListed { .. }
+}
+
 test "the oldest leaves a full list, and stays in force" {
   var learner = phone()
   oldest = learner.choose(3, 0, -1h)
@@ -59,10 +149,17 @@ test "what could never return isn't kept" {
 
 test "removing a listed correction makes it and all before it final" {
   var learner = phone()
-  (_, _, c, d) = learner.teach()
+  (a, b, c, d) = learner.teach()
   x = learner.choose(100, 5, 0s)
   expect not learner.remove("", c.id)
   expect learner.recent("") == [d, x]
+  expect learner.take_back("", x.id) == [a, b, d]
+}
+
+test "removing the newest correction brings nothing back, and leaves nothing listed" {
+  var learner = phone()
+  _ = learner.teach()
+  x = learner.choose(100, 5, 0s)
   expect learner.remove("", x.id)
   expect learner.recent("").is_empty() and learner.setting("", 100) == 40
 }
@@ -77,17 +174,19 @@ test "removing a final correction leaves the list alone" {
 
 test "a reset leaves nothing listed" {
   var learner = phone()
-  _ = learner.teach()
+  (_, _, _, d) = learner.teach()
   if each(true, false) { learner.reset() } else { learner.reset_context("") }
   expect learner.recent("").is_empty()
+  expect learner.take_back("", d.id) fails NotListed { .. }
 }
 
 test "a load onto a narrower range removes the retired corrections outside it" {
   var learner = phone(), loaded = narrower()
-  _ = learner.teach()
+  (_, b, c, _) = learner.teach()
   x = learner.choose(20, 8000, 0s)
   loaded.load(learner.save())
   expect loaded.recent("") == [x]
+  expect loaded.take_back("", x.id) == [b, c] and loaded.setting("", 1000) == 60
 }
 
 // What the package wrote before it listed corrections, once it had been taught and given X.
@@ -104,16 +203,20 @@ test "an old save lists nothing until the next adjustment" {
   again.load(learner.save())
   expect again == learner
   expect learner.recent("").is_empty() and learner.setting("", 300) == 100
+  x = learner.corrections("")[0]
+  expect learner.take_back("", x.id) fails NotListed { .. }
   y = learner.choose(9, 5, 1m)
   expect learner.recent("") == [y] and learner.corrections("") == [y]
+  expect learner.take_back("", y.id) == [x]
 }
 
 test "an old save's flurry goes on" {
   var learner = phone()
   (a, b, c, d) = learner.teach()
   learner.load(old_save)
-  x = learner.choose(9, 6, 1s)
-  expect learner.recent("") == [x] and learner.corrections("") == [a, b, c, d, x]
+  x = learner.choose(9, 5, 1s)
+  expect learner.recent("") == [x] and learner.corrections("") == [b, c, d, x]
+  expect learner.take_back("", x.id) == [a]
 }
 
 test "a damaged list is refused" {
