@@ -97,19 +97,23 @@ pub fn Learner.explain(self, context: Str, condition: Int) -> Answer {
 }
 
 // Reports a manual change, which takes effect at once. Call it for every move of a slider or press
-// of a button: those that come close together, in time and in condition, make one correction.
+// of a button: those that come close together, in time and in condition, make one correction. It
+// takes back any recent one that it contradicts within the grace period, as a second thought.
 pub fn Learner.adjust(edit self, context: Str, condition: Int, setting: Int, at: Moment) -> Outcome
     fails OutOfRange {
   claim succeeds == (@default_curve.limits.lowest <= setting <= @default_curve.limits.highest)
   claim if succeeds { @setting(context, condition) == setting } else { identical(self, old self) }
   claim @differs_only_in(context, old self)
 
-  // No other correction is lost unless it's reported, and none is retired without cause.
+  // No other correction is lost unless it's reported, or was only back because the flurry strayed.
+  // None is retired without cause.
   claim if succeeds {
     every older in (old self).corrections(context) {
       @corrections(context).has(older)
         or result.retired.has(older)
         or older.id == result.correction.id
+        or ((old self).flurry_to_join(context, condition, at) is some(joined)
+          and not joined.before.in_force().has(older))
     }
   }
 
@@ -136,10 +140,7 @@ pub fn Learner.adjust(edit self, context: Str, condition: Int, setting: Int, at:
     @flurry(context) is some(now)
       and now.correction == Correction { id: now.correction.id, condition, setting, at }
       and result.correction == now.correction
-      and result.retired
-        == rules.retired_by(@default_curve, @options, now.before.in_force(), now.correction)
-      and @corrections(context)
-        == rules.left_by(@default_curve, @options, now.before.in_force(), now.correction)
+      and @follows_from(context, now.before, result)
   }
 
   limits = @default_curve.limits
@@ -251,6 +252,20 @@ internal spec fn Learner.flurry_to_join(self, context: Str, condition: Int, at: 
   flurry = try @flurry(context)
   previous = (flurry.correction.condition, flurry.correction.at)
   if rules.are_close(@default_curve, @options, previous, (condition, at)) { flurry } else { none }
+}
+
+// Whether an outcome, and what's in force, are what the rules make of a new correction.
+internal spec fn Learner.follows_from(
+  self,
+  context: Str,
+  before: Ledger,
+  outcome: Outcome,
+) -> Bool {
+  (curve, newer) = (@default_curve, outcome.correction)
+  standing = before.in_force(correction.ids_of(outcome.taken_back))
+  outcome.taken_back == rules.taken_back_by(curve, @options, before.listed(), newer)
+    and outcome.retired == rules.retired_by(curve, @options, before.in_force(), newer)
+    and @corrections(context) == rules.left_by(curve, @options, standing, newer)
 }
 
 // Whether a correction is in force, is listed or could return.

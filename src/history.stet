@@ -12,10 +12,20 @@ import ./rules
 // How many recent corrections a context lists.
 pub const most_listed = 20
 
-// What a flurry of adjustments has done so far: the correction that it leaves, and the older ones
-// that this retires. A later adjustment of the same flurry has the same correction id, and its
-// outcome replaces this one.
-pub data Outcome { correction: Correction, retired: List<Correction> }
+// What a flurry of adjustments has done so far. A later adjustment of the same flurry has the same
+// correction id, and its outcome replaces this one. Each list is oldest first.
+pub data Outcome {
+  correction: Correction,
+
+  // Those that were in force before the flurry, and that its correction contradicts.
+  retired: List<Correction>,
+
+  // The recent ones that it takes back as a second thought. One that was in force is retired too.
+  taken_back: List<Correction>,
+
+  // Those that this brings back, and that its correction doesn't contradict.
+  came_back: List<Correction>,
+}
 
 pub type History {
   // Those in force, oldest first. They follow from the other fields, and are kept for lookups.
@@ -31,6 +41,7 @@ pub type History {
 pub data Flurry {
   correction: Correction,
   contradicted: Set<CorrectionId>,
+  taken_back: Set<CorrectionId>,
 
   // Whether it pushes the oldest off the list.
   overfills: Bool,
@@ -45,7 +56,7 @@ pub History is Json {
     if before_flurry is some(earlier) and corrections.last() is some(correction) {
       in_force = ids_of(corrections)
       contradicted = ids_of(earlier.filter(held => not in_force.has(held.id)))
-      flurry = Flurry { correction, contradicted, overfills: true }
+      flurry = Flurry { correction, contradicted, taken_back: Set(), overfills: true }
       return History { corrections, ledger: Ledger(earlier), flurry }
     }
 
@@ -64,16 +75,16 @@ pub fn History.new() -> History {
 
 // The recent corrections, in force or retired, oldest first.
 pub fn History.listed(self) -> List<Correction> {
-  var listed = @ledger.listed()
-  flurry = @flurry else return listed
+  flurry = @flurry else return @ledger.listed()
+  var listed = @ledger.listed(flurry.taken_back)
   listed.push(flurry.correction)
   if flurry.overfills { _ = listed.remove(0) }
   listed
 }
 
 fn History.in_force(self) -> List<Correction> {
-  var in_force = @ledger.in_force()
-  flurry = @flurry else return in_force
+  flurry = @flurry else return @ledger.in_force()
+  var in_force = @ledger.in_force(flurry.taken_back)
   in_force.retain(held => not flurry.contradicted.has(held.id))
   in_force.push(flurry.correction)
   in_force
@@ -100,7 +111,8 @@ pub fn History.is_usable(self) -> Bool {
 
 fn Flurry.can_follow(self, ledger: Ledger) -> Bool {
   ids_of(ledger.kept).has_all(@contradicted)
-    and (not @overfills or [0, most_listed].has(ledger.listed().size))
+    and @taken_back.all(id => ledger.is_listed(id) and @contradicted.has(id))
+    and (not @overfills or (@taken_back.is_empty() and [0, most_listed].has(ledger.listed().size)))
     and ledger.kept.all(held => @correction.can_stand_with(held) or @contradicted.has(held.id))
 }
 
@@ -147,7 +159,14 @@ pub fn History.record(
 
   claim result.correction == Correction { ..adjustment, id: result.correction.id }
   claim @flurry?.correction == result.correction
-    and @corrections == rules.left_by(curve, options, @ledger.in_force(), result.correction)
+    and result.taken_back
+      == rules.taken_back_by(curve, options, @ledger.listed(), result.correction)
+    and @corrections == rules.left_by(
+      curve,
+      options,
+      @ledger.in_force(ids_of(result.taken_back)),
+      result.correction,
+    )
     and result.retired == rules.retired_by(curve, options, @ledger.in_force(), result.correction)
 
   var correction = adjustment
@@ -159,16 +178,30 @@ pub fn History.record(
 
   contradicted =
     ids_of(@ledger.kept.filter(older => contradicts(curve, options, older, correction)))
-  retired = @ledger.in_force().filter(older => contradicted.has(older.id))
-  @flurry = Flurry { correction, contradicted, overfills: @ledger.listed().size == most_listed }
+  listed = @ledger.listed()
+  taken_back =
+    listed.filter(older => contradicted.has(older.id) and is_in_grace(options, older, correction))
+  overfills = taken_back.is_empty() and listed.size == most_listed
+  @flurry = Flurry { correction, contradicted, taken_back: ids_of(taken_back), overfills }
   @corrections = @in_force()
-  Outcome { correction, retired }
+
+  before = @ledger.in_force()
+  retired = before.filter(older => contradicted.has(older.id))
+  came_back = added(before, @corrections[..@corrections.size - 1])
+  Outcome { correction, retired, taken_back, came_back }
+}
+
+// Those that are in force after a change, and weren't before it.
+fn added(before: [Correction], after: [Correction]) -> List<Correction> {
+  known = ids_of(before)
+  after.filter(held => not known.has(held.id))
 }
 
 // Enters the flurry in the ledger. That changes neither what's in force nor what's listed.
 fn History.end_flurry(edit self) {
   flurry = @flurry.take() else return
   @ledger.add(flurry.correction, flurry.contradicted)
+  @ledger.forget(flurry.taken_back)
   if flurry.overfills { @make_oldest_final(1) }
 }
 
@@ -179,9 +212,8 @@ pub fn History.take_back(edit self, id: CorrectionId) -> List<Correction> {
   // This makes room on the list, but not for one that has left it.
   if @flurry?.overfills == true { @make_oldest_final(1) }
   @forget(Set.of([id]))
-  before = ids_of(@corrections)
-  @corrections = @in_force()
-  @corrections.filter(held => not before.has(held.id))
+  before = replace(edit @corrections, @in_force())
+  added(before, @corrections)
 }
 
 // Removes corrections for good, even if they're retired. Nothing takes their place.
@@ -197,7 +229,7 @@ pub fn History.remove(edit self, gone: Set<CorrectionId>) {
   }
 
   if @flurry is some(flurry) and gone.has(flurry.correction.id) { @end_flurry() }
-  if @ledger.listed().find_last_where(held => gone.has(held.id)) is some(last) {
+  if @open().find_last_where(held => gone.has(held.id)) is some(last) {
     @make_oldest_final(last + 1)
   }
 
@@ -205,15 +237,24 @@ pub fn History.remove(edit self, gone: Set<CorrectionId>) {
   @corrections.retain(held => not gone.has(held.id))
 }
 
-// Makes the ledger's oldest listed corrections final, including any that the flurry has pushed off.
+// The ledger's listed corrections, without those that the flurry has taken back. Those don't become
+// final, or what they had retired would be lost again, though it's in force.
+fn History.open(self) -> List<Correction> {
+  if @flurry is some(flurry) { @ledger.listed(flurry.taken_back) } else { @ledger.listed() }
+}
+
+// That includes any that the flurry has pushed off the list.
 fn History.make_oldest_final(edit self, count: Int) {
-  @ledger.make_final(@ledger.listed().first_items(count))
+  @ledger.make_final(@open().first_items(count))
   if edit @flurry is some(flurry) { flurry.overfills = false }
 }
 
 fn History.forget(edit self, gone: Set<CorrectionId>) {
   @ledger.forget(gone)
-  if edit @flurry is some(flurry) { flurry.contradicted.retain_all(ids_of(@ledger.kept)) }
+  edit flurry = @flurry else return
+  left = ids_of(@ledger.kept)
+  flurry.contradicted.retain_all(left)
+  flurry.taken_back.retain_all(left)
 }
 
 // A sudden change of condition, as in a tunnel, starts a new correction. The pause is measured in
@@ -229,6 +270,10 @@ fn continues_flurry(
 
   (next.at - previous.at).abs() <= options.flurry_gap
     and curve.is_within(options.reach_percent, previous.condition, next.condition)
+}
+
+fn is_in_grace(options: Options, older: Correction, newer: Correction) -> Bool {
+  options.grace_period is some(grace) and (newer.at - older.at).abs() <= grace
 }
 
 // Keeping both would make the curve fall, or jump between readings that a sensor can't tell apart.

@@ -25,12 +25,19 @@ pub fn Ledger.retires(self, newer: CorrectionId, older: CorrectionId) -> Bool {
   @contradicted.get(newer) is some(ids) and ids.has(older)
 }
 
-pub fn Ledger.listed(self) -> List<Correction> { @kept.filter(held => @is_listed(held.id)) }
+// Those that are listed, or would be without the absent ones.
+pub fn Ledger.listed(self, absent: Set<CorrectionId> = Set()) -> List<Correction> {
+  @kept.filter(held => @is_listed(held.id) and not absent.has(held.id))
+}
 
-pub fn Ledger.in_force(self) -> List<Correction> {
-  var retired = Set<CorrectionId>()
-  for _, older in @contradicted { retired.add_all(older) }
-  @kept.filter(held => not retired.has(held.id))
+// Those that are in force, or would be without the absent ones.
+pub fn Ledger.in_force(self, absent: Set<CorrectionId> = Set()) -> List<Correction> {
+  var out = copy absent
+  for newer, older in @contradicted {
+    if not absent.has(newer) { out.add_all(older) }
+  }
+
+  @kept.filter(held => not out.has(held.id))
 }
 
 // Lists a new correction, which contradicts those with these ids.

@@ -15,4 +15,8 @@ pub data Options {
 
   // The longest pause between two adjustments of one flurry.
   flurry_gap: Pause = 10s,
+
+  // A new correction takes back the recent ones that it contradicts within this time of its own, as
+  // a second thought. To turn that off, pass none.
+  grace_period: Pause? = 10m,
 }

@@ -1,5 +1,5 @@
-// The rules for merging, retiring and reaching, as README.md words them. The claims hold the code
-// to these, so keep the two apart.
+// The rules for merging, retiring, second thoughts and reaching, as README.md words them. The
+// claims hold the code to these, so keep the two apart.
 
 import ./correction { Correction }
 import ./curve { Curve }
@@ -26,6 +26,21 @@ pub spec fn are_close(
   next.1 - one.1 <= options.flurry_gap
     and one.1 - next.1 <= options.flurry_gap
     and curve.climbs_at_most(options.reach_percent, one.0, next.0)
+}
+
+// The listed corrections about which a new one is a second thought.
+pub spec fn taken_back_by(
+  curve: Curve,
+  options: Options,
+  listed: [Correction],
+  newer: Correction,
+) -> [Correction] {
+  listed.filter(
+    older => clash(curve, options, older, newer)
+      and options.grace_period is some(grace)
+      and newer.at - older.at <= grace
+      and older.at - newer.at <= grace
+  )
 }
 
 pub spec fn retired_by(

@@ -30,13 +30,19 @@ pub fn Sketch.curve(self, stretch: Int = 1) -> Curve {
   Curve(points, @first.1 - @room_below, setting + @room_above)
 }
 
-pub data Tuning { reach_percent: ReachPercent, tolerance_percent: Percent, gap: Seconds }
+pub data Tuning {
+  reach_percent: ReachPercent,
+  tolerance_percent: Percent,
+  gap: Seconds,
+  grace: Seconds?,
+}
 
 pub fn Tuning.options(self) -> Options {
   Options {
     reach_percent: @reach_percent,
     tolerance_percent: @tolerance_percent,
     flurry_gap: 1s * @gap,
+    grace_period: @grace.map(seconds => 2s * seconds),
   }
 }
 

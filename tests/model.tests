@@ -1,20 +1,27 @@
 // Compares a Learner with a plain model that shares none of its code. The model keeps one entry for
 // every flurry that there's ever been, and draws its curve in floats.
 
-import bend { Correction, CorrectionId, Curve, Learner, Options, Percent }
+import bend { Correction, CorrectionId, Curve, Learner, NotListed, Options, Percent, Setting }
 import ./drawn { Place, Seconds, Sketch, Tuning }
 
 type Context = reading | video
 type Nudge = Int where -3 <= it <= 3
+type Minutes = Int where 0 <= it <= 12
 
 type Step =
   | adjust(Context, Percent, Seconds)
   | move(Place)
   | nudge(Nudge)
   | set_clock_back(Seconds)
+  | wait(Minutes)
   | remove(Context, u8)
   | remove_stale(Context, u8)
+  | take_back(Context, u8)
+  | take_back_any(Context, u8)
   | restart
+
+  // Loads the save onto a range that ends this far up, and then loads that learner's save back.
+  | narrow(Percent)
 
 // Drawn steps alone seldom leave several corrections in one context, so a run begins with these.
 type Start = List<(Place, Percent, Seconds)> where it.size <= 8
@@ -47,7 +54,35 @@ fn Model.default_at(self, light: Int) -> F64 {
   on_grid(top, bottom)
 }
 
-data Entry { id: CorrectionId, light: Int, chosen: Int, second: Int, is_removed: Bool = false }
+data Entry { id: CorrectionId, light: Int, chosen: Int, second: Int }
+
+// One context's entries, apart from those that are taken back for good.
+data Log {
+  entries: List<Entry> = [],
+  removed: List<Entry> = [],
+  finals: List<Entry> = [],
+
+  // The flurry that's under way, and those that it has taken back or pushed off the list so far.
+  flurry: Entry? = none,
+  doubted: List<Entry> = [],
+  pushed_off: List<Entry> = [],
+}
+
+fn Log.standing(self) -> List<Entry> { @entries.filter(entry => not @doubted.has(entry)) }
+
+fn Log.listed(self) -> List<Entry> {
+  @standing().filter(entry => not @finals.has(entry) and not @pushed_off.has(entry))
+}
+
+fn Log.end_flurry(edit self) {
+  self = Log { entries: @standing(), removed: @removed, finals: @finals + @pushed_off }
+}
+
+fn Log.take_back(edit self, target: Entry) {
+  if @flurry == target { @end_flurry() }
+  @finals.extend(@pushed_off)
+  @entries.retain(entry => entry != target)
+}
 
 fn entries_of(corrections: [Correction]) -> List<Entry> {
   corrections.map(held => Entry {
@@ -58,19 +93,57 @@ fn entries_of(corrections: [Correction]) -> List<Entry> {
   })
 }
 
-// The learner chooses the entry's id, which has to be its flurry's, or else a new one.
-fn Model.record(self, edit log: List<Entry>, edit used: Set<CorrectionId>, entry: Entry) {
-  if log.last() is some(last)
-      and not last.is_removed
+// The learner chooses the entry's id, which has to be its flurry's, or else a new one. This returns
+// those that it retires, those that it takes back and those that come back.
+fn Model.record(
+  self,
+  edit log: Log,
+  edit used: Set<CorrectionId>,
+  entry: Entry,
+) -> (List<Entry>, List<Entry>, List<Entry>) {
+  if log.flurry is some(last)
       and (entry.second - last.second).abs() <= @options.flurry_gap.seconds()
       and @is_within(@options.reach_percent, entry.light, last.light) {
     expect entry.id == last.id
-    _ = log.pop()
+    _ = log.entries.pop()
+    log.doubted.clear()
+    log.pushed_off.clear()
   } else {
     expect used.add(entry.id)
+    log.end_flurry()
   }
 
-  log.push(entry)
+  before = @in_force(log)
+  log.doubted = log.listed().filter(
+    older => @clash(older, entry)
+      and @options.grace_period is some(grace)
+      and (entry.second - older.second).abs() <= grace.seconds()
+  )
+  log.entries.push(entry)
+  log.flurry = entry
+  if log.listed().size > 20 { log.pushed_off = [log.listed()[0]] }
+  (
+    before.filter(older => @clash(older, entry)),
+    log.doubted,
+    @in_force(log).filter(held => held != entry and not before.has(held)),
+  )
+}
+
+fn Model.remove(self, edit log: Log, target: Entry) {
+  if log.flurry == target { log.end_flurry() }
+  listed = log.listed()
+  if listed.find(target) is some(at) { log.finals.extend(log.pushed_off + listed[..=at]) }
+  log.finals.push(target)
+  log.removed.push(target)
+
+  // If the flurry has taken one back that now can't return, it stays taken back.
+  for doubted in copy log.doubted {
+    at = log.entries.find(doubted) else continue
+    if doubted == target
+        or log.entries[at + 1..].any(later => log.finals.has(later) and @clash(doubted, later)) {
+      _ = log.entries.remove(at)
+    }
+  }
 }
 
 fn Model.clash(self, a: Entry, b: Entry) -> Bool {
@@ -80,11 +153,13 @@ fn Model.clash(self, a: Entry, b: Entry) -> Bool {
       and @is_within(tolerance, a.light, b.light))
 }
 
-fn Model.in_force(self, log: [Entry]) -> List<Entry> {
+fn Model.in_force(self, log: Log) -> List<Entry> {
+  entries = log.standing()
   List
-    .filled_by(log.size, at => at)
-    .filter(at => not log[at].is_removed and not log[at + 1..].any(later => @clash(log[at], later)))
-    .map(at => log[at])
+    .filled_by(entries.size, at => at)
+    .filter(at => not entries[at + 1..].any(later => @clash(entries[at], later)))
+    .map(at => entries[at])
+    .filter(entry => not log.removed.has(entry))
 }
 
 // The default's settings between which an entry has an effect.
@@ -157,32 +232,65 @@ fn Model.learned_at(self, entries: [Entry], light: Int) -> F64 {
 }
 
 fn Model.compare(self, steps: [Step]) {
-  var learner = Learner(@curve, @options), logs = Context.all.map(_ => List<Entry>())
+  var learner = Learner(@curve, @options), logs = Context.all.map(_ => Log {})
   var used = Set<CorrectionId>(), light = drawn.condition_at(@curve, 40), second = 0
   for step in steps {
     match step {
       :move(place) => light = drawn.condition_at(@curve, place)
       :nudge(change) => light += change
       :set_clock_back(seconds) => second -= seconds
+      :wait(minutes) => second += 60 * minutes
       :adjust(context, percent, pause) => {
         edit log = logs[Int(context)]
         second += pause
         chosen = drawn.setting_at(@curve, percent)
         outcome = learner.adjust(context.name, light, chosen, Moment.from_seconds(second))
         entry = Entry { id: outcome.correction.id, light, chosen, second }
-        @record(edit log, edit used, entry)
-        expect entries_of(outcome.retired)
-          == @in_force(log[..log.size - 1]).filter(older => @clash(older, entry))
+        expect @record(edit log, edit used, entry)
+          == (
+            entries_of(outcome.retired),
+            entries_of(outcome.taken_back),
+            entries_of(outcome.came_back),
+          )
       }
       :remove(context, pick) | :remove_stale(context, pick) => {
         edit log = logs[Int(context)]
         held = @in_force(log)
-        targets = log.filter(entry => held.has(entry) == (step is :remove(_, _)))
+        targets = log.entries.filter(entry => held.has(entry) == (step is :remove(_, _)))
         if targets.is_empty() { continue }
         target = targets[Int(pick) % targets.size]
         expect learner.remove(context.name, target.id) == held.has(target)
-        for edit entry in log {
-          if entry.id == target.id { entry.is_removed = true }
+        @remove(edit log, target)
+      }
+      :take_back(context, pick) | :take_back_any(context, pick) => {
+        edit log = logs[Int(context)]
+        targets = if step is :take_back(_, _) { log.listed() } else { log.entries.reversed() }
+        if targets.is_empty() { continue }
+        target = targets[Int(pick) % targets.size]
+        if log.listed().has(target) {
+          before = @in_force(log)
+          log.take_back(target)
+          expect entries_of(learner.take_back(context.name, target.id))
+            == @in_force(log).filter(held => not before.has(held))
+        } else {
+          expect learner.take_back(context.name, target.id) fails NotListed { .. }
+        }
+      }
+      :narrow(percent) => {
+        (lowest, highest) = (@curve.limits.lowest, Setting(drawn.setting_at(@curve, percent)))
+        if highest == lowest { continue }
+        var narrower = Learner(Curve([(0, lowest), (1, highest)], lowest, highest))
+        if logs.any(log => @in_force(log).any(held => held.chosen > highest)) {
+          expect narrower.load(learner.save()) fails :unusable(_)
+          continue
+        }
+
+        narrower.load(learner.save())
+        learner.load(narrower.save())
+        for edit log in logs {
+          for outside in log.entries.filter(entry => entry.chosen > highest) {
+            @remove(edit log, outside)
+          }
         }
       }
       :restart => {
@@ -195,6 +303,7 @@ fn Model.compare(self, steps: [Step]) {
     for context in Context.all {
       held = @in_force(logs[Int(context)])
       expect entries_of(learner.corrections(context.name)) == held
+      expect entries_of(learner.recent(context.name)) == logs[Int(context)].listed()
       expect learner.contexts().has(context.name) == not held.is_empty()
     }
   }
@@ -224,4 +333,16 @@ test "it agrees on any default, and with any options" (
   Model { curve: sketch.curve(), options: tuning?.options() else Options {} }.compare(
     steps_of(start) + steps
   )
+}
+
+type Backlog = [(Place, Percent); 21]
+
+test "it agrees when the list is full" (backlog: Backlog, start: Start, steps: List<Step>) {
+  curve = Curve([(0, 10), (16, 42), (32, 42), (96, 90)], 0, 100)
+  var filling = List<Step>()
+  for (place, percent) in backlog {
+    filling.extend([:wait(11), :move(place), :adjust(:reading, percent, 0)])
+  }
+
+  Model { curve, options: Options {} }.compare(filling + steps_of(start) + steps)
 }

@@ -1,6 +1,6 @@
 // Listing recent corrections, and taking them back.
 
-import bend { Correction, Curve, Learner, NotListed, Options }
+import bend { Correction, Curve, Learner, NotListed, Options, Outcome }
 
 fn phone(options: Options = Options {}) -> Learner {
   Learner(Curve([(0, 5), (10, 20), (100, 40), (1000, 70), (10_000, 100)], 1, 100), options)
@@ -129,6 +129,102 @@ test "taking one back makes no room for a correction that has left the list" {
   expect learner.take_back("", repeats[0].id) fails NotListed { .. }
 }
 
+test "a second thought takes back a one-off, up to ten minutes either way" {
+  var learner = phone()
+  (a, b, c, d) = learner.teach()
+  x = learner.choose(100, 5, 0s)
+  outcome = learner.adjust("", 5, 9, after(each(10m, -10m)))
+  y = outcome.correction
+  expect outcome == Outcome { correction: y, retired: [x], taken_back: [x], came_back: [b, c, d] }
+  expect learner.corrections("") == [b, c, d, y] and learner.setting("", 100) == 30
+  expect learner.take_back("", y.id) == [a]
+  expect learner.corrections("") == [a, b, c, d] and learner.recent("") == [a, b, c, d]
+}
+
+test "after the grace period, or without one, only the app can take it back" {
+  (options, time) =
+    each((Options {}, 10m + 1ms), (Options {}, -10m - 1ms), (Options { grace_period: none }, 10m))
+  var learner = phone(options)
+  (_, b, c, d) = learner.teach()
+  x = learner.choose(100, 5, 0s)
+  y = learner.choose(9, 5, time)
+  expect learner.corrections("") == [y] and learner.setting("", 100) == 40
+  expect learner.take_back("", x.id) == [b, c, d] and learner.setting("", 100) == 30
+}
+
+test "a second thought reaches past a correction that it doesn't contradict" {
+  var learner = phone()
+  (a, b, c, d) = learner.teach()
+  x = learner.choose(100, 6, 0s)
+  expect learner.corrections("") == [a, x]
+  y = learner.choose(8, 5, 1m)
+  expect learner.corrections("") == [x, y]
+  outcome = learner.adjust("", 6, 9, after(2m))
+  expect outcome.taken_back == [x]
+  expect learner.corrections("") == [b, c, d, y, outcome.correction]
+  expect learner.setting("", 300) == 41
+}
+
+test "a second thought takes back a retired correction too" {
+  var learner = phone()
+  (_, b, c, d) = learner.teach()
+  x = learner.choose(100, 5, 0s)
+  again = learner.choose(99, 5, 11m)
+
+  // The clock has been set back, to within the grace period of both.
+  outcome = learner.adjust("", 5, 9, after(5m))
+  expect outcome.retired == [again] and outcome.taken_back == [x, again]
+  expect outcome.came_back == [b, c, d]
+}
+
+test "straying during a flurry takes nothing back for good, even across a save" {
+  var learner = phone()
+  (a, b, c, d) = learner.teach()
+  x = learner.choose(100, 5, 0s)
+  strayed = learner.choose(50, 6, 1m)
+  expect learner.corrections("") == [a, c, d, strayed]
+  expect learner.take_back("", x.id) fails NotListed { .. }
+  if each(false, true) { learner.load(learner.save()) }
+  outcome = learner.adjust("", 6, 100, after(1m + 2s))
+  y = outcome.correction
+  expect outcome == Outcome { correction: y, retired: [], taken_back: [], came_back: [] }
+  expect learner.corrections("") == [x, y] and learner.recent("") == [a, b, c, d, x, y]
+}
+
+test "only where a flurry ends decides whether it overfills the list" {
+  var learner = phone()
+  repeats = learner.repeat_hourly(20)
+  (strayed, ended) = each((100, 50), (50, 100))
+  _ = learner.choose(strayed, 6, 19h + 1m)
+  y = learner.choose(ended, 6, 19h + 1m + 1s)
+  expect learner.recent("") == (if ended == 50 { repeats[..19] } else { repeats[1..] }) + [y]
+}
+
+test "removing what a flurry has taken back changes nothing, except that it can't return" {
+  var learner = phone(), loaded = narrower()
+  a = learner.choose(8, 5, -2h)
+  b = learner.choose(30, 100, -1h)
+  x = learner.choose(100, 5, 0s)
+  y = learner.choose(20, 6, 1m)
+  loaded.load(learner.save())
+  expect not learner.remove("", x.id)
+  var left = each(learner, loaded)
+  expect left.recent("") == [a, b, y] and left.corrections("") == [a, b, y]
+  moved = left.choose(25, 6, 1m + 1s)
+  expect left.recent("") == [a, b, moved] and left.corrections("") == [a, b, moved]
+}
+
+test "removing another during a second thought loses nothing, wherever the flurry ends" {
+  var learner = phone()
+  (_, b, c, d) = learner.teach()
+  x = learner.choose(100, 6, 0s)
+  y = learner.choose(8, 5, 1m)
+  _ = learner.choose(9, 7, 2m)
+  expect learner.remove("", y.id)
+  z = learner.choose(each(10, 100), 7, 2m + 1s)
+  expect learner.corrections("") == if z.setting == 10 { [b, c, d, z] } else { [x, z] }
+}
+
 test "the oldest leaves a full list, and stays in force" {
   var learner = phone()
   oldest = learner.choose(3, 0, -1h)
@@ -234,6 +330,8 @@ test "a damaged list is refused" {
     // A stranger is listed, or the flurry is wrong about what it does.
     (`[1,[]]`, `[9,[]]`),
     (`"overfills":false`, `"overfills":true`),
+    (`"taken_back":[]`, `"taken_back":[1]`),
+    (`"taken_back":[]`, `"taken_back":[9]`),
     (`"contradicted":[2,3,4]`, `"contradicted":[2,3]`),
     (`"contradicted":[2,3,4]`, `"contradicted":[2,3,4,5]`),
     (`"contradicted":[2,3,4]`, `"contradicted":[2,3,4,9]`),
