@@ -346,3 +346,42 @@ test "a saved list of more than 20 is refused" {
   text = learner.save().replace(`"overfills":true`, `"overfills":false`)
   expect loaded.load(text) fails :unusable("")
 }
+
+type Lux = Int where 0 <= it <= 40
+type Brightness = Int where 1 <= it <= 100
+type Seconds = Int where -700 <= it <= 700
+
+// A choice is made some time after the previous one, and may be followed by taking one back.
+type Act = (Lux, Brightness, Seconds, u8?)
+
+test "once corrections are taken back, it's as if only the others had been made" (acts: List<Act>) {
+  var learner = phone(), made = List<Correction>(), time = 0s
+  var second_thoughts = List<Correction>(), taken = List<Correction>()
+  for (step, chosen, pause, pick) in acts {
+    time += 1s * pause
+    outcome = learner.adjust("", step * step * step / 6, chosen, after(time))
+    if made.last()?.id == outcome.correction.id { _ = made.pop() } else { taken += second_thoughts }
+    made.push(outcome.correction)
+    second_thoughts = outcome.taken_back
+    if pick is some(number) {
+      listed = learner.recent("")
+      target = listed[Int(number) % listed.size]
+      _ = learner.take_back("", target.id)
+      taken.push(target)
+    }
+  }
+
+  // The twin's corrections are an hour apart, so that it neither merges them nor takes any back.
+  var twin = phone()
+  for hour, held in made.filter(held => not (taken + second_thoughts).has(held)) {
+    _ = twin.choose(held.setting, held.condition, 1h * hour)
+  }
+
+  for step in 0..=120 {
+    lux = step * step * step / 160
+    (got, wanted) = (learner.explain("", lux), twin.explain("", lux))
+    expect got.setting == wanted.setting
+    expect got.shaped_by.map(held => (held.condition, held.setting))
+      == wanted.shaped_by.map(held => (held.condition, held.setting))
+  }
+}
