@@ -12,7 +12,7 @@ import json
 import ./src/bump
 import ./src/correction
 import ./src/curve
-import ./src/history { History }
+import ./src/history { History, none_in_force_means_none_kept }
 import ./src/ids
 import ./src/ledger { Ledger }
 import ./src/options
@@ -63,6 +63,8 @@ pub type Learner {
   claim every _, history in @histories { history.is_sound(@default_curve.limits) }
   claim every _, history in @histories { not history.corrections.is_empty() }
   claim @last_id >= 0 and ids.are_unique(@histories) and ids.are_up_to(@histories, @last_id)
+  // Only a load can bring back a correction that's been dropped.
+  claim every method except [load] { @revives_nothing_since(old self) }
   claim every method {
     @default_curve == old @default_curve and @options == old @options and @last_id >= old @last_id
   }
@@ -113,7 +115,7 @@ pub fn Learner.adjust(edit self, context: Str, condition: Int, setting: Int, at:
         or result.retired.has(older)
         or older.id == result.correction.id
         or ((old self).flurry_to_join(context, condition, at) is some(joined)
-          and not joined.before.in_force().has(older))
+          and not joined.before.without([]).has(older))
     }
   }
 
@@ -129,8 +131,7 @@ pub fn Learner.adjust(edit self, context: Str, condition: Int, setting: Int, at:
       and if (old self).flurry_to_join(context, condition, at) is some(joined) {
         identical(now.before, joined.before) and now.correction.id == joined.correction.id
       } else {
-        now.before.in_force() == (old self).corrections(context)
-          and now.before.listed() == (old self).recent(context)
+        (old self).history(context).ends_as(now.before)
           and Int(now.correction.id) == old @last_id + 1
       }
   }
@@ -140,7 +141,15 @@ pub fn Learner.adjust(edit self, context: Str, condition: Int, setting: Int, at:
     @flurry(context) is some(now)
       and now.correction == Correction { id: now.correction.id, condition, setting, at }
       and result.correction == now.correction
-      and @follows_from(context, now.before, result)
+      and now.taken_back == result.taken_back.map(held => held.id)
+      and history.follows_from(
+        result,
+        @default_curve,
+        @options,
+        now.before,
+        @corrections(context),
+        @listed(context),
+      )
   }
 
   limits = @default_curve.limits
@@ -160,7 +169,8 @@ pub fn Learner.corrections(self, context: Str) -> [Correction] {
 
 // A context's latest corrections, in force or retired, oldest first. There are at most 20.
 pub fn Learner.recent(self, context: Str) -> List<Correction> {
-  claim result.size <= 20
+  claim result == @listed(context) and result.size <= 20
+  claim every held in result { @remembers(context, held.id) }
 
   if @histories.get(context) is some(history) { history.listed() } else { [] }
 }
@@ -176,13 +186,30 @@ pub fn Learner.contexts(self) -> List<Text> {
 // unless a later one contradicts them too, and this returns them, oldest first.
 pub fn Learner.take_back(edit self, context: Str, id: CorrectionId) -> List<Correction>
     fails NotListed {
-  claim succeeds == (old self).recent(context).any(held => held.id == id)
+  claim succeeds == (old self).listed(context).any(held => held.id == id)
   claim if succeeds { not @remembers(context, id) } else { identical(self, old self) }
   claim @differs_only_in(context, old self)
+  claim if succeeds {
+    @corrections(context) == (old self).history(context).without([id])
+      and result
+        == @corrections(context).filter(held => not (old self).corrections(context).has(held))
+      and @listed(context) == (old self).listed(context).filter(held => held.id != id)
+  }
+
+  // It retires nothing, and ends no flurry but its own.
+  claim every held in (old self).corrections(context) {
+    held.id == id or @corrections(context).has(held)
+  }
+
+  claim if succeeds {
+    previous = (old self).flurry(context)?.correction
+    @flurry(context)?.correction == if previous?.id == id { none } else { previous }
+  }
 
   edit history = @histories.get(context) else fail NotListed { id }
   if not history.listed().any(held => held.id == id) { fail NotListed { id } }
   came_back = history.take_back(id)
+  proof none_in_force_means_none_kept(history)
   if history.corrections.is_empty() { _ = @histories.swap_remove(context) }
   came_back
 }
@@ -197,29 +224,47 @@ pub fn Learner.remove(edit self, context: Str, id: CorrectionId) -> Bool {
   claim if (old self).flurry(context) is some(flurry) and flurry.correction.id != id {
     @flurry(context) is some(now)
       and now.correction == flurry.correction
-      and now.before.in_force() == flurry.before.in_force().filter(held => held.id != id)
+      and now.before.without(flurry.taken_back)
+        == flurry.before.without(flurry.taken_back).filter(held => held.id != id)
+      and (every held in flurry.before.without([]) {
+        held.id == id or now.before.without([]).has(held)
+      })
+      and every other in now.taken_back { flurry.taken_back.has(other) }
   }
 
+  claim @listed(context) == rules.listed_after((old self).listed(context), held => held.id == id)
   claim not @remembers(context, id) and @differs_only_in(context, old self)
 
   edit history = @histories.get(context) else return false
   was_in_force = history.corrections.any(held => held.id == id)
   proof correction.an_id_picks_out_one(history.corrections, id)
-  history.remove(Set.of([id]))
+  gone = Set.of([id])
+  proof filter_same(history.corrections, held => not gone.has(held.id), held => held.id != id)
+  proof filter_same(
+    history.ledger.without(history.set_aside()),
+    held => not gone.has(held.id),
+    held => held.id != id,
+  )
+  history.remove(gone)
+  proof none_in_force_means_none_kept(history)
   if history.corrections.is_empty() { _ = @histories.swap_remove(context) }
   was_in_force
 }
 
 // Removes all of one context's corrections.
 pub fn Learner.reset_context(edit self, context: Str) {
-  claim @corrections(context).is_empty() and @differs_only_in(context, old self)
+  claim @corrections(context).is_empty()
+    and @listed(context).is_empty()
+    and @differs_only_in(context, old self)
 
   _ = @histories.swap_remove(context)
 }
 
 // Removes every correction.
 pub fn Learner.reset(edit self) {
-  claim every context: Text { @corrections(context).is_empty() }
+  claim every context: Text {
+    @corrections(context).is_empty() and @listed(context).is_empty()
+  }
 
   @histories.clear()
 }
@@ -239,12 +284,21 @@ pub fn Learner.load(edit self, text: [u8]) fails LoadError {
   @histories = loaded.contexts
 }
 
-// The correction that can still be adjusted, and how things stood before it.
-internal spec data Flurry { correction: Correction, before: Ledger }
+internal spec fn Learner.history(self, context: Str) -> History {
+  @histories.get(context) else History()
+}
+
+// What `recent` returns.
+internal spec fn Learner.listed(self, context: Str) -> [Correction] { @history(context).on_list() }
+
+// The correction that can still be adjusted, how things stood before it, and what it has taken
+// back.
+internal spec data Flurry { correction: Correction, before: Ledger, taken_back: List<CorrectionId> }
 
 internal spec fn Learner.flurry(self, context: Str) -> Flurry? {
   history = try @histories.get(context)
-  Flurry { correction: (try history.flurry).correction, before: history.ledger }
+  flurry = try history.flurry
+  Flurry { correction: flurry.correction, before: history.ledger, taken_back: flurry.taken_back }
 }
 
 // The flurry that an adjustment at this condition and time would be part of.
@@ -254,30 +308,32 @@ internal spec fn Learner.flurry_to_join(self, context: Str, condition: Int, at: 
   if rules.are_close(@default_curve, @options, previous, (condition, at)) { flurry } else { none }
 }
 
-// Whether an outcome, and what's in force, are what the rules make of a new correction.
-internal spec fn Learner.follows_from(
-  self,
-  context: Str,
-  before: Ledger,
-  outcome: Outcome,
-) -> Bool {
-  (curve, newer) = (@default_curve, outcome.correction)
-  standing = before.in_force(correction.ids_of(outcome.taken_back))
-  outcome.taken_back == rules.taken_back_by(curve, @options, before.listed(), newer)
-    and outcome.retired == rules.retired_by(curve, @options, before.in_force(), newer)
-    and @corrections(context) == rules.left_by(curve, @options, standing, newer)
-}
-
 // Whether a correction is in force, is listed or could return.
 spec fn Learner.remembers(self, context: Str, id: CorrectionId) -> Bool {
   @histories.get(context) is some(history) and history.has_id(id)
+}
+
+// Whether all that it remembers is new or was remembered before, and isn't among those that a
+// flurry had taken back when it ended.
+spec fn Learner.revives_nothing_since(self, before: Learner) -> Bool {
+  every context: Text {
+    every id: CorrectionId {
+      if @remembers(context, id) and Int(id) <= before.last_id {
+        before.remembers(context, id)
+          and if before.flurry(context) is some(flurry) and flurry.taken_back.has(id) {
+            @flurry(context)?.correction.id == flurry.correction.id
+          }
+      }
+    }
+  }
 }
 
 spec fn Learner.differs_only_in(self, context: Str, before: Learner) -> Bool {
   every other: Text { other == context or @agrees_with(before, other) }
 }
 
-// Whether a context has the same corrections in both, and the same flurry under way.
+// Whether a context has the same corrections in both, in force or retired, and the same list and
+// flurry.
 internal spec fn Learner.agrees_with(self, other: Learner, context: Str) -> Bool {
   @histories.get(context) == other.histories.get(context)
 }

@@ -1,6 +1,7 @@
 // Laws about several calls, stated through the package's own interface. Users can't import this.
 
 import ./bend { Correction, Learner, Outcome }
+import ./src/history { either_ending_will_do, follows_from }
 import ./src/rules
 import ./src/shape
 
@@ -185,7 +186,7 @@ pub fn a_flurry_is_one_correction(
 ) -> (Outcome, Outcome) {
   spec curve = (old learner).default_curve
   spec options = (old learner).options
-  spec before = (old learner).corrections(context)
+  spec before = (old learner).history(context)
 
   require moves.size > 0
   require every move in moves { learner.default_curve.limits.has(move.setting) }
@@ -202,19 +203,33 @@ pub fn a_flurry_is_one_correction(
   claim succeeds
     and result.1.correction.id == result.0.correction.id
     and moves[moves.size - 1].made(result.1.correction)
-    and result.1.retired == rules.retired_by(curve, options, before, result.1.correction)
-    and learner.corrections(context) == rules.left_by(curve, options, before, result.1.correction)
+    and learner.flurry(context) is some(flurry)
+    and before.ends_as(flurry.before)
+    and follows_from(
+      result.1,
+      curve,
+      options,
+      flurry.before,
+      learner.corrections(context),
+      learner.listed(context),
+    )
 
   first = learner.adjust(context, moves[0].condition, moves[0].setting, moves[0].at)
   var last = first
   for i in 1..moves.size {
     invariant learner.default_curve == curve and learner.options == options
     invariant learner.flurry(context) is some(flurry)
-      and flurry.before.in_force() == before
+      and before.ends_as(flurry.before)
       and flurry.correction == last.correction
+      and follows_from(
+        last,
+        curve,
+        options,
+        flurry.before,
+        learner.corrections(context),
+        learner.listed(context),
+      )
     invariant moves[i - 1].made(last.correction) and last.correction.id == first.correction.id
-    invariant last.retired == rules.retired_by(curve, options, before, last.correction)
-    invariant learner.corrections(context) == rules.left_by(curve, options, before, last.correction)
 
     last = learner.adjust(context, moves[i].condition, moves[i].setting, moves[i].at)
   }
@@ -253,8 +268,23 @@ pub fn a_detour_leaves_no_trace(
   )
   last = wanderer.adjust(context, condition, chosen, end)
   _ = direct.adjust(context, condition, chosen, end)
+  proof if wanderer.flurry(context) is some(one) and direct.flurry(context) is some(other) {
+    prove one.correction == other.correction
+    either_ending_will_do(
+      learner.history(context),
+      one.before,
+      other.before,
+      learner.default_curve,
+      learner.options,
+      one.correction,
+    )
+  }
+
+  prove wanderer.corrections(context) == direct.corrections(context)
+  prove wanderer.listed(context) == direct.listed(context)
   last.correction.id == first.correction.id
     and wanderer.corrections(context) == direct.corrections(context)
+    and wanderer.recent(context) == direct.recent(context)
 }
 
 // The two may have different defaults and options, and the loader may have corrections of its own.
@@ -297,6 +327,5 @@ pub fn what_is_in_range_loads(saver: Learner, edit loader: Learner) {
     every held in saver.corrections(context) { limits.has(held.setting) }
   }
 
-  prove written.is_in_range(limits) == written.narrowed(limits).fits(limits)
   loader.load(saver.save())
 }

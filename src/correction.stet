@@ -26,6 +26,8 @@ pub fn Correction.can_stand_with(self, other: Correction) -> Bool {
 }
 
 pub fn ids_of(corrections: [Correction]) -> Set<CorrectionId> {
+  claim every id: CorrectionId { result.has(id) == corrections.any(held => held.id == id) }
+
   Set.of(corrections.map(held => held.id))
 }
 

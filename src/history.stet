@@ -1,11 +1,14 @@
 // One context's corrections, and the rules for which of them are kept.
 
+part history_laws
+
 import json { Json }
 import ./correction {
   Correction, CorrectionId, are_consistent, have_distinct_ids, ids_of, repeat_an_id,
 }
 import ./curve { Curve, Limits, Percent }
-import ./ledger { Ledger }
+import ./ledger { Ledger, absent_ones_leave_the_list, the_oldest_retire_none_later }
+import ./lists { filter_cuts, filter_twice }
 import ./options { Options }
 import ./rules
 
@@ -40,8 +43,8 @@ pub type History {
 // The correction that can still be adjusted, and what it will do to the ledger if it isn't.
 pub data Flurry {
   correction: Correction,
-  contradicted: Set<CorrectionId>,
-  taken_back: Set<CorrectionId>,
+  contradicted: List<CorrectionId>,
+  taken_back: List<CorrectionId>,
 
   // Whether it pushes the oldest off the list.
   overfills: Bool,
@@ -55,8 +58,8 @@ pub History is Json {
     HistoryV1 { corrections, before_flurry } = take old
     if before_flurry is some(earlier) and corrections.last() is some(correction) {
       in_force = ids_of(corrections)
-      contradicted = ids_of(earlier.filter(held => not in_force.has(held.id)))
-      flurry = Flurry { correction, contradicted, taken_back: Set(), overfills: true }
+      contradicted = earlier.map(held => held.id).filter(id => not in_force.has(id))
+      flurry = Flurry { correction, contradicted, taken_back: [], overfills: true }
       return History { corrections, ledger: Ledger(earlier), flurry }
     }
 
@@ -75,56 +78,46 @@ pub fn History.new() -> History {
 
 // The recent corrections, in force or retired, oldest first.
 pub fn History.listed(self) -> List<Correction> {
-  flurry = @flurry else return @ledger.listed()
-  var listed = @ledger.listed(flurry.taken_back)
+  claim result == @on_list()
+
+  var listed = @open()
+  flurry = @flurry else return listed
   listed.push(flurry.correction)
   if flurry.overfills { _ = listed.remove(0) }
   listed
 }
 
+// The ledger's listed corrections, without those that the flurry has taken back.
+fn History.open(self) -> List<Correction> {
+  claim result == @opened()
+
+  if @flurry is some(flurry) { @ledger.listed(flurry.taken_back) } else { @ledger.listed() }
+}
+
 fn History.in_force(self) -> List<Correction> {
+  proved require @is_coherent()
+  claim result == @without([])
+
+  proof the_flurry_comes_last(self, [], @set_aside())
   flurry = @flurry else return @ledger.in_force()
   var in_force = @ledger.in_force(flurry.taken_back)
-  in_force.retain(held => not flurry.contradicted.has(held.id))
+  contradicted = Set.of(flurry.contradicted)
+  proof filter_same(
+    in_force,
+    held => not contradicted.has(held.id),
+    held => not flurry.contradicted.has(held.id),
+  )
+  in_force.retain(held => not contradicted.has(held.id))
   in_force.push(flurry.correction)
   in_force
 }
 
 // Every correction that's in force, is listed or could return, oldest first.
 pub fn History.kept(self) -> List<Correction> {
+  claim result == @all()
+
   flurry = @flurry else return @ledger.kept
   @ledger.kept + [flurry.correction]
-}
-
-pub spec fn History.is_sound(self, limits: Limits) -> Bool {
-  @is_usable() and every held in @kept() { limits.has(held.setting) }
-}
-
-// Whether a history that comes from outside is one that these methods could have made.
-pub fn History.is_usable(self) -> Bool {
-  @ledger.is_usable()
-    and @corrections == @in_force()
-    and @ledger.listed().size <= most_listed
-    and @listed().size <= most_listed
-    and if @flurry is some(flurry) { flurry.can_follow(@ledger) } else { true }
-}
-
-fn Flurry.can_follow(self, ledger: Ledger) -> Bool {
-  ids_of(ledger.kept).has_all(@contradicted)
-    and @taken_back.all(id => ledger.is_listed(id) and @contradicted.has(id))
-    and (not @overfills or (@taken_back.is_empty() and [0, most_listed].has(ledger.listed().size)))
-    and ledger.kept.all(held => @correction.can_stand_with(held) or @contradicted.has(held.id))
-}
-
-// Removes the corrections that are outside these limits.
-pub fn History.narrowed(take self, limits: Limits) -> History {
-  outside = ids_of(@kept().filter(held => not limits.has(held.setting)))
-  if not outside.is_empty() { @remove(outside) }
-  self
-}
-
-pub spec fn History.has_id(self, id: CorrectionId) -> Bool {
-  any held in @kept() { held.id == id }
 }
 
 pub fn History.ids(self) -> List<CorrectionId> {
@@ -133,13 +126,56 @@ pub fn History.ids(self) -> List<CorrectionId> {
   @kept().map(held => held.id)
 }
 
-pub spec fn History.has_distinct_ids(self) -> Bool { have_distinct_ids(@kept()) }
-
-// The same test, for a history that comes from outside.
 pub fn History.repeats_an_id(self) -> Bool {
   claim result == not @has_distinct_ids()
 
   repeat_an_id(@kept())
+}
+
+// Whether a history that comes from outside is one that these methods could have made.
+pub fn History.is_usable(self) -> Bool {
+  proved require @has_distinct_ids()
+  claim result == @holds_together()
+
+  if not @ledger.is_usable() { return false }
+  if @flurry is some(flurry) and not flurry.can_follow(@ledger) { return false }
+  @ledger.listed().size <= most_listed
+    and @listed().size <= most_listed
+    and @corrections == @in_force()
+}
+
+fn Flurry.can_follow(self, ledger: Ledger) -> Bool {
+  contradicted = Set.of(@contradicted)
+  ids_of(ledger.kept).has_all(contradicted)
+    and @taken_back.all(id => ledger.is_listed(id) and contradicted.has(id))
+    and (not @overfills or (@taken_back.is_empty() and [0, most_listed].has(ledger.listed().size)))
+    and ledger.kept.all(held => @correction.can_stand_with(held) or contradicted.has(held.id))
+}
+
+// Removes the corrections that are outside these limits.
+pub fn History.narrowed(take self, limits: Limits) -> History {
+  proved require @holds_together()
+
+  proved require every held in @corrections { limits.has(held.setting) }
+  claim result.is_narrowed_from(old self, limits)
+
+  outside = ids_of(@kept().filter(held => not limits.has(held.setting)))
+  proof an_id_stands_for_one(self)
+  prove every held in @corrections { @all().has(held) and not outside.has(held.id) }
+  proof filter_all(@corrections, held => not outside.has(held.id))
+  prove every held in @all() { limits.has(held.setting) or outside.has(held.id) }
+  prove if @flurry is some(flurry) { @corrections.has(flurry.correction) } by {
+    the_flurry_comes_last(self, [], @set_aside())
+  }
+
+  prove if @is_sound(limits) { outside.is_empty() } by {
+    prove every id: CorrectionId { not outside.has(id) }
+  }
+
+  if not outside.is_empty() { @remove(outside) }
+  prove every held in @all() { @has_id(held.id) and not outside.has(held.id) }
+  prove @is_sound(limits)
+  self
 }
 
 // Adds an adjustment. If it continues a flurry, it takes that correction's place and id.
@@ -149,25 +185,31 @@ pub fn History.record(
   options: Options,
   adjustment: Correction,
 ) -> Outcome {
-  proved require @is_sound(curve.limits) and curve.limits.has(adjustment.setting)
-  proved require @has_distinct_ids() and not @has_id(adjustment.id)
-  claim @is_sound(curve.limits) and @corrections.has(result.correction)
-  claim @has_distinct_ids()
+  proved require @holds_together() and not @has_id(adjustment.id)
+  spec was = old self
+  claim @holds_together() and @corrections.has(result.correction)
+  claim every held in @all() { was.all().has(held) or held == result.correction }
   claim every id: CorrectionId {
-    if @has_id(id) { (old self).has_id(id) or id == adjustment.id }
+    if @has_id(id) { was.has_id(id) or id == adjustment.id }
   }
 
+  claim every held in @ledger.without([]) { @corrections.has(held) or result.retired.has(held) }
   claim result.correction == Correction { ..adjustment, id: result.correction.id }
   claim @flurry?.correction == result.correction
-    and result.taken_back
-      == rules.taken_back_by(curve, options, @ledger.listed(), result.correction)
-    and @corrections == rules.left_by(
-      curve,
-      options,
-      @ledger.in_force(ids_of(result.taken_back)),
-      result.correction,
-    )
-    and result.retired == rules.retired_by(curve, options, @ledger.in_force(), result.correction)
+  claim if was.flurry is some(flurry)
+      and rules.are_close(
+        curve,
+        options,
+        (flurry.correction.condition, flurry.correction.at),
+        (adjustment.condition, adjustment.at),
+      ) {
+    identical(@ledger, was.ledger) and result.correction.id == flurry.correction.id
+  } else {
+    was.ends_as(@ledger) and result.correction.id == adjustment.id
+  }
+
+  claim follows_from(result, curve, options, @ledger, @corrections, @on_list())
+  claim @is_judged_by(curve, options) and @set_aside() == result.taken_back.map(held => held.id)
 
   var correction = adjustment
   if @flurry is some(flurry) and continues_flurry(curve, options, flurry.correction, adjustment) {
@@ -176,85 +218,253 @@ pub fn History.record(
     @end_flurry()
   }
 
-  contradicted =
-    ids_of(@ledger.kept.filter(older => contradicts(curve, options, older, correction)))
   listed = @ledger.listed()
-  taken_back =
-    listed.filter(older => contradicted.has(older.id) and is_in_grace(options, older, correction))
+  taken_back = second_thoughts(curve, options, listed, correction)
+  contradicted = contradicted_ids(curve, options, @ledger.kept, correction)
   overfills = taken_back.is_empty() and listed.size == most_listed
-  @flurry = Flurry { correction, contradicted, taken_back: ids_of(taken_back), overfills }
-  @corrections = @in_force()
+  @flurry = Flurry {
+    correction,
+    contradicted,
+    taken_back: taken_back.map(held => held.id),
+    overfills,
+  }
 
+  proof a_flurry_fits(self, curve, options, correction, taken_back)
+  spec stale = self
+  @corrections = @in_force()
+  proof the_cache_changes_no_view(stale, self)
+  proof a_flurry_retires_by_the_rules(self, curve, options, [], @set_aside())
+  proof an_id_stands_for_one(self)
   before = @ledger.in_force()
-  retired = before.filter(older => contradicted.has(older.id))
-  came_back = added(before, @corrections[..@corrections.size - 1])
+  prove every older in before { @ledger.kept.has(older) }
+  proof filter_same(
+    before,
+    older => contradicts(curve, options, older, correction),
+    older => rules.clash(curve, options, older, correction),
+  )
+  retired = before.filter(older => contradicts(curve, options, older, correction))
+  prove retired == rules.retired_by(curve, options, before, correction)
+  prove every held in before {
+    rules.clash(curve, options, held, correction) or @ledger.without(@set_aside()).has(held)
+  }
+
+  came_back = added(before + [correction], @corrections)
   Outcome { correction, retired, taken_back, came_back }
 }
 
 // Those that are in force after a change, and weren't before it.
 fn added(before: [Correction], after: [Correction]) -> List<Correction> {
+  proved require every a in before {
+    every b in after { a.id != b.id or a == b }
+  }
+
+  claim result == after.filter(held => not before.has(held))
+
   known = ids_of(before)
+  proof filter_same(after, held => not known.has(held.id), held => not before.has(held))
   after.filter(held => not known.has(held.id))
 }
 
 // Enters the flurry in the ledger. That changes neither what's in force nor what's listed.
 fn History.end_flurry(edit self) {
+  proved require @holds_together()
+  spec was = old self
+  claim @holds_together() and @flurry is none and @corrections == was.corrections
+  claim was.ends_as(@ledger) and @keeps_only_from(was)
+
+  proof if @flurry is none { a_flurry_changes_no_earlier_view(self) }
   flurry = @flurry.take() else return
   @ledger.add(flurry.correction, flurry.contradicted)
-  @ledger.forget(flurry.taken_back)
+  @ledger.forget(Set.of(flurry.taken_back))
+  proof entering_changes_no_view(was, self)
+  proof if was.overfills() { the_pushed_off_is_not_listed(was) }
   if flurry.overfills { @make_oldest_final(1) }
+  proof a_flurry_changes_no_earlier_view(self)
 }
 
 // Drops a listed correction as if it had never been made, and returns those that come back.
 pub fn History.take_back(edit self, id: CorrectionId) -> List<Correction> {
+  proved require @holds_together() and @on_list().any(held => held.id == id)
+
+  spec was = old self
+  claim @holds_together() and @keeps_only_from(was) and not @has_id(id)
+  claim @corrections == was.without([id]) and @is_done_with(was)
+  claim every held in was.corrections { held.id == id or @corrections.has(held) }
+  claim result == @corrections.filter(held => not was.corrections.has(held))
+  claim @on_list() == was.on_list().filter(held => held.id != id)
+  claim @flurry?.correction
+    == if was.flurry?.correction.id == id { none } else { was.flurry?.correction }
+
+  prove @could_take_back([id]) and not @set_aside().has(id)
   if @flurry?.correction.id == id { @end_flurry() }
+  prove @on_list() == was.on_list() and @without([id]) == was.without([id]) by {
+    if @flurry is none { a_flurry_changes_no_earlier_view(self) }
+  }
 
   // This makes room on the list, but not for one that has left it.
-  if @flurry?.overfills == true { @make_oldest_final(1) }
-  @forget(Set.of([id]))
+  if @flurry?.overfills == true {
+    proof the_pushed_off_is_not_listed(self)
+    @make_oldest_final(1)
+  }
+
+  prove @on_list() == was.on_list()
+    and @without([id]) == was.without([id])
+    and not @overfills()
+    and @fits_the_list()
+  spec settled = self
+  gone = Set.of([id])
+  @forget(gone)
+  proof forgetting_takes_back(settled, self, gone, id)
+  spec stale = self
   before = replace(edit @corrections, @in_force())
+  proof the_cache_changes_no_view(stale, self)
+  proof an_id_stands_for_one(was)
+  prove every held in @corrections { was.all().has(held) }
+  prove every held in before { was.all().has(held) }
+  prove every held in was.corrections { held.id == id or was.without([id]).has(held) } by {
+    taking_back_retires_nothing(was, id)
+  }
+
   added(before, @corrections)
 }
 
 // Removes corrections for good, even if they're retired. Nothing takes their place.
 pub fn History.remove(edit self, gone: Set<CorrectionId>) {
-  claim every limits: Limits {
-    if (old self).is_sound(limits) { @is_sound(limits) }
-  }
-
-  claim @corrections == (old @corrections).filter(held => not gone.has(held.id))
-  claim if (old self).has_distinct_ids() { @has_distinct_ids() }
-  claim every left: CorrectionId {
-    if @has_id(left) { (old self).has_id(left) and not gone.has(left) }
+  proved require @holds_together()
+  spec was = old self
+  claim @holds_together() and @keeps_only_from(was) and every id in gone { not @has_id(id) }
+  claim @corrections == was.corrections.filter(held => not gone.has(held.id)) and @is_done_with(was)
+  claim @on_list() == rules.listed_after(was.on_list(), held => gone.has(held.id))
+  claim if was.flurry is some(flurry) and gone.has(flurry.correction.id) {
+    @flurry is none
+  } else {
+    @goes_on_from(was)
+      and (every held in was.ledger.without([]) {
+        gone.has(held.id) or @ledger.without([]).has(held)
+      })
+      and @ledger.without(was.set_aside())
+        == was.ledger.without(was.set_aside()).filter(held => not gone.has(held.id))
   }
 
   if @flurry is some(flurry) and gone.has(flurry.correction.id) { @end_flurry() }
-  if @open().find_last_where(held => gone.has(held.id)) is some(last) {
-    @make_oldest_final(last + 1)
+  spec ended = self
+  @make_final_through(gone)
+  spec settled = self
+  @forget(gone)
+  proof forgetting_removes(settled, self, gone)
+  spec stale = self
+  prove @corrections == was.corrections
+    and @without([]) == was.corrections.filter(held => not gone.has(held.id))
+  prove @goes_on_from(ended)
+  prove @ledger.without(ended.set_aside())
+    == ended.ledger.without(ended.set_aside()).filter(held => not gone.has(held.id))
+  prove every held in ended.ledger.without([]) {
+    gone.has(held.id) or @ledger.without([]).has(held)
   }
 
-  @forget(gone)
   @corrections.retain(held => not gone.has(held.id))
+  proof the_cache_changes_no_view(stale, self)
+  prove @corrections == @without([])
 }
 
-// The ledger's listed corrections, without those that the flurry has taken back. Those don't become
-// final, or what they had retired would be lost again, though it's in force.
-fn History.open(self) -> List<Correction> {
-  if @flurry is some(flurry) { @ledger.listed(flurry.taken_back) } else { @ledger.listed() }
+// Makes the listed corrections final, up to the last that has one of these ids.
+fn History.make_final_through(edit self, ids: Set<CorrectionId>) {
+  proved require @holds_together()
+    and if @flurry is some(flurry) { not ids.has(flurry.correction.id) }
+  spec was = old self
+  claim @holds_together()
+    and @keeps_only_from(was)
+    and @goes_on_from(was)
+    and @corrections == was.corrections
+  claim @on_list() == rules.listed_after(was.on_list(), held => ids.has(held.id))
+  claim every held in @opened() { not ids.has(held.id) }
+  claim every id in ids { was.set_aside().has(id) or not @ledger.is_listed(id) }
+  claim every held in was.ledger.without([]) { @ledger.without([]).has(held) }
+  claim @ledger.without(was.set_aside()) == was.ledger.without(was.set_aside())
+
+  if @open().find_last_where(held => ids.has(held.id)) is some(last) {
+    @make_oldest_final(last + 1)
+    proof the_list_is_cut(was, self, ids, last)
+    prove @fits_the_list() and @without([]) == @corrections
+  } else {
+    prove every held in @on_list() { not ids.has(held.id) }
+  }
+
+  prove every held in @opened() { not ids.has(held.id) }
+  proof the_listed_are_open(self)
 }
 
-// That includes any that the flurry has pushed off the list.
+// This counts any that the flurry has pushed off the list. It skips those that the flurry has taken
+// back, or what they had retired would be lost, though it's in force.
 fn History.make_oldest_final(edit self, count: Int) {
-  @ledger.make_final(@open().first_items(count))
-  if edit @flurry is some(flurry) { flurry.overfills = false }
+  proved require @is_coherent() and 1 <= count <= @opened().size
+  spec was = old self
+  claim @is_coherent() and @keeps_only_from(was) and @corrections == was.corrections
+  claim @goes_on_from(was) and not @overfills()
+  claim every held in was.ledger.without([]) { @ledger.without([]).has(held) }
+  claim every absent: List<CorrectionId> {
+    if (every id in was.set_aside() { absent.has(id) })
+        and not was.opened()[..count].any(held => absent.has(held.id)) {
+      @ledger.without(absent) == was.ledger.without(absent)
+    }
+  }
+
+  claim @opened() == was.opened()[count..]
+    and @ledger.listing([]).size <= was.ledger.listing([]).size
+  claim every gone: List<CorrectionId> {
+    if not was.opened()[..count].any(held => gone.has(held.id)) {
+      @without(gone) == was.without(gone)
+    }
+  }
+
+  @ledger.make_final(@open()[..count])
+  if edit @flurry is some(flurry) {
+    flurry.overfills = false
+    flurry.keep_to(@ledger)
+  }
+
+  spec finals = was.opened()[..count]
+  prove @finalizes(was, finals)
+  proof what_finality_leaves(was, self, count, finals)
+  prove @all() == was.all().filter(held => not was.ledger.loses(held.id, finals))
+  prove every gone: List<CorrectionId> {
+    if not finals.any(held => gone.has(held.id)) {
+      @without(gone) == was.without(gone)
+        and if every id in was.set_aside() { gone.has(id) } {
+          @ledger.without(gone) == was.ledger.without(gone)
+        }
+    }
+  } by {
+    finality_changes_no_view(was, self, finals, gone)
+  }
 }
 
 fn History.forget(edit self, gone: Set<CorrectionId>) {
+  proved require @is_coherent()
+    and if @flurry is some(flurry) { not gone.has(flurry.correction.id) }
+  spec was = old self
+  claim @goes_on_from(was) and @ledger.is_left_of(was.ledger, gone)
+  claim @is_coherent()
+    and @forgets(was, gone)
+    and @keeps_only_from(was)
+    and @corrections == was.corrections
+
   @ledger.forget(gone)
-  edit flurry = @flurry else return
-  left = ids_of(@ledger.kept)
-  flurry.contradicted.retain_all(left)
-  flurry.taken_back.retain_all(left)
+  if edit @flurry is some(flurry) { flurry.keep_to(@ledger) }
+  proof thinning_thins_the_list(was, self, id => not gone.has(id), id => not gone.has(id))
+}
+
+// Drops the ids of corrections that the ledger no longer has.
+fn Flurry.keep_to(edit self, ledger: Ledger) {
+  claim @correction == old @correction and @overfills == old @overfills
+  claim every id: CorrectionId {
+    @contradicted.has(id) == ((old @contradicted).has(id) and ledger.has_id(id))
+      and @taken_back.has(id) == ((old @taken_back).has(id) and ledger.has_id(id))
+  }
+
+  left = ids_of(ledger.kept)
+  @contradicted.retain(id => left.has(id))
+  @taken_back.retain(id => left.has(id))
 }
 
 // A sudden change of condition, as in a tunnel, starts a new correction. The pause is measured in
@@ -272,8 +482,33 @@ fn continues_flurry(
     and curve.is_within(options.reach_percent, previous.condition, next.condition)
 }
 
-fn is_in_grace(options: Options, older: Correction, newer: Correction) -> Bool {
-  options.grace_period is some(grace) and (newer.at - older.at).abs() <= grace
+// The listed corrections that a new one takes back.
+fn second_thoughts(
+  curve: Curve,
+  options: Options,
+  listed: [Correction],
+  newer: Correction,
+) -> List<Correction> {
+  claim result == rules.taken_back_by(curve, options, listed, newer)
+
+  grace = options.grace_period else return []
+  listed.filter(
+    older => (newer.at - older.at).abs() <= grace and contradicts(curve, options, older, newer)
+  )
+}
+
+fn contradicted_ids(
+  curve: Curve,
+  options: Options,
+  kept: [Correction],
+  newer: Correction,
+) -> List<CorrectionId> {
+  claim every id: CorrectionId {
+    result.has(id)
+      == any older in kept { older.id == id and rules.clash(curve, options, older, newer) }
+  }
+
+  kept.filter(older => contradicts(curve, options, older, newer)).map(older => older.id)
 }
 
 // Keeping both would make the curve fall, or jump between readings that a sensor can't tell apart.

@@ -61,6 +61,11 @@ pub spec fn left_by(
   before.filter(older => not clash(curve, options, older, newer)) + [newer]
 }
 
+// What's still listed once some are removed: those after the last of them.
+pub spec fn listed_after(listed: [Correction], is_removed: fn(Correction) -> Bool) -> [Correction] {
+  if listed.find_last_where(is_removed) is some(last) { listed[last + 1..] } else { listed }
+}
+
 // Whether the default's exact setting for a condition is between those that the person moved
 // between, or within the reach of either.
 pub spec fn reaches(curve: Curve, reach_percent: Int, held: Correction, condition: Int) -> Bool {

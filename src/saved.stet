@@ -28,12 +28,7 @@ pub const highest_id = 1 << 62
 
 // Whether a learner with these limits could hold it.
 pub spec fn Saved.fits(self, limits: Limits) -> Bool {
-  0 <= @last_id <= highest_id
-    and ids.are_unique(@contexts)
-    and ids.are_up_to(@contexts, @last_id)
-    and every _, history in @contexts {
-      history.is_sound(limits) and not history.corrections.is_empty()
-    }
+  @holds_together() and every _, history in @contexts { history.is_sound(limits) }
 }
 
 // Whether every correction that's in force is within these limits.
@@ -43,31 +38,46 @@ pub spec fn Saved.is_in_range(self, limits: Limits) -> Bool {
   }
 }
 
-pub fn Saved.narrowed(take self, limits: Limits) -> Saved {
-  claim result.last_id == old @last_id
-  claim every context: Text {
-    result.contexts.get(context)
-      == (old @contexts).get(context).map(history => history.narrowed(limits))
-  }
+// Whether some learner could have saved it.
+pub spec fn Saved.holds_together(self) -> Bool {
+  0 <= @last_id <= highest_id
+    and ids.are_unique(@contexts)
+    and ids.are_up_to(@contexts, @last_id)
+    and every _, history in @contexts {
+      history.holds_together() and not history.corrections.is_empty()
+    }
+}
 
-  claim every wider: Limits {
-    if (old self).fits(wider) and (old self).is_in_range(limits) { result.fits(limits) }
-  }
+pub fn Saved.narrowed(take self, limits: Limits) -> Saved {
+  proved require @holds_together() and @is_in_range(limits)
+  claim result.last_id == old @last_id and result.fits(limits)
+  claim result.is_narrowed_from(old self, limits)
 
   for _, edit history in @contexts { history = history.narrowed(limits) }
   self
+}
+
+pub spec fn Saved.is_narrowed_from(self, written: Saved, limits: Limits) -> Bool {
+  every context: Text {
+    match (@contexts.get(context), written.contexts.get(context)) {
+      (some(now), some(was)) => now.is_narrowed_from(was, limits)
+      (none, none) => true
+      else => false
+    }
+  }
 }
 
 pub fn read(text: [u8], limits: Limits) -> Saved fails LoadError {
   claim if succeeds { result.fits(limits) }
   claim every written: Saved {
     if json.spells(text, written) {
-      succeeds == written.narrowed(limits).fits(limits)
-        and if succeeds { result == written.narrowed(limits) }
+      succeeds == (written.holds_together() and written.is_in_range(limits))
+        and if succeeds { result.is_narrowed_from(written, limits) }
     }
   }
 
   saved = json.decode_saved<Saved>(text) catch e { fail LoadError.malformed("{e}") }
+
   if not (0 <= saved.last_id <= highest_id) { fail :malformed("last_id is out of range") }
 
   // Removing one of the two would take the other, or leave an app unsure which was meant.

@@ -322,13 +322,14 @@ test "a damaged list is refused" {
   _ = learner.choose(100, 6, 1h)
   (good, bad) = each(
     // X no longer retires what it contradicts, or retires itself, a later one or a stranger.
-    (`[5,[1,2,3,4]]`, `[5,[1,3,4]]`),
-    (`[5,[1,2,3,4]]`, `[5,[1,2,3,4,5]]`),
-    (`[1,[]]`, `[1,[2]]`),
-    (`[5,[1,2,3,4]]`, `[5,[1,2,3,4,9]]`),
+    (`5,"contradicted":[1,2,3,4]`, `5,"contradicted":[1,3,4]`),
+    (`5,"contradicted":[1,2,3,4]`, `5,"contradicted":[1,2,3,4,5]`),
+    (`1,"contradicted":[]`, `1,"contradicted":[2]`),
+    (`5,"contradicted":[1,2,3,4]`, `5,"contradicted":[1,2,3,4,9]`),
 
-    // A stranger is listed, or the flurry is wrong about what it does.
-    (`[1,[]]`, `[9,[]]`),
+    // A stranger is listed, or one is listed twice, or the flurry is wrong about what it does.
+    (`1,"contradicted":[]`, `9,"contradicted":[]`),
+    (`1,"contradicted":[]`, `2,"contradicted":[]`),
     (`"overfills":false`, `"overfills":true`),
     (`"taken_back":[]`, `"taken_back":[1]`),
     (`"taken_back":[]`, `"taken_back":[9]`),

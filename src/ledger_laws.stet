@@ -1,0 +1,163 @@
+// What a ledger means, and why each change keeps it sound.
+
+part of ledger
+
+pub spec fn Ledger.retires(self, newer: CorrectionId, older: CorrectionId) -> Bool {
+  any listing in @listings { listing.id == newer and listing.contradicted.has(older) }
+}
+
+pub spec fn Ledger.listing(self, absent: [CorrectionId]) -> [Correction] {
+  @kept.filter(held => @is_listed(held.id) and not absent.has(held.id))
+}
+
+pub spec fn Ledger.without(self, absent: [CorrectionId]) -> [Correction] {
+  @kept.filter(held => @stands(held.id, absent))
+}
+
+pub spec fn Ledger.stands(self, id: CorrectionId, absent: [CorrectionId]) -> Bool {
+  not absent.has(id) and every newer: CorrectionId { absent.has(newer) or not @retires(newer, id) }
+}
+
+pub spec fn Ledger.can_add(self, correction: Correction, older: [CorrectionId]) -> Bool {
+  not @has_id(correction.id)
+    and (every id in older { @has_id(id) })
+    and every held in @kept { correction.can_stand_with(held) or older.has(held.id) }
+}
+
+// Whether dropping these changes nothing else that would be in force, as long as they retire none.
+pub spec fn Ledger.is_left_of(self, before: Ledger, gone: Set<CorrectionId>) -> Bool {
+  (every held in before.without([]) { gone.has(held.id) or @without([]).has(held) })
+    and every absent: List<CorrectionId> {
+      if every id in gone { absent.has(id) or not before.is_listed(id) } {
+        @without(absent) == before.without(absent).filter(held => not gone.has(held.id))
+      }
+    }
+}
+
+pub spec fn Ledger.finalizes(self, before: Ledger, finals: [Correction]) -> Bool {
+  @kept == before.kept.filter(held => not before.loses(held.id, finals))
+    and (every id: CorrectionId {
+      @is_listed(id)
+        == (before.is_listed(id)
+          and not before.loses(id, finals)
+          and not finals.any(held => held.id == id))
+    })
+    and every a: CorrectionId {
+      every b: CorrectionId {
+        @retires(a, b) == (before.retires(a, b) and @is_listed(a) and not before.loses(b, finals))
+      }
+    }
+}
+
+pub spec fn Ledger.loses(self, id: CorrectionId, finals: [Correction]) -> Bool {
+  any held in finals { @retires(held.id, id) }
+}
+
+spec fn Ledger.lists_each_once(self) -> Bool { @listings.all_distinct(listing => listing.id) }
+
+pub spec fn Ledger.has_id(self, id: CorrectionId) -> Bool {
+  any held in @kept { held.id == id }
+}
+
+// A correction only retires older ones, and retires all that it can't share a curve with. So those
+// in force fit one curve, whichever are taken back.
+pub spec fn Ledger.is_sound(self) -> Bool {
+  have_distinct_ids(@kept)
+    and @lists_each_once()
+    and (every id: CorrectionId {
+      if @is_listed(id) { @has_id(id) }
+    })
+    and (every a: CorrectionId {
+      every b: CorrectionId {
+        if @retires(a, b) { @has_id(b) }
+      }
+    })
+    and every i, a in @kept {
+      every j, b in @kept {
+        if j < i { a.can_stand_with(b) or @retires(a.id, b.id) } else { not @retires(a.id, b.id) }
+      }
+    }
+}
+
+// Dropping corrections keeps a ledger sound, if those that are left retire what they did.
+proof fn thinning_is_sound(before: Ledger, after: Ledger, keeps: fn(CorrectionId) -> Bool) {
+  require before.is_sound(),
+    after.lists_each_once(),
+    after.kept == before.kept.filter(held => keeps(held.id))
+  require every id: CorrectionId {
+    if after.is_listed(id) { before.is_listed(id) and keeps(id) }
+  }
+
+  require every a: CorrectionId {
+    every b: CorrectionId {
+      after.retires(a, b) == (before.retires(a, b) and keeps(a) and keeps(b))
+    }
+  }
+
+  claim after.is_sound()
+
+  filter_keeps_order(before.kept, held => keeps(held.id), (b, a) => before.can_precede(b, a))
+}
+
+spec fn Ledger.can_precede(self, older: Correction, newer: Correction) -> Bool {
+  older.id != newer.id
+    and not @retires(older.id, newer.id)
+    and (newer.can_stand_with(older) or @retires(newer.id, older.id))
+}
+
+// Making the oldest final cuts them off the list, and drops none that's still on it.
+pub proof fn the_oldest_retire_none_later(ledger: Ledger, absent: [CorrectionId], count: Int) {
+  spec listed = ledger.listing(absent)
+
+  require ledger.is_sound(), 0 <= count <= listed.size
+
+  claim have_distinct_ids(listed)
+  claim every at in count..listed.size { not ledger.loses(listed[at].id, listed[..count]) }
+
+  filter_keeps_order(
+    ledger.kept,
+    held => ledger.is_listed(held.id) and not absent.has(held.id),
+    (b, a) => ledger.can_precede(b, a),
+  )
+}
+
+proof fn what_forgetting_leaves(before: Ledger, after: Ledger, gone: Set<CorrectionId>) {
+  require after.kept == before.kept.filter(held => not gone.has(held.id))
+  require every a: CorrectionId {
+    every b: CorrectionId {
+      after.retires(a, b) == (before.retires(a, b) and not gone.has(a) and not gone.has(b))
+    }
+  }
+
+  claim after.is_left_of(before, gone)
+
+  prove every absent: List<CorrectionId> {
+    if every id in gone { absent.has(id) or not before.is_listed(id) } {
+      after.without(absent) == before.without(absent).filter(held => not gone.has(held.id))
+    }
+  } by {
+    filter_twice(
+      before.kept,
+      held => not gone.has(held.id),
+      held => after.stands(held.id, absent),
+      held => not gone.has(held.id) and before.stands(held.id, absent),
+    )
+    filter_twice(
+      before.kept,
+      held => before.stands(held.id, absent),
+      held => not gone.has(held.id),
+      held => not gone.has(held.id) and before.stands(held.id, absent),
+    )
+  }
+}
+
+pub proof fn absent_ones_leave_the_list(ledger: Ledger, absent: [CorrectionId]) {
+  claim ledger.listing(absent) == ledger.listing([]).filter(held => not absent.has(held.id))
+
+  filter_twice(
+    ledger.kept,
+    held => ledger.is_listed(held.id),
+    held => not absent.has(held.id),
+    held => ledger.is_listed(held.id) and not absent.has(held.id),
+  )
+}
