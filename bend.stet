@@ -136,6 +136,10 @@ pub fn Learner.adjust(edit self, context: Str, condition: Int, setting: Int, at:
       }
   }
 
+  claim if succeeds {
+    @history(context).is_adjusted_from((old self).history(context), @default_curve, @options)
+  }
+
   // What's kept depends only on what came before the flurry, and on where it has got to.
   claim if succeeds {
     @flurry(context) is some(now)
@@ -190,7 +194,8 @@ pub fn Learner.take_back(edit self, context: Str, id: CorrectionId) -> List<Corr
   claim if succeeds { not @remembers(context, id) } else { identical(self, old self) }
   claim @differs_only_in(context, old self)
   claim if succeeds {
-    @corrections(context) == (old self).history(context).without([id])
+    @history(context).is_withdrawn_from((old self).history(context), id)
+      and @corrections(context) == (old self).history(context).without([id])
       and result
         == @corrections(context).filter(held => not (old self).corrections(context).has(held))
       and @listed(context) == (old self).listed(context).filter(held => held.id != id)
@@ -337,5 +342,7 @@ spec fn Learner.differs_only_in(self, context: Str, before: Learner) -> Bool {
 internal spec fn Learner.agrees_with(self, other: Learner, context: Str) -> Bool {
   @histories.get(context) == other.histories.get(context)
 }
+
+internal spec fn Learner.has_given(self, id: CorrectionId) -> Bool { Int(id) <= @last_id }
 
 internal spec fn Learner.has_run_out_of_ids(self) -> Bool { @last_id > saved.highest_id }

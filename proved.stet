@@ -1,7 +1,10 @@
 // Laws about several calls, stated through the package's own interface. Users can't import this.
 
-import ./bend { Correction, Learner, Outcome }
-import ./src/history { either_ending_will_do, follows_from }
+import ./bend { Correction, CorrectionId, Learner, Outcome }
+import ./src/history {
+  an_adjustment_replays, either_ending_will_do, follows_from, taking_back_replays,
+  what_is_in_force_replays,
+}
 import ./src/rules
 import ./src/shape
 
@@ -285,6 +288,62 @@ pub fn a_detour_leaves_no_trace(
   last.correction.id == first.correction.id
     and wanderer.corrections(context) == direct.corrections(context)
     and wanderer.recent(context) == direct.recent(context)
+}
+
+pub type Act = adjust(Move) | take_back(CorrectionId)
+
+// After any adjustments and taking back, in any order, what's in force is what the other
+// corrections alone would have left. Settings and explanations depend on nothing else. This returns
+// those others, going only by what each call reported.
+pub fn the_others_alone_give_the_same(
+  edit learner: Learner,
+  context: Str,
+  acts: [Act],
+) -> List<Correction> {
+  spec curve = (old learner).default_curve
+  spec options = (old learner).options
+  require learner.corrections(context).is_empty()
+  claim if succeeds {
+    learner.corrections(context) == rules.replayed(curve, options, result)
+  }
+
+  var made = List<Correction>(), flurry: Outcome? = none
+  for act in acts {
+    invariant learner.default_curve == curve and learner.options == options
+    invariant learner.history(context).replays(curve, options, made)
+    invariant learner.history(context).flurry?.correction == flurry?.correction
+    invariant if flurry is some(latest) {
+      learner.history(context).set_aside() == latest.taken_back.map(held => held.id)
+        and learner.has_given(latest.correction.id)
+    }
+
+    invariant every held in made { learner.has_given(held.id) }
+
+    spec before = learner.history(context)
+    match act {
+      :adjust(move) => {
+        outcome = learner.adjust(context, move.condition, move.setting, move.at)
+        proof an_adjustment_replays(before, learner.history(context), curve, options, made)
+        if flurry?.correction.id != outcome.correction.id { made = once_ended(made, flurry) }
+        flurry = outcome
+      }
+      :take_back(id) => {
+        _ = learner.take_back(context, id)
+        proof taking_back_replays(before, learner.history(context), curve, options, made, id)
+        if flurry?.correction.id == id { made = once_ended(made, flurry.take()) }
+        made.retain(held => held.id != id)
+      }
+    }
+  }
+
+  proof what_is_in_force_replays(learner.history(context), curve, options, made)
+  once_ended(made, flurry)
+}
+
+fn once_ended(made: [Correction], flurry: Outcome?) -> List<Correction> {
+  latest = flurry else return made
+  gone = latest.taken_back.map(held => held.id)
+  made.filter(held => not gone.has(held.id)) + [latest.correction]
 }
 
 // The two may have different defaults and options, and the loader may have corrections of its own.

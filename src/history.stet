@@ -1,13 +1,16 @@
 // One context's corrections, and the rules for which of them are kept.
 
-part history_laws
+part history_laws, replay_laws
 
 import json { Json }
 import ./correction {
   Correction, CorrectionId, are_consistent, have_distinct_ids, ids_of, repeat_an_id,
 }
 import ./curve { Curve, Limits, Percent }
-import ./ledger { Ledger, absent_ones_leave_the_list, the_oldest_retire_none_later }
+import ./ledger {
+  AnyIds, Ledger, absent_ones_leave_the_list, none_kept_means_none_listed,
+  the_oldest_retire_none_later,
+}
 import ./lists { filter_cuts, filter_twice }
 import ./options { Options }
 import ./rules
@@ -295,26 +298,25 @@ pub fn History.take_back(edit self, id: CorrectionId) -> List<Correction> {
   claim @flurry?.correction
     == if was.flurry?.correction.id == id { none } else { was.flurry?.correction }
 
+  claim @is_withdrawn_from(was, id)
+
   prove @could_take_back([id]) and not @set_aside().has(id)
   if @flurry?.correction.id == id { @end_flurry() }
   prove @on_list() == was.on_list() and @without([id]) == was.without([id]) by {
     if @flurry is none { a_flurry_changes_no_earlier_view(self) }
   }
 
-  // This makes room on the list, but not for one that has left it.
-  if @flurry?.overfills == true {
-    proof the_pushed_off_is_not_listed(self)
-    @make_oldest_final(1)
-  }
+  spec ended = self
 
-  prove @on_list() == was.on_list()
-    and @without([id]) == was.without([id])
-    and not @overfills()
-    and @fits_the_list()
+  // This makes room on the list, but not for one that has left it.
+  @make_pushed_off_final()
+  prove @without([id]) == was.without([id]) and @ledger.is_listed(id)
   spec settled = self
   gone = Set.of([id])
   @forget(gone)
   proof forgetting_takes_back(settled, self, gone, id)
+  proof forgetting_lacks_only(ended, settled, self, gone, id)
+  prove @goes_on_from(ended) and @set_aside() == ended.set_aside()
   spec stale = self
   before = replace(edit @corrections, @in_force())
   proof the_cache_changes_no_view(stale, self)
@@ -328,7 +330,35 @@ pub fn History.take_back(edit self, id: CorrectionId) -> List<Correction> {
   added(before, @corrections)
 }
 
-// Removes corrections for good, even if they're retired. Nothing takes their place.
+fn History.make_pushed_off_final(edit self) {
+  proved require @holds_together() and not @opened().is_empty()
+  spec was = old self
+  claim @holds_together() and @keeps_only_from(was) and @goes_on_from(was) and not @overfills()
+  claim @corrections == was.corrections
+    and @on_list() == was.on_list()
+    and @set_aside() == was.set_aside()
+  claim every gone: AnyIds {
+    if was.could_take_back(gone.ids) { @without(gone.ids) == was.without(gone.ids) }
+  }
+
+  claim every id: CorrectionId {
+    if @ledger.is_listed(id) { was.ledger.is_listed(id) }
+  }
+
+  claim every gone: AnyIds {
+    if every held in was.ledger.kept { not gone.ids.has(held.id) or @ledger.is_listed(held.id) } {
+      @ledger.without(gone.ids) == was.ledger.without(gone.ids)
+    }
+  }
+
+  if @flurry?.overfills == true {
+    proof the_pushed_off_is_not_listed(self)
+    @make_oldest_final(1)
+    prove was.ledger.kept.has(was.opened()[0]) and not @ledger.is_listed(was.opened()[0].id)
+  }
+}
+
+// Removes corrections for good,, even if they're retired. Nothing takes their place.
 pub fn History.remove(edit self, gone: Set<CorrectionId>) {
   proved require @holds_together()
   spec was = old self
@@ -401,19 +431,25 @@ fn History.make_oldest_final(edit self, count: Int) {
   spec was = old self
   claim @is_coherent() and @keeps_only_from(was) and @corrections == was.corrections
   claim @goes_on_from(was) and not @overfills()
+  claim every id: CorrectionId {
+    if @ledger.is_listed(id) {
+      was.ledger.is_listed(id) and not was.opened()[..count].any(held => held.id == id)
+    }
+  }
+
   claim every held in was.ledger.without([]) { @ledger.without([]).has(held) }
-  claim every absent: List<CorrectionId> {
-    if (every id in was.set_aside() { absent.has(id) })
-        and not was.opened()[..count].any(held => absent.has(held.id)) {
-      @ledger.without(absent) == was.ledger.without(absent)
+  claim every absent: AnyIds {
+    if (every id in was.set_aside() { absent.ids.has(id) })
+        and not was.opened()[..count].any(held => absent.ids.has(held.id)) {
+      @ledger.without(absent.ids) == was.ledger.without(absent.ids)
     }
   }
 
   claim @opened() == was.opened()[count..]
     and @ledger.listing([]).size <= was.ledger.listing([]).size
-  claim every gone: List<CorrectionId> {
-    if not was.opened()[..count].any(held => gone.has(held.id)) {
-      @without(gone) == was.without(gone)
+  claim every gone: AnyIds {
+    if not was.opened()[..count].any(held => gone.ids.has(held.id)) {
+      @without(gone.ids) == was.without(gone.ids)
     }
   }
 
@@ -427,15 +463,15 @@ fn History.make_oldest_final(edit self, count: Int) {
   prove @finalizes(was, finals)
   proof what_finality_leaves(was, self, count, finals)
   prove @all() == was.all().filter(held => not was.ledger.loses(held.id, finals))
-  prove every gone: List<CorrectionId> {
-    if not finals.any(held => gone.has(held.id)) {
-      @without(gone) == was.without(gone)
-        and if every id in was.set_aside() { gone.has(id) } {
-          @ledger.without(gone) == was.ledger.without(gone)
+  prove every gone: AnyIds {
+    if not finals.any(held => gone.ids.has(held.id)) {
+      @without(gone.ids) == was.without(gone.ids)
+        and if every id in was.set_aside() { gone.ids.has(id) } {
+          @ledger.without(gone.ids) == was.ledger.without(gone.ids)
         }
     }
   } by {
-    finality_changes_no_view(was, self, finals, gone)
+    finality_changes_no_view(was, self, finals, gone.ids)
   }
 }
 
@@ -444,6 +480,11 @@ fn History.forget(edit self, gone: Set<CorrectionId>) {
     and if @flurry is some(flurry) { not gone.has(flurry.correction.id) }
   spec was = old self
   claim @goes_on_from(was) and @ledger.is_left_of(was.ledger, gone)
+  claim every id: CorrectionId {
+    if @ledger.is_listed(id) { was.ledger.is_listed(id) }
+  }
+
+  claim if every id in was.set_aside() { not gone.has(id) } { @set_aside() == was.set_aside() }
   claim @is_coherent()
     and @forgets(was, gone)
     and @keeps_only_from(was)
@@ -457,6 +498,7 @@ fn History.forget(edit self, gone: Set<CorrectionId>) {
 // Drops the ids of corrections that the ledger no longer has.
 fn Flurry.keep_to(edit self, ledger: Ledger) {
   claim @correction == old @correction and @overfills == old @overfills
+  claim if every id in old @taken_back { ledger.has_id(id) } { @taken_back == old @taken_back }
   claim every id: CorrectionId {
     @contradicted.has(id) == ((old @contradicted).has(id) and ledger.has_id(id))
       and @taken_back.has(id) == ((old @taken_back).has(id) and ledger.has_id(id))

@@ -69,8 +69,8 @@ pub spec fn History.ends_as(self, ledger: Ledger) -> Bool {
     and (every held in ledger.kept { @all().has(held) })
     and ledger.listing([]) == @on_list()
     and ledger.without([]) == @corrections
-    and every gone: List<CorrectionId> {
-      if @could_take_back(gone) { ledger.without(gone) == @without(gone) }
+    and every gone: AnyIds {
+      if @could_take_back(gone.ids) { ledger.without(gone.ids) == @without(gone.ids) }
     }
 }
 
@@ -257,12 +257,12 @@ proof fn entering_changes_no_view(before: History, after: History) {
     }
   }
 
-  claim every gone: List<CorrectionId> { after.without(gone) == before.without(gone) } by {
+  claim every gone: AnyIds { after.without(gone.ids) == before.without(gone.ids) } by {
     filter_twice(
       before.all(),
       held => not before.set_aside().has(held.id),
-      held => after.stands(held.id, gone),
-      held => before.stands(held.id, gone),
+      held => after.stands(held.id, gone.ids),
+      held => before.stands(held.id, gone.ids),
     )
   }
 }
@@ -403,13 +403,13 @@ proof fn finality_changes_no_view(
 
 proof fn a_flurry_changes_no_earlier_view(history: History) {
   require history.flurry is none
-  claim every gone: List<CorrectionId> {
-    history.without(gone) == history.ledger.without(gone)
+  claim every gone: AnyIds {
+    history.without(gone.ids) == history.ledger.without(gone.ids)
   } by {
     filter_same(
       history.ledger.kept,
-      held => history.stands(held.id, gone),
-      held => history.ledger.stands(held.id, gone),
+      held => history.stands(held.id, gone.ids),
+      held => history.ledger.stands(held.id, gone.ids),
     )
   }
 }
@@ -613,14 +613,14 @@ proof fn the_listed_are_open(history: History) {
 // Nothing contradicts the newest that's listed, so a context with none in force has nothing at all.
 pub proof fn none_in_force_means_none_kept(history: History) {
   require history.holds_together()
-  claim if history.corrections.is_empty() {
-    history.flurry is none and history.all().size == 0 and history.on_list().size == 0
-  }
+  claim if history.corrections.is_empty() { identical(history, History()) }
 
   the_flurry_comes_last(history, [], history.set_aside())
   if history.flurry is none and history.ledger.kept.last() is some(last) {
     prove history.ledger.stands(last.id, [])
   }
+
+  none_kept_means_none_listed(history.ledger)
 }
 
 proof fn taking_back_retires_nothing(history: History, id: CorrectionId) {

@@ -2,6 +2,9 @@
 
 part of ledger
 
+// Unlike a claim about every List, one about every one of these covers two lists that are joined.
+pub spec data AnyIds { ids: List<CorrectionId> }
+
 pub spec fn Ledger.retires(self, newer: CorrectionId, older: CorrectionId) -> Bool {
   any listing in @listings { listing.id == newer and listing.contradicted.has(older) }
 }
@@ -27,9 +30,9 @@ pub spec fn Ledger.can_add(self, correction: Correction, older: [CorrectionId]) 
 // Whether dropping these changes nothing else that would be in force, as long as they retire none.
 pub spec fn Ledger.is_left_of(self, before: Ledger, gone: Set<CorrectionId>) -> Bool {
   (every held in before.without([]) { gone.has(held.id) or @without([]).has(held) })
-    and every absent: List<CorrectionId> {
-      if every id in gone { absent.has(id) or not before.is_listed(id) } {
-        @without(absent) == before.without(absent).filter(held => not gone.has(held.id))
+    and every absent: AnyIds {
+      if every id in gone { absent.ids.has(id) or not before.is_listed(id) } {
+        @without(absent.ids) == before.without(absent.ids).filter(held => not gone.has(held.id))
       }
     }
 }
@@ -131,22 +134,22 @@ proof fn what_forgetting_leaves(before: Ledger, after: Ledger, gone: Set<Correct
 
   claim after.is_left_of(before, gone)
 
-  prove every absent: List<CorrectionId> {
-    if every id in gone { absent.has(id) or not before.is_listed(id) } {
-      after.without(absent) == before.without(absent).filter(held => not gone.has(held.id))
+  prove every absent: AnyIds {
+    if every id in gone { absent.ids.has(id) or not before.is_listed(id) } {
+      after.without(absent.ids) == before.without(absent.ids).filter(held => not gone.has(held.id))
     }
   } by {
     filter_twice(
       before.kept,
       held => not gone.has(held.id),
-      held => after.stands(held.id, absent),
-      held => not gone.has(held.id) and before.stands(held.id, absent),
+      held => after.stands(held.id, absent.ids),
+      held => not gone.has(held.id) and before.stands(held.id, absent.ids),
     )
     filter_twice(
       before.kept,
-      held => before.stands(held.id, absent),
+      held => before.stands(held.id, absent.ids),
       held => not gone.has(held.id),
-      held => not gone.has(held.id) and before.stands(held.id, absent),
+      held => not gone.has(held.id) and before.stands(held.id, absent.ids),
     )
   }
 }
@@ -160,4 +163,11 @@ pub proof fn absent_ones_leave_the_list(ledger: Ledger, absent: [CorrectionId]) 
     held => not absent.has(held.id),
     held => ledger.is_listed(held.id) and not absent.has(held.id),
   )
+}
+
+pub proof fn none_kept_means_none_listed(ledger: Ledger) {
+  require ledger.is_sound()
+  claim if ledger.kept.is_empty() { identical(ledger, Ledger([])) }
+
+  if ledger.listings.first() is some(listing) { prove ledger.is_listed(listing.id) }
 }

@@ -61,6 +61,12 @@ pub spec fn left_by(
   before.filter(older => not clash(curve, options, older, newer)) + [newer]
 }
 
+// What's in force after just these corrections, if none is taken back.
+pub spec fn replayed(curve: Curve, options: Options, made: [Correction]) -> [Correction] {
+  last = made.last() else return []
+  left_by(curve, options, replayed(curve, options, made[..made.size - 1]), last)
+}
+
 // What's still listed once some are removed: those after the last of them.
 pub spec fn listed_after(listed: [Correction], is_removed: fn(Correction) -> Bool) -> [Correction] {
   if listed.find_last_where(is_removed) is some(last) { listed[last + 1..] } else { listed }
