@@ -49,7 +49,8 @@ pub data Flurry {
   contradicted: List<CorrectionId>,
   taken_back: List<CorrectionId>,
 
-  // Whether it pushes the oldest off the list.
+  // Whether it pushes the oldest off the list. That one is only final once the flurry ends, since a
+  // later adjustment may make room by taking another back.
   overfills: Bool,
 }
 
@@ -158,22 +159,17 @@ fn Flurry.can_follow(self, ledger: Ledger) -> Bool {
 // Removes the corrections that are outside these limits.
 pub fn History.narrowed(take self, limits: Limits) -> History {
   proved require @holds_together()
-
   proved require every held in @corrections { limits.has(held.setting) }
   claim result.is_narrowed_from(old self, limits)
 
   outside = ids_of(@kept().filter(held => not limits.has(held.setting)))
-  proof an_id_stands_for_one(self)
-  prove every held in @corrections { @all().has(held) and not outside.has(held.id) }
   proof filter_all(@corrections, held => not outside.has(held.id))
   prove every held in @all() { limits.has(held.setting) or outside.has(held.id) }
   prove if @flurry is some(flurry) { @corrections.has(flurry.correction) } by {
     the_flurry_comes_last(self, [], @set_aside())
   }
 
-  prove if @is_sound(limits) { outside.is_empty() } by {
-    prove every id: CorrectionId { not outside.has(id) }
-  }
+  prove if @is_sound(limits) { outside.is_empty() }
 
   if not outside.is_empty() { @remove(outside) }
   prove every held in @all() { @has_id(held.id) and not outside.has(held.id) }
@@ -300,7 +296,6 @@ pub fn History.take_back(edit self, id: CorrectionId) -> List<Correction> {
 
   claim @is_withdrawn_from(was, id)
 
-  prove @could_take_back([id]) and not @set_aside().has(id)
   if @flurry?.correction.id == id { @end_flurry() }
   prove @on_list() == was.on_list() and @without([id]) == was.without([id]) by {
     if @flurry is none { a_flurry_changes_no_earlier_view(self) }
@@ -308,7 +303,7 @@ pub fn History.take_back(edit self, id: CorrectionId) -> List<Correction> {
 
   spec ended = self
 
-  // This makes room on the list, but not for one that has left it.
+  // Taking one back makes room on the list, but not for one that has left it.
   @make_pushed_off_final()
   prove @without([id]) == was.without([id]) and @ledger.is_listed(id)
   spec settled = self
@@ -354,11 +349,10 @@ fn History.make_pushed_off_final(edit self) {
   if @flurry?.overfills == true {
     proof the_pushed_off_is_not_listed(self)
     @make_oldest_final(1)
-    prove was.ledger.kept.has(was.opened()[0]) and not @ledger.is_listed(was.opened()[0].id)
   }
 }
 
-// Removes corrections for good,, even if they're retired. Nothing takes their place.
+// Removes corrections for good, even if they're retired. Nothing takes their place.
 pub fn History.remove(edit self, gone: Set<CorrectionId>) {
   proved require @holds_together()
   spec was = old self
@@ -416,11 +410,8 @@ fn History.make_final_through(edit self, ids: Set<CorrectionId>) {
     @make_oldest_final(last + 1)
     proof the_list_is_cut(was, self, ids, last)
     prove @fits_the_list() and @without([]) == @corrections
-  } else {
-    prove every held in @on_list() { not ids.has(held.id) }
   }
 
-  prove every held in @opened() { not ids.has(held.id) }
   proof the_listed_are_open(self)
 }
 

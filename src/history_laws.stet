@@ -2,6 +2,7 @@
 
 part of history
 
+// What `kept` returns.
 pub spec fn History.all(self) -> [Correction] {
   if @flurry is some(flurry) { @ledger.kept + [flurry.correction] } else { @ledger.kept }
 }
@@ -30,8 +31,10 @@ pub spec fn History.set_aside(self) -> [CorrectionId] {
 
 spec fn History.overfills(self) -> Bool { @flurry is some(flurry) and flurry.overfills }
 
+// What `open` returns.
 pub spec fn History.opened(self) -> [Correction] { @ledger.listing(@set_aside()) }
 
+// What `listed` returns.
 pub spec fn History.on_list(self) -> [Correction] {
   flurry = @flurry else return @opened()
   (@opened() + [flurry.correction])[Int(flurry.overfills)..]
@@ -108,10 +111,12 @@ pub spec fn History.is_narrowed_from(self, before: History, limits: Limits) -> B
     and if before.is_sound(limits) { identical(self, before) }
 }
 
+// What's true of every history, whatever its range.
 pub spec fn History.holds_together(self) -> Bool {
   @is_coherent() and @fits_the_list() and @corrections == @without([])
 }
 
+// Whether its flurry could be entered in its ledger.
 spec fn History.is_coherent(self) -> Bool {
   @ledger.is_sound()
     and if @flurry is some(flurry) {
@@ -144,7 +149,7 @@ spec fn History.finalizes(self, before: History, finals: [Correction]) -> Bool {
     }
 }
 
-// Whether it has the same flurry,, which contradicts the same ones of those that are left.
+// Whether it has the same flurry, which contradicts the same ones of those that are left.
 pub spec fn History.goes_on_from(self, before: History) -> Bool {
   flurry = @flurry else return before.flurry is none
   before.flurry is some(earlier)
@@ -199,7 +204,6 @@ proof fn the_flurry_comes_last(history: History, gone: [CorrectionId], absent: [
 
   kept = history.ledger.kept
   if history.flurry is some(flurry) {
-    filter_join(kept, [flurry.correction], held => history.stands(held.id, gone))
     prove history.stands(flurry.correction.id, gone) == not gone.has(flurry.correction.id)
   }
 
@@ -241,7 +245,6 @@ proof fn entering_changes_no_view(before: History, after: History) {
     after.opened() == before.opened() + [flurry.correction]
   } by {
     if before.flurry is some(flurry) {
-      aside = flurry.taken_back
       filter_twice(
         before.all(),
         held => not before.set_aside().has(held.id),
@@ -249,11 +252,6 @@ proof fn entering_changes_no_view(before: History, after: History) {
         held => after.ledger.is_listed(held.id),
       )
       filter_join(before.ledger.kept, [flurry.correction], held => after.ledger.is_listed(held.id))
-      filter_same(
-        before.ledger.kept,
-        held => after.ledger.is_listed(held.id),
-        held => before.ledger.is_listed(held.id) and not aside.has(held.id),
-      )
     }
   }
 
@@ -349,7 +347,6 @@ proof fn what_finality_leaves(before: History, after: History, count: Int, final
     id => not before.ledger.loses(id, finals),
     id => after.ledger.is_listed(id),
   )
-  prove every held in before.opened() { after.ledger.is_listed(held.id) or finals.has(held) }
 }
 
 // What's dropped was retired for good, and retired nothing that would be in force without it.
@@ -374,13 +371,6 @@ proof fn finality_changes_no_view(
   require if before.flurry is some(flurry) { not before.ledger.loses(flurry.correction.id, finals) }
 
   claim after.without(gone) == before.without(gone) by {
-    prove every id: CorrectionId {
-      before.stands(id, gone) == (not before.ledger.loses(id, finals) and after.stands(id, gone))
-    } by {
-      cases before.ledger.loses(id, finals)
-      cases before.stands(id, gone)
-    }
-
     filter_twice(
       before.all(),
       held => not before.ledger.loses(held.id, finals),
@@ -459,9 +449,6 @@ proof fn a_flurry_fits(
   absent_ones_leave_the_list(ledger, gone)
   if taken_back.size > 0 {
     prove ledger.listing([]).has(taken_back[0]) and gone.has(taken_back[0].id)
-    prove ledger.listing(gone).size < ledger.listing([]).size
-  } else {
-    prove ledger.listing(gone) == ledger.listing([])
   }
 }
 
@@ -504,8 +491,6 @@ proof fn the_pushed_off_is_not_listed(history: History) {
       and not history.set_aside().has(oldest)
       and every held in history.on_list() { held.id != oldest }
   }
-
-  the_oldest_retire_none_later(history.ledger, history.set_aside(), 0)
 }
 
 proof fn forgetting_takes_back(
@@ -588,8 +573,6 @@ proof fn what_cannot_stand_clashes(
   newer: Correction,
 ) {
   claim newer.can_stand_with(older) or rules.clash(curve, options, older, newer)
-
-  prove contradicts(curve, options, older, newer) == rules.clash(curve, options, older, newer)
 }
 
 // The list of those in force plays no part in working out what it should be.
@@ -644,6 +627,8 @@ pub proof fn either_ending_will_do(
 
   if not identical(one, other) {
     prove history.could_take_back(gone)
+
+    // The same goes for both, and so their lists are the same without those that are gone.
     absent_ones_leave_the_list(one, gone)
     absent_ones_leave_the_list(other, gone)
   }

@@ -116,12 +116,6 @@ pub proof fn the_oldest_retire_none_later(ledger: Ledger, absent: [CorrectionId]
 
   claim have_distinct_ids(listed)
   claim every at in count..listed.size { not ledger.loses(listed[at].id, listed[..count]) }
-
-  filter_keeps_order(
-    ledger.kept,
-    held => ledger.is_listed(held.id) and not absent.has(held.id),
-    (b, a) => ledger.can_precede(b, a),
-  )
 }
 
 proof fn what_forgetting_leaves(before: Ledger, after: Ledger, gone: Set<CorrectionId>) {

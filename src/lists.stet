@@ -18,8 +18,6 @@ pub proof fn filter_cuts<T: Exact>(xs: [T], count: Int, f: fn(T) -> Bool) {
   require every at, x in xs { f(x) == (at >= count) }
   claim identical(xs.filter(f), xs[count..])
 
-  filter_join(xs[..count], xs[count..], f)
-  filter_none(xs[..count], f)
   filter_all(xs[count..], f)
 }
 

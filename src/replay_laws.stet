@@ -237,11 +237,7 @@ proof fn what_lacks_one_replays(
     }
   } by {
     more = AnyIds { ids: gone.ids + [id] }.ids
-    prove every held in made { held.id == id or others.has(held) }
     prove after.without(gone.ids) == before.without(more)
-    prove every held in made { not more.has(held.id) or before.is_listed(held.id) }
-    prove before.without(more)
-      == rules.replayed(curve, options, made.filter(held => not more.has(held.id)))
     filter_twice(
       made,
       held => held.id != id,

@@ -11,7 +11,7 @@ pub data Saved { last_id: Int, contexts: Map<Text, History> }
 pub Saved is Json { is_saved = true }
 
 // `malformed` says what's wrong with the text. `unusable` names a context whose corrections
-// contradict each other, or that has one in force outside the range.
+// contradict each other or its list, or that has one in force outside the range.
 pub type LoadError = malformed(Text) | unusable(Text)
 
 pub LoadError is Shown {
@@ -77,7 +77,6 @@ pub fn read(text: [u8], limits: Limits) -> Saved fails LoadError {
   }
 
   saved = json.decode_saved<Saved>(text) catch e { fail LoadError.malformed("{e}") }
-
   if not (0 <= saved.last_id <= highest_id) { fail :malformed("last_id is out of range") }
 
   // Removing one of the two would take the other, or leave an app unsure which was meant.
