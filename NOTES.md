@@ -1,7 +1,7 @@
 # Notes
 
 ## Open questions
-- **What does a removal do to a second thought whose flurry is still under way?** The flurry has taken X back, but could still move off it. A removal goes by the list as it stands, so X doesn't become final, and is listed again if the flurry moves off. But if X itself is removed, or one that had retired it is made final, X stays taken back, and what it had retired stays back. Treating X as listed would lose those at the flurry's next move, though nothing that's left contradicts them.
+- **What does a removal do to a second thought whose flurry is still under way?** The flurry has taken X back, but could still move off it. A removal goes by the list as it stands, so X doesn't become final, and is listed again if the flurry moves off. But if X itself is removed, or a later one that contradicts it is made final, X stays taken back, and what it had retired stays back. Treating X as listed would lose those at the flurry's next move, though nothing that's left contradicts them.
 - **Which options decide whether a later correction "contradicts it too"?** Those from when that later one was made. That only matters after a load onto another default or tolerance, which retires nothing and revives nothing. Judging afresh would break rule 8.
 
 ## Rules that must always hold
@@ -22,7 +22,7 @@
 - A context lists its 20 latest corrections, in force or retired, and only those can be taken back. One that leaves the list is final. Removing a listed one makes it and all listed before it final.
 - Taking one back brings back each that it had retired, unless a later one, in force or retired, contradicts that too.
 - A new correction first takes back each listed one that it contradicts within the grace period, which is ten minutes unless it's changed or turned off. Taking the new one back doesn't revive those.
-- Each adjustment of a flurry decides afresh what it takes back and whether it overfills the list. So until the flurry ends, a correction that it took back or pushed off the list can be listed again.
+- Each adjustment of a flurry decides afresh what it takes back and whether it overfills the list. So until the flurry ends, a correction that it took back or pushed off the list can be listed again, and is still saved, along with what that one retired. When the app takes one back, the one that was pushed off stays off.
 - An adjustment's report compares with how things stood before its flurry. A correction that comes back and is retired at once isn't reported.
 - A load onto a narrower range removes the retired corrections that are outside it. A save from before corrections could be taken back lists nothing, but its flurry goes on, and is listed from its next adjustment.
 - Choosing the setting that the curve already gives is still a correction, and holds the curve there.

@@ -19,6 +19,10 @@ fn main() {
   Console.print("{learner.setting("reading", 1000)}")  // 70, the default
   Console.print("{learner.explain("reading", 300).shaped_by == [correction]}")  // true
 
+  // An hour later, full brightness for a photo retires that correction, until it's taken back.
+  photo = learner.adjust("reading", 5, 100, Clock.now() + 1h).correction
+  Console.print("{learner.take_back("reading", photo.id) == [correction]}")  // true
+
   _ = learner.remove("reading", correction.id)
   Console.print("{learner.setting("reading", 100)}")  // 40, the default
 }
@@ -31,12 +35,14 @@ demo/main.stet is a longer example. Build it with `stet build demo/main.stet -o 
 |-|-|
 | `Curve(points, lowest, highest)` | Joins the points with straight lines, and stays level beyond them. It fails if they're out of order or range, fall, or never rise. |
 | `Learner(curve, options)` | Starts with no corrections. The options can be left out. |
-| `adjust(context, condition, setting, at)` | Reports a manual change, and returns its correction and those that it retires. It fails if the setting is out of range. |
+| `adjust(context, condition, setting, at)` | Reports a manual change, and returns its correction, those that it retires, those that it takes back and those that come back. It fails if the setting is out of range. |
 | `setting(context, condition)` | Returns the setting to use. |
 | `explain(context, condition)` | Returns that, the default's setting, and the corrections that shaped it, of which there are at most two. |
 | `corrections(context)`, `contexts()` | List what's in force. |
-| `remove(context, id)`, `reset_context(context)`, `reset()` | Remove one correction, one context's, or all. |
-| `save()`, `load(text)` | Write what's been learned as JSON, and read it back, even onto a new default. `load` fails if a correction in force is out of range or the text is damaged, as when two corrections share an id or a context has none. |
+| `recent(context)` | Lists the latest corrections, in force or retired, oldest first. There are at most 20. |
+| `take_back(context, id)` | Drops a listed correction for good, and returns those that come back. It fails if the id isn't listed there. |
+| `remove(context, id)`, `reset_context(context)`, `reset()` | Remove one correction, one context's, or all. That brings nothing back. |
+| `save()`, `load(text)` | Write what's been learned as JSON, and read it back, even onto a new default. `load` fails if a correction in force is out of range or the text is damaged, as when two corrections share an id or a context has none. Saves from before corrections were listed still load, with nothing listed, but that older version can't load this one's. |
 
 Numbers are whole, so that "exactly" means exactly. A condition is any Int, and a setting fits in 32 bits. For fractions, use a smaller unit, such as millilux. A context is any text, and each has its own curve. The package reads no clock and no file.
 
@@ -49,8 +55,12 @@ The default's *rise* is its last setting minus its first. To change a number bel
 - **Giving way.** Two bends can't both be kept if the lower one enters their overlap higher than the upper one leaves it. Then they meet halfway between those two heights, or as near to that as the two chosen settings allow. The curve is level at that height until it rejoins each bend, and it doesn't matter which correction came first.
 - **Explaining.** An explanation names the nearest correction on each side, if it reaches the condition. One that doesn't is only named if the setting gives way to it, or would give way to a farther correction without it. At a correction's own condition, it names just that one.
 - **Retiring.** A correction retires the older ones that would make the curve fall, and those at the same condition. Since sensors wobble, two conditions are the same if they're within `tolerance_percent` (5) of the larger, and the default's settings for them are within that share of the rise.
+- **Taking back.** Each correction that it had retired comes back, with its id, time and place, unless a later one, in force or retired, contradicts that too. A correction is final, and can't be taken back, once a new one pushes it off the list, or it or a later listed one is removed. A load onto a narrower range removes the retired corrections that are outside it.
+- **Second thoughts.** A new correction first takes back each listed one that it contradicts within `grace_period` (10m) of its own time, before or after. Pass `none` to turn that off. Only a flurry's latest adjustment counts.
 
-A lookup or an adjustment takes time in proportion to the context's corrections, and the tolerance keeps those few. In one trial, 20,000 corrections between 0 and 100,000 lux left 84, and a lookup took 0.2 µs. A load takes time in proportion to the square of that number: with no tolerance, 20,000 in one context took 1.7 s.
+**A second thought is only a guess that the earlier choice was a mistake.** If both choices were meant, the earlier one is still gone for good, and what it had retired returns. And if the later one was the mistake, as when someone shows a photo five minutes after a real correction, taking it back doesn't revive the earlier one. If that won't do for your app, turn the grace period off and offer `take_back`.
+
+A lookup or an adjustment takes time in proportion to the context's corrections, which for an adjustment includes the retired ones that could return, and the tolerance keeps those few. In one trial, 20,000 corrections between 0 and 100,000 lux left 84, and a lookup took 0.2 µs. In another, an adjustment among 99 took 10 µs. A load takes time in proportion to the square of that number: with no tolerance, 20,000 in one context took 0.2 s.
 
 ## What's proved
 For every default and all options, even after a `load`. The claims are in bend.stet and proved.stet, and those about the default are in src/curve.stet.
@@ -60,13 +70,20 @@ For every default and all options, even after a `load`. The claims are in bend.s
 - A higher condition never gives a lower setting, and no setting is outside the range.
 - Removing every correction, one by one or by a reset, restores the default exactly. The default passes through the points that you gave, and follows the straight lines between them to the nearest step.
 - If a context's corrections are all above the default, no setting is below it, and likewise the other way. That compares with the default, and not with the curve before the latest correction, so turning it up can lower a nearby setting.
-- A condition that's beyond every correction's exact reach gets the default. Adjusting or removing in one context changes no other, and doesn't interrupt its flurry.
+- A condition that's beyond every correction's exact reach gets the default. Adjusting, taking back or removing in one context changes no other, and doesn't interrupt its flurry.
 - While the corrections that reach a condition stay the same, making or removing others only changes its setting if it gives way for order, before or after. The curve is then level from there into a distant correction's reach, and is held no higher, or no lower, than that correction alone would have it.
 
 **Flurries and retiring**
-- An adjustment joins the flurry that's under way exactly when it's within the gap and the reach of the previous one. Removing a flurry's correction ends it, and removing any other doesn't.
-- A flurry of any length makes one correction, with its first adjustment's id and its last one's condition, setting and time. Where it strayed on the way leaves no trace.
-- Of the corrections from before a flurry, it retires and reports exactly those that would make the curve fall, or are at the same condition by both halves of the tolerance rule. It keeps all the others, in their order.
+- An adjustment joins the flurry that's under way exactly when it's within the gap and the reach of the previous one. Removing or taking back a flurry's correction ends it, and doing that to any other doesn't.
+- A flurry of any length makes one correction, with its first adjustment's id and its last one's condition, setting and time. Where it strayed on the way leaves no trace, in what's in force or on the list, unless a correction is removed or taken back meanwhile.
+- Of the corrections in force before a flurry, it retires and reports exactly those that would make the curve fall, or are at the same condition by both halves of the tolerance rule. It keeps all the others, in their order.
+
+**Taking back**
+- After any adjustments and taking back in a context that starts empty, the corrections in force are exactly those that the other corrections alone would have left, in the same order. That includes second thoughts. Settings and explanations are worked out from those in force alone. The same across removals and loads is only tested.
+- An id is accepted exactly when it's listed. The call retires nothing, returns exactly those that came back, and takes just that one off the list.
+- An adjustment takes back and reports exactly the listed corrections that it contradicts within the grace period, and reports exactly those that come back and stay. The list is then the last 20 of those that are left and the new one.
+- Removing a listed correction leaves just the later ones listed, and removing any other leaves the list alone. A reset leaves nothing listed.
+- A correction that's been removed or taken back never returns, except by a `load`. For a second thought, that holds from when its flurry ends.
 
 **Explanations**
 - An explanation gives the same setting as `setting`, and leaving out any of the corrections that it doesn't name wouldn't change that setting.
@@ -76,17 +93,20 @@ For every default and all options, even after a `load`. The claims are in bend.s
 **Ids, saving and loading**
 - No two of a learner's corrections have the same id, even in different contexts, and a new correction gets one that the learner has never had. A removal takes just that one correction, and no flurry brings it back.
 - `contexts()` lists exactly the contexts that have corrections.
-- What's saved loads into a learner exactly when every correction in force is within its range, and gives it those same corrections. If its range includes the saver's, the same flurries are under way. With the same default and options, it gives the same settings. All that holds until a learner's ids pass 2^62, and takes Stet's own claims about its JSON library as given.
-- A refused adjustment or load changes nothing.
+- What's saved loads into a learner exactly when every correction in force is within its range, and gives it those same corrections. If its range includes the saver's, it has the same lists, retired corrections and flurries too. With the same default and options, it gives the same settings. All that holds until a learner's ids pass 2^62, and takes Stet's own claims about its JSON library as given.
+- A refused adjustment, taking back or load changes nothing.
 
 The claims on flurries and retiring use the default's exact settings, and so does the one on which conditions get the default. The others on how far a bend reaches measure in 65,536ths of a step, as the code does. That's proved never to cut a reach short, but it can lengthen one by up to two of those. No claim covers a call that runs out of memory, or a count of ids that overflows 64 bits.
 
 ## What's only tested
-All but the last two of these are tried on drawn defaults, which may be bent or level in places, with drawn ranges and options. Those defaults are small, with at most six points and a rise of 200.
+All but the last four of these are tried on drawn defaults, which may be bent or level in places, with drawn ranges and options. Those defaults are small, with at most six points and a rise of 200.
 - The exact shape of a bend and of an overlap, and that bends that clash meet halfway. These are compared with a plain model in tests/model.tests.
 - The curve makes no jump, within a bend or across an overlap.
 - `contexts()` is sorted.
-- A flurry goes on after a load onto a narrower range.
+- Taking back still gives what the others alone would have after removals and loads, and a load onto a narrower range treats the retired corrections outside it as removed. These are compared with the model too.
+- Old saves load, and their flurries go on.
+- What's retired and could never return isn't kept, unless it's listed.
+- A load with another tolerance doesn't change which corrections contradict which.
 - Which error a bad curve or a damaged text gets, and how it's worded.
 
 The ranges of the options, and of `lowest` and `highest`, are in their types. A value outside them is caught in your own code, when it's built or else when it runs.
