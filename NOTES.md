@@ -1,8 +1,8 @@
 # Notes
 
 ## Open questions
-- **What does a removal do to a second thought whose flurry is still under way?** The flurry has taken X back, but could still move off it. A removal goes by the list as it stands, so X doesn't become final, and is listed again if the flurry moves off. But if X itself is removed, or a later one that contradicts it is made final, X stays taken back, and what it had retired stays back. Treating X as listed would lose those at the flurry's next move, though nothing that's left contradicts them.
-- **Which options decide whether a later correction "contradicts it too"?** Those from when that later one was made. That only matters after a load onto another default or tolerance, which retires nothing and revives nothing. Judging afresh would break rule 8.
+- **What becomes of a copy that one of the destination's corrections contradicts?** The ticket doesn't say, but copies come first, so it's retired like any older correction, and the call doesn't return it. It comes back once all that contradict it are taken back or have moved off it, as rules 6 and 8 need. A retired correction counts too, or it couldn't return without putting a copy out of force.
+- **Should a correction that's gone for good still keep a copy out?** It doesn't, since the context no longer has it. That bends rule 8 in one corner. Say X pushes Q off a full list, so that P, which Q had retired, is gone once X's flurry ends. A later copy that only P contradicts is in force, and stays so when X is taken back, though without X, P would have kept it out. Closing that would mean keeping every correction forever.
 
 ## Rules that must always hold
 1. Right after I correct it, and while that correction is in force, the same condition and context give exactly what I chose.
@@ -14,16 +14,23 @@
 7. The corrections that are named for an answer are all that it depends on.
 8. Once corrections are taken back, I get exactly the settings and explanations that my other corrections alone would have given me.
 9. Nothing that I removed or took back ever returns, and other contexts are left alone.
+10. Right after I copy into a context that had no corrections, it gives exactly the source's setting for every condition.
+11. Copying never costs me a correction, and changes no context but the destination.
+12. The two aren't linked afterwards: what I do in one never changes the other.
 
 ## Other rules
-- "Newer" means reported later. Times only decide what belongs to a flurry and what's a second thought, and both are measured in either direction.
+- "Newer" means reported later, except that copies come before all that their destination had, including earlier copies. Times only decide what belongs to a flurry and what's a second thought, and both are measured in either direction.
 - A flurry has no greatest length. Its correction keeps the first adjustment's id, and takes the last one's condition, setting and time.
-- A flurry goes on across adjustments in other contexts, and across a save and a load. Removing or taking back its correction ends it, and reopens no earlier one.
+- A flurry goes on across adjustments in other contexts, across copying, and across a save and a load. Removing or taking back its correction ends it, and reopens no earlier one.
 - A context lists its 20 latest corrections, in force or retired, and only those can be taken back. One that leaves the list is final. Removing a listed one makes it and all listed before it final.
 - Taking one back brings back each that it had retired, unless a later one, in force or retired, contradicts that too.
 - A new correction first takes back each listed one that it contradicts within the grace period, which is ten minutes unless it's changed or turned off. Taking the new one back doesn't revive those.
 - Each adjustment of a flurry decides afresh what it takes back and whether it overfills the list. So until the flurry ends, a correction that it took back or pushed off the list can be listed again, and is still saved, along with what that one retired. When the app takes one back, the one that was pushed off stays off.
-- An adjustment's report compares with how things stood before its flurry. A correction that comes back and is retired at once isn't reported.
+- A removal during a second thought's flurry goes by the list as it stands, so what the flurry has taken back doesn't become final. If that one is itself removed, or a later one that contradicts it is made final, it stays taken back, and what it had retired stays back.
+- Whether one correction contradicts another is judged once, when the later one is made or the copy arrives. A load with another default or other options judges nothing afresh, and copies that arrive together aren't judged against each other.
+- Copying gives the destination a copy of each correction in force in the source, with the same condition, setting and time, and a new id. Copies are final, and both contexts keep their lists.
+- Copying again only adds what the destination's corrections leave room for, so it doesn't update an earlier copy. If one was removed, its original is copied afresh, as a new correction.
+- An adjustment's report compares with how things stood before its flurry, as if any copies had been there already. A correction that comes back and is retired at once isn't reported.
 - A load onto a narrower range removes the retired corrections that are outside it. A save from before corrections could be taken back lists nothing, but its flurry goes on, and is listed from its next adjustment.
 - Choosing the setting that the curve already gives is still a correction, and holds the curve there.
 - Corrections don't expire with age.
