@@ -256,6 +256,22 @@ pub fn Learner.remove(edit self, context: Str, id: CorrectionId) -> Bool {
   was_in_force
 }
 
+// Gives the destination copies of the corrections in force in the source, and returns those that
+// this puts in force, oldest first. Copies are final, and come before all that the destination had.
+// So one that any of those contradicts is retired from the start.
+pub fn Learner.copy_context(edit self, source: Str, destination: Str) -> List<Correction> {
+  originals = @corrections(source)
+  if source == destination or originals.is_empty() { return [] }
+
+  copies = List.filled_by(originals.size, at => Correction {
+    ..originals[at],
+    id: CorrectionId(@last_id + 1 + at),
+  })
+
+  @last_id += copies.size
+  @histories.get_or_insert(destination, History()).put_first(@default_curve, @options, copies)
+}
+
 // Removes all of one context's corrections.
 pub fn Learner.reset_context(edit self, context: Str) {
   claim @corrections(context).is_empty()

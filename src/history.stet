@@ -281,6 +281,26 @@ fn History.end_flurry(edit self) {
   proof a_flurry_changes_no_earlier_view(self)
 }
 
+// Adds final corrections as if they had come before all the others, and returns those that are then
+// in force. They aren't judged against each other, since they may date from other options.
+pub fn History.put_first(
+  edit self,
+  curve: Curve,
+  options: Options,
+  copies: [Correction],
+) -> List<Correction> {
+  // What a final one contradicts could never return.
+  finals = @ledger.finals()
+  older = copies.filter(held => not finals.any(newer => contradicts(curve, options, held, newer)))
+  @ledger.put_first(older, newer => contradicted_ids(curve, options, older, newer))
+  if edit @flurry is some(flurry) {
+    flurry.contradicted.extend(contradicted_ids(curve, options, older, flurry.correction))
+  }
+
+  before = replace(edit @corrections, @in_force())
+  added(before, @corrections)
+}
+
 // Drops a listed correction as if it had never been made, and returns those that come back.
 pub fn History.take_back(edit self, id: CorrectionId) -> List<Correction> {
   proved require @holds_together() and @on_list().any(held => held.id == id)

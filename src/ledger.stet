@@ -59,6 +59,9 @@ pub fn Ledger.listed(self, absent: [CorrectionId] = []) -> List<Correction> {
   @kept.filter(held => @is_listed(held.id) and not absent.has(held.id))
 }
 
+// Those that can't be taken back, in force or retired.
+pub fn Ledger.finals(self) -> List<Correction> { @kept.filter(held => not @is_listed(held.id)) }
+
 // Those that are in force, or would be without the absent ones.
 pub fn Ledger.in_force(self, absent: [CorrectionId] = []) -> List<Correction> {
   claim result == @without(absent)
@@ -89,6 +92,21 @@ pub fn Ledger.add(edit self, correction: Correction, take older: List<Correction
 
   @kept.push(correction)
   @listings.push(Listing { id: correction.id, contradicted: older })
+}
+
+// Puts final corrections before all the others. `contradicted_by` gives the ids of those among them
+// that a listed one contradicts.
+pub fn Ledger.put_first(
+  edit self,
+  older: [Correction],
+  contradicted_by: pure fn(Correction) -> List<CorrectionId>,
+) {
+  for edit listing in @listings {
+    newer = @kept.first_where(held => held.id == listing.id) else panic("what's listed is kept")
+    listing.contradicted.extend(contradicted_by(newer))
+  }
+
+  @kept = older + @kept
 }
 
 // Drops these corrections, as if they had never been made.

@@ -1,0 +1,212 @@
+// Copying what one context has learned to another.
+
+import bend { Correction, Curve, Learner, NotListed, Options }
+
+fn phone(options: Options = Options {}) -> Learner {
+  Learner(Curve([(0, 5), (10, 20), (100, 40), (1000, 70), (10_000, 100)], 1, 100), options)
+}
+
+// The time is counted from C, the last correction that `teach` makes.
+fn Learner.choose(edit self, context: Str, setting: Int, lux: Int, time: Duration) -> Correction {
+  @adjust(context, lux, setting, Moment.epoch() + time).correction
+}
+
+// Makes the three corrections that most of these tests start with, an hour apart.
+fn Learner.teach(edit self) -> (Correction, Correction, Correction) {
+  (
+    @choose("reading", 8, 5, -2h),
+    @choose("reading", 30, 100, -1h),
+    @choose("reading", 60, 1000, 0s),
+  )
+}
+
+fn Learner.copy_all_three(edit self) -> (Correction, Correction, Correction) {
+  [a2, b2, c2] = @copy_context("reading", "video") else panic("there should be three copies")
+  (a2, b2, c2)
+}
+
+fn are_copies(copies: [Correction], originals: [Correction]) -> Bool {
+  copies.map(held => (held.condition, held.setting, held.at))
+      == originals.map(held => (held.condition, held.setting, held.at))
+    and Set.of((copies + originals).map(held => held.id)).size == 2 * copies.size
+}
+
+test "copies have new ids, shape the curve, and are final" {
+  var learner = phone()
+  (a, b, c) = learner.teach()
+  (a2, b2, c2) = learner.copy_all_three()
+  expect are_copies([a2, b2, c2], [a, b, c])
+  expect learner.setting("video", 100) == 30 and learner.setting("video", 300) == 41
+  expect learner.explain("video", 300).shaped_by == [b2, c2]
+  expect learner.recent("video").is_empty() and learner.recent("reading") == [a, b, c]
+  expect learner.take_back("video", c2.id) fails NotListed { .. }
+}
+
+test "copies come before the destination's own, and are saved" {
+  var learner = phone(), loaded = phone()
+  _ = learner.teach()
+  v = learner.choose("video", 85, 8000, 1h)
+  expect learner.setting("video", 3000) == 74
+  (a2, b2, c2) = learner.copy_all_three()
+  loaded.load(learner.save())
+  expect loaded.corrections("video") == [a2, b2, c2, v] and loaded.recent("video") == [v]
+  expect loaded.setting("video", 3000) == 69
+  expect loaded.take_back("video", v.id).is_empty() and loaded.setting("video", 3000) == 71
+}
+
+test "removing in one context leaves the other alone" {
+  var learner = phone()
+  _ = learner.teach()
+  (a2, b2, c2) = learner.copy_all_three()
+  expect learner.remove("video", b2.id)
+  expect learner.setting("video", 100) == 40 and learner.setting("reading", 100) == 30
+  learner.reset_context("reading")
+  expect learner.setting("video", 1000) == 60
+  expect learner.remove("video", a2.id) and learner.remove("video", c2.id)
+  expect learner.setting("video", 1000) == 70 and learner.contexts().is_empty()
+}
+
+test "retired corrections aren't copied, and taking back an original leaves its copy" {
+  var learner = phone()
+  (a, b, c) = learner.teach()
+  x = learner.choose("reading", 100, 5, 1h)
+  expect are_copies(learner.copy_context("reading", "video"), [x])
+  expect learner.take_back("reading", x.id) == [a, b, c]
+  expect learner.setting("reading", 300) == 41 and learner.setting("video", 300) == 100
+}
+
+test "a copy can be retired and come back, but no second thought takes it back" {
+  var learner = phone()
+  _ = learner.teach()
+  (a2, b2, c2) = learner.copy_all_three()
+  outcome = learner.adjust("video", 5, 100, Moment.epoch() + 1m)
+  expect outcome.retired == [a2, b2, c2] and outcome.taken_back.is_empty()
+  expect learner.take_back("video", outcome.correction.id) == [a2, b2, c2]
+  expect learner.setting("video", 300) == 41
+}
+
+test "the source's flurry goes on without its copy" {
+  var learner = phone()
+  (_, _, c) = learner.teach()
+  _ = learner.copy_all_three()
+  expect learner.choose("reading", 62, 1000, 2s).id == c.id
+  expect learner.setting("reading", 1000) == 62 and learner.setting("video", 1000) == 60
+}
+
+test "the destination's flurry goes on" {
+  var learner = phone()
+  _ = learner.teach()
+  v = learner.choose("video", 85, 8000, 1h)
+  (a2, b2, c2) = learner.copy_all_three()
+  outcome = learner.adjust("video", 8000, 88, v.at + 2s)
+  expect outcome.correction.id == v.id and outcome.retired.is_empty()
+  expect learner.corrections("video") == [a2, b2, c2, outcome.correction]
+  expect learner.setting("video", 5000) == 80
+}
+
+test "copying a context to itself, or one that has no corrections, changes nothing" {
+  var learner = phone()
+  _ = learner.teach()
+  before = learner.save()
+  (source, destination) = each(("reading", "reading"), ("games", "reading"), ("games", "video"))
+  expect learner.copy_context(source, destination).is_empty()
+  expect learner.save() == before and learner.contexts() == ["reading"]
+}
+
+test "a copy gives way to the destination's own, until that's taken back" {
+  var learner = phone()
+  (a, b, c) = learner.teach()
+
+  // It would make the curve fall, or it's at much the same condition. It may be older than B.
+  (setting, lux) = each((50, 50), (20, 300), (30, 100), (31, 102))
+  v = learner.choose("video", setting, lux, each(1h, -9h))
+  is_flurry_over = each(false, true)
+  if is_flurry_over { _ = learner.choose("video", 85, 8000, 2h) }
+  own = copy learner.corrections("video")
+  copies = learner.copy_context("reading", "video")
+  expect are_copies(copies, [a, c]) and learner.corrections("video") == copies + own
+  if each(false, true) { learner.load(learner.save()) }
+  expect are_copies(learner.take_back("video", v.id), [b])
+  expect learner.setting("video", 300) == 41
+}
+
+test "a flurry only costs a copy if it ends up contradicting it" {
+  var learner = phone()
+  (a, b, c) = learner.teach()
+  _ = learner.choose("video", 100, 50, 1h)
+  expect are_copies(learner.copy_context("reading", "video"), [a])
+  outcome = learner.adjust("video", 50, 50, Moment.epoch() + 1h + 1s)
+  expect are_copies(outcome.retired, [b]) and outcome.came_back.is_empty()
+  expect are_copies(learner.corrections("video")[..2], [a, c])
+}
+
+test "a retired correction keeps a copy out, so that it can still come back" {
+  var learner = phone()
+  (a, b, c) = learner.teach()
+  v = learner.choose("video", 50, 50, 1h)
+  w = learner.choose("video", 25, 50, 2h)
+  copies = learner.copy_context("reading", "video")
+  expect are_copies(copies, [a, c])
+  if each(false, true) {
+    expect learner.take_back("video", w.id) == [v] and learner.corrections("video") == copies + [v]
+  }
+
+  expect are_copies(learner.take_back("video", v.id), [b])
+}
+
+test "what a second thought has taken back only keeps a copy out if the flurry moves off it" {
+  var learner = phone()
+  _ = learner.teach()
+  x = learner.choose("video", 100, 6, 1h)
+  _ = learner.choose("video", 20, 7, 1h + 1m)
+  (a2, b2, c2) = learner.copy_all_three()
+  y = learner.choose("video", each(21, 100), 7, 1h + 1m + 1s)
+  expect learner.corrections("video") == if y.setting == 21 { [a2, b2, c2, y] } else { [a2, x, y] }
+}
+
+test "copying again updates no earlier copy, but replaces one that was removed" {
+  var learner = phone()
+  (_, b, _) = learner.teach()
+  (a2, b2, c2) = learner.copy_all_three()
+  _ = learner.choose("reading", 62, 1000, 1h)
+  expect learner.copy_context("reading", "video").is_empty()
+
+  // The copy that could never return isn't kept. A flurry's correction is saved twice.
+  expect learner.save().count(`"setting":62`) == 2
+  _ = learner.remove("video", b2.id)
+  again = learner.copy_context("reading", "video")
+  expect are_copies(again, [b]) and are_copies(again, [b2])
+  expect learner.corrections("video") == again + [a2, c2]
+}
+
+test "copies aren't judged against each other, after a load with another tolerance" {
+  var exact = phone(Options { tolerance_percent: 0 }), learner = phone()
+  close = [exact.choose("reading", 30, 100, 0h), exact.choose("reading", 50, 102, 1h)]
+  learner.load(exact.save())
+  expect are_copies(learner.copy_context("reading", "video"), close)
+  for lux in 0..=1000 {
+    expect learner.setting("video", lux) == learner.setting("reading", lux)
+  }
+}
+
+// What the package wrote before it could copy: B and C in "reading", and 50 at 50 in "video".
+const earlier_save = `{"last_id":3,"contexts":{"reading":{"stet_version":2,"corrections":[`
+  + `{"id":1,"condition":100,"setting":30,"at":"1969-12-31T23:00:00.000Z"},`
+  + `{"id":2,"condition":1000,"setting":60,"at":"1970-01-01T00:00:00.000Z"}],"ledger":{"kept":[`
+  + `{"id":1,"condition":100,"setting":30,"at":"1969-12-31T23:00:00.000Z"}],`
+  + `"listings":[{"id":1,"contradicted":[]}]},"flurry":{"correction":`
+  + `{"id":2,"condition":1000,"setting":60,"at":"1970-01-01T00:00:00.000Z"},`
+  + `"contradicted":[],"taken_back":[],"overfills":false}},`
+  + `"video":{"stet_version":2,"corrections":[`
+  + `{"id":3,"condition":50,"setting":50,"at":"1970-01-01T01:00:00.000Z"}],`
+  + `"ledger":{"kept":[],"listings":[]},"flurry":{"correction":`
+  + `{"id":3,"condition":50,"setting":50,"at":"1970-01-01T01:00:00.000Z"},`
+  + `"contradicted":[],"taken_back":[],"overfills":false}}}}`
+
+test "an earlier save loads, and its contexts can be copied" {
+  var learner = phone()
+  learner.load(earlier_save)
+  [b, c] = copy learner.corrections("reading") else panic("it should have B and C")
+  expect are_copies(learner.copy_context("reading", "video"), [c])
+  expect are_copies(learner.take_back("video", learner.recent("video")[0].id), [b])
+}
