@@ -210,3 +210,42 @@ test "an earlier save loads, and its contexts can be copied" {
   expect are_copies(learner.copy_context("reading", "video"), [c])
   expect are_copies(learner.take_back("video", learner.recent("video")[0].id), [b])
 }
+
+type Step = Int where 0 <= it <= 40
+type Brightness = Int where 1 <= it <= 100
+type Seconds = Int where 0 <= it <= 700
+
+// A choice is made some time after the previous one. There are too few to overfill a list.
+type Choices = List<(Step, Brightness, Seconds)> where it.size <= 20
+
+fn Learner.choose_each(edit self, context: Str, choices: Choices) {
+  var time = 0s
+  for (step, chosen, pause) in choices {
+    time += 1s * pause
+    _ = @choose(context, chosen, step * step * step / 6, time)
+  }
+}
+
+test "copying costs no correction, and it's all one whether taking back comes before or after" (
+  theirs: Choices,
+  own: Choices,
+  picks: List<u8>,
+) {
+  var learner = phone()
+  learner.choose_each("reading", theirs)
+  learner.choose_each("video", own)
+  var twin = copy learner
+  _ = learner.copy_context("reading", "video")
+  for pick in picks {
+    listed = twin.recent("video")
+    if listed.is_empty() { break }
+    id = listed[Int(pick) % listed.size].id
+    _ = learner.take_back("video", id)
+    _ = twin.take_back("video", id)
+  }
+
+  left = copy twin.corrections("video")
+  copies = twin.copy_context("reading", "video")
+  expect learner.corrections("video") == copies + left
+  expect learner.recent("video") == twin.recent("video")
+}

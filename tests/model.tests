@@ -18,6 +18,7 @@ type Step =
   | remove_stale(Context, u8)
   | take_back(Context, u8)
   | take_back_any(Context, u8)
+  | copy_context(Context, Context)
   | restart
 
   // Loads the save onto a range that ends this far up, and then loads that learner's save back.
@@ -26,10 +27,10 @@ type Step =
 // Drawn steps alone seldom leave several corrections in one context, so a run begins with these.
 type Start = List<(Place, Percent, Seconds)> where it.size <= 8
 
-fn steps_of(start: Start) -> List<Step> {
+fn steps_of(start: Start, context: Context = :reading) -> List<Step> {
   var steps = List<Step>()
   for (place, percent, pause) in start {
-    steps.extend([:move(place), :adjust(:reading, percent, pause)])
+    steps.extend([:move(place), :adjust(context, percent, pause)])
   }
 
   steps
@@ -146,6 +147,20 @@ fn Model.remove(self, edit log: Log, target: Entry) {
   }
 }
 
+// Copies come first, and are final. What's gone for good has no say over them, so that's left out
+// from here on.
+fn Model.copy_into(self, edit log: Log, copies: [Entry]) {
+  var entries = copy copies
+  for at, entry in log.entries {
+    is_gone = log.removed.has(entry)
+      or log.entries[at + 1..].any(later => log.finals.has(later) and @clash(entry, later))
+    if not is_gone { entries.push(entry) }
+  }
+
+  log.entries = entries
+  log.finals.extend(copies)
+}
+
 fn Model.clash(self, a: Entry, b: Entry) -> Bool {
   tolerance = @options.tolerance_percent
   (a.light - b.light) * (a.chosen - b.chosen) < 0
@@ -234,6 +249,10 @@ fn Model.learned_at(self, entries: [Entry], light: Int) -> F64 {
 fn Model.compare(self, steps: [Step]) {
   var learner = Learner(@curve, @options), logs = Context.all.map(_ => Log {})
   var used = Set<CorrectionId>(), light = drawn.condition_at(@curve, 40), second = 0
+
+  // The learner doesn't report a copy that's retired from the start, so its id has to be foreseen.
+  // Each adjustment and each copy counts one on.
+  var last_id = 0
   for step in steps {
     match step {
       :move(place) => light = drawn.condition_at(@curve, place)
@@ -243,6 +262,7 @@ fn Model.compare(self, steps: [Step]) {
       :adjust(context, percent, pause) => {
         edit log = logs[Int(context)]
         second += pause
+        last_id += 1
         chosen = drawn.setting_at(@curve, percent)
         outcome = learner.adjust(context.name, light, chosen, Moment.from_seconds(second))
         entry = Entry { id: outcome.correction.id, light, chosen, second }
@@ -275,6 +295,21 @@ fn Model.compare(self, steps: [Step]) {
         } else {
           expect learner.take_back(context.name, target.id) fails NotListed { .. }
         }
+      }
+      :copy_context(source, destination) => {
+        var copies = List<Entry>()
+        if source != destination {
+          for original in @in_force(logs[Int(source)]) {
+            last_id += 1
+            expect used.add(CorrectionId(last_id))
+            copies.push(Entry { ..original, id: CorrectionId(last_id) })
+          }
+        }
+
+        edit log = logs[Int(destination)]
+        @copy_into(edit log, copies)
+        expect entries_of(learner.copy_context(source.name, destination.name))
+          == @in_force(log).filter(held => copies.has(held))
       }
       :narrow(percent) => {
         (lowest, highest) = (@curve.limits.lowest, Setting(drawn.setting_at(@curve, percent)))
@@ -337,12 +372,28 @@ test "it agrees on any default, and with any options" (
 
 type Backlog = [(Place, Percent); 21]
 
-test "it agrees when the list is full" (backlog: Backlog, start: Start, steps: List<Step>) {
-  curve = Curve([(0, 10), (16, 42), (32, 42), (96, 90)], 0, 100)
-  var filling = List<Step>()
+fn filling(backlog: Backlog) -> List<Step> {
+  var steps = List<Step>()
   for (place, percent) in backlog {
-    filling.extend([:wait(11), :move(place), :adjust(:reading, percent, 0)])
+    steps.extend([:wait(11), :move(place), :adjust(:reading, percent, 0)])
   }
 
-  Model { curve, options: Options {} }.compare(filling + steps_of(start) + steps)
+  steps
+}
+
+test "it agrees when the list is full" (backlog: Backlog, start: Start, steps: List<Step>) {
+  curve = Curve([(0, 10), (16, 42), (32, 42), (96, 90)], 0, 100)
+  Model { curve, options: Options {} }.compare(filling(backlog) + steps_of(start) + steps)
+}
+
+test "it agrees after a copy into a context that has its own corrections" (
+  source: Start,
+  backlog: Backlog?,
+  start: Start,
+  steps: List<Step>,
+) {
+  curve = Curve([(0, 10), (16, 42), (32, 42), (96, 90)], 0, 100)
+  var opening = steps_of(source, :video) + (backlog.map(filling) else []) + steps_of(start)
+  opening.push(:copy_context(:video, :reading))
+  Model { curve, options: Options {} }.compare(opening + steps)
 }
