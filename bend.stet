@@ -12,7 +12,7 @@ import json
 import ./src/bump
 import ./src/correction
 import ./src/curve
-import ./src/history { History, none_in_force_means_none_kept }
+import ./src/history { History, none_in_force_means_none_kept, those_in_force_can_stand_together }
 import ./src/ids
 import ./src/ledger { Ledger }
 import ./src/options
@@ -260,15 +260,24 @@ pub fn Learner.remove(edit self, context: Str, id: CorrectionId) -> Bool {
 // this puts in force, oldest first. Copies are final, and come before all that the destination had.
 // So one that any of those contradicts is retired from the start.
 pub fn Learner.copy_context(edit self, source: Str, destination: Str) -> List<Correction> {
-  originals = @corrections(source)
-  if source == destination or originals.is_empty() { return [] }
+  spec was = (old self).history(destination)
+  spec originals = (old self).corrections(source)
+  claim @differs_only_in(destination, old self)
+  claim @corrections(destination) == result + (old self).corrections(destination)
+  claim @history(destination).loses_nothing_of(was) and @history(destination).lists_as(was)
+  claim if source == destination or originals.is_empty() {
+    result.is_empty() and identical(self, old self)
+  } else {
+    any made: List<Correction> {
+      rules.are_copies(made, originals, old @last_id)
+        and result == was.spares(@default_curve, @options, made, [])
+        and @history(destination).is_copied_into(was, @default_curve, @options, made)
+    }
+  }
 
-  copies = List.filled_by(originals.size, at => Correction {
-    ..originals[at],
-    id: CorrectionId(@last_id + 1 + at),
-  })
-
-  @last_id += copies.size
+  if source == destination or @corrections(source).is_empty() { return [] }
+  copies = correction.renumbered(@corrections(source), edit @last_id)
+  proof those_in_force_can_stand_together(@history(source))
   @histories.get_or_insert(destination, History()).put_first(@default_curve, @options, copies)
 }
 

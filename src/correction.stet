@@ -31,6 +31,24 @@ pub fn ids_of(corrections: [Correction]) -> Set<CorrectionId> {
   Set.of(corrections.map(held => held.id))
 }
 
+// The same corrections, with ids that count on from last_id.
+pub fn renumbered(take corrections: List<Correction>, edit last_id: Int) -> List<Correction> {
+  spec originals = old corrections
+  claim result.size == originals.size and last_id == old last_id + result.size
+  claim every at, held in result {
+    held == Correction { ..originals[at], id: held.id } and Int(held.id) == old last_id + at + 1
+  }
+
+  for at, edit held in corrections {
+    invariant last_id == old last_id + at
+
+    last_id += 1
+    held.id = CorrectionId(last_id)
+  }
+
+  corrections
+}
+
 pub spec fn have_distinct_ids(corrections: [Correction]) -> Bool {
   corrections.all_distinct(held => held.id)
 }

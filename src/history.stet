@@ -1,6 +1,6 @@
 // One context's corrections, and the rules for which of them are kept.
 
-part history_laws, replay_laws
+part copy_laws, history_laws, replay_laws
 
 import json { Json }
 import ./correction {
@@ -8,10 +8,10 @@ import ./correction {
 }
 import ./curve { Curve, Limits, Percent }
 import ./ledger {
-  AnyIds, Ledger, absent_ones_leave_the_list, none_kept_means_none_listed,
-  the_oldest_retire_none_later,
+  AnyIds, Ledger, absent_ones_leave_the_list, following_changes_no_list, following_is_sound,
+  none_kept_means_none_listed, the_oldest_retire_none_later,
 }
-import ./lists { filter_cuts, filter_twice }
+import ./lists { filter_cuts, filter_keeps_order, filter_twice }
 import ./options { Options }
 import ./rules
 
@@ -289,16 +289,54 @@ pub fn History.put_first(
   options: Options,
   copies: [Correction],
 ) -> List<Correction> {
+  proved require @holds_together() and @can_put_first(copies)
+  spec was = old self
+  claim @holds_together() and @lists_as(was) and @loses_nothing_of(was)
+  claim @is_copied_into(was, curve, options, copies)
+  claim result == was.spares(curve, options, copies, [])
+    and @corrections == result + was.corrections
+  claim every held in @all() { was.all().has(held) or copies.has(held) }
+  claim every id: CorrectionId {
+    if @has_id(id) { was.has_id(id) or copies.any(held => held.id == id) }
+  }
+
   // What a final one contradicts could never return.
   finals = @ledger.finals()
   older = copies.filter(held => not finals.any(newer => contradicts(curve, options, held, newer)))
+  proof filter_same(
+    copies,
+    held => not finals.any(newer => contradicts(curve, options, held, newer)),
+    held => not was.rules_out(curve, options, held),
+  )
+  proof filter_keeps_order(
+    copies,
+    held => not was.rules_out(curve, options, held),
+    (b, a) => a.id != b.id and a.can_stand_with(b),
+  )
+  prove was.can_put_first(older)
   @ledger.put_first(older, newer => contradicted_ids(curve, options, older, newer))
   if edit @flurry is some(flurry) {
     flurry.contradicted.extend(contradicted_ids(curve, options, older, flurry.correction))
   }
 
+  prove @starts_with(older, was, curve, options)
+  proof putting_first_is_coherent(was, self, curve, options, older)
+  spec stale = self
   before = replace(edit @corrections, @in_force())
-  added(before, @corrections)
+  proof the_cache_changes_no_view(stale, self)
+  prove @starts_with(older, was, curve, options)
+  proof putting_first_is_coherent(was, self, curve, options, older)
+  proof putting_first_loses_nothing(was, self, curve, options, older)
+  prove every gone: AnyIds {
+    if every id in gone.ids { was.on_list().any(held => held.id == id) } {
+      @without(gone.ids) == was.spares(curve, options, copies, gone.ids) + was.without(gone.ids)
+    }
+  } by {
+    what_putting_first_leaves(was, self, curve, options, copies, older, gone.ids)
+  }
+
+  proof what_putting_first_leaves(was, self, curve, options, copies, older, [])
+  @corrections[..@corrections.size - before.size]
 }
 
 // Drops a listed correction as if it had never been made, and returns those that come back.

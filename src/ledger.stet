@@ -101,9 +101,30 @@ pub fn Ledger.put_first(
   older: [Correction],
   contradicted_by: pure fn(Correction) -> List<CorrectionId>,
 ) {
+  proved require @is_sound()
+  spec before = old self
+  claim @kept == older + before.kept and @lists_each_once()
+  claim every id: CorrectionId { @is_listed(id) == before.is_listed(id) }
+  claim every a: CorrectionId {
+    every b: CorrectionId {
+      @retires(a, b)
+        == (before.retires(a, b)
+          or (before.is_listed(a)
+            and any newer in before.kept { newer.id == a and contradicted_by(newer).has(b) }))
+    }
+  }
+
   for edit listing in @listings {
     newer = @kept.first_where(held => held.id == listing.id) else panic("what's listed is kept")
     listing.contradicted.extend(contradicted_by(newer))
+  }
+
+  prove @listings.size == before.listings.size and every at, listing in @listings {
+    listing.id == before.listings[at].id and every id: CorrectionId {
+      listing.contradicted.has(id)
+        == (before.listings[at].contradicted.has(id)
+          or any newer in @kept { newer.id == listing.id and contradicted_by(newer).has(id) })
+    }
   }
 
   @kept = older + @kept

@@ -165,3 +165,48 @@ pub proof fn none_kept_means_none_listed(ledger: Ledger) {
 
   if ledger.listings.first() is some(listing) { prove ledger.is_listed(listing.id) }
 }
+
+// Whether it's that ledger after some final corrections, with nothing else changed but which of
+// those are retired.
+pub spec fn Ledger.follows(self, older: [Correction], before: Ledger) -> Bool {
+  @kept == older + before.kept
+    and @lists_each_once()
+    and (every id: CorrectionId { @is_listed(id) == before.is_listed(id) })
+    and every a: CorrectionId {
+      every b: CorrectionId {
+        older.any(held => held.id == b) or @retires(a, b) == before.retires(a, b)
+      }
+    }
+}
+
+pub proof fn following_is_sound(before: Ledger, after: Ledger, older: [Correction]) {
+  require before.is_sound(), after.follows(older, before)
+  require every i, a in older {
+    every j in 0..i { a.id != older[j].id and a.can_stand_with(older[j]) }
+  }
+
+  require every held in older {
+    not before.has_id(held.id)
+      and every own in before.kept { own.can_stand_with(held) or after.retires(own.id, held.id) }
+  }
+
+  claim after.is_sound()
+}
+
+pub proof fn following_changes_no_list(
+  before: Ledger,
+  after: Ledger,
+  older: [Correction],
+  absent: [CorrectionId],
+) {
+  require after.follows(older, before), every held in older { not before.is_listed(held.id) }
+  claim after.listing(absent) == before.listing(absent)
+
+  filter_join(older, before.kept, held => after.is_listed(held.id) and not absent.has(held.id))
+  filter_none(older, held => after.is_listed(held.id) and not absent.has(held.id))
+  filter_same(
+    before.kept,
+    held => after.is_listed(held.id) and not absent.has(held.id),
+    held => before.is_listed(held.id) and not absent.has(held.id),
+  )
+}

@@ -1,5 +1,5 @@
-// The rules for merging, retiring, second thoughts and reaching, as README.md words them. The
-// claims hold the code to these, so keep the two apart.
+// The rules for merging, retiring, second thoughts, copying and reaching, as README.md words them.
+// The claims hold the code to these, so keep the two apart.
 
 import ./correction { Correction }
 import ./curve { Curve }
@@ -65,6 +65,13 @@ pub spec fn left_by(
 pub spec fn replayed(curve: Curve, options: Options, made: [Correction]) -> [Correction] {
   last = made.last() else return []
   left_by(curve, options, replayed(curve, options, made[..made.size - 1]), last)
+}
+
+// Whether each is its original but for an id that's above those given so far.
+pub spec fn are_copies(copies: [Correction], originals: [Correction], last_id: Int) -> Bool {
+  copies.size == originals.size and every at, held in copies {
+    held == Correction { ..originals[at], id: held.id } and Int(held.id) > last_id
+  }
 }
 
 // What's still listed once some are removed: those after the last of them.
