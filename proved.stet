@@ -346,6 +346,29 @@ fn once_ended(made: [Correction], flurry: Outcome?) -> List<Correction> {
   made.filter(held => not gone.has(held.id)) + [latest.correction]
 }
 
+// A context that had no corrections gets a copy of each, and then gives the source's settings.
+pub fn a_copy_gives_the_same_settings(
+  edit learner: Learner,
+  source: Str,
+  destination: Str,
+) -> List<Correction> {
+  require learner.corrections(destination).is_empty()
+  claim rules.are_copies(result, learner.corrections(source), 0)
+  claim every condition: Int {
+    learner.setting(destination, condition) == learner.setting(source, condition)
+  } by {
+    shape.ids_make_no_difference(
+      learner.default_curve,
+      learner.options.reach_percent,
+      learner.corrections(destination),
+      learner.corrections(source),
+      condition,
+    )
+  }
+
+  learner.copy_context(source, destination)
+}
+
 // The two may have different defaults and options, and the loader may have corrections of its own.
 pub fn what_is_saved_loads_back(saver: Learner, edit loader: Learner) {
   proved require not saver.has_run_out_of_ids()

@@ -1,4 +1,4 @@
-// Why the learned curve never falls, and why an explanation is complete.
+// Why the learned curve never falls, why an explanation is complete, and why ids don't shape it.
 
 part of shape
 
@@ -111,4 +111,27 @@ proof fn widening_changes_nothing(
   if wide.above is some(far) and gap.above is some(near) {
     default_never_falls(curve, near.condition, far.condition)
   }
+}
+
+pub proof fn ids_make_no_difference(
+  curve: Curve,
+  reach: ReachPercent,
+  copies: [Correction],
+  originals: [Correction],
+  condition: Int,
+) {
+  require are_consistent(copies, curve.limits), are_consistent(originals, curve.limits)
+  require rules.are_copies(copies, originals, 0)
+  claim setting(curve, reach, copies, condition) == setting(curve, reach, originals, condition)
+
+  (one, other) = (Gap.around(copies, condition), Gap.around(originals, condition))
+  prove every at, held in originals {
+    copies.has(copies[at]) and copies[at].condition == held.condition
+  }
+
+  prove one.below?.condition == other.below?.condition
+    and one.below?.setting == other.below?.setting
+  prove one.above?.condition == other.above?.condition
+    and one.above?.setting == other.above?.setting
+  prove one.level(curve, reach, condition) == other.level(curve, reach, condition)
 }
