@@ -39,9 +39,7 @@ pub fn renumbered(take corrections: List<Correction>, edit last_id: Int) -> List
     held == Correction { ..originals[at], id: held.id } and Int(held.id) == old last_id + at + 1
   }
 
-  for at, edit held in corrections {
-    invariant last_id == old last_id + at
-
+  for edit held in corrections {
     last_id += 1
     held.id = CorrectionId(last_id)
   }

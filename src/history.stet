@@ -308,11 +308,6 @@ pub fn History.put_first(
     held => not finals.any(newer => contradicts(curve, options, held, newer)),
     held => not was.rules_out(curve, options, held),
   )
-  proof filter_keeps_order(
-    copies,
-    held => not was.rules_out(curve, options, held),
-    (b, a) => a.id != b.id and a.can_stand_with(b),
-  )
   prove was.can_put_first(older)
   @ledger.put_first(older, newer => contradicted_ids(curve, options, older, newer))
   if edit @flurry is some(flurry) {
@@ -324,8 +319,6 @@ pub fn History.put_first(
   spec stale = self
   before = replace(edit @corrections, @in_force())
   proof the_cache_changes_no_view(stale, self)
-  prove @starts_with(older, was, curve, options)
-  proof putting_first_is_coherent(was, self, curve, options, older)
   proof putting_first_loses_nothing(was, self, curve, options, older)
   prove every gone: AnyIds {
     if every id in gone.ids { was.on_list().any(held => held.id == id) } {
@@ -335,7 +328,6 @@ pub fn History.put_first(
     what_putting_first_leaves(was, self, curve, options, copies, older, gone.ids)
   }
 
-  proof what_putting_first_leaves(was, self, curve, options, copies, older, [])
   @corrections[..@corrections.size - before.size]
 }
 

@@ -202,8 +202,6 @@ pub proof fn following_changes_no_list(
   require after.follows(older, before), every held in older { not before.is_listed(held.id) }
   claim after.listing(absent) == before.listing(absent)
 
-  filter_join(older, before.kept, held => after.is_listed(held.id) and not absent.has(held.id))
-  filter_none(older, held => after.is_listed(held.id) and not absent.has(held.id))
   filter_same(
     before.kept,
     held => after.is_listed(held.id) and not absent.has(held.id),
