@@ -23,8 +23,13 @@ fn main() {
   photo = learner.adjust("reading", 5, 100, Clock.now() + 1h).correction
   Console.print("{learner.take_back("reading", photo.id) == [correction]}")  // true
 
+  // "Use my reading brightness here too." The two aren't linked afterwards.
+  copies = learner.copy_context("reading", "video")
+  Console.print("{learner.explain("video", 300).shaped_by == copies}")  // true
+
   _ = learner.remove("reading", correction.id)
   Console.print("{learner.setting("reading", 100)}")  // 40, the default
+  Console.print("{learner.setting("video", 100)}")  // 50
 }
 ```
 
@@ -41,6 +46,7 @@ demo/main.stet is a longer example. Build it with `stet build demo/main.stet -o 
 | `corrections(context)`, `contexts()` | List what's in force. |
 | `recent(context)` | Lists the latest corrections, in force or retired, oldest first. There are at most 20. |
 | `take_back(context, id)` | Drops a listed correction for good, and returns those that come back. It fails if the id isn't listed there. |
+| `copy_context(source, destination)` | Gives the destination copies of the corrections in force in the source, and returns those that it puts in force, oldest first. The destination's own stay in force. It never fails. |
 | `remove(context, id)`, `reset_context(context)`, `reset()` | Remove one correction, one context's, or all. That brings nothing back. |
 | `save()`, `load(text)` | Write what's been learned as JSON, and read it back, even onto a new default. `load` fails if a correction in force is out of range or the text is damaged, as when two corrections share an id or a context has none. Saves from before corrections were listed still load, with nothing listed, but that older version can't load this one's. |
 
@@ -57,10 +63,11 @@ The default's *rise* is its last setting minus its first. To change a number bel
 - **Retiring.** A correction retires the older ones that would make the curve fall, and those at the same condition. Since sensors wobble, two conditions are the same if they're within `tolerance_percent` (5) of the larger, and the default's settings for them are within that share of the rise.
 - **Taking back.** Each correction that it had retired comes back, with its id, time and place, unless a later one, in force or retired, contradicts that too. A correction is final, and can't be taken back, once a new one pushes it off the list, or it or a later listed one is removed. A load onto a narrower range removes the retired corrections that are outside it.
 - **Second thoughts.** A new correction first takes back each listed one that it contradicts within `grace_period` (10m) of its own time, before or after. Pass `none` to turn that off. Only a flurry's latest adjustment counts.
+- **Copying.** A copy has its original's condition, setting and time, and a new id. Copies are final, and come before all that the destination had. So if one of those contradicts a copy, even one that's retired but is listed or could return, the copy is retired from the start, and the call doesn't return it. It can come back like any other. That also means that copying again doesn't update earlier copies. To replace what a context has learned, call `reset_context` first.
 
 **A second thought is only a guess that the earlier choice was a mistake.** If both choices were meant, the earlier one is still gone for good, and what it had retired returns. And if the later one was the mistake, as when someone shows a photo five minutes after a real correction, taking it back doesn't revive the earlier one. If that won't do for your app, turn the grace period off and offer `take_back`.
 
-A lookup or an adjustment takes time in proportion to the context's corrections, which for an adjustment includes the retired ones that could return, and the tolerance keeps those few. In one trial, 20,000 corrections between 0 and 100,000 lux left 84, and a lookup took 0.2 µs. In another, an adjustment among 99 took 10 µs. A load takes time in proportion to the square of that number: with no tolerance, 20,000 in one context took 0.2 s.
+A lookup or an adjustment takes time in proportion to the context's corrections, which for an adjustment includes the retired ones that could return, and the tolerance keeps those few. In one trial, 20,000 corrections between 0 and 100,000 lux left 84, and a lookup took 0.2 µs. In another, an adjustment among 99 took 10 µs. A load takes time in proportion to the square of that number: with no tolerance, 20,000 in one context took 0.2 s. Copying takes time in proportion to the two contexts' numbers multiplied: 100 into 100 took 0.1 ms, and 20,000 into 20,000 took 4 s.
 
 ## What's proved
 For every default and all options, even after a `load`. The claims are in bend.stet and proved.stet, and those about the default are in src/curve.stet.
@@ -79,11 +86,18 @@ For every default and all options, even after a `load`. The claims are in bend.s
 - Of the corrections in force before a flurry, it retires and reports exactly those that would make the curve fall, or are at the same condition by both halves of the tolerance rule. It keeps all the others, in their order.
 
 **Taking back**
-- After any adjustments and taking back in a context that starts empty, the corrections in force are exactly those that the other corrections alone would have left, in the same order. That includes second thoughts. Settings and explanations are worked out from those in force alone. The same across removals and loads is only tested.
+- After any adjustments and taking back in a context that starts empty, the corrections in force are exactly those that the other corrections alone would have left, in the same order. That includes second thoughts. Settings and explanations are worked out from those in force alone. The same across removals, copying and loads is only tested.
 - An id is accepted exactly when it's listed. The call retires nothing, returns exactly those that came back, and takes just that one off the list.
 - An adjustment takes back and reports exactly the listed corrections that it contradicts within the grace period, and reports exactly those that come back and stay. The list is then the last 20 of those that are left and the new one.
 - Removing a listed correction leaves just the later ones listed, and removing any other leaves the list alone. A reset leaves nothing listed.
 - A correction that's been removed or taken back never returns, except by a `load`. For a second thought, that holds from when its flurry ends.
+
+**Copying**
+- A context that had no corrections gets a copy of each that's in force in the source, and then gives exactly the source's setting for every condition.
+- The call returns the copies, in their originals' order, of exactly those that none of the destination's corrections contradicts, in force or retired. One that a flurry has taken back doesn't count. In force are then those copies, followed by all that were in force before.
+- Taking back a listed correction right afterwards leaves the destination's own that it would have left anyway, after the copies that none of the rest contradicts.
+- Copying changes no context but the destination, which keeps its list and its flurry. If the source has no corrections, or is the destination, it changes nothing.
+- The two aren't linked, since a call on one context changes no other.
 
 **Explanations**
 - An explanation gives the same setting as `setting`, and leaving out any of the corrections that it doesn't name wouldn't change that setting.
@@ -103,7 +117,8 @@ All but the last four of these are tried on drawn defaults, which may be bent or
 - The exact shape of a bend and of an overlap, and that bends that clash meet halfway. These are compared with a plain model in tests/model.tests.
 - The curve makes no jump, within a bend or across an overlap.
 - `contexts()` is sorted.
-- Taking back still gives what the others alone would have after removals and loads, and a load onto a narrower range treats the retired corrections outside it as removed. These are compared with the model too.
+- Taking back still gives what the others alone would have after removals, copying and loads, and a load onto a narrower range treats the retired corrections outside it as removed. These are compared with the model too. NOTES.md has one exception, for a copy into a context whose list has overflowed.
+- A flurry that goes on after copying retires just the copies that it contradicts where it ends up.
 - Old saves load, and their flurries go on.
 - What's retired and could never return isn't kept, unless it's listed.
 - A load with another tolerance doesn't change which corrections contradict which.
