@@ -78,24 +78,25 @@ For every default and all options, even after a `load`. The claims are in bend.s
 - Removing every correction, one by one or by a reset, restores the default exactly. The default passes through the points that you gave, and follows the straight lines between them to the nearest step.
 - If a context's corrections are all above the default, no setting is below it, and likewise the other way. That compares with the default, and not with the curve before the latest correction, so turning it up can lower a nearby setting.
 - A condition that's beyond every correction's exact reach gets the default. Adjusting, taking back or removing in one context changes no other, and doesn't interrupt its flurry.
-- While the corrections that reach a condition stay the same, making or removing others only changes its setting if it gives way for order, before or after. The curve is then level from there into a distant correction's reach, and is held no higher, or no lower, than that correction alone would have it.
+- As long as the same corrections reach a condition, making or removing others only changes its setting to keep the curve in order. Where the curve gives way to a distant correction, it stays level into that correction's reach, and goes no further than that correction alone would take it.
 
 **Flurries and retiring**
 - An adjustment joins the flurry that's under way exactly when it's within the gap and the reach of the previous one. Removing or taking back a flurry's correction ends it, and doing that to any other doesn't.
-- A flurry of any length makes one correction, with its first adjustment's id and its last one's condition, setting and time. Where it strayed on the way leaves no trace, in what's in force or on the list, unless a correction is removed or taken back meanwhile.
+- A flurry of any length makes one correction, with its first adjustment's id and its last one's condition, setting and time. Where it strayed on the way leaves no trace, in what's in force or on the list, unless a correction is removed, taken back or copied meanwhile.
 - Of the corrections in force before a flurry, it retires and reports exactly those that would make the curve fall, or are at the same condition by both halves of the tolerance rule. It keeps all the others, in their order.
 
 **Taking back**
-- After any adjustments and taking back in a context that starts empty, the corrections in force are exactly those that the other corrections alone would have left, in the same order. That includes second thoughts. Settings and explanations are worked out from those in force alone. The same across removals, copying and loads is only tested.
+- After any adjustments and taking back in a context that starts empty, the corrections in force are exactly those that the other corrections alone would have left, in the same order. One that a second thought took back isn't among those others, even if the second thought is then taken back too. Settings and explanations are worked out from those in force alone. The same across removals, copying and loads is only tested.
 - An id is accepted exactly when it's listed. The call retires nothing, returns exactly those that came back, and takes just that one off the list.
 - An adjustment takes back and reports exactly the listed corrections that it contradicts within the grace period, and reports exactly those that come back and stay. The list is then the last 20 of those that are left and the new one.
 - Removing a listed correction leaves just the later ones listed, and removing any other leaves the list alone. A reset leaves nothing listed.
-- A correction that's been removed or taken back never returns, except by a `load`. For a second thought, that holds from when its flurry ends.
+- A correction that's been removed or taken back never returns, except by a `load`. For a second thought, that holds from when its flurry ends. A copy counts as another correction, so the same choice can return as a copy. If you copy "reading" to "video" and back, taking back a correction in "reading" can put its copy in force there, and leave the setting as it was.
 
 **Copying**
 - A context that had no corrections gets a copy of each that's in force in the source, and then gives exactly the source's setting for every condition.
-- The call returns the copies, in their originals' order, of exactly those that none of the destination's corrections contradicts, in force or retired. One that a flurry has taken back doesn't count. In force are then those copies, followed by all that were in force before.
-- Taking back a listed correction right afterwards leaves the destination's own that it would have left anyway, after the copies that none of the rest contradicts.
+- The call puts in force, and returns, exactly the copies that none of the destination's corrections contradicts. They keep their order, and all that was in force there stays in force, after them.
+- Retired corrections that the destination still keeps count for that too, including earlier copies that were never in force. One that a flurry has taken back doesn't.
+- If you take back one of the destination's corrections right afterwards, its own come back just as they would have without the copying. So does each copy that only that correction kept out.
 - Copying changes no context but the destination, which keeps its list and its flurry. If the source has no corrections, or is the destination, it changes nothing.
 - The two aren't linked, since a call on one context changes no other.
 
@@ -105,12 +106,12 @@ For every default and all options, even after a `load`. The claims are in bend.s
 - It only names one that doesn't reach if the setting depends on it: leaving it out, alone or along with some that aren't named, would change the setting.
 
 **Ids, saving and loading**
-- No two of a learner's corrections have the same id, even in different contexts, and a new correction gets one that the learner has never had. A removal takes just that one correction, and no flurry brings it back.
+- No two of a learner's corrections have the same id, even in different contexts, and a new correction gets one that the learner has never had. That a removed one's id isn't given out again after a restart is only tested. A removal takes just that one correction, and no flurry brings it back.
 - `contexts()` lists exactly the contexts that have corrections.
 - What's saved loads into a learner exactly when every correction in force is within its range, and gives it those same corrections. If its range includes the saver's, it has the same lists, retired corrections and flurries too. With the same default and options, it gives the same settings. All that holds until a learner's ids pass 2^62, and takes Stet's own claims about its JSON library as given.
 - A refused adjustment, taking back or load changes nothing.
 
-The claims on flurries and retiring use the default's exact settings, and so does the one on which conditions get the default. The others on how far a bend reaches measure in 65,536ths of a step, as the code does. That's proved never to cut a reach short, but it can lengthen one by up to two of those. No claim covers a call that runs out of memory, or a count of ids that overflows 64 bits.
+The claims on flurries and retiring use the default's exact settings, and so does the one on which conditions get the default. The others on how far a bend reaches measure in 65,536ths of a step, as the code does. That's proved never to cut a reach short, but it can lengthen one by up to two of those. No claim covers a call that runs out of memory, or a count of ids that overflows 64 bits. `copy_context` checks an assumption of its own as it runs, and that this never panics is only tested.
 
 ## What's only tested
 All but the last four of these are tried on drawn defaults, which may be bent or level in places, with drawn ranges and options. Those defaults are small, with at most six points and a rise of 200.
