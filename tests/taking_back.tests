@@ -15,11 +15,13 @@ fn Learner.choose(edit self, setting: Int, lux: Int, time: Duration) -> Correcti
   @adjust("", lux, setting, after(time)).correction
 }
 
+fn Learner.teach_three(edit self) -> (Correction, Correction, Correction) {
+  (@choose(8, 5, -4h), @choose(30, 100, -3h), @choose(60, 1000, -2h))
+}
+
 // Makes the four corrections that most of these tests start with, an hour apart.
 fn Learner.teach(edit self) -> (Correction, Correction, Correction, Correction) {
-  a = @choose(8, 5, -4h)
-  b = @choose(30, 100, -3h)
-  c = @choose(60, 1000, -2h)
+  (a, b, c) = @teach_three()
   d = @choose(85, 8000, -1h)
   expect @setting("", 100) == 30 and @setting("", 300) == 41
   (a, b, c, d)
@@ -243,16 +245,42 @@ test "what could never return isn't kept" {
   expect learner.save().count(`"condition"`) == 23
 }
 
-test "removing a listed correction makes it and all before it final" {
+test "removing a retired correction leaves the others listed" {
   var learner = phone()
   (a, b, c, d) = learner.teach()
   x = learner.choose(100, 5, 0s)
   expect not learner.remove("", c.id)
-  expect learner.recent("") == [d, x]
+  expect learner.recent("") == [a, b, d, x]
   expect learner.take_back("", x.id) == [a, b, d]
 }
 
-test "removing the newest correction brings nothing back, and leaves nothing listed" {
+test "a one-off can still be taken back once an unrelated correction is removed" {
+  var learner = phone()
+  (a, b, c) = learner.teach_three()
+  x = learner.choose(100, 5, 0s)
+  r = learner.choose(100, 20_000, 1h)
+  if each(false, true) {
+    expect learner.remove("", r.id) and learner.recent("") == [a, b, c, x]
+    expect learner.take_back("", x.id) == [a, b, c]
+  } else {
+    expect not learner.remove("", c.id) and learner.recent("") == [a, b, x, r]
+    expect learner.take_back("", x.id) == [a, b]
+  }
+
+  expect learner.setting("", 100) == 30
+}
+
+test "a removal makes final those that it contradicts, and those listed before them" {
+  var learner = phone()
+  (a, _, c) = learner.teach_three()
+  x = learner.choose(100, 500, 0s)
+  r = learner.choose(28, 100, 1h)
+  expect learner.remove("", r.id) and learner.recent("") == [c, x]
+  expect learner.take_back("", x.id) == [c]
+  expect learner.corrections("") == [a, c] and learner.setting("", 100) == 40
+}
+
+test "removing a one-off brings nothing back, and leaves nothing listed" {
   var learner = phone()
   _ = learner.teach()
   x = learner.choose(100, 5, 0s)
@@ -278,10 +306,10 @@ test "a reset leaves nothing listed" {
 
 test "a load onto a narrower range removes the retired corrections outside it" {
   var learner = phone(), loaded = narrower()
-  (_, b, c, _) = learner.teach()
+  (a, b, c, _) = learner.teach()
   x = learner.choose(20, 8000, 0s)
   loaded.load(learner.save())
-  expect loaded.recent("") == [x]
+  expect loaded.recent("") == [a, b, c, x]
   expect loaded.take_back("", x.id) == [b, c] and loaded.setting("", 1000) == 60
 }
 
