@@ -133,7 +133,11 @@ fn Model.record(
 fn Model.remove(self, edit log: Log, target: Entry) {
   if log.flurry == target { log.end_flurry() }
   listed = log.listed()
-  if listed.find(target) is some(at) { log.finals.extend(log.pushed_off + listed[..=at]) }
+  if listed.find(target) is some(at) {
+    last = listed[..at].find_last_where(older => @clash(older, target))
+    log.finals.extend(log.pushed_off + listed[..(last else -1) + 1])
+  }
+
   log.finals.push(target)
   log.removed.push(target)
 
