@@ -22,7 +22,7 @@
 - "Newer" means reported later, except that copies come before all that their destination had, including earlier copies. Times only decide what belongs to a flurry and what's a second thought, and both are measured in either direction.
 - A flurry has no greatest length. Its correction keeps the first adjustment's id, and takes the last one's condition, setting and time.
 - A flurry goes on across adjustments in other contexts, across copying, and across a save and a load. Removing or taking back its correction ends it, and reopens no earlier one.
-- A context lists its 20 latest corrections, in force or retired, and only those can be taken back. One that leaves the list is final. Removing a listed one makes it and all listed before it final.
+- A context lists its 20 latest corrections, in force or retired, and only those can be taken back. One that leaves the list is final. Removing a listed one makes final the older listed ones that it contradicts, and those listed before them.
 - Taking one back brings back each that it had retired, unless a later one, in force or retired, contradicts that too.
 - A new correction first takes back each listed one that it contradicts within the grace period, which is ten minutes unless it's changed or turned off. Taking the new one back doesn't revive those.
 - Each adjustment of a flurry decides afresh what it takes back and whether it overfills the list. So until the flurry ends, a correction that it took back or pushed off the list can be listed again, and is still saved, along with what that one retired. When the app takes one back, the one that was pushed off stays off.
@@ -31,7 +31,7 @@
 - Copying gives the destination a copy of each correction in force in the source, with the same condition, setting and time, and a new id. Copies are final, and both contexts keep their lists.
 - Copying again only adds what the destination's corrections leave room for, so it doesn't update an earlier copy. If one was removed, its original is copied afresh, as a new correction.
 - An adjustment's report compares with how things stood before its flurry, as if any copies had been there already. A correction that comes back and is retired at once isn't reported.
-- A load onto a narrower range removes the retired corrections that are outside it. A save from before corrections could be taken back lists nothing, but its flurry goes on, and is listed from its next adjustment.
+- A load onto a narrower range removes the retired corrections that are outside it, oldest first. A save from before corrections could be taken back lists nothing, but its flurry goes on, and is listed from its next adjustment.
 - Choosing the setting that the curve already gives is still a correction, and holds the curve there.
 - Corrections don't expire with age.
 - The curve may be level, so equal settings at different conditions don't contradict each other.

@@ -61,7 +61,7 @@ The default's *rise* is its last setting minus its first. To change a number bel
 - **Giving way.** Two bends can't both be kept if the lower one enters their overlap higher than the upper one leaves it. Then they meet halfway between those two heights, or as near to that as the two chosen settings allow. The curve is level at that height until it rejoins each bend, and it doesn't matter which correction came first.
 - **Explaining.** An explanation names the nearest correction on each side, if it reaches the condition. One that doesn't is only named if the setting gives way to it, or would give way to a farther correction without it. At a correction's own condition, it names just that one.
 - **Retiring.** A correction retires the older ones that would make the curve fall, and those at the same condition. Since sensors wobble, two conditions are the same if they're within `tolerance_percent` (5) of the larger, and the default's settings for them are within that share of the rise.
-- **Taking back.** Each correction that it had retired comes back, with its id, time and place, unless a later one, in force or retired, contradicts that too. A correction is final, and can't be taken back, once a new one pushes it off the list, or it or a later listed one is removed. A load onto a narrower range removes the retired corrections that are outside it.
+- **Taking back.** Each correction that it had retired comes back, with its id, time and place, unless a later one, in force or retired, contradicts that too. A correction is final, and can't be taken back, once a new one pushes it off the list. Removing a listed correction makes final the older listed ones that it contradicts, and those listed before them. A load onto a narrower range removes the retired corrections that are outside it.
 - **Second thoughts.** A new correction first takes back each listed one that it contradicts within `grace_period` (10m) of its own time, before or after. Pass `none` to turn that off. Only a flurry's latest adjustment counts.
 - **Copying.** A copy has its original's condition, setting and time, and a new id. Copies are final, and come before all that the destination had. So if one of those contradicts a copy, even one that's retired but is listed or could return, the copy is retired from the start, and the call doesn't return it. It can come back like any other. That also means that copying again doesn't update earlier copies. To replace what a context has learned, call `reset_context` first.
 
@@ -89,7 +89,7 @@ For every default and all options, even after a `load`. The claims are in bend.s
 - After any adjustments and taking back in a context that starts empty, the corrections in force are exactly those that the other corrections alone would have left, in the same order. One that a second thought took back isn't among those others, even if the second thought is then taken back too. Settings and explanations are worked out from those in force alone. The same across removals, copying and loads is only tested.
 - An id is accepted exactly when it's listed. The call retires nothing, returns exactly those that came back, and takes just that one off the list.
 - An adjustment takes back and reports exactly the listed corrections that it contradicts within the grace period, and reports exactly those that come back and stay. The list is then the last 20 of those that are left and the new one.
-- Removing a listed correction leaves just the later ones listed, and removing any other leaves the list alone. A reset leaves nothing listed.
+- Removing a listed correction leaves listed just those after the last older one that it contradicts, or all the others if there's none. Removing any other leaves the list alone. A reset leaves nothing listed.
 - A correction that's been removed or taken back never returns, except by a `load`. For a second thought, that holds from when its flurry ends. A copy counts as another correction, so the same choice can return as a copy. If you copy "reading" to "video" and back, taking back a correction in "reading" can put its copy in force there, and leave the setting as it was.
 
 **Copying**

@@ -220,7 +220,7 @@ pub fn Learner.take_back(edit self, context: Str, id: CorrectionId) -> List<Corr
 }
 
 // Removes a correction, and returns whether it was in force. Those that it retired stay retired.
-// If it was among the recent ones, it and all before it leave that list.
+// If it was listed, the older listed ones that it contradicts become final, as do all before them.
 pub fn Learner.remove(edit self, context: Str, id: CorrectionId) -> Bool {
   claim result == (old self).corrections(context).any(held => held.id == id)
   claim @corrections(context) == (old self).corrections(context).filter(held => held.id != id)
@@ -237,7 +237,11 @@ pub fn Learner.remove(edit self, context: Str, id: CorrectionId) -> Bool {
       and every other in now.taken_back { flurry.taken_back.has(other) }
   }
 
-  claim @listed(context) == rules.listed_after((old self).listed(context), held => held.id == id)
+  claim @listed(context) == rules.listed_after(
+    (old self).listed(context),
+    id,
+    older => (old self).history(context).retires(id, older.id),
+  )
   claim not @remembers(context, id) and @differs_only_in(context, old self)
 
   edit history = @histories.get(context) else return false

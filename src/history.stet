@@ -408,7 +408,6 @@ pub fn History.remove(edit self, gone: Set<CorrectionId>) {
   spec was = old self
   claim @holds_together() and @keeps_only_from(was) and every id in gone { not @has_id(id) }
   claim @corrections == was.corrections.filter(held => not gone.has(held.id)) and @is_done_with(was)
-  claim @on_list() == rules.listed_after(was.on_list(), held => gone.has(held.id))
   claim if was.flurry is some(flurry) and gone.has(flurry.correction.id) {
     @flurry is none
   } else {
@@ -422,7 +421,10 @@ pub fn History.remove(edit self, gone: Set<CorrectionId>) {
 
   if @flurry is some(flurry) and gone.has(flurry.correction.id) { @end_flurry() }
   spec ended = self
-  @make_final_through(gone)
+  for held in @open() {
+    if gone.has(held.id) { @unlist_removed(held) }
+  }
+
   spec settled = self
   @forget(gone)
   proof forgetting_removes(settled, self, gone)
@@ -441,28 +443,15 @@ pub fn History.remove(edit self, gone: Set<CorrectionId>) {
   prove @corrections == @without([])
 }
 
-// Makes the listed corrections final, up to the last that has one of these ids.
-fn History.make_final_through(edit self, ids: Set<CorrectionId>) {
-  proved require @holds_together()
-    and if @flurry is some(flurry) { not ids.has(flurry.correction.id) }
-  spec was = old self
-  claim @holds_together()
-    and @keeps_only_from(was)
-    and @goes_on_from(was)
-    and @corrections == was.corrections
-  claim @on_list() == rules.listed_after(was.on_list(), held => ids.has(held.id))
-  claim every held in @opened() { not ids.has(held.id) }
-  claim every id in ids { was.set_aside().has(id) or not @ledger.is_listed(id) }
-  claim every held in was.ledger.without([]) { @ledger.without([]).has(held) }
-  claim @ledger.without(was.set_aside()) == was.ledger.without(was.set_aside())
-
-  if @open().find_last_where(held => ids.has(held.id)) is some(last) {
+// Makes a removed correction final, along with the listed ones up to the last that it contradicts.
+fn History.unlist_removed(edit self, removed: Correction) {
+  @make_pushed_off_final()
+  if @open().find_last_where(older => @ledger.contradicts(removed.id, older.id)) is some(last) {
     @make_oldest_final(last + 1)
-    proof the_list_is_cut(was, self, ids, last)
-    prove @fits_the_list() and @without([]) == @corrections
   }
 
-  proof the_listed_are_open(self)
+  @ledger.make_final([removed])
+  if edit @flurry is some(flurry) { flurry.keep_to(@ledger) }
 }
 
 // This counts any that the flurry has pushed off the list. It skips those that the flurry has taken

@@ -40,7 +40,7 @@ pub spec fn History.on_list(self) -> [Correction] {
   (@opened() + [flurry.correction])[Int(flurry.overfills)..]
 }
 
-spec fn History.retires(self, newer: CorrectionId, older: CorrectionId) -> Bool {
+pub spec fn History.retires(self, newer: CorrectionId, older: CorrectionId) -> Bool {
   @ledger.retires(newer, older)
     or (@flurry is some(flurry)
       and newer == flurry.correction.id
@@ -558,14 +558,6 @@ proof fn forgetting_removes(before: History, after: History, gone: Set<Correctio
   filter_all(before.opened(), held => not gone.has(held.id))
 }
 
-proof fn the_list_is_cut(before: History, after: History, gone: Set<CorrectionId>, last: Int) {
-  require before.opened().find_last_where(held => gone.has(held.id)) == last
-  require after.opened() == before.opened()[last + 1..], not after.overfills()
-  require after.flurry?.correction == before.flurry?.correction
-  require if before.flurry is some(flurry) { not gone.has(flurry.correction.id) }
-  claim after.on_list() == rules.listed_after(before.on_list(), held => gone.has(held.id))
-}
-
 proof fn what_cannot_stand_clashes(
   curve: Curve,
   options: Options,
@@ -582,15 +574,6 @@ proof fn the_cache_changes_no_view(one: History, other: History) {
   claim one.is_coherent() == other.is_coherent() and one.fits_the_list() == other.fits_the_list()
 
   filter_same(one.all(), held => one.stands(held.id, []), held => other.stands(held.id, []))
-}
-
-proof fn the_listed_are_open(history: History) {
-  require history.is_coherent()
-  claim every id: CorrectionId {
-    if history.ledger.is_listed(id) {
-      history.set_aside().has(id) or history.opened().any(held => held.id == id)
-    }
-  }
 }
 
 // Nothing contradicts the newest that's listed, so a context with none in force has nothing at all.

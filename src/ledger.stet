@@ -29,6 +29,10 @@ pub fn Ledger.is_listed(self, id: CorrectionId) -> Bool {
   @listings.any(listing => listing.id == id)
 }
 
+pub fn Ledger.contradicts(self, newer: CorrectionId, older: CorrectionId) -> Bool {
+  @listings.any(listing => listing.id == newer and listing.contradicted.has(older))
+}
+
 // The ids of all that the chosen corrections contradict.
 fn Ledger.retired_by(self, is_chosen: pure fn(CorrectionId) -> Bool) -> Set<CorrectionId> {
   claim every id: CorrectionId {

@@ -1,7 +1,7 @@
 // The rules for merging, retiring, second thoughts, copying and reaching, as README.md words them.
 // The claims hold the code to these, so keep the two apart.
 
-import ./correction { Correction }
+import ./correction { Correction, CorrectionId }
 import ./curve { Curve }
 import ./options { Options }
 
@@ -74,9 +74,15 @@ pub spec fn are_copies(copies: [Correction], originals: [Correction], last_id: I
   }
 }
 
-// What's still listed once some are removed: those after the last of them.
-pub spec fn listed_after(listed: [Correction], is_removed: fn(Correction) -> Bool) -> [Correction] {
-  if listed.find_last_where(is_removed) is some(last) { listed[last + 1..] } else { listed }
+// What's still listed once one is removed: the others after the last older one that it contradicts.
+pub spec fn listed_after(
+  listed: [Correction],
+  removed: CorrectionId,
+  contradicts: fn(Correction) -> Bool,
+) -> [Correction] {
+  at = listed.find_where(held => held.id == removed) else return listed
+  last = listed[..at].find_last_where(contradicts) else -1
+  listed[last + 1..].filter(held => held.id != removed)
 }
 
 // Whether the default's exact setting for a condition is between those that the person moved
