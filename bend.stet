@@ -240,7 +240,7 @@ pub fn Learner.remove(edit self, context: Str, id: CorrectionId) -> Bool {
   claim @listed(context) == rules.listed_after(
     (old self).listed(context),
     id,
-    older => (old self).history(context).retires(id, older.id),
+    older => (old self).history(context).retires(id, older),
   )
   claim not @remembers(context, id) and @differs_only_in(context, old self)
 
@@ -249,11 +249,6 @@ pub fn Learner.remove(edit self, context: Str, id: CorrectionId) -> Bool {
   proof correction.an_id_picks_out_one(history.corrections, id)
   gone = Set.of([id])
   proof filter_same(history.corrections, held => not gone.has(held.id), held => held.id != id)
-  proof filter_same(
-    history.ledger.without(history.set_aside()),
-    held => not gone.has(held.id),
-    held => held.id != id,
-  )
   history.remove(gone)
   proof none_in_force_means_none_kept(history)
   if history.corrections.is_empty() { _ = @histories.swap_remove(context) }
@@ -332,7 +327,11 @@ internal spec data Flurry { correction: Correction, before: Ledger, taken_back: 
 internal spec fn Learner.flurry(self, context: Str) -> Flurry? {
   history = try @histories.get(context)
   flurry = try history.flurry
-  Flurry { correction: flurry.correction, before: history.ledger, taken_back: flurry.taken_back }
+  Flurry {
+    correction: flurry.entry.correction,
+    before: history.ledger,
+    taken_back: flurry.taken_back,
+  }
 }
 
 // The flurry that an adjustment at this condition and time would be part of.

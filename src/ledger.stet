@@ -1,229 +1,116 @@
-// The corrections that a context still has a use for, and which of them contradict which.
+// What has happened in a context, as far back as taking a correction back could change it.
 
 part ledger_laws
 
 import json { Json }
 import ./correction { Correction, CorrectionId, have_distinct_ids, ids_of }
-import ./lists { filter_keeps_order, filter_twice }
+import ./event { Entry, Event, after, corrections_in, replay }
 
-// A correction is in force while no listed one contradicts it. What a final one contradicts could
-// never return, so that isn't kept.
 pub type Ledger {
-  // In force or retired, oldest first.
-  pub readonly kept: List<Correction>,
+  // Those that were in force before the first event, oldest first.
+  pub readonly settled: List<Correction>,
+  pub readonly events: List<Event>,
 
-  // Stet's claims on JSON don't cover a Map or a Set in a type that has a version, so it has none.
-  listings: List<Listing>,
+  // The corrections among the events that can still be taken back.
+  pub readonly listed_ids: List<CorrectionId>,
 }
-
-// A listed correction, and all the older ones that it contradicts, even if they were retired
-// already. That's decided once, when it's made, since a load may bring other options.
-data Listing { id: CorrectionId, contradicted: List<CorrectionId> }
 
 pub Ledger is Json
 
-// Starts from corrections that are all in force, and final.
-pub fn Ledger.new(take kept: List<Correction>) -> Ledger { Ledger { kept, listings: [] } }
-
-pub fn Ledger.is_listed(self, id: CorrectionId) -> Bool {
-  @listings.any(listing => listing.id == id)
+pub fn Ledger.new(
+  take settled: List<Correction>,
+  take events: List<Event> = [],
+  take listed_ids: List<CorrectionId> = [],
+) -> Ledger {
+  Ledger { settled, events, listed_ids }
 }
 
-pub fn Ledger.contradicts(self, newer: CorrectionId, older: CorrectionId) -> Bool {
-  @listings.any(listing => listing.id == newer and listing.contradicted.has(older))
-}
+pub fn Ledger.is_listed(self, id: CorrectionId) -> Bool { @listed_ids.has(id) }
 
-// The ids of all that the chosen corrections contradict.
-fn Ledger.retired_by(self, is_chosen: pure fn(CorrectionId) -> Bool) -> Set<CorrectionId> {
-  claim every id: CorrectionId {
-    result.has(id) == any newer: CorrectionId { is_chosen(newer) and @retires(newer, id) }
-  }
-
-  var ids = Set<CorrectionId>()
-  for at, listing in @listings {
-    invariant every id: CorrectionId {
-      ids.has(id)
-        == any done in @listings[..at] { is_chosen(done.id) and done.contradicted.has(id) }
-    }
-
-    if is_chosen(listing.id) { ids.extend(listing.contradicted) }
-  }
-
-  prove every listing in @listings {
-    every id in listing.contradicted { @retires(listing.id, id) }
-  }
-
-  ids
-}
+// Every correction that it has, in force or not.
+pub fn Ledger.kept(self) -> List<Correction> { @settled + corrections_in(@events) }
 
 // Those that are listed, or would be without the absent ones.
 pub fn Ledger.listed(self, absent: [CorrectionId] = []) -> List<Correction> {
   claim result == @listing(absent)
 
-  @kept.filter(held => @is_listed(held.id) and not absent.has(held.id))
+  corrections_in(@events).filter(held => @is_listed(held.id) and not absent.has(held.id))
 }
-
-// Those that can't be taken back, in force or retired.
-pub fn Ledger.finals(self) -> List<Correction> { @kept.filter(held => not @is_listed(held.id)) }
 
 // Those that are in force, or would be without the absent ones.
 pub fn Ledger.in_force(self, absent: [CorrectionId] = []) -> List<Correction> {
   claim result == @without(absent)
 
-  retired = @retired_by(id => not absent.has(id))
-  proof filter_same(
-    @kept,
-    held => not absent.has(held.id) and not retired.has(held.id),
-    held => @stands(held.id, absent),
+  replay(@settled, @events, absent)
+}
+
+// Whether the correction that was made with this id contradicts an earlier one.
+pub fn Ledger.contradicts(self, newer: CorrectionId, older: Correction) -> Bool {
+  @events.any(
+    event => event is :made(entry) and entry.correction.id == newer and not entry.spares(older)
   )
-  @kept.filter(held => not absent.has(held.id) and not retired.has(held.id))
 }
 
-// Lists a new correction, which contradicts those with these ids.
-pub fn Ledger.add(edit self, correction: Correction, take older: List<CorrectionId>) {
-  proved require @is_sound() and @can_add(correction, older)
-  claim @is_sound() and @kept == old @kept + [correction]
-  claim every id: CorrectionId {
-    @is_listed(id) == ((old self).is_listed(id) or id == correction.id)
-  }
-
-  claim every a: CorrectionId {
-    every b: CorrectionId {
-      @retires(a, b)
-        == if a == correction.id { (old older).has(b) } else { (old self).retires(a, b) }
-    }
-  }
-
-  @kept.push(correction)
-  @listings.push(Listing { id: correction.id, contradicted: older })
+// Lists a new correction.
+pub fn Ledger.add(edit self, take entry: Entry) {
+  @listed_ids.push(entry.correction.id)
+  @events.push(:made(entry))
 }
 
-// Puts final corrections before all the others. `contradicted_by` gives the ids of those among them
-// that a listed one contradicts.
+// Puts final corrections before all the others. `too_close_to` gives the ids of those among them
+// that are too close to a listed one.
 pub fn Ledger.put_first(
   edit self,
   older: [Correction],
-  contradicted_by: pure fn(Correction) -> List<CorrectionId>,
+  too_close_to: pure fn(Correction) -> List<CorrectionId>,
 ) {
-  proved require @is_sound()
-  spec before = old self
-  claim @kept == older + before.kept and @lists_each_once()
-  claim every id: CorrectionId { @is_listed(id) == before.is_listed(id) }
-  claim every a: CorrectionId {
-    every b: CorrectionId {
-      @retires(a, b)
-        == (before.retires(a, b)
-          or (before.is_listed(a)
-            and any newer in before.kept { newer.id == a and contradicted_by(newer).has(b) }))
+  for edit event in @events {
+    if edit event is :made(entry) { entry.too_close.extend(too_close_to(entry.correction)) }
+  }
+
+  @settled = older + @settled
+}
+
+// Removes final corrections for good, and keeps no trace of them or of what they retired.
+pub fn Ledger.remove(edit self, take ids: Set<CorrectionId>) {
+  var later = List<Event>()
+  while @events.pop() is some(event) {
+    match event {
+      :made(entry) if ids.has(entry.correction.id) =>
+        ids.add_all(ids_of(@kept().filter(held => not entry.spares(held))))
+      else => later.insert(0, event)
     }
   }
 
-  for edit listing in @listings {
-    newer = @kept.first_where(held => held.id == listing.id) else panic("what's listed is kept")
-    listing.contradicted.extend(contradicted_by(newer))
-  }
-
-  prove @listings.size == before.listings.size and every at, listing in @listings {
-    listing.id == before.listings[at].id and every id: CorrectionId {
-      listing.contradicted.has(id)
-        == (before.listings[at].contradicted.has(id)
-          or any newer in @kept { newer.id == listing.id and contradicted_by(newer).has(id) })
-    }
-  }
-
-  @kept = older + @kept
+  @events = later
+  Event.removed(ids.keys()).apply(edit @settled, [])
 }
 
-// Drops these corrections, as if they had never been made.
-pub fn Ledger.forget(edit self, gone: Set<CorrectionId>) {
-  claim @kept == (old @kept).filter(held => not gone.has(held.id))
-  claim every id: CorrectionId {
-    @is_listed(id) == ((old self).is_listed(id) and not gone.has(id))
-  }
-
-  claim every a: CorrectionId {
-    every b: CorrectionId {
-      @retires(a, b) == ((old self).retires(a, b) and not gone.has(a) and not gone.has(b))
-    }
-  }
-
-  claim if (old self).lists_each_once() { @lists_each_once() }
-  claim if (old self).is_sound() { @is_sound() } by {
-    thinning_is_sound(old self, self, id => not gone.has(id))
-  }
-
-  claim @is_left_of(old self, gone) by { what_forgetting_leaves(old self, self, gone) }
-
-  if gone.is_empty() { return }
-  @kept.retain(held => not gone.has(held.id))
-  @unlist(gone)
-  @strike_out(gone)
+// Drops listed corrections, as if they had never been made.
+pub fn Ledger.forget(edit self, ids: [CorrectionId]) {
+  event.forget(edit @events, ids)
+  @make_final(ids)
 }
 
-fn Ledger.unlist(edit self, ids: Set<CorrectionId>) {
-  spec before = old self
-  claim @kept == before.kept and if before.lists_each_once() { @lists_each_once() }
-  claim every id: CorrectionId { @is_listed(id) == (before.is_listed(id) and not ids.has(id)) }
-  claim every a: CorrectionId {
-    every b: CorrectionId { @retires(a, b) == (before.retires(a, b) and not ids.has(a)) }
-  }
-
-  @listings.retain(listing => not ids.has(listing.id))
+// Takes corrections off the list.
+pub fn Ledger.make_final(edit self, ids: [CorrectionId]) {
+  @listed_ids.retain(id => not ids.has(id))
+  @settle()
 }
 
-// Takes these ids out of what each listed correction contradicts.
-fn Ledger.strike_out(edit self, ids: Set<CorrectionId>) {
-  spec before = old self
-  claim @kept == before.kept and if before.lists_each_once() { @lists_each_once() }
-  claim every id: CorrectionId { @is_listed(id) == before.is_listed(id) }
-  claim every a: CorrectionId {
-    every b: CorrectionId { @retires(a, b) == (before.retires(a, b) and not ids.has(b)) }
-  }
-
-  for edit listing in @listings { listing.contradicted.retain(id => not ids.has(id)) }
-  prove @listings.size == before.listings.size and every at, listing in @listings {
-    listing.id == before.listings[at].id and every id: CorrectionId {
-      listing.contradicted.has(id) == (before.listings[at].contradicted.has(id) and not ids.has(id))
-    }
-  }
+// Nothing can change what happened before the first listed correction, so only its result is kept.
+fn Ledger.settle(edit self) {
+  count = @events.find_where(event => event is :made(entry) and @is_listed(entry.correction.id))
+    else @events.size
+  for event in @events[..count] { event.apply(edit @settled, []) }
+  @events.remove_range(0, count)
 }
 
-// Takes these corrections off the list, and drops all that they contradict.
-pub fn Ledger.make_final(edit self, finals: [Correction]) {
-  spec before = old self
-  claim @finalizes(before, finals)
-  claim every held in before.without([]) { @without([]).has(held) }
-  claim if before.is_sound() { @is_sound() } by {
-    thinning_is_sound(before, self, id => not before.loses(id, finals))
-  }
-
-  ids = ids_of(finals)
-  lost = @retired_by(id => ids.has(id))
-  prove every id: CorrectionId { lost.has(id) == before.loses(id, finals) }
-  @unlist(ids)
-  proof filter_same(@kept, held => not lost.has(held.id), held => not before.loses(held.id, finals))
-  @forget(lost)
-}
-
-// The same test, for a ledger that comes from outside.
+// Whether a ledger that comes from outside is one that these methods could have made.
 pub fn Ledger.is_usable(self) -> Bool {
-  proved require have_distinct_ids(@kept)
-  claim result == @is_sound()
-
-  ids = ids_of(@kept)
-  for at, listing in @listings {
-    if not ids.has(listing.id) or not listing.contradicted.all(id => ids.has(id)) { return false }
-    if @listings[..at].any(earlier => earlier.id == listing.id) { return false }
+  for at, held in @settled {
+    if not @settled[..at].all(older => held.can_stand_with(older)) { return false }
   }
 
-  for at, held in @kept {
-    retired = @retired_by(id => id == held.id)
-    if not @kept[..at].all(older => held.can_stand_with(older) or retired.has(older.id)) {
-      return false
-    }
-
-    if @is_listed(held.id) and @kept[at..].any(later => retired.has(later.id)) { return false }
-  }
-
-  true
+  @listed().size == @listed_ids.size
 }

@@ -6,14 +6,14 @@ part of history
 // been taken back. Whichever listed ones go next, what's left in force is what the rest would give.
 pub spec fn History.replays(self, curve: Curve, options: Options, made: [Correction]) -> Bool {
   @is_judged_by(curve, options)
-    and (every held in made { @flurry?.correction.id != held.id })
+    and (every held in made { @flurry?.entry.correction.id != held.id })
     and ledger_replays(@ledger, curve, options, made)
 }
 
 spec fn ledger_replays(ledger: Ledger, curve: Curve, options: Options, made: [Correction]) -> Bool {
   opaque
 
-  (every held in ledger.kept { made.has(held) }) and every gone: AnyIds {
+  (every held in ledger.kept() { made.has(held) }) and every gone: AnyIds {
     if every held in made { not gone.ids.has(held.id) or ledger.is_listed(held.id) } {
       ledger.without(gone.ids)
         == rules.replayed(curve, options, made.filter(held => not gone.ids.has(held.id)))
@@ -24,7 +24,7 @@ spec fn ledger_replays(ledger: Ledger, curve: Curve, options: Options, made: [Co
 // Those that were made, once the flurry has ended.
 pub spec fn History.made_by_its_end(self, made: [Correction]) -> [Correction] {
   flurry = @flurry else return made
-  made.filter(held => not flurry.taken_back.has(held.id)) + [flurry.correction]
+  made.filter(held => not flurry.taken_back.has(held.id)) + [flurry.entry.correction]
 }
 
 proof fn a_flurry_replays(
@@ -64,12 +64,12 @@ proof fn a_flurry_replays(
     )
     filter_join(
       made.filter(held => not flurry.taken_back.has(held.id)),
-      [flurry.correction],
+      [flurry.entry.correction],
       held => not gone.has(held.id),
     )
     prove all.filter(held => not gone.has(held.id))
-      == if gone.has(flurry.correction.id) { rest } else { rest + [flurry.correction] }
-    prove (rest + [flurry.correction])[..rest.size] == rest
+      == if gone.has(flurry.entry.correction.id) { rest } else { rest + [flurry.entry.correction] }
+    prove (rest + [flurry.entry.correction])[..rest.size] == rest
   }
 }
 
@@ -101,7 +101,7 @@ proof fn an_ended_flurry_replays(
 
   claim ledger_replays(ended, curve, options, all)
 
-  prove every held in ended.kept { all.has(held) }
+  prove every held in ended.kept() { all.has(held) }
   prove every id: CorrectionId {
     if ended.is_listed(id) { history.on_list().any(listed => listed.id == id) }
   }
@@ -125,7 +125,7 @@ pub spec fn History.is_adjusted_from(
 ) -> Bool {
   @is_judged_by(curve, options)
     and @flurry is some(flurry)
-    and if before.flurry?.correction.id == flurry.correction.id {
+    and if before.flurry?.entry.correction.id == flurry.entry.correction.id {
       identical(@ledger, before.ledger)
     } else {
       before.ends_as(@ledger)
@@ -139,11 +139,11 @@ pub proof fn an_adjustment_replays(
   options: Options,
   made: [Correction],
 ) {
-  spec is_same_flurry = before.flurry?.correction.id == after.flurry?.correction.id
+  spec is_same_flurry = before.flurry?.entry.correction.id == after.flurry?.entry.correction.id
 
   require before.holds_together(), after.holds_together(), before.replays(curve, options, made)
   require after.is_adjusted_from(before, curve, options)
-  require every held in made { after.flurry?.correction.id != held.id }
+  require every held in made { after.flurry?.entry.correction.id != held.id }
 
   claim after.replays(
     curve,
@@ -158,7 +158,7 @@ pub proof fn an_adjustment_replays(
 
 // Whether this is that history with a listed correction taken back.
 pub spec fn History.is_withdrawn_from(self, before: History, id: CorrectionId) -> Bool {
-  if before.flurry?.correction.id == id {
+  if before.flurry?.entry.correction.id == id {
     @flurry is none and any ended: Ledger {
       before.ends_as(ended) and ended.is_sound() and lacks_only(@ledger, ended, id)
     }
@@ -173,12 +173,12 @@ spec fn lacks_only(after: Ledger, before: Ledger, id: CorrectionId) -> Bool {
   opaque
 
   before.is_listed(id)
-    and (every held in after.kept { before.kept.has(held) and held.id != id })
+    and (every held in after.kept() { before.kept().has(held) and held.id != id })
     and (every other: CorrectionId {
       if after.is_listed(other) { before.is_listed(other) }
     })
     and every gone: AnyIds {
-      if every held in before.kept {
+      if every held in before.kept() {
         held.id == id or not gone.ids.has(held.id) or after.is_listed(held.id)
       } {
         after.without(gone.ids) == before.without(gone.ids + [id])
@@ -194,7 +194,11 @@ pub proof fn taking_back_replays(
   made: [Correction],
   id: CorrectionId,
 ) {
-  spec all = if before.flurry?.correction.id == id { before.made_by_its_end(made) } else { made }
+  spec all = if before.flurry?.entry.correction.id == id {
+    before.made_by_its_end(made)
+  } else {
+    made
+  }
 
   require before.holds_together(),
     before.replays(curve, options, made),
@@ -202,7 +206,7 @@ pub proof fn taking_back_replays(
 
   claim after.replays(curve, options, all.filter(held => held.id != id))
 
-  if before.flurry?.correction.id == id {
+  if before.flurry?.entry.correction.id == id {
     prove every ended: Ledger {
       if before.ends_as(ended) and ended.is_sound() and lacks_only(after.ledger, ended, id) {
         ledger_replays(after.ledger, curve, options, all.filter(held => held.id != id))
@@ -243,55 +247,6 @@ proof fn what_lacks_one_replays(
       held => held.id != id,
       held => not gone.ids.has(held.id),
       held => not more.has(held.id),
-    )
-  }
-}
-
-// `settled` is the history once any that the flurry has pushed off the list is final.
-proof fn forgetting_lacks_only(
-  before: History,
-  settled: History,
-  after: History,
-  ids: Set<CorrectionId>,
-  id: CorrectionId,
-) {
-  require every other: CorrectionId { ids.has(other) == (other == id) }
-  require settled.ledger.is_listed(id),
-    after.ledger.kept == settled.ledger.kept.filter(held => not ids.has(held.id))
-  require after.ledger.is_left_of(settled.ledger, ids),
-    not after.ledger.has_id(id),
-    after.ledger.is_sound()
-  require every held in settled.ledger.kept { before.ledger.kept.has(held) }
-  require every other: CorrectionId {
-    (if after.ledger.is_listed(other) { settled.ledger.is_listed(other) })
-      and if settled.ledger.is_listed(other) { before.ledger.is_listed(other) }
-  }
-
-  require every gone: AnyIds {
-    if every held in before.ledger.kept {
-      not gone.ids.has(held.id) or settled.ledger.is_listed(held.id)
-    } {
-      settled.ledger.without(gone.ids) == before.ledger.without(gone.ids)
-    }
-  }
-
-  claim lacks_only(after.ledger, before.ledger, id)
-
-  prove every gone: AnyIds {
-    if every held in before.ledger.kept {
-      held.id == id or not gone.ids.has(held.id) or after.ledger.is_listed(held.id)
-    } {
-      after.ledger.without(gone.ids) == before.ledger.without(gone.ids + [id])
-    }
-  } by {
-    more = AnyIds { ids: gone.ids + [id] }.ids
-    prove settled.ledger.without(more) == before.ledger.without(more)
-    filter_all(settled.ledger.without(more), held => not ids.has(held.id))
-    prove after.ledger.without(more) == settled.ledger.without(more)
-    filter_same(
-      after.ledger.kept,
-      held => after.ledger.stands(held.id, gone.ids),
-      held => after.ledger.stands(held.id, more),
     )
   }
 }

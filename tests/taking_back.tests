@@ -349,21 +349,17 @@ test "a damaged list is refused" {
   _ = learner.choose(100, 5, 0s)
   _ = learner.choose(100, 6, 1h)
   (good, bad) = each(
-    // X no longer retires what it contradicts, or retires itself, a later one or a stranger.
-    (`5,"contradicted":[1,2,3,4]`, `5,"contradicted":[1,3,4]`),
-    (`5,"contradicted":[1,2,3,4]`, `5,"contradicted":[1,2,3,4,5]`),
-    (`1,"contradicted":[]`, `1,"contradicted":[2]`),
-    (`5,"contradicted":[1,2,3,4]`, `5,"contradicted":[1,2,3,4,9]`),
-
     // A stranger is listed, or one is listed twice, or the flurry is wrong about what it does.
-    (`1,"contradicted":[]`, `9,"contradicted":[]`),
-    (`1,"contradicted":[]`, `2,"contradicted":[]`),
+    (`"listed_ids":[1,`, `"listed_ids":[9,`),
+    (`"listed_ids":[1,`, `"listed_ids":[2,`),
     (`"overfills":false`, `"overfills":true`),
     (`"taken_back":[]`, `"taken_back":[1]`),
     (`"taken_back":[]`, `"taken_back":[9]`),
-    (`"contradicted":[2,3,4]`, `"contradicted":[2,3]`),
-    (`"contradicted":[2,3,4]`, `"contradicted":[2,3,4,5]`),
-    (`"contradicted":[2,3,4]`, `"contradicted":[2,3,4,9]`),
+    (`"too_close":[]},"taken_back"`, `"too_close":[5]},"taken_back"`),
+
+    // X no longer retires A, or it's retired itself.
+    (`"condition":5,"setting":8`, `"condition":4,"setting":8`),
+    (`}}],"listed_ids"`, `}},{"removed":[5]}],"listed_ids"`),
   )
   expect learner.save().contains(good)
   expect loaded.load(learner.save().replace(good, bad)) fails :unusable("")

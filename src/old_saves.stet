@@ -1,0 +1,66 @@
+// How earlier versions saved a history.
+
+part of history
+
+pub History is Json {
+  version = 3
+
+  fn upgrade(take old: HistoryV2) -> History {
+    HistoryV2 { corrections, ledger, flurry } = take old
+    History {
+      corrections,
+      ledger: ledger.as_events(),
+      flurry: flurry.map(under_way => Flurry {
+        entry: Entry { correction: under_way.correction, too_close: under_way.contradicted },
+        taken_back: under_way.taken_back,
+        overfills: under_way.overfills,
+      }),
+    }
+  }
+}
+
+fn LedgerV2.as_events(self) -> Ledger {
+  listed_ids = @listings.map(listing => listing.id)
+  first = @kept.find_where(held => listed_ids.has(held.id)) else @kept.size
+  events = @kept[first..].map(correction => Event.made(Entry {
+    correction,
+    too_close: @listings.first_where(listing => listing.id == correction.id)?.contradicted else [],
+  }))
+
+  Ledger(@kept[..first], events, listed_ids)
+}
+
+// What was saved before a ledger kept events.
+data HistoryV2 { corrections: List<Correction>, ledger: LedgerV2, flurry: FlurryV2? }
+
+data LedgerV2 { kept: List<Correction>, listings: List<ListingV2> }
+data ListingV2 { id: CorrectionId, contradicted: List<CorrectionId> }
+
+data FlurryV2 {
+  correction: Correction,
+  contradicted: List<CorrectionId>,
+  taken_back: List<CorrectionId>,
+  overfills: Bool,
+}
+
+pub HistoryV2 is Json {
+  version = 2
+
+  // A flurry goes on. Its correction is the only one on the list, and is pushed off it.
+  fn upgrade(take old: HistoryV1) -> HistoryV2 {
+    HistoryV1 { corrections, before_flurry } = take old
+    if before_flurry is some(earlier) and corrections.last() is some(correction) {
+      in_force = ids_of(corrections)
+      contradicted = earlier.map(held => held.id).filter(id => not in_force.has(id))
+      flurry = FlurryV2 { correction, contradicted, taken_back: [], overfills: true }
+      return HistoryV2 { corrections, ledger: LedgerV2 { kept: earlier, listings: [] }, flurry }
+    }
+
+    HistoryV2 { corrections, ledger: LedgerV2 { kept: corrections, listings: [] }, flurry: none }
+  }
+}
+
+// What was saved before corrections were listed.
+data HistoryV1 { corrections: List<Correction>, before_flurry: List<Correction>? }
+
+pub HistoryV1 is Json
