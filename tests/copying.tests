@@ -140,18 +140,120 @@ test "a flurry only costs a copy if it ends up contradicting it" {
   expect are_copies(learner.corrections("video")[..2], [a, c])
 }
 
-test "a retired correction keeps a copy out, so that it can still come back" {
+test "a retired correction only keeps a copy out if it comes back" {
   var learner = phone()
   (a, b, c) = learner.teach()
   v = learner.choose("video", 50, 50, 1h)
   w = learner.choose("video", 25, 50, 2h)
-  copies = learner.copy_context("reading", "video")
-  expect are_copies(copies, [a, c])
+  (a2, b2, c2) = learner.copy_all_three()
+  expect are_copies([a2, b2, c2], [a, b, c])
   if each(false, true) {
-    expect learner.take_back("video", w.id) == [v] and learner.corrections("video") == copies + [v]
+    expect learner.take_back("video", w.id) == [v] and learner.corrections("video") == [a2, c2, v]
+    expect learner.take_back("video", v.id) == [b2]
+  } else {
+    expect learner.take_back("video", v.id).is_empty()
+    expect learner.corrections("video") == [a2, b2, c2, w]
+  }
+}
+
+// Makes a one-off in "video", and puts it right an hour later.
+fn Learner.put_right(edit self) -> (Correction, Correction) {
+  (@choose("video", 100, 5, 1h), @choose("video", 9, 5, 2h))
+}
+
+test "a one-off that's been put right keeps no copy out, unless that's taken back" {
+  var learner = phone(), loaded = phone()
+  (a, b, c) = learner.teach()
+  (x, y) = learner.put_right()
+  expect are_copies(learner.copy_context("reading", "video"), [b, c])
+  expect learner.recent("video") == [x, y]
+  expect [5, 100, 1000].map(lux => learner.setting("video", lux)) == [9, 30, 60]
+  loaded.load(learner.save())
+  expect loaded.take_back("video", y.id) == [x] and loaded.corrections("video") == [x]
+  expect loaded.setting("video", 100) == 100
+  expect are_copies(loaded.take_back("video", x.id), [a, b, c])
+  expect loaded.setting("video", 300) == 41
+}
+
+test "a second thought reports the copies that it puts out as retired" {
+  var learner = phone()
+  _ = learner.teach()
+  (x, y) = learner.put_right()
+  copies = learner.copy_context("reading", "video")
+  outcome = learner.adjust("video", 4, 12, y.at + 1m)
+  expect outcome.retired == copies + [y] and copies.size == 2
+  expect outcome.taken_back == [y] and outcome.came_back == [x]
+  expect learner.corrections("video") == [x, outcome.correction]
+}
+
+test "a flurry that moves off a one-off puts copies out, and reports them until it moves back" {
+  var learner = phone()
+  (_, b, c) = learner.teach()
+  (x, y) = learner.put_right()
+  copies = learner.copy_context("reading", "video")
+  expect are_copies(copies, [b, c])
+  for setting in [7, 6] {
+    moved = learner.adjust("video", 4, setting, y.at + 1s)
+    expect moved.retired == copies and learner.corrections("video") == [x, moved.correction]
+    learner.load(learner.save())
   }
 
+  back = learner.adjust("video", 5, 10, y.at + 2s)
+  expect back.retired == [x] and back.came_back.is_empty()
+  expect learner.corrections("video") == copies + [back.correction]
+}
+
+test "a flurry that moves onto a correction brings in the copies that it kept out" {
+  var learner = phone()
+  (_, b, c) = learner.teach()
+  x = learner.choose("video", 100, 5, 1h)
+  y = learner.choose("video", 7, 4, 2h)
+  expect learner.copy_context("reading", "video").is_empty()
+  outcome = learner.adjust("video", 5, 9, y.at + 1s)
+  expect outcome.retired == [x] and are_copies(outcome.came_back, [b, c])
+}
+
+test "a correction that's taken back from a full list doesn't decide what's copied" {
+  var learner = phone()
+  (_, b, c) = learner.teach()
+  _ = learner.put_right()
+  for hour in 3..22 { _ = learner.choose("video", 100, 20_000, 1h * hour) }
+  (is_made, is_taken_back_first) = each((false, false), (true, true), (true, false))
+  if is_made { _ = learner.choose("video", 100, 20_000, 22h) }
+  last = learner.recent("video")[19]
+  if is_taken_back_first { _ = learner.take_back("video", last.id) }
+  expect are_copies(learner.copy_context("reading", "video"), [b, c])
+  if is_made and not is_taken_back_first { _ = learner.take_back("video", last.id) }
+  expect learner.setting("video", 100) == 30
+}
+
+test "an earlier copy that isn't in force keeps no copy out" {
+  var learner = phone()
+  (a, b, c) = learner.teach()
+  v = learner.choose("video", 20, 300, 1h)
+  expect are_copies(learner.copy_context("reading", "video"), [a, c])
+  lower = learner.choose("reading", 15, 100, 2h)
+  expect are_copies(learner.copy_context("reading", "video"), [lower])
+  expect learner.setting("video", 100) == 15
+  saved = learner.save().count(`"condition"`)
+  for _ in 0..100 { expect learner.copy_context("reading", "video").is_empty() }
+  expect learner.save().count(`"condition"`) == saved
   expect are_copies(learner.take_back("video", v.id), [b])
+  expect learner.setting("video", 100) == 30
+}
+
+test "a removal brings in no copy, and doesn't change what was in force at a copying" {
+  var learner = phone()
+  (a, b, c) = learner.teach()
+  (x, y) = learner.put_right()
+  copies = learner.copy_context("reading", "video")
+  if each(false, true) {
+    expect learner.remove("video", y.id) and learner.corrections("video") == copies
+    expect are_copies(learner.copy_context("reading", "video"), [a])
+  } else {
+    expect not learner.remove("video", x.id) and are_copies(copies, [b, c])
+    expect learner.take_back("video", y.id).is_empty() and learner.contexts() == ["reading"]
+  }
 }
 
 test "what a second thought has taken back only keeps a copy out if the flurry moves off it" {
