@@ -317,8 +317,8 @@ type Step = Int where 0 <= it <= 40
 type Brightness = Int where 1 <= it <= 100
 type Seconds = Int where 0 <= it <= 700
 
-// A choice is made some time after the previous one. There are too few to overfill a list.
-type Choices = List<(Step, Brightness, Seconds)> where it.size <= 20
+// A choice is made some time after the previous one.
+type Choices = List<(Step, Brightness, Seconds)>
 
 fn Learner.choose_each(edit self, context: Str, choices: Choices) {
   var time = 0s
@@ -331,11 +331,15 @@ fn Learner.choose_each(edit self, context: Str, choices: Choices) {
 test "copying costs no correction, and it's all one whether taking back comes before or after" (
   theirs: Choices,
   own: Choices,
+  repeats: Step,
   picks: List<u8>,
 ) {
   var learner = phone()
   learner.choose_each("reading", theirs)
   learner.choose_each("video", own)
+
+  // These contradict none of the others, and may push them off the list.
+  for hour in 0..repeats { _ = learner.choose("video", 100, 20_000, 100h + 1h * hour) }
   var twin = copy learner
   _ = learner.copy_context("reading", "video")
   for pick in picks {

@@ -1,5 +1,5 @@
-// Compares a Learner with a plain model that shares none of its code. The model keeps one entry for
-// every flurry that there's ever been, and draws its curve in floats.
+// Compares a Learner with a plain model that shares none of its code. The model keeps every flurry,
+// copying and removal that there's ever been, and draws its curve in floats.
 
 import bend { Correction, CorrectionId, Curve, Learner, NotListed, Options, Percent, Setting }
 import ./drawn { Place, Seconds, Sketch, Tuning }
@@ -57,32 +57,52 @@ fn Model.default_at(self, light: Int) -> F64 {
 
 data Entry { id: CorrectionId, light: Int, chosen: Int, second: Int }
 
-// One context's entries, apart from those that are taken back for good.
+type Event = made(Entry) | copied(List<Entry>) | removed(Entry)
+
+// All that has happened in one context, apart from the entries that are taken back for good.
 data Log {
-  entries: List<Entry> = [],
-  removed: List<Entry> = [],
+  events: List<Event> = [],
   finals: List<Entry> = [],
 
   // The flurry that's under way, and those that it has taken back or pushed off the list so far.
   flurry: Entry? = none,
   doubted: List<Entry> = [],
   pushed_off: List<Entry> = [],
+
+  // The copies that have arrived during the flurry, and those that other calls have put in force.
+  arrived: List<Entry> = [],
+  gained: List<Entry> = [],
 }
 
-fn Log.standing(self) -> List<Entry> { @entries.filter(entry => not @doubted.has(entry)) }
+// Copies come first.
+fn Log.entries(self) -> List<Entry> {
+  var entries = List<Entry>()
+  for event in @events {
+    if event is :made(entry) { entries.push(entry) }
+    if event is :copied(copies) { entries = copies + entries }
+  }
+
+  entries
+}
 
 fn Log.listed(self) -> List<Entry> {
-  @standing().filter(entry => not @finals.has(entry) and not @pushed_off.has(entry))
+  unlisted = @doubted + @finals + @pushed_off
+  @entries().filter(entry => not unlisted.has(entry))
+}
+
+fn Log.forget(edit self, gone: [Entry]) {
+  @events.retain(event => not (event is :made(entry) and gone.has(entry)))
 }
 
 fn Log.end_flurry(edit self) {
-  self = Log { entries: @standing(), removed: @removed, finals: @finals + @pushed_off }
+  @forget(@doubted)
+  self = Log { events: @events, finals: @finals + @pushed_off }
 }
 
 fn Log.take_back(edit self, target: Entry) {
   if @flurry == target { @end_flurry() }
   @finals.extend(@pushed_off)
-  @entries.retain(entry => entry != target)
+  @forget([target])
 }
 
 fn entries_of(corrections: [Correction]) -> List<Entry> {
@@ -102,31 +122,37 @@ fn Model.record(
   edit used: Set<CorrectionId>,
   entry: Entry,
 ) -> (List<Entry>, List<Entry>, List<Entry>) {
+  var at = log.events.size
   if log.flurry is some(last)
       and (entry.second - last.second).abs() <= @options.flurry_gap.seconds()
       and @is_within(@options.reach_percent, entry.light, last.light) {
     expect entry.id == last.id
-    _ = log.entries.pop()
+    at = log.events.find(:made(last)) else panic("a flurry is among the events")
+    _ = log.events.remove(at)
     log.doubted.clear()
     log.pushed_off.clear()
   } else {
     expect used.add(entry.id)
     log.end_flurry()
+    at = log.events.size
   }
 
-  before = @in_force(log)
+  without_it = @in_force(log)
+  before = log.entries()
+    .filter(held => without_it.has(held) or (log.arrived.has(held) and log.gained.has(held)))
   log.doubted = log.listed().filter(
     older => @clash(older, entry)
       and @options.grace_period is some(grace)
       and (entry.second - older.second).abs() <= grace.seconds()
   )
-  log.entries.push(entry)
+  log.events.insert(at, :made(entry))
   log.flurry = entry
   if log.listed().size > 20 { log.pushed_off = [log.listed()[0]] }
+  now = @in_force(log)
   (
-    before.filter(older => @clash(older, entry)),
+    before.filter(held => not now.has(held)),
     log.doubted,
-    @in_force(log).filter(held => held != entry and not before.has(held)),
+    now.filter(held => held != entry and not before.has(held)),
   )
 }
 
@@ -139,30 +165,18 @@ fn Model.remove(self, edit log: Log, target: Entry) {
   }
 
   log.finals.push(target)
-  log.removed.push(target)
+  log.events.push(:removed(target))
+  log.gained.retain(held => held != target)
 
   // If the flurry has taken one back that now can't return, it stays taken back.
   for doubted in copy log.doubted {
-    at = log.entries.find(doubted) else continue
+    entries = log.entries()
+    at = entries.find(doubted) else continue
     if doubted == target
-        or log.entries[at + 1..].any(later => log.finals.has(later) and @clash(doubted, later)) {
-      _ = log.entries.remove(at)
+        or entries[at + 1..].any(later => log.finals.has(later) and @clash(doubted, later)) {
+      log.forget([doubted])
     }
   }
-}
-
-// Copies come first, and are final. What's gone for good has no say over them, so that's left out
-// from here on.
-fn Model.copy_into(self, edit log: Log, copies: [Entry]) {
-  var entries = copy copies
-  for at, entry in log.entries {
-    is_gone = log.removed.has(entry)
-      or log.entries[at + 1..].any(later => log.finals.has(later) and @clash(entry, later))
-    if not is_gone { entries.push(entry) }
-  }
-
-  log.entries = entries
-  log.finals.extend(copies)
 }
 
 fn Model.clash(self, a: Entry, b: Entry) -> Bool {
@@ -172,13 +186,20 @@ fn Model.clash(self, a: Entry, b: Entry) -> Bool {
       and @is_within(tolerance, a.light, b.light))
 }
 
+// What the corrections and copyings that haven't been taken back would have left by themselves.
 fn Model.in_force(self, log: Log) -> List<Entry> {
-  entries = log.standing()
-  List
-    .filled_by(entries.size, at => at)
-    .filter(at => not entries[at + 1..].any(later => @clash(entries[at], later)))
-    .map(at => entries[at])
-    .filter(entry => not log.removed.has(entry))
+  var held = List<Entry>()
+  for event in log.events {
+    match event {
+      :made(entry) if log.doubted.has(entry) => {}
+      :made(entry) => held = held.filter(older => not @clash(older, entry)) + [entry]
+      :copied(copies) =>
+        held = copies.filter(entry => not held.any(own => @clash(own, entry))) + held
+      :removed(entry) => held.retain(other => other != entry)
+    }
+  }
+
+  held
 }
 
 // The default's settings between which an entry has an effect.
@@ -280,7 +301,7 @@ fn Model.compare(self, steps: [Step]) {
       :remove(context, pick) | :remove_stale(context, pick) => {
         edit log = logs[Int(context)]
         held = @in_force(log)
-        targets = log.entries.filter(entry => held.has(entry) == (step is :remove(_, _)))
+        targets = log.entries().filter(entry => held.has(entry) == (step is :remove(_, _)))
         if targets.is_empty() { continue }
         target = targets[Int(pick) % targets.size]
         expect learner.remove(context.name, target.id) == held.has(target)
@@ -288,14 +309,16 @@ fn Model.compare(self, steps: [Step]) {
       }
       :take_back(context, pick) | :take_back_any(context, pick) => {
         edit log = logs[Int(context)]
-        targets = if step is :take_back(_, _) { log.listed() } else { log.entries.reversed() }
+        targets = if step is :take_back(_, _) { log.listed() } else { log.entries().reversed() }
         if targets.is_empty() { continue }
         target = targets[Int(pick) % targets.size]
         if log.listed().has(target) {
           before = @in_force(log)
           log.take_back(target)
-          expect entries_of(learner.take_back(context.name, target.id))
-            == @in_force(log).filter(held => not before.has(held))
+          now = @in_force(log)
+          came_back = now.filter(held => not before.has(held))
+          expect entries_of(learner.take_back(context.name, target.id)) == came_back
+          log.gained = log.gained.filter(held => now.has(held) or not before.has(held)) + came_back
         } else {
           expect learner.take_back(context.name, target.id) fails NotListed { .. }
         }
@@ -311,9 +334,12 @@ fn Model.compare(self, steps: [Step]) {
         }
 
         edit log = logs[Int(destination)]
-        @copy_into(edit log, copies)
-        expect entries_of(learner.copy_context(source.name, destination.name))
-          == @in_force(log).filter(held => copies.has(held))
+        log.events.push(:copied(copies))
+        log.finals.extend(copies)
+        log.arrived.extend(copies)
+        let_in = @in_force(log).filter(held => copies.has(held))
+        expect entries_of(learner.copy_context(source.name, destination.name)) == let_in
+        log.gained.extend(let_in)
       }
       :narrow(percent) => {
         (lowest, highest) = (@curve.limits.lowest, Setting(drawn.setting_at(@curve, percent)))
@@ -327,7 +353,7 @@ fn Model.compare(self, steps: [Step]) {
         narrower.load(learner.save())
         learner.load(narrower.save())
         for edit log in logs {
-          for outside in log.entries.filter(entry => entry.chosen > highest) {
+          for outside in log.entries().filter(entry => entry.chosen > highest) {
             @remove(edit log, outside)
           }
         }
@@ -400,4 +426,39 @@ test "it agrees after a copy into a context that has its own corrections" (
   var opening = steps_of(source, :video) + (backlog.map(filling) else []) + steps_of(start)
   opening.push(:copy_context(:video, :reading))
   Model { curve, options: Options {} }.compare(opening + steps)
+}
+
+// With so few choices, most corrections contradict each other, and many are just the same.
+type Choice = Int where 0 <= it <= 3
+type Timing = at_once | soon | later
+
+type Act =
+  | adjust(Context, Choice, Choice, Timing)
+  | copy_from(Context)
+  | take_back(Context, u8)
+  | remove(Context, u8)
+  | remove_stale(Context, u8)
+
+test "it agrees when copyings are mixed with flurries, second thoughts and taking back" (
+  backlog: Backlog?,
+  acts: [Act; 30],
+) {
+  var steps = backlog.map(filling) else []
+  for act in acts {
+    steps.extend(match act {
+      :adjust(context, place, level, timing) => [
+        :wait([0, 1, 11][Int(timing)]),
+        :move(50 + 10 * place),
+        :adjust(context, 30 + 20 * level, 0),
+      ]
+      :copy_from(:reading) => [:copy_context(:reading, :video)]
+      :copy_from(:video) => [:copy_context(:video, :reading), :restart]
+      :take_back(context, pick) => [:take_back(context, pick)]
+      :remove(context, pick) => [:remove(context, pick)]
+      :remove_stale(context, pick) => [:remove_stale(context, pick)]
+    })
+  }
+
+  curve = Curve([(0, 10), (16, 42), (32, 42), (96, 90)], 0, 100)
+  Model { curve, options: Options {} }.compare(steps)
 }
