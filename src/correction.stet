@@ -25,6 +25,19 @@ pub fn Correction.can_stand_with(self, other: Correction) -> Bool {
     or (@condition > other.condition and @setting >= other.setting)
 }
 
+pub fn can_stand_together(corrections: [Correction]) -> Bool {
+  for at, held in corrections {
+    if not corrections[..at].all(older => held.can_stand_with(older)) { return false }
+  }
+
+  true
+}
+
+// Whether the two have the same condition, setting and time, as a copy and its original do.
+pub fn Correction.is_same_choice(self, other: Correction) -> Bool {
+  @condition == other.condition and @setting == other.setting and @at == other.at
+}
+
 pub fn ids_of(corrections: [Correction]) -> Set<CorrectionId> {
   claim every id: CorrectionId { result.has(id) == corrections.any(held => held.id == id) }
 

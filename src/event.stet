@@ -3,14 +3,14 @@
 part event_laws
 
 import json { Json }
-import ./correction { Correction, CorrectionId, have_distinct_ids }
+import ./correction { Correction, CorrectionId, can_stand_together }
 
-pub type Event = made(Entry) | removed(List<CorrectionId>)
+pub type Event = made(Entry) | copied(List<Entry>) | removed(List<CorrectionId>)
 
 pub Event is Json
 
 // A correction, and the earlier ones that only the tolerance sets against it. That's decided once,
-// when it's made, since a load may bring other options.
+// when it's made or copied, since a load may bring other options.
 pub data Entry { correction: Correction, too_close: List<CorrectionId> }
 
 // Whether it can be in force along with an earlier one.
@@ -39,6 +39,7 @@ pub fn Event.apply(self, edit in_force: List<Correction>, absent: [CorrectionId]
       in_force.retain(held => entry.spares(held))
       in_force.push(entry.correction)
     }
+    :copied(copies) => in_force = let_in(copies, in_force) + in_force
     :removed(ids) => {
       gone = Set.of(ids)
       in_force.retain(held => not gone.has(held.id))
@@ -46,12 +47,132 @@ pub fn Event.apply(self, edit in_force: List<Correction>, absent: [CorrectionId]
   }
 }
 
-// The corrections that these events bring in, whether or not they're still in force.
+// The copies that contradict nothing in force. They aren't judged against each other, since they
+// may date from other options.
+pub fn let_in(copies: [Entry], in_force: [Correction]) -> List<Correction> {
+  copies.filter(entry => in_force.all(held => entry.spares(held))).map(entry => entry.correction)
+}
+
+pub fn Event.corrections(self) -> List<Correction> {
+  match self {
+    :made(entry) => [entry.correction]
+    :copied(copies) => copies.map(entry => entry.correction)
+    :removed(_) => []
+  }
+}
+
+// The corrections that these events bring, whether or not they're in force.
 pub fn corrections_in(events: [Event]) -> List<Correction> {
+  events.flat_map(event => event.corrections())
+}
+
+// The same, without the copies.
+pub fn made_in(events: [Event]) -> List<Correction> {
   events.filter_map(event => if event is :made(entry) { entry.correction } else { none })
+}
+
+pub fn removed_in(events: [Event]) -> List<CorrectionId> {
+  events.flat_map(event => if event is :removed(ids) { ids } else { [] })
 }
 
 // Drops these corrections, as if they had never been made.
 pub fn forget(edit events: List<Event>, ids: [CorrectionId]) {
   events.retain(event => not (event is :made(entry) and ids.has(entry.correction.id)))
+}
+
+// Adds a copying, without the copies that could never be in force. `earlier` has all that could be
+// in force before the first event, and `is_certain` says that all of those are.
+pub fn add_copies(
+  edit events: List<Event>,
+  earlier: [Correction],
+  is_certain: Bool,
+  copies: [Entry],
+) {
+  left = copies.filter(entry => not entry.is_shut_out(earlier, is_certain, events))
+  if not left.is_empty() { events.push(:copied(left)) }
+}
+
+// Whether a copy contradicts something that's in force after these events, whatever is taken back.
+fn Entry.is_shut_out(self, earlier: [Correction], is_certain: Bool, events: [Event]) -> Bool {
+  var rivals = earlier.filter(held => not @spares(held))
+  var is_out = is_certain and not rivals.is_empty()
+  for event in events {
+    match event {
+      :made(entry) => is_out = is_out and rivals.all(held => entry.spares(held))
+      :copied(copies) => is_out = is_out or copies.any(entry => entry.stands_in_for(self))
+      :removed(ids) => is_out = is_out and not rivals.any(held => ids.has(held.id))
+    }
+
+    rivals.extend(event.corrections().filter(held => not @spares(held)))
+  }
+
+  is_out
+}
+
+// Whether this copy keeps a later one out if it gets in, and whatever keeps it out would keep that
+// one out too.
+fn Entry.stands_in_for(self, later: Entry) -> Bool {
+  @correction.is_same_choice(later.correction) and @too_close.all(id => later.too_close.has(id))
+}
+
+// Removes corrections that aren't listed. Those that came before a copying had a say in it, so they
+// stay among the events. The others go, along with what they retired. This returns the ids that are
+// left to remove from `earlier`, which is all that could be in force before the first event.
+pub fn remove(
+  edit events: List<Event>,
+  earlier: [Correction],
+  listed: [CorrectionId],
+  take ids: Set<CorrectionId>,
+) -> Set<CorrectionId> {
+  var later = List<Event>()
+  while events.pop() is some(event) {
+    if event is :made(entry) and not ids.has(entry.correction.id) {
+      later.insert(0, event)
+      continue
+    }
+
+    before = earlier + corrections_in(events)
+    if event.remains(before, listed, edit ids) is some(rest) {
+      events.push(rest)
+      still_held = (before + rest.corrections()).map(held => held.id).filter(id => ids.has(id))
+      if not still_held.is_empty() { events.push(:removed(still_held)) }
+      events.append(later)
+      return Set()
+    }
+  }
+
+  events = later
+  ids
+}
+
+// What has to stay of an event that comes just before a removal. If nothing does, all that it put
+// out of force is added to the removal.
+fn Event.remains(
+  self,
+  before: [Correction],
+  listed: [CorrectionId],
+  edit ids: Set<CorrectionId>,
+) -> Event? {
+  match self {
+    :made(entry) => {
+      retired = before.filter(held => not entry.spares(held)).map(held => held.id)
+      if retired.any(id => listed.has(id)) { return self }
+      ids.extend(retired)
+    }
+    :copied(copies) => {
+      left = copies.filter(entry => not ids.has(entry.correction.id))
+      if not left.is_empty() { return :copied(left) }
+    }
+    :removed(more) => ids.extend(more)
+  }
+
+  none
+}
+
+// Whether events that come from outside remove none of these, and each copying fits one curve.
+pub fn are_usable(events: [Event], listed: [CorrectionId]) -> Bool {
+  events.all(event => match event {
+    :removed(ids) => not ids.any(id => listed.has(id))
+    else => can_stand_together(event.corrections())
+  })
 }

@@ -7,7 +7,7 @@ import ./correction {
   Correction, CorrectionId, are_consistent, have_distinct_ids, ids_of, repeat_an_id,
 }
 import ./curve { Curve, Limits, Percent }
-import ./event { Entry, Event }
+import ./event { Entry, Event, corrections_in, let_in, made_in, replay }
 import ./ledger { AnyIds, Ledger, absent_ones_leave_the_list }
 import ./lists { filter_twice }
 import ./options { Options }
@@ -21,7 +21,8 @@ pub const most_listed = 20
 pub data Outcome {
   correction: Correction,
 
-  // Those that were in force before the flurry, and that its correction contradicts.
+  // Those that were in force before the flurry, and aren't now. Its correction contradicts each,
+  // unless that's a copy which has been put out.
   retired: List<Correction>,
 
   // The recent ones that it takes back as a second thought. One that was in force is retired too.
@@ -49,6 +50,13 @@ pub data Flurry {
   // Whether it pushes the oldest off the list. That one is only final once the flurry ends, since a
   // later adjustment may make room by taking another back.
   overfills: Bool,
+
+  // The copyings and removals since it began, if there's been a copying. They come after its
+  // correction, wherever that ends up.
+  since: List<Event> = [],
+
+  // Those that other calls have put in force meanwhile. A copy among them is reported if it's lost.
+  gained: List<CorrectionId> = [],
 }
 
 pub fn History.new() -> History {
@@ -78,17 +86,28 @@ fn History.in_force(self) -> List<Correction> {
   claim result == @without([])
 
   flurry = @flurry else return @ledger.in_force()
-  var in_force = @ledger.in_force(flurry.taken_back)
-  Event.made(flurry.entry).apply(edit in_force, [])
-  in_force
+  replay(@ledger.in_force(flurry.taken_back), flurry.events(), [])
 }
 
-// Every correction that's in force, is listed or could return, oldest first.
+fn Flurry.events(self) -> List<Event> { [Event.made(@entry)] + @since }
+
+// What an adjustment's outcome compares with: those in force before the flurry, and the copies that
+// have come since, if they'd be in force without it or have been put in force during it.
+fn History.before_flurry(self) -> List<Correction> {
+  flurry = @flurry else return @corrections
+  without_it = replay(@ledger.in_force(), flurry.since, [])
+  if flurry.gained.is_empty() { return without_it }
+  copies = corrections_in(flurry.since.reversed())
+  (copy_ids, counted) = (ids_of(copies), ids_of(without_it).union(Set.of(flurry.gained)))
+  copies.filter(held => counted.has(held.id)) + without_it.filter(held => not copy_ids.has(held.id))
+}
+
+// Every correction that it has, in force or not.
 pub fn History.kept(self) -> List<Correction> {
   claim result == @all()
 
   flurry = @flurry else return @ledger.kept()
-  @ledger.kept() + [flurry.entry.correction]
+  @ledger.kept() + corrections_in(flurry.events())
 }
 
 pub fn History.ids(self) -> List<CorrectionId> {
@@ -117,7 +136,9 @@ pub fn History.is_usable(self) -> Bool {
 
 fn Flurry.can_follow(self, ledger: Ledger) -> Bool {
   listed = ledger.listed()
-  @taken_back.all(id => listed.any(held => held.id == id and not @entry.spares(held)))
+  made_in(@since).is_empty()
+    and event.are_usable(@since, ledger.listed_ids + [@entry.correction.id])
+    and @taken_back.all(id => listed.any(held => held.id == id and not @entry.spares(held)))
     and (not @overfills or (@taken_back.is_empty() and [0, most_listed].has(listed.size)))
 }
 
@@ -127,7 +148,8 @@ pub fn History.narrowed(take self, limits: Limits) -> History {
   proved require every held in @corrections { limits.has(held.setting) }
   claim result.is_narrowed_from(old self, limits)
 
-  outside = ids_of(@kept().filter(held => not limits.has(held.setting)))
+  removed = event.removed_in(@ledger.events + (@flurry?.since else []))
+  outside = ids_of(@kept().filter(held => not limits.has(held.setting))).difference(Set.of(removed))
   if not outside.is_empty() { @remove(outside) }
   self
 }
@@ -165,10 +187,12 @@ pub fn History.record(
   claim follows_from(result, curve, options, @ledger, @corrections, @on_list())
   claim @is_judged_by(curve, options) and @set_aside() == result.taken_back.map(held => held.id)
 
-  var correction = adjustment
+  var correction = adjustment, since = List<Event>(), gained = List<CorrectionId>()
   if @flurry is some(flurry)
       and continues_flurry(curve, options, flurry.entry.correction, adjustment) {
     correction.id = flurry.entry.correction.id
+    since = flurry.since.map(event => rejudged(curve, options, correction, event))
+    gained = flurry.gained
   } else {
     @end_flurry()
   }
@@ -179,26 +203,28 @@ pub fn History.record(
     entry: judged(curve, options, @ledger.kept(), correction),
     taken_back: taken_back.map(held => held.id),
     overfills: taken_back.is_empty() and listed.size == most_listed,
+    since,
+    gained,
   }
 
   @corrections = @in_force()
-  before = @ledger.in_force()
-  retired = before.filter(older => contradicts(curve, options, older, correction))
-  came_back = added(before + [correction], @corrections)
+  before = @before_flurry()
+  retired = lacking(before, @corrections)
+  came_back = lacking(@corrections, before + [correction])
   Outcome { correction, retired, taken_back, came_back }
 }
 
-// Those that are in force after a change, and weren't before it.
-fn added(before: [Correction], after: [Correction]) -> List<Correction> {
-  proved require every a in before {
-    every b in after { a.id != b.id or a == b }
+// Those of the corrections that the others lack.
+fn lacking(corrections: [Correction], others: [Correction]) -> List<Correction> {
+  proved require every a in others {
+    every b in corrections { a.id != b.id or a == b }
   }
 
-  claim result == after.filter(held => not before.has(held))
+  claim result == corrections.filter(held => not others.has(held))
 
-  known = ids_of(before)
-  proof filter_same(after, held => not known.has(held.id), held => not before.has(held))
-  after.filter(held => not known.has(held.id))
+  known = ids_of(others)
+  proof filter_same(corrections, held => not known.has(held.id), held => not others.has(held))
+  corrections.filter(held => not known.has(held.id))
 }
 
 // Enters the flurry in the ledger. That changes neither what's in force nor what's listed.
@@ -209,13 +235,12 @@ fn History.end_flurry(edit self) {
   claim was.ends_as(@ledger) and @keeps_only_from(was)
 
   flurry = @flurry.take() else return
-  @ledger.add(flurry.entry)
+  for event in flurry.events() { @ledger.add(event) }
   @ledger.forget(flurry.taken_back)
   if flurry.overfills { @make_oldest_final(1) }
 }
 
-// Adds final corrections as if they had come before all the others, and returns those that are then
-// in force. They aren't judged against each other, since they may date from other options.
+// Adds copies, and returns those that nothing in force keeps out. They come before all the others.
 pub fn History.put_first(
   edit self,
   curve: Curve,
@@ -233,16 +258,20 @@ pub fn History.put_first(
     if @has_id(id) { was.has_id(id) or copies.any(held => held.id == id) }
   }
 
-  // What a final one contradicts could never return.
-  finals = @ledger.kept().filter(held => not @ledger.is_listed(held.id))
-  older = copies.filter(held => not finals.any(newer => contradicts(curve, options, held, newer)))
-  @ledger.put_first(older, newer => judged(curve, options, older, newer).too_close)
+  kept = @kept()
+  entries = copies.map(held => judged(curve, options, kept, held))
+  gained = let_in(entries, @corrections)
   if edit @flurry is some(flurry) {
-    flurry.entry.too_close.extend(judged(curve, options, older, flurry.entry.correction).too_close)
+    // The flurry may yet move onto any of the earlier ones.
+    event.add_copies(edit flurry.since, @ledger.kept() + [flurry.entry.correction], false, entries)
+    flurry.gained.extend(gained.map(held => held.id))
+  } else {
+    @ledger.add(:copied(entries))
+    @ledger.settle()
   }
 
-  before = replace(edit @corrections, @in_force())
-  @corrections[..@corrections.size - before.size]
+  @corrections = gained + @corrections
+  gained
 }
 
 // Drops a listed correction as if it had never been made, and returns those that come back.
@@ -266,7 +295,14 @@ pub fn History.take_back(edit self, id: CorrectionId) -> List<Correction> {
   @make_pushed_off_final()
   @ledger.forget([id])
   before = replace(edit @corrections, @in_force())
-  added(before, @corrections)
+  came_back = lacking(@corrections, before)
+  if edit @flurry is some(flurry) and not flurry.since.is_empty() {
+    lost = ids_of(lacking(before, @corrections))
+    flurry.gained.retain(other => not lost.has(other))
+    flurry.gained.extend(came_back.map(held => held.id))
+  }
+
+  came_back
 }
 
 fn History.make_pushed_off_final(edit self) {
@@ -286,7 +322,14 @@ pub fn History.remove(edit self, gone: Set<CorrectionId>) {
   }
 
   @give_up(held => gone.has(held.id))
-  @ledger.remove(gone)
+  var left = gone
+  if edit @flurry is some(flurry) {
+    earlier = @ledger.kept() + [flurry.entry.correction]
+    left = event.remove(edit flurry.since, earlier, @ledger.listed_ids, gone)
+    flurry.gained.retain(id => not gone.has(id))
+  }
+
+  @ledger.add(:removed(left.keys()))
   @corrections.retain(held => not gone.has(held.id))
 }
 
@@ -358,10 +401,23 @@ fn second_thoughts(
 fn judged(curve: Curve, options: Options, earlier: [Correction], correction: Correction) -> Entry {
   claim result.correction == correction
 
-  too_close = earlier.filter(
-    held => correction.can_stand_with(held) and contradicts(curve, options, held, correction)
-  )
+  too_close = earlier.filter(held => is_too_close(curve, options, held, correction))
   Entry { correction, too_close: too_close.map(held => held.id) }
+}
+
+// Judges the copies that have come during a flurry against where it has moved to.
+fn rejudged(curve: Curve, options: Options, moved: Correction, event: Event) -> Event {
+  :copied(copies) = event else return event
+  :copied(copies.map(entry => Entry {
+    ..entry,
+    too_close: entry.too_close.filter(id => id != moved.id)
+      + judged(curve, options, [moved], entry.correction).too_close,
+  }))
+}
+
+fn is_too_close(curve: Curve, options: Options, older: Correction, newer: Correction) -> Bool {
+  newer.can_stand_with(older)
+    and is_same_condition(curve, options.tolerance_percent, older.condition, newer.condition)
 }
 
 // Keeping both would make the curve fall, or jump between readings that a sensor can't tell apart.

@@ -4,7 +4,11 @@ part of history
 
 // What `kept` returns.
 pub spec fn History.all(self) -> [Correction] {
-  if @flurry is some(flurry) { @ledger.kept() + [flurry.entry.correction] } else { @ledger.kept() }
+  if @flurry is some(flurry) {
+    @ledger.kept() + corrections_in(flurry.events())
+  } else {
+    @ledger.kept()
+  }
 }
 
 pub spec fn History.has_id(self, id: CorrectionId) -> Bool {
@@ -52,7 +56,7 @@ pub spec fn History.retires(self, newer: CorrectionId, older: Correction) -> Boo
 pub spec fn History.without(self, gone: [CorrectionId]) -> [Correction] {
   flurry = @flurry else return @ledger.without(gone)
   absent = gone + flurry.taken_back
-  Event.made(flurry.entry).leaves(@ledger.without(absent), absent)
+  event.after(@ledger.without(absent), flurry.events(), absent)
 }
 
 // Whether these ids leave out every correction that's final, or that the flurry has pushed off the

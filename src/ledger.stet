@@ -3,8 +3,8 @@
 part ledger_laws
 
 import json { Json }
-import ./correction { Correction, CorrectionId, have_distinct_ids, ids_of }
-import ./event { Entry, Event, after, corrections_in, replay }
+import ./correction { Correction, CorrectionId, can_stand_together, have_distinct_ids }
+import ./event { Entry, Event, after, corrections_in, made_in, replay }
 
 pub type Ledger {
   // Those that were in force before the first event, oldest first.
@@ -34,7 +34,7 @@ pub fn Ledger.kept(self) -> List<Correction> { @settled + corrections_in(@events
 pub fn Ledger.listed(self, absent: [CorrectionId] = []) -> List<Correction> {
   claim result == @listing(absent)
 
-  corrections_in(@events).filter(held => @is_listed(held.id) and not absent.has(held.id))
+  made_in(@events).filter(held => @is_listed(held.id) and not absent.has(held.id))
 }
 
 // Those that are in force, or would be without the absent ones.
@@ -51,39 +51,19 @@ pub fn Ledger.contradicts(self, newer: CorrectionId, older: Correction) -> Bool 
   )
 }
 
-// Lists a new correction.
-pub fn Ledger.add(edit self, take entry: Entry) {
-  @listed_ids.push(entry.correction.id)
-  @events.push(:made(entry))
-}
-
-// Puts final corrections before all the others. `too_close_to` gives the ids of those among them
-// that are too close to a listed one.
-pub fn Ledger.put_first(
-  edit self,
-  older: [Correction],
-  too_close_to: pure fn(Correction) -> List<CorrectionId>,
-) {
-  for edit event in @events {
-    if edit event is :made(entry) { entry.too_close.extend(too_close_to(entry.correction)) }
-  }
-
-  @settled = older + @settled
-}
-
-// Removes final corrections for good, and keeps no trace of them or of what they retired.
-pub fn Ledger.remove(edit self, take ids: Set<CorrectionId>) {
-  var later = List<Event>()
-  while @events.pop() is some(event) {
-    match event {
-      :made(entry) if ids.has(entry.correction.id) =>
-        ids.add_all(ids_of(@kept().filter(held => not entry.spares(held))))
-      else => later.insert(0, event)
+// Adds what has happened next. A correction that's made is listed, and one that's removed isn't.
+pub fn Ledger.add(edit self, next: Event) {
+  match next {
+    :made(entry) => {
+      @listed_ids.push(entry.correction.id)
+      @events.push(next)
+    }
+    :copied(copies) => event.add_copies(edit @events, @settled, true, copies)
+    :removed(ids) => {
+      left = event.remove(edit @events, @settled, @listed_ids, Set.of(ids))
+      @settled.retain(held => not left.has(held.id))
     }
   }
-
-  @events = later
-  Event.removed(ids.keys()).apply(edit @settled, [])
 }
 
 // Drops listed corrections, as if they had never been made.
@@ -99,7 +79,7 @@ pub fn Ledger.make_final(edit self, ids: [CorrectionId]) {
 }
 
 // Nothing can change what happened before the first listed correction, so only its result is kept.
-fn Ledger.settle(edit self) {
+pub fn Ledger.settle(edit self) {
   count = @events.find_where(event => event is :made(entry) and @is_listed(entry.correction.id))
     else @events.size
   for event in @events[..count] { event.apply(edit @settled, []) }
@@ -108,9 +88,7 @@ fn Ledger.settle(edit self) {
 
 // Whether a ledger that comes from outside is one that these methods could have made.
 pub fn Ledger.is_usable(self) -> Bool {
-  for at, held in @settled {
-    if not @settled[..at].all(older => held.can_stand_with(older)) { return false }
-  }
-
-  @listed().size == @listed_ids.size
+  can_stand_together(@settled)
+    and event.are_usable(@events, @listed_ids)
+    and @listed().size == @listed_ids.size
 }

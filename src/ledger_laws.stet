@@ -6,7 +6,7 @@ part of ledger
 pub spec data AnyIds { ids: List<CorrectionId> }
 
 pub spec fn Ledger.listing(self, absent: [CorrectionId]) -> [Correction] {
-  corrections_in(@events).filter(held => @is_listed(held.id) and not absent.has(held.id))
+  made_in(@events).filter(held => @is_listed(held.id) and not absent.has(held.id))
 }
 
 pub spec fn Ledger.without(self, absent: [CorrectionId]) -> [Correction] {
