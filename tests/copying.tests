@@ -281,6 +281,52 @@ test "copying again updates no earlier copy, but replaces one that was removed" 
   expect learner.corrections("video") == again + [a2, c2]
 }
 
+test "what's taken back doesn't come back as a copy, until it's copied in again" {
+  var learner = phone()
+  (_, _, c) = learner.teach()
+  _ = learner.copy_all_three()
+  expect learner.copy_context("video", "reading").is_empty()
+  if each(false, true) { learner.load(learner.save()) }
+  expect learner.take_back("reading", c.id).is_empty()
+  expect learner.setting("reading", 1000) == 70 and learner.setting("video", 1000) == 60
+  expect are_copies(learner.copy_context("video", "reading"), [c])
+  expect learner.setting("reading", 1000) == 60
+}
+
+test "taking back a retired correction takes its copy that's in force" {
+  var learner = phone()
+  (_, b, c) = learner.teach()
+  _ = learner.copy_all_three()
+  _ = learner.choose("reading", 100, 5, 1h)
+  y = learner.choose("reading", 9, 5, 2h)
+  copies = learner.copy_context("video", "reading")
+  expect are_copies(copies, [b, c])
+  expect learner.take_back("reading", c.id).is_empty()
+  expect learner.corrections("reading") == [copies[0], y] and learner.setting("reading", 1000) == 70
+}
+
+test "a second thought takes the copies too, but not one that's copied in after it" {
+  var learner = phone()
+  (_, _, c) = learner.teach()
+  _ = learner.copy_all_three()
+  is_copied_first = each(true, false)
+  if is_copied_first { expect learner.copy_context("video", "reading").is_empty() }
+  outcome = learner.adjust("reading", 1000, 65, c.at + 1m)
+  expect outcome.taken_back == [c]
+  if not is_copied_first { expect learner.copy_context("video", "reading").is_empty() }
+  came_back = learner.take_back("reading", outcome.correction.id)
+  expect are_copies(came_back, if is_copied_first { [] } else { [c] })
+}
+
+test "a copy that was there before the same choice was made goes with it too" {
+  var learner = phone()
+  (_, _, c) = learner.teach()
+  (a2, b2, _) = learner.copy_all_three()
+  same = learner.choose("video", 60, 1000, 0s)
+  expect are_copies([same], [c]) and learner.take_back("video", same.id).is_empty()
+  expect learner.corrections("video") == [a2, b2]
+}
+
 test "copies aren't judged against each other, after a load with another tolerance" {
   var exact = phone(Options { tolerance_percent: 0 }), learner = phone()
   close = [exact.choose("reading", 30, 100, 0h), exact.choose("reading", 50, 102, 1h)]
@@ -311,6 +357,27 @@ test "an earlier save loads, and its contexts can be copied" {
   [b, c] = copy learner.corrections("reading") else panic("it should have B and C")
   expect are_copies(learner.copy_context("reading", "video"), [c])
   expect are_copies(learner.take_back("video", learner.recent("video")[0].id), [b])
+}
+
+// What the package wrote before it kept copyings, once B and C had been copied to "video" and back,
+// and "video" had been reset.
+const round_trip_save = `{"last_id":6,"contexts":{"reading":{"stet_version":2,"corrections":[`
+  + `{"id":1,"condition":100,"setting":30,"at":"1969-12-31T23:00:00.000Z"},`
+  + `{"id":2,"condition":1000,"setting":60,"at":"1970-01-01T00:00:00.000Z"}],"ledger":{"kept":[`
+  + `{"id":5,"condition":100,"setting":30,"at":"1969-12-31T23:00:00.000Z"},`
+  + `{"id":6,"condition":1000,"setting":60,"at":"1970-01-01T00:00:00.000Z"},`
+  + `{"id":1,"condition":100,"setting":30,"at":"1969-12-31T23:00:00.000Z"}],`
+  + `"listings":[{"id":1,"contradicted":[5]}]},"flurry":{"correction":`
+  + `{"id":2,"condition":1000,"setting":60,"at":"1970-01-01T00:00:00.000Z"},`
+  + `"contradicted":[6],"taken_back":[],"overfills":false}}}}`
+
+test "in an earlier save too, what's taken back doesn't come back as a copy" {
+  var learner = phone()
+  learner.load(round_trip_save)
+  [b, c] = learner.recent("reading") else panic("it should list B and C")
+  expect learner.corrections("reading") == [b, c]
+  expect learner.take_back("reading", each(b, c).id).is_empty()
+  expect learner.corrections("reading").size == 1
 }
 
 type Step = Int where 0 <= it <= 40
