@@ -67,6 +67,7 @@ data Log {
   // The flurry that's under way, and those that it has taken back or pushed off the list so far.
   flurry: Entry? = none,
   doubted: List<Entry> = [],
+  doubted_copies: List<Entry> = [],
   pushed_off: List<Entry> = [],
 
   // The copies that have arrived during the flurry, and those that other calls have put in force.
@@ -90,19 +91,39 @@ fn Log.listed(self) -> List<Entry> {
   @entries().filter(entry => not unlisted.has(entry))
 }
 
-fn Log.forget(edit self, gone: [Entry]) {
-  @events.retain(event => not (event is :made(entry) and gone.has(entry)))
+// The copies that have the same light, setting and time as one of these.
+fn Log.copies_of(self, originals: [Entry]) -> List<Entry> {
+  @events
+    .flat_map(event => if event is :copied(copies) { copies } else { [] })
+    .filter(entry => originals.any(original => Entry { ..original, id: entry.id } == entry))
+}
+
+// The events that are left once some entries and their copies are taken back. A copy that was there
+// before the entry was made had its say until then.
+fn Log.events_without(self, gone: [Entry], copies: [Entry]) -> List<Event> {
+  var left = Log {}, lost = List<Entry>()
+  for event in @events {
+    match event {
+      :made(entry) if gone.has(entry) => {
+        left.events.extend(left.copies_of([entry]).map(earlier => Event.removed(earlier)))
+        lost.extend(@copies_of([entry]).filter(later => copies.has(later)))
+      }
+      :copied(entries) => left.events.push(:copied(entries.filter(entry => not lost.has(entry))))
+      else => left.events.push(event)
+    }
+  }
+
+  left.events
 }
 
 fn Log.end_flurry(edit self) {
-  @forget(@doubted)
-  self = Log { events: @events, finals: @finals + @pushed_off }
+  self = Log { events: @events_without(@doubted, @doubted_copies), finals: @finals + @pushed_off }
 }
 
 fn Log.take_back(edit self, target: Entry) {
   if @flurry == target { @end_flurry() }
   @finals.extend(@pushed_off)
-  @forget([target])
+  @events = @events_without([target], @copies_of([target]))
 }
 
 fn entries_of(corrections: [Correction]) -> List<Entry> {
@@ -145,6 +166,7 @@ fn Model.record(
       and @options.grace_period is some(grace)
       and (entry.second - older.second).abs() <= grace.seconds()
   )
+  log.doubted_copies = log.copies_of(log.doubted)
   log.events.insert(at, :made(entry))
   log.flurry = entry
   if log.listed().size > 20 { log.pushed_off = [log.listed()[0]] }
@@ -174,7 +196,7 @@ fn Model.remove(self, edit log: Log, target: Entry) {
     at = entries.find(doubted) else continue
     if doubted == target
         or entries[at + 1..].any(later => log.finals.has(later) and @clash(doubted, later)) {
-      log.forget([doubted])
+      log.events = log.events_without([doubted], log.doubted_copies)
     }
   }
 }
@@ -189,9 +211,8 @@ fn Model.clash(self, a: Entry, b: Entry) -> Bool {
 // What the corrections and copyings that haven't been taken back would have left by themselves.
 fn Model.in_force(self, log: Log) -> List<Entry> {
   var held = List<Entry>()
-  for event in log.events {
+  for event in log.events_without(log.doubted, log.doubted_copies) {
     match event {
-      :made(entry) if log.doubted.has(entry) => {}
       :made(entry) => held = held.filter(older => not @clash(older, entry)) + [entry]
       :copied(copies) =>
         held = copies.filter(entry => not held.any(own => @clash(own, entry))) + held
