@@ -12,7 +12,7 @@
 6. A flurry counts as one correction, and I lose an older one only if it contradicts where I ended up, or is a copy that rule 8 puts out.
 7. The corrections that are named for an answer are all that it depends on.
 8. Once corrections are taken back, I get exactly the settings and explanations that my other corrections and copyings alone would have given me.
-9. Nothing that I removed or took back ever returns, and other contexts are left alone.
+9. Nothing that I removed or took back returns, unless I copy it in again, and other contexts are left alone.
 10. Right after I copy into a context that had no corrections, it gives exactly the source's setting for every condition.
 11. Copying never costs me a correction, and changes no context but the destination.
 12. The two aren't linked afterwards: what I do in one never changes the other.
@@ -29,6 +29,7 @@
 - Whether one correction contradicts another is judged once, when the later one is made or the copy arrives. A load with another default or other options judges nothing afresh, and copies that arrive together aren't judged against each other.
 - Copying gives the destination a copy of each correction in force in the source, with the same condition, setting and time, and a new id. Copies are final, and both contexts keep their lists.
 - Copying again only adds what those in force leave room for, so it doesn't update a copy that's in force. If one was removed, its original is copied afresh, as a new correction.
+- Taking back takes each copy in that context with the same condition, setting and time, even one that was there before the correction was made, unless it came from a save of an earlier version. A second thought takes those that are there at its flurry's latest adjustment. A copy of where a flurry was before it moved isn't the same choice, and stays.
 - A flurry that's under way at a copying comes before it, wherever it ends up. A copy that's kept out stays out when what kept it out is later retired or removed.
 - An adjustment's report compares with how things stood before its flurry, as if any copies had been there already. Those include each that a copying or a taking back has put in force during the flurry. A correction that comes back and is retired at once isn't reported.
 - A load onto a narrower range removes the retired corrections that are outside it, oldest first. A save from before corrections could be taken back lists nothing, but its flurry goes on, and is listed from its next adjustment.

@@ -9,9 +9,18 @@ pub type Event = made(Entry) | copied(List<Entry>) | removed(List<CorrectionId>)
 
 pub Event is Json
 
-// A correction, and the earlier ones that only the tolerance sets against it. That's decided once,
-// when it's made or copied, since a load may bring other options.
-pub data Entry { correction: Correction, too_close: List<CorrectionId> }
+pub data Entry {
+  correction: Correction,
+
+  // The earlier ones that only the tolerance sets against it. That's decided once, when it's made
+  // or copied, since a load may bring other options.
+  too_close: List<CorrectionId>,
+
+  // For a copy, the listed corrections that it's a copy of. It goes if one of them is taken back.
+  originals: List<CorrectionId> = [],
+}
+
+pub fn Entry.goes_with(self, ids: [CorrectionId]) -> Bool { @originals.any(id => ids.has(id)) }
 
 // Whether it can be in force along with an earlier one.
 pub fn Entry.spares(self, earlier: Correction) -> Bool {
@@ -39,7 +48,7 @@ pub fn Event.apply(self, edit in_force: List<Correction>, absent: [CorrectionId]
       in_force.retain(held => entry.spares(held))
       in_force.push(entry.correction)
     }
-    :copied(copies) => in_force = let_in(copies, in_force) + in_force
+    :copied(copies) => in_force = let_in(copies, in_force, absent) + in_force
     :removed(ids) => {
       gone = Set.of(ids)
       in_force.retain(held => not gone.has(held.id))
@@ -49,8 +58,10 @@ pub fn Event.apply(self, edit in_force: List<Correction>, absent: [CorrectionId]
 
 // The copies that contradict nothing in force. They aren't judged against each other, since they
 // may date from other options.
-pub fn let_in(copies: [Entry], in_force: [Correction]) -> List<Correction> {
-  copies.filter(entry => in_force.all(held => entry.spares(held))).map(entry => entry.correction)
+pub fn let_in(copies: [Entry], in_force: [Correction], absent: [CorrectionId]) -> List<Correction> {
+  copies
+    .filter(entry => not entry.goes_with(absent) and in_force.all(held => entry.spares(held)))
+    .map(entry => entry.correction)
 }
 
 pub fn Event.corrections(self) -> List<Correction> {
@@ -66,7 +77,12 @@ pub fn corrections_in(events: [Event]) -> List<Correction> {
   events.flat_map(event => event.corrections())
 }
 
-// The same, without the copies.
+// Just the copies among those.
+pub fn copies_in(events: [Event]) -> List<Correction> {
+  corrections_in(events.filter(event => event is :copied(_)))
+}
+
+// Just the others.
 pub fn made_in(events: [Event]) -> List<Correction> {
   events.filter_map(event => if event is :made(entry) { entry.correction } else { none })
 }
@@ -75,9 +91,25 @@ pub fn removed_in(events: [Event]) -> List<CorrectionId> {
   events.flat_map(event => if event is :removed(ids) { ids } else { [] })
 }
 
-// Drops these corrections, as if they had never been made.
-pub fn forget(edit events: List<Event>, ids: [CorrectionId]) {
-  events.retain(event => not (event is :made(entry) and ids.has(entry.correction.id)))
+// Whether taking back one of these corrections would change what the event does.
+pub fn Event.involves(self, ids: [CorrectionId]) -> Bool {
+  match self {
+    :made(entry) => ids.has(entry.correction.id)
+    :copied(copies) => copies.any(entry => entry.goes_with(ids))
+    :removed(_) => false
+  }
+}
+
+// The events as they'd be if these corrections had never been made, or copied back in.
+pub fn forgetting(events: [Event], ids: [CorrectionId]) -> List<Event> {
+  events.filter_map(event => event.forgetting(ids))
+}
+
+fn Event.forgetting(self, ids: [CorrectionId]) -> Event? {
+  if not @involves(ids) { return self }
+  :copied(copies) = self else return none
+  left = copies.filter(entry => not entry.goes_with(ids))
+  if left.is_empty() { none } else { :copied(left) }
 }
 
 // Adds a copying, without the copies that could never be in force. `earlier` has all that could be
@@ -92,12 +124,15 @@ pub fn add_copies(
   if not left.is_empty() { events.push(:copied(left)) }
 }
 
-// Whether a copy contradicts something that's in force after these events, whatever is taken back.
+// Whether a copy contradicts something that's in force after these events, whatever is taken back,
+// unless that takes the copy too.
 fn Entry.is_shut_out(self, earlier: [Correction], is_certain: Bool, events: [Event]) -> Bool {
   var rivals = earlier.filter(held => not @spares(held))
   var is_out = is_certain and not rivals.is_empty()
   for event in events {
     match event {
+      :made(entry) if @originals.has(entry.correction.id) and not @spares(entry.correction) =>
+        is_out = true
       :made(entry) => is_out = is_out and rivals.all(held => entry.spares(held))
       :copied(copies) => is_out = is_out or copies.any(entry => entry.stands_in_for(self))
       :removed(ids) => is_out = is_out and not rivals.any(held => ids.has(held.id))
@@ -112,7 +147,9 @@ fn Entry.is_shut_out(self, earlier: [Correction], is_certain: Bool, events: [Eve
 // Whether this copy keeps a later one out if it gets in, and whatever keeps it out would keep that
 // one out too.
 fn Entry.stands_in_for(self, later: Entry) -> Bool {
-  @correction.is_same_choice(later.correction) and @too_close.all(id => later.too_close.has(id))
+  @correction.is_same_choice(later.correction)
+    and @too_close.all(id => later.too_close.has(id))
+    and @originals.all(id => later.originals.has(id))
 }
 
 // Removes corrections that aren't listed. Those that came before a copying had a say in it, so they
@@ -124,6 +161,7 @@ pub fn remove(
   listed: [CorrectionId],
   take ids: Set<CorrectionId>,
 ) -> Set<CorrectionId> {
+  if ids.is_empty() { return ids }
   var later = List<Event>()
   while events.pop() is some(event) {
     if event is :made(entry) and not ids.has(entry.correction.id) {

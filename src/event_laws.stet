@@ -8,7 +8,9 @@ pub spec fn Event.leaves(self, in_force: [Correction], absent: [CorrectionId]) -
     :made(entry) if absent.has(entry.correction.id) => in_force
     :made(entry) => in_force.filter(held => entry.spares(held)) + [entry.correction]
     :copied(copies) => copies
-        .filter(entry => every held in in_force { entry.spares(held) })
+        .filter(
+          entry => not entry.goes_with(absent) and every held in in_force { entry.spares(held) }
+        )
         .map(entry => entry.correction)
       + in_force
     :removed(ids) => in_force.filter(held => not ids.has(held.id))

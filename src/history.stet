@@ -86,7 +86,7 @@ fn History.in_force(self) -> List<Correction> {
   claim result == @without([])
 
   flurry = @flurry else return @ledger.in_force()
-  replay(@ledger.in_force(flurry.taken_back), flurry.events(), [])
+  replay(@ledger.in_force(flurry.taken_back), flurry.events(), flurry.taken_back)
 }
 
 fn Flurry.events(self) -> List<Event> { [Event.made(@entry)] + @since }
@@ -191,7 +191,8 @@ pub fn History.record(
   if @flurry is some(flurry)
       and continues_flurry(curve, options, flurry.entry.correction, adjustment) {
     correction.id = flurry.entry.correction.id
-    since = flurry.since.map(event => rejudged(curve, options, correction, event))
+    listed = @ledger.listed() + [correction]
+    since = flurry.since.map(event => rejudged(curve, options, correction, listed, event))
     gained = flurry.gained
   } else {
     @end_flurry()
@@ -235,6 +236,9 @@ fn History.end_flurry(edit self) {
   claim was.ends_as(@ledger) and @keeps_only_from(was)
 
   flurry = @flurry.take() else return
+
+  // It retires any copy that's the same choice, and taking it back would take that too.
+  @ledger.add(:removed(@ledger.copies_of(flurry.entry.correction)))
   for event in flurry.events() { @ledger.add(event) }
   @ledger.forget(flurry.taken_back)
   if flurry.overfills { @make_oldest_final(1) }
@@ -258,9 +262,13 @@ pub fn History.put_first(
     if @has_id(id) { was.has_id(id) or copies.any(held => held.id == id) }
   }
 
-  kept = @kept()
-  entries = copies.map(held => judged(curve, options, kept, held))
-  gained = let_in(entries, @corrections)
+  (kept, listed) = (@kept(), @listed())
+  entries = copies.map(held => Entry {
+    ..judged(curve, options, kept, held),
+    originals: originals(listed, held),
+  })
+
+  gained = let_in(entries, @corrections, [])
   if edit @flurry is some(flurry) {
     // The flurry may yet move onto any of the earlier ones.
     event.add_copies(edit flurry.since, @ledger.kept() + [flurry.entry.correction], false, entries)
@@ -293,7 +301,7 @@ pub fn History.take_back(edit self, id: CorrectionId) -> List<Correction> {
 
   // Taking one back makes room on the list, but not for one that has left it.
   @make_pushed_off_final()
-  @ledger.forget([id])
+  @forget([id])
   before = replace(edit @corrections, @in_force())
   came_back = lacking(@corrections, before)
   if edit @flurry is some(flurry) and not flurry.since.is_empty() {
@@ -359,13 +367,19 @@ fn History.make_final(edit self, final: Correction) {
 
 // Of those that the flurry has taken back, the chosen ones stay so, wherever it ends up.
 fn History.give_up(edit self, is_chosen: pure fn(Correction) -> Bool) {
-  edit flurry = @flurry else return
+  flurry = @flurry else return
   ids = @ledger.listed()
     .filter(is_chosen)
     .map(held => held.id)
     .filter(id => flurry.taken_back.has(id))
-  flurry.taken_back.retain(id => not ids.has(id))
+  @forget(ids)
+}
+
+fn History.forget(edit self, ids: [CorrectionId]) {
   @ledger.forget(ids)
+  edit flurry = @flurry else return
+  flurry.taken_back.retain(id => not ids.has(id))
+  flurry.since = event.forgetting(flurry.since, ids)
 }
 
 // A sudden change of condition, as in a tunnel, starts a new correction. The pause is measured in
@@ -406,13 +420,24 @@ fn judged(curve: Curve, options: Options, earlier: [Correction], correction: Cor
 }
 
 // Judges the copies that have come during a flurry against where it has moved to.
-fn rejudged(curve: Curve, options: Options, moved: Correction, event: Event) -> Event {
+fn rejudged(
+  curve: Curve,
+  options: Options,
+  moved: Correction,
+  listed: [Correction],
+  event: Event,
+) -> Event {
   :copied(copies) = event else return event
   :copied(copies.map(entry => Entry {
-    ..entry,
+    correction: entry.correction,
+    originals: originals(listed, entry.correction),
     too_close: entry.too_close.filter(id => id != moved.id)
       + judged(curve, options, [moved], entry.correction).too_close,
   }))
+}
+
+fn originals(listed: [Correction], held: Correction) -> List<CorrectionId> {
+  listed.filter(own => own.is_same_choice(held)).map(own => own.id)
 }
 
 fn is_too_close(curve: Curve, options: Options, older: Correction, newer: Correction) -> Bool {

@@ -56,7 +56,12 @@ pub spec fn History.retires(self, newer: CorrectionId, older: Correction) -> Boo
 pub spec fn History.without(self, gone: [CorrectionId]) -> [Correction] {
   flurry = @flurry else return @ledger.without(gone)
   absent = gone + flurry.taken_back
-  event.after(@ledger.without(absent), flurry.events(), absent)
+  copies = @ledger.copies_of(flurry.entry.correction)
+  event.after(
+    @ledger.without(absent).filter(held => not copies.has(held.id)),
+    flurry.events(),
+    absent,
+  )
 }
 
 // Whether these ids leave out every correction that's final, or that the flurry has pushed off the

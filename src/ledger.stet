@@ -3,8 +3,8 @@
 part ledger_laws
 
 import json { Json }
-import ./correction { Correction, CorrectionId, can_stand_together, have_distinct_ids }
-import ./event { Entry, Event, after, corrections_in, made_in, replay }
+import ./correction { Correction, CorrectionId, can_stand_together, have_distinct_ids, ids_of }
+import ./event { Entry, Event, after, copies_in, corrections_in, made_in, replay }
 
 pub type Ledger {
   // Those that were in force before the first event, oldest first.
@@ -13,6 +13,9 @@ pub type Ledger {
 
   // The corrections among the events that can still be taken back.
   pub readonly listed_ids: List<CorrectionId>,
+
+  // The copies among those that are settled.
+  copy_ids: List<CorrectionId> = [],
 }
 
 pub Ledger is Json
@@ -44,6 +47,12 @@ pub fn Ledger.in_force(self, absent: [CorrectionId] = []) -> List<Correction> {
   replay(@settled, @events, absent)
 }
 
+// The copies that are the same choice as this correction.
+pub fn Ledger.copies_of(self, original: Correction) -> List<CorrectionId> {
+  settled = @settled.filter(held => held.is_same_choice(original) and @copy_ids.has(held.id))
+  (settled + copies_in(@events).filter(held => held.is_same_choice(original))).map(held => held.id)
+}
+
 // Whether the correction that was made with this id contradicts an earlier one.
 pub fn Ledger.contradicts(self, newer: CorrectionId, older: Correction) -> Bool {
   @events.any(
@@ -66,9 +75,9 @@ pub fn Ledger.add(edit self, next: Event) {
   }
 }
 
-// Drops listed corrections, as if they had never been made.
+// Drops listed corrections and their copies, as if they had never been made.
 pub fn Ledger.forget(edit self, ids: [CorrectionId]) {
-  event.forget(edit @events, ids)
+  @events = event.forgetting(@events, ids)
   @make_final(ids)
 }
 
@@ -80,9 +89,12 @@ pub fn Ledger.make_final(edit self, ids: [CorrectionId]) {
 
 // Nothing can change what happened before the first listed correction, so only its result is kept.
 pub fn Ledger.settle(edit self) {
-  count = @events.find_where(event => event is :made(entry) and @is_listed(entry.correction.id))
-    else @events.size
-  for event in @events[..count] { event.apply(edit @settled, []) }
+  count = @events.find_where(event => event.involves(@listed_ids)) else @events.size
+  if count == 0 { return }
+  @settled = replay(@settled, @events[..count], [])
+  left = ids_of(@settled)
+  @copy_ids =
+    (@copy_ids + copies_in(@events[..count]).map(held => held.id)).filter(id => left.has(id))
   @events.remove_range(0, count)
 }
 

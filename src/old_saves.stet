@@ -9,7 +9,7 @@ pub History is Json {
     HistoryV2 { corrections, ledger, flurry } = take old
     History {
       corrections,
-      ledger: ledger.as_events(),
+      ledger: ledger.as_events(flurry?.correction, corrections),
       flurry: flurry.map(under_way => Flurry {
         entry: Entry { correction: under_way.correction, too_close: under_way.contradicted },
         taken_back: under_way.taken_back,
@@ -19,15 +19,24 @@ pub History is Json {
   }
 }
 
-fn LedgerV2.as_events(self) -> Ledger {
+// A copy that its own listed original keeps out could never return, so it's left out. Those saves
+// don't say which are copies, but a copy has the higher id.
+fn LedgerV2.as_events(self, latest: Correction?, in_force: [Correction]) -> Ledger {
   listed_ids = @listings.map(listing => listing.id)
-  first = @kept.find_where(held => listed_ids.has(held.id)) else @kept.size
-  events = @kept[first..].map(correction => Event.made(Entry {
+  var listed = @kept.filter(held => listed_ids.has(held.id))
+  if latest is some(correction) { listed.push(correction) }
+  kept = @kept.filter(
+    held => not listed.any(own => own.is_same_choice(held) and Int(own.id) < Int(held.id))
+      or listed.has(held)
+      or in_force.has(held)
+  )
+  first = kept.find_where(held => listed_ids.has(held.id)) else kept.size
+  events = kept[first..].map(correction => Event.made(Entry {
     correction,
     too_close: @listings.first_where(listing => listing.id == correction.id)?.contradicted else [],
   }))
 
-  Ledger(@kept[..first], events, listed_ids)
+  Ledger(kept[..first], events, listed_ids)
 }
 
 // What was saved before a ledger kept events.

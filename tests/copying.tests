@@ -407,18 +407,21 @@ test "copying costs no correction, and it's all one whether taking back comes be
 
   // These contradict none of the others, and may push them off the list.
   for hour in 0..repeats { _ = learner.choose("video", 100, 20_000, 100h + 1h * hour) }
-  var twin = copy learner
+  var twin = copy learner, taken = List<Correction>()
   _ = learner.copy_context("reading", "video")
   for pick in picks {
     listed = twin.recent("video")
     if listed.is_empty() { break }
-    id = listed[Int(pick) % listed.size].id
-    _ = learner.take_back("video", id)
-    _ = twin.take_back("video", id)
+    target = listed[Int(pick) % listed.size]
+    _ = learner.take_back("video", target.id)
+    _ = twin.take_back("video", target.id)
+    taken.push(target)
   }
 
+  // Only the later copying brings a choice that's just the same as one that was taken back.
   left = copy twin.corrections("video")
   copies = twin.copy_context("reading", "video")
+    .filter(held => not taken.any(gone => are_copies([held], [gone])))
   expect learner.corrections("video") == copies + left
   expect learner.recent("video") == twin.recent("video")
 }

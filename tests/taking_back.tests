@@ -355,7 +355,7 @@ test "a damaged list is refused" {
     (`"overfills":false`, `"overfills":true`),
     (`"taken_back":[]`, `"taken_back":[1]`),
     (`"taken_back":[]`, `"taken_back":[9]`),
-    (`"too_close":[]},"taken_back"`, `"too_close":[5]},"taken_back"`),
+    (`[],"originals":[]},"taken_back"`, `[5],"originals":[]},"taken_back"`),
 
     // X no longer retires A, or it's retired itself.
     (`"condition":5,"setting":8`, `"condition":4,"setting":8`),
