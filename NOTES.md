@@ -30,6 +30,7 @@
 - Copying gives the destination a copy of each correction in force in the source, with the same condition, setting and time, and a new id. Copies are final, and both contexts keep their lists.
 - Copying again only adds what those in force leave room for, so it doesn't update a copy that's in force. If one was removed, its original is copied afresh, as a new correction.
 - Taking back takes each copy in that context with the same condition, setting and time, even one that was there before the correction was made, unless it came from a save of an earlier version. A second thought takes those that are there at its flurry's latest adjustment. A copy of where a flurry was before it moved isn't the same choice, and stays.
+- Removing a correction that's in force also removes that context's other copies of the same choice, none of which is in force.
 - A flurry that's under way at a copying comes before it, wherever it ends up. A copy that's kept out stays out when what kept it out is later retired or removed.
 - An adjustment's report compares with how things stood before its flurry, as if any copies had been there already. Those include each that a copying or a taking back has put in force during the flurry. A correction that comes back and is retired at once isn't reported.
 - A load onto a narrower range removes the retired corrections that are outside it, oldest first. A save from before corrections could be taken back lists nothing, but its flurry goes on, and is listed from its next adjustment.

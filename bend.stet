@@ -245,9 +245,13 @@ pub fn Learner.remove(edit self, context: Str, id: CorrectionId) -> Bool {
   claim not @remembers(context, id) and @differs_only_in(context, old self)
 
   edit history = @histories.get(context) else return false
-  was_in_force = history.corrections.any(held => held.id == id)
+  removed = history.corrections.first_where(held => held.id == id)
+  was_in_force = removed is not none
   proof correction.an_id_picks_out_one(history.corrections, id)
-  gone = Set.of([id])
+
+  // Taking another back could otherwise put a copy of it in force.
+  var gone = Set.of([id])
+  if removed is some(held) { gone.extend(history.copies_of(held)) }
   proof filter_same(history.corrections, held => not gone.has(held.id), held => held.id != id)
   history.remove(gone)
   proof none_in_force_means_none_kept(history)

@@ -4,7 +4,7 @@ part copy_laws, history_laws, old_saves, replay_laws
 
 import json { Json }
 import ./correction {
-  Correction, CorrectionId, are_consistent, have_distinct_ids, ids_of, repeat_an_id,
+  Correction, CorrectionId, are_consistent, have_distinct_ids, ids_of, repeat_an_id, same_choices,
 }
 import ./curve { Curve, Limits, Percent }
 import ./event { Entry, Event, corrections_in, let_in, made_in, replay }
@@ -108,6 +108,12 @@ pub fn History.kept(self) -> List<Correction> {
 
   flurry = @flurry else return @ledger.kept()
   @ledger.kept() + corrections_in(flurry.events())
+}
+
+// The copies that are the same choice as this correction.
+pub fn History.copies_of(self, original: Correction) -> List<CorrectionId> {
+  flurry = @flurry else return @ledger.copies_of(original)
+  @ledger.copies_of(original) + same_choices(corrections_in(flurry.since), original)
 }
 
 pub fn History.ids(self) -> List<CorrectionId> {
@@ -265,7 +271,7 @@ pub fn History.put_first(
   (kept, listed) = (@kept(), @listed())
   entries = copies.map(held => Entry {
     ..judged(curve, options, kept, held),
-    originals: originals(listed, held),
+    originals: same_choices(listed, held),
   })
 
   gained = let_in(entries, @corrections, [])
@@ -430,14 +436,10 @@ fn rejudged(
   :copied(copies) = event else return event
   :copied(copies.map(entry => Entry {
     correction: entry.correction,
-    originals: originals(listed, entry.correction),
+    originals: same_choices(listed, entry.correction),
     too_close: entry.too_close.filter(id => id != moved.id)
       + judged(curve, options, [moved], entry.correction).too_close,
   }))
-}
-
-fn originals(listed: [Correction], held: Correction) -> List<CorrectionId> {
-  listed.filter(own => own.is_same_choice(held)).map(own => own.id)
 }
 
 fn is_too_close(curve: Curve, options: Options, older: Correction, newer: Correction) -> Bool {

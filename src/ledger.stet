@@ -3,7 +3,9 @@
 part ledger_laws
 
 import json { Json }
-import ./correction { Correction, CorrectionId, can_stand_together, have_distinct_ids, ids_of }
+import ./correction {
+  Correction, CorrectionId, can_stand_together, have_distinct_ids, ids_of, same_choices,
+}
 import ./event { Entry, Event, after, copies_in, corrections_in, made_in, replay }
 
 pub type Ledger {
@@ -49,8 +51,8 @@ pub fn Ledger.in_force(self, absent: [CorrectionId] = []) -> List<Correction> {
 
 // The copies that are the same choice as this correction.
 pub fn Ledger.copies_of(self, original: Correction) -> List<CorrectionId> {
-  settled = @settled.filter(held => held.is_same_choice(original) and @copy_ids.has(held.id))
-  (settled + copies_in(@events).filter(held => held.is_same_choice(original))).map(held => held.id)
+  same_choices(@settled, original).filter(id => @copy_ids.has(id))
+    + same_choices(copies_in(@events), original)
 }
 
 // Whether the correction that was made with this id contradicts an earlier one.

@@ -327,6 +327,17 @@ test "a copy that was there before the same choice was made goes with it too" {
   expect learner.corrections("video") == [a2, b2]
 }
 
+test "what's removed doesn't come back as an earlier copy of the same choice" {
+  var learner = phone()
+  (a, b, c) = learner.teach()
+  v = learner.choose("video", 50, 50, 1h)
+  expect are_copies(learner.copy_context("reading", "video"), [a, c])
+  _ = learner.choose("video", 25, 50, 2h)
+  again = learner.copy_context("reading", "video")
+  expect are_copies(again, [b]) and learner.remove("video", again[0].id)
+  expect learner.take_back("video", v.id).is_empty()
+}
+
 test "copies aren't judged against each other, after a load with another tolerance" {
   var exact = phone(Options { tolerance_percent: 0 }), learner = phone()
   close = [exact.choose("reading", 30, 100, 0h), exact.choose("reading", 50, 102, 1h)]

@@ -187,8 +187,9 @@ fn Model.remove(self, edit log: Log, target: Entry) {
   }
 
   log.finals.push(target)
-  log.events.push(:removed(target))
-  log.gained.retain(held => held != target)
+  gone = [target] + if @in_force(log).has(target) { log.copies_of([target]) } else { [] }
+  log.events.extend(gone.map(entry => Event.removed(entry)))
+  log.gained.retain(held => not gone.has(held))
 
   // If the flurry has taken one back that now can't return, it stays taken back.
   for doubted in copy log.doubted {
