@@ -100,16 +100,26 @@ pub fn Event.involves(self, ids: [CorrectionId]) -> Bool {
   }
 }
 
-// The events as they'd be if these corrections had never been made, or copied back in.
-pub fn forgetting(events: [Event], ids: [CorrectionId]) -> List<Event> {
-  events.filter_map(event => event.forgetting(ids))
-}
-
-fn Event.forgetting(self, ids: [CorrectionId]) -> Event? {
-  if not @involves(ids) { return self }
-  :copied(copies) = self else return none
-  left = copies.filter(entry => not entry.goes_with(ids))
-  if left.is_empty() { none } else { :copied(left) }
+// Drops these corrections and their copies, as if they had never been made. Other copies may then
+// be sure to stay out, so each is added afresh.
+pub fn forget(
+  edit events: List<Event>,
+  earlier: [Correction],
+  is_certain: Bool,
+  ids: [CorrectionId],
+) {
+  if ids.is_empty() { return }
+  for event in replace(edit events, []) {
+    match event {
+      :copied(copies) => add_copies(
+        edit events,
+        earlier,
+        is_certain,
+        copies.filter(entry => not entry.goes_with(ids)),
+      )
+      else => if not event.involves(ids) { events.push(event) }
+    }
+  }
 }
 
 // Adds a copying, without the copies that could never be in force. `earlier` has all that could be
@@ -131,14 +141,19 @@ fn Entry.is_shut_out(self, earlier: [Correction], is_certain: Bool, events: [Eve
   var is_out = is_certain and not rivals.is_empty()
   for event in events {
     match event {
-      :made(entry) if @originals.has(entry.correction.id) and not @spares(entry.correction) =>
-        is_out = true
-      :made(entry) => is_out = is_out and rivals.all(held => entry.spares(held))
-      :copied(copies) => is_out = is_out or copies.any(entry => entry.stands_in_for(self))
+      :made(entry) => {
+        is_out = is_out and rivals.all(held => entry.spares(held))
+        if @spares(entry.correction) { continue }
+        is_out = is_out or @originals.has(entry.correction.id)
+        rivals.push(entry.correction)
+      }
+      :copied(copies) => for entry in copies {
+        if @spares(entry.correction) { continue }
+        is_out = is_out or entry.stands_in_for(self)
+        rivals.push(entry.correction)
+      }
       :removed(ids) => is_out = is_out and not rivals.any(held => ids.has(held.id))
     }
-
-    rivals.extend(event.corrections().filter(held => not @spares(held)))
   }
 
   is_out
@@ -152,9 +167,10 @@ fn Entry.stands_in_for(self, later: Entry) -> Bool {
     and @originals.all(id => later.originals.has(id))
 }
 
-// Removes corrections that aren't listed. Those that came before a copying had a say in it, so they
-// stay among the events. The others go, along with what they retired. This returns the ids that are
-// left to remove from `earlier`, which is all that could be in force before the first event.
+// Removes corrections that aren't listed, along with what they retired. The removal moves back
+// through the events, and only has to be kept if it meets a copying in which one of them had a say.
+// This returns the ids that are left to remove from `earlier`, which has all that could be in force
+// before the first event.
 pub fn remove(
   edit events: List<Event>,
   earlier: [Correction],
@@ -162,49 +178,42 @@ pub fn remove(
   take ids: Set<CorrectionId>,
 ) -> Set<CorrectionId> {
   if ids.is_empty() { return ids }
-  var later = List<Event>()
+  var before = earlier + corrections_in(events), later = List<Event>()
   while events.pop() is some(event) {
-    if event is :made(entry) and not ids.has(entry.correction.id) {
-      later.insert(0, event)
-      continue
-    }
+    before.truncate(before.size - event.corrections().size)
+    match event {
+      :made(entry) if ids.has(entry.correction.id) => {
+        retired = before.filter(held => not entry.spares(held)).map(held => held.id)
+        if retired.any(id => listed.has(id)) {
+          events.push(event)
+          break
+        }
 
-    before = earlier + corrections_in(events)
-    if event.remains(before, listed, edit ids) is some(rest) {
-      events.push(rest)
-      still_held = (before + rest.corrections()).map(held => held.id).filter(id => ids.has(id))
-      if not still_held.is_empty() { events.push(:removed(still_held)) }
-      events.append(later)
-      return Set()
+        ids.extend(retired)
+      }
+      :made(_) => later.push(event)
+      :copied(copies) => {
+        left = copies.filter(entry => not ids.has(entry.correction.id))
+        if before.any(held => ids.has(held.id) and not left.all(entry => entry.spares(held))) {
+          events.push(:copied(left))
+          break
+        }
+
+        if not left.is_empty() { later.push(:copied(left)) }
+      }
+      :removed(more) => ids.extend(more)
     }
   }
 
-  events = later
-  ids
-}
-
-// What has to stay of an event that comes just before a removal. If nothing does, all that it put
-// out of force is added to the removal.
-fn Event.remains(
-  self,
-  before: [Correction],
-  listed: [CorrectionId],
-  edit ids: Set<CorrectionId>,
-) -> Event? {
-  match self {
-    :made(entry) => {
-      retired = before.filter(held => not entry.spares(held)).map(held => held.id)
-      if retired.any(id => listed.has(id)) { return self }
-      ids.extend(retired)
-    }
-    :copied(copies) => {
-      left = copies.filter(entry => not ids.has(entry.correction.id))
-      if not left.is_empty() { return :copied(left) }
-    }
-    :removed(more) => ids.extend(more)
+  is_through = events.is_empty()
+  if not is_through {
+    events.push(
+      :removed((earlier + corrections_in(events)).map(held => held.id).filter(id => ids.has(id)))
+    )
   }
 
-  none
+  events.extend(later.reversed())
+  if is_through { ids } else { Set() }
 }
 
 // Whether events that come from outside remove none of these, and each copying fits one curve.

@@ -385,7 +385,7 @@ fn History.forget(edit self, ids: [CorrectionId]) {
   @ledger.forget(ids)
   edit flurry = @flurry else return
   flurry.taken_back.retain(id => not ids.has(id))
-  flurry.since = event.forgetting(flurry.since, ids)
+  event.forget(edit flurry.since, @ledger.kept() + [flurry.entry.correction], false, ids)
 }
 
 // A sudden change of condition, as in a tunnel, starts a new correction. The pause is measured in

@@ -79,7 +79,7 @@ pub fn Ledger.add(edit self, next: Event) {
 
 // Drops listed corrections and their copies, as if they had never been made.
 pub fn Ledger.forget(edit self, ids: [CorrectionId]) {
-  @events = event.forgetting(@events, ids)
+  event.forget(edit @events, @settled, true, ids)
   @make_final(ids)
 }
 

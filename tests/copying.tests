@@ -338,6 +338,34 @@ test "what's removed doesn't come back as an earlier copy of the same choice" {
   expect learner.take_back("video", v.id).is_empty()
 }
 
+test "a correction or a copy that's undone leaves nothing more in the save" {
+  var learner = phone()
+  _ = learner.teach()
+  _ = learner.choose("video", 20, 300, 1h)
+  _ = learner.copy_context("reading", "video")
+  undoing = each(0, 1, 2)
+  var sizes = List<Int>()
+  for hour in 2..30 {
+    if undoing == 0 {
+      copies = learner.corrections("video")[..2]
+      expect learner.remove("video", copies[hour % 2].id)
+      expect learner.copy_context("reading", "video").size == 1
+    } else {
+      own = learner.choose("video", 61, if undoing == 1 { 1000 } else { 5000 }, 1h * hour)
+      _ = learner.copy_context("reading", "video")
+      if undoing == 1 {
+        _ = learner.take_back("video", own.id)
+      } else {
+        _ = learner.remove("video", own.id)
+      }
+    }
+
+    sizes.push(learner.save().count(`"condition"`))
+  }
+
+  expect sizes.all(size => size == sizes[0])
+}
+
 test "copies aren't judged against each other, after a load with another tolerance" {
   var exact = phone(Options { tolerance_percent: 0 }), learner = phone()
   close = [exact.choose("reading", 30, 100, 0h), exact.choose("reading", 50, 102, 1h)]
