@@ -93,12 +93,11 @@ fn Flurry.events(self) -> List<Event> { [Event.made(@entry)] + @since }
 
 // What an adjustment's outcome compares with: those in force before the flurry, and the copies that
 // have come since, if they'd be in force without it or have been put in force during it.
-fn History.before_flurry(self) -> List<Correction> {
-  flurry = @flurry else return @corrections
-  without_it = replay(@ledger.in_force(), flurry.since, [])
-  if flurry.gained.is_empty() { return without_it }
-  copies = corrections_in(flurry.since.reversed())
-  (copy_ids, counted) = (ids_of(copies), ids_of(without_it).union(Set.of(flurry.gained)))
+fn Flurry.baseline(self, earlier: [Correction]) -> List<Correction> {
+  without_it = replay(earlier, @since, [])
+  if @since.is_empty() { return without_it }
+  copies = corrections_in(@since.reversed())
+  (copy_ids, counted) = (ids_of(copies), ids_of(without_it).union(Set.of(@gained)))
   copies.filter(held => counted.has(held.id)) + without_it.filter(held => not copy_ids.has(held.id))
 }
 
@@ -206,7 +205,7 @@ pub fn History.record(
 
   listed = @ledger.listed()
   taken_back = second_thoughts(curve, options, listed, correction)
-  @flurry = Flurry {
+  flurry = Flurry {
     entry: judged(curve, options, @ledger.kept(), correction),
     taken_back: taken_back.map(held => held.id),
     overfills: taken_back.is_empty() and listed.size == most_listed,
@@ -214,8 +213,12 @@ pub fn History.record(
     gained,
   }
 
-  @corrections = @in_force()
-  before = @before_flurry()
+  // Most of the time goes on replaying the ledger, so that's only done where it has to be.
+  earlier = if @flurry is none { @corrections } else { @ledger.in_force() }
+  left = if taken_back.is_empty() { earlier } else { @ledger.in_force(flurry.taken_back) }
+  before = flurry.baseline(earlier)
+  @corrections = replay(left, flurry.events(), flurry.taken_back)
+  @flurry = flurry
   retired = lacking(before, @corrections)
   came_back = lacking(@corrections, before + [correction])
   Outcome { correction, retired, taken_back, came_back }
