@@ -38,7 +38,7 @@
 - Corrections don't expire with age.
 - The curve may be level, so equal settings at different conditions don't contradict each other.
 - A correction bends the default, and not the curve that's been learned so far, so turning it up may lower a nearby setting.
-- Settings are rounded to the nearest step. A half goes up in the default, but may go either way within a bend.
+- The default is rounded to the nearest step, and a half goes up. Within a bend, a half may go either way.
 - A reach, the tolerance and the gap include their two ends. Merging and retiring compare the default's exact settings, before rounding. A correction may also reach a condition whose default is less than 1/32,768 of a step beyond its ends, but a condition beyond every exact reach gets the default.
 - An explanation names the nearest corrections that reach the condition, even where the setting comes out equal to the default. One that spares a bend from giving way is named beyond its reach.
 - A load keeps the saved ids, which may be in any order. An id from before the load may then stand for one of the loaded corrections.

@@ -67,7 +67,11 @@ The default's *rise* is its last setting minus its first. To change a number bel
 
 **A second thought is only a guess that the earlier choice was a mistake.** If both choices were meant, the earlier one is still gone for good, and what it had retired returns. And if the later one was the mistake, as when someone shows a photo five minutes after a real correction, taking it back doesn't revive the earlier one. If that won't do for your app, turn the grace period off and offer `take_back`.
 
-A lookup or an adjustment takes time in proportion to the context's corrections, which for an adjustment includes the retired ones that could return, and the tolerance keeps those few. In one trial, 20,000 corrections between 0 and 100,000 lux left 84, and a lookup took 0.2 µs. In another, an adjustment among 99 took 10 µs. A load takes time in proportion to the square of that number: with no tolerance, 20,000 in one context took 0.2 s. Copying takes time in proportion to the two contexts' numbers multiplied: 100 into 100 took 0.1 ms, and 20,000 into 20,000 took 4 s.
+**A very steep bend can miss the nearest step.** Bends are worked out in 65,536ths of a step, and a steep one magnifies that rounding. If a correction moves the setting by n times its reach, its bend may be off by (n + 3) / 32,000 of a step before it's rounded to a step. That takes a default that hardly rises: with (0, 30000) and (100000, 30010) and a reach of 1%, choosing 0 at 99,866 makes n about 300,000, and 100,000 gives 4,025 where the nearest step is 4,021. Where two bends overlap, the rounding may also move an end of the overlap past a condition whose default is within 1/32,768 of a step of that end. The miss can then be larger, but the setting stays between the two that were chosen. A correction's own condition is always exact.
+
+**A save has no checksum.** If a value in it is edited, and the result still makes sense, it loads unnoticed. If it's a retired correction's, that only shows when the correction returns.
+
+A lookup or an adjustment takes time in proportion to the context's corrections, which for an adjustment includes the retired ones that could return, and the tolerance keeps those few. In one trial, 20,000 corrections between 0 and 100,000 lux left 84, and a lookup took 0.2 µs. In another, an adjustment among 99 took 10 µs. Both also slow in proportion to the default's points: with 65,536 of them, a lookup took 0.1 ms, and an explanation up to 10 ms. A load takes time in proportion to the square of that number: with no tolerance, 20,000 in one context took 0.2 s. Copying takes time in proportion to the two contexts' numbers multiplied: 100 into 100 took 0.1 ms, and 20,000 into 20,000 took 4 s.
 
 ## What's proved
 For every default and all options, even after a `load`. The claims are in bend.stet and proved.stet, and those about the default are in src/curve.stet.
@@ -116,6 +120,7 @@ The claims on flurries and retiring use the default's exact settings, and so doe
 ## What's only tested
 All but the last four of these are tried on drawn defaults, which may be bent or level in places, with drawn ranges and options. Those defaults are small, with at most six points and a rise of 200.
 - The exact shape of a bend and of an overlap, and that bends that clash meet halfway. These are compared with a plain model in tests/model.tests.
+- How far a lone bend can miss the nearest step.
 - The curve makes no jump, within a bend or across an overlap.
 - `contexts()` is sorted.
 - Taking back still gives what the others alone would have after removals, copying and loads, and a load onto a narrower range treats the retired corrections outside it as removed. These are compared with the model too. NOTES.md has one exception, for a copy into a context whose list has overflowed.

@@ -79,3 +79,43 @@ test "the curve skips no step, where conditions are fine enough to tell" (
   learner = taught(curve, tuning, choices)
   expect not has_jump(learner, drawn.condition_at(curve, -16), drawn.condition_at(curve, 112))
 }
+
+type Rise = Int where 1 <= it <= 20
+type Reach = Int where 1 <= it <= 15
+type Lux = Int where 0 <= it <= 100_000
+
+// How far a lone bend is from its exact height at a condition, and how far README.md allows.
+fn miss(rise: Rise, reach_percent: Reach, lux: Lux, chosen: u16, probe: Lux) -> (F64, F64) {
+  curve = Curve([(0, 30_000), (100_000, 30_000 + rise)], 0, 65_535)
+  var learner = Learner(curve, Options { reach_percent })
+  _ = learner.adjust("", lux, chosen, Moment.epoch())
+  [from, here] = [lux, probe].map(at => 30_000.0 + F64(rise * at) / 100_000.0) else panic("two")
+  (to, reach) = (F64(chosen), F64(rise * reach_percent) / 100.0)
+  edge = if here < from {
+    max(min(from, to) - reach, 0.0)
+  } else {
+    min(max(from, to) + reach, 65_535.0)
+  }
+
+  exact = here + (to - from) * max(0.0, (edge - here) / (edge - from))
+  (
+    (F64(learner.setting("", probe)) - exact).abs(),
+    0.5 + ((to - from).abs() / reach + 3.0) / 32_000.0,
+  )
+}
+
+test "a steep bend on a default that hardly rises misses the nearest step" {
+  (missed, allowed) = miss(10, 1, 99_866, 0, 100_000)
+  expect missed.to_fixed(2) == "3.65" and allowed.to_fixed(1) == "9.9"
+}
+
+test "a bend misses by no more than README.md says" (
+  rise: Rise,
+  reach: Reach,
+  lux: Lux,
+  chosen: u16,
+  offset: i16,
+) {
+  (missed, allowed) = miss(rise, reach, lux, chosen, (lux + offset * reach / 30).clamp(0, 100_000))
+  expect missed <= allowed
+}
