@@ -12,9 +12,8 @@ import json
 import ./src/bump
 import ./src/correction
 import ./src/curve
-import ./src/history { History, none_in_force_means_none_kept, those_in_force_can_stand_together }
+import ./src/history { Flurry, History, what_a_history_has }
 import ./src/ids
-import ./src/ledger { Ledger }
 import ./src/options
 import ./src/rules
 import ./src/saved { Saved }
@@ -61,7 +60,7 @@ pub type Learner {
   last_id: Int,
 }
   claim every _, history in @histories { history.is_sound(@default_curve.limits) }
-  claim every _, history in @histories { not history.corrections.is_empty() }
+  claim every _, history in @histories { not history.is_blank() }
   claim @last_id >= 0 and ids.are_unique(@histories) and ids.are_up_to(@histories, @last_id)
   // Only a load can bring back a correction that's been dropped.
   claim every method except [load] { @revives_nothing_since(old self) }
@@ -105,55 +104,43 @@ pub fn Learner.adjust(edit self, context: Str, condition: Int, setting: Int, at:
     fails OutOfRange {
   claim succeeds == (@default_curve.limits.lowest <= setting <= @default_curve.limits.highest)
   claim if succeeds { @setting(context, condition) == setting } else { identical(self, old self) }
-  claim @differs_only_in(context, old self)
+  claim @differs_only_in(context, old self) and if succeeds { @has_given(result.correction.id) }
 
   // No other correction is lost unless it's reported, or was only back because the flurry strayed.
-  // None is retired without cause.
+  // None is retired without cause, which for a copy may be that it's been put out.
   claim if succeeds {
     every older in (old self).corrections(context) {
       @corrections(context).has(older)
         or result.retired.has(older)
         or older.id == result.correction.id
-        or ((old self).flurry_to_join(context, condition, at) is some(joined)
-          and not joined.before.without([]).has(older))
+        or ((old self).flurry_to_join(context, condition, at) is not none
+          and @flurry(context) is some(now)
+          and not now.counts(@history(context).ledger.without([]), older))
     }
   }
 
   claim if succeeds {
     every older in result.retired {
       rules.clash(@default_curve, @options, older, result.correction)
+        or @history(context).is_undecided(older)
     }
   }
 
   // It either goes on with the flurry that's under way, or starts one with an id that's new.
   claim if succeeds {
-    @flurry(context) is some(now)
+    result.correction == Correction { id: result.correction.id, condition, setting, at }
       and if (old self).flurry_to_join(context, condition, at) is some(joined) {
-        identical(now.before, joined.before) and now.correction.id == joined.correction.id
+        result.correction.id == joined.entry.correction.id
       } else {
-        (old self).history(context).ends_as(now.before)
-          and Int(now.correction.id) == old @last_id + 1
+        Int(result.correction.id) == old @last_id + 1
       }
   }
 
+  // What's kept depends only on what came before the flurry, on any copying since, and on where it
+  // has got to.
   claim if succeeds {
     @history(context).is_adjusted_from((old self).history(context), @default_curve, @options)
-  }
-
-  // What's kept depends only on what came before the flurry, and on where it has got to.
-  claim if succeeds {
-    @flurry(context) is some(now)
-      and now.correction == Correction { id: now.correction.id, condition, setting, at }
-      and result.correction == now.correction
-      and now.taken_back == result.taken_back.map(held => held.id)
-      and history.follows_from(
-        result,
-        @default_curve,
-        @options,
-        now.before,
-        @corrections(context),
-        @listed(context),
-      )
+      and @history(context).follows_from(result, @default_curve, @options)
   }
 
   limits = @default_curve.limits
@@ -183,11 +170,12 @@ pub fn Learner.recent(self, context: Str) -> List<Correction> {
 pub fn Learner.contexts(self) -> List<Text> {
   claim every context: Text { result.has(context) == not @corrections(context).is_empty() }
 
-  @histories.keys().sorted()
+  @histories.keys().filter(context => not @corrections(context).is_empty()).sorted()
 }
 
-// Takes back one of a context's recent corrections for good. Those that it retired come back,
-// unless a later one contradicts them too, and this returns them, oldest first.
+// Takes back one of a context's recent corrections for good, along with any copy of it there. That
+// leaves what the others and the copyings alone would have. It returns those that this puts in
+// force, oldest first.
 pub fn Learner.take_back(edit self, context: Str, id: CorrectionId) -> List<Correction>
     fails NotListed {
   claim succeeds == (old self).listed(context).any(held => held.id == id)
@@ -201,21 +189,22 @@ pub fn Learner.take_back(edit self, context: Str, id: CorrectionId) -> List<Corr
       and @listed(context) == (old self).listed(context).filter(held => held.id != id)
   }
 
-  // It retires nothing, and ends no flurry but its own.
+  // It costs nothing but a copy, and ends no flurry but its own.
   claim every held in (old self).corrections(context) {
-    held.id == id or @corrections(context).has(held)
+    held.id == id
+      or @corrections(context).has(held)
+      or (old self).history(context).is_undecided(held)
   }
 
   claim if succeeds {
-    previous = (old self).flurry(context)?.correction
-    @flurry(context)?.correction == if previous?.id == id { none } else { previous }
+    previous = (old self).flurry(context)?.entry.correction
+    @flurry(context)?.entry.correction == if previous?.id == id { none } else { previous }
   }
 
   edit history = @histories.get(context) else fail NotListed { id }
   if not history.listed().any(held => held.id == id) { fail NotListed { id } }
   came_back = history.take_back(id)
-  proof none_in_force_means_none_kept(history)
-  if history.corrections.is_empty() { _ = @histories.swap_remove(context) }
+  if history.is_blank() { _ = @histories.swap_remove(context) }
   came_back
 }
 
@@ -225,16 +214,12 @@ pub fn Learner.remove(edit self, context: Str, id: CorrectionId) -> Bool {
   claim result == (old self).corrections(context).any(held => held.id == id)
   claim @corrections(context) == (old self).corrections(context).filter(held => held.id != id)
   claim @corrections(context).size == (old self).corrections(context).size - Int(result)
-  claim if (old self).flurry(context)?.correction.id == id { @flurry(context) is none }
-  claim if (old self).flurry(context) is some(flurry) and flurry.correction.id != id {
-    @flurry(context) is some(now)
-      and now.correction == flurry.correction
-      and now.before.without(flurry.taken_back)
-        == flurry.before.without(flurry.taken_back).filter(held => held.id != id)
-      and (every held in flurry.before.without([]) {
-        held.id == id or now.before.without([]).has(held)
-      })
-      and every other in now.taken_back { flurry.taken_back.has(other) }
+  claim if (old self).flurry(context)?.entry.correction.id == id { @flurry(context) is none }
+  claim if (old self).flurry(context) is some(flurry) and flurry.entry.correction.id != id {
+    @history(context).goes_on_from((old self).history(context)) and any gone: List<CorrectionId> {
+      (old self).history(context).are_the_same_choice(gone, id)
+        and @history(context).has_the_base_of((old self).history(context), gone)
+    }
   }
 
   claim @listed(context) == rules.listed_after(
@@ -250,18 +235,19 @@ pub fn Learner.remove(edit self, context: Str, id: CorrectionId) -> Bool {
   proof correction.an_id_picks_out_one(history.corrections, id)
 
   // Taking another back could otherwise put a copy of it in force.
-  var gone = Set.of([id])
+  var gone: List<CorrectionId> = [id]
   if removed is some(held) { gone.extend(history.copies_of(held)) }
+  proof what_a_history_has(history)
+  prove history.are_the_same_choice(gone, id)
   proof filter_same(history.corrections, held => not gone.has(held.id), held => held.id != id)
   history.remove(gone)
-  proof none_in_force_means_none_kept(history)
-  if history.corrections.is_empty() { _ = @histories.swap_remove(context) }
+  if history.is_blank() { _ = @histories.swap_remove(context) }
   was_in_force
 }
 
 // Gives the destination copies of the corrections in force in the source, and returns those that
 // this puts in force, oldest first. Copies are final, and come before all that the destination had.
-// So one that any of those contradicts is retired from the start.
+// One is kept out if it contradicts a correction that's in force there.
 pub fn Learner.copy_context(edit self, source: Str, destination: Str) -> List<Correction> {
   spec was = (old self).history(destination)
   spec originals = (old self).corrections(source)
@@ -280,7 +266,11 @@ pub fn Learner.copy_context(edit self, source: Str, destination: Str) -> List<Co
 
   if source == destination or @corrections(source).is_empty() { return [] }
   copies = correction.renumbered(@corrections(source), edit @last_id)
-  proof those_in_force_can_stand_together(@history(source))
+  proof what_a_history_has(@history(source))
+  prove every held in copies {
+    @default_curve.limits.has(held.setting) and Int(held.id) > old @last_id
+  }
+
   @histories.get_or_insert(destination, History()).put_first(@default_curve, @options, copies)
 }
 
@@ -324,30 +314,18 @@ internal spec fn Learner.history(self, context: Str) -> History {
 // What `recent` returns.
 internal spec fn Learner.listed(self, context: Str) -> [Correction] { @history(context).on_list() }
 
-// The correction that can still be adjusted, how things stood before it, and what it has taken
-// back.
-internal spec data Flurry { correction: Correction, before: Ledger, taken_back: List<CorrectionId> }
-
-internal spec fn Learner.flurry(self, context: Str) -> Flurry? {
-  history = try @histories.get(context)
-  flurry = try history.flurry
-  Flurry {
-    correction: flurry.entry.correction,
-    before: history.ledger,
-    taken_back: flurry.taken_back,
-  }
-}
+internal spec fn Learner.flurry(self, context: Str) -> Flurry? { @history(context).flurry }
 
 // The flurry that an adjustment at this condition and time would be part of.
 internal spec fn Learner.flurry_to_join(self, context: Str, condition: Int, at: Moment) -> Flurry? {
   flurry = try @flurry(context)
-  previous = (flurry.correction.condition, flurry.correction.at)
+  previous = (flurry.entry.correction.condition, flurry.entry.correction.at)
   if rules.are_close(@default_curve, @options, previous, (condition, at)) { flurry } else { none }
 }
 
 // Whether a correction is in force, is listed or could return.
 spec fn Learner.remembers(self, context: Str, id: CorrectionId) -> Bool {
-  @histories.get(context) is some(history) and history.has_id(id)
+  @history(context).remembers_id(id)
 }
 
 // Whether all that it remembers is new or was remembered before, and isn't among those that a
@@ -358,7 +336,7 @@ spec fn Learner.revives_nothing_since(self, before: Learner) -> Bool {
       if @remembers(context, id) and Int(id) <= before.last_id {
         before.remembers(context, id)
           and if before.flurry(context) is some(flurry) and flurry.taken_back.has(id) {
-            @flurry(context)?.correction.id == flurry.correction.id
+            @flurry(context)?.entry.correction.id == flurry.entry.correction.id
           }
       }
     }

@@ -2,7 +2,7 @@
 
 import ./bend { Correction, CorrectionId, Learner, Outcome }
 import ./src/history {
-  an_adjustment_replays, either_ending_will_do, follows_from, taking_back_replays,
+  an_adjustment_replays, both_ways_end_alike, taking_back_replays, what_a_history_has,
   what_is_in_force_replays,
 }
 import ./src/rules
@@ -163,6 +163,14 @@ pub proof fn no_two_corrections_share_an_id(learner: Learner, one: Text, other: 
       if a.id == b.id { one == other and i == j }
     }
   }
+
+  prove every a in learner.corrections(one) { learner.history(one).has_id(a.id) } by {
+    what_a_history_has(learner.history(one))
+  }
+
+  prove every b in learner.corrections(other) { learner.history(other).has_id(b.id) } by {
+    what_a_history_has(learner.history(other))
+  }
 }
 
 pub fn removing_each_restores_the_default(edit learner: Learner, context: Str) {
@@ -206,32 +214,17 @@ pub fn a_flurry_is_one_correction(
   claim succeeds
     and result.1.correction.id == result.0.correction.id
     and moves[moves.size - 1].made(result.1.correction)
-    and learner.flurry(context) is some(flurry)
-    and before.ends_as(flurry.before)
-    and follows_from(
-      result.1,
-      curve,
-      options,
-      flurry.before,
-      learner.corrections(context),
-      learner.listed(context),
-    )
+    and before.ends_as(learner.history(context).ledger)
+    and learner.history(context).since().is_empty()
+    and learner.history(context).follows_from(result.1, curve, options)
 
   first = learner.adjust(context, moves[0].condition, moves[0].setting, moves[0].at)
   var last = first
   for i in 1..moves.size {
     invariant learner.default_curve == curve and learner.options == options
-    invariant learner.flurry(context) is some(flurry)
-      and before.ends_as(flurry.before)
-      and flurry.correction == last.correction
-      and follows_from(
-        last,
-        curve,
-        options,
-        flurry.before,
-        learner.corrections(context),
-        learner.listed(context),
-      )
+    invariant before.ends_as(learner.history(context).ledger)
+      and learner.history(context).since().is_empty()
+      and learner.history(context).follows_from(last, curve, options)
     invariant moves[i - 1].made(last.correction) and last.correction.id == first.correction.id
 
     last = learner.adjust(context, moves[i].condition, moves[i].setting, moves[i].at)
@@ -269,20 +262,18 @@ pub fn a_detour_leaves_no_trace(
     (condition, start),
     (condition, end),
   )
+  spec (strayed, straight) = (wanderer.history(context), direct.history(context))
   last = wanderer.adjust(context, condition, chosen, end)
   _ = direct.adjust(context, condition, chosen, end)
-  proof if wanderer.flurry(context) is some(one) and direct.flurry(context) is some(other) {
-    prove one.correction == other.correction
-    either_ending_will_do(
-      learner.history(context),
-      one.before,
-      other.before,
-      learner.default_curve,
-      learner.options,
-      one.correction,
-    )
-  }
-
+  proof both_ways_end_alike(
+    learner.history(context),
+    strayed,
+    wanderer.history(context),
+    straight,
+    direct.history(context),
+    learner.default_curve,
+    learner.options,
+  )
   prove wanderer.corrections(context) == direct.corrections(context)
   prove wanderer.listed(context) == direct.listed(context)
   last.correction.id == first.correction.id
@@ -302,7 +293,7 @@ pub fn the_others_alone_give_the_same(
 ) -> List<Correction> {
   spec curve = (old learner).default_curve
   spec options = (old learner).options
-  require learner.corrections(context).is_empty()
+  proved require learner.history(context).is_blank()
   claim if succeeds {
     learner.corrections(context) == rules.replayed(curve, options, result)
   }

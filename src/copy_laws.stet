@@ -1,16 +1,16 @@
-// What it means to put copies before a history's corrections, and why that costs it none.
+// What it means to copy into a history, and why that costs it no correction.
 
 part of history
 
 // Whether these fit one curve, and have ids of their own.
 spec fn History.can_put_first(self, copies: [Correction]) -> Bool {
-  (every held in copies { not @has_id(held.id) }) and every i, a in copies {
-    every j in 0..i { a.id != copies[j].id and a.can_stand_with(copies[j]) }
-  }
+  (every held in copies { not @has_id(held.id) })
+    and have_distinct_ids(copies)
+    and stand_together(copies)
 }
 
-// The copies that none of its corrections contradicts, in force or retired. Those that are gone, or
-// that the flurry has taken back, don't count.
+// The copies that nothing contradicts of what would be in force without those that are gone, and
+// that aren't the same choice as one of those.
 pub spec fn History.spares(
   self,
   curve: Curve,
@@ -18,26 +18,18 @@ pub spec fn History.spares(
   copies: [Correction],
   gone: [CorrectionId],
 ) -> [Correction] {
-  copies.filter(held => every own in @all() {
-    gone.has(own.id) or @set_aside().has(own.id) or not rules.clash(curve, options, held, own)
-  })
+  copies.filter(held => @lets_in(curve, options, held, gone))
 }
 
-// Whether it has all that was in force, or would be after any taking back, with or without the
-// flurry.
-pub spec fn History.loses_nothing_of(self, before: History) -> Bool {
-  every gone: AnyIds {
-    (every held in before.without(gone.ids) { @without(gone.ids).has(held) })
-      and every held in before.ledger.without(gone.ids) { @ledger.without(gone.ids).has(held) }
-  }
-}
-
-// Whether it has the same list and flurry.
-pub spec fn History.lists_as(self, before: History) -> Bool {
-  @on_list() == before.on_list()
-    and @ledger.listing([]) == before.ledger.listing([])
-    and @flurry?.entry.correction == before.flurry?.entry.correction
-    and @set_aside() == before.set_aside()
+spec fn History.lets_in(
+  self,
+  curve: Curve,
+  options: Options,
+  held: Correction,
+  gone: [CorrectionId],
+) -> Bool {
+  (every own in @without(gone) { not rules.clash(curve, options, own, held) })
+    and every own in @on_list() { not (gone.has(own.id) and own.is_same_choice(held)) }
 }
 
 // Whether whichever of its own are taken back, it has the rest after the copies that they spare.
@@ -49,16 +41,201 @@ pub spec fn History.is_copied_into(
   copies: [Correction],
 ) -> Bool {
   every gone: AnyIds {
-    if every id in gone.ids { before.on_list().any(held => held.id == id) } {
+    if before.could_take_back(gone.ids) {
       @without(gone.ids)
         == before.spares(curve, options, copies, gone.ids) + before.without(gone.ids)
     }
   }
 }
 
-pub proof fn those_in_force_can_stand_together(history: History) {
-  require history.holds_together()
-  claim every i, a in history.corrections {
-    every j in 0..i { a.can_stand_with(history.corrections[j]) }
+// Whether it has all that was in force, or would be after any taking back, and any flurry starts
+// from what it did.
+pub spec fn History.loses_nothing_of(self, before: History) -> Bool {
+  (if @flurry is not none { identical(@ledger, before.ledger) }) and every gone: AnyIds {
+    if before.could_take_back(gone.ids) {
+      every held in before.without(gone.ids) { @without(gone.ids).has(held) }
+    }
   }
+}
+
+spec fn History.judges(
+  self,
+  entries: [Entry],
+  curve: Curve,
+  options: Options,
+  copies: [Correction],
+) -> Bool {
+  entries.map(entry => entry.correction) == copies and every entry in entries {
+    is_judged(entry, curve, options, @all()) and has_originals(entry, @on_list())
+  }
+}
+
+// Whether it's that history and then this event, whichever listed ones are taken back.
+spec fn History.is_followed_by(self, before: History, event: Event) -> Bool {
+  (if @flurry is not none { identical(@ledger, before.ledger) }) and every gone: AnyIds {
+    if before.could_take_back(gone.ids) {
+      @without(gone.ids) == event.leaves(before.without(gone.ids), gone.ids + before.set_aside())
+    }
+  }
+}
+
+proof fn copies_can_be_added(history: History, copying: Event) {
+  require history.is_coherent(), history.can_put_first(copying.brings())
+  claim have_distinct_ids(history.all() + copying.brings())
+  claim if history.flurry is none { history.ledger.can_add([copying]) }
+
+  what_one_event_does(copying)
+  joined_ids_differ(history.all(), copying.brings())
+}
+
+proof fn copies_join_a_flurry(before: History, history: History, copying: Event) {
+  require before.is_coherent(), before.fits_the_list(), copying is :copied(_)
+  require have_distinct_ids(before.all() + copying.brings()), stand_together(copying.brings())
+  require identical(history.ledger, before.ledger), history.flurry?.entry == before.flurry?.entry
+  require history.set_aside() == before.set_aside(), history.overfills() == before.overfills()
+  require before.flurry is some(flurry)
+    and is_thinned(
+      history.since(),
+      flurry.since + [copying],
+      before.ledger.all() + [flurry.entry.correction],
+    )
+    and every case: Case {
+      if case.fits(before.ledger.all() + [flurry.entry.correction], false) {
+        after(case.start, history.since(), case.absent)
+          == copying.leaves(after(case.start, flurry.since, case.absent), case.absent)
+      }
+    }
+
+  claim history.is_coherent() and history.fits_the_list() and history.lists_as(before)
+  claim history.adds_only(before, copying.brings())
+  claim history.is_followed_by(before, copying)
+
+  if before.flurry is some(earlier) and history.flurry is some(flurry) {
+    what_a_flurry_brings(earlier)
+    what_a_flurry_brings(flurry)
+    prove is_among(history.all(), before.all() + copying.brings())
+    fewer_have_distinct_ids(history.all(), before.all() + copying.brings())
+    prove every held: Correction {
+      if history.remembers(held) { before.remembers(held) or copying.brings().has(held) }
+    } by {
+      what_lasts(before.ledger.events, held)
+    }
+
+    prove every gone: AnyIds {
+      history.without(gone.ids)
+        == copying.leaves(before.without(gone.ids), gone.ids + before.set_aside())
+    } by {
+      a_flurry_comes_midway(before, earlier, gone.ids)
+      a_flurry_comes_midway(history, flurry, gone.ids)
+      case = Case {
+        start: before.midway(earlier, gone.ids + earlier.taken_back),
+        absent: gone.ids + earlier.taken_back,
+      }
+
+      prove history.midway(flurry, case.absent) == case.start
+      prove after(case.start, flurry.since, case.absent)
+        == copying.leaves(after(case.start, earlier.since, case.absent), case.absent)
+    }
+  }
+}
+
+proof fn copies_join_a_ledger(before: History, history: History, added: Ledger, copying: Event) {
+  spec ledger = history.ledger
+
+  require before.is_coherent(),
+    before.fits_the_list(),
+    before.flurry is none,
+    history.flurry is none
+  require copying is :copied(_), added.adds(before.ledger, [copying])
+  require ledger.is_sound(),
+    ledger.stands_for(added),
+    ledger.listed_ids == added.listed_ids,
+    ledger.listing([]) == added.listing([])
+
+  claim history.is_coherent() and history.fits_the_list() and history.lists_as(before)
+  claim history.adds_only(before, copying.brings())
+  claim history.is_followed_by(before, copying)
+
+  what_one_event_does(copying)
+  prove added.listing([]) == before.ledger.listing([])
+    and is_among(added.all(), before.all() + copying.brings())
+  fewer_have_distinct_ids(ledger.all(), before.all() + copying.brings())
+  prove every gone: AnyIds {
+    if before.could_take_back(gone.ids) {
+      ledger.without(gone.ids) == copying.leaves(before.without(gone.ids), gone.ids)
+    }
+  } by {
+    prove before.ledger.lists(gone.ids) and ledger.lists(gone.ids)
+    prove added.without(gone.ids) == after(before.ledger.without(gone.ids), [copying], gone.ids)
+  }
+}
+
+proof fn judged_copies_get_in_by_the_rules(
+  history: History,
+  curve: Curve,
+  options: Options,
+  copies: [Correction],
+  entries: [Entry],
+  gone: [CorrectionId],
+) {
+  spec absent = gone + history.set_aside()
+
+  require history.is_coherent(), history.judges(entries, curve, options, copies)
+
+  claim admitted(entries, history.without(gone), absent)
+    == history.spares(curve, options, copies, gone)
+  claim admitted(entries, history.without(gone), gone)
+    == history.spares(curve, options, copies, gone)
+
+  what_would_be_in_force(history, gone)
+  what_a_history_lists(history)
+  prove every own in history.on_list() { not history.set_aside().has(own.id) }
+  prove every entry in entries {
+    entry.gets_in(history.without(gone), gone)
+      == history.lets_in(curve, options, entry.correction, gone)
+  } by {
+    prove every own in history.on_list() {
+      if own.is_same_choice(entry.correction) { entry.originals.has(own.id) }
+    }
+  }
+
+  filter_same(
+    entries,
+    entry => entry.gets_in(history.without(gone), absent),
+    entry => entry.gets_in(history.without(gone), gone),
+  )
+  filter_then_map(
+    entries,
+    entry => entry.gets_in(history.without(gone), gone),
+    entry => entry.correction,
+    held => history.lets_in(curve, options, held, gone),
+  )
+}
+
+proof fn judged_copies_are_spared(
+  before: History,
+  history: History,
+  curve: Curve,
+  options: Options,
+  copies: [Correction],
+  entries: List<Entry>,
+) {
+  require before.holds_together(), before.judges(entries, curve, options, copies)
+  require history.is_followed_by(before, Event.copied(entries))
+  claim history.is_copied_into(before, curve, options, copies) and history.loses_nothing_of(before)
+  claim admitted(entries, before.corrections, []) == before.spares(curve, options, copies, [])
+  claim history.without([]) == before.spares(curve, options, copies, []) + before.corrections
+
+  prove every gone: AnyIds {
+    if before.could_take_back(gone.ids) {
+      history.without(gone.ids)
+        == before.spares(curve, options, copies, gone.ids) + before.without(gone.ids)
+    }
+  } by {
+    judged_copies_get_in_by_the_rules(before, curve, options, copies, entries, gone.ids)
+  }
+
+  nothing = AnyIds { ids: [] }
+  prove before.could_take_back(nothing.ids)
+  judged_copies_get_in_by_the_rules(before, curve, options, copies, entries, [])
 }

@@ -25,9 +25,22 @@ pub fn Correction.can_stand_with(self, other: Correction) -> Bool {
     or (@condition > other.condition and @setting >= other.setting)
 }
 
+pub spec fn stand_together(corrections: [Correction]) -> Bool {
+  every a in corrections {
+    every b in corrections { a == b or a.can_stand_with(b) }
+  }
+}
+
+// The same test, for corrections that come from outside.
 pub fn can_stand_together(corrections: [Correction]) -> Bool {
+  claim result == stand_together(corrections)
+
   for at, held in corrections {
-    if not corrections[..at].all(older => held.can_stand_with(older)) { return false }
+    invariant stand_together(corrections[..at])
+
+    if not corrections[..at].all(older => held == older or held.can_stand_with(older)) {
+      return false
+    }
   }
 
   true
@@ -39,6 +52,10 @@ pub fn Correction.is_same_choice(self, other: Correction) -> Bool {
 }
 
 pub fn same_choices(corrections: [Correction], other: Correction) -> List<CorrectionId> {
+  claim every id: CorrectionId {
+    result.has(id) == any held in corrections { held.id == id and held.is_same_choice(other) }
+  }
+
   corrections.filter(held => held.is_same_choice(other)).map(held => held.id)
 }
 
@@ -85,4 +102,42 @@ pub proof fn an_id_picks_out_one(corrections: [Correction], id: CorrectionId) {
     == corrections.size - Int(corrections.any(held => held.id == id))
 
   if corrections.size > 0 { an_id_picks_out_one(corrections[..corrections.size - 1], id) }
+}
+
+// Whether it has no correction more often than the others do.
+pub spec fn is_among(some_of: [Correction], others: [Correction]) -> Bool {
+  every held: Correction { some_of.count_of(held) <= others.count_of(held) }
+}
+
+pub spec fn are_told_apart(corrections: [Correction]) -> Bool {
+  every a in corrections {
+    every b in corrections { a.id != b.id or a == b }
+  }
+}
+
+pub proof fn distinct_ids_count_once(corrections: [Correction]) {
+  claim have_distinct_ids(corrections)
+    == (are_told_apart(corrections) and every held: Correction { corrections.count_of(held) <= 1 })
+
+  if corrections.last() is some(last) {
+    rest = corrections[..corrections.size - 1]
+    distinct_ids_count_once(rest)
+    count_of_positive(rest, last)
+    prove every held: Correction {
+      corrections.count_of(held) == rest.count_of(held) + Int(held == last)
+    }
+  }
+}
+
+pub proof fn fewer_have_distinct_ids(some_of: [Correction], others: [Correction]) {
+  require is_among(some_of, others)
+  claim every held in some_of { others.has(held) } by {
+    count_of_positive(some_of, held)
+    count_of_positive(others, held)
+  }
+
+  claim if have_distinct_ids(others) { have_distinct_ids(some_of) } by {
+    distinct_ids_count_once(some_of)
+    distinct_ids_count_once(others)
+  }
 }

@@ -1,9 +1,12 @@
 // What can happen to a context's corrections, and what that leaves in force.
 
-part event_laws
+part event_laws, thinning_laws
 
 import json { Json }
-import ./correction { Correction, CorrectionId, can_stand_together }
+import ./correction {
+  Correction, CorrectionId, are_told_apart, can_stand_together, is_among, stand_together,
+}
+import ./lists { filter_then_map, filter_twice }
 
 pub type Event = made(Entry) | copied(List<Entry>) | removed(List<CorrectionId>)
 
@@ -35,11 +38,16 @@ pub fn replay(
 ) -> List<Correction> {
   claim result == after(old in_force, events, absent)
 
-  for event in events { event.apply(edit in_force, absent) }
+  for at, event in events {
+    invariant in_force == after(old in_force, events[..at], absent)
+
+    event.apply(edit in_force, absent)
+  }
+
   in_force
 }
 
-pub fn Event.apply(self, edit in_force: List<Correction>, absent: [CorrectionId]) {
+fn Event.apply(self, edit in_force: List<Correction>, absent: [CorrectionId]) {
   claim in_force == @leaves(old in_force, absent)
 
   match self {
@@ -51,6 +59,7 @@ pub fn Event.apply(self, edit in_force: List<Correction>, absent: [CorrectionId]
     :copied(copies) => in_force = let_in(copies, in_force, absent) + in_force
     :removed(ids) => {
       gone = Set.of(ids)
+      proof filter_same(in_force, held => not gone.has(held.id), held => not ids.has(held.id))
       in_force.retain(held => not gone.has(held.id))
     }
   }
@@ -59,12 +68,16 @@ pub fn Event.apply(self, edit in_force: List<Correction>, absent: [CorrectionId]
 // The copies that contradict nothing in force. They aren't judged against each other, since they
 // may date from other options.
 pub fn let_in(copies: [Entry], in_force: [Correction], absent: [CorrectionId]) -> List<Correction> {
+  claim result == admitted(copies, in_force, absent)
+
   copies
     .filter(entry => not entry.goes_with(absent) and in_force.all(held => entry.spares(held)))
     .map(entry => entry.correction)
 }
 
-pub fn Event.corrections(self) -> List<Correction> {
+fn Event.corrections(self) -> List<Correction> {
+  claim result == @brings()
+
   match self {
     :made(entry) => [entry.correction]
     :copied(copies) => copies.map(entry => entry.correction)
@@ -74,21 +87,60 @@ pub fn Event.corrections(self) -> List<Correction> {
 
 // The corrections that these events bring, whether or not they're in force.
 pub fn corrections_in(events: [Event]) -> List<Correction> {
-  events.flat_map(event => event.corrections())
+  claim result == brought(events)
+
+  var corrections = List<Correction>()
+  for at, event in events {
+    invariant corrections == brought(events[..at])
+
+    corrections.append(event.corrections())
+  }
+
+  corrections
 }
 
 // Just the copies among those.
 pub fn copies_in(events: [Event]) -> List<Correction> {
-  corrections_in(events.filter(event => event is :copied(_)))
+  claim every held: Correction { result.has(held) == is_copied(events, held) }
+
+  copyings = events.filter(event => event is :copied(_))
+  proof what_is_brought(copyings)
+  corrections_in(copyings)
 }
 
 // Just the others.
 pub fn made_in(events: [Event]) -> List<Correction> {
-  events.filter_map(event => if event is :made(entry) { entry.correction } else { none })
+  claim result == made(events)
+
+  var corrections = List<Correction>()
+  for at, event in events {
+    invariant corrections == made(events[..at])
+
+    if event is :made(entry) { corrections.push(entry.correction) }
+  }
+
+  corrections
 }
 
-pub fn removed_in(events: [Event]) -> List<CorrectionId> {
-  events.flat_map(event => if event is :removed(ids) { ids } else { [] })
+// Those of the earlier ones, and of those that the events bring, that haven't been removed.
+pub fn unremoved(take earlier: List<Correction>, events: [Event]) -> List<Correction> {
+  claim every held: Correction {
+    result.has(held) == lasts((old earlier).has(held), events, held)
+  }
+
+  for at, event in events {
+    invariant every held: Correction {
+      earlier.has(held) == lasts((old earlier).has(held), events[..at], held)
+    }
+
+    if event is :removed(_) {
+      event.apply(edit earlier, [])
+    } else {
+      earlier.append(event.corrections())
+    }
+  }
+
+  earlier
 }
 
 // Whether taking back one of these corrections would change what the event does.
@@ -108,55 +160,155 @@ pub fn forget(
   is_certain: Bool,
   ids: [CorrectionId],
 ) {
-  if ids.is_empty() { return }
-  for event in replace(edit events, []) {
-    match event {
-      :copied(copies) => add_copies(
-        edit events,
-        earlier,
-        is_certain,
-        copies.filter(entry => not entry.goes_with(ids)),
-      )
-      else => if not event.involves(ids) { events.push(event) }
+  spec was = old events
+  claim is_thinned(events, was, earlier) and lacks_made(events, was, ids)
+  claim if was.is_empty() { events.is_empty() }
+  claim every case: Case {
+    if case.fits(earlier, is_certain) {
+      after(case.start, events, case.absent) == after(case.start, was, case.absent + ids)
     }
+  }
+
+  if ids.is_empty() {
+    proof filter_all(made(was), held => not ids.has(held.id))
+    return
+  }
+
+  all = replace(edit events, [])
+  for at, event in all {
+    invariant is_thinned(events, all[..at], earlier) and lacks_made(events, all[..at], ids)
+    invariant every case: Case {
+      if case.fits(earlier, is_certain) {
+        after(case.start, events, case.absent) == after(case.start, all[..at], case.absent + ids)
+      }
+    }
+
+    spec done = events
+    left = event.without(ids)
+    if left is some(rest) { add(edit events, earlier, is_certain, rest) }
+    proof forgetting_goes_on(events, done, all[..at], event, left, earlier, is_certain, ids)
+    prove all[..at + 1] == all[..at] + [event]
   }
 }
 
-// Adds a copying, without the copies that could never be in force. `earlier` has all that could be
+fn Event.without(self, ids: [CorrectionId]) -> Event? {
+  claim @is_left_as(result, ids)
+
+  :copied(copies) = self else return if @involves(ids) { none } else { self }
+  left = copies.filter(entry => not entry.goes_with(ids))
+  proof some_copies_are_fewer(copies, entry => not entry.goes_with(ids))
+  prove every case: Case {
+    admitted(left, case.start, case.absent) == admitted(copies, case.start, case.absent + ids)
+  } by {
+    filter_twice(
+      copies,
+      entry => not entry.goes_with(ids),
+      entry => entry.gets_in(case.start, case.absent),
+      entry => entry.gets_in(case.start, case.absent + ids),
+    )
+  }
+
+  :copied(left)
+}
+
+// Adds an event, without any copies that could never be in force. `earlier` has all that could be
 // in force before the first event, and `is_certain` says that all of those are.
-pub fn add_copies(
-  edit events: List<Event>,
-  earlier: [Correction],
-  is_certain: Bool,
-  copies: [Entry],
-) {
+pub fn add(edit events: List<Event>, earlier: [Correction], is_certain: Bool, event: Event) {
+  spec was = old events
+  claim is_thinned(events, was + [event], earlier) and lacks_made(events, was + [event], [])
+  claim every case: Case {
+    if case.fits(earlier, is_certain) {
+      after(case.start, events, case.absent)
+        == event.leaves(after(case.start, was, case.absent), case.absent)
+    }
+  }
+
+  proof filter_all(made(was + [event]), held => true)
+  :copied(copies) = event else return events.push(event)
   left = copies.filter(entry => not entry.is_shut_out(earlier, is_certain, events))
+  proof some_copies_are_fewer(copies, entry => not entry.is_shut_out(earlier, is_certain, events))
+  prove every case: Case {
+    if case.fits(earlier, is_certain) {
+      admitted(left, after(case.start, was, case.absent), case.absent)
+        == admitted(copies, after(case.start, was, case.absent), case.absent)
+    }
+  } by {
+    in_force = after(case.start, was, case.absent)
+    filter_twice(
+      copies,
+      entry => not entry.is_shut_out(earlier, is_certain, events),
+      entry => entry.gets_in(in_force, case.absent),
+      entry => entry.gets_in(in_force, case.absent),
+    )
+  }
+
   if not left.is_empty() { events.push(:copied(left)) }
 }
 
 // Whether a copy contradicts something that's in force after these events, whatever is taken back,
 // unless that takes the copy too.
 fn Entry.is_shut_out(self, earlier: [Correction], is_certain: Bool, events: [Event]) -> Bool {
+  claim every case: Case {
+    if result and case.fits(earlier, is_certain) {
+      not @gets_in(after(case.start, events, case.absent), case.absent)
+    }
+  }
+
   var rivals = earlier.filter(held => not @spares(held))
   var is_out = is_certain and not rivals.is_empty()
-  for event in events {
-    match event {
-      :made(entry) => {
-        is_out = is_out and rivals.all(held => entry.spares(held))
-        if @spares(entry.correction) { continue }
-        is_out = is_out or @originals.has(entry.correction.id)
-        rivals.push(entry.correction)
+  prove if is_out { rivals.has(rivals[0]) }
+  for at, event in events {
+    invariant every case: Case {
+      if case.fits(earlier, is_certain) {
+        (every held in after(case.start, events[..at], case.absent) {
+          @spares(held) or rivals.has(held)
+        })
+          and if is_out {
+            not @gets_in(after(case.start, events[..at], case.absent), case.absent)
+          }
       }
-      :copied(copies) => for entry in copies {
-        if @spares(entry.correction) { continue }
-        is_out = is_out or entry.stands_in_for(self)
-        rivals.push(entry.correction)
-      }
-      :removed(ids) => is_out = is_out and not rivals.any(held => ids.has(held.id))
+    }
+
+    is_out = @is_out_after(event, is_out, rivals)
+    @add_rivals(edit rivals, event)
+    prove every case: Case {
+      after(case.start, events[..at + 1], case.absent)
+        == event.leaves(after(case.start, events[..at], case.absent), case.absent)
     }
   }
 
   is_out
+}
+
+// `rivals` has all that it contradicts, and that could be in force before the event.
+fn Entry.is_out_after(self, event: Event, was_out: Bool, rivals: [Correction]) -> Bool {
+  claim every case: Case {
+    if result
+        and (every held in case.start { @spares(held) or rivals.has(held) })
+        and (if was_out { not @gets_in(case.start, case.absent) }) {
+      not @gets_in(event.leaves(case.start, case.absent), case.absent)
+    }
+  }
+
+  match event {
+    :made(entry) if @originals.has(entry.correction.id) and not @spares(entry.correction) => true
+    :made(entry) => was_out and rivals.all(held => entry.spares(held))
+    :copied(copies) => was_out or copies.any(entry => entry.stands_in_for(self))
+    :removed(ids) => was_out and not rivals.any(held => ids.has(held.id))
+  }
+}
+
+fn Entry.add_rivals(self, edit rivals: List<Correction>, event: Event) {
+  claim every held in old rivals { rivals.has(held) }
+  claim every held in event.brings() { @spares(held) or rivals.has(held) }
+
+  match event {
+    :made(entry) => if not @spares(entry.correction) { rivals.push(entry.correction) }
+    :copied(copies) => for entry in copies {
+      if not @spares(entry.correction) { rivals.push(entry.correction) }
+    }
+    :removed(_) => {}
+  }
 }
 
 // Whether this copy keeps a later one out if it gets in, and whatever keeps it out would keep that
@@ -175,51 +327,97 @@ pub fn remove(
   edit events: List<Event>,
   earlier: [Correction],
   listed: [CorrectionId],
-  take ids: Set<CorrectionId>,
-) -> Set<CorrectionId> {
-  if ids.is_empty() { return ids }
+  take ids: List<CorrectionId>,
+) -> List<CorrectionId> {
+  proved require are_told_apart(earlier + brought(events))
+  spec plain = old events + [Event.removed(old ids)]
+  claim can_replace([Event.removed(result)] + events, plain, earlier, listed)
+  claim if (old events).is_empty() { result == old ids and events.is_empty() }
+
+  proof a_run_replaces_itself(plain, earlier, listed)
   var before = earlier + corrections_in(events), later = List<Event>()
   while events.pop() is some(event) {
+    invariant can_replace(events + [Event.removed(ids)] + later, plain, earlier, listed)
+    invariant before == earlier + brought(events) and are_told_apart(before)
+    invariant if (old events).is_empty() {
+      events.is_empty() and later.is_empty() and ids == old ids
+    }
+
     before.truncate(before.size - event.corrections().size)
-    match event {
-      :made(entry) if ids.has(entry.correction.id) => {
-        retired = before.filter(held => not entry.spares(held)).map(held => held.id)
-        if retired.any(id => listed.has(id)) {
-          events.push(event)
-          break
-        }
-
-        ids.extend(retired)
+    spec met = [event, Event.removed(ids)]
+    fate = event.meet(before, listed, edit ids)
+    proof a_part_replaces(events, fate.around(ids), met, later, plain, earlier, listed)
+    match take fate {
+      :stops(rest) => {
+        events += [rest, :removed(ids)] + later
+        proof nothing_is_left_to_remove(events, plain, earlier, listed)
+        return []
       }
-      :made(_) => later.push(event)
-      :copied(copies) => {
-        left = copies.filter(entry => not ids.has(entry.correction.id))
-        if before.any(held => ids.has(held.id) and not left.all(entry => entry.spares(held))) {
-          events.push(:copied(left))
-          break
-        }
-
-        if not left.is_empty() { later.push(:copied(left)) }
-      }
-      :removed(more) => ids.extend(more)
+      :passes(rest) => later.insert(0, rest)
+      :absorbs => {}
     }
   }
 
-  is_through = events.is_empty()
-  if not is_through {
-    events.push(
-      :removed((earlier + corrections_in(events)).map(held => held.id).filter(id => ids.has(id)))
-    )
-  }
-
-  events.extend(later.reversed())
-  if is_through { ids } else { Set() }
+  events = later
+  ids
 }
 
-// Whether events that come from outside remove none of these, and each copying fits one curve.
-pub fn are_usable(events: [Event], listed: [CorrectionId]) -> Bool {
-  events.all(event => match event {
-    :removed(ids) => not ids.any(id => listed.has(id))
-    else => can_stand_together(event.corrections())
-  })
+// What a removal does to the event before it. Two cases have what's left of that event.
+type Fate = stops(Event) | passes(Event) | absorbs
+
+// `before` has all that could be in force before the event.
+fn Event.meet(
+  self,
+  before: [Correction],
+  listed: [CorrectionId],
+  edit ids: List<CorrectionId>,
+) -> Fate {
+  proved require are_told_apart(before)
+  claim can_replace(result.around(ids), [self, Event.removed(old ids)], before, listed)
+
+  gone = Set.of(ids)
+  match self {
+    :made(entry) if not gone.has(entry.correction.id) => {
+      proof a_removal_passes_a_correction(entry, ids, before, listed)
+      :passes(self)
+    }
+    :made(entry) if listed.has(entry.correction.id) => {
+      proof a_run_replaces_itself([self, Event.removed(ids)], before, listed)
+      :stops(self)
+    }
+    :made(entry) => {
+      ids.extend(before.filter(held => not entry.spares(held)).map(held => held.id))
+      proof a_removal_absorbs_a_correction(entry, old ids, ids, before, listed)
+      :absorbs
+    }
+    :copied(copies) => {
+      left = copies.filter(entry => not gone.has(entry.correction.id))
+      proof filter_same(
+        copies,
+        entry => not gone.has(entry.correction.id),
+        entry => not ids.has(entry.correction.id),
+      )
+      earlier = before.filter(held => gone.has(held.id))
+      if earlier.all(held => left.all(entry => entry.spares(held))) {
+        proof a_removal_passes_copies(copies, left, ids, before, listed)
+        return if left.is_empty() { :absorbs } else { :passes(:copied(left)) }
+      }
+
+      ids = earlier.map(held => held.id)
+      proof a_removal_stops_at_copies(copies, left, old ids, ids, before, listed)
+      :stops(:copied(left))
+    }
+    :removed(more) => {
+      ids.extend(more)
+      proof a_removal_absorbs_another(more, old ids, ids, before, listed)
+      :absorbs
+    }
+  }
+}
+
+// Whether events that come from outside each bring corrections that fit one curve.
+pub fn are_usable(events: [Event]) -> Bool {
+  claim result == each_fits(events)
+
+  events.all(event => can_stand_together(event.corrections()))
 }

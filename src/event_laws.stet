@@ -7,17 +7,256 @@ pub spec fn Event.leaves(self, in_force: [Correction], absent: [CorrectionId]) -
   match self {
     :made(entry) if absent.has(entry.correction.id) => in_force
     :made(entry) => in_force.filter(held => entry.spares(held)) + [entry.correction]
-    :copied(copies) => copies
-        .filter(
-          entry => not entry.goes_with(absent) and every held in in_force { entry.spares(held) }
-        )
-        .map(entry => entry.correction)
-      + in_force
-    :removed(ids) => in_force.filter(held => not ids.has(held.id))
+    :copied(copies) => admitted(copies, in_force, absent) + in_force
+    :removed(ids) => all_but(in_force, ids)
   }
+}
+
+pub spec fn all_but(corrections: [Correction], ids: [CorrectionId]) -> [Correction] {
+  corrections.filter(held => not ids.has(held.id))
+}
+
+pub spec fn admitted(
+  copies: [Entry],
+  in_force: [Correction],
+  absent: [CorrectionId],
+) -> [Correction] {
+  copies.filter(entry => entry.gets_in(in_force, absent)).map(entry => entry.correction)
+}
+
+pub spec fn Entry.gets_in(self, in_force: [Correction], absent: [CorrectionId]) -> Bool {
+  (every id in @originals { not absent.has(id) }) and every held in in_force { @spares(held) }
 }
 
 pub spec fn after(start: [Correction], events: [Event], absent: [CorrectionId]) -> [Correction] {
   last = events.last() else return start
   last.leaves(after(start, events[..events.size - 1], absent), absent)
+}
+
+pub spec fn Event.brings(self) -> [Correction] {
+  match self {
+    :made(entry) => [entry.correction]
+    :copied(copies) => copies.map(entry => entry.correction)
+    :removed(_) => []
+  }
+}
+
+// What `corrections_in` returns.
+pub spec fn brought(events: [Event]) -> [Correction] {
+  last = events.last() else return []
+  brought(events[..events.size - 1]) + last.brings()
+}
+
+// What `made_in` returns.
+pub spec fn made(events: [Event]) -> [Correction] {
+  last = events.last() else return []
+  made(events[..events.size - 1]) + if last is :made(entry) { [entry.correction] } else { [] }
+}
+
+pub spec fn is_copied(events: [Event], held: Correction) -> Bool {
+  any event in events { event is :copied(_) and event.brings().has(held) }
+}
+
+// Whether a correction was there at the start or has been brought, and hasn't been removed since.
+pub spec fn lasts(was_there: Bool, events: [Event], held: Correction) -> Bool {
+  last = events.last() else return was_there
+  last.brings().has(held)
+    or (lasts(was_there, events[..events.size - 1], held)
+      and not (last is :removed(ids) and ids.has(held.id)))
+}
+
+pub spec fn each_fits(events: [Event]) -> Bool {
+  every event in events { stand_together(event.brings()) }
+}
+
+// Whether they could happen while this correction is the latest, and is in force.
+pub spec fn can_come_after(events: [Event], id: CorrectionId) -> Bool {
+  every event in events {
+    event is not :made(_) and not (event is :removed(ids) and ids.has(id))
+  }
+}
+
+// What a run of events might start from, and which corrections might be taken back.
+pub spec data Case { start: List<Correction>, absent: List<CorrectionId> }
+
+pub spec fn Case.fits(self, earlier: [Correction], is_certain: Bool) -> Bool {
+  (every held in @start { earlier.has(held) })
+    and if is_certain {
+      every held in earlier { @start.has(held) }
+    }
+}
+
+pub proof fn what_is_brought(events: [Event]) {
+  claim every held: Correction {
+    brought(events).has(held) == any event in events { event.brings().has(held) }
+  }
+
+  claim every held: Correction {
+    made(events).has(held)
+      == any event in events { event is :made(entry) and entry.correction == held }
+  }
+
+  claim every held: Correction {
+    brought(events).has(held) == (made(events).has(held) or is_copied(events, held))
+  }
+
+  if events.size > 0 { what_is_brought(events[..events.size - 1]) }
+}
+
+pub proof fn what_is_made_is_no_copy(events: [Event], held: Correction) {
+  claim made(events).count_of(held) + Int(is_copied(events, held)) <= brought(events).count_of(held)
+
+  if events.last() is some(last) {
+    what_is_made_is_no_copy(events[..events.size - 1], held)
+    count_of_positive(last.brings(), held)
+  }
+}
+
+pub proof fn runs_join(first: [Event], then: [Event]) {
+  claim brought(first + then) == brought(first) + brought(then)
+  claim made(first + then) == made(first) + made(then)
+
+  if then.size > 0 {
+    runs_join(first, then[..then.size - 1])
+    prove (first + then)[..first.size + then.size - 1] == first + then[..then.size - 1]
+  }
+}
+
+pub proof fn replays_join(
+  start: [Correction],
+  first: [Event],
+  then: [Event],
+  absent: [CorrectionId],
+) {
+  claim after(start, first + then, absent) == after(after(start, first, absent), then, absent)
+
+  if then.size > 0 {
+    replays_join(start, first, then[..then.size - 1], absent)
+    prove (first + then)[..first.size + then.size - 1] == first + then[..then.size - 1]
+  }
+}
+
+pub proof fn lasting_joins(was_there: Bool, first: [Event], then: [Event], held: Correction) {
+  claim lasts(was_there, first + then, held) == lasts(lasts(was_there, first, held), then, held)
+
+  if then.size > 0 {
+    lasting_joins(was_there, first, then[..then.size - 1], held)
+    prove (first + then)[..first.size + then.size - 1] == first + then[..then.size - 1]
+  }
+}
+
+pub proof fn what_lasts(events: [Event], held: Correction) {
+  claim if lasts(false, events, held) { lasts(true, events, held) and brought(events).has(held) }
+
+  if events.size > 0 { what_lasts(events[..events.size - 1], held) }
+}
+
+pub proof fn what_is_in_force_lasts(start: [Correction], events: [Event], absent: [CorrectionId]) {
+  claim every held in after(start, events, absent) {
+    lasts(start.has(held), events, held) and (start.has(held) or brought(events).has(held))
+  }
+
+  if events.size > 0 {
+    what_is_in_force_lasts(start, events[..events.size - 1], absent)
+  }
+}
+
+proof fn some_copies_are_fewer(copies: [Entry], keeps: fn(Entry) -> Bool) {
+  claim is_among(
+    copies.filter(keeps).map(entry => entry.correction),
+    copies.map(entry => entry.correction),
+  )
+
+  if copies.size > 0 { some_copies_are_fewer(copies[..copies.size - 1], keeps) }
+}
+
+// Whichever are taken back, those in force fit one curve, and none is there twice.
+pub proof fn what_is_in_force_fits(start: [Correction], events: [Event], absent: [CorrectionId]) {
+  claim is_among(after(start, events, absent), start + brought(events))
+  claim if stand_together(start) and each_fits(events) {
+    stand_together(after(start, events, absent))
+  }
+
+  if events.last() is some(last) {
+    what_is_in_force_fits(start, events[..events.size - 1], absent)
+    an_event_leaves_what_fits(last, after(start, events[..events.size - 1], absent), absent)
+  }
+}
+
+proof fn an_event_leaves_what_fits(event: Event, start: [Correction], absent: [CorrectionId]) {
+  claim is_among(event.leaves(start, absent), start + event.brings())
+  claim if stand_together(start) and stand_together(event.brings()) {
+    stand_together(event.leaves(start, absent))
+  }
+
+  if event is :copied(copies) {
+    some_copies_are_fewer(copies, entry => entry.gets_in(start, absent))
+  }
+}
+
+pub spec fn Event.treats_alike(self, one: [CorrectionId], other: [CorrectionId]) -> Bool {
+  match self {
+    :made(entry) => one.has(entry.correction.id) == other.has(entry.correction.id)
+    :copied(copies) => every entry in copies {
+      every id in entry.originals { one.has(id) == other.has(id) }
+    }
+    :removed(_) => true
+  }
+}
+
+// Taking back only makes a difference through the events that involve those corrections.
+pub proof fn only_the_involved_matter(
+  start: [Correction],
+  events: [Event],
+  one: [CorrectionId],
+  other: [CorrectionId],
+) {
+  require every event in events { event.treats_alike(one, other) }
+  claim after(start, events, one) == after(start, events, other)
+
+  if events.last() is some(last) {
+    only_the_involved_matter(start, events[..events.size - 1], one, other)
+    in_force = after(start, events[..events.size - 1], one)
+    if last is :copied(copies) {
+      filter_same(
+        copies,
+        entry => entry.gets_in(in_force, one),
+        entry => entry.gets_in(in_force, other),
+      )
+    }
+  }
+}
+
+// Taking more back only puts those, or a copy, out of force.
+pub proof fn only_a_copy_is_put_out(
+  start: [Correction],
+  other_start: [Correction],
+  events: [Event],
+  fewer: [CorrectionId],
+  more: [CorrectionId],
+  held: Correction,
+) {
+  require every id in fewer { more.has(id) }
+  require not more.has(held.id),
+    not is_copied(events, held),
+    if start.has(held) { other_start.has(held) }
+  claim if after(start, events, fewer).has(held) { after(other_start, events, more).has(held) }
+
+  if events.size > 0 {
+    only_a_copy_is_put_out(start, other_start, events[..events.size - 1], fewer, more, held)
+  }
+}
+
+pub proof fn the_latest_stays(
+  start: [Correction],
+  events: [Event],
+  absent: [CorrectionId],
+  held: Correction,
+) {
+  require start.has(held), can_come_after(events, held.id)
+  claim after(start, events, absent).has(held)
+
+  if events.size > 0 {
+    the_latest_stays(start, events[..events.size - 1], absent, held)
+  }
 }

@@ -1,15 +1,23 @@
 // One context's corrections, and the rules for which of them are kept.
 
-part copy_laws, history_laws, old_saves, replay_laws
+part copy_laws, flurry_laws, history_laws, old_saves, replay_laws, undoing_laws
 
 import json { Json }
 import ./correction {
-  Correction, CorrectionId, are_consistent, have_distinct_ids, ids_of, repeat_an_id, same_choices,
+  Correction, CorrectionId, are_consistent, are_told_apart, distinct_ids_count_once,
+  fewer_have_distinct_ids, have_distinct_ids, ids_of, is_among, repeat_an_id, same_choices,
+  stand_together,
 }
 import ./curve { Curve, Limits, Percent }
-import ./event { Entry, Event, corrections_in, let_in, made_in, replay }
-import ./ledger { AnyIds, Ledger, absent_ones_leave_the_list }
-import ./lists { filter_twice }
+import ./event {
+  Case, Entry, Event, admitted, after, all_but, are_listed, brought, can_come_after, can_replace,
+  corrections_in, each_fits, is_copied, is_thinned, lasting_joins, lasts, let_in, made,
+  only_a_copy_is_put_out, only_the_involved_matter, replay, replays_join, runs_join,
+  the_latest_stays, unremoved, what_is_brought, what_is_in_force_fits, what_is_in_force_lasts,
+  what_lasts, what_one_event_does,
+}
+import ./ledger { AnyIds, Ledger, an_id_stands_for_one, what_a_ledger_lists }
+import ./lists { filter_cuts, filter_then_map, filter_twice }
 import ./options { Options }
 import ./rules
 
@@ -63,6 +71,9 @@ pub fn History.new() -> History {
   History { corrections: [], ledger: Ledger([]), flurry: none }
 }
 
+// Whether it has nothing at all, as it does once its last correction in force has gone.
+pub fn History.is_blank(self) -> Bool { self == History() }
+
 // The recent corrections, in force or retired, oldest first.
 pub fn History.listed(self) -> List<Correction> {
   claim result == @on_list()
@@ -86,31 +97,40 @@ fn History.in_force(self) -> List<Correction> {
   claim result == @without([])
 
   flurry = @flurry else return @ledger.in_force()
+  proof a_flurry_has_its_own_ids(self, flurry)
   replay(@ledger.in_force(flurry.taken_back), flurry.events(), flurry.taken_back)
 }
 
-fn Flurry.events(self) -> List<Event> { [Event.made(@entry)] + @since }
+fn Flurry.events(self) -> List<Event> {
+  claim result == @run()
 
-// What an adjustment's outcome compares with: those in force before the flurry, and the copies that
-// have come since, if they'd be in force without it or have been put in force during it.
-fn Flurry.baseline(self, earlier: [Correction]) -> List<Correction> {
-  without_it = replay(earlier, @since, [])
-  if @since.is_empty() { return without_it }
-  copies = corrections_in(@since.reversed())
-  (copy_ids, counted) = (ids_of(copies), ids_of(without_it).union(Set.of(@gained)))
-  copies.filter(held => counted.has(held.id)) + without_it.filter(held => not copy_ids.has(held.id))
+  [Event.made(@entry)] + @since
 }
 
 // Every correction that it has, in force or not.
-pub fn History.kept(self) -> List<Correction> {
+fn History.kept(self) -> List<Correction> {
   claim result == @all()
 
   flurry = @flurry else return @ledger.kept()
   @ledger.kept() + corrections_in(flurry.events())
 }
 
+// All that could be in force before the first copying of this flurry.
+fn Flurry.earlier(self, ledger: Ledger) -> List<Correction> {
+  claim result == ledger.all() + [@entry.correction]
+
+  ledger.kept() + [@entry.correction]
+}
+
 // The copies that are the same choice as this correction.
 pub fn History.copies_of(self, original: Correction) -> List<CorrectionId> {
+  proved require @holds_together()
+  claim every id in result {
+    not @on_list().any(held => held.id == id)
+      and any held in @all() { held.id == id and held.is_same_choice(original) }
+  }
+
+  proof the_listed_are_no_copies(self)
   flurry = @flurry else return @ledger.copies_of(original)
   @ledger.copies_of(original) + same_choices(corrections_in(flurry.since), original)
 }
@@ -132,6 +152,7 @@ pub fn History.is_usable(self) -> Bool {
   proved require @has_distinct_ids()
   claim result == @holds_together()
 
+  proof fewer_have_distinct_ids(@ledger.all(), @all())
   if not @ledger.is_usable() { return false }
   if @flurry is some(flurry) and not flurry.can_follow(@ledger) { return false }
   @ledger.listed().size <= most_listed
@@ -140,9 +161,19 @@ pub fn History.is_usable(self) -> Bool {
 }
 
 fn Flurry.can_follow(self, ledger: Ledger) -> Bool {
+  claim result
+    == (@fits(ledger)
+      and if @overfills {
+        @taken_back.is_empty() and [0, most_listed].has(ledger.listing([]).size)
+      })
+
   listed = ledger.listed()
-  made_in(@since).is_empty()
-    and event.are_usable(@since, ledger.listed_ids + [@entry.correction.id])
+  event.are_usable(@since)
+    and @since.all(event => match event {
+      :made(_) => false
+      :copied(_) => true
+      :removed(ids) => not ids.has(@entry.correction.id)
+    })
     and @taken_back.all(id => listed.any(held => held.id == id and not @entry.spares(held)))
     and (not @overfills or (@taken_back.is_empty() and [0, most_listed].has(listed.size)))
 }
@@ -153,10 +184,30 @@ pub fn History.narrowed(take self, limits: Limits) -> History {
   proved require every held in @corrections { limits.has(held.setting) }
   claim result.is_narrowed_from(old self, limits)
 
-  removed = event.removed_in(@ledger.events + (@flurry?.since else []))
-  outside = ids_of(@kept().filter(held => not limits.has(held.setting))).difference(Set.of(removed))
+  outside = @remembered().filter(held => not limits.has(held.setting)).map(held => held.id)
+  proof what_a_history_has(self)
+  proof filter_all(@corrections, held => not outside.has(held.id))
+  prove every held: Correction {
+    if @remembers(held) { limits.has(held.setting) or outside.has(held.id) }
+  }
+
+  prove if @is_sound(limits) { outside.is_empty() }
+
   if not outside.is_empty() { @remove(outside) }
+  prove @is_sound(limits)
   self
+}
+
+// Those that are in force, are listed or may yet return.
+fn History.remembered(self) -> List<Correction> {
+  claim every held: Correction { result.has(held) == @remembers(held) }
+
+  var held = unremoved(@ledger.settled, @ledger.events)
+  if @flurry is some(flurry) {
+    held = unremoved(held + [flurry.entry.correction], flurry.since)
+  }
+
+  held + @ledger.listed()
 }
 
 // Adds an adjustment. If it continues a flurry, it takes that correction's place and id.
@@ -169,14 +220,24 @@ pub fn History.record(
   proved require @holds_together() and not @has_id(adjustment.id)
   spec was = old self
   claim @holds_together() and @corrections.has(result.correction)
-  claim every held in @all() { was.all().has(held) or held == result.correction }
-  claim every id: CorrectionId {
-    if @has_id(id) { was.has_id(id) or id == adjustment.id }
+  claim @adds_only(was, [result.correction])
+  claim if was.is_sound(curve.limits) and curve.limits.has(adjustment.setting) {
+    @is_sound(curve.limits)
   }
 
-  claim every held in @ledger.without([]) { @corrections.has(held) or result.retired.has(held) }
+  claim every id: CorrectionId {
+    (if @has_id(id) { was.has_id(id) or id == adjustment.id })
+      and if @remembers_id(id) { was.remembers_id(id) or id == adjustment.id }
+  }
+
+  claim if result.correction.id == adjustment.id {
+    (every id in was.set_aside() { not @has_id(id) })
+      and every held in was.corrections { @corrections.has(held) or result.retired.has(held) }
+  } else {
+    was.corrections.any(held => held.id == result.correction.id)
+  }
+
   claim result.correction == Correction { ..adjustment, id: result.correction.id }
-  claim @flurry?.entry.correction == result.correction
   claim if was.flurry is some(flurry)
       and rules.are_close(
         curve,
@@ -184,25 +245,59 @@ pub fn History.record(
         (flurry.entry.correction.condition, flurry.entry.correction.at),
         (adjustment.condition, adjustment.at),
       ) {
-    identical(@ledger, was.ledger) and result.correction.id == flurry.entry.correction.id
+    result.correction.id == flurry.entry.correction.id
   } else {
-    was.ends_as(@ledger) and result.correction.id == adjustment.id
+    result.correction.id == adjustment.id
   }
 
-  claim follows_from(result, curve, options, @ledger, @corrections, @on_list())
-  claim @is_judged_by(curve, options) and @set_aside() == result.taken_back.map(held => held.id)
+  claim @is_adjusted_from(was, curve, options) and @follows_from(result, curve, options)
 
   var correction = adjustment, since = List<Event>(), gained = List<CorrectionId>()
   if @flurry is some(flurry)
       and continues_flurry(curve, options, flurry.entry.correction, adjustment) {
     correction.id = flurry.entry.correction.id
-    listed = @ledger.listed() + [correction]
-    since = flurry.since.map(event => rejudged(curve, options, correction, listed, event))
+    since = rejudged(curve, options, correction, @ledger.listed(), flurry.since)
     gained = flurry.gained
+    proof a_flurry_can_move(self, curve, options, correction, since)
   } else {
     @end_flurry()
+    proof a_flurry_can_start(was, self, correction)
   }
 
+  spec ready = self
+  spec later = since
+  prove every held in @ledger.all() + brought(later) { was.all().has(held) }
+  prove every held: Correction {
+    if held != correction
+        and (@ledger.listing([]).has(held) or lasts(@ledger.holds(held), later, held)) {
+      was.remembers(held)
+    }
+  }
+
+  proof what_a_history_has(was)
+  proof what_a_history_lists(was)
+  prove every id in was.set_aside() { was.has_id(id) }
+  prove was.flurry?.entry.correction.id != adjustment.id
+  outcome = @aim(curve, options, correction, since, gained)
+  proof if @flurry is some(flurry) { what_a_flurry_brings(flurry) }
+  outcome
+}
+
+// Makes this correction the flurry's, in place of any that it had.
+fn History.aim(
+  edit self,
+  curve: Curve,
+  options: Options,
+  correction: Correction,
+  take since: List<Event>,
+  take gained: List<CorrectionId>,
+) -> Outcome {
+  proved require @holds_together() and @can_aim(correction, since)
+  claim @holds_together() and @corrections.has(correction) and result.correction == correction
+  claim identical(@ledger, old @ledger) and @since() == old since
+  claim @is_judged_by(curve, options) and @follows_from(result, curve, options)
+
+  proof an_id_stands_for_one(@ledger)
   listed = @ledger.listed()
   taken_back = second_thoughts(curve, options, listed, correction)
   flurry = Flurry {
@@ -216,12 +311,46 @@ pub fn History.record(
   // Most of the time goes on replaying the ledger, so that's only done where it has to be.
   earlier = if @flurry is none { @corrections } else { @ledger.in_force() }
   left = if taken_back.is_empty() { earlier } else { @ledger.in_force(flurry.taken_back) }
-  before = flurry.baseline(earlier)
+  prove earlier == @ledger.without([]) and left == @ledger.without(flurry.taken_back)
   @corrections = replay(left, flurry.events(), flurry.taken_back)
   @flurry = flurry
+  proof a_flurry_fits(self, flurry, curve, options, taken_back)
+  proof what_a_flurry_retires(self, flurry, curve, options)
+  before = flurry.baseline(earlier)
+  proof what_a_history_has(self)
+  prove @corrections.has(correction)
+  prove every held in before { flurry.counts(earlier, held) and @all().has(held) }
   retired = lacking(before, @corrections)
+  proof filter_same(
+    @corrections,
+    held => not (before + [correction]).has(held),
+    held => held != correction and not flurry.counts(earlier, held),
+  )
   came_back = lacking(@corrections, before + [correction])
   Outcome { correction, retired, taken_back, came_back }
+}
+
+// What an adjustment's outcome compares with: those in force before the flurry, and the copies that
+// have come since, if they'd be in force without it or have been put in force during it.
+fn Flurry.baseline(self, earlier: [Correction]) -> List<Correction> {
+  proved require are_told_apart(earlier + brought(@since))
+  claim every held: Correction { result.has(held) == @counts(earlier, held) }
+  claim if @since.is_empty() { result == earlier }
+
+  without_it = replay(earlier, @since, [])
+  if @since.is_empty() { return without_it }
+  copies = corrections_in(@since.reversed())
+  proof what_is_brought(@since.reversed())
+  proof what_is_brought(@since)
+  proof what_is_in_force_lasts(earlier, @since, [])
+  prove every held: Correction { copies.has(held) == brought(@since).has(held) }
+  prove every held in without_it + copies { (earlier + brought(@since)).has(held) }
+  (copy_ids, ids) = (ids_of(copies), ids_of(without_it))
+  prove every held in copies { ids.has(held.id) == without_it.has(held) }
+  prove every held in without_it { copy_ids.has(held.id) == copies.has(held) }
+  gained = Set.of(@gained)
+  copies.filter(held => ids.has(held.id) or gained.has(held.id))
+    + without_it.filter(held => not copy_ids.has(held.id))
 }
 
 // Those of the corrections that the others lack.
@@ -244,13 +373,22 @@ fn History.end_flurry(edit self) {
   claim @holds_together() and @flurry is none and @corrections == was.corrections
   claim was.ends_as(@ledger) and @keeps_only_from(was)
 
+  proof if @flurry is none { no_flurry_ends_as_it_is(self) }
   flurry = @flurry.take() else return
 
   // It retires any copy that's the same choice, and taking it back would take that too.
-  @ledger.add(:removed(@ledger.copies_of(flurry.entry.correction)))
-  for event in flurry.events() { @ledger.add(event) }
+  copies = @ledger.copies_of(flurry.entry.correction)
+  spec ids = copies
+  proof a_flurry_can_be_entered(was, flurry, ids)
+  @ledger.add_all([Event.removed(copies)] + flurry.events())
+  spec entered = @ledger
+  proof what_entering_does(was, flurry, ids, entered)
   @ledger.forget(flurry.taken_back)
-  if flurry.overfills { @make_oldest_final(1) }
+  proof what_ending_does(was, flurry, entered, @ledger)
+  spec full = @ledger
+  if flurry.overfills { @ledger.make_oldest_final() }
+  prove was.ends_as(@ledger) by { a_full_list_ends_as_it_stands(was, flurry, full, @ledger) }
+  proof what_an_ending_keeps(was, self)
 }
 
 // Adds copies, and returns those that nothing in force keeps out. They come before all the others.
@@ -262,33 +400,57 @@ pub fn History.put_first(
 ) -> List<Correction> {
   proved require @holds_together() and @can_put_first(copies)
   spec was = old self
-  claim @holds_together() and @lists_as(was) and @loses_nothing_of(was)
-  claim @is_copied_into(was, curve, options, copies)
+  claim @holds_together() and @lists_as(was) and @adds_only(was, copies)
+  claim every id: CorrectionId {
+    copies.any(held => held.id == id)
+      or ((if @has_id(id) { was.has_id(id) }) and if @remembers_id(id) { was.remembers_id(id) })
+  }
+
+  claim if was.is_sound(curve.limits) and every held in copies { curve.limits.has(held.setting) } {
+    @is_sound(curve.limits)
+  }
+
+  claim @is_copied_into(was, curve, options, copies) and @loses_nothing_of(was)
   claim result == was.spares(curve, options, copies, [])
     and @corrections == result + was.corrections
-  claim every held in @all() { was.all().has(held) or copies.has(held) }
-  claim every id: CorrectionId {
-    if @has_id(id) { was.has_id(id) or copies.any(held => held.id == id) }
+  claim copies.is_empty() or not @corrections.is_empty() by {
+    if was.corrections.is_empty() {
+      filter_all(copies, held => was.lets_in(curve, options, held, []))
+    }
   }
 
+  proof what_a_history_has(self)
   (kept, listed) = (@kept(), @listed())
-  entries = copies.map(held => Entry {
-    ..judged(curve, options, kept, held),
-    originals: same_choices(listed, held),
-  })
-
+  entries = copies.map(held => judged(curve, options, kept, held, listed))
+  prove was.judges(entries, curve, options, copies)
   gained = let_in(entries, @corrections, [])
+  spec added = entries
+  @add_copies(entries, gained)
+  proof judged_copies_are_spared(was, self, curve, options, copies, added)
+  gained
+}
+
+fn History.add_copies(edit self, take entries: List<Entry>, gained: [Correction]) {
+  spec was = old self
+  spec copying = Event.copied(old entries)
+  proved require @holds_together() and @can_put_first(copying.brings())
+  proved require gained == admitted(entries, @corrections, [])
+  claim @is_coherent() and @fits_the_list() and @lists_as(was) and @adds_only(was, copying.brings())
+  claim @corrections == gained + was.corrections and @is_followed_by(was, copying)
+
+  proof copies_can_be_added(self, copying)
+  @corrections = gained + @corrections
   if edit @flurry is some(flurry) {
     // The flurry may yet move onto any of the earlier ones.
-    event.add_copies(edit flurry.since, @ledger.kept() + [flurry.entry.correction], false, entries)
+    event.add(edit flurry.since, flurry.earlier(@ledger), false, :copied(entries))
     flurry.gained.extend(gained.map(held => held.id))
+    proof copies_join_a_flurry(was, self, copying)
   } else {
     @ledger.add(:copied(entries))
+    spec added = @ledger
     @ledger.settle()
+    proof copies_join_a_ledger(was, self, added, copying)
   }
-
-  @corrections = gained + @corrections
-  gained
 }
 
 // Drops a listed correction as if it had never been made, and returns those that come back.
@@ -298,7 +460,10 @@ pub fn History.take_back(edit self, id: CorrectionId) -> List<Correction> {
   spec was = old self
   claim @holds_together() and @keeps_only_from(was) and not @has_id(id)
   claim @corrections == was.without([id]) and @is_done_with(was)
-  claim every held in was.corrections { held.id == id or @corrections.has(held) }
+  claim every held in was.corrections {
+    held.id == id or was.is_undecided(held) or @corrections.has(held)
+  }
+
   claim result == @corrections.filter(held => not was.corrections.has(held))
   claim @on_list() == was.on_list().filter(held => held.id != id)
   claim @flurry?.entry.correction
@@ -306,89 +471,217 @@ pub fn History.take_back(edit self, id: CorrectionId) -> List<Correction> {
 
   claim @is_withdrawn_from(was, id)
 
+  proof what_a_history_has(self)
+  proof taking_back_only_costs_copies(self, id)
   if @flurry?.entry.correction.id == id { @end_flurry() }
+  spec ended = self
+  proof what_a_ledger_lists(@ledger, [])
+  prove @on_list() == was.on_list() and @could_take_back([id])
+  prove @without([id]) == was.without([id])
 
   // Taking one back makes room on the list, but not for one that has left it.
   @make_pushed_off_final()
+  spec settled = self
+  proof what_a_history_has(self)
+  prove @ledger.is_listed(id) and not @set_aside().has(id) and @without([id]) == was.without([id])
   @forget([id])
+  proof forgetting_withdraws(ended, settled, self, id)
+  prove @is_withdrawn_from(was, id)
+  prove @keeps_only_from(ended)
+  prove @keeps_only_from(was)
+  prove @is_done_with(was) and not @has_id(id)
+  @refresh()
+}
+
+// Works out afresh which are in force, and returns those that weren't.
+fn History.refresh(edit self) -> List<Correction> {
+  proved require @is_coherent() and @fits_the_list()
+  proved require every a in @corrections {
+    every b in @all() { a.id != b.id or a == b }
+  }
+
+  spec was = old self
+  claim @holds_together() and @corrections == was.without([]) and @on_list() == was.on_list()
+  claim identical(@ledger, was.ledger) and @flurry?.entry == was.flurry?.entry
+  claim @since() == was.since() and @set_aside() == was.set_aside() and @all() == was.all()
+  claim result == @corrections.filter(held => not was.corrections.has(held))
+
+  proof what_would_be_in_force(self, [])
   before = replace(edit @corrections, @in_force())
   came_back = lacking(@corrections, before)
   if edit @flurry is some(flurry) and not flurry.since.is_empty() {
     lost = ids_of(lacking(before, @corrections))
-    flurry.gained.retain(other => not lost.has(other))
+    flurry.gained.retain(id => not lost.has(id))
     flurry.gained.extend(came_back.map(held => held.id))
   }
 
+  proof the_cache_changes_no_view(was, self)
   came_back
 }
 
 fn History.make_pushed_off_final(edit self) {
-  if @flurry?.overfills == true { @make_oldest_final(1) }
+  proved require @holds_together() and not @opened().is_empty()
+  spec was = old self
+  claim @holds_together() and @keeps_only_from(was) and @goes_on_from(was) and not @overfills()
+  claim @corrections == was.corrections
+    and @on_list() == was.on_list()
+    and @set_aside() == was.set_aside()
+  claim @ledger.stands_for(was.ledger) and @since() == was.since()
+
+  edit flurry = @flurry else return
+  if not flurry.overfills { return }
+  flurry.overfills = false
+  @ledger.make_oldest_final()
+  proof finality_changes_no_view(was, self, [])
 }
 
 // Removes corrections for good, even if they're retired. Nothing takes their place.
-pub fn History.remove(edit self, gone: Set<CorrectionId>) {
+pub fn History.remove(edit self, gone: [CorrectionId]) {
   proved require @holds_together()
   spec was = old self
-  claim @holds_together() and @keeps_only_from(was) and every id in gone { not @has_id(id) }
-  claim @corrections == was.corrections.filter(held => not gone.has(held.id)) and @is_done_with(was)
-
-  if @flurry is some(flurry) and gone.has(flurry.entry.correction.id) { @end_flurry() }
-  for held in @open() {
-    if gone.has(held.id) { @unlist_removed(held) }
+  claim @holds_together() and @keeps_only_from(was) and @is_done_with(was)
+  claim every held: Correction {
+    if @remembers(held) { not gone.has(held.id) }
   }
 
-  @give_up(held => gone.has(held.id))
-  var left = gone
+  claim @corrections == all_but(was.corrections, gone)
+  claim @is_listed_after(was, gone)
+  claim if was.flurry is some(flurry) and gone.has(flurry.entry.correction.id) {
+    @flurry is none
+  } else {
+    @goes_on_from(was) and @has_the_base_of(was, gone)
+  }
+
+  if @flurry is some(flurry) and gone.has(flurry.entry.correction.id) { @end_flurry() }
+  spec ended = self
+  if @open().any(held => gone.has(held.id)) { @make_pushed_off_final() }
+  spec settled = self
+  proof what_a_history_has(self)
+  prove @on_list() == was.on_list()
+  proof if was.has_flurry_among(gone) { an_ending_judges_alike(was, ended) }
+  proof finality_judges_alike(ended, self)
+  prove @judges_as(was)
+  @unlist(gone)
+  spec unlisted = self
+  @strike(gone)
+  prove @keeps_only_from(ended)
+  proof if ended.flurry is not none { removing_keeps_the_base(was, settled, unlisted, self, gone) }
+}
+
+// Takes these off the list, along with those up to the last older one that they contradict.
+fn History.unlist(edit self, gone: [CorrectionId]) {
+  proved require @holds_together() and not @has_flurry_among(gone)
+  proved require if @overfills() {
+    every held in @opened() { not gone.has(held.id) }
+  }
+
+  spec was = old self
+  claim @holds_together()
+    and @keeps_only_from(was)
+    and @goes_on_from(was)
+    and @corrections == was.corrections
+  claim @is_listed_after(was, gone) and every id in gone { not @ledger.is_listed(id) }
+  claim @has_the_base_of(was, []) and @ledger.is_thinned_from(was.ledger)
+
+  proof what_a_history_lists(self)
+  open = @open()
+  count = @count_made_final(open, gone)
+  finals = (open[..count] + open.filter(held => gone.has(held.id))).map(held => held.id)
+  prove every id: CorrectionId {
+    finals.has(id)
+      == (open[..count].any(held => held.id == id)
+        or (gone.has(id) and open.any(held => held.id == id)))
+  }
+
+  // One that the flurry has taken back stays so, if it could never return.
+  listed = @ledger.listed()
+  var given_up = List<CorrectionId>()
+  for at, held in listed {
+    invariant every id in given_up { @set_aside().has(id) }
+    invariant every done in listed[..at] {
+      if @set_aside().has(done.id) and gone.has(done.id) { given_up.has(done.id) }
+    }
+
+    if open.has(held) { continue }
+    if gone.has(held.id) or @is_contradicted(listed, at, finals) { given_up.push(held.id) }
+  }
+
+  prove if @overfills() { given_up.is_empty() and finals.is_empty() }
+  prove every held in listed {
+    if gone.has(held.id) { given_up.has(held.id) or finals.has(held.id) }
+  }
+
+  @forget(given_up)
+  proof giving_up_changes_no_view(was, self, given_up)
+  spec thinned = self
+  @ledger.make_final(finals)
+  prove every id in gone { not @ledger.is_listed(id) }
+  proof finality_unlists(thinned, self, finals)
+  proof the_list_is_cut(was, self, gone, finals, count)
+  prove @has_the_base_of(was, []) by { unlisting_keeps_the_base(was, thinned, self, given_up) }
+}
+
+// How many of the oldest become final when these are removed.
+fn History.count_made_final(self, listed: [Correction], gone: [CorrectionId]) -> Int {
+  claim @is_cut_at(listed, gone, result)
+
+  for at, held in reverse listed {
+    invariant every later in at..listed.size { not @is_lost(listed, later, gone) }
+
+    if not gone.has(held.id) and @is_contradicted(listed, at, gone) { return at + 1 }
+  }
+
+  0
+}
+
+// Whether one that's listed later, and has one of these ids, contradicts the one at this place.
+fn History.is_contradicted(self, listed: [Correction], at: Int, ids: [CorrectionId]) -> Bool {
+  require 0 <= at < listed.size
+
+  listed[at + 1..].any(later => ids.has(later.id) and @ledger.contradicts(later.id, listed[at]))
+}
+
+// Removes corrections that aren't listed.
+fn History.strike(edit self, gone: [CorrectionId]) {
+  proved require @holds_together()
+    and not @has_flurry_among(gone)
+    and every id in gone { not @ledger.is_listed(id) }
+  spec was = old self
+  claim @holds_together() and @keeps_only_from(was) and @goes_on_from(was) and @lists_as(was)
+  claim @corrections == all_but(was.corrections, gone) and @has_the_base_of(was, gone)
+  claim every held: Correction {
+    if @remembers(held) { not gone.has(held.id) }
+  }
+
+  proof what_a_history_has(self)
+  var left: List<CorrectionId> = gone
   if edit @flurry is some(flurry) {
-    earlier = @ledger.kept() + [flurry.entry.correction]
-    left = event.remove(edit flurry.since, earlier, @ledger.listed_ids, gone)
+    proof what_a_flurry_brings(flurry)
+    prove was.all() == @ledger.all() + [flurry.entry.correction] + brought(flurry.since)
+    left = event.remove(edit flurry.since, flurry.earlier(@ledger), @ledger.listed_ids, gone)
     flurry.gained.retain(id => not gone.has(id))
   }
 
-  @ledger.add(:removed(left.keys()))
+  spec ids = left
+  proof what_one_event_does(Event.removed(ids))
+  @ledger.add(:removed(left))
   @corrections.retain(held => not gone.has(held.id))
+  proof striking_removes(was, self, gone, ids)
 }
 
-// Makes a removed correction final, along with the listed ones up to the last that it contradicts.
-fn History.unlist_removed(edit self, removed: Correction) {
-  @make_pushed_off_final()
-  open = @open()
-  at = open.find(removed) else return
-  last = open[..at].find_last_where(older => @ledger.contradicts(removed.id, older)) else -1
-  for held in open[..last + 1] { @make_final(held) }
-  @make_final(removed)
-}
-
-// This counts any that the flurry has pushed off the list.
-fn History.make_oldest_final(edit self, count: Int) {
-  for held in @open()[..count] { @make_final(held) }
-  if edit @flurry is some(flurry) { flurry.overfills = false }
-}
-
-// If it contradicts an older one that the flurry has taken back, that one could never return.
-fn History.make_final(edit self, final: Correction) {
-  listed = @ledger.listed()
-  older = listed[..listed.find(final) else 0].filter(held => @ledger.contradicts(final.id, held))
-  @give_up(held => older.has(held))
-  @ledger.make_final([final.id])
-}
-
-// Of those that the flurry has taken back, the chosen ones stay so, wherever it ends up.
-fn History.give_up(edit self, is_chosen: pure fn(Correction) -> Bool) {
-  flurry = @flurry else return
-  ids = @ledger.listed()
-    .filter(is_chosen)
-    .map(held => held.id)
-    .filter(id => flurry.taken_back.has(id))
-  @forget(ids)
-}
-
+// Drops corrections that the ledger lists, along with their copies.
 fn History.forget(edit self, ids: [CorrectionId]) {
+  proved require @is_coherent() and @ledger.lists(ids)
+  spec was = old self
+  claim @forgets(was, ids)
+
   @ledger.forget(ids)
-  edit flurry = @flurry else return
-  flurry.taken_back.retain(id => not ids.has(id))
-  event.forget(edit flurry.since, @ledger.kept() + [flurry.entry.correction], false, ids)
+  if edit @flurry is some(flurry) {
+    flurry.taken_back.retain(id => not ids.has(id))
+    event.forget(edit flurry.since, flurry.earlier(@ledger), false, ids)
+  }
+
+  proof what_forgetting_does(was, self, ids)
 }
 
 // A sudden change of condition, as in a tunnel, starts a new correction. The pause is measured in
@@ -421,11 +714,31 @@ fn second_thoughts(
   )
 }
 
-fn judged(curve: Curve, options: Options, earlier: [Correction], correction: Correction) -> Entry {
+// For a copy, `listed` has the corrections that it could be a copy of.
+fn judged(
+  curve: Curve,
+  options: Options,
+  earlier: [Correction],
+  correction: Correction,
+  listed: [Correction] = [],
+) -> Entry {
+  proved require are_told_apart(earlier)
   claim result.correction == correction
+    and is_judged(result, curve, options, earlier)
+    and has_originals(result, listed)
 
   too_close = earlier.filter(held => is_too_close(curve, options, held, correction))
-  Entry { correction, too_close: too_close.map(held => held.id) }
+  prove every held in earlier {
+    correction.can_stand_with(held) or rules.clash(curve, options, held, correction)
+  } by {
+    what_cannot_stand_clashes(curve, options, held, correction)
+  }
+
+  Entry {
+    correction,
+    too_close: too_close.map(held => held.id),
+    originals: same_choices(listed, correction),
+  }
 }
 
 // Judges the copies that have come during a flurry against where it has moved to.
@@ -434,20 +747,39 @@ fn rejudged(
   options: Options,
   moved: Correction,
   listed: [Correction],
-  event: Event,
-) -> Event {
-  :copied(copies) = event else return event
-  :copied(copies.map(entry => Entry {
+  since: [Event],
+) -> List<Event> {
+  claim are_rejudged(result, since, curve, options, moved, listed)
+
+  since.map(event => match event {
+    :copied(copies) =>
+      Event.copied(copies.map(entry => rejudged_copy(curve, options, moved, listed, entry)))
+    else => event
+  })
+}
+
+fn rejudged_copy(
+  curve: Curve,
+  options: Options,
+  moved: Correction,
+  listed: [Correction],
+  entry: Entry,
+) -> Entry {
+  claim is_rejudged(result, entry, curve, options, moved, listed)
+
+  var too_close = entry.too_close.filter(id => id != moved.id)
+  if is_too_close(curve, options, moved, entry.correction) { too_close.push(moved.id) }
+  Entry {
     correction: entry.correction,
-    originals: same_choices(listed, entry.correction),
-    too_close: entry.too_close.filter(id => id != moved.id)
-      + judged(curve, options, [moved], entry.correction).too_close,
-  }))
+    too_close,
+    originals: same_choices(listed + [moved], entry.correction),
+  }
 }
 
 fn is_too_close(curve: Curve, options: Options, older: Correction, newer: Correction) -> Bool {
-  newer.can_stand_with(older)
-    and is_same_condition(curve, options.tolerance_percent, older.condition, newer.condition)
+  claim result == (newer.can_stand_with(older) and rules.clash(curve, options, older, newer))
+
+  newer.can_stand_with(older) and contradicts(curve, options, older, newer)
 }
 
 // Keeping both would make the curve fall, or jump between readings that a sensor can't tell apart.

@@ -1,25 +1,44 @@
-// What a history means, and why each change keeps it sound.
+// What a history means.
 
 part of history
 
+// What `events` returns.
+spec fn Flurry.run(self) -> [Event] { [Event.made(@entry)] + @since }
+
 // What `kept` returns.
 pub spec fn History.all(self) -> [Correction] {
-  if @flurry is some(flurry) {
-    @ledger.kept() + corrections_in(flurry.events())
-  } else {
-    @ledger.kept()
-  }
+  if @flurry is some(flurry) { @ledger.all() + brought(flurry.run()) } else { @ledger.all() }
 }
 
 pub spec fn History.has_id(self, id: CorrectionId) -> Bool {
-  @ledger.has_id(id) or @flurry?.entry.correction.id == id
+  any held in @all() { held.id == id }
 }
 
 pub spec fn History.has_distinct_ids(self) -> Bool { have_distinct_ids(@all()) }
 
-pub spec fn History.keeps_only_from(self, before: History) -> Bool {
-  (every held in @all() { before.all().has(held) }) and every id: CorrectionId {
-    if @has_id(id) { before.has_id(id) }
+// Whether it's in force, is listed or may yet return. One that's been removed is none of those,
+// even while it's kept for the sake of an earlier copying.
+pub spec fn History.remembers(self, held: Correction) -> Bool {
+  @ledger.listing([]).has(held)
+    or lasts(@ledger.holds(held) or @flurry?.entry.correction == held, @since(), held)
+}
+
+pub spec fn History.remembers_id(self, id: CorrectionId) -> Bool {
+  opaque
+
+  any held in @all() { held.id == id and @remembers(held) }
+}
+
+// Whether it's a copy whose copying could yet turn out otherwise.
+pub spec fn History.is_undecided(self, held: Correction) -> Bool {
+  is_copied(@ledger.events, held) or is_copied(@since(), held)
+}
+
+pub spec fn History.keeps_only_from(self, before: History) -> Bool { @adds_only(before, []) }
+
+pub spec fn History.adds_only(self, before: History, added: [Correction]) -> Bool {
+  (every held in @all() { before.all().has(held) or added.has(held) }) and every held: Correction {
+    if @remembers(held) { before.remembers(held) or added.has(held) }
   }
 }
 
@@ -33,7 +52,15 @@ pub spec fn History.set_aside(self) -> [CorrectionId] {
   if @flurry is some(flurry) { flurry.taken_back } else { [] }
 }
 
+pub spec fn History.since(self) -> [Event] {
+  if @flurry is some(flurry) { flurry.since } else { [] }
+}
+
 spec fn History.overfills(self) -> Bool { @flurry is some(flurry) and flurry.overfills }
+
+spec fn History.has_flurry_among(self, ids: [CorrectionId]) -> Bool {
+  @flurry is some(flurry) and ids.has(flurry.entry.correction.id)
+}
 
 // What `open` returns.
 pub spec fn History.opened(self) -> [Correction] { @ledger.listing(@set_aside()) }
@@ -46,67 +73,46 @@ pub spec fn History.on_list(self) -> [Correction] {
 
 // Whether a listed correction contradicts an older one, as that was judged when it was made.
 pub spec fn History.retires(self, newer: CorrectionId, older: Correction) -> Bool {
-  @ledger.contradicts(newer, older)
-    or (@flurry is some(flurry)
-      and newer == flurry.entry.correction.id
-      and not flurry.entry.spares(older))
+  if @flurry is some(flurry) and newer == flurry.entry.correction.id {
+    not flurry.entry.spares(older)
+  } else {
+    @ledger.contradicts(newer, older)
+  }
 }
 
 // Those that would be in force if the ones with these ids were taken back.
 pub spec fn History.without(self, gone: [CorrectionId]) -> [Correction] {
   flurry = @flurry else return @ledger.without(gone)
   absent = gone + flurry.taken_back
-  copies = @ledger.copies_of(flurry.entry.correction)
-  event.after(
-    @ledger.without(absent).filter(held => not copies.has(held.id)),
-    flurry.events(),
-    absent,
-  )
+  after(@start(flurry, absent), flurry.run(), absent)
 }
 
-// Whether these ids leave out every correction that's final, or that the flurry has pushed off the
-// list.
+// What the flurry starts from. If it's taken back, its copies go too.
+spec fn History.start(self, flurry: Flurry, absent: [CorrectionId]) -> [Correction] {
+  if not absent.has(flurry.entry.correction.id) { return @ledger.without(absent) }
+  @ledger.without(absent).filter(held => not @ledger.is_copy_of(held, flurry.entry.correction))
+}
+
 pub spec fn History.could_take_back(self, gone: [CorrectionId]) -> Bool {
-  every id in gone {
-    not @has_id(id) or @set_aside().has(id) or @on_list().any(held => held.id == id)
-  }
-}
-
-// Whether this ledger is the history with its flurry entered.
-pub spec fn History.ends_as(self, ledger: Ledger) -> Bool {
-  (every id in @set_aside() { not ledger.has_id(id) })
-    and (every held in ledger.kept() { @all().has(held) })
-    and ledger.listing([]) == @on_list()
-    and ledger.without([]) == @corrections
-    and every gone: AnyIds {
-      if @could_take_back(gone.ids) { ledger.without(gone.ids) == @without(gone.ids) }
-    }
-}
-
-// Whether an outcome, and what's then in force and listed, are what the rules make of its
-// correction.
-pub spec fn follows_from(
-  outcome: Outcome,
-  curve: Curve,
-  options: Options,
-  before: Ledger,
-  in_force: [Correction],
-  listed: [Correction],
-) -> Bool {
-  gone = outcome.taken_back.map(held => held.id)
-  counted = before.listing(gone) + [outcome.correction]
-  outcome.taken_back == rules.taken_back_by(curve, options, before.listing([]), outcome.correction)
-    and outcome.retired == rules.retired_by(curve, options, before.without([]), outcome.correction)
-    and in_force == rules.left_by(curve, options, before.without(gone), outcome.correction)
-    and outcome.came_back
-      == in_force.filter(held => not (before.without([]) + [outcome.correction]).has(held))
-    and listed == counted[max(counted.size - 20, 0)..]
+  every id in gone { @on_list().any(held => held.id == id) }
 }
 
 pub spec fn History.is_sound(self, limits: Limits) -> Bool {
-  claim if result { are_consistent(@corrections, limits) and @has_distinct_ids() }
+  claim if result {
+    @has_distinct_ids() and have_distinct_ids(@corrections) and are_consistent(@corrections, limits)
+  } by {
+    what_a_history_has(self)
+  }
 
-  @holds_together() and every held in @all() { limits.has(held.setting) }
+  claim if result {
+    every held in @corrections + @on_list() { @all().has(held) and @remembers(held) }
+  } by {
+    what_a_history_has(self)
+  }
+
+  @holds_together() and every held: Correction {
+    if @remembers(held) { limits.has(held.setting) }
+  }
 }
 
 pub spec fn History.is_narrowed_from(self, before: History, limits: Limits) -> Bool {
@@ -124,10 +130,13 @@ pub spec fn History.holds_together(self) -> Bool {
 
 // Whether its flurry could be entered in its ledger.
 spec fn History.is_coherent(self) -> Bool {
-  @ledger.is_sound()
-    and if @flurry is some(flurry) {
-      not @ledger.has_id(flurry.entry.correction.id) and flurry.can_follow(@ledger)
-    }
+  @ledger.is_sound() and @has_distinct_ids() and if @flurry is some(flurry) { flurry.fits(@ledger) }
+}
+
+spec fn Flurry.fits(self, ledger: Ledger) -> Bool {
+  each_fits(@since) and can_come_after(@since, @entry.correction.id) and every id in @taken_back {
+    any held in ledger.listing([]) { held.id == id and not @entry.spares(held) }
+  }
 }
 
 // Only an old save's flurry overfills a list that's empty.
@@ -145,73 +154,194 @@ pub spec fn History.goes_on_from(self, before: History) -> Bool {
   flurry = @flurry else return before.flurry is none
   before.flurry is some(earlier)
     and flurry.entry == earlier.entry
+    and (if earlier.since.is_empty() { flurry.since.is_empty() })
     and every id in flurry.taken_back { earlier.taken_back.has(id) }
 }
 
-// Whether the flurry contradicts just what the rule says, which a load may change.
-pub spec fn History.is_judged_by(self, curve: Curve, options: Options) -> Bool {
-  flurry = @flurry else return true
-  every older in @ledger.kept() {
-    flurry.entry.spares(older) != rules.clash(curve, options, older, flurry.entry.correction)
-  }
+// Whether it has the same list and flurry.
+pub spec fn History.lists_as(self, before: History) -> Bool {
+  @on_list() == before.on_list()
+    and @ledger.listing([]) == before.ledger.listing([])
+    and @flurry?.entry == before.flurry?.entry
+    and @set_aside() == before.set_aside()
 }
 
-proof fn a_flurry_retires_by_the_rules(
-  history: History,
-  curve: Curve,
-  options: Options,
-  gone: [CorrectionId],
-  absent: [CorrectionId],
-) {
-  require history.is_coherent(), history.is_judged_by(curve, options)
-  require every id: CorrectionId {
-    absent.has(id) == (gone.has(id) or history.set_aside().has(id))
+proof fn what_a_flurry_brings(flurry: Flurry) {
+  claim brought(flurry.run()) == [flurry.entry.correction] + brought(flurry.since)
+  claim every case: Case {
+    after(case.start, flurry.run(), case.absent)
+      == after(Event.made(flurry.entry).leaves(case.start, case.absent), flurry.since, case.absent)
+  } by {
+    replays_join(case.start, [Event.made(flurry.entry)], flurry.since, case.absent)
   }
 
-  spec rest = history.ledger.without(absent)
-  claim history.without(gone)
-    == if history.flurry is some(flurry) and not gone.has(flurry.entry.correction.id) {
-      rules.left_by(curve, options, rest, flurry.entry.correction)
-    } else {
-      rest
+  what_one_event_does(Event.made(flurry.entry))
+  runs_join([Event.made(flurry.entry)], flurry.since)
+}
+
+// What's in force when the flurry's correction has been made, and before any copying after it.
+spec fn History.midway(self, flurry: Flurry, absent: [CorrectionId]) -> [Correction] {
+  Event.made(flurry.entry).leaves(@start(flurry, absent), absent)
+}
+
+proof fn a_flurry_comes_midway(history: History, flurry: Flurry, gone: [CorrectionId]) {
+  spec absent = gone + flurry.taken_back
+
+  require history.flurry == flurry
+
+  claim history.without(gone) == after(history.midway(flurry, absent), flurry.since, absent)
+  claim every held in history.midway(flurry, absent) {
+    held == flurry.entry.correction
+      or (history.ledger.holds(held) and history.ledger.all().has(held))
+  }
+
+  replays_join(history.start(flurry, absent), [Event.made(flurry.entry)], flurry.since, absent)
+  prove after(history.start(flurry, absent), [Event.made(flurry.entry)], absent)
+    == history.midway(flurry, absent)
+  what_is_in_force_lasts(history.ledger.settled, history.ledger.events, absent)
+}
+
+// How the parts of a history that has a flurry add up.
+proof fn a_flurry_has_its_own_ids(history: History, flurry: Flurry) {
+  spec latest = flurry.entry.correction
+
+  require history.is_coherent(), history.flurry == flurry
+
+  claim history.all() == history.ledger.all() + [latest] + brought(flurry.since)
+  claim not history.ledger.has_id(latest.id)
+  claim every held in brought(flurry.since) {
+    held.id != latest.id and not history.ledger.has_id(held.id)
+  }
+
+  claim history.ledger.lists(flurry.taken_back) and not history.ledger.is_listed(latest.id)
+
+  what_a_flurry_brings(flurry)
+  what_a_ledger_lists(history.ledger, [])
+  joined_ids_differ(history.ledger.all(), [latest] + brought(flurry.since))
+  joined_ids_differ([latest], brought(flurry.since))
+}
+
+proof fn joined_ids_differ(first: [Correction], then: [Correction]) {
+  claim have_distinct_ids(first + then)
+    == (have_distinct_ids(first) and have_distinct_ids(then) and every a in first {
+      every b in then { a.id != b.id }
+    })
+
+  prove every i, a in first { (first + then)[i] == a }
+  prove every j, b in then { (first + then)[first.size + j] == b }
+}
+
+proof fn what_would_be_in_force(history: History, gone: [CorrectionId]) {
+  require history.is_coherent()
+  claim every held in history.without(gone) { history.all().has(held) and history.remembers(held) }
+
+  what_is_in_force_lasts(history.ledger.settled, history.ledger.events, gone)
+  if history.flurry is some(flurry) {
+    absent = gone + flurry.taken_back
+    a_flurry_comes_midway(history, flurry, gone)
+    what_a_flurry_brings(flurry)
+    what_is_in_force_lasts(history.midway(flurry, absent), flurry.since, absent)
+    prove every held in history.without(gone) { history.remembers(held) } by {
+      what_lasts(flurry.since, held)
     }
-}
-
-proof fn what_cannot_stand_clashes(
-  curve: Curve,
-  options: Options,
-  older: Correction,
-  newer: Correction,
-) {
-  claim newer.can_stand_with(older) or rules.clash(curve, options, older, newer)
-}
-
-// Nothing contradicts the newest that's listed, so a context with none in force has nothing at all.
-pub proof fn none_in_force_means_none_kept(history: History) {
-  require history.holds_together()
-  claim if history.corrections.is_empty() { identical(history, History()) }
-}
-
-// What a flurry does depends only on what `ends_as` says of the ledger that it starts from.
-pub proof fn either_ending_will_do(
-  history: History,
-  one: Ledger,
-  other: Ledger,
-  curve: Curve,
-  options: Options,
-  newer: Correction,
-) {
-  require identical(one, other) or (history.ends_as(one) and history.ends_as(other))
-
-  spec gone = rules.taken_back_by(curve, options, one.listing([]), newer).map(held => held.id)
-  claim one.listing([]) == other.listing([])
-  claim one.without(gone) == other.without(gone) and one.listing(gone) == other.listing(gone)
-
-  if not identical(one, other) {
-    prove history.could_take_back(gone)
-
-    // The same goes for both, and so their lists are the same without those that are gone.
-    absent_ones_leave_the_list(one, gone)
-    absent_ones_leave_the_list(other, gone)
   }
+}
+
+proof fn what_is_in_force_is_in_order(history: History) {
+  spec ledger = history.ledger
+
+  require history.is_coherent()
+
+  claim stand_together(history.without([])) and have_distinct_ids(history.without([]))
+  claim if history.flurry is some(flurry) { history.without([]).has(flurry.entry.correction) }
+
+  what_is_in_force_fits(ledger.settled, ledger.events, history.set_aside())
+  if history.flurry is some(flurry) {
+    a_flurry_has_its_own_ids(history, flurry)
+    prove history.without([])
+      == after(ledger.without(flurry.taken_back), flurry.run(), flurry.taken_back)
+    what_is_in_force_fits(ledger.without(flurry.taken_back), flurry.run(), flurry.taken_back)
+    a_flurry_comes_midway(history, flurry, [])
+    the_latest_stays(
+      history.midway(flurry, flurry.taken_back),
+      flurry.since,
+      flurry.taken_back,
+      flurry.entry.correction,
+    )
+  }
+
+  prove is_among(history.without([]), history.all())
+  fewer_have_distinct_ids(history.without([]), history.all())
+}
+
+proof fn what_a_history_lists(history: History) {
+  require history.is_coherent()
+  claim every held in history.on_list() { history.all().has(held) and history.remembers(held) }
+  claim history.opened() == all_but(history.ledger.listing([]), history.set_aside())
+  claim every held in history.ledger.listing([]) { history.all().has(held) }
+  claim every id: CorrectionId {
+    history.ledger.is_listed(id) == history.ledger.listing([]).any(held => held.id == id)
+  }
+
+  claim history.ledger.lists(history.set_aside())
+    and not history.has_flurry_among(history.ledger.listed_ids)
+
+  what_a_ledger_lists(history.ledger, history.set_aside())
+  what_a_ledger_lists(history.ledger, [])
+  if history.flurry is some(flurry) {
+    a_flurry_has_its_own_ids(history, flurry)
+    what_is_in_force_is_in_order(history)
+    what_would_be_in_force(history, [])
+  }
+}
+
+pub proof fn what_a_history_has(history: History) {
+  require history.holds_together()
+  claim are_told_apart(history.all())
+  claim stand_together(history.corrections) and have_distinct_ids(history.corrections)
+  claim every held in history.corrections { history.all().has(held) and history.remembers(held) }
+  claim every held in history.on_list() { history.all().has(held) and history.remembers(held) }
+  claim if history.flurry is some(flurry) { history.corrections.has(flurry.entry.correction) }
+  claim every held: Correction {
+    if history.remembers(held) { history.all().has(held) }
+  } by {
+    what_lasts(history.since(), held)
+    what_lasts(history.ledger.events, held)
+    if history.flurry is some(flurry) { what_a_flurry_brings(flurry) }
+  }
+
+  distinct_ids_count_once(history.all())
+  what_is_in_force_is_in_order(history)
+  what_would_be_in_force(history, [])
+  what_a_history_lists(history)
+}
+
+proof fn the_listed_are_no_copies(history: History) {
+  require history.is_coherent()
+  claim every own in history.on_list() {
+    (every held in brought(history.since()) { held.id != own.id })
+      and every held in history.ledger.all() {
+        held.id != own.id
+          or not (history.ledger.settled.has(held) or is_copied(history.ledger.events, held))
+      }
+  }
+
+  claim every held in history.ledger.all() + brought(history.since()) { history.all().has(held) }
+
+  an_id_stands_for_one(history.ledger)
+  if history.flurry is some(flurry) { a_flurry_has_its_own_ids(history, flurry) }
+}
+
+// The list of those in force plays no part in working out what it should be, and nor does what the
+// flurry has gained.
+proof fn the_cache_changes_no_view(one: History, other: History) {
+  require identical(one.ledger, other.ledger), one.flurry?.entry == other.flurry?.entry
+  require one.since() == other.since(),
+    one.set_aside() == other.set_aside(),
+    one.overfills() == other.overfills()
+  claim one.without([]) == other.without([])
+    and one.on_list() == other.on_list()
+    and one.all() == other.all()
+  claim one.is_coherent() == other.is_coherent() and one.fits_the_list() == other.fits_the_list()
+  claim every held: Correction { one.remembers(held) == other.remembers(held) }
 }

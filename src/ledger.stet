@@ -4,9 +4,16 @@ part ledger_laws
 
 import json { Json }
 import ./correction {
-  Correction, CorrectionId, can_stand_together, have_distinct_ids, ids_of, same_choices,
+  Correction, CorrectionId, are_told_apart, can_stand_together, distinct_ids_count_once,
+  fewer_have_distinct_ids, have_distinct_ids, ids_of, is_among, same_choices, stand_together,
 }
-import ./event { Entry, Event, after, copies_in, corrections_in, made_in, replay }
+import ./event {
+  Case, Event, after, all_but, are_listed, brought, can_replace, copies_in, corrections_in,
+  each_fits, is_copied, is_thinned, lacks_made, lasting_joins, lasts, listed_in, made, made_in,
+  only_the_involved_matter, replay, replays_join, runs_join, what_is_brought, what_is_in_force_fits,
+  what_is_in_force_lasts, what_is_made_is_no_copy, what_lasts, what_one_event_does,
+}
+import ./lists { filter_cuts, filter_keeps_order, filter_twice }
 
 pub type Ledger {
   // Those that were in force before the first event, oldest first.
@@ -33,7 +40,11 @@ pub fn Ledger.new(
 pub fn Ledger.is_listed(self, id: CorrectionId) -> Bool { @listed_ids.has(id) }
 
 // Every correction that it has, in force or not.
-pub fn Ledger.kept(self) -> List<Correction> { @settled + corrections_in(@events) }
+pub fn Ledger.kept(self) -> List<Correction> {
+  claim result == @all()
+
+  @settled + corrections_in(@events)
+}
 
 // Those that are listed, or would be without the absent ones.
 pub fn Ledger.listed(self, absent: [CorrectionId] = []) -> List<Correction> {
@@ -51,6 +62,11 @@ pub fn Ledger.in_force(self, absent: [CorrectionId] = []) -> List<Correction> {
 
 // The copies that are the same choice as this correction.
 pub fn Ledger.copies_of(self, original: Correction) -> List<CorrectionId> {
+  claim every id: CorrectionId {
+    result.has(id) == any held in @all() { held.id == id and @is_copy_of(held, original) }
+  }
+
+  proof what_is_brought(@events)
   same_choices(@settled, original).filter(id => @copy_ids.has(id))
     + same_choices(copies_in(@events), original)
 }
@@ -64,45 +80,132 @@ pub fn Ledger.contradicts(self, newer: CorrectionId, older: Correction) -> Bool 
 
 // Adds what has happened next. A correction that's made is listed, and one that's removed isn't.
 pub fn Ledger.add(edit self, next: Event) {
-  match next {
-    :made(entry) => {
-      @listed_ids.push(entry.correction.id)
-      @events.push(next)
+  proved require @is_sound() and @can_add([next])
+  spec was = old self
+  claim @adds(was, [next])
+
+  proof what_one_event_does(next)
+  if next is :removed(ids) {
+    if ids.is_empty() {
+      proof removing_none_adds_nothing(self, ids)
+      return
     }
-    :copied(copies) => event.add_copies(edit @events, @settled, true, copies)
-    :removed(ids) => {
-      left = event.remove(edit @events, @settled, @listed_ids, Set.of(ids))
-      @settled.retain(held => not left.has(held.id))
+
+    proof distinct_ids_count_once(@all())
+    left = event.remove(edit @events, @settled, @listed_ids, ids)
+    @settled = replay(@settled, [:removed(left)], [])
+    gone = Set.of(left)
+    @copy_ids.retain(id => not gone.has(id))
+    proof a_removal_is_added(was, self, ids, left)
+  } else {
+    if next is :made(entry) { @listed_ids.push(entry.correction.id) }
+    event.add(edit @events, @settled, true, next)
+    prove every gone: AnyIds {
+      @without(gone.ids) == next.leaves(was.without(gone.ids), gone.ids)
+    } by {
+      case = Case { start: @settled, absent: gone.ids }
+      prove after(case.start, @events, case.absent)
+        == next.leaves(after(case.start, was.events, case.absent), case.absent)
     }
+
+    proof corrections_are_added(was, self, next)
+  }
+}
+
+pub fn Ledger.add_all(edit self, events: [Event]) {
+  proved require @is_sound() and @can_add(events)
+  spec was = old self
+  claim @adds(was, events)
+
+  proof nothing_is_added(self)
+  for at, next in events {
+    invariant @adds(was, events[..at])
+
+    spec before = self
+    proof the_next_can_be_added(was, self, events, at)
+    @add(next)
+    proof adding_goes_on(was, before, self, events[..at], next)
+    prove events[..at + 1] == events[..at] + [next]
   }
 }
 
 // Drops listed corrections and their copies, as if they had never been made.
 pub fn Ledger.forget(edit self, ids: [CorrectionId]) {
+  proved require @is_sound() and every id in ids { @is_listed(id) }
+  spec was = old self
+  claim @forgets(was, ids)
+
   event.forget(edit @events, @settled, true, ids)
-  @make_final(ids)
+  @listed_ids.retain(id => not ids.has(id))
+  proof forgetting_unlists(was, self, ids)
+  prove every gone: AnyIds { @without(gone.ids) == was.without(gone.ids + ids) } by {
+    case = Case { start: @settled, absent: gone.ids }
+    prove after(case.start, @events, case.absent)
+      == after(case.start, was.events, case.absent + ids)
+  }
+
+  @settle()
 }
 
 // Takes corrections off the list.
 pub fn Ledger.make_final(edit self, ids: [CorrectionId]) {
+  proved require @is_sound()
+  spec was = old self
+  claim @unlists(was, ids) and @stands_for(was)
+
   @listed_ids.retain(id => not ids.has(id))
+  proof filter_keeps_order(was.listed_ids, id => not ids.has(id), (a, b) => a != b)
+  proof filter_twice(
+    made(@events),
+    held => was.is_listed(held.id),
+    held => not ids.has(held.id),
+    held => @is_listed(held.id),
+  )
+  prove @unlists(was, ids)
   @settle()
+}
+
+pub fn Ledger.make_oldest_final(edit self) {
+  proved require @is_sound() and @listing([]).size > 0
+  spec was = old self
+  claim @is_sound() and @stands_for(was) and @listing([]) == was.listing([])[1..]
+
+  oldest = [@listed()[0].id]
+  proof what_a_ledger_lists(self, [])
+  proof filter_cuts(@listing([]), 1, held => not oldest.has(held.id))
+  @make_final(oldest)
 }
 
 // Nothing can change what happened before the first listed correction, so only its result is kept.
 pub fn Ledger.settle(edit self) {
+  proved require @is_sound()
+  spec was = old self
+  claim @is_sound()
+    and @stands_for(was)
+    and @listed_ids == was.listed_ids
+    and @listing([]) == was.listing([])
+
   count = @events.find_where(event => event.involves(@listed_ids)) else @events.size
   if count == 0 { return }
+  copies = copies_in(@events[..count])
+  prove if not copies.is_empty() { is_copied(was.events, copies[0]) }
   @settled = replay(@settled, @events[..count], [])
   left = ids_of(@settled)
-  @copy_ids =
-    (@copy_ids + copies_in(@events[..count]).map(held => held.id)).filter(id => left.has(id))
+  @copy_ids = (@copy_ids + copies.map(held => held.id)).filter(id => left.has(id))
   @events.remove_range(0, count)
+  proof settling_changes_nothing(was, self, was.events[..count])
 }
 
 // Whether a ledger that comes from outside is one that these methods could have made.
 pub fn Ledger.is_usable(self) -> Bool {
+  proved require have_distinct_ids(@all())
+  claim result == @is_sound()
+
+  for at, id in @listed_ids {
+    if @listed_ids[..at].has(id) { return false }
+  }
+
   can_stand_together(@settled)
-    and event.are_usable(@events, @listed_ids)
-    and @listed().size == @listed_ids.size
+    and event.are_usable(@events)
+    and ids_of(made_in(@events)).has_all(Set.of(@listed_ids))
 }

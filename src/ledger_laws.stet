@@ -5,8 +5,15 @@ part of ledger
 // Unlike a claim about every List, one about every one of these covers two lists that are joined.
 pub spec data AnyIds { ids: List<CorrectionId> }
 
+// What `kept` returns.
+pub spec fn Ledger.all(self) -> [Correction] { @settled + brought(@events) }
+
 pub spec fn Ledger.listing(self, absent: [CorrectionId]) -> [Correction] {
-  made_in(@events).filter(held => @is_listed(held.id) and not absent.has(held.id))
+  made(@events).filter(held => @is_listed(held.id) and not absent.has(held.id))
+}
+
+pub spec fn Ledger.lists(self, ids: [CorrectionId]) -> Bool {
+  every id in ids { @is_listed(id) }
 }
 
 pub spec fn Ledger.without(self, absent: [CorrectionId]) -> [Correction] {
@@ -14,11 +21,340 @@ pub spec fn Ledger.without(self, absent: [CorrectionId]) -> [Correction] {
 }
 
 pub spec fn Ledger.has_id(self, id: CorrectionId) -> Bool {
-  any held in @kept() { held.id == id }
+  any held in @all() { held.id == id }
 }
 
-pub spec fn Ledger.is_sound(self) -> Bool { have_distinct_ids(@kept()) and @is_usable() }
+// Whether it has this correction, and not just for the sake of a copying that came before its
+// removal.
+pub spec fn Ledger.holds(self, held: Correction) -> Bool {
+  lasts(@settled.has(held), @events, held)
+}
 
-pub proof fn absent_ones_leave_the_list(ledger: Ledger, absent: [CorrectionId]) {
-  claim ledger.listing(absent) == ledger.listing([]).filter(held => not absent.has(held.id))
+pub spec fn Ledger.is_copy_of(self, held: Correction, original: Correction) -> Bool {
+  held.is_same_choice(original)
+    and (is_copied(@events, held) or (@settled.has(held) and @copy_ids.has(held.id)))
+}
+
+pub spec fn Ledger.has_copies(self) -> Bool {
+  @copy_ids.size > 0 or any held: Correction { is_copied(@events, held) }
+}
+
+pub spec fn Ledger.is_sound(self) -> Bool {
+  have_distinct_ids(@all())
+    and stand_together(@settled)
+    and each_fits(@events)
+    and @listed_ids.all_distinct(id => id)
+    and every id in @listed_ids {
+      any held in made(@events) { held.id == id }
+    }
+}
+
+pub spec fn Ledger.can_add(self, events: [Event]) -> Bool {
+  have_distinct_ids(@all() + brought(events)) and each_fits(events)
+}
+
+// Whether it has nothing that the other didn't, and each listed correction is as it was judged.
+pub spec fn Ledger.is_thinned_from(self, before: Ledger) -> Bool {
+  is_among(@all(), before.all())
+    and (every held: Correction {
+      if @holds(held) { before.holds(held) }
+    })
+    and (every held: Correction {
+      if is_copied(@events, held) { is_copied(before.events, held) }
+    })
+    and (if @copy_ids.size > 0 { before.has_copies() })
+    and every event: Event {
+      if event is :made(entry) and @is_listed(entry.correction.id) {
+        @events.has(event) == before.events.has(event)
+      }
+    }
+}
+
+// Whether it's that ledger, but for corrections that have become final.
+pub spec fn Ledger.stands_for(self, before: Ledger) -> Bool {
+  @is_thinned_from(before) and before.lists(@listed_ids) and every gone: AnyIds {
+    if @lists(gone.ids) { @without(gone.ids) == before.without(gone.ids) }
+  }
+}
+
+// Whether it's that ledger with these corrections off the list.
+pub spec fn Ledger.unlists(self, before: Ledger, ids: [CorrectionId]) -> Bool {
+  @is_sound()
+    and @is_thinned_from(before)
+    and @listing([]) == all_but(before.listing([]), ids)
+    and every id: CorrectionId { @is_listed(id) == (before.is_listed(id) and not ids.has(id)) }
+}
+
+// Whether it's that ledger as if these corrections had never been made.
+pub spec fn Ledger.forgets(self, before: Ledger, ids: [CorrectionId]) -> Bool {
+  @unlists(before, ids) and (every id in ids { not @has_id(id) }) and every gone: AnyIds {
+    if @lists(gone.ids) { @without(gone.ids) == before.without(gone.ids + ids) }
+  }
+}
+
+// Whether it stands for that ledger followed by these events.
+pub spec fn Ledger.adds(self, before: Ledger, events: [Event]) -> Bool {
+  opaque
+
+  @is_sound()
+    and is_among(@all(), before.all() + brought(events))
+    and @listing([]) == before.listing([]) + made(events)
+    and (every id: CorrectionId {
+      @is_listed(id) == (before.is_listed(id) or made(events).any(held => held.id == id))
+    })
+    and (every held: Correction {
+      if @holds(held) { lasts(before.holds(held), events, held) }
+    })
+    and (every held: Correction {
+      if is_copied(@events, held) { is_copied(before.events, held) or is_copied(events, held) }
+    })
+    and (if @copy_ids.size > 0 { before.copy_ids.size > 0 })
+    and (every event in @events {
+      event is not :made(_) or before.events.has(event) or events.has(event)
+    })
+    and (every event in events { event is not :made(_) or @events.has(event) })
+    and (every event in before.events {
+      if event is :made(entry) and before.is_listed(entry.correction.id) { @events.has(event) }
+    })
+    and every gone: AnyIds {
+      if are_listed(gone.ids, before.events, before.listed_ids) {
+        @without(gone.ids) == after(before.without(gone.ids), events, gone.ids)
+      }
+    }
+}
+
+// What follows from its having no id twice.
+pub proof fn an_id_stands_for_one(ledger: Ledger) {
+  require ledger.is_sound()
+  claim are_told_apart(ledger.all())
+  claim every held in made(ledger.events) {
+    ledger.all().has(held) and not ledger.settled.has(held) and not is_copied(ledger.events, held)
+  } by {
+    what_is_made_is_no_copy(ledger.events, held)
+    count_of_positive(made(ledger.events), held)
+    count_of_positive(ledger.settled, held)
+    prove ledger.all().count_of(held) <= 1
+  }
+
+  claim have_distinct_ids(made(ledger.events)) by {
+    prove every held: Correction {
+      made(ledger.events).count_of(held) <= ledger.all().count_of(held)
+    } by {
+      what_is_made_is_no_copy(ledger.events, held)
+    }
+
+    fewer_have_distinct_ids(made(ledger.events), ledger.all())
+  }
+
+  distinct_ids_count_once(ledger.all())
+  what_is_brought(ledger.events)
+}
+
+pub proof fn what_a_ledger_lists(ledger: Ledger, absent: [CorrectionId]) {
+  require ledger.is_sound()
+  claim ledger.listing(absent) == all_but(ledger.listing([]), absent)
+  claim have_distinct_ids(ledger.listing(absent))
+  claim every held in ledger.listing(absent) { ledger.all().has(held) }
+  claim every id: CorrectionId {
+    ledger.is_listed(id) == ledger.listing([]).any(held => held.id == id)
+  }
+
+  an_id_stands_for_one(ledger)
+  filter_keeps_order(
+    made(ledger.events),
+    held => ledger.is_listed(held.id) and not absent.has(held.id),
+    (a, b) => a.id != b.id,
+  )
+  filter_twice(
+    made(ledger.events),
+    held => ledger.is_listed(held.id),
+    held => not absent.has(held.id),
+    held => ledger.is_listed(held.id) and not absent.has(held.id),
+  )
+}
+
+proof fn nothing_is_added(ledger: Ledger) {
+  require ledger.is_sound()
+  claim ledger.adds(ledger, [])
+}
+
+proof fn removing_none_adds_nothing(ledger: Ledger, ids: List<CorrectionId>) {
+  require ledger.is_sound(), ids.is_empty()
+  claim ledger.adds(ledger, [Event.removed(ids)])
+
+  what_one_event_does(Event.removed(ids))
+  prove every gone: AnyIds {
+    all_but(ledger.without(gone.ids), ids) == ledger.without(gone.ids)
+  }
+}
+
+proof fn corrections_are_added(before: Ledger, ledger: Ledger, next: Event) {
+  spec events = before.events + [next]
+
+  require before.is_sound(), before.can_add([next]), next is not :removed(_)
+  require ledger.settled == before.settled, ledger.copy_ids == before.copy_ids
+  require ledger.listed_ids == before.listed_ids + made([next]).map(held => held.id)
+  require is_thinned(ledger.events, events, before.settled), lacks_made(ledger.events, events, [])
+  require every gone: AnyIds {
+    ledger.without(gone.ids) == next.leaves(before.without(gone.ids), gone.ids)
+  }
+
+  claim ledger.adds(before, [next])
+
+  what_one_event_does(next)
+  runs_join(before.events, [next])
+  an_id_stands_for_one(before)
+  prove every held in next.brings() { not before.has_id(held.id) }
+  prove made(ledger.events) == made(before.events) + made([next])
+  prove is_among(ledger.all(), before.all() + brought([next]))
+  fewer_have_distinct_ids(ledger.all(), before.all() + brought([next]))
+  prove ledger.is_sound()
+  filter_same(
+    made(before.events),
+    held => before.is_listed(held.id),
+    held => ledger.is_listed(held.id),
+  )
+  prove ledger.listing([]) == before.listing([]) + made([next])
+  what_is_brought(before.events)
+}
+
+proof fn a_removal_is_added(
+  before: Ledger,
+  ledger: Ledger,
+  ids: List<CorrectionId>,
+  left: List<CorrectionId>,
+) {
+  spec (new, plain) = ([Event.removed(left)] + ledger.events, before.events + [Event.removed(ids)])
+
+  require before.is_sound(), can_replace(new, plain, before.settled, before.listed_ids)
+  require ledger.settled == all_but(before.settled, left), ledger.listed_ids == before.listed_ids
+  require ledger.copy_ids.size <= before.copy_ids.size
+
+  claim ledger.adds(before, [Event.removed(ids)])
+
+  what_one_event_does(Event.removed(ids))
+  what_one_event_does(Event.removed(left))
+  runs_join([Event.removed(left)], ledger.events)
+  runs_join(before.events, [Event.removed(ids)])
+  prove is_thinned(new, plain, before.settled)
+  prove is_among(ledger.all(), before.all())
+  fewer_have_distinct_ids(ledger.all(), before.all())
+  prove listed_in(new, before.listed_ids) == listed_in(plain, before.listed_ids)
+  prove ledger.listing([]) == before.listing([])
+  what_a_ledger_lists(before, [])
+  prove ledger.is_sound()
+  prove every held: Correction {
+    if ledger.holds(held) { before.holds(held) and not ids.has(held.id) }
+  } by {
+    lasting_joins(before.settled.has(held), [Event.removed(left)], ledger.events, held)
+  }
+
+  prove every gone: AnyIds {
+    if are_listed(gone.ids, before.events, before.listed_ids) {
+      ledger.without(gone.ids) == all_but(before.without(gone.ids), ids)
+    }
+  } by {
+    case = Case { start: before.settled, absent: gone.ids }
+    prove after(case.start, new, case.absent) == after(case.start, plain, case.absent)
+    replays_join(case.start, [Event.removed(left)], ledger.events, case.absent)
+  }
+}
+
+proof fn the_next_can_be_added(before: Ledger, ledger: Ledger, events: [Event], at: Int) {
+  require 0 <= at < events.size, before.can_add(events), ledger.adds(before, events[..at])
+  claim ledger.is_sound() and ledger.can_add([events[at]])
+
+  prove events == events[..at] + [events[at]] + events[at + 1..]
+
+  runs_join(events[..at], [events[at]])
+  runs_join(events[..at] + [events[at]], events[at + 1..])
+  fewer_have_distinct_ids(ledger.all() + brought([events[at]]), before.all() + brought(events))
+}
+
+proof fn adding_goes_on(
+  first: Ledger,
+  before: Ledger,
+  ledger: Ledger,
+  events: [Event],
+  next: Event,
+) {
+  require before.adds(first, events), ledger.adds(before, [next])
+  claim ledger.adds(first, events + [next])
+
+  runs_join(events, [next])
+  what_one_event_does(next)
+  what_is_brought(events)
+  prove every gone: AnyIds {
+    if are_listed(gone.ids, first.events, first.listed_ids) {
+      are_listed(gone.ids, before.events, before.listed_ids)
+    }
+  }
+}
+
+proof fn forgetting_unlists(before: Ledger, ledger: Ledger, ids: [CorrectionId]) {
+  require before.is_sound(), before.lists(ids)
+  require ledger.settled == before.settled, ledger.copy_ids == before.copy_ids
+  require ledger.listed_ids == before.listed_ids.filter(id => not ids.has(id))
+  require is_thinned(ledger.events, before.events, before.settled),
+    lacks_made(ledger.events, before.events, ids)
+  claim ledger.unlists(before, ids)
+  claim every held in ledger.all() { not ids.has(held.id) } by {
+    prove before.all().has(held)
+    prove if ids.has(held.id) { made(before.events).has(held) }
+  }
+
+  fewer_have_distinct_ids(ledger.all(), before.all())
+  an_id_stands_for_one(before)
+  what_is_brought(ledger.events)
+  filter_keeps_order(before.listed_ids, id => not ids.has(id), (a, b) => a != b)
+  filter_twice(
+    made(before.events),
+    held => not ids.has(held.id),
+    held => ledger.is_listed(held.id),
+    held => ledger.is_listed(held.id),
+  )
+  filter_twice(
+    made(before.events),
+    held => before.is_listed(held.id),
+    held => not ids.has(held.id),
+    held => ledger.is_listed(held.id),
+  )
+}
+
+proof fn settling_changes_nothing(before: Ledger, ledger: Ledger, past: [Event]) {
+  require before.is_sound(), before.events == past + ledger.events
+  require every event in past { not event.involves(before.listed_ids) }
+  require ledger.settled == after(before.settled, past, []), ledger.listed_ids == before.listed_ids
+  require if ledger.copy_ids.size > 0 { before.has_copies() }
+  claim ledger.is_sound()
+  claim ledger.is_thinned_from(before)
+  claim ledger.listing([]) == before.listing([])
+  claim every gone: AnyIds {
+    if ledger.lists(gone.ids) { ledger.without(gone.ids) == before.without(gone.ids) }
+  } by {
+    replays_join(before.settled, past, ledger.events, gone.ids)
+    prove if ledger.lists(gone.ids) { after(before.settled, past, gone.ids) == ledger.settled } by {
+      only_the_involved_matter(before.settled, past, gone.ids, [])
+    }
+  }
+
+  runs_join(past, ledger.events)
+  what_is_brought(past)
+  what_is_in_force_fits(before.settled, past, [])
+  what_is_in_force_lasts(before.settled, past, [])
+  fewer_have_distinct_ids(ledger.all(), before.all())
+  prove every held in made(past) { not before.is_listed(held.id) }
+  filter_none(made(past), held => before.is_listed(held.id))
+  filter_join(made(past), made(ledger.events), held => before.is_listed(held.id))
+  filter_same(
+    made(ledger.events),
+    held => before.is_listed(held.id),
+    held => ledger.is_listed(held.id),
+  )
+  prove every held: Correction {
+    if ledger.holds(held) { before.holds(held) }
+  } by {
+    lasting_joins(before.settled.has(held), past, ledger.events, held)
+    what_lasts(ledger.events, held)
+  }
 }

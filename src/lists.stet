@@ -33,3 +33,16 @@ pub proof fn filter_keeps_order<T: Exact>(xs: [T], f: fn(T) -> Bool, precedes: f
 
   if xs.size > 0 { filter_keeps_order(xs[..xs.size - 1], f, precedes) }
 }
+
+// `g` is the same test as `f`, on what an item is mapped to.
+pub proof fn filter_then_map<T: Exact, U: Exact>(
+  xs: [T],
+  f: fn(T) -> Bool,
+  to: fn(T) -> U,
+  g: fn(U) -> Bool,
+) {
+  require every x in xs { f(x) == g(to(x)) }
+  claim identical(xs.filter(f).map(to), xs.map(to).filter(g))
+
+  if xs.size > 0 { filter_then_map(xs[..xs.size - 1], f, to, g) }
+}

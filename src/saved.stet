@@ -43,9 +43,7 @@ pub spec fn Saved.holds_together(self) -> Bool {
   0 <= @last_id <= highest_id
     and ids.are_unique(@contexts)
     and ids.are_up_to(@contexts, @last_id)
-    and every _, history in @contexts {
-      history.holds_together() and not history.corrections.is_empty()
-    }
+    and every _, history in @contexts { history.holds_together() and not history.is_blank() }
 }
 
 pub fn Saved.narrowed(take self, limits: Limits) -> Saved {
@@ -54,6 +52,7 @@ pub fn Saved.narrowed(take self, limits: Limits) -> Saved {
   claim result.is_narrowed_from(old self, limits)
 
   for _, edit history in @contexts { history = history.narrowed(limits) }
+  @contexts.retain((_, history) => not history.is_blank())
   self
 }
 
@@ -61,6 +60,7 @@ pub spec fn Saved.is_narrowed_from(self, written: Saved, limits: Limits) -> Bool
   every context: Text {
     match (@contexts.get(context), written.contexts.get(context)) {
       (some(now), some(was)) => now.is_narrowed_from(was, limits)
+      (none, some(was)) => History().is_narrowed_from(was, limits)
       (none, none) => true
       else => false
     }
@@ -83,7 +83,7 @@ pub fn read(text: [u8], limits: Limits) -> Saved fails LoadError {
   if ids.has_repeat(saved.contexts) { fail :malformed("two corrections have the same id") }
   for context, history in saved.contexts {
     // A learner drops a context along with its last correction, so this text has lost some.
-    if history.corrections.is_empty() { fail :malformed("a context has no corrections") }
+    if history.is_blank() { fail :malformed("a context has no corrections") }
     if history.ids().any(id => Int(id) > saved.last_id) {
       fail :malformed("an id is above last_id")
     }

@@ -392,6 +392,7 @@ fn Model.compare(self, steps: [Step]) {
       expect entries_of(learner.corrections(context.name)) == held
       expect entries_of(learner.recent(context.name)) == logs[Int(context)].listed()
       expect learner.contexts().has(context.name) == not held.is_empty()
+      if held.is_empty() { expect not learner.save().contains(context.name) }
     }
   }
 

@@ -1,0 +1,453 @@
+// Why events can be dropped, cut down and reordered without changing what they leave in force.
+
+part of event
+
+// Whether the new events bring nothing that the old ones didn't, and undo no removal.
+pub spec fn is_thinned(new: [Event], old_run: [Event], earlier: [Correction]) -> Bool {
+  is_among(brought(new), brought(old_run))
+    and (if each_fits(old_run) { each_fits(new) })
+    and (every event in new { event is not :made(_) or old_run.has(event) })
+    and (every held: Correction {
+      if is_copied(new, held) { is_copied(old_run, held) }
+    })
+    and (every id: CorrectionId {
+      if can_come_after(old_run, id) { can_come_after(new, id) }
+    })
+    and every held: Correction {
+      (if lasts(false, new, held) { lasts(false, old_run, held) })
+        and if earlier.has(held) and lasts(true, new, held) { lasts(true, old_run, held) }
+    }
+}
+
+// Whether the new events make the same corrections as the old ones, but for these.
+pub spec fn lacks_made(new: [Event], old_run: [Event], ids: [CorrectionId]) -> Bool {
+  made(new) == all_but(made(old_run), ids) and every event in old_run {
+    if event is :made(entry) and not ids.has(entry.correction.id) { new.has(event) }
+  }
+}
+
+pub spec fn listed_in(events: [Event], listed: [CorrectionId]) -> [Correction] {
+  made(events).filter(held => listed.has(held.id))
+}
+
+// Whether the new events list the same, and leave the same whichever listed ones are taken back.
+pub spec fn can_replace(
+  new: [Event],
+  old_run: [Event],
+  earlier: [Correction],
+  listed: [CorrectionId],
+) -> Bool {
+  opaque
+
+  is_thinned(new, old_run, earlier)
+    and listed_in(new, listed) == listed_in(old_run, listed)
+    and (every event in old_run {
+      if event is :made(entry) and listed.has(entry.correction.id) { new.has(event) }
+    })
+    and every case: Case {
+      if case.fits(earlier, false) and are_listed(case.absent, old_run, listed) {
+        after(case.start, new, case.absent) == after(case.start, old_run, case.absent)
+      }
+    }
+}
+
+// Whether these ids leave out every correction that the events make and that's final.
+pub spec fn are_listed(ids: [CorrectionId], events: [Event], listed: [CorrectionId]) -> Bool {
+  every event in events {
+    if event is :made(entry) and ids.has(entry.correction.id) { listed.has(entry.correction.id) }
+  }
+}
+
+// Whether that's what's left of the event once these corrections are forgotten.
+spec fn Event.is_left_as(self, left: Event?, ids: [CorrectionId]) -> Bool {
+  rest = left else return self is :made(entry) and ids.has(entry.correction.id)
+  is_thinned([rest], [self], [])
+    and (self is :copied(_) and rest is :copied(_) or rest == self and not @involves(ids))
+    and every case: Case {
+      rest.leaves(case.start, case.absent) == @leaves(case.start, case.absent + ids)
+    }
+}
+
+proof fn forgetting_goes_on(
+  events: [Event],
+  done: [Event],
+  old_run: [Event],
+  event: Event,
+  left: Event?,
+  earlier: [Correction],
+  is_certain: Bool,
+  ids: [CorrectionId],
+) {
+  require is_thinned(done, old_run, earlier),
+    lacks_made(done, old_run, ids),
+    event.is_left_as(left, ids)
+  require if left is some(rest) {
+    is_thinned(events, done + [rest], earlier) and lacks_made(events, done + [rest], [])
+  } else {
+    events == done
+  }
+
+  claim is_thinned(events, old_run + [event], earlier)
+  claim lacks_made(events, old_run + [event], ids)
+
+  runs_join(old_run, [event])
+  if left is some(rest) {
+    runs_join(done, [rest])
+    filter_all(made(done + [rest]), held => true)
+    prove is_thinned(done + [rest], old_run + [event], earlier)
+  }
+}
+
+proof fn a_run_replaces_itself(events: [Event], earlier: [Correction], listed: [CorrectionId]) {
+  claim can_replace(events, events, earlier, listed)
+}
+
+proof fn thinning_a_part_thins_all(
+  first: [Event],
+  new: [Event],
+  old_run: [Event],
+  then: [Event],
+  earlier: [Correction],
+) {
+  require is_thinned(new, old_run, earlier + brought(first))
+  claim is_thinned(first + new + then, first + old_run + then, earlier)
+
+  runs_join(first, new)
+  runs_join(first + new, then)
+  runs_join(first, old_run)
+  runs_join(first + old_run, then)
+  prove every held: Correction {
+    every was_there: Bool {
+      if (not was_there or earlier.has(held)) and lasts(was_there, first + new + then, held) {
+        lasts(was_there, first + old_run + then, held)
+      }
+    }
+  } by {
+    lasting_joins(was_there, first, new, held)
+    lasting_joins(was_there, first + new, then, held)
+    lasting_joins(was_there, first, old_run, held)
+    lasting_joins(was_there, first + old_run, then, held)
+    what_lasts(first, held)
+    what_lasts(then, held)
+  }
+}
+
+proof fn a_part_replaces(
+  first: [Event],
+  new: [Event],
+  old_run: [Event],
+  then: [Event],
+  plain: [Event],
+  earlier: [Correction],
+  listed: [CorrectionId],
+) {
+  require can_replace(first + old_run + then, plain, earlier, listed)
+  require can_replace(new, old_run, earlier + brought(first), listed)
+  claim can_replace(first + new + then, plain, earlier, listed)
+
+  thinning_a_part_thins_all(first, new, old_run, then, earlier)
+  runs_join(first, new)
+  runs_join(first + new, then)
+  runs_join(first, old_run)
+  runs_join(first + old_run, then)
+  prove listed_in(first + new + then, listed) == listed_in(first + old_run + then, listed)
+  prove every case: Case {
+    if case.fits(earlier, false) and are_listed(case.absent, first + old_run + then, listed) {
+      after(case.start, first + new + then, case.absent)
+        == after(case.start, first + old_run + then, case.absent)
+    }
+  } by {
+    replays_join(case.start, first, new, case.absent)
+    replays_join(case.start, first + new, then, case.absent)
+    replays_join(case.start, first, old_run, case.absent)
+    replays_join(case.start, first + old_run, then, case.absent)
+    what_is_in_force_lasts(case.start, first, case.absent)
+    there = Case { start: after(case.start, first, case.absent), absent: case.absent }
+    prove there.fits(earlier + brought(first), false) and are_listed(there.absent, old_run, listed)
+    prove after(there.start, new, there.absent) == after(there.start, old_run, there.absent)
+  }
+
+  prove can_replace(first + new + then, first + old_run + then, earlier, listed)
+  replacing_twice(first + new + then, first + old_run + then, plain, earlier, listed)
+}
+
+proof fn replacing_twice(
+  new: [Event],
+  between: [Event],
+  old_run: [Event],
+  earlier: [Correction],
+  listed: [CorrectionId],
+) {
+  require can_replace(new, between, earlier, listed), can_replace(between, old_run, earlier, listed)
+  claim can_replace(new, old_run, earlier, listed)
+}
+
+proof fn nothing_is_left_to_remove(
+  events: [Event],
+  plain: [Event],
+  earlier: [Correction],
+  listed: [CorrectionId],
+) {
+  require can_replace(events, plain, earlier, listed)
+  claim can_replace([Event.removed([])] + events, plain, earlier, listed)
+
+  prove every case: Case {
+    after(case.start, [Event.removed([])], case.absent) == case.start
+  }
+
+  prove can_replace([Event.removed([])], [], earlier + brought([]), listed)
+
+  a_part_replaces([], [Event.removed([])], [], events, plain, earlier, listed)
+}
+
+// The events that take the place of an event and the removal after it.
+spec fn Fate.around(self, ids: List<CorrectionId>) -> [Event] {
+  match self {
+    :stops(rest) => [rest, Event.removed(ids)]
+    :passes(rest) => [Event.removed(ids), rest]
+    :absorbs => [Event.removed(ids)]
+  }
+}
+
+// All that a short run does, in terms of its events.
+pub proof fn what_one_event_does(event: Event) {
+  claim brought([event]) == event.brings()
+  claim made([event]) == if event is :made(entry) { [entry.correction] } else { [] }
+  claim every case: Case {
+    after(case.start, [event], case.absent) == event.leaves(case.start, case.absent)
+  }
+
+  claim every held: Correction {
+    lasts(false, [event], held) == event.brings().has(held)
+      and lasts(true, [event], held)
+        == (event.brings().has(held) or not (event is :removed(ids) and ids.has(held.id)))
+  }
+}
+
+proof fn what_two_events_do(one: Event, other: Event) {
+  claim brought([one, other]) == one.brings() + other.brings()
+  claim made([one, other]) == made([one]) + made([other])
+  claim every case: Case {
+    after(case.start, [one, other], case.absent)
+      == other.leaves(one.leaves(case.start, case.absent), case.absent)
+  } by {
+    replays_join(case.start, [one], [other], case.absent)
+  }
+
+  claim every held: Correction {
+    lasts(false, [one, other], held) == lasts(lasts(false, [one], held), [other], held)
+      and lasts(true, [one, other], held) == lasts(lasts(true, [one], held), [other], held)
+  }
+
+  runs_join([one], [other])
+  what_one_event_does(one)
+  what_one_event_does(other)
+}
+
+proof fn a_removal_passes_a_correction(
+  entry: Entry,
+  ids: List<CorrectionId>,
+  before: [Correction],
+  listed: [CorrectionId],
+) {
+  spec event = Event.made(entry)
+  spec removal = Event.removed(ids)
+
+  require not ids.has(entry.correction.id)
+
+  claim can_replace([removal, event], [event, removal], before, listed)
+
+  what_two_events_do(event, removal)
+  what_two_events_do(removal, event)
+  what_one_event_does(event)
+  what_one_event_does(removal)
+  prove every case: Case {
+    event.leaves(all_but(case.start, ids), case.absent)
+      == all_but(event.leaves(case.start, case.absent), ids)
+  } by {
+    filter_twice(
+      case.start,
+      held => entry.spares(held),
+      held => not ids.has(held.id),
+      held => entry.spares(held) and not ids.has(held.id),
+    )
+    filter_twice(
+      case.start,
+      held => not ids.has(held.id),
+      held => entry.spares(held),
+      held => entry.spares(held) and not ids.has(held.id),
+    )
+  }
+}
+
+proof fn a_removal_absorbs_a_correction(
+  entry: Entry,
+  ids: List<CorrectionId>,
+  more: List<CorrectionId>,
+  before: [Correction],
+  listed: [CorrectionId],
+) {
+  spec event = Event.made(entry)
+
+  require ids.has(entry.correction.id), not listed.has(entry.correction.id)
+  require every held in before {
+    more.has(held.id) == (ids.has(held.id) or not entry.spares(held))
+  }
+
+  claim can_replace([Event.removed(more)], [event, Event.removed(ids)], before, listed)
+
+  what_two_events_do(event, Event.removed(ids))
+  what_one_event_does(event)
+  what_one_event_does(Event.removed(ids))
+  what_one_event_does(Event.removed(more))
+  prove every case: Case {
+    if case.fits(before, false) and not case.absent.has(entry.correction.id) {
+      all_but(case.start, more) == all_but(event.leaves(case.start, case.absent), ids)
+    }
+  } by {
+    filter_twice(
+      case.start,
+      held => entry.spares(held),
+      held => not ids.has(held.id),
+      held => not more.has(held.id),
+    )
+  }
+}
+
+proof fn a_removal_absorbs_another(
+  earlier: List<CorrectionId>,
+  ids: List<CorrectionId>,
+  both: List<CorrectionId>,
+  before: [Correction],
+  listed: [CorrectionId],
+) {
+  require both == ids + earlier
+  claim can_replace(
+    [Event.removed(both)],
+    [Event.removed(earlier), Event.removed(ids)],
+    before,
+    listed,
+  )
+
+  what_two_events_do(Event.removed(earlier), Event.removed(ids))
+  what_one_event_does(Event.removed(earlier))
+  what_one_event_does(Event.removed(ids))
+  what_one_event_does(Event.removed(both))
+  prove every case: Case {
+    all_but(case.start, both) == all_but(all_but(case.start, earlier), ids)
+  } by {
+    filter_twice(
+      case.start,
+      held => not earlier.has(held.id),
+      held => not ids.has(held.id),
+      held => not both.has(held.id),
+    )
+  }
+}
+
+proof fn removed_copies_need_not_come(
+  copies: [Entry],
+  left: [Entry],
+  ids: [CorrectionId],
+  case: Case,
+) {
+  require left == copies.filter(entry => not ids.has(entry.correction.id))
+  claim admitted(left, case.start, case.absent)
+    == all_but(admitted(copies, case.start, case.absent), ids)
+
+  filter_twice(
+    copies,
+    entry => not ids.has(entry.correction.id),
+    entry => entry.gets_in(case.start, case.absent),
+    entry => entry.gets_in(case.start, case.absent) and not ids.has(entry.correction.id),
+  )
+  filter_twice(
+    copies,
+    entry => entry.gets_in(case.start, case.absent),
+    entry => not ids.has(entry.correction.id),
+    entry => entry.gets_in(case.start, case.absent) and not ids.has(entry.correction.id),
+  )
+  filter_then_map(
+    copies.filter(entry => entry.gets_in(case.start, case.absent)),
+    entry => not ids.has(entry.correction.id),
+    entry => entry.correction,
+    held => not ids.has(held.id),
+  )
+}
+
+proof fn a_removal_passes_copies(
+  copies: List<Entry>,
+  left: List<Entry>,
+  ids: List<CorrectionId>,
+  before: [Correction],
+  listed: [CorrectionId],
+) {
+  spec removal = Event.removed(ids)
+
+  require left == copies.filter(entry => not ids.has(entry.correction.id))
+  require every held in before {
+    not ids.has(held.id) or every entry in left { entry.spares(held) }
+  }
+
+  claim can_replace([removal, Event.copied(left)], [Event.copied(copies), removal], before, listed)
+  claim if left.is_empty() {
+    can_replace([removal], [Event.copied(copies), removal], before, listed)
+  }
+
+  some_copies_are_fewer(copies, entry => not ids.has(entry.correction.id))
+  what_two_events_do(Event.copied(copies), removal)
+  what_two_events_do(removal, Event.copied(left))
+  what_one_event_does(Event.copied(copies))
+  what_one_event_does(Event.copied(left))
+  what_one_event_does(removal)
+  prove every case: Case {
+    if case.fits(before, false) {
+      Event.copied(left).leaves(all_but(case.start, ids), case.absent)
+        == all_but(Event.copied(copies).leaves(case.start, case.absent), ids)
+    }
+  } by {
+    removed_copies_need_not_come(copies, left, ids, case)
+    filter_same(
+      left,
+      entry => entry.gets_in(all_but(case.start, ids), case.absent),
+      entry => entry.gets_in(case.start, case.absent),
+    )
+  }
+}
+
+proof fn a_removal_stops_at_copies(
+  copies: List<Entry>,
+  left: List<Entry>,
+  ids: List<CorrectionId>,
+  fewer: List<CorrectionId>,
+  before: [Correction],
+  listed: [CorrectionId],
+) {
+  require left == copies.filter(entry => not ids.has(entry.correction.id))
+  require every id in fewer { ids.has(id) }
+  require every held in before { fewer.has(held.id) == ids.has(held.id) }
+  claim can_replace(
+    [Event.copied(left), Event.removed(fewer)],
+    [Event.copied(copies), Event.removed(ids)],
+    before,
+    listed,
+  )
+
+  some_copies_are_fewer(copies, entry => not ids.has(entry.correction.id))
+  what_two_events_do(Event.copied(copies), Event.removed(ids))
+  what_two_events_do(Event.copied(left), Event.removed(fewer))
+  what_one_event_does(Event.copied(copies))
+  what_one_event_does(Event.copied(left))
+  what_one_event_does(Event.removed(ids))
+  what_one_event_does(Event.removed(fewer))
+  prove every case: Case {
+    if case.fits(before, false) {
+      all_but(Event.copied(left).leaves(case.start, case.absent), fewer)
+        == all_but(Event.copied(copies).leaves(case.start, case.absent), ids)
+    }
+  } by {
+    removed_copies_need_not_come(copies, left, ids, case)
+    filter_all(admitted(left, case.start, case.absent), held => not fewer.has(held.id))
+    filter_same(case.start, held => not fewer.has(held.id), held => not ids.has(held.id))
+  }
+}

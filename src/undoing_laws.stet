@@ -1,0 +1,691 @@
+// What taking back and removing do to a history.
+
+part of history
+
+// Whether it's that history without some listed corrections and their copies, though its list of
+// those in force may be out of date.
+spec fn History.forgets(self, before: History, ids: [CorrectionId]) -> Bool {
+  @is_coherent()
+    and @keeps_only_from(before)
+    and @goes_on_from(before)
+    and @overfills() == before.overfills()
+    and @corrections == before.corrections
+    and @set_aside() == before.set_aside().filter(id => not ids.has(id))
+    and @opened() == all_but(before.opened(), ids)
+    and @without([]) == before.without(ids)
+    and (every id in ids { not @has_id(id) })
+    and @ledger.forgets(before.ledger, ids)
+}
+
+// Whether its ledger and what has come during its flurry have nothing that the other's didn't.
+spec fn History.is_thinned_from(self, before: History) -> Bool {
+  @ledger.is_sound()
+    and @ledger.is_thinned_from(before.ledger)
+    and @flurry?.entry == before.flurry?.entry
+    and (every held in @ledger.listing([]) { before.ledger.listing([]).has(held) })
+    and (every id in @set_aside() { before.set_aside().has(id) and @ledger.is_listed(id) })
+    and if @flurry is some(flurry) {
+      is_thinned(flurry.since, before.since(), @ledger.all() + [flurry.entry.correction])
+    }
+}
+
+proof fn thinning_keeps_it_coherent(before: History, history: History) {
+  require before.is_coherent(), history.is_thinned_from(before)
+  claim history.is_coherent()
+  claim history.keeps_only_from(before)
+
+  if before.flurry is some(earlier) and history.flurry is some(flurry) {
+    what_a_flurry_brings(earlier)
+    what_a_flurry_brings(flurry)
+    what_a_ledger_lists(history.ledger, [])
+    what_a_ledger_lists(before.ledger, [])
+    distinct_ids_count_once(before.ledger.listing([]))
+    prove flurry.fits(history.ledger)
+  }
+
+  prove is_among(history.all(), before.all())
+  fewer_have_distinct_ids(history.all(), before.all())
+  prove every held: Correction {
+    if history.remembers(held) { before.remembers(held) }
+  } by {
+    what_lasts(history.ledger.events, held)
+    what_lasts(before.since(), held)
+  }
+}
+
+proof fn what_forgetting_does(before: History, history: History, ids: [CorrectionId]) {
+  require before.is_coherent(), before.ledger.lists(ids), history.ledger.forgets(before.ledger, ids)
+  require history.corrections == before.corrections, history.flurry?.entry == before.flurry?.entry
+  require history.overfills() == before.overfills(),
+    history.set_aside() == before.set_aside().filter(id => not ids.has(id))
+  require if history.flurry is some(flurry) {
+    earlier = history.ledger.all() + [flurry.entry.correction]
+    is_thinned(flurry.since, before.since(), earlier)
+      and (if before.since().is_empty() { flurry.since.is_empty() })
+      and every case: Case {
+        if case.fits(earlier, false) {
+          after(case.start, flurry.since, case.absent)
+            == after(case.start, before.since(), case.absent + ids)
+        }
+      }
+  }
+
+  claim history.forgets(before, ids)
+
+  what_a_history_lists(before)
+  thinning_keeps_it_coherent(before, history)
+  what_a_history_lists(history)
+  prove history.opened() == all_but(before.opened(), ids) by {
+    listed = before.ledger.listing([])
+    filter_twice(
+      listed,
+      held => not ids.has(held.id),
+      held => not history.set_aside().has(held.id),
+      held => not ids.has(held.id) and not before.set_aside().has(held.id),
+    )
+    filter_twice(
+      listed,
+      held => not before.set_aside().has(held.id),
+      held => not ids.has(held.id),
+      held => not ids.has(held.id) and not before.set_aside().has(held.id),
+    )
+  }
+
+  left = AnyIds { ids: history.set_aside() }.ids
+  prove history.ledger.without(left) == before.ledger.without(left + ids)
+  if before.flurry is some(earlier) and history.flurry is some(flurry) {
+    a_flurry_has_its_own_ids(before, earlier)
+    a_flurry_has_its_own_ids(history, flurry)
+    fewer_have_distinct_ids(brought(flurry.since), brought(earlier.since))
+    what_a_ledger_lists(before.ledger, [])
+    prove every id in ids { before.ledger.has_id(id) }
+    prove every id in ids { not history.has_id(id) }
+    a_flurry_comes_midway(before, earlier, ids)
+    a_flurry_comes_midway(history, flurry, [])
+    absent = ids + earlier.taken_back
+    only_the_involved_matter(before.ledger.settled, before.ledger.events, left + ids, absent)
+    case = Case { start: history.midway(flurry, left), absent: left }
+    prove case.start == before.midway(earlier, absent)
+    prove after(case.start, flurry.since, case.absent)
+      == after(case.start, earlier.since, case.absent + ids)
+    only_the_involved_matter(case.start, earlier.since, left + ids, absent)
+  }
+
+  prove history.without([]) == before.without(ids)
+}
+
+proof fn finality_changes_no_view(before: History, history: History, gone: [CorrectionId]) {
+  require before.is_coherent(), history.ledger.is_sound(), history.ledger.stands_for(before.ledger)
+  require history.flurry?.entry == before.flurry?.entry,
+    history.since() == before.since(),
+    history.set_aside() == before.set_aside()
+  require history.ledger.lists(gone + history.set_aside())
+  require every held in history.ledger.listing([]) { before.ledger.listing([]).has(held) }
+  claim history.is_coherent() and history.keeps_only_from(before)
+  claim history.without(gone) == before.without(gone)
+
+  thinning_keeps_it_coherent(before, history)
+  what_a_history_lists(history)
+  absent = AnyIds { ids: gone + history.set_aside() }.ids
+  prove history.ledger.without(absent) == before.ledger.without(absent)
+}
+
+// Whether this is that history with a listed correction taken back.
+pub spec fn History.is_withdrawn_from(self, before: History, id: CorrectionId) -> Bool {
+  if before.flurry?.entry.correction.id == id {
+    @flurry is none
+      and any ended: Ledger { before.ends_as(ended) and lacks_only(@ledger, ended, id) }
+  } else {
+    @goes_on_from(before)
+      and @set_aside() == before.set_aside()
+      and lacks_only(@ledger, before.ledger, id)
+  }
+}
+
+spec fn lacks_only(ledger: Ledger, before: Ledger, id: CorrectionId) -> Bool {
+  opaque
+
+  before.is_listed(id)
+    and (every held in ledger.all() { before.all().has(held) and held.id != id })
+    and before.lists(ledger.listed_ids)
+    and (if ledger.has_copies() { before.has_copies() })
+    and every gone: AnyIds {
+      if ledger.lists(gone.ids) { ledger.without(gone.ids) == before.without(gone.ids + [id]) }
+    }
+}
+
+// `settled` is the history once any that the flurry has pushed off the list is final.
+proof fn forgetting_withdraws(
+  before: History,
+  settled: History,
+  history: History,
+  id: CorrectionId,
+) {
+  require settled.holds_together(),
+    not settled.overfills(),
+    settled.ledger.is_listed(id),
+    not settled.set_aside().has(id)
+  require settled.ledger.stands_for(before.ledger), history.forgets(settled, [id])
+  claim lacks_only(history.ledger, before.ledger, id)
+  claim history.set_aside() == settled.set_aside()
+  claim history.on_list() == settled.on_list().filter(held => held.id != id)
+  claim history.fits_the_list()
+
+  what_a_history_lists(settled)
+  filter_all(settled.set_aside(), other => not [id].has(other))
+  filter_same(settled.opened(), held => not [id].has(held.id), held => held.id != id)
+  if settled.flurry is some(flurry) {
+    filter_join(settled.opened(), [flurry.entry.correction], held => held.id != id)
+  }
+
+  fewer_have_distinct_ids(history.ledger.all(), before.ledger.all())
+  prove every gone: AnyIds {
+    if history.ledger.lists(gone.ids) {
+      history.ledger.without(gone.ids) == before.ledger.without(gone.ids + [id])
+    }
+  } by {
+    more = AnyIds { ids: gone.ids + [id] }.ids
+    prove settled.ledger.without(more) == before.ledger.without(more)
+  }
+}
+
+proof fn taking_back_only_costs_copies(history: History, id: CorrectionId) {
+  require history.holds_together()
+  claim every held in history.corrections {
+    if held.id != id and not history.is_undecided(held) { history.without([id]).has(held) }
+  } by {
+    taking_back_keeps(history, id, held)
+  }
+}
+
+proof fn taking_back_keeps(history: History, id: CorrectionId, held: Correction) {
+  spec (ledger, fewer, more) = (history.ledger, history.set_aside(), [id] + history.set_aside())
+
+  require history.is_coherent(),
+    history.without([]).has(held),
+    held.id != id,
+    not history.is_undecided(held)
+
+  claim history.without([id]).has(held)
+
+  if history.flurry is some(flurry) {
+    a_flurry_has_its_own_ids(history, flurry)
+    a_flurry_comes_midway(history, flurry, [])
+    a_flurry_comes_midway(history, flurry, [id])
+    what_is_brought(flurry.since)
+    what_is_in_force_lasts(history.midway(flurry, fewer), flurry.since, fewer)
+    prove history.midway(flurry, fewer).has(held)
+    prove not fewer.has(held.id) by {
+      what_a_ledger_lists(ledger, [])
+      an_id_stands_for_one(ledger)
+    }
+
+    only_a_copy_is_put_out(ledger.settled, ledger.settled, ledger.events, fewer, more, held)
+    prove history.midway(flurry, more).has(held)
+    only_a_copy_is_put_out(
+      history.midway(flurry, fewer),
+      history.midway(flurry, more),
+      flurry.since,
+      fewer,
+      more,
+      held,
+    )
+  } else {
+    only_a_copy_is_put_out(ledger.settled, ledger.settled, ledger.events, [], [id], held)
+  }
+}
+
+// Whether its list is what the rule makes of that history's, if just one that was on it is removed.
+pub spec fn History.is_listed_after(self, before: History, gone: [CorrectionId]) -> Bool {
+  every id in gone {
+    if every held in before.on_list() { held.id == id or not gone.has(held.id) } {
+      @on_list() == rules.listed_after(before.on_list(), id, older => before.retires(id, older))
+    }
+  }
+}
+
+// Whether each that's listed contradicts the same older ones in both.
+spec fn History.judges_as(self, before: History) -> Bool {
+  every held in @on_list() {
+    every older: Correction { @retires(held.id, older) == before.retires(held.id, older) }
+  }
+}
+
+// Whether a flurry with no copying during it starts from what it did, but for those that are gone.
+// If it moves off what it has taken back, it loses no other either, except for a copy.
+pub spec fn History.has_the_base_of(self, before: History, gone: [CorrectionId]) -> Bool {
+  if before.flurry is not none and before.since().is_empty() {
+    @ledger.without(@set_aside()) == all_but(before.ledger.without(before.set_aside()), gone)
+      and every held in before.ledger.without([]) {
+        gone.has(held.id)
+          or before.set_aside().has(held.id)
+          or before.is_undecided(held)
+          or @ledger.without([]).has(held)
+      }
+  }
+}
+
+proof fn an_ending_judges_alike(before: History, history: History) {
+  require before.is_coherent(), before.ends_as(history.ledger), history.flurry is none
+  claim history.judges_as(before)
+
+  if before.flurry is some(flurry) { a_flurry_has_its_own_ids(before, flurry) }
+  what_is_brought(before.ledger.events)
+  prove every event in before.ledger.events {
+    if event is :made(entry) {
+      before.ledger.all().has(entry.correction)
+        and before.flurry?.entry.correction.id != entry.correction.id
+    }
+  }
+
+  prove if before.flurry is some(flurry) and history.ledger.is_listed(flurry.entry.correction.id) {
+    history.ledger.events.has(Event.made(flurry.entry))
+  }
+}
+
+proof fn finality_judges_alike(before: History, history: History) {
+  require history.flurry?.entry == before.flurry?.entry
+  require identical(history.ledger, before.ledger) or history.ledger.is_thinned_from(before.ledger)
+  claim history.judges_as(before)
+}
+
+spec fn History.is_lost(self, listed: [Correction], at: Int, gone: [CorrectionId]) -> Bool {
+  0 <= at < listed.size and not gone.has(listed[at].id) and any later in listed[at + 1..] {
+    gone.has(later.id) and @ledger.contradicts(later.id, listed[at])
+  }
+}
+
+spec fn History.is_cut_at(self, listed: [Correction], gone: [CorrectionId], count: Int) -> Bool {
+  0 <= count <= listed.size
+    and (count == 0 or @is_lost(listed, count - 1, gone))
+    and every at in count..listed.size { not @is_lost(listed, at, gone) }
+}
+
+proof fn giving_up_changes_no_view(before: History, history: History, ids: [CorrectionId]) {
+  require before.holds_together(),
+    history.forgets(before, ids),
+    every id in ids { before.set_aside().has(id) }
+  require if before.overfills() { ids.is_empty() }
+  claim history.holds_together() and history.opened() == before.opened()
+  claim history.ledger.without(history.set_aside()) == before.ledger.without(before.set_aside())
+
+  what_a_history_lists(before)
+  what_a_history_lists(history)
+  filter_all(before.opened(), held => not ids.has(held.id))
+  if before.overfills() {
+    filter_all(before.ledger.listing([]), held => not ids.has(held.id))
+  }
+
+  left = AnyIds { ids: history.set_aside() }.ids
+  prove history.ledger.without(left) == before.ledger.without(left + ids)
+  only_the_involved_matter(
+    before.ledger.settled,
+    before.ledger.events,
+    left + ids,
+    before.set_aside(),
+  )
+  only_the_involved_matter(
+    before.ledger.settled,
+    before.ledger.events,
+    ids + before.set_aside(),
+    before.set_aside(),
+  )
+  if before.flurry is some(flurry) {
+    only_the_involved_matter(
+      before.ledger.without(before.set_aside()),
+      flurry.run(),
+      ids + before.set_aside(),
+      before.set_aside(),
+    )
+  }
+
+  prove before.without(ids) == before.without([])
+}
+
+proof fn finality_unlists(before: History, history: History, finals: [CorrectionId]) {
+  require before.holds_together(),
+    history.corrections == before.corrections,
+    history.flurry == before.flurry
+  require history.ledger.unlists(before.ledger, finals), history.ledger.stands_for(before.ledger)
+  require every id in finals { not before.set_aside().has(id) and not before.overfills() }
+  claim history.holds_together() and history.keeps_only_from(before)
+  claim history.opened() == all_but(before.opened(), finals)
+
+  what_a_history_lists(before)
+  finality_changes_no_view(before, history, [])
+  what_a_history_lists(history)
+  listed = before.ledger.listing([])
+  filter_twice(
+    listed,
+    held => not finals.has(held.id),
+    held => not before.set_aside().has(held.id),
+    held => not finals.has(held.id) and not before.set_aside().has(held.id),
+  )
+  filter_twice(
+    listed,
+    held => not before.set_aside().has(held.id),
+    held => not finals.has(held.id),
+    held => not finals.has(held.id) and not before.set_aside().has(held.id),
+  )
+  if before.overfills() { filter_all(listed, held => not finals.has(held.id)) }
+  prove history.opened() == all_but(before.opened(), finals)
+}
+
+proof fn the_list_is_cut(
+  before: History,
+  history: History,
+  gone: [CorrectionId],
+  finals: [CorrectionId],
+  count: Int,
+) {
+  spec open = before.opened()
+
+  require before.is_coherent(),
+    before.is_cut_at(open, gone, count),
+    not before.has_flurry_among(gone)
+  require history.flurry?.entry == before.flurry?.entry, history.overfills() == before.overfills()
+  require if before.overfills() {
+    every held in open { not gone.has(held.id) }
+  }
+
+  require history.opened() == all_but(open, finals)
+  require every held in open {
+    finals.has(held.id) == (gone.has(held.id) or open[..count].any(older => older.id == held.id))
+  }
+
+  claim history.is_listed_after(before, gone)
+
+  what_a_ledger_lists(before.ledger, before.set_aside())
+  prove all_but(open, finals) == all_but(open[count..], gone) by {
+    filter_none(open[..count], held => not finals.has(held.id))
+    filter_same(open[count..], held => not finals.has(held.id), held => not gone.has(held.id))
+    filter_join(open[..count], open[count..], held => not finals.has(held.id))
+  }
+
+  prove every id in gone {
+    if every held in before.on_list() { held.id == id or not gone.has(held.id) } {
+      history.on_list()
+        == rules.listed_after(before.on_list(), id, older => before.retires(id, older))
+    }
+  } by {
+    one_removal_cuts_the_list(before, history, gone, id, count)
+  }
+}
+
+proof fn one_removal_cuts_the_list(
+  before: History,
+  history: History,
+  gone: [CorrectionId],
+  id: CorrectionId,
+  count: Int,
+) {
+  spec (open, listed) = (before.opened(), before.on_list())
+
+  require have_distinct_ids(open),
+    before.is_cut_at(open, gone, count),
+    not before.has_flurry_among(gone)
+  require history.flurry?.entry == before.flurry?.entry, history.overfills() == before.overfills()
+  require if before.overfills() {
+    every held in open { not gone.has(held.id) }
+  }
+
+  require history.opened() == all_but(open[count..], gone)
+  require gone.has(id), every held in listed { held.id == id or not gone.has(held.id) }
+
+  claim history.on_list() == rules.listed_after(listed, id, older => before.retires(id, older))
+
+  prove every held in open { gone.has(held.id) == (held.id == id) }
+  if open.find_where(held => held.id == id) is some(at) {
+    prove listed[..open.size] == open and listed.find_where(held => held.id == id) == at
+    prove every i in 0..open.size {
+      before.is_lost(open, i, gone) == (i < at and before.retires(id, listed[i]))
+    } by {
+      if i < at { prove open[i + 1..][at - i - 1] == open[at] }
+    }
+
+    prove (listed[..at].find_last_where(older => before.retires(id, older)) else -1) == count - 1
+    filter_same(open[count..], held => not gone.has(held.id), held => held.id != id)
+    if before.flurry is some(flurry) {
+      prove listed[count..] == open[count..] + [flurry.entry.correction]
+      filter_join(open[count..], [flurry.entry.correction], held => held.id != id)
+    }
+  } else {
+    prove count == 0
+    filter_all(open, held => not gone.has(held.id))
+    prove every held in listed { held.id != id }
+  }
+}
+
+proof fn unlisting_keeps_the_base(
+  before: History,
+  thinned: History,
+  history: History,
+  given_up: [CorrectionId],
+) {
+  require history.is_coherent(),
+    thinned.ledger.forgets(before.ledger, given_up),
+    history.ledger.stands_for(thinned.ledger)
+  require history.set_aside() == thinned.set_aside(),
+    every id in given_up { before.set_aside().has(id) }
+  require thinned.ledger.without(thinned.set_aside()) == before.ledger.without(before.set_aside())
+  claim history.has_the_base_of(before, [])
+
+  what_a_history_lists(history)
+  (aside, nothing) = (AnyIds { ids: history.set_aside() }, AnyIds { ids: [] })
+  prove history.ledger.without(aside.ids) == thinned.ledger.without(aside.ids)
+  prove history.ledger.without(nothing.ids) == before.ledger.without(nothing.ids + given_up)
+  prove every held in before.ledger.without([]) {
+    if not before.set_aside().has(held.id) and not before.is_undecided(held) {
+      history.ledger.without([]).has(held)
+    }
+  } by {
+    only_a_copy_is_put_out(
+      before.ledger.settled,
+      before.ledger.settled,
+      before.ledger.events,
+      [],
+      given_up,
+      held,
+    )
+  }
+}
+
+proof fn a_removal_takes_just_those(
+  before: Ledger,
+  ledger: Ledger,
+  ids: List<CorrectionId>,
+  absent: [CorrectionId],
+) {
+  require ledger.adds(before, [Event.removed(ids)]), before.lists(absent)
+  claim ledger.without(absent) == all_but(before.without(absent), ids)
+
+  gone = AnyIds { ids: absent }
+  prove are_listed(gone.ids, before.events, before.listed_ids)
+  prove ledger.without(gone.ids)
+      == after(before.without(gone.ids), [Event.removed(ids)], gone.ids) by {
+    unfold ledger.adds(before, [Event.removed(ids)])
+  }
+}
+
+proof fn striking_removes(
+  before: History,
+  history: History,
+  gone: List<CorrectionId>,
+  left: List<CorrectionId>,
+) {
+  spec (new, plain) =
+    ([Event.removed(left)] + history.since(), before.since() + [Event.removed(gone)])
+
+  require before.holds_together(),
+    not before.has_flurry_among(gone),
+    every id in gone { not before.ledger.is_listed(id) }
+  require history.ledger.adds(before.ledger, [Event.removed(left)]),
+    history.corrections == all_but(before.corrections, gone)
+  require history.flurry?.entry == before.flurry?.entry,
+    history.set_aside() == before.set_aside(),
+    history.overfills() == before.overfills()
+  require if before.since().is_empty() { left == gone and history.since().is_empty() }
+  require if before.flurry is some(flurry) {
+    can_replace(
+      new,
+      plain,
+      before.ledger.all() + [flurry.entry.correction],
+      before.ledger.listed_ids,
+    )
+  }
+
+  claim history.is_coherent() and history.keeps_only_from(before) and history.lists_as(before)
+  claim history.holds_together()
+  claim history.has_the_base_of(before, gone)
+  claim every held: Correction {
+    if history.remembers(held) { not gone.has(held.id) }
+  }
+
+  what_a_history_lists(before)
+  what_one_event_does(Event.removed(left))
+  prove history.ledger.is_sound() and history.ledger.listing([]) == before.ledger.listing([])
+  prove is_among(history.ledger.all(), before.ledger.all())
+  prove every held: Correction {
+    if history.ledger.holds(held) { before.ledger.holds(held) and not left.has(held.id) }
+  }
+
+  a_removal_takes_just_those(before.ledger, history.ledger, left, before.set_aside())
+  a_removal_takes_just_those(before.ledger, history.ledger, left, [])
+  what_a_ledger_lists(history.ledger, before.set_aside())
+  if before.flurry is some(earlier) and history.flurry is some(flurry) {
+    striking_in_a_flurry_keeps_less(before, history, earlier, flurry, gone, left)
+    striking_in_a_flurry_removes(before, history, earlier, flurry, gone, left)
+  } else {
+    fewer_have_distinct_ids(history.ledger.all(), before.ledger.all())
+  }
+}
+
+proof fn striking_in_a_flurry_keeps_less(
+  before: History,
+  history: History,
+  earlier: Flurry,
+  flurry: Flurry,
+  gone: List<CorrectionId>,
+  left: List<CorrectionId>,
+) {
+  spec (new, plain) = ([Event.removed(left)] + flurry.since, earlier.since + [Event.removed(gone)])
+  spec latest = flurry.entry.correction
+
+  require before.is_coherent(),
+    before.flurry == earlier,
+    history.flurry == flurry,
+    not gone.has(latest.id)
+  require flurry.entry == earlier.entry, flurry.taken_back == earlier.taken_back
+  require history.ledger.is_sound(),
+    history.ledger.listing([]) == before.ledger.listing([]),
+    is_among(history.ledger.all(), before.ledger.all())
+  require every held: Correction {
+    if history.ledger.holds(held) { before.ledger.holds(held) and not left.has(held.id) }
+  }
+
+  require is_thinned(new, plain, before.ledger.all() + [latest])
+
+  claim history.is_coherent() and not left.has(latest.id)
+  claim every held in history.all() { before.all().has(held) }
+  claim every held: Correction {
+    if history.remembers(held) and not before.ledger.listing([]).has(held) {
+      before.remembers(held) and not gone.has(held.id)
+    }
+  } by {
+    was_there = before.ledger.holds(held) or held == latest
+    what_lasts(before.ledger.events, held)
+    what_lasts(flurry.since, held)
+    lasting_joins(was_there, [Event.removed(left)], flurry.since, held)
+    prove if history.remembers(held) and not before.ledger.listing([]).has(held) {
+      lasts(was_there, new, held)
+    }
+  }
+
+  what_one_event_does(Event.removed(left))
+  what_a_flurry_brings(earlier)
+  what_a_flurry_brings(flurry)
+  runs_join([Event.removed(left)], flurry.since)
+  prove can_come_after(plain, latest.id)
+    and can_come_after(new, latest.id)
+    and new[0] == Event.removed(left)
+  prove is_among(history.all(), before.all())
+  fewer_have_distinct_ids(history.all(), before.all())
+}
+
+proof fn striking_in_a_flurry_removes(
+  before: History,
+  history: History,
+  earlier: Flurry,
+  flurry: Flurry,
+  gone: List<CorrectionId>,
+  left: List<CorrectionId>,
+) {
+  spec (new, plain) = ([Event.removed(left)] + flurry.since, earlier.since + [Event.removed(gone)])
+  spec (latest, absent) = (flurry.entry.correction, flurry.taken_back)
+
+  require before.is_coherent(),
+    before.flurry == earlier,
+    history.flurry == flurry,
+    not left.has(latest.id)
+  require flurry.entry == earlier.entry, flurry.taken_back == earlier.taken_back
+  require history.ledger.without(absent) == all_but(before.ledger.without(absent), left)
+  require can_replace(new, plain, before.ledger.all() + [latest], before.ledger.listed_ids)
+
+  claim history.without([]) == all_but(before.without([]), gone)
+
+  a_flurry_has_its_own_ids(before, earlier)
+  a_flurry_comes_midway(before, earlier, [])
+  a_flurry_comes_midway(history, flurry, [])
+  case = Case { start: before.midway(earlier, absent), absent }
+  prove history.midway(flurry, absent) == all_but(case.start, left) by {
+    start = before.ledger.without(absent)
+    filter_twice(
+      start,
+      held => not left.has(held.id),
+      held => flurry.entry.spares(held),
+      held => not left.has(held.id) and flurry.entry.spares(held),
+    )
+    filter_twice(
+      start,
+      held => flurry.entry.spares(held),
+      held => not left.has(held.id),
+      held => not left.has(held.id) and flurry.entry.spares(held),
+    )
+  }
+
+  prove case.fits(before.ledger.all() + [latest], false)
+    and are_listed(case.absent, plain, before.ledger.listed_ids)
+  prove after(case.start, new, case.absent) == after(case.start, plain, case.absent) by {
+    unfold can_replace(new, plain, before.ledger.all() + [latest], before.ledger.listed_ids)
+  }
+
+  replays_join(case.start, [Event.removed(left)], flurry.since, absent)
+  prove after(case.start, [Event.removed(left)], absent) == all_but(case.start, left)
+}
+
+proof fn removing_keeps_the_base(
+  before: History,
+  settled: History,
+  unlisted: History,
+  history: History,
+  gone: [CorrectionId],
+) {
+  require settled.is_coherent(),
+    settled.ledger.stands_for(before.ledger),
+    settled.goes_on_from(before),
+    settled.set_aside() == before.set_aside()
+  require unlisted.goes_on_from(settled),
+    unlisted.has_the_base_of(settled, []),
+    history.has_the_base_of(unlisted, gone)
+  require unlisted.ledger.is_thinned_from(settled.ledger)
+  claim history.has_the_base_of(before, gone)
+}
+
+// Whether each of these is that id, or stands for the same choice as the one in force with that id.
+pub spec fn History.are_the_same_choice(self, ids: [CorrectionId], id: CorrectionId) -> Bool {
+  every other in ids {
+    other == id or any held in @corrections {
+      held.id == id and any twin in @all() { twin.id == other and twin.is_same_choice(held) }
+    }
+  }
+}
