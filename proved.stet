@@ -167,10 +167,6 @@ pub proof fn no_two_corrections_share_an_id(learner: Learner, one: Text, other: 
   prove every a in learner.corrections(one) { learner.history(one).has_id(a.id) } by {
     what_a_history_has(learner.history(one))
   }
-
-  prove every b in learner.corrections(other) { learner.history(other).has_id(b.id) } by {
-    what_a_history_has(learner.history(other))
-  }
 }
 
 pub fn removing_each_restores_the_default(edit learner: Learner, context: Str) {

@@ -79,15 +79,6 @@ spec fn History.is_followed_by(self, before: History, event: Event) -> Bool {
   }
 }
 
-proof fn copies_can_be_added(history: History, copying: Event) {
-  require history.is_coherent(), history.can_put_first(copying.brings())
-  claim have_distinct_ids(history.all() + copying.brings())
-  claim if history.flurry is none { history.ledger.can_add([copying]) }
-
-  what_one_event_does(copying)
-  joined_ids_differ(history.all(), copying.brings())
-}
-
 proof fn copies_join_a_flurry(before: History, history: History, copying: Event) {
   require before.is_coherent(), before.fits_the_list(), copying is :copied(_)
   require have_distinct_ids(before.all() + copying.brings()), stand_together(copying.brings())
@@ -234,8 +225,4 @@ proof fn judged_copies_are_spared(
   } by {
     judged_copies_get_in_by_the_rules(before, curve, options, copies, entries, gone.ids)
   }
-
-  nothing = AnyIds { ids: [] }
-  prove before.could_take_back(nothing.ids)
-  judged_copies_get_in_by_the_rules(before, curve, options, copies, entries, [])
 }

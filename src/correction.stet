@@ -36,8 +36,6 @@ pub fn can_stand_together(corrections: [Correction]) -> Bool {
   claim result == stand_together(corrections)
 
   for at, held in corrections {
-    invariant stand_together(corrections[..at])
-
     if not corrections[..at].all(older => held == older or held.can_stand_with(older)) {
       return false
     }
@@ -122,22 +120,14 @@ pub proof fn distinct_ids_count_once(corrections: [Correction]) {
   if corrections.last() is some(last) {
     rest = corrections[..corrections.size - 1]
     distinct_ids_count_once(rest)
-    count_of_positive(rest, last)
-    prove every held: Correction {
-      corrections.count_of(held) == rest.count_of(held) + Int(held == last)
-    }
   }
 }
 
 pub proof fn fewer_have_distinct_ids(some_of: [Correction], others: [Correction]) {
   require is_among(some_of, others)
-  claim every held in some_of { others.has(held) } by {
-    count_of_positive(some_of, held)
-    count_of_positive(others, held)
-  }
+  claim every held in some_of { others.has(held) }
 
   claim if have_distinct_ids(others) { have_distinct_ids(some_of) } by {
-    distinct_ids_count_once(some_of)
     distinct_ids_count_once(others)
   }
 }

@@ -38,11 +38,7 @@ pub fn replay(
 ) -> List<Correction> {
   claim result == after(old in_force, events, absent)
 
-  for at, event in events {
-    invariant in_force == after(old in_force, events[..at], absent)
-
-    event.apply(edit in_force, absent)
-  }
+  for event in events { event.apply(edit in_force, absent) }
 
   in_force
 }
@@ -59,7 +55,6 @@ fn Event.apply(self, edit in_force: List<Correction>, absent: [CorrectionId]) {
     :copied(copies) => in_force = let_in(copies, in_force, absent) + in_force
     :removed(ids) => {
       gone = Set.of(ids)
-      proof filter_same(in_force, held => not gone.has(held.id), held => not ids.has(held.id))
       in_force.retain(held => not gone.has(held.id))
     }
   }
@@ -90,11 +85,7 @@ pub fn corrections_in(events: [Event]) -> List<Correction> {
   claim result == brought(events)
 
   var corrections = List<Correction>()
-  for at, event in events {
-    invariant corrections == brought(events[..at])
-
-    corrections.append(event.corrections())
-  }
+  for event in events { corrections.append(event.corrections()) }
 
   corrections
 }
@@ -113,9 +104,7 @@ pub fn made_in(events: [Event]) -> List<Correction> {
   claim result == made(events)
 
   var corrections = List<Correction>()
-  for at, event in events {
-    invariant corrections == made(events[..at])
-
+  for event in events {
     if event is :made(entry) { corrections.push(entry.correction) }
   }
 
@@ -128,11 +117,7 @@ pub fn unremoved(take earlier: List<Correction>, events: [Event]) -> List<Correc
     result.has(held) == lasts((old earlier).has(held), events, held)
   }
 
-  for at, event in events {
-    invariant every held: Correction {
-      earlier.has(held) == lasts((old earlier).has(held), events[..at], held)
-    }
-
+  for event in events {
     if event is :removed(_) {
       event.apply(edit earlier, [])
     } else {
@@ -169,25 +154,14 @@ pub fn forget(
     }
   }
 
-  if ids.is_empty() {
-    proof filter_all(made(was), held => not ids.has(held.id))
-    return
-  }
+  if ids.is_empty() { return }
 
   all = replace(edit events, [])
   for at, event in all {
-    invariant is_thinned(events, all[..at], earlier) and lacks_made(events, all[..at], ids)
-    invariant every case: Case {
-      if case.fits(earlier, is_certain) {
-        after(case.start, events, case.absent) == after(case.start, all[..at], case.absent + ids)
-      }
-    }
-
     spec done = events
     left = event.without(ids)
     if left is some(rest) { add(edit events, earlier, is_certain, rest) }
     proof forgetting_goes_on(events, done, all[..at], event, left, earlier, is_certain, ids)
-    prove all[..at + 1] == all[..at] + [event]
   }
 }
 
@@ -334,7 +308,6 @@ pub fn remove(
   claim can_replace([Event.removed(result)] + events, plain, earlier, listed)
   claim if (old events).is_empty() { result == old ids and events.is_empty() }
 
-  proof a_run_replaces_itself(plain, earlier, listed)
   var before = earlier + corrections_in(events), later = List<Event>()
   while events.pop() is some(event) {
     invariant can_replace(events + [Event.removed(ids)] + later, plain, earlier, listed)
@@ -381,10 +354,7 @@ fn Event.meet(
       proof a_removal_passes_a_correction(entry, ids, before, listed)
       :passes(self)
     }
-    :made(entry) if listed.has(entry.correction.id) => {
-      proof a_run_replaces_itself([self, Event.removed(ids)], before, listed)
-      :stops(self)
-    }
+    :made(entry) if listed.has(entry.correction.id) => :stops(self)
     :made(entry) => {
       ids.extend(before.filter(held => not entry.spares(held)).map(held => held.id))
       proof a_removal_absorbs_a_correction(entry, old ids, ids, before, listed)

@@ -106,20 +106,14 @@ pub proof fn what_is_brought(events: [Event]) {
 pub proof fn what_is_made_is_no_copy(events: [Event], held: Correction) {
   claim made(events).count_of(held) + Int(is_copied(events, held)) <= brought(events).count_of(held)
 
-  if events.last() is some(last) {
-    what_is_made_is_no_copy(events[..events.size - 1], held)
-    count_of_positive(last.brings(), held)
-  }
+  if events.last() is some(last) { what_is_made_is_no_copy(events[..events.size - 1], held) }
 }
 
 pub proof fn runs_join(first: [Event], then: [Event]) {
   claim brought(first + then) == brought(first) + brought(then)
   claim made(first + then) == made(first) + made(then)
 
-  if then.size > 0 {
-    runs_join(first, then[..then.size - 1])
-    prove (first + then)[..first.size + then.size - 1] == first + then[..then.size - 1]
-  }
+  if then.size > 0 { runs_join(first, then[..then.size - 1]) }
 }
 
 pub proof fn replays_join(
@@ -130,19 +124,13 @@ pub proof fn replays_join(
 ) {
   claim after(start, first + then, absent) == after(after(start, first, absent), then, absent)
 
-  if then.size > 0 {
-    replays_join(start, first, then[..then.size - 1], absent)
-    prove (first + then)[..first.size + then.size - 1] == first + then[..then.size - 1]
-  }
+  if then.size > 0 { replays_join(start, first, then[..then.size - 1], absent) }
 }
 
 pub proof fn lasting_joins(was_there: Bool, first: [Event], then: [Event], held: Correction) {
   claim lasts(was_there, first + then, held) == lasts(lasts(was_there, first, held), then, held)
 
-  if then.size > 0 {
-    lasting_joins(was_there, first, then[..then.size - 1], held)
-    prove (first + then)[..first.size + then.size - 1] == first + then[..then.size - 1]
-  }
+  if then.size > 0 { lasting_joins(was_there, first, then[..then.size - 1], held) }
 }
 
 pub proof fn what_lasts(events: [Event], held: Correction) {

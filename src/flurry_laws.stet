@@ -202,12 +202,7 @@ proof fn a_flurry_can_move(
     moved,
     history.ledger.listing([]),
   )
-  if history.flurry is some(flurry) {
-    a_flurry_has_its_own_ids(history, flurry)
-    prove every at, held in history.ledger.all() + [moved] + brought(since) {
-      held.id == history.all()[at].id
-    }
-  }
+  if history.flurry is some(flurry) { a_flurry_has_its_own_ids(history, flurry) }
 }
 
 proof fn a_flurry_can_start(before: History, ended: History, correction: Correction) {
@@ -216,8 +211,6 @@ proof fn a_flurry_can_start(before: History, ended: History, correction: Correct
     ended.keeps_only_from(before),
     not before.has_id(correction.id)
   claim ended.can_aim(correction, [])
-
-  joined_ids_differ(ended.ledger.all(), [correction])
 }
 
 // The flurry is what `aim` makes of a correction.
@@ -364,8 +357,6 @@ proof fn a_flurry_can_be_entered(history: History, flurry: Flurry, copies: List<
   claim history.ledger.can_add(events)
   claim brought(events) == brought(flurry.run()) and made(events) == [flurry.entry.correction]
 
-  what_one_event_does(Event.removed(copies))
-  what_one_event_does(Event.made(flurry.entry))
   runs_join([Event.removed(copies)], flurry.run())
   runs_join([Event.made(flurry.entry)], flurry.since)
   what_is_brought(flurry.since)
@@ -390,14 +381,10 @@ proof fn a_flurry_retires_its_copies(
   claim after(start, [Event.removed(copies)] + flurry.run(), absent)
     == after(history.start(flurry, absent), flurry.run(), absent)
 
-  an_id_stands_for_one(ledger)
   what_is_in_force_lasts(ledger.settled, ledger.events, absent)
   prove every held in start { copies.has(held.id) == ledger.is_copy_of(held, latest) }
   replays_join(start, [Event.removed(copies)], flurry.run(), absent)
-  prove after(start, [Event.removed(copies)], absent) == all_but(start, copies)
-  if absent.has(latest.id) {
-    filter_same(start, held => not copies.has(held.id), held => not ledger.is_copy_of(held, latest))
-  } else {
+  if not absent.has(latest.id) {
     filter_twice(
       start,
       held => not copies.has(held.id),
@@ -406,8 +393,6 @@ proof fn a_flurry_retires_its_copies(
     )
     replays_join(start, [Event.made(flurry.entry)], flurry.since, absent)
     replays_join(all_but(start, copies), [Event.made(flurry.entry)], flurry.since, absent)
-    prove after(start, [Event.made(flurry.entry)], absent)
-      == after(all_but(start, copies), [Event.made(flurry.entry)], absent)
   }
 }
 
@@ -454,15 +439,12 @@ proof fn what_entering_does(
   prove every held: Correction {
     if entered.holds(held) { history.remembers(held) }
   } by {
-    lasting_joins(ledger.holds(held), [Event.removed(copies)], flurry.run(), held)
     lasting_joins(
       lasts(ledger.holds(held), [Event.removed(copies)], held),
       [Event.made(flurry.entry)],
       flurry.since,
       held,
     )
-    what_one_event_does(Event.removed(copies))
-    what_one_event_does(Event.made(flurry.entry))
     what_lasts(flurry.since, held)
   }
 
@@ -479,7 +461,6 @@ proof fn what_entering_does(
   } by {
     absent = AnyIds { ids: gone.ids + flurry.taken_back }.ids
     prove are_listed(absent, ledger.events, ledger.listed_ids)
-    prove entered.without(absent) == after(ledger.without(absent), events, absent)
     a_flurry_retires_its_copies(history, flurry, copies, absent)
   }
 }
@@ -676,7 +657,6 @@ pub proof fn both_ways_end_alike(
       and straight.flurry is some(direct) {
     (latest, listed) = (flurry.entry.correction, one.ledger.listing([]))
     either_ending_will_do(first, one.ledger, other.ledger, curve, options, latest)
-    prove one.set_aside() == other.set_aside()
     if first.flurry?.entry.correction.id == id {
       rejudging_twice(
         first.since(),

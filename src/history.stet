@@ -17,7 +17,7 @@ import ./event {
   what_lasts, what_one_event_does,
 }
 import ./ledger { AnyIds, Ledger, an_id_stands_for_one, what_a_ledger_lists }
-import ./lists { filter_cuts, filter_then_map, filter_twice }
+import ./lists { filter_then_map, filter_twice }
 import ./options { Options }
 import ./rules
 
@@ -152,7 +152,6 @@ pub fn History.is_usable(self) -> Bool {
   proved require @has_distinct_ids()
   claim result == @holds_together()
 
-  proof fewer_have_distinct_ids(@ledger.all(), @all())
   if not @ledger.is_usable() { return false }
   if @flurry is some(flurry) and not flurry.can_follow(@ledger) { return false }
   @ledger.listed().size <= most_listed
@@ -194,7 +193,6 @@ pub fn History.narrowed(take self, limits: Limits) -> History {
   prove if @is_sound(limits) { outside.is_empty() }
 
   if not outside.is_empty() { @remove(outside) }
-  prove @is_sound(limits)
   self
 }
 
@@ -264,9 +262,7 @@ pub fn History.record(
     proof a_flurry_can_start(was, self, correction)
   }
 
-  spec ready = self
   spec later = since
-  prove every held in @ledger.all() + brought(later) { was.all().has(held) }
   prove every held: Correction {
     if held != correction
         and (@ledger.listing([]).has(held) or lasts(@ledger.holds(held), later, held)) {
@@ -297,7 +293,6 @@ fn History.aim(
   claim identical(@ledger, old @ledger) and @since() == old since
   claim @is_judged_by(curve, options) and @follows_from(result, curve, options)
 
-  proof an_id_stands_for_one(@ledger)
   listed = @ledger.listed()
   taken_back = second_thoughts(curve, options, listed, correction)
   flurry = Flurry {
@@ -318,7 +313,6 @@ fn History.aim(
   proof what_a_flurry_retires(self, flurry, curve, options)
   before = flurry.baseline(earlier)
   proof what_a_history_has(self)
-  prove @corrections.has(correction)
   prove every held in before { flurry.counts(earlier, held) and @all().has(held) }
   retired = lacking(before, @corrections)
   proof filter_same(
@@ -438,7 +432,6 @@ fn History.add_copies(edit self, take entries: List<Entry>, gained: [Correction]
   claim @is_coherent() and @fits_the_list() and @lists_as(was) and @adds_only(was, copying.brings())
   claim @corrections == gained + was.corrections and @is_followed_by(was, copying)
 
-  proof copies_can_be_added(self, copying)
   @corrections = gained + @corrections
   if edit @flurry is some(flurry) {
     // The flurry may yet move onto any of the earlier ones.
@@ -515,7 +508,6 @@ fn History.refresh(edit self) -> List<Correction> {
     flurry.gained.extend(came_back.map(held => held.id))
   }
 
-  proof the_cache_changes_no_view(was, self)
   came_back
 }
 
@@ -607,15 +599,11 @@ fn History.unlist(edit self, gone: [CorrectionId]) {
   }
 
   prove if @overfills() { given_up.is_empty() and finals.is_empty() }
-  prove every held in listed {
-    if gone.has(held.id) { given_up.has(held.id) or finals.has(held.id) }
-  }
 
   @forget(given_up)
   proof giving_up_changes_no_view(was, self, given_up)
   spec thinned = self
   @ledger.make_final(finals)
-  prove every id in gone { not @ledger.is_listed(id) }
   proof finality_unlists(thinned, self, finals)
   proof the_list_is_cut(was, self, gone, finals, count)
   prove @has_the_base_of(was, []) by { unlisting_keeps_the_base(was, thinned, self, given_up) }
@@ -626,8 +614,6 @@ fn History.count_made_final(self, listed: [Correction], gone: [CorrectionId]) ->
   claim @is_cut_at(listed, gone, result)
 
   for at, held in reverse listed {
-    invariant every later in at..listed.size { not @is_lost(listed, later, gone) }
-
     if not gone.has(held.id) and @is_contradicted(listed, at, gone) { return at + 1 }
   }
 
@@ -653,17 +639,14 @@ fn History.strike(edit self, gone: [CorrectionId]) {
     if @remembers(held) { not gone.has(held.id) }
   }
 
-  proof what_a_history_has(self)
   var left: List<CorrectionId> = gone
   if edit @flurry is some(flurry) {
     proof what_a_flurry_brings(flurry)
-    prove was.all() == @ledger.all() + [flurry.entry.correction] + brought(flurry.since)
     left = event.remove(edit flurry.since, flurry.earlier(@ledger), @ledger.listed_ids, gone)
     flurry.gained.retain(id => not gone.has(id))
   }
 
   spec ids = left
-  proof what_one_event_does(Event.removed(ids))
   @ledger.add(:removed(left))
   @corrections.retain(held => not gone.has(held.id))
   proof striking_removes(was, self, gone, ids)

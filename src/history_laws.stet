@@ -174,9 +174,6 @@ proof fn what_a_flurry_brings(flurry: Flurry) {
   } by {
     replays_join(case.start, [Event.made(flurry.entry)], flurry.since, case.absent)
   }
-
-  what_one_event_does(Event.made(flurry.entry))
-  runs_join([Event.made(flurry.entry)], flurry.since)
 }
 
 // What's in force when the flurry's correction has been made, and before any copying after it.
@@ -196,8 +193,6 @@ proof fn a_flurry_comes_midway(history: History, flurry: Flurry, gone: [Correcti
   }
 
   replays_join(history.start(flurry, absent), [Event.made(flurry.entry)], flurry.since, absent)
-  prove after(history.start(flurry, absent), [Event.made(flurry.entry)], absent)
-    == history.midway(flurry, absent)
   what_is_in_force_lasts(history.ledger.settled, history.ledger.events, absent)
 }
 
@@ -217,25 +212,12 @@ proof fn a_flurry_has_its_own_ids(history: History, flurry: Flurry) {
 
   what_a_flurry_brings(flurry)
   what_a_ledger_lists(history.ledger, [])
-  joined_ids_differ(history.ledger.all(), [latest] + brought(flurry.since))
-  joined_ids_differ([latest], brought(flurry.since))
-}
-
-proof fn joined_ids_differ(first: [Correction], then: [Correction]) {
-  claim have_distinct_ids(first + then)
-    == (have_distinct_ids(first) and have_distinct_ids(then) and every a in first {
-      every b in then { a.id != b.id }
-    })
-
-  prove every i, a in first { (first + then)[i] == a }
-  prove every j, b in then { (first + then)[first.size + j] == b }
 }
 
 proof fn what_would_be_in_force(history: History, gone: [CorrectionId]) {
   require history.is_coherent()
   claim every held in history.without(gone) { history.all().has(held) and history.remembers(held) }
 
-  what_is_in_force_lasts(history.ledger.settled, history.ledger.events, gone)
   if history.flurry is some(flurry) {
     absent = gone + flurry.taken_back
     a_flurry_comes_midway(history, flurry, gone)
@@ -258,8 +240,6 @@ proof fn what_is_in_force_is_in_order(history: History) {
   what_is_in_force_fits(ledger.settled, ledger.events, history.set_aside())
   if history.flurry is some(flurry) {
     a_flurry_has_its_own_ids(history, flurry)
-    prove history.without([])
-      == after(ledger.without(flurry.taken_back), flurry.run(), flurry.taken_back)
     what_is_in_force_fits(ledger.without(flurry.taken_back), flurry.run(), flurry.taken_back)
     a_flurry_comes_midway(history, flurry, [])
     the_latest_stays(
@@ -270,7 +250,6 @@ proof fn what_is_in_force_is_in_order(history: History) {
     )
   }
 
-  prove is_among(history.without([]), history.all())
   fewer_have_distinct_ids(history.without([]), history.all())
 }
 
@@ -310,7 +289,6 @@ pub proof fn what_a_history_has(history: History) {
     if history.flurry is some(flurry) { what_a_flurry_brings(flurry) }
   }
 
-  distinct_ids_count_once(history.all())
   what_is_in_force_is_in_order(history)
   what_would_be_in_force(history, [])
   what_a_history_lists(history)
@@ -330,18 +308,4 @@ proof fn the_listed_are_no_copies(history: History) {
 
   an_id_stands_for_one(history.ledger)
   if history.flurry is some(flurry) { a_flurry_has_its_own_ids(history, flurry) }
-}
-
-// The list of those in force plays no part in working out what it should be, and nor does what the
-// flurry has gained.
-proof fn the_cache_changes_no_view(one: History, other: History) {
-  require identical(one.ledger, other.ledger), one.flurry?.entry == other.flurry?.entry
-  require one.since() == other.since(),
-    one.set_aside() == other.set_aside(),
-    one.overfills() == other.overfills()
-  claim one.without([]) == other.without([])
-    and one.on_list() == other.on_list()
-    and one.all() == other.all()
-  claim one.is_coherent() == other.is_coherent() and one.fits_the_list() == other.fits_the_list()
-  claim every held: Correction { one.remembers(held) == other.remembers(held) }
 }

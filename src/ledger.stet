@@ -4,8 +4,8 @@ part ledger_laws
 
 import json { Json }
 import ./correction {
-  Correction, CorrectionId, are_told_apart, can_stand_together, distinct_ids_count_once,
-  fewer_have_distinct_ids, have_distinct_ids, ids_of, is_among, same_choices, stand_together,
+  Correction, CorrectionId, are_told_apart, can_stand_together, fewer_have_distinct_ids,
+  have_distinct_ids, ids_of, is_among, same_choices, stand_together,
 }
 import ./event {
   Case, Event, after, all_but, are_listed, brought, can_replace, copies_in, corrections_in,
@@ -84,14 +84,9 @@ pub fn Ledger.add(edit self, next: Event) {
   spec was = old self
   claim @adds(was, [next])
 
-  proof what_one_event_does(next)
   if next is :removed(ids) {
-    if ids.is_empty() {
-      proof removing_none_adds_nothing(self, ids)
-      return
-    }
+    if ids.is_empty() { return }
 
-    proof distinct_ids_count_once(@all())
     left = event.remove(edit @events, @settled, @listed_ids, ids)
     @settled = replay(@settled, [:removed(left)], [])
     gone = Set.of(left)
@@ -100,13 +95,6 @@ pub fn Ledger.add(edit self, next: Event) {
   } else {
     if next is :made(entry) { @listed_ids.push(entry.correction.id) }
     event.add(edit @events, @settled, true, next)
-    prove every gone: AnyIds {
-      @without(gone.ids) == next.leaves(was.without(gone.ids), gone.ids)
-    } by {
-      case = Case { start: @settled, absent: gone.ids }
-      prove after(case.start, @events, case.absent)
-        == next.leaves(after(case.start, was.events, case.absent), case.absent)
-    }
 
     proof corrections_are_added(was, self, next)
   }
@@ -117,15 +105,11 @@ pub fn Ledger.add_all(edit self, events: [Event]) {
   spec was = old self
   claim @adds(was, events)
 
-  proof nothing_is_added(self)
   for at, next in events {
-    invariant @adds(was, events[..at])
-
     spec before = self
     proof the_next_can_be_added(was, self, events, at)
     @add(next)
     proof adding_goes_on(was, before, self, events[..at], next)
-    prove events[..at + 1] == events[..at] + [next]
   }
 }
 
@@ -138,11 +122,7 @@ pub fn Ledger.forget(edit self, ids: [CorrectionId]) {
   event.forget(edit @events, @settled, true, ids)
   @listed_ids.retain(id => not ids.has(id))
   proof forgetting_unlists(was, self, ids)
-  prove every gone: AnyIds { @without(gone.ids) == was.without(gone.ids + ids) } by {
-    case = Case { start: @settled, absent: gone.ids }
-    prove after(case.start, @events, case.absent)
-      == after(case.start, was.events, case.absent + ids)
-  }
+  prove every gone: AnyIds { @without(gone.ids) == was.without(gone.ids + ids) }
 
   @settle()
 }

@@ -145,9 +145,6 @@ pub proof fn an_id_stands_for_one(ledger: Ledger) {
 
     fewer_have_distinct_ids(made(ledger.events), ledger.all())
   }
-
-  distinct_ids_count_once(ledger.all())
-  what_is_brought(ledger.events)
 }
 
 pub proof fn what_a_ledger_lists(ledger: Ledger, absent: [CorrectionId]) {
@@ -171,21 +168,6 @@ pub proof fn what_a_ledger_lists(ledger: Ledger, absent: [CorrectionId]) {
     held => not absent.has(held.id),
     held => ledger.is_listed(held.id) and not absent.has(held.id),
   )
-}
-
-proof fn nothing_is_added(ledger: Ledger) {
-  require ledger.is_sound()
-  claim ledger.adds(ledger, [])
-}
-
-proof fn removing_none_adds_nothing(ledger: Ledger, ids: List<CorrectionId>) {
-  require ledger.is_sound(), ids.is_empty()
-  claim ledger.adds(ledger, [Event.removed(ids)])
-
-  what_one_event_does(Event.removed(ids))
-  prove every gone: AnyIds {
-    all_but(ledger.without(gone.ids), ids) == ledger.without(gone.ids)
-  }
 }
 
 proof fn corrections_are_added(before: Ledger, ledger: Ledger, next: Event) {
@@ -264,9 +246,6 @@ proof fn the_next_can_be_added(before: Ledger, ledger: Ledger, events: [Event], 
   require 0 <= at < events.size, before.can_add(events), ledger.adds(before, events[..at])
   claim ledger.is_sound() and ledger.can_add([events[at]])
 
-  prove events == events[..at] + [events[at]] + events[at + 1..]
-
-  runs_join(events[..at], [events[at]])
   runs_join(events[..at] + [events[at]], events[at + 1..])
   fewer_have_distinct_ids(ledger.all() + brought([events[at]]), before.all() + brought(events))
 }
@@ -346,11 +325,6 @@ proof fn settling_changes_nothing(before: Ledger, ledger: Ledger, past: [Event])
   prove every held in made(past) { not before.is_listed(held.id) }
   filter_none(made(past), held => before.is_listed(held.id))
   filter_join(made(past), made(ledger.events), held => before.is_listed(held.id))
-  filter_same(
-    made(ledger.events),
-    held => before.is_listed(held.id),
-    held => ledger.is_listed(held.id),
-  )
   prove every held: Correction {
     if ledger.holds(held) { before.holds(held) }
   } by {

@@ -17,8 +17,6 @@ pub proof fn filter_cuts<T: Exact>(xs: [T], count: Int, f: fn(T) -> Bool) {
   require 0 <= count <= xs.size
   require every at, x in xs { f(x) == (at >= count) }
   claim identical(xs.filter(f), xs[count..])
-
-  filter_all(xs[count..], f)
 }
 
 pub proof fn filter_keeps_order<T: Exact>(xs: [T], f: fn(T) -> Bool, precedes: fn(T, T) -> Bool) {

@@ -125,16 +125,12 @@ proof fn an_ended_flurry_replays(
   claim ledger_replays(ended, curve, options, all)
 
   if history.flurry is some(flurry) { what_a_flurry_brings(flurry) }
-  prove every held in history.ledger.all() { choices.has(held) } by {
-    unfold ledger_replays(history.ledger, curve, options, choices)
-  }
 
   prove every held in ended.all() {
     not history.set_aside().has(held.id)
       and (choices.has(held) or history.flurry?.entry.correction == held)
   }
 
-  prove every held in ended.all() { all.has(held) }
   what_a_ledger_lists(ended, [])
   prove every gone: AnyIds {
     if ended.lists(gone.ids) {
@@ -225,7 +221,6 @@ proof fn what_lacks_one_replays(
     }
   } by {
     more = AnyIds { ids: gone.ids + [id] }.ids
-    prove now.without(gone.ids) == before.without(more)
     filter_twice(
       choices,
       held => held.id != id,

@@ -43,15 +43,6 @@ pub spec fn taken_back_by(
   )
 }
 
-pub spec fn retired_by(
-  curve: Curve,
-  options: Options,
-  before: [Correction],
-  newer: Correction,
-) -> [Correction] {
-  before.filter(older => clash(curve, options, older, newer))
-}
-
 pub spec fn left_by(
   curve: Curve,
   options: Options,

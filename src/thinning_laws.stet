@@ -98,10 +98,6 @@ proof fn forgetting_goes_on(
   }
 }
 
-proof fn a_run_replaces_itself(events: [Event], earlier: [Correction], listed: [CorrectionId]) {
-  claim can_replace(events, events, earlier, listed)
-}
-
 proof fn thinning_a_part_thins_all(
   first: [Event],
   new: [Event],
@@ -158,16 +154,12 @@ proof fn a_part_replaces(
     }
   } by {
     replays_join(case.start, first, new, case.absent)
-    replays_join(case.start, first + new, then, case.absent)
     replays_join(case.start, first, old_run, case.absent)
-    replays_join(case.start, first + old_run, then, case.absent)
     what_is_in_force_lasts(case.start, first, case.absent)
     there = Case { start: after(case.start, first, case.absent), absent: case.absent }
     prove there.fits(earlier + brought(first), false) and are_listed(there.absent, old_run, listed)
-    prove after(there.start, new, there.absent) == after(there.start, old_run, there.absent)
   }
 
-  prove can_replace(first + new + then, first + old_run + then, earlier, listed)
   replacing_twice(first + new + then, first + old_run + then, plain, earlier, listed)
 }
 
@@ -190,12 +182,6 @@ proof fn nothing_is_left_to_remove(
 ) {
   require can_replace(events, plain, earlier, listed)
   claim can_replace([Event.removed([])] + events, plain, earlier, listed)
-
-  prove every case: Case {
-    after(case.start, [Event.removed([])], case.absent) == case.start
-  }
-
-  prove can_replace([Event.removed([])], [], earlier + brought([]), listed)
 
   a_part_replaces([], [Event.removed([])], [], events, plain, earlier, listed)
 }
@@ -230,18 +216,12 @@ proof fn what_two_events_do(one: Event, other: Event) {
   claim every case: Case {
     after(case.start, [one, other], case.absent)
       == other.leaves(one.leaves(case.start, case.absent), case.absent)
-  } by {
-    replays_join(case.start, [one], [other], case.absent)
   }
 
   claim every held: Correction {
     lasts(false, [one, other], held) == lasts(lasts(false, [one], held), [other], held)
       and lasts(true, [one, other], held) == lasts(lasts(true, [one], held), [other], held)
   }
-
-  runs_join([one], [other])
-  what_one_event_does(one)
-  what_one_event_does(other)
 }
 
 proof fn a_removal_passes_a_correction(
@@ -257,10 +237,6 @@ proof fn a_removal_passes_a_correction(
 
   claim can_replace([removal, event], [event, removal], before, listed)
 
-  what_two_events_do(event, removal)
-  what_two_events_do(removal, event)
-  what_one_event_does(event)
-  what_one_event_does(removal)
   prove every case: Case {
     event.leaves(all_but(case.start, ids), case.absent)
       == all_but(event.leaves(case.start, case.absent), ids)
@@ -296,10 +272,6 @@ proof fn a_removal_absorbs_a_correction(
 
   claim can_replace([Event.removed(more)], [event, Event.removed(ids)], before, listed)
 
-  what_two_events_do(event, Event.removed(ids))
-  what_one_event_does(event)
-  what_one_event_does(Event.removed(ids))
-  what_one_event_does(Event.removed(more))
   prove every case: Case {
     if case.fits(before, false) and not case.absent.has(entry.correction.id) {
       all_but(case.start, more) == all_but(event.leaves(case.start, case.absent), ids)
@@ -329,10 +301,6 @@ proof fn a_removal_absorbs_another(
     listed,
   )
 
-  what_two_events_do(Event.removed(earlier), Event.removed(ids))
-  what_one_event_does(Event.removed(earlier))
-  what_one_event_does(Event.removed(ids))
-  what_one_event_does(Event.removed(both))
   prove every case: Case {
     all_but(case.start, both) == all_but(all_but(case.start, earlier), ids)
   } by {

@@ -312,12 +312,8 @@ proof fn giving_up_changes_no_view(before: History, history: History, ids: [Corr
   what_a_history_lists(before)
   what_a_history_lists(history)
   filter_all(before.opened(), held => not ids.has(held.id))
-  if before.overfills() {
-    filter_all(before.ledger.listing([]), held => not ids.has(held.id))
-  }
 
   left = AnyIds { ids: history.set_aside() }.ids
-  prove history.ledger.without(left) == before.ledger.without(left + ids)
   only_the_involved_matter(
     before.ledger.settled,
     before.ledger.events,
@@ -368,7 +364,6 @@ proof fn finality_unlists(before: History, history: History, finals: [Correction
     held => not finals.has(held.id) and not before.set_aside().has(held.id),
   )
   if before.overfills() { filter_all(listed, held => not finals.has(held.id)) }
-  prove history.opened() == all_but(before.opened(), finals)
 }
 
 proof fn the_list_is_cut(
@@ -399,7 +394,6 @@ proof fn the_list_is_cut(
   prove all_but(open, finals) == all_but(open[count..], gone) by {
     filter_none(open[..count], held => not finals.has(held.id))
     filter_same(open[count..], held => not finals.has(held.id), held => not gone.has(held.id))
-    filter_join(open[..count], open[count..], held => not finals.has(held.id))
   }
 
   prove every id in gone {
@@ -437,22 +431,9 @@ proof fn one_removal_cuts_the_list(
   prove every held in open { gone.has(held.id) == (held.id == id) }
   if open.find_where(held => held.id == id) is some(at) {
     prove listed[..open.size] == open and listed.find_where(held => held.id == id) == at
-    prove every i in 0..open.size {
-      before.is_lost(open, i, gone) == (i < at and before.retires(id, listed[i]))
-    } by {
-      if i < at { prove open[i + 1..][at - i - 1] == open[at] }
-    }
 
     prove (listed[..at].find_last_where(older => before.retires(id, older)) else -1) == count - 1
     filter_same(open[count..], held => not gone.has(held.id), held => held.id != id)
-    if before.flurry is some(flurry) {
-      prove listed[count..] == open[count..] + [flurry.entry.correction]
-      filter_join(open[count..], [flurry.entry.correction], held => held.id != id)
-    }
-  } else {
-    prove count == 0
-    filter_all(open, held => not gone.has(held.id))
-    prove every held in listed { held.id != id }
   }
 }
 
@@ -470,10 +451,8 @@ proof fn unlisting_keeps_the_base(
   require thinned.ledger.without(thinned.set_aside()) == before.ledger.without(before.set_aside())
   claim history.has_the_base_of(before, [])
 
-  what_a_history_lists(history)
   (aside, nothing) = (AnyIds { ids: history.set_aside() }, AnyIds { ids: [] })
   prove history.ledger.without(aside.ids) == thinned.ledger.without(aside.ids)
-  prove history.ledger.without(nothing.ids) == before.ledger.without(nothing.ids + given_up)
   prove every held in before.ledger.without([]) {
     if not before.set_aside().has(held.id) and not before.is_undecided(held) {
       history.ledger.without([]).has(held)
@@ -498,13 +477,6 @@ proof fn a_removal_takes_just_those(
 ) {
   require ledger.adds(before, [Event.removed(ids)]), before.lists(absent)
   claim ledger.without(absent) == all_but(before.without(absent), ids)
-
-  gone = AnyIds { ids: absent }
-  prove are_listed(gone.ids, before.events, before.listed_ids)
-  prove ledger.without(gone.ids)
-      == after(before.without(gone.ids), [Event.removed(ids)], gone.ids) by {
-    unfold ledger.adds(before, [Event.removed(ids)])
-  }
 }
 
 proof fn striking_removes(
