@@ -362,6 +362,11 @@ fn Model.compare(self, steps: [Step]) {
         let_in = @in_force(log).filter(held => copies.has(held))
         expect entries_of(learner.copy_context(source.name, destination.name)) == let_in
         log.gained.extend(let_in)
+
+        // Copying again at once brings nothing, and keeps no more.
+        var again = copy learner
+        expect again.copy_context(source.name, destination.name).is_empty()
+        expect again.save().count(`"condition"`) == learner.save().count(`"condition"`)
       }
       :narrow(percent) => {
         (lowest, highest) = (@curve.limits.lowest, Setting(drawn.setting_at(@curve, percent)))
