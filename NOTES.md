@@ -2,6 +2,7 @@
 
 ## Open questions
 - **Should a correction that's removed after a copying still have its say in it?** It does, since it may have been in force then, and rule 8 has no exception. Say X is put right by Y, copies come in, and X is removed. Taking back Y then puts out the copies that X contradicts, though X doesn't return. Likewise a copy that a removed correction kept out comes in if that one turns out not to have been in force at the copying, as when a flurry from before the copying moves onto it.
+- **Should a flurry stop counting at some point, so that copies can be settled?** It doesn't, since only the next adjustment ends it, and times may be in any order. So a context that has a correction of its own, and is copied into but never adjusted, keeps every different copy that it's offered.
 
 ## Rules that must always hold
 1. Right after I correct it, and while that correction is in force, the same condition and context give exactly what I chose.
@@ -22,11 +23,11 @@
 - A flurry has no greatest length. Its correction keeps the first adjustment's id, and takes the last one's condition, setting and time.
 - A flurry goes on across adjustments in other contexts, across copying, and across a save and a load. Removing or taking back its correction ends it, and reopens no earlier one.
 - A context lists its 20 latest corrections, in force or retired, and only those can be taken back. One that leaves the list is final. Removing a listed one makes final the older listed ones that it contradicts, and those listed before them.
-- Taking one back brings back each that it had retired, unless a later one, in force or retired, contradicts that too. The call doesn't report the copies that it puts out.
+- Taking one back brings back each that it had retired, unless a later one, in force or retired, contradicts that too.
 - A new correction first takes back each listed one that it contradicts within the grace period, which is ten minutes unless it's changed or turned off. Taking the new one back doesn't revive those.
 - Each adjustment of a flurry decides afresh what it takes back and whether it overfills the list. So until the flurry ends, a correction that it took back or pushed off the list can be listed again, and is still saved, along with what that one retired. When the app takes one back, the one that was pushed off stays off.
 - A removal during a second thought's flurry goes by the list as it stands, so what the flurry has taken back doesn't become final. If that one is itself removed, or a later one that contradicts it is made final, it stays taken back, and what it had retired stays back.
-- Whether one correction contradicts another is judged once, when the later one is made or the copy arrives. A load with another default or other options judges nothing afresh, and copies that arrive together aren't judged against each other.
+- Whether one correction contradicts another is judged once, when the later one is made or the copy arrives, and again when a flurry moves. A load with another default or other options judges nothing afresh, and copies that arrive together aren't judged against each other.
 - Copying gives the destination a copy of each correction in force in the source, with the same condition, setting and time, and a new id. Copies are final, and both contexts keep their lists.
 - Copying again only adds what those in force leave room for, so it doesn't update a copy that's in force. If one was removed, its original is copied afresh, as a new correction.
 - Taking back takes each copy in that context with the same condition, setting and time, even one that was there before the correction was made, unless it came from a save of an earlier version. A second thought takes those that are there at its flurry's latest adjustment. A copy of where a flurry was before it moved isn't the same choice, and stays.
