@@ -1,15 +1,7 @@
-fn diagonal(options: Options = Options {}) -> Learner {
-  Learner(Curve([(0, 0), (1000, 100)], 0, 100), options)
-}
-
-fn after(time: Duration) -> Moment { Moment.epoch() + time }
-
-fn choices(corrections: [Correction]) -> List<(Int, Int)> {
-  corrections.map(choice => (choice.condition, Int(choice.setting)))
-}
+import ./tests/helpers { after, choices_of, diagonal }
 
 test "a correction bends its own context nearby, and nothing else" {
-  var learner = diagonal()
+  var learner = Learner(diagonal())
   outcome = learner.adjust("reading", 400, 50, after(0s))
   expect [250, 310, 400, 650].map(lux => learner.setting("reading", lux)) == [25, 35, 50, 65]
   expect learner.setting("video", 400) == 40
@@ -19,24 +11,24 @@ test "a correction bends its own context nearby, and nothing else" {
 }
 
 test "a setting outside the range is refused, and changes nothing" {
-  var learner = diagonal()
+  var learner = Learner(diagonal())
   expect learner.adjust("", 400, each(-1, 101, Int.max_value()), after(0s)) fails OutOfRange { .. }
-  expect learner == diagonal()
+  expect learner == Learner(diagonal())
 }
 
 test "a correction retires those that would make the curve fall, and keeps a tie" {
-  var learner = diagonal()
+  var learner = Learner(diagonal())
   _ = learner.adjust("", 200, 30, after(0h))
   _ = learner.adjust("", 400, 40, after(1h))
   _ = learner.adjust("", 800, 60, after(2h))
-  expect choices(learner.adjust("", 600, 30, after(3h)).retired) == [(400, 40)]
-  expect choices(learner.adjust("", 100, 60, after(4h)).retired) == [(200, 30), (600, 30)]
-  expect choices(learner.corrections("")) == [(800, 60), (100, 60)]
+  expect choices_of(learner.adjust("", 600, 30, after(3h)).retired) == [(400, 40)]
+  expect choices_of(learner.adjust("", 100, 60, after(4h)).retired) == [(200, 30), (600, 30)]
+  expect choices_of(learner.corrections("")) == [(800, 60), (100, 60)]
 }
 
 test "a correction replaces one at much the same condition" {
   (tolerance_percent, lux, count) = each((5, 380, 1), (5, 379, 2), (0, 400, 1), (0, 399, 2))
-  var learner = diagonal(Options { tolerance_percent })
+  var learner = Learner(diagonal(), Options { tolerance_percent })
   _ = learner.adjust("", 400, 80, after(0h))
   _ = learner.adjust("", lux, 20, after(1h))
   expect learner.corrections("").size == count
@@ -49,14 +41,14 @@ test "close conditions aren't the same if the default tells them apart" {
 }
 
 test "the correction that's reported last wins, whatever the clock says" {
-  var learner = diagonal()
+  var learner = Learner(diagonal())
   _ = learner.adjust("", 400, 80, after(9000h))
   _ = learner.adjust("", 500, 20, after(0h))
-  expect choices(learner.corrections("")) == [(500, 20)]
+  expect choices_of(learner.corrections("")) == [(500, 20)]
 }
 
 test "a flurry is one correction, however long it goes on" {
-  var learner = diagonal()
+  var learner = Learner(diagonal())
   first = learner.adjust("", 400, 41, after(0s)).correction
   for press in 1..=20 {
     _ = learner.adjust("", 400 + press % 3 * 50, 41 + press, after(10s * press))
@@ -67,26 +59,26 @@ test "a flurry is one correction, however long it goes on" {
 }
 
 test "overshooting during a flurry loses no older correction" {
-  var learner = diagonal()
+  var learner = Learner(diagonal())
   _ = learner.adjust("", 700, 65, after(0s))
-  expect choices(learner.adjust("", 400, 100, after(1h)).retired) == [(700, 65)]
+  expect choices_of(learner.adjust("", 400, 100, after(1h)).retired) == [(700, 65)]
   expect learner.setting("", 700) == 100
   expect learner.adjust("", 400, 50, after(1h + 1s)).retired.is_empty()
-  expect choices(learner.corrections("")) == [(700, 65), (400, 50)]
+  expect choices_of(learner.corrections("")) == [(700, 65), (400, 50)]
 }
 
 test "once a flurry is over, what it retired stays retired" {
-  var learner = diagonal()
+  var learner = Learner(diagonal())
   _ = learner.adjust("", 700, 65, after(0h))
   _ = learner.adjust("", 400, 100, after(1h))
   _ = learner.adjust("", 400, 50, after(2h))
-  expect choices(learner.corrections("")) == [(400, 50)]
+  expect choices_of(learner.corrections("")) == [(400, 50)]
 }
 
 test "a pause or a sudden change of condition ends a flurry" {
   (lux, pause, count) =
     each((550, 10s, 1), (550, -10s, 1), (551, 0s, 2), (550, 10s + 1us, 2), (550, -11s, 2))
-  var learner = diagonal()
+  var learner = Learner(diagonal())
   _ = learner.adjust("", 400, 45, after(0s))
   _ = learner.adjust("", lux, 60, after(pause))
   expect learner.corrections("").size == count
@@ -104,16 +96,16 @@ test "the reach and the tolerance include their ends, whatever the default's fra
 }
 
 test "each context has its own flurry" {
-  var learner = diagonal()
+  var learner = Learner(diagonal())
   _ = learner.adjust("music", 400, 45, after(0s))
   _ = learner.adjust("directions", 400, 70, after(1s))
   _ = learner.adjust("music", 500, 55, after(2s))
-  expect choices(learner.corrections("music")) == [(500, 55)]
-  expect choices(learner.corrections("directions")) == [(400, 70)]
+  expect choices_of(learner.corrections("music")) == [(500, 55)]
+  expect choices_of(learner.corrections("directions")) == [(400, 70)]
 }
 
 test "removing each listed correction restores the default, even during a flurry" {
-  var learner = diagonal()
+  var learner = Learner(diagonal())
   _ = learner.adjust("", 100, 5, after(0h))
   _ = learner.adjust("", 700, 65, after(1h))
   _ = learner.adjust("", 400, 100, after(2h))
@@ -127,17 +119,17 @@ test "removing each listed correction restores the default, even during a flurry
 }
 
 test "a correction that's removed during a flurry doesn't come back" {
-  var learner = diagonal()
+  var learner = Learner(diagonal())
   older = learner.adjust("", 700, 65, after(0s)).correction
   first_try = each(45, 100)
   _ = learner.adjust("", 400, first_try, after(1h))
   expect learner.remove("", older.id) == (first_try == 45)
   _ = learner.adjust("", 500, 55, after(1h + 1s))
-  expect choices(learner.corrections("")) == [(500, 55)]
+  expect choices_of(learner.corrections("")) == [(500, 55)]
 }
 
 test "a reset covers one context or all, and ids aren't reused after it" {
-  var learner = diagonal()
+  var learner = Learner(diagonal())
   stale = learner.adjust("reading", 400, 60, after(0h)).correction.id
   _ = learner.adjust("video", 400, 70, after(1h))
   expect not learner.remove("video", stale)
@@ -152,7 +144,7 @@ test "a reset covers one context or all, and ids aren't reused after it" {
 test "a learner that's loaded is the one that was saved" (
   adjustments: List<(Text, Int, Percent, Moment)>,
 ) {
-  var learner = diagonal(), loaded = diagonal()
+  var learner = Learner(diagonal()), loaded = Learner(diagonal())
   for (context, lux, chosen, at) in adjustments { _ = learner.adjust(context, lux, chosen, at) }
   loaded.load(learner.save())
   expect loaded == learner
@@ -169,31 +161,31 @@ test "saved corrections still hold on a new default" {
 }
 
 test "a retired correction doesn't stop a load onto a narrower range" {
-  var learner = diagonal(), narrower = Learner(Curve([(0, 20), (1000, 80)], 20, 80))
+  var learner = Learner(diagonal()), narrower = Learner(Curve([(0, 20), (1000, 80)], 20, 80))
   _ = learner.adjust("video", 100, 20, after(0h))
   _ = learner.adjust("", 400, each(10, 90), after(0h))
   _ = learner.adjust("", 400, 50, after(1h))
   narrower.load(learner.save())
-  expect choices(narrower.corrections("")) == [(400, 50)]
-  expect choices(narrower.corrections("video")) == [(100, 20)]
+  expect choices_of(narrower.corrections("")) == [(400, 50)]
+  expect choices_of(narrower.corrections("video")) == [(100, 20)]
 }
 
 test "a flurry goes on in a narrower range, and only brings back what's within it" {
-  var learner = diagonal(), narrower = Learner(Curve([(0, 0), (1000, 80)], 0, 80))
+  var learner = Learner(diagonal()), narrower = Learner(Curve([(0, 0), (1000, 80)], 0, 80))
   _ = learner.adjust("", 700, 65, after(0h))
   _ = learner.adjust("", 900, 90, after(1h))
   _ = learner.adjust("", 950, 30, after(2h))
   narrower.load(learner.save())
-  expect choices(narrower.corrections("")) == [(950, 30)]
+  expect choices_of(narrower.corrections("")) == [(950, 30)]
   _ = narrower.adjust("", 850, 70, after(2h + 1s))
-  expect choices(narrower.corrections("")) == [(700, 65), (850, 70)]
+  expect choices_of(narrower.corrections("")) == [(700, 65), (850, 70)]
 }
 
 test "saved corrections that would break a rule are refused" {
   (good, bad) = each((":50", ":101"), (":50", ":29"), (":400", ":200"))
-  var learner = diagonal()
+  var learner = Learner(diagonal())
   expect learner.load(saved_sample.replace(good, bad)) fails :unusable("reading")
-  expect learner == diagonal()
+  expect learner == Learner(diagonal())
 }
 
 test "damaged text is refused" {
@@ -203,12 +195,12 @@ test "damaged text is refused" {
     (`_id":2`, `_id":1`),
     (`_id":2`, `_id":9223372036854775807`),
   )
-  var learner = diagonal()
+  var learner = Learner(diagonal())
   expect learner.load(saved_sample.replace(good, bad)) fails :malformed(_)
 }
 
 test "a saved context with no corrections is refused" {
-  var learner = diagonal()
+  var learner = Learner(diagonal())
   text = saved_sample.replace(`"reading"`, `"video":{"corrections":[]},"reading"`)
   expect learner.load(text) fails :malformed("a context has no corrections")
   expect learner.contexts().is_empty()
@@ -246,14 +238,14 @@ test "saved corrections that share an id are refused" {
     + `},"video":{"corrections":`
     + elsewhere
     + "}}}"
-  var learner = diagonal()
+  var learner = Learner(diagonal())
   expect learner.load(text) fails :malformed("two corrections have the same id")
-  expect learner == diagonal()
+  expect learner == Learner(diagonal())
 }
 
 test "saved ids may be in any order, and new ones are above them and the learner's own" {
   (made, next_id) = each((0, 4), (5, 6))
-  var learner = diagonal()
+  var learner = Learner(diagonal())
   for hour in 0..made { _ = learner.adjust("", 400, 50, after(1h * hour)) }
   learner.load(
     `{"last_id":3,"contexts":{"":{"corrections":` + saved_list([(3, 200), (1, 400)]) + "}}}"
@@ -262,14 +254,14 @@ test "saved ids may be in any order, and new ones are above them and the learner
 }
 
 test "the finest and farthest times are saved exactly" {
-  var learner = diagonal(), loaded = diagonal()
+  var learner = Learner(diagonal()), loaded = Learner(diagonal())
   _ = learner.adjust("", Int.min_value(), 50, after(1us * each(1, 1 << 59, -(1 << 59))))
   loaded.load(learner.save())
   expect loaded == learner
 }
 
 test "a saved count of ids can be up to 2^62" {
-  var learner = diagonal()
+  var learner = Learner(diagonal())
   learner.load(saved_sample.replace(`_id":2`, `_id":` + "{1 << 62}"))
   too_far = saved_sample.replace(`_id":2`, `_id":` + "{each(-1, (1 << 62) + 1)}")
   expect learner.load(too_far) fails :malformed("last_id is out of range")

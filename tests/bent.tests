@@ -2,18 +2,17 @@
 
 import bend { Correction, Curve, Learner, Options, Percent }
 import ./drawn { Place, Sketch, Tuning }
+import ./helpers { taught }
 
 // Few choices leave gaps that are wide enough to have a part that only one of them reaches.
 type Choices = List<(Place, Percent)> where 2 <= it.size <= 6
 
-fn taught(curve: Curve, tuning: Tuning?, choices: Choices) -> Learner {
-  var learner = Learner(curve, tuning?.options() else Options {})
-  for hour, (place, percent) in choices {
-    (condition, chosen) = (drawn.condition_at(curve, place), drawn.setting_at(curve, percent))
-    _ = learner.adjust("", condition, chosen, Moment.epoch() + 1h * hour)
-  }
-
-  learner
+// Turns places and percentages into the curve's own conditions and settings.
+fn drawn_learner(curve: Curve, tuning: Tuning?, choices: Choices) -> Learner {
+  scaled = choices.map(
+    ((place, percent)) => (drawn.condition_at(curve, place), drawn.setting_at(curve, percent))
+  )
+  taught(curve, scaled, tuning?.options() else Options {})
 }
 
 // The default's setting in 65,536ths of a step, which is how a bend's ends are measured.
@@ -42,7 +41,7 @@ test "an explanation names the nearest in reach, and another only if the setting
   tuning: Tuning?,
   choices: Choices,
 ) {
-  learner = taught(sketch.curve(), tuning, choices)
+  learner = drawn_learner(sketch.curve(), tuning, choices)
   in_force = learner.corrections("").sorted_by(held => held.condition)
   for probe in drawn.probes(learner.default_curve) {
     answer = learner.explain("", probe)
@@ -76,7 +75,7 @@ test "the curve skips no step, where conditions are fine enough to tell" (
   choices: Choices,
 ) {
   curve = sketch.curve(stretch: 100_000)
-  learner = taught(curve, tuning, choices)
+  learner = drawn_learner(curve, tuning, choices)
   expect not has_jump(learner, drawn.condition_at(curve, -16), drawn.condition_at(curve, 112))
 }
 

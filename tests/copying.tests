@@ -1,40 +1,13 @@
-// Copying what one context has learned to another.
+// Copying what one context has learned to another. Times are counted from C, the last correction
+// that `teach` makes.
 
 import bend { Correction, Curve, Learner, NotListed, Options }
-
-fn phone(options: Options = Options {}) -> Learner {
-  Learner(Curve([(0, 5), (10, 20), (100, 40), (1000, 70), (10_000, 100)], 1, 100), options)
-}
-
-// The time is counted from C, the last correction that `teach` makes.
-fn Learner.choose(edit self, context: Str, setting: Int, lux: Int, time: Duration) -> Correction {
-  @adjust(context, lux, setting, Moment.epoch() + time).correction
-}
-
-// Makes the three corrections that most of these tests start with, an hour apart.
-fn Learner.teach(edit self) -> (Correction, Correction, Correction) {
-  (
-    @choose("reading", 8, 5, -2h),
-    @choose("reading", 30, 100, -1h),
-    @choose("reading", 60, 1000, 0s),
-  )
-}
-
-fn Learner.copy_all_three(edit self) -> (Correction, Correction, Correction) {
-  [a2, b2, c2] = @copy_context("reading", "video") else panic("there should be three copies")
-  (a2, b2, c2)
-}
-
-fn are_copies(copies: [Correction], originals: [Correction]) -> Bool {
-  copies.map(held => (held.condition, held.setting, held.at))
-      == originals.map(held => (held.condition, held.setting, held.at))
-    and Set.of((copies + originals).map(held => held.id)).size == 2 * copies.size
-}
+import ./helpers { after, are_copies, choose, copy_all_three, count_saved, phone, teach }
 
 test "copies have new ids, shape the curve, and are final" {
-  var learner = phone()
-  (a, b, c) = learner.teach()
-  (a2, b2, c2) = learner.copy_all_three()
+  var learner = Learner(phone())
+  (a, b, c) = teach(edit learner)
+  (a2, b2, c2) = copy_all_three(edit learner)
   expect are_copies([a2, b2, c2], [a, b, c])
   expect learner.setting("video", 100) == 30 and learner.setting("video", 300) == 41
   expect learner.explain("video", 300).shaped_by == [b2, c2]
@@ -43,11 +16,11 @@ test "copies have new ids, shape the curve, and are final" {
 }
 
 test "copies come before the destination's own, and are saved" {
-  var learner = phone(), loaded = phone()
-  _ = learner.teach()
-  v = learner.choose("video", 85, 8000, 1h)
+  var learner = Learner(phone()), loaded = Learner(phone())
+  _ = teach(edit learner)
+  v = choose(edit learner, "video", 85, 8000, 1h)
   expect learner.setting("video", 3000) == 74
-  (a2, b2, c2) = learner.copy_all_three()
+  (a2, b2, c2) = copy_all_three(edit learner)
   loaded.load(learner.save())
   expect loaded.corrections("video") == [a2, b2, c2, v] and loaded.recent("video") == [v]
   expect loaded.setting("video", 3000) == 69
@@ -55,9 +28,9 @@ test "copies come before the destination's own, and are saved" {
 }
 
 test "removing in one context leaves the other alone" {
-  var learner = phone()
-  _ = learner.teach()
-  (a2, b2, c2) = learner.copy_all_three()
+  var learner = Learner(phone())
+  _ = teach(edit learner)
+  (a2, b2, c2) = copy_all_three(edit learner)
   expect learner.remove("video", b2.id)
   expect learner.setting("video", 100) == 40 and learner.setting("reading", 100) == 30
   learner.reset_context("reading")
@@ -67,37 +40,37 @@ test "removing in one context leaves the other alone" {
 }
 
 test "retired corrections aren't copied, and taking back an original leaves its copy" {
-  var learner = phone()
-  (a, b, c) = learner.teach()
-  x = learner.choose("reading", 100, 5, 1h)
+  var learner = Learner(phone())
+  (a, b, c) = teach(edit learner)
+  x = choose(edit learner, "reading", 100, 5, 1h)
   expect are_copies(learner.copy_context("reading", "video"), [x])
   expect learner.take_back("reading", x.id) == [a, b, c]
   expect learner.setting("reading", 300) == 41 and learner.setting("video", 300) == 100
 }
 
 test "a copy can be retired and come back, but no second thought takes it back" {
-  var learner = phone()
-  _ = learner.teach()
-  (a2, b2, c2) = learner.copy_all_three()
-  outcome = learner.adjust("video", 5, 100, Moment.epoch() + 1m)
+  var learner = Learner(phone())
+  _ = teach(edit learner)
+  (a2, b2, c2) = copy_all_three(edit learner)
+  outcome = learner.adjust("video", 5, 100, after(1m))
   expect outcome.retired == [a2, b2, c2] and outcome.taken_back.is_empty()
   expect learner.take_back("video", outcome.correction.id) == [a2, b2, c2]
   expect learner.setting("video", 300) == 41
 }
 
 test "the source's flurry goes on without its copy" {
-  var learner = phone()
-  (_, _, c) = learner.teach()
-  _ = learner.copy_all_three()
-  expect learner.choose("reading", 62, 1000, 2s).id == c.id
+  var learner = Learner(phone())
+  (_, _, c) = teach(edit learner)
+  _ = copy_all_three(edit learner)
+  expect choose(edit learner, "reading", 62, 1000, 2s).id == c.id
   expect learner.setting("reading", 1000) == 62 and learner.setting("video", 1000) == 60
 }
 
 test "the destination's flurry goes on" {
-  var learner = phone()
-  _ = learner.teach()
-  v = learner.choose("video", 85, 8000, 1h)
-  (a2, b2, c2) = learner.copy_all_three()
+  var learner = Learner(phone())
+  _ = teach(edit learner)
+  v = choose(edit learner, "video", 85, 8000, 1h)
+  (a2, b2, c2) = copy_all_three(edit learner)
   outcome = learner.adjust("video", 8000, 88, v.at + 2s)
   expect outcome.correction.id == v.id and outcome.retired.is_empty()
   expect learner.corrections("video") == [a2, b2, c2, outcome.correction]
@@ -105,8 +78,8 @@ test "the destination's flurry goes on" {
 }
 
 test "copying a context to itself, or one that has no corrections, changes nothing" {
-  var learner = phone()
-  _ = learner.teach()
+  var learner = Learner(phone())
+  _ = teach(edit learner)
   before = learner.save()
   (source, destination) = each(("reading", "reading"), ("games", "reading"), ("games", "video"))
   expect learner.copy_context(source, destination).is_empty()
@@ -114,14 +87,14 @@ test "copying a context to itself, or one that has no corrections, changes nothi
 }
 
 test "a copy gives way to the destination's own, until that's taken back" {
-  var learner = phone()
-  (a, b, c) = learner.teach()
+  var learner = Learner(phone())
+  (a, b, c) = teach(edit learner)
 
   // It would make the curve fall, or it's at much the same condition. It may be older than B.
   (setting, lux) = each((50, 50), (20, 300), (30, 100), (31, 102))
-  v = learner.choose("video", setting, lux, each(1h, -9h))
+  v = choose(edit learner, "video", setting, lux, each(1h, -9h))
   is_flurry_over = each(false, true)
-  if is_flurry_over { _ = learner.choose("video", 85, 8000, 2h) }
+  if is_flurry_over { _ = choose(edit learner, "video", 85, 8000, 2h) }
   own = copy learner.corrections("video")
   copies = learner.copy_context("reading", "video")
   expect are_copies(copies, [a, c]) and learner.corrections("video") == copies + own
@@ -131,21 +104,21 @@ test "a copy gives way to the destination's own, until that's taken back" {
 }
 
 test "a flurry only costs a copy if it ends up contradicting it" {
-  var learner = phone()
-  (a, b, c) = learner.teach()
-  _ = learner.choose("video", 100, 50, 1h)
+  var learner = Learner(phone())
+  (a, b, c) = teach(edit learner)
+  _ = choose(edit learner, "video", 100, 50, 1h)
   expect are_copies(learner.copy_context("reading", "video"), [a])
-  outcome = learner.adjust("video", 50, 50, Moment.epoch() + 1h + 1s)
+  outcome = learner.adjust("video", 50, 50, after(1h + 1s))
   expect are_copies(outcome.retired, [b]) and outcome.came_back.is_empty()
   expect are_copies(learner.corrections("video")[..2], [a, c])
 }
 
 test "a retired correction only keeps a copy out if it comes back" {
-  var learner = phone()
-  (a, b, c) = learner.teach()
-  v = learner.choose("video", 50, 50, 1h)
-  w = learner.choose("video", 25, 50, 2h)
-  (a2, b2, c2) = learner.copy_all_three()
+  var learner = Learner(phone())
+  (a, b, c) = teach(edit learner)
+  v = choose(edit learner, "video", 50, 50, 1h)
+  w = choose(edit learner, "video", 25, 50, 2h)
+  (a2, b2, c2) = copy_all_three(edit learner)
   expect are_copies([a2, b2, c2], [a, b, c])
   if each(false, true) {
     expect learner.take_back("video", w.id) == [v] and learner.corrections("video") == [a2, c2, v]
@@ -158,12 +131,12 @@ test "a retired correction only keeps a copy out if it comes back" {
 
 // Makes a one-off in "video", and puts it right an hour later.
 fn Learner.put_right(edit self) -> (Correction, Correction) {
-  (@choose("video", 100, 5, 1h), @choose("video", 9, 5, 2h))
+  (choose(edit self, "video", 100, 5, 1h), choose(edit self, "video", 9, 5, 2h))
 }
 
 test "a one-off that's been put right keeps no copy out, unless that's taken back" {
-  var learner = phone(), loaded = phone()
-  (a, b, c) = learner.teach()
+  var learner = Learner(phone()), loaded = Learner(phone())
+  (a, b, c) = teach(edit learner)
   (x, y) = learner.put_right()
   expect are_copies(learner.copy_context("reading", "video"), [b, c])
   expect learner.recent("video") == [x, y]
@@ -176,8 +149,8 @@ test "a one-off that's been put right keeps no copy out, unless that's taken bac
 }
 
 test "a second thought reports the copies that it puts out as retired" {
-  var learner = phone()
-  _ = learner.teach()
+  var learner = Learner(phone())
+  _ = teach(edit learner)
   (x, y) = learner.put_right()
   copies = learner.copy_context("reading", "video")
   outcome = learner.adjust("video", 4, 12, y.at + 1m)
@@ -187,8 +160,8 @@ test "a second thought reports the copies that it puts out as retired" {
 }
 
 test "a flurry that moves off a one-off puts copies out, and reports them until it moves back" {
-  var learner = phone()
-  (_, b, c) = learner.teach()
+  var learner = Learner(phone())
+  (_, b, c) = teach(edit learner)
   (x, y) = learner.put_right()
   copies = learner.copy_context("reading", "video")
   expect are_copies(copies, [b, c])
@@ -204,22 +177,22 @@ test "a flurry that moves off a one-off puts copies out, and reports them until 
 }
 
 test "a flurry that moves onto a correction brings in the copies that it kept out" {
-  var learner = phone()
-  (_, b, c) = learner.teach()
-  x = learner.choose("video", 100, 5, 1h)
-  y = learner.choose("video", 7, 4, 2h)
+  var learner = Learner(phone())
+  (_, b, c) = teach(edit learner)
+  x = choose(edit learner, "video", 100, 5, 1h)
+  y = choose(edit learner, "video", 7, 4, 2h)
   expect learner.copy_context("reading", "video").is_empty()
   outcome = learner.adjust("video", 5, 9, y.at + 1s)
   expect outcome.retired == [x] and are_copies(outcome.came_back, [b, c])
 }
 
 test "a correction that's taken back from a full list doesn't decide what's copied" {
-  var learner = phone()
-  (_, b, c) = learner.teach()
+  var learner = Learner(phone())
+  (_, b, c) = teach(edit learner)
   _ = learner.put_right()
-  for hour in 3..22 { _ = learner.choose("video", 100, 20_000, 1h * hour) }
+  for hour in 3..22 { _ = choose(edit learner, "video", 100, 20_000, 1h * hour) }
   (is_made, is_taken_back_first) = each((false, false), (true, true), (true, false))
-  if is_made { _ = learner.choose("video", 100, 20_000, 22h) }
+  if is_made { _ = choose(edit learner, "video", 100, 20_000, 22h) }
   last = learner.recent("video")[19]
   if is_taken_back_first { _ = learner.take_back("video", last.id) }
   expect are_copies(learner.copy_context("reading", "video"), [b, c])
@@ -228,23 +201,23 @@ test "a correction that's taken back from a full list doesn't decide what's copi
 }
 
 test "an earlier copy that isn't in force keeps no copy out" {
-  var learner = phone()
-  (a, b, c) = learner.teach()
-  v = learner.choose("video", 20, 300, 1h)
+  var learner = Learner(phone())
+  (a, b, c) = teach(edit learner)
+  v = choose(edit learner, "video", 20, 300, 1h)
   expect are_copies(learner.copy_context("reading", "video"), [a, c])
-  lower = learner.choose("reading", 15, 100, 2h)
+  lower = choose(edit learner, "reading", 15, 100, 2h)
   expect are_copies(learner.copy_context("reading", "video"), [lower])
   expect learner.setting("video", 100) == 15
-  saved = learner.save().count(`"condition"`)
+  saved = count_saved(learner)
   for _ in 0..100 { expect learner.copy_context("reading", "video").is_empty() }
-  expect learner.save().count(`"condition"`) == saved
+  expect count_saved(learner) == saved
   expect are_copies(learner.take_back("video", v.id), [b])
   expect learner.setting("video", 100) == 30
 }
 
 test "a removal brings in no copy, and doesn't change what was in force at a copying" {
-  var learner = phone()
-  (a, b, c) = learner.teach()
+  var learner = Learner(phone())
+  (a, b, c) = teach(edit learner)
   (x, y) = learner.put_right()
   copies = learner.copy_context("reading", "video")
   if each(false, true) {
@@ -257,20 +230,20 @@ test "a removal brings in no copy, and doesn't change what was in force at a cop
 }
 
 test "what a second thought has taken back only keeps a copy out if the flurry moves off it" {
-  var learner = phone()
-  _ = learner.teach()
-  x = learner.choose("video", 100, 6, 1h)
-  _ = learner.choose("video", 20, 7, 1h + 1m)
-  (a2, b2, c2) = learner.copy_all_three()
-  y = learner.choose("video", each(21, 100), 7, 1h + 1m + 1s)
+  var learner = Learner(phone())
+  _ = teach(edit learner)
+  x = choose(edit learner, "video", 100, 6, 1h)
+  _ = choose(edit learner, "video", 20, 7, 1h + 1m)
+  (a2, b2, c2) = copy_all_three(edit learner)
+  y = choose(edit learner, "video", each(21, 100), 7, 1h + 1m + 1s)
   expect learner.corrections("video") == if y.setting == 21 { [a2, b2, c2, y] } else { [a2, x, y] }
 }
 
 test "copying again updates no earlier copy, but replaces one that was removed" {
-  var learner = phone()
-  (_, b, _) = learner.teach()
-  (a2, b2, c2) = learner.copy_all_three()
-  _ = learner.choose("reading", 62, 1000, 1h)
+  var learner = Learner(phone())
+  (_, b, _) = teach(edit learner)
+  (a2, b2, c2) = copy_all_three(edit learner)
+  _ = choose(edit learner, "reading", 62, 1000, 1h)
   expect learner.copy_context("reading", "video").is_empty()
 
   // The copy that could never return isn't kept. A flurry's correction is saved twice.
@@ -282,9 +255,9 @@ test "copying again updates no earlier copy, but replaces one that was removed" 
 }
 
 test "what's taken back doesn't come back as a copy, until it's copied in again" {
-  var learner = phone()
-  (_, _, c) = learner.teach()
-  _ = learner.copy_all_three()
+  var learner = Learner(phone())
+  (_, _, c) = teach(edit learner)
+  _ = copy_all_three(edit learner)
   expect learner.copy_context("video", "reading").is_empty()
   if each(false, true) { learner.load(learner.save()) }
   expect learner.take_back("reading", c.id).is_empty()
@@ -294,11 +267,11 @@ test "what's taken back doesn't come back as a copy, until it's copied in again"
 }
 
 test "taking back a retired correction takes its copy that's in force" {
-  var learner = phone()
-  (_, b, c) = learner.teach()
-  _ = learner.copy_all_three()
-  _ = learner.choose("reading", 100, 5, 1h)
-  y = learner.choose("reading", 9, 5, 2h)
+  var learner = Learner(phone())
+  (_, b, c) = teach(edit learner)
+  _ = copy_all_three(edit learner)
+  _ = choose(edit learner, "reading", 100, 5, 1h)
+  y = choose(edit learner, "reading", 9, 5, 2h)
   copies = learner.copy_context("video", "reading")
   expect are_copies(copies, [b, c])
   expect learner.take_back("reading", c.id).is_empty()
@@ -306,9 +279,9 @@ test "taking back a retired correction takes its copy that's in force" {
 }
 
 test "a second thought takes the copies too, but not one that's copied in after it" {
-  var learner = phone()
-  (_, _, c) = learner.teach()
-  _ = learner.copy_all_three()
+  var learner = Learner(phone())
+  (_, _, c) = teach(edit learner)
+  _ = copy_all_three(edit learner)
   is_copied_first = each(true, false)
   if is_copied_first { expect learner.copy_context("video", "reading").is_empty() }
   outcome = learner.adjust("reading", 1000, 65, c.at + 1m)
@@ -319,29 +292,29 @@ test "a second thought takes the copies too, but not one that's copied in after 
 }
 
 test "a copy that was there before the same choice was made goes with it too" {
-  var learner = phone()
-  (_, _, c) = learner.teach()
-  (a2, b2, _) = learner.copy_all_three()
-  same = learner.choose("video", 60, 1000, 0s)
+  var learner = Learner(phone())
+  (_, _, c) = teach(edit learner)
+  (a2, b2, _) = copy_all_three(edit learner)
+  same = choose(edit learner, "video", 60, 1000, 0s)
   expect are_copies([same], [c]) and learner.take_back("video", same.id).is_empty()
   expect learner.corrections("video") == [a2, b2]
 }
 
 test "what's removed doesn't come back as an earlier copy of the same choice" {
-  var learner = phone()
-  (a, b, c) = learner.teach()
-  v = learner.choose("video", 50, 50, 1h)
+  var learner = Learner(phone())
+  (a, b, c) = teach(edit learner)
+  v = choose(edit learner, "video", 50, 50, 1h)
   expect are_copies(learner.copy_context("reading", "video"), [a, c])
-  _ = learner.choose("video", 25, 50, 2h)
+  _ = choose(edit learner, "video", 25, 50, 2h)
   again = learner.copy_context("reading", "video")
   expect are_copies(again, [b]) and learner.remove("video", again[0].id)
   expect learner.take_back("video", v.id).is_empty()
 }
 
 test "a correction or a copy that's undone leaves nothing more in the save" {
-  var learner = phone()
-  _ = learner.teach()
-  _ = learner.choose("video", 20, 300, 1h)
+  var learner = Learner(phone())
+  _ = teach(edit learner)
+  _ = choose(edit learner, "video", 20, 300, 1h)
   _ = learner.copy_context("reading", "video")
   undoing = each(0, 1, 2)
   var sizes = List<Int>()
@@ -351,7 +324,7 @@ test "a correction or a copy that's undone leaves nothing more in the save" {
       expect learner.remove("video", copies[hour % 2].id)
       expect learner.copy_context("reading", "video").size == 1
     } else {
-      own = learner.choose("video", 61, if undoing == 1 { 1000 } else { 5000 }, 1h * hour)
+      own = choose(edit learner, "video", 61, if undoing == 1 { 1000 } else { 5000 }, 1h * hour)
       _ = learner.copy_context("reading", "video")
       if undoing == 1 {
         _ = learner.take_back("video", own.id)
@@ -360,15 +333,15 @@ test "a correction or a copy that's undone leaves nothing more in the save" {
       }
     }
 
-    sizes.push(learner.save().count(`"condition"`))
+    sizes.push(count_saved(learner))
   }
 
   expect sizes.all(size => size == sizes[0])
 }
 
 test "copies aren't judged against each other, after a load with another tolerance" {
-  var exact = phone(Options { tolerance_percent: 0 }), learner = phone()
-  close = [exact.choose("reading", 30, 100, 0h), exact.choose("reading", 50, 102, 1h)]
+  var exact = Learner(phone(), Options { tolerance_percent: 0 }), learner = Learner(phone())
+  close = [choose(edit exact, "reading", 30, 100, 0h), choose(edit exact, "reading", 50, 102, 1h)]
   learner.load(exact.save())
   expect are_copies(learner.copy_context("reading", "video"), close)
   for lux in 0..=1000 {
@@ -391,7 +364,7 @@ const earlier_save = `{"last_id":3,"contexts":{"reading":{"stet_version":2,"corr
   + `"contradicted":[],"taken_back":[],"overfills":false}}}}`
 
 test "an earlier save loads, and its contexts can be copied" {
-  var learner = phone()
+  var learner = Learner(phone())
   learner.load(earlier_save)
   [b, c] = copy learner.corrections("reading") else panic("it should have B and C")
   expect are_copies(learner.copy_context("reading", "video"), [c])
@@ -411,7 +384,7 @@ const round_trip_save = `{"last_id":6,"contexts":{"reading":{"stet_version":2,"c
   + `"contradicted":[6],"taken_back":[],"overfills":false}}}}`
 
 test "in an earlier save too, what's taken back doesn't come back as a copy" {
-  var learner = phone()
+  var learner = Learner(phone())
   learner.load(round_trip_save)
   [b, c] = learner.recent("reading") else panic("it should list B and C")
   expect learner.corrections("reading") == [b, c]
@@ -430,7 +403,7 @@ fn Learner.choose_each(edit self, context: Str, choices: Choices) {
   var time = 0s
   for (step, chosen, pause) in choices {
     time += 1s * pause
-    _ = @choose(context, chosen, step * step * step / 6, time)
+    _ = choose(edit self, context, chosen, step * step * step / 6, time)
   }
 }
 
@@ -440,12 +413,15 @@ test "copying costs no correction, and it's all one whether taking back comes be
   repeats: Step,
   picks: List<u8>,
 ) {
-  var learner = phone()
+  var learner = Learner(phone())
   learner.choose_each("reading", theirs)
   learner.choose_each("video", own)
 
   // These contradict none of the others, and may push them off the list.
-  for hour in 0..repeats { _ = learner.choose("video", 100, 20_000, 100h + 1h * hour) }
+  for hour in 0..repeats {
+    _ = choose(edit learner, "video", 100, 20_000, 100h + 1h * hour)
+  }
+
   var twin = copy learner, taken = List<Correction>()
   _ = learner.copy_context("reading", "video")
   for pick in picks {

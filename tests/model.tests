@@ -3,6 +3,7 @@
 
 import bend { Correction, CorrectionId, Curve, Learner, NotListed, Options, Percent, Setting }
 import ./drawn { Place, Seconds, Sketch, Tuning }
+import ./helpers { count_saved }
 
 type Context = reading | video
 type Nudge = Int where -3 <= it <= 3
@@ -366,7 +367,7 @@ fn Model.compare(self, steps: [Step]) {
         // Copying again at once brings nothing, and keeps no more.
         var again = copy learner
         expect again.copy_context(source.name, destination.name).is_empty()
-        expect again.save().count(`"condition"`) == learner.save().count(`"condition"`)
+        expect count_saved(again) == count_saved(learner)
       }
       :narrow(percent) => {
         (lowest, highest) = (@curve.limits.lowest, Setting(drawn.setting_at(@curve, percent)))

@@ -1,22 +1,7 @@
 // What a correction may do beyond its own reach, when that overlaps another's.
 
 import bend { Curve, Learner, Options }
-
-fn diagonal() -> Curve { Curve([(0, 0), (1000, 100)], 0, 100) }
-
-fn phone() -> Curve {
-  Curve([(0, 5), (10, 20), (100, 40), (1000, 70), (10_000, 100)], 1, 100)
-}
-
-// A learner that's been given these (lux, setting) choices, an hour apart.
-fn taught(curve: Curve, choices: [(Int, Int)], options: Options = Options {}) -> Learner {
-  var learner = Learner(curve, options)
-  for hour, (lux, chosen) in choices {
-    _ = learner.adjust("", lux, chosen, Moment.epoch() + 1h * hour)
-  }
-
-  learner
-}
+import ./helpers { after, choices_of, diagonal, identity, phone, taught }
 
 fn settings(learner: Learner, conditions: [Int]) -> List<Int> {
   conditions.map(lux => Int(learner.setting("", lux)))
@@ -36,7 +21,7 @@ test "a small correction leaves another's bend alone, whichever came first" {
 test "choosing what's already given, and removing that, moves nothing distant" {
   var learner = taught(diagonal(), [(200, 60)])
   expect settings(learner, [400, 600, 700, 890]) == [65, 71, 74, 89]
-  second = learner.adjust("", 890, 89, Moment.epoch() + 1h).correction
+  second = learner.adjust("", 890, 89, after(1h)).correction
   expect settings(learner, [400, 600, 700]) == [65, 71, 74]
   expect learner.remove("", second.id)
   expect settings(learner, [400, 600, 700]) == [65, 71, 74]
@@ -131,16 +116,12 @@ type Brightness = Int where 0 <= it <= 100
 // Few choices leave gaps that are wide enough to have a part that only one of them reaches.
 type Choices = List<(Light, Brightness)> where it.size <= 6
 
-// On this default a condition is its own setting, and the reach is 15.
-fn identity() -> Curve { Curve([(0, 0), (100, 100)], 0, 100) }
-
+// On the identity, the reach is 15 conditions.
 fn reaches(choice: (Int, Int), lux: Int) -> Bool {
   min(choice.0, choice.1) - 15 <= lux <= max(choice.0, choice.1) + 15
 }
 
-fn in_force(learner: Learner) -> List<(Int, Int)> {
-  learner.corrections("").map(held => (held.condition, Int(held.setting))).sorted()
-}
+fn in_force(learner: Learner) -> List<(Int, Int)> { choices_of(learner.corrections("")).sorted() }
 
 test "a correction is only named beyond its reach if the setting depends on it" (choices: Choices) {
   learner = taught(identity(), choices.map(((lux, chosen)) => (Int(lux), Int(chosen))))
