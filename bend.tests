@@ -141,132 +141,6 @@ test "a reset covers one context or all, and ids aren't reused after it" {
   expect not learner.remove("reading", stale)
 }
 
-test "a learner that's loaded is the one that was saved" (
-  adjustments: List<(Text, Int, Percent, Moment)>,
-) {
-  var learner = Learner(diagonal()), loaded = Learner(diagonal())
-  for (context, lux, chosen, at) in adjustments { _ = learner.adjust(context, lux, chosen, at) }
-  loaded.load(learner.save())
-  expect loaded == learner
-}
-
-const saved_sample = `{"last_id":2,"contexts":{"reading":{"corrections":[`
-  + `{"id":1,"condition":200,"setting":30,"at":"2027-01-08T07:00:00.000Z"},`
-  + `{"id":2,"condition":400,"setting":50,"at":"2027-01-08T08:00:00.000Z"}]}}}`
-
-test "saved corrections still hold on a new default" {
-  var learner = Learner(Curve([(0, 40), (300, 90)], 0, 100))
-  learner.load(saved_sample)
-  expect learner.setting("reading", 200) == 30 and learner.setting("reading", 400) == 50
-}
-
-test "a retired correction doesn't stop a load onto a narrower range" {
-  var learner = Learner(diagonal()), narrower = Learner(Curve([(0, 20), (1000, 80)], 20, 80))
-  _ = learner.adjust("video", 100, 20, after(0h))
-  _ = learner.adjust("", 400, each(10, 90), after(0h))
-  _ = learner.adjust("", 400, 50, after(1h))
-  narrower.load(learner.save())
-  expect choices_of(narrower.corrections("")) == [(400, 50)]
-  expect choices_of(narrower.corrections("video")) == [(100, 20)]
-}
-
-test "a flurry goes on in a narrower range, and only brings back what's within it" {
-  var learner = Learner(diagonal()), narrower = Learner(Curve([(0, 0), (1000, 80)], 0, 80))
-  _ = learner.adjust("", 700, 65, after(0h))
-  _ = learner.adjust("", 900, 90, after(1h))
-  _ = learner.adjust("", 950, 30, after(2h))
-  narrower.load(learner.save())
-  expect choices_of(narrower.corrections("")) == [(950, 30)]
-  _ = narrower.adjust("", 850, 70, after(2h + 1s))
-  expect choices_of(narrower.corrections("")) == [(700, 65), (850, 70)]
-}
-
-test "saved corrections that would break a rule are refused" {
-  (good, bad) = each((":50", ":101"), (":50", ":29"), (":400", ":200"))
-  var learner = Learner(diagonal())
-  expect learner.load(saved_sample.replace(good, bad)) fails :unusable("reading")
-  expect learner == Learner(diagonal())
-}
-
-test "damaged text is refused" {
-  (good, bad) = each(
-    ("]}}}", ""),
-    ("contexts", "other"),
-    (`_id":2`, `_id":1`),
-    (`_id":2`, `_id":9223372036854775807`),
-  )
-  var learner = Learner(diagonal())
-  expect learner.load(saved_sample.replace(good, bad)) fails :malformed(_)
-}
-
-test "a saved context with no corrections is refused" {
-  var learner = Learner(diagonal())
-  text = saved_sample.replace(`"reading"`, `"video":{"corrections":[]},"reading"`)
-  expect learner.load(text) fails :malformed("a context has no corrections")
-  expect learner.contexts().is_empty()
-}
-
-// A list of saved corrections, from (id, condition) pairs.
-fn saved_list(pairs: [(Int, Int)]) -> Text {
-  json.encode(pairs.map(((id, condition)) => Correction {
-    id: CorrectionId(id),
-    condition,
-    setting: 50,
-    at: after(0s),
-  }))
-}
-
-test "saved corrections that share an id are refused" {
-  first = (1, 200)
-  twin = (1, 400)
-  second = (2, 600)
-  (in_force, before_flurry, elsewhere) = each(
-    (saved_list([first, twin]), "null", saved_list([second])),
-    (saved_list([first, first]), "null", saved_list([second])),
-    (saved_list([first]), "null", saved_list([twin])),
-
-    // In these, it would take one more adjustment to put both in force.
-    (saved_list([first]), saved_list([twin]), saved_list([second])),
-    (saved_list([first]), saved_list([first]), saved_list([second])),
-    (saved_list([second]), saved_list([first, twin]), saved_list([(3, 800)])),
-    (saved_list([second]), saved_list([first]), saved_list([twin])),
-  )
-  text = `{"last_id":3,"contexts":{"reading":{"corrections":`
-    + in_force
-    + `,"before_flurry":`
-    + before_flurry
-    + `},"video":{"corrections":`
-    + elsewhere
-    + "}}}"
-  var learner = Learner(diagonal())
-  expect learner.load(text) fails :malformed("two corrections have the same id")
-  expect learner == Learner(diagonal())
-}
-
-test "saved ids may be in any order, and new ones are above them and the learner's own" {
-  (made, next_id) = each((0, 4), (5, 6))
-  var learner = Learner(diagonal())
-  for hour in 0..made { _ = learner.adjust("", 400, 50, after(1h * hour)) }
-  learner.load(
-    `{"last_id":3,"contexts":{"":{"corrections":` + saved_list([(3, 200), (1, 400)]) + "}}}"
-  )
-  expect learner.adjust("", 800, 80, after(9h)).correction.id == CorrectionId(next_id)
-}
-
-test "the finest and farthest times are saved exactly" {
-  var learner = Learner(diagonal()), loaded = Learner(diagonal())
-  _ = learner.adjust("", Int.min_value(), 50, after(1us * each(1, 1 << 59, -(1 << 59))))
-  loaded.load(learner.save())
-  expect loaded == learner
-}
-
-test "a saved count of ids can be up to 2^62" {
-  var learner = Learner(diagonal())
-  learner.load(saved_sample.replace(`_id":2`, `_id":` + "{1 << 62}"))
-  too_far = saved_sample.replace(`_id":2`, `_id":` + "{each(-1, (1 << 62) + 1)}")
-  expect learner.load(too_far) fails :malformed("last_id is out of range")
-}
-
 test "a refusal says what's wrong" {
   limits = Limits { lowest: 1, highest: 100 }
   expect "{OutOfRange { setting: 0, limits }}" == "the setting 0 isn't from 1 to 100"

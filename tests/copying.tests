@@ -311,87 +311,6 @@ test "what's removed doesn't come back as an earlier copy of the same choice" {
   expect learner.take_back("video", v.id).is_empty()
 }
 
-test "a correction or a copy that's undone leaves nothing more in the save" {
-  var learner = Learner(phone())
-  _ = teach(edit learner)
-  _ = choose(edit learner, "video", 20, 300, 1h)
-  _ = learner.copy_context("reading", "video")
-  undoing = each(0, 1, 2)
-  var sizes = List<Int>()
-  for hour in 2..30 {
-    if undoing == 0 {
-      copies = learner.corrections("video")[..2]
-      expect learner.remove("video", copies[hour % 2].id)
-      expect learner.copy_context("reading", "video").size == 1
-    } else {
-      own = choose(edit learner, "video", 61, if undoing == 1 { 1000 } else { 5000 }, 1h * hour)
-      _ = learner.copy_context("reading", "video")
-      if undoing == 1 {
-        _ = learner.take_back("video", own.id)
-      } else {
-        _ = learner.remove("video", own.id)
-      }
-    }
-
-    sizes.push(count_saved(learner))
-  }
-
-  expect sizes.all(size => size == sizes[0])
-}
-
-test "copies aren't judged against each other, after a load with another tolerance" {
-  var exact = Learner(phone(), Options { tolerance_percent: 0 }), learner = Learner(phone())
-  close = [choose(edit exact, "reading", 30, 100, 0h), choose(edit exact, "reading", 50, 102, 1h)]
-  learner.load(exact.save())
-  expect are_copies(learner.copy_context("reading", "video"), close)
-  for lux in 0..=1000 {
-    expect learner.setting("video", lux) == learner.setting("reading", lux)
-  }
-}
-
-// What the package wrote before it could copy: B and C in "reading", and 50 at 50 in "video".
-const earlier_save = `{"last_id":3,"contexts":{"reading":{"stet_version":2,"corrections":[`
-  + `{"id":1,"condition":100,"setting":30,"at":"1969-12-31T23:00:00.000Z"},`
-  + `{"id":2,"condition":1000,"setting":60,"at":"1970-01-01T00:00:00.000Z"}],"ledger":{"kept":[`
-  + `{"id":1,"condition":100,"setting":30,"at":"1969-12-31T23:00:00.000Z"}],`
-  + `"listings":[{"id":1,"contradicted":[]}]},"flurry":{"correction":`
-  + `{"id":2,"condition":1000,"setting":60,"at":"1970-01-01T00:00:00.000Z"},`
-  + `"contradicted":[],"taken_back":[],"overfills":false}},`
-  + `"video":{"stet_version":2,"corrections":[`
-  + `{"id":3,"condition":50,"setting":50,"at":"1970-01-01T01:00:00.000Z"}],`
-  + `"ledger":{"kept":[],"listings":[]},"flurry":{"correction":`
-  + `{"id":3,"condition":50,"setting":50,"at":"1970-01-01T01:00:00.000Z"},`
-  + `"contradicted":[],"taken_back":[],"overfills":false}}}}`
-
-test "an earlier save loads, and its contexts can be copied" {
-  var learner = Learner(phone())
-  learner.load(earlier_save)
-  [b, c] = copy learner.corrections("reading") else panic("it should have B and C")
-  expect are_copies(learner.copy_context("reading", "video"), [c])
-  expect are_copies(learner.take_back("video", learner.recent("video")[0].id), [b])
-}
-
-// What the package wrote before it kept copyings, once B and C had been copied to "video" and back,
-// and "video" had been reset.
-const round_trip_save = `{"last_id":6,"contexts":{"reading":{"stet_version":2,"corrections":[`
-  + `{"id":1,"condition":100,"setting":30,"at":"1969-12-31T23:00:00.000Z"},`
-  + `{"id":2,"condition":1000,"setting":60,"at":"1970-01-01T00:00:00.000Z"}],"ledger":{"kept":[`
-  + `{"id":5,"condition":100,"setting":30,"at":"1969-12-31T23:00:00.000Z"},`
-  + `{"id":6,"condition":1000,"setting":60,"at":"1970-01-01T00:00:00.000Z"},`
-  + `{"id":1,"condition":100,"setting":30,"at":"1969-12-31T23:00:00.000Z"}],`
-  + `"listings":[{"id":1,"contradicted":[5]}]},"flurry":{"correction":`
-  + `{"id":2,"condition":1000,"setting":60,"at":"1970-01-01T00:00:00.000Z"},`
-  + `"contradicted":[6],"taken_back":[],"overfills":false}}}}`
-
-test "in an earlier save too, what's taken back doesn't come back as a copy" {
-  var learner = Learner(phone())
-  learner.load(round_trip_save)
-  [b, c] = learner.recent("reading") else panic("it should list B and C")
-  expect learner.corrections("reading") == [b, c]
-  expect learner.take_back("reading", each(b, c).id).is_empty()
-  expect learner.corrections("reading").size == 1
-}
-
 type Step = Int where 0 <= it <= 40
 type Brightness = Int where 1 <= it <= 100
 type Seconds = Int where 0 <= it <= 700

@@ -7,6 +7,9 @@ pub fn phone() -> Curve {
   Curve([(0, 5), (10, 20), (100, 40), (1000, 70), (10_000, 100)], 1, 100)
 }
 
+// A phone whose brightness only goes up to 80.
+pub fn dim_phone() -> Curve { Curve([(0, 5), (10_000, 80)], 1, 80) }
+
 // Each setting is a tenth of its condition.
 pub fn diagonal() -> Curve { Curve([(0, 0), (1000, 100)], 0, 100) }
 

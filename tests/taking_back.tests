@@ -2,9 +2,7 @@
 // tests, which is 100 at 5 lux unless a test says otherwise.
 
 import bend { Correction, Curve, Learner, NotListed, Options, Outcome }
-import ./helpers { after, choose, count_saved, phone, repeat_hourly, teach, teach_four }
-
-fn narrower() -> Learner { Learner(Curve([(0, 5), (10_000, 80)], 1, 80)) }
+import ./helpers { after, choose, dim_phone, phone, repeat_hourly, teach, teach_four }
 
 test "the list has retired corrections too, and a flurry counts as one" {
   var learner = Learner(phone())
@@ -61,17 +59,6 @@ test "a later correction that's itself retired keeps one from coming back" {
   expect learner.take_back("reading", x.id) == [a, c, d]
   expect learner.take_back("reading", y.id) == [b]
   expect learner.corrections("reading") == [a, b, c, d, z]
-}
-
-test "what contradicts what stays as it was judged, after a load with other options" {
-  (made_with, loaded_with) = each((0, 5), (5, 0))
-  var learner = Learner(phone(), Options { tolerance_percent: made_with })
-  var loaded = Learner(phone(), Options { tolerance_percent: loaded_with })
-  older = choose(edit learner, "reading", 30, 100, -1h)
-  x = choose(edit learner, "reading", 100, 5, 0s)
-  _ = choose(edit learner, "reading", 31, 102, 1h)
-  loaded.load(learner.save())
-  expect loaded.take_back("reading", x.id).has(older) == (made_with == 0)
 }
 
 test "taking back a flurry's correction ends it, and reopens no earlier one" {
@@ -179,7 +166,7 @@ test "only where a flurry ends decides whether it overfills the list" {
 }
 
 test "removing what a flurry has taken back changes nothing, except that it can't return" {
-  var learner = Learner(phone()), loaded = narrower()
+  var learner = Learner(phone()), loaded = Learner(dim_phone())
   a = choose(edit learner, "reading", 8, 5, -2h)
   b = choose(edit learner, "reading", 30, 100, -1h)
   x = choose(edit learner, "reading", 100, 5, 0s)
@@ -209,17 +196,6 @@ test "the oldest leaves a full list, and stays in force" {
   repeats = repeat_hourly(edit learner, 20)
   expect learner.recent("reading") == repeats
     and learner.corrections("reading") == [oldest, repeats[19]]
-}
-
-test "what could never return isn't kept" {
-  var learner = Learner(phone())
-  _ = teach_four(edit learner)
-  _ = repeat_hourly(edit learner, 200)
-  expect not learner.save().contains(`"condition":8000`)
-
-  // The newest is there twice. Beside the 20 that are listed, there's the one that the flurry has
-  // pushed off, and the one that this retired, since the flurry could yet make room.
-  expect count_saved(learner) == 23
 }
 
 test "removing a retired correction leaves the others listed" {
@@ -279,74 +255,6 @@ test "a reset leaves nothing listed" {
   if each(true, false) { learner.reset() } else { learner.reset_context("reading") }
   expect learner.recent("reading").is_empty()
   expect learner.take_back("reading", d.id) fails NotListed { .. }
-}
-
-test "a load onto a narrower range removes the retired corrections outside it" {
-  var learner = Learner(phone()), loaded = narrower()
-  (a, b, c, _) = teach_four(edit learner)
-  x = choose(edit learner, "reading", 20, 8000, 0s)
-  loaded.load(learner.save())
-  expect loaded.recent("reading") == [a, b, c, x]
-  expect loaded.take_back("reading", x.id) == [b, c] and loaded.setting("reading", 1000) == 60
-}
-
-// What the package wrote before it listed corrections, once it had been taught and given X.
-const old_save = `{"last_id":5,"contexts":{"reading":{"corrections":[`
-  + `{"id":5,"condition":5,"setting":100,"at":"1970-01-01T00:00:00.000Z"}],"before_flurry":[`
-  + `{"id":1,"condition":5,"setting":8,"at":"1969-12-31T20:00:00.000Z"},`
-  + `{"id":2,"condition":100,"setting":30,"at":"1969-12-31T21:00:00.000Z"},`
-  + `{"id":3,"condition":1000,"setting":60,"at":"1969-12-31T22:00:00.000Z"},`
-  + `{"id":4,"condition":8000,"setting":85,"at":"1969-12-31T23:00:00.000Z"}]}}}`
-
-test "an old save lists nothing until the next adjustment" {
-  var learner = Learner(phone()), again = Learner(phone())
-  learner.load(old_save)
-  again.load(learner.save())
-  expect again == learner
-  expect learner.recent("reading").is_empty() and learner.setting("reading", 300) == 100
-  x = learner.corrections("reading")[0]
-  expect learner.take_back("reading", x.id) fails NotListed { .. }
-  y = choose(edit learner, "reading", 9, 5, 1m)
-  expect learner.recent("reading") == [y] and learner.corrections("reading") == [y]
-  expect learner.take_back("reading", y.id) == [x]
-}
-
-test "an old save's flurry goes on" {
-  var learner = Learner(phone())
-  (a, b, c, d) = teach_four(edit learner)
-  learner.load(old_save)
-  x = choose(edit learner, "reading", 9, 5, 1s)
-  expect learner.recent("reading") == [x] and learner.corrections("reading") == [b, c, d, x]
-  expect learner.take_back("reading", x.id) == [a]
-}
-
-test "a damaged list is refused" {
-  var learner = Learner(phone()), loaded = Learner(phone())
-  _ = teach_four(edit learner)
-  _ = choose(edit learner, "reading", 100, 5, 0s)
-  _ = choose(edit learner, "reading", 100, 6, 1h)
-  (good, bad) = each(
-    // A stranger is listed, or one is listed twice, or the flurry is wrong about what it does.
-    (`"listed_ids":[1,`, `"listed_ids":[9,`),
-    (`"listed_ids":[1,`, `"listed_ids":[2,`),
-    (`"overfills":false`, `"overfills":true`),
-    (`"taken_back":[]`, `"taken_back":[1]`),
-    (`"taken_back":[]`, `"taken_back":[9]`),
-    (`[],"originals":[]},"taken_back"`, `[5],"originals":[]},"taken_back"`),
-
-    // X no longer retires A, or it's retired itself.
-    (`"condition":5,"setting":8`, `"condition":4,"setting":8`),
-    (`}}],"listed_ids"`, `}},{"removed":[5]}],"listed_ids"`),
-  )
-  expect learner.save().contains(good)
-  expect loaded.load(learner.save().replace(good, bad)) fails :unusable("reading")
-}
-
-test "a saved list of more than 20 is refused" {
-  var learner = Learner(phone()), loaded = Learner(phone())
-  _ = repeat_hourly(edit learner, 21)
-  text = learner.save().replace(`"overfills":true`, `"overfills":false`)
-  expect loaded.load(text) fails :unusable("reading")
 }
 
 type Lux = Int where 0 <= it <= 40

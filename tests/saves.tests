@@ -1,0 +1,232 @@
+// Saving and loading: what a save keeps, loads onto other defaults and options, and damaged texts.
+
+import bend { Correction, CorrectionId, Curve, Learner, Options, Percent }
+import json
+import ./helpers {
+  after, are_copies, choices_of, choose, count_saved, diagonal, dim_phone, phone, repeat_hourly,
+  teach, teach_four,
+}
+
+test "a learner that's loaded is the one that was saved" (
+  adjustments: List<(Text, Int, Percent, Moment)>,
+) {
+  var learner = Learner(diagonal()), loaded = Learner(diagonal())
+  for (context, lux, chosen, at) in adjustments { _ = learner.adjust(context, lux, chosen, at) }
+  loaded.load(learner.save())
+  expect loaded == learner
+}
+
+test "the finest and farthest times are saved exactly" {
+  var learner = Learner(diagonal()), loaded = Learner(diagonal())
+  _ = learner.adjust("", Int.min_value(), 50, after(1us * each(1, 1 << 59, -(1 << 59))))
+  loaded.load(learner.save())
+  expect loaded == learner
+}
+
+const saved_sample = `{"last_id":2,"contexts":{"reading":{"corrections":[`
+  + `{"id":1,"condition":200,"setting":30,"at":"2027-01-08T07:00:00.000Z"},`
+  + `{"id":2,"condition":400,"setting":50,"at":"2027-01-08T08:00:00.000Z"}]}}}`
+
+test "saved corrections still hold on a new default" {
+  var learner = Learner(Curve([(0, 40), (300, 90)], 0, 100))
+  learner.load(saved_sample)
+  expect learner.setting("reading", 200) == 30 and learner.setting("reading", 400) == 50
+}
+
+test "what contradicts what stays as it was judged, after a load with other options" {
+  (made_with, loaded_with) = each((0, 5), (5, 0))
+  var learner = Learner(phone(), Options { tolerance_percent: made_with })
+  var loaded = Learner(phone(), Options { tolerance_percent: loaded_with })
+  older = choose(edit learner, "reading", 30, 100, -1h)
+  x = choose(edit learner, "reading", 100, 5, 0s)
+  _ = choose(edit learner, "reading", 31, 102, 1h)
+  loaded.load(learner.save())
+  expect loaded.take_back("reading", x.id).has(older) == (made_with == 0)
+}
+
+test "copies aren't judged against each other, after a load with another tolerance" {
+  var exact = Learner(phone(), Options { tolerance_percent: 0 }), learner = Learner(phone())
+  close = [choose(edit exact, "reading", 30, 100, 0h), choose(edit exact, "reading", 50, 102, 1h)]
+  learner.load(exact.save())
+  expect are_copies(learner.copy_context("reading", "video"), close)
+  for lux in 0..=1000 {
+    expect learner.setting("video", lux) == learner.setting("reading", lux)
+  }
+}
+
+test "a retired correction doesn't stop a load onto a narrower range" {
+  var learner = Learner(diagonal()), narrower = Learner(Curve([(0, 20), (1000, 80)], 20, 80))
+  _ = learner.adjust("video", 100, 20, after(0h))
+  _ = learner.adjust("", 400, each(10, 90), after(0h))
+  _ = learner.adjust("", 400, 50, after(1h))
+  narrower.load(learner.save())
+  expect choices_of(narrower.corrections("")) == [(400, 50)]
+  expect choices_of(narrower.corrections("video")) == [(100, 20)]
+}
+
+test "a flurry goes on in a narrower range, and only brings back what's within it" {
+  var learner = Learner(diagonal()), narrower = Learner(Curve([(0, 0), (1000, 80)], 0, 80))
+  _ = learner.adjust("", 700, 65, after(0h))
+  _ = learner.adjust("", 900, 90, after(1h))
+  _ = learner.adjust("", 950, 30, after(2h))
+  narrower.load(learner.save())
+  expect choices_of(narrower.corrections("")) == [(950, 30)]
+  _ = narrower.adjust("", 850, 70, after(2h + 1s))
+  expect choices_of(narrower.corrections("")) == [(700, 65), (850, 70)]
+}
+
+test "a load onto a narrower range removes the retired corrections outside it" {
+  var learner = Learner(phone()), loaded = Learner(dim_phone())
+  (a, b, c, _) = teach_four(edit learner)
+  x = choose(edit learner, "reading", 20, 8000, 0s)
+  loaded.load(learner.save())
+  expect loaded.recent("reading") == [a, b, c, x]
+  expect loaded.take_back("reading", x.id) == [b, c] and loaded.setting("reading", 1000) == 60
+}
+
+test "what could never return isn't kept" {
+  var learner = Learner(phone())
+  _ = teach_four(edit learner)
+  _ = repeat_hourly(edit learner, 200)
+  expect not learner.save().contains(`"condition":8000`)
+
+  // The newest is there twice. Beside the 20 that are listed, there's the one that the flurry has
+  // pushed off, and the one that this retired, since the flurry could yet make room.
+  expect count_saved(learner) == 23
+}
+
+test "a correction or a copy that's undone leaves nothing more in the save" {
+  var learner = Learner(phone())
+  _ = teach(edit learner)
+  _ = choose(edit learner, "video", 20, 300, 1h)
+  _ = learner.copy_context("reading", "video")
+  undoing = each(0, 1, 2)
+  var sizes = List<Int>()
+  for hour in 2..30 {
+    if undoing == 0 {
+      copies = learner.corrections("video")[..2]
+      expect learner.remove("video", copies[hour % 2].id)
+      expect learner.copy_context("reading", "video").size == 1
+    } else {
+      own = choose(edit learner, "video", 61, if undoing == 1 { 1000 } else { 5000 }, 1h * hour)
+      _ = learner.copy_context("reading", "video")
+      if undoing == 1 {
+        _ = learner.take_back("video", own.id)
+      } else {
+        _ = learner.remove("video", own.id)
+      }
+    }
+
+    sizes.push(count_saved(learner))
+  }
+
+  expect sizes.all(size => size == sizes[0])
+}
+
+test "saved corrections that would break a rule are refused" {
+  (good, bad) = each((":50", ":101"), (":50", ":29"), (":400", ":200"))
+  var learner = Learner(diagonal())
+  expect learner.load(saved_sample.replace(good, bad)) fails :unusable("reading")
+  expect learner == Learner(diagonal())
+}
+
+test "damaged text is refused" {
+  (good, bad) = each(
+    ("]}}}", ""),
+    ("contexts", "other"),
+    (`_id":2`, `_id":1`),
+    (`_id":2`, `_id":9223372036854775807`),
+  )
+  var learner = Learner(diagonal())
+  expect learner.load(saved_sample.replace(good, bad)) fails :malformed(_)
+}
+
+test "a saved context with no corrections is refused" {
+  var learner = Learner(diagonal())
+  text = saved_sample.replace(`"reading"`, `"video":{"corrections":[]},"reading"`)
+  expect learner.load(text) fails :malformed("a context has no corrections")
+  expect learner.contexts().is_empty()
+}
+
+// A list of saved corrections, from (id, condition) pairs.
+fn saved_list(pairs: [(Int, Int)]) -> Text {
+  json.encode(pairs.map(((id, condition)) => Correction {
+    id: CorrectionId(id),
+    condition,
+    setting: 50,
+    at: after(0s),
+  }))
+}
+
+test "saved corrections that share an id are refused" {
+  first = (1, 200)
+  twin = (1, 400)
+  second = (2, 600)
+  (in_force, before_flurry, elsewhere) = each(
+    (saved_list([first, twin]), "null", saved_list([second])),
+    (saved_list([first, first]), "null", saved_list([second])),
+    (saved_list([first]), "null", saved_list([twin])),
+
+    // In these, it would take one more adjustment to put both in force.
+    (saved_list([first]), saved_list([twin]), saved_list([second])),
+    (saved_list([first]), saved_list([first]), saved_list([second])),
+    (saved_list([second]), saved_list([first, twin]), saved_list([(3, 800)])),
+    (saved_list([second]), saved_list([first]), saved_list([twin])),
+  )
+  text = `{"last_id":3,"contexts":{"reading":{"corrections":`
+    + in_force
+    + `,"before_flurry":`
+    + before_flurry
+    + `},"video":{"corrections":`
+    + elsewhere
+    + "}}}"
+  var learner = Learner(diagonal())
+  expect learner.load(text) fails :malformed("two corrections have the same id")
+  expect learner == Learner(diagonal())
+}
+
+test "saved ids may be in any order, and new ones are above them and the learner's own" {
+  (made, next_id) = each((0, 4), (5, 6))
+  var learner = Learner(diagonal())
+  for hour in 0..made { _ = learner.adjust("", 400, 50, after(1h * hour)) }
+  learner.load(
+    `{"last_id":3,"contexts":{"":{"corrections":` + saved_list([(3, 200), (1, 400)]) + "}}}"
+  )
+  expect learner.adjust("", 800, 80, after(9h)).correction.id == CorrectionId(next_id)
+}
+
+test "a saved count of ids can be up to 2^62" {
+  var learner = Learner(diagonal())
+  learner.load(saved_sample.replace(`_id":2`, `_id":` + "{1 << 62}"))
+  too_far = saved_sample.replace(`_id":2`, `_id":` + "{each(-1, (1 << 62) + 1)}")
+  expect learner.load(too_far) fails :malformed("last_id is out of range")
+}
+
+test "a damaged list is refused" {
+  var learner = Learner(phone()), loaded = Learner(phone())
+  _ = teach_four(edit learner)
+  _ = choose(edit learner, "reading", 100, 5, 0s)
+  _ = choose(edit learner, "reading", 100, 6, 1h)
+  (good, bad) = each(
+    // A stranger is listed, or one is listed twice, or the flurry is wrong about what it does.
+    (`"listed_ids":[1,`, `"listed_ids":[9,`),
+    (`"listed_ids":[1,`, `"listed_ids":[2,`),
+    (`"overfills":false`, `"overfills":true`),
+    (`"taken_back":[]`, `"taken_back":[1]`),
+    (`"taken_back":[]`, `"taken_back":[9]`),
+    (`[],"originals":[]},"taken_back"`, `[5],"originals":[]},"taken_back"`),
+
+    // X no longer retires A, or it's retired itself.
+    (`"condition":5,"setting":8`, `"condition":4,"setting":8`),
+    (`}}],"listed_ids"`, `}},{"removed":[5]}],"listed_ids"`),
+  )
+  expect learner.save().contains(good)
+  expect loaded.load(learner.save().replace(good, bad)) fails :unusable("reading")
+}
+
+test "a saved list of more than 20 is refused" {
+  var learner = Learner(phone()), loaded = Learner(phone())
+  _ = repeat_hourly(edit learner, 21)
+  text = learner.save().replace(`"overfills":true`, `"overfills":false`)
+  expect loaded.load(text) fails :unusable("reading")
+}
