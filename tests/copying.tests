@@ -2,7 +2,9 @@
 // that `teach` makes.
 
 import bend { Correction, Curve, Learner, NotListed, Options }
-import ./helpers { after, are_copies, choose, copy_all_three, count_saved, phone, teach }
+import ./helpers {
+  after, are_copies, choose, copy_all_three, count_saved, phone, teach, with_and_without_a_load,
+}
 
 test "copies have new ids, shape the curve, and are final" {
   var learner = Learner(phone())
@@ -86,21 +88,36 @@ test "copying a context to itself, or one that has no corrections, changes nothi
   expect learner.save() == before and learner.contexts() == ["reading"]
 }
 
-test "a copy gives way to the destination's own, until that's taken back" {
-  var learner = Learner(phone())
-  (a, b, c) = teach(edit learner)
-
-  // It would make the curve fall, or it's at much the same condition. It may be older than B.
+// Makes each correction in "video" that contradicts B alone. It would make the curve fall, or it's
+// at much the same condition. It may be older than B.
+fn contradict_b(edit learner: Learner) -> Correction {
   (setting, lux) = each((50, 50), (20, 300), (30, 100), (31, 102))
-  v = choose(edit learner, "video", setting, lux, each(1h, -9h))
-  is_flurry_over = each(false, true)
-  if is_flurry_over { _ = choose(edit learner, "video", 85, 8000, 2h) }
+  choose(edit learner, "video", setting, lux, each(1h, -9h))
+}
+
+fn expect_b_to_give_way(edit learner: Learner, rival: Correction) {
+  [a, b, c] = copy learner.corrections("reading") else panic("it should have A, B and C")
   own = copy learner.corrections("video")
   copies = learner.copy_context("reading", "video")
   expect are_copies(copies, [a, c]) and learner.corrections("video") == copies + own
-  if each(false, true) { learner.load(learner.save()) }
-  expect are_copies(learner.take_back("video", v.id), [b])
+  with_and_without_a_load(edit learner)
+  expect are_copies(learner.take_back("video", rival.id), [b])
   expect learner.setting("video", 300) == 41
+}
+
+test "a copy gives way to the destination's flurry, until that's taken back" {
+  var learner = Learner(phone())
+  _ = teach(edit learner)
+  v = contradict_b(edit learner)
+  expect_b_to_give_way(edit learner, v)
+}
+
+test "a copy gives way to a correction whose flurry is over, until that's taken back" {
+  var learner = Learner(phone())
+  _ = teach(edit learner)
+  v = contradict_b(edit learner)
+  _ = choose(edit learner, "video", 85, 8000, 2h)
+  expect_b_to_give_way(edit learner, v)
 }
 
 test "a flurry only costs a copy if it ends up contradicting it" {
@@ -113,31 +130,39 @@ test "a flurry only costs a copy if it ends up contradicting it" {
   expect are_copies(learner.corrections("video")[..2], [a, c])
 }
 
-test "a retired correction only keeps a copy out if it comes back" {
+// Makes a correction in "video" that contradicts B, and retires it with one that doesn't.
+fn retire_a_rival(edit learner: Learner) -> (Correction, Correction) {
+  (choose(edit learner, "video", 50, 50, 1h), choose(edit learner, "video", 25, 50, 2h))
+}
+
+test "a retired correction keeps no copy out, and taking it back changes nothing" {
   var learner = Learner(phone())
   (a, b, c) = teach(edit learner)
-  v = choose(edit learner, "video", 50, 50, 1h)
-  w = choose(edit learner, "video", 25, 50, 2h)
+  (v, w) = retire_a_rival(edit learner)
   (a2, b2, c2) = copy_all_three(edit learner)
   expect are_copies([a2, b2, c2], [a, b, c])
-  if each(false, true) {
-    expect learner.take_back("video", w.id) == [v] and learner.corrections("video") == [a2, c2, v]
-    expect learner.take_back("video", v.id) == [b2]
-  } else {
-    expect learner.take_back("video", v.id).is_empty()
-    expect learner.corrections("video") == [a2, b2, c2, w]
-  }
+  expect learner.take_back("video", v.id).is_empty()
+  expect learner.corrections("video") == [a2, b2, c2, w]
+}
+
+test "a retired correction that comes back puts a copy out, until it's taken back" {
+  var learner = Learner(phone())
+  _ = teach(edit learner)
+  (v, w) = retire_a_rival(edit learner)
+  (a2, b2, c2) = copy_all_three(edit learner)
+  expect learner.take_back("video", w.id) == [v] and learner.corrections("video") == [a2, c2, v]
+  expect learner.take_back("video", v.id) == [b2]
 }
 
 // Makes a one-off in "video", and puts it right an hour later.
-fn Learner.put_right(edit self) -> (Correction, Correction) {
-  (choose(edit self, "video", 100, 5, 1h), choose(edit self, "video", 9, 5, 2h))
+fn put_right(edit learner: Learner) -> (Correction, Correction) {
+  (choose(edit learner, "video", 100, 5, 1h), choose(edit learner, "video", 9, 5, 2h))
 }
 
 test "a one-off that's been put right keeps no copy out, unless that's taken back" {
   var learner = Learner(phone()), loaded = Learner(phone())
   (a, b, c) = teach(edit learner)
-  (x, y) = learner.put_right()
+  (x, y) = put_right(edit learner)
   expect are_copies(learner.copy_context("reading", "video"), [b, c])
   expect learner.recent("video") == [x, y]
   expect [5, 100, 1000].map(lux => learner.setting("video", lux)) == [9, 30, 60]
@@ -151,7 +176,7 @@ test "a one-off that's been put right keeps no copy out, unless that's taken bac
 test "a second thought reports the copies that it puts out as retired" {
   var learner = Learner(phone())
   _ = teach(edit learner)
-  (x, y) = learner.put_right()
+  (x, y) = put_right(edit learner)
   copies = learner.copy_context("reading", "video")
   outcome = learner.adjust("video", 4, 12, y.at + 1m)
   expect outcome.retired == copies + [y] and copies.size == 2
@@ -162,7 +187,7 @@ test "a second thought reports the copies that it puts out as retired" {
 test "a flurry that moves off a one-off puts copies out, and reports them until it moves back" {
   var learner = Learner(phone())
   (_, b, c) = teach(edit learner)
-  (x, y) = learner.put_right()
+  (x, y) = put_right(edit learner)
   copies = learner.copy_context("reading", "video")
   expect are_copies(copies, [b, c])
   for setting in [7, 6] {
@@ -186,17 +211,37 @@ test "a flurry that moves onto a correction brings in the copies that it kept ou
   expect outcome.retired == [x] and are_copies(outcome.came_back, [b, c])
 }
 
-test "a correction that's taken back from a full list doesn't decide what's copied" {
+// Fills the list in "video", so that the one-off is pushed off it.
+fn bury_a_one_off(edit learner: Learner) {
+  _ = put_right(edit learner)
+  for hour in 3..22 { _ = choose(edit learner, "video", 100, 20_000, 1h * hour) }
+}
+
+test "a one-off that has left the list keeps no copy out" {
   var learner = Learner(phone())
   (_, b, c) = teach(edit learner)
-  _ = learner.put_right()
-  for hour in 3..22 { _ = choose(edit learner, "video", 100, 20_000, 1h * hour) }
-  (is_made, is_taken_back_first) = each((false, false), (true, true), (true, false))
-  if is_made { _ = choose(edit learner, "video", 100, 20_000, 22h) }
-  last = learner.recent("video")[19]
-  if is_taken_back_first { _ = learner.take_back("video", last.id) }
+  bury_a_one_off(edit learner)
   expect are_copies(learner.copy_context("reading", "video"), [b, c])
-  if is_made and not is_taken_back_first { _ = learner.take_back("video", last.id) }
+  expect learner.setting("video", 100) == 30
+}
+
+test "taking back from a full list doesn't decide what's copied next" {
+  var learner = Learner(phone())
+  (_, b, c) = teach(edit learner)
+  bury_a_one_off(edit learner)
+  last = choose(edit learner, "video", 100, 20_000, 22h)
+  _ = learner.take_back("video", last.id)
+  expect are_copies(learner.copy_context("reading", "video"), [b, c])
+  expect learner.setting("video", 100) == 30
+}
+
+test "taking back from a full list doesn't change what was copied" {
+  var learner = Learner(phone())
+  (_, b, c) = teach(edit learner)
+  bury_a_one_off(edit learner)
+  last = choose(edit learner, "video", 100, 20_000, 22h)
+  expect are_copies(learner.copy_context("reading", "video"), [b, c])
+  _ = learner.take_back("video", last.id)
   expect learner.setting("video", 100) == 30
 }
 
@@ -215,18 +260,22 @@ test "an earlier copy that isn't in force keeps no copy out" {
   expect learner.setting("video", 100) == 30
 }
 
-test "a removal brings in no copy, and doesn't change what was in force at a copying" {
+test "a removal brings in no copy" {
   var learner = Learner(phone())
-  (a, b, c) = teach(edit learner)
-  (x, y) = learner.put_right()
+  (a, _, _) = teach(edit learner)
+  (_, y) = put_right(edit learner)
   copies = learner.copy_context("reading", "video")
-  if each(false, true) {
-    expect learner.remove("video", y.id) and learner.corrections("video") == copies
-    expect are_copies(learner.copy_context("reading", "video"), [a])
-  } else {
-    expect not learner.remove("video", x.id) and are_copies(copies, [b, c])
-    expect learner.take_back("video", y.id).is_empty() and learner.contexts() == ["reading"]
-  }
+  expect learner.remove("video", y.id) and learner.corrections("video") == copies
+  expect are_copies(learner.copy_context("reading", "video"), [a])
+}
+
+test "a correction that's removed after a copying keeps its say in it" {
+  var learner = Learner(phone())
+  (_, b, c) = teach(edit learner)
+  (x, y) = put_right(edit learner)
+  copies = learner.copy_context("reading", "video")
+  expect not learner.remove("video", x.id) and are_copies(copies, [b, c])
+  expect learner.take_back("video", y.id).is_empty() and learner.contexts() == ["reading"]
 }
 
 test "what a second thought has taken back only keeps a copy out if the flurry moves off it" {
@@ -259,7 +308,7 @@ test "what's taken back doesn't come back as a copy, until it's copied in again"
   (_, _, c) = teach(edit learner)
   _ = copy_all_three(edit learner)
   expect learner.copy_context("video", "reading").is_empty()
-  if each(false, true) { learner.load(learner.save()) }
+  with_and_without_a_load(edit learner)
   expect learner.take_back("reading", c.id).is_empty()
   expect learner.setting("reading", 1000) == 70 and learner.setting("video", 1000) == 60
   expect are_copies(learner.copy_context("video", "reading"), [c])
@@ -278,17 +327,24 @@ test "taking back a retired correction takes its copy that's in force" {
   expect learner.corrections("reading") == [copies[0], y] and learner.setting("reading", 1000) == 70
 }
 
-test "a second thought takes the copies too, but not one that's copied in after it" {
+test "a second thought takes the copies too" {
   var learner = Learner(phone())
   (_, _, c) = teach(edit learner)
   _ = copy_all_three(edit learner)
-  is_copied_first = each(true, false)
-  if is_copied_first { expect learner.copy_context("video", "reading").is_empty() }
+  expect learner.copy_context("video", "reading").is_empty()
   outcome = learner.adjust("reading", 1000, 65, c.at + 1m)
   expect outcome.taken_back == [c]
-  if not is_copied_first { expect learner.copy_context("video", "reading").is_empty() }
-  came_back = learner.take_back("reading", outcome.correction.id)
-  expect are_copies(came_back, if is_copied_first { [] } else { [c] })
+  expect learner.take_back("reading", outcome.correction.id).is_empty()
+}
+
+test "a second thought doesn't take a copy that's copied in after it" {
+  var learner = Learner(phone())
+  (_, _, c) = teach(edit learner)
+  _ = copy_all_three(edit learner)
+  outcome = learner.adjust("reading", 1000, 65, c.at + 1m)
+  expect outcome.taken_back == [c]
+  expect learner.copy_context("video", "reading").is_empty()
+  expect are_copies(learner.take_back("reading", outcome.correction.id), [c])
 }
 
 test "a copy that was there before the same choice was made goes with it too" {
@@ -318,11 +374,11 @@ type Seconds = Int where 0 <= it <= 700
 // A choice is made some time after the previous one.
 type Choices = List<(Step, Brightness, Seconds)>
 
-fn Learner.choose_each(edit self, context: Str, choices: Choices) {
+fn choose_each(edit learner: Learner, context: Str, choices: Choices) {
   var time = 0s
   for (step, chosen, pause) in choices {
     time += 1s * pause
-    _ = choose(edit self, context, chosen, step * step * step / 6, time)
+    _ = choose(edit learner, context, chosen, step * step * step / 6, time)
   }
 }
 
@@ -333,8 +389,8 @@ test "copying costs no correction, and it's all one whether taking back comes be
   picks: List<u8>,
 ) {
   var learner = Learner(phone())
-  learner.choose_each("reading", theirs)
-  learner.choose_each("video", own)
+  choose_each(edit learner, "reading", theirs)
+  choose_each(edit learner, "video", own)
 
   // These contradict none of the others, and may push them off the list.
   for hour in 0..repeats {

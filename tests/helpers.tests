@@ -82,3 +82,8 @@ pub fn are_copies(copies: [Correction], originals: [Correction]) -> Bool {
 
 // How many corrections its save spells out. One that's in force is there twice.
 pub fn count_saved(learner: Learner) -> Int { learner.save().count(`"condition"`) }
+
+// Runs the rest of the test twice, once with a save and a load here.
+pub fn with_and_without_a_load(edit learner: Learner) {
+  if each(false, true) { learner.load(learner.save()) }
+}

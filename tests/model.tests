@@ -294,128 +294,167 @@ fn Model.learned_at(self, entries: [Entry], light: Int) -> F64 {
     + (above.first().map(b => @offset(b, light)) else 0.0)
 }
 
-fn Model.compare(self, steps: [Step]) {
-  var learner = Learner(@curve, @options), logs = Context.all.map(_ => Log {})
-  var used = Set<CorrectionId>(), light = drawn.condition_at(@curve, 40), second = 0
+// A learner and the model's logs, which go through the same steps.
+type Trial {
+  model: Model,
+  learner: Learner,
+  logs: List<Log> = [Log {}, Log {}],
+  used: Set<CorrectionId> = Set(),
+  light: Int,
+  second: Int = 0,
 
   // The learner doesn't report a copy that's retired from the start, so its id has to be foreseen.
   // Each adjustment and each copy counts one on.
-  var last_id = 0
+  last_id: Int = 0,
+}
+
+fn Model.compare(self, steps: [Step]) {
+  var trial = Trial {
+    model: self,
+    learner: Learner(@curve, @options),
+    light: drawn.condition_at(@curve, 40),
+  }
+
   for step in steps {
-    match step {
-      :move(place) => light = drawn.condition_at(@curve, place)
-      :nudge(change) => light += change
-      :set_clock_back(seconds) => second -= seconds
-      :wait(minutes) => second += 60 * minutes
-      :adjust(context, percent, pause) => {
-        edit log = logs[Int(context)]
-        second += pause
-        last_id += 1
-        chosen = drawn.setting_at(@curve, percent)
-        outcome = learner.adjust(context.name, light, chosen, Moment.from_seconds(second))
-        entry = Entry { id: outcome.correction.id, light, chosen, second }
-        expect @record(edit log, edit used, entry)
-          == (
-            entries_of(outcome.retired),
-            entries_of(outcome.taken_back),
-            entries_of(outcome.came_back),
-          )
-      }
-      :remove(context, pick) | :remove_stale(context, pick) => {
-        edit log = logs[Int(context)]
-        held = @in_force(log)
-        targets = log.entries().filter(entry => held.has(entry) == (step is :remove(_, _)))
-        if targets.is_empty() { continue }
-        target = targets[Int(pick) % targets.size]
-        expect learner.remove(context.name, target.id) == held.has(target)
-        @remove(edit log, target)
-      }
-      :take_back(context, pick) | :take_back_any(context, pick) => {
-        edit log = logs[Int(context)]
-        targets = if step is :take_back(_, _) { log.listed() } else { log.entries().reversed() }
-        if targets.is_empty() { continue }
-        target = targets[Int(pick) % targets.size]
-        if log.listed().has(target) {
-          before = @in_force(log)
-          log.take_back(target)
-          now = @in_force(log)
-          came_back = now.filter(held => not before.has(held))
-          expect entries_of(learner.take_back(context.name, target.id)) == came_back
-          log.gained = log.gained.filter(held => now.has(held) or not before.has(held)) + came_back
-        } else {
-          expect learner.take_back(context.name, target.id) fails NotListed { .. }
-        }
-      }
-      :copy_context(source, destination) => {
-        var copies = List<Entry>()
-        if source != destination {
-          for original in @in_force(logs[Int(source)]) {
-            last_id += 1
-            expect used.add(CorrectionId(last_id))
-            copies.push(Entry { ..original, id: CorrectionId(last_id) })
-          }
-        }
+    trial.take_step(step)
+    for context in Context.all { trial.compare_lists(context) }
+  }
 
-        edit log = logs[Int(destination)]
-        log.events.push(:copied(copies))
-        log.finals.extend(copies)
-        log.arrived.extend(copies)
-        let_in = @in_force(log).filter(held => copies.has(held))
-        expect entries_of(learner.copy_context(source.name, destination.name)) == let_in
-        log.gained.extend(let_in)
+  expect trial.learner.contexts().is_sorted()
+  for context in Context.all { trial.compare_settings(context) }
+}
 
-        // Copying again at once brings nothing, and keeps no more.
-        var again = copy learner
-        expect again.copy_context(source.name, destination.name).is_empty()
-        expect count_saved(again) == count_saved(learner)
-      }
-      :narrow(percent) => {
-        (lowest, highest) = (@curve.limits.lowest, Setting(drawn.setting_at(@curve, percent)))
-        if highest == lowest { continue }
-        var narrower = Learner(Curve([(0, lowest), (1, highest)], lowest, highest))
-        if logs.any(log => @in_force(log).any(held => held.chosen > highest)) {
-          expect narrower.load(learner.save()) fails :unusable(_)
-          continue
-        }
+fn Trial.take_step(edit self, step: Step) {
+  match step {
+    :move(place) => @light = drawn.condition_at(@model.curve, place)
+    :nudge(change) => @light += change
+    :set_clock_back(seconds) => @second -= seconds
+    :wait(minutes) => @second += 60 * minutes
+    :adjust(context, percent, pause) => @adjust(context, percent, pause)
+    :remove(context, pick) => @remove(context, @in_force(context), pick)
+    :remove_stale(context, pick) => @remove(context, @out_of_force(context), pick)
+    :take_back(context, pick) => @take_back(context, @logs[Int(context)].listed(), pick)
+    :take_back_any(context, pick) =>
+      @take_back(context, @logs[Int(context)].entries().reversed(), pick)
+    :copy_context(source, destination) => @copy_context(source, destination)
+    :narrow(percent) => @narrow(percent)
+    :restart => @restart()
+  }
+}
 
-        narrower.load(learner.save())
-        learner.load(narrower.save())
-        for edit log in logs {
-          for outside in log.entries().filter(entry => entry.chosen > highest) {
-            @remove(edit log, outside)
-          }
-        }
-      }
-      :restart => {
-        text = learner.save()
-        learner = Learner(@curve, @options)
-        learner.load(text)
-      }
-    }
+fn Trial.in_force(self, context: Context) -> List<Entry> { @model.in_force(@logs[Int(context)]) }
 
-    for context in Context.all {
-      held = @in_force(logs[Int(context)])
-      expect entries_of(learner.corrections(context.name)) == held
-      expect entries_of(learner.recent(context.name)) == logs[Int(context)].listed()
-      expect learner.contexts().has(context.name) == not held.is_empty()
-      if held.is_empty() { expect not learner.save().contains(context.name) }
+fn Trial.out_of_force(self, context: Context) -> List<Entry> {
+  held = @in_force(context)
+  @logs[Int(context)].entries().filter(entry => not held.has(entry))
+}
+
+fn Trial.adjust(edit self, context: Context, percent: Percent, pause: Seconds) {
+  @second += pause
+  @last_id += 1
+  chosen = drawn.setting_at(@model.curve, percent)
+  outcome = @learner.adjust(context.name, @light, chosen, Moment.from_seconds(@second))
+  entry = Entry { id: outcome.correction.id, light: @light, chosen, second: @second }
+  expect @model.record(edit @logs[Int(context)], edit @used, entry)
+    == (entries_of(outcome.retired), entries_of(outcome.taken_back), entries_of(outcome.came_back))
+}
+
+fn Trial.remove(edit self, context: Context, targets: [Entry], pick: u8) {
+  if targets.is_empty() { return }
+  target = targets[Int(pick) % targets.size]
+  expect @learner.remove(context.name, target.id) == @in_force(context).has(target)
+  @model.remove(edit @logs[Int(context)], target)
+}
+
+fn Trial.take_back(edit self, context: Context, targets: [Entry], pick: u8) {
+  if targets.is_empty() { return }
+  target = targets[Int(pick) % targets.size]
+  edit log = @logs[Int(context)]
+  if not log.listed().has(target) {
+    expect @learner.take_back(context.name, target.id) fails NotListed { .. }
+    return
+  }
+
+  before = @model.in_force(log)
+  log.take_back(target)
+  now = @model.in_force(log)
+  came_back = now.filter(held => not before.has(held))
+  expect entries_of(@learner.take_back(context.name, target.id)) == came_back
+  log.gained = log.gained.filter(held => now.has(held) or not before.has(held)) + came_back
+}
+
+fn Trial.copy_context(edit self, source: Context, destination: Context) {
+  var copies = List<Entry>()
+  if source != destination {
+    for original in @in_force(source) {
+      @last_id += 1
+      expect @used.add(CorrectionId(@last_id))
+      copies.push(Entry { ..original, id: CorrectionId(@last_id) })
     }
   }
 
-  expect learner.contexts().is_sorted()
-  for context in Context.all {
-    entries = @in_force(logs[Int(context)])
-    for probe in drawn.probes(@curve) {
-      // Half a step is for rounding, and the rest for the learner's own fractions of a step.
-      expect (F64(learner.setting(context.name, probe)) - @learned_at(entries, probe)).abs()
-        <= 0.5001
+  edit log = @logs[Int(destination)]
+  log.events.push(:copied(copies))
+  log.finals.extend(copies)
+  log.arrived.extend(copies)
+  let_in = @model.in_force(log).filter(held => copies.has(held))
+  expect entries_of(@learner.copy_context(source.name, destination.name)) == let_in
+  log.gained.extend(let_in)
+
+  // Copying again at once brings nothing, and keeps no more.
+  var again = copy @learner
+  expect again.copy_context(source.name, destination.name).is_empty()
+  expect count_saved(again) == count_saved(@learner)
+}
+
+fn Trial.narrow(edit self, percent: Percent) {
+  (lowest, highest) = (@model.curve.limits.lowest, Setting(drawn.setting_at(@model.curve, percent)))
+  if highest == lowest { return }
+  var narrower = Learner(Curve([(0, lowest), (1, highest)], lowest, highest))
+  if Context.all.any(context => @in_force(context).any(held => held.chosen > highest)) {
+    expect narrower.load(@learner.save()) fails :unusable(_)
+    return
+  }
+
+  narrower.load(@learner.save())
+  @learner.load(narrower.save())
+  for edit log in @logs {
+    for outside in log.entries().filter(entry => entry.chosen > highest) {
+      @model.remove(edit log, outside)
     }
   }
 }
 
+fn Trial.restart(edit self) {
+  text = @learner.save()
+  @learner = Learner(@model.curve, @model.options)
+  @learner.load(text)
+}
+
+fn Trial.compare_lists(self, context: Context) {
+  held = @in_force(context)
+  expect entries_of(@learner.corrections(context.name)) == held
+  expect entries_of(@learner.recent(context.name)) == @logs[Int(context)].listed()
+  expect @learner.contexts().has(context.name) == not held.is_empty()
+  if held.is_empty() { expect not @learner.save().contains(context.name) }
+}
+
+fn Trial.compare_settings(self, context: Context) {
+  entries = @in_force(context)
+  for probe in drawn.probes(@model.curve) {
+    // Half a step is for rounding, and the rest for the learner's own fractions of a step.
+    expect (F64(@learner.setting(context.name, probe)) - @model.learned_at(entries, probe)).abs()
+      <= 0.5001
+  }
+}
+
+// The default options, and a default that's steep, then level, and then gentle.
+fn usual_model() -> Model {
+  Model { curve: Curve([(0, 10), (16, 42), (32, 42), (96, 90)], 0, 100), options: Options {} }
+}
+
 test "a learner agrees with the model" (start: Start, steps: List<Step>) {
-  curve = Curve([(0, 10), (16, 42), (32, 42), (96, 90)], 0, 100)
-  Model { curve, options: Options {} }.compare(steps_of(start) + steps)
+  usual_model().compare(steps_of(start) + steps)
 }
 
 test "it agrees on any default, and with any options" (
@@ -441,8 +480,7 @@ fn filling(backlog: Backlog) -> List<Step> {
 }
 
 test "it agrees when the list is full" (backlog: Backlog, start: Start, steps: List<Step>) {
-  curve = Curve([(0, 10), (16, 42), (32, 42), (96, 90)], 0, 100)
-  Model { curve, options: Options {} }.compare(filling(backlog) + steps_of(start) + steps)
+  usual_model().compare(filling(backlog) + steps_of(start) + steps)
 }
 
 test "it agrees after a copy into a context that has its own corrections" (
@@ -451,10 +489,9 @@ test "it agrees after a copy into a context that has its own corrections" (
   start: Start,
   steps: List<Step>,
 ) {
-  curve = Curve([(0, 10), (16, 42), (32, 42), (96, 90)], 0, 100)
   var opening = steps_of(source, :video) + (backlog.map(filling) else []) + steps_of(start)
   opening.push(:copy_context(:video, :reading))
-  Model { curve, options: Options {} }.compare(opening + steps)
+  usual_model().compare(opening + steps)
 }
 
 // With so few choices, most corrections contradict each other, and many are just the same.
@@ -488,6 +525,5 @@ test "it agrees when copyings are mixed with flurries, second thoughts and takin
     })
   }
 
-  curve = Curve([(0, 10), (16, 42), (32, 42), (96, 90)], 0, 100)
-  Model { curve, options: Options {} }.compare(steps)
+  usual_model().compare(steps)
 }

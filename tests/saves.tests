@@ -95,32 +95,42 @@ test "what could never return isn't kept" {
   expect count_saved(learner) == 23
 }
 
-test "a correction or a copy that's undone leaves nothing more in the save" {
-  var learner = Learner(phone())
+// Copies into a context that keeps one copy out, and then does something once an hour.
+fn expect_no_growth(hourly: fn(edit Learner, Int)) {
+  var learner = Learner(phone()), sizes = List<Int>()
   _ = teach(edit learner)
   _ = choose(edit learner, "video", 20, 300, 1h)
   _ = learner.copy_context("reading", "video")
-  undoing = each(0, 1, 2)
-  var sizes = List<Int>()
   for hour in 2..30 {
-    if undoing == 0 {
-      copies = learner.corrections("video")[..2]
-      expect learner.remove("video", copies[hour % 2].id)
-      expect learner.copy_context("reading", "video").size == 1
-    } else {
-      own = choose(edit learner, "video", 61, if undoing == 1 { 1000 } else { 5000 }, 1h * hour)
-      _ = learner.copy_context("reading", "video")
-      if undoing == 1 {
-        _ = learner.take_back("video", own.id)
-      } else {
-        _ = learner.remove("video", own.id)
-      }
-    }
-
+    hourly(edit learner, hour)
     sizes.push(count_saved(learner))
   }
 
   expect sizes.all(size => size == sizes[0])
+}
+
+test "a copy that's removed and copied again leaves nothing more in the save" {
+  expect_no_growth((edit learner, hour) => {
+    copies = learner.corrections("video")[..2]
+    expect learner.remove("video", copies[hour % 2].id)
+    expect learner.copy_context("reading", "video").size == 1
+  })
+}
+
+test "a correction that's taken back after a copying leaves nothing more in the save" {
+  expect_no_growth((edit learner, hour) => {
+    own = choose(edit learner, "video", 61, 1000, 1h * hour)
+    _ = learner.copy_context("reading", "video")
+    _ = learner.take_back("video", own.id)
+  })
+}
+
+test "a correction that's removed after a copying leaves nothing more in the save" {
+  expect_no_growth((edit learner, hour) => {
+    own = choose(edit learner, "video", 61, 5000, 1h * hour)
+    _ = learner.copy_context("reading", "video")
+    _ = learner.remove("video", own.id)
+  })
 }
 
 test "saved corrections that would break a rule are refused" {

@@ -2,7 +2,9 @@
 // tests, which is 100 at 5 lux unless a test says otherwise.
 
 import bend { Correction, Curve, Learner, NotListed, Options, Outcome }
-import ./helpers { after, choose, dim_phone, phone, repeat_hourly, teach, teach_four }
+import ./helpers {
+  after, choose, dim_phone, phone, repeat_hourly, teach, teach_four, with_and_without_a_load,
+}
 
 test "the list has retired corrections too, and a flurry counts as one" {
   var learner = Learner(phone())
@@ -148,7 +150,7 @@ test "straying during a flurry takes nothing back for good, even across a save" 
   strayed = choose(edit learner, "reading", 50, 6, 1m)
   expect learner.corrections("reading") == [a, c, d, strayed]
   expect learner.take_back("reading", x.id) fails NotListed { .. }
-  if each(false, true) { learner.load(learner.save()) }
+  with_and_without_a_load(edit learner)
   outcome = learner.adjust("reading", 6, 100, after(1m + 2s))
   y = outcome.correction
   expect outcome == Outcome { correction: y, retired: [], taken_back: [], came_back: [] }
@@ -212,14 +214,18 @@ test "a one-off can still be taken back once an unrelated correction is removed"
   (a, b, c) = teach(edit learner, time_of_c: -2h)
   x = choose(edit learner, "reading", 100, 5, 0s)
   r = choose(edit learner, "reading", 100, 20_000, 1h)
-  if each(false, true) {
-    expect learner.remove("reading", r.id) and learner.recent("reading") == [a, b, c, x]
-    expect learner.take_back("reading", x.id) == [a, b, c]
-  } else {
-    expect not learner.remove("reading", c.id) and learner.recent("reading") == [a, b, x, r]
-    expect learner.take_back("reading", x.id) == [a, b]
-  }
+  expect learner.remove("reading", r.id) and learner.recent("reading") == [a, b, c, x]
+  expect learner.take_back("reading", x.id) == [a, b, c]
+  expect learner.setting("reading", 100) == 30
+}
 
+test "a one-off can still be taken back once one that it retired is removed" {
+  var learner = Learner(phone())
+  (a, b, c) = teach(edit learner, time_of_c: -2h)
+  x = choose(edit learner, "reading", 100, 5, 0s)
+  r = choose(edit learner, "reading", 100, 20_000, 1h)
+  expect not learner.remove("reading", c.id) and learner.recent("reading") == [a, b, x, r]
+  expect learner.take_back("reading", x.id) == [a, b]
   expect learner.setting("reading", 100) == 30
 }
 
@@ -252,7 +258,15 @@ test "removing a final correction leaves the list alone" {
 test "a reset leaves nothing listed" {
   var learner = Learner(phone())
   (_, _, _, d) = teach_four(edit learner)
-  if each(true, false) { learner.reset() } else { learner.reset_context("reading") }
+  learner.reset()
+  expect learner.recent("reading").is_empty()
+  expect learner.take_back("reading", d.id) fails NotListed { .. }
+}
+
+test "resetting one context leaves nothing listed there" {
+  var learner = Learner(phone())
+  (_, _, _, d) = teach_four(edit learner)
+  learner.reset_context("reading")
   expect learner.recent("reading").is_empty()
   expect learner.take_back("reading", d.id) fails NotListed { .. }
 }
