@@ -1,4 +1,4 @@
-import ./tests/helpers { after, choices_of, diagonal }
+import ./tests/helpers { after, choices_of, diagonal, taught }
 
 test "a correction bends its own context nearby, and nothing else" {
   var learner = Learner(diagonal())
@@ -32,6 +32,15 @@ test "a correction replaces one at much the same condition" {
   _ = learner.adjust("", 400, 80, after(0h))
   _ = learner.adjust("", lux, 20, after(1h))
   expect learner.corrections("").size == count
+}
+
+// Road noise in decibels, which are negative.
+fn volume() -> Curve { Curve([(-80, 0), (0, 40)], 0, 40) }
+
+test "the tolerance is a share of the condition that's farther from zero" {
+  (noise, count, setting) = each((-57, 1, 12), (-56, 2, 10))
+  learner = taught(volume(), [(-60, 10), (noise, 14)])
+  expect learner.corrections("").size == count and learner.setting("", -60) == setting
 }
 
 test "close conditions aren't the same if the default tells them apart" {

@@ -211,6 +211,18 @@ test "a flurry that moves onto a correction brings in the copies that it kept ou
   expect outcome.retired == [x] and are_copies(outcome.came_back, [b, c])
 }
 
+test "a flurry that moves onto a removed correction brings in the copies that it kept out" {
+  var learner = Learner(phone())
+  (_, b, c) = teach(edit learner)
+  x = choose(edit learner, "video", 100, 5, 1h)
+  y = choose(edit learner, "video", 7, 4, 2h)
+  expect learner.copy_context("reading", "video").is_empty()
+  expect learner.remove("video", x.id) and learner.corrections("video") == [y]
+  outcome = learner.adjust("video", 5, 9, y.at + 1s)
+  expect outcome.retired.is_empty() and are_copies(outcome.came_back, [b, c])
+  expect learner.setting("video", 100) == 30
+}
+
 // Fills the list in "video", so that the one-off is pushed off it.
 fn bury_a_one_off(edit learner: Learner) {
   _ = put_right(edit learner)
@@ -303,6 +315,18 @@ test "copying again updates no earlier copy, but replaces one that was removed" 
   expect learner.corrections("video") == again + [a2, c2]
 }
 
+test "copies from a second source come before the first's, and give way to them" {
+  var learner = Learner(phone())
+  _ = teach(edit learner)
+  (a2, b2, c2) = copy_all_three(edit learner)
+  _ = choose(edit learner, "games", 50, 100, 1h)
+  h = choose(edit learner, "games", 90, 8000, 2h)
+  copies = learner.copy_context("games", "video")
+  expect are_copies(copies, [h]) and learner.corrections("video") == copies + [a2, b2, c2]
+  expect learner.setting("video", 100) == 30
+  expect learner.remove("video", b2.id) and learner.setting("video", 100) == 40
+}
+
 test "what's taken back doesn't come back as a copy, until it's copied in again" {
   var learner = Learner(phone())
   (_, _, c) = teach(edit learner)
@@ -313,6 +337,16 @@ test "what's taken back doesn't come back as a copy, until it's copied in again"
   expect learner.setting("reading", 1000) == 70 and learner.setting("video", 1000) == 60
   expect are_copies(learner.copy_context("video", "reading"), [c])
   expect learner.setting("reading", 1000) == 60
+}
+
+test "a copy of where a flurry was before it moved doesn't go with it" {
+  var learner = Learner(phone())
+  (a, b, c) = teach(edit learner)
+  (_, _, c2) = copy_all_three(edit learner)
+  expect choose(edit learner, "reading", 62, 1000, 2s).id == c.id
+  expect learner.copy_context("video", "reading").is_empty()
+  expect are_copies(learner.take_back("reading", c.id), [c2])
+  expect learner.setting("reading", 1000) == 60 and learner.recent("reading") == [a, b]
 }
 
 test "taking back a retired correction takes its copy that's in force" {

@@ -16,6 +16,30 @@ test "a learner that's loaded is the one that was saved" (
   expect loaded == learner
 }
 
+test "a save's text is just this, for a flurry with a copying and a removal after it" {
+  var learner = Learner(phone())
+  _ = choose(edit learner, "reading", 30, 100, 0s)
+  _ = learner.copy_context("reading", "video")
+  x = choose(edit learner, "video", 100, 5, 1h)
+  _ = choose(edit learner, "video", 31, 102, 2h)
+  _ = choose(edit learner, "reading", 8, 5, 3h)
+  _ = learner.copy_context("reading", "video")
+  _ = learner.remove("video", x.id)
+  learner.reset_context("reading")
+  expect learner.save()
+    == `{"last_id":7,"contexts":{"video":{"stet_version":3,"corrections":[`
+      + `{"id":7,"condition":5,"setting":8,"at":"1970-01-01T03:00:00.000Z"},`
+      + `{"id":4,"condition":102,"setting":31,"at":"1970-01-01T02:00:00.000Z"}],"ledger":{`
+      + `"settled":[{"id":3,"condition":5,"setting":100,"at":"1970-01-01T01:00:00.000Z"}],`
+      + `"events":[],"listed_ids":[],"copy_ids":[]},"flurry":{"entry":{"correction":`
+      + `{"id":4,"condition":102,"setting":31,"at":"1970-01-01T02:00:00.000Z"},`
+      + `"too_close":[2],"originals":[]},"taken_back":[],"overfills":false,"since":[{"copied":[`
+      + `{"correction":{"id":6,"condition":100,"setting":30,"at":"1970-01-01T00:00:00.000Z"},`
+      + `"too_close":[4],"originals":[]},`
+      + `{"correction":{"id":7,"condition":5,"setting":8,"at":"1970-01-01T03:00:00.000Z"},`
+      + `"too_close":[],"originals":[]}]},{"removed":[3]}],"gained":[7]}}}}`
+}
+
 test "the finest and farthest times are saved exactly" {
   var learner = Learner(diagonal()), loaded = Learner(diagonal())
   _ = learner.adjust("", Int.min_value(), 50, after(1us * each(1, 1 << 59, -(1 << 59))))
@@ -82,6 +106,17 @@ test "a load onto a narrower range removes the retired corrections outside it" {
   loaded.load(learner.save())
   expect loaded.recent("reading") == [a, b, c, x]
   expect loaded.take_back("reading", x.id) == [b, c] and loaded.setting("reading", 1000) == 60
+}
+
+test "a narrower range removes several retired corrections, and leaves the others listed" {
+  var learner = Learner(phone()), loaded = Learner(dim_phone())
+  (a, b, c) = teach(edit learner)
+  _ = choose(edit learner, "reading", 95, 8000, 1h)
+  _ = choose(edit learner, "reading", 90, 8000, 2h)
+  r = choose(edit learner, "reading", 75, 8000, 3h)
+  loaded.load(learner.save())
+  expect loaded.recent("reading") == [a, b, c, r]
+  expect loaded.take_back("reading", r.id).is_empty() and loaded.corrections("reading") == [a, b, c]
 }
 
 test "what could never return isn't kept" {
@@ -203,6 +238,15 @@ test "saved ids may be in any order, and new ones are above them and the learner
     `{"last_id":3,"contexts":{"":{"corrections":` + saved_list([(3, 200), (1, 400)]) + "}}}"
   )
   expect learner.adjust("", 800, 80, after(9h)).correction.id == CorrectionId(next_id)
+}
+
+test "loading an empty save leaves no context, and gives no id out again" {
+  var learner = Learner(phone())
+  (a, b, c) = teach(edit learner)
+  learner.load(Learner(phone()).save())
+  expect learner.contexts().is_empty()
+  next = choose(edit learner, "reading", 50, 100, 1h)
+  expect not [a.id, b.id, c.id].has(next.id)
 }
 
 test "a saved count of ids can be up to 2^62" {

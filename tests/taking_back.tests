@@ -1,7 +1,7 @@
 // Listing recent corrections, and taking them back. Times are counted from X, the one-off in these
 // tests, which is 100 at 5 lux unless a test says otherwise.
 
-import bend { Correction, Curve, Learner, NotListed, Options, Outcome }
+import bend { Correction, Curve, Learner, NotListed, Options, OutOfRange, Outcome }
 import ./helpers {
   after, choose, dim_phone, phone, repeat_hourly, teach, teach_four, with_and_without_a_load,
 }
@@ -105,6 +105,16 @@ test "a second thought takes back a one-off, up to ten minutes either way" {
   expect learner.take_back("reading", y.id) == [a]
   expect learner.corrections("reading") == [a, b, c, d]
     and learner.recent("reading") == [a, b, c, d]
+}
+
+test "a refused adjustment doesn't keep a flurry going, so the next is a second thought" {
+  var learner = Learner(phone())
+  (a, b, c) = teach(edit learner)
+  expect learner.adjust("reading", 1000, 0, c.at + 8s) fails OutOfRange { .. }
+  outcome = learner.adjust("reading", 1000, 62, c.at + 16s)
+  d = outcome.correction
+  expect d.id != c.id and outcome.retired == [c] and outcome.taken_back == [c]
+  expect learner.recent("reading") == [a, b, d]
 }
 
 test "after the grace period, or without one, only the app can take it back" {
