@@ -184,13 +184,6 @@ pub proof fn default_never_falls(curve: Curve, low: Int, high: Int) {
   claim curve.level(low) <= curve.level(high)
 }
 
-pub proof fn only_earlier_is_lower(curve: Curve, level: SafeInt, condition: Int) {
-  require to_level(curve.points[0].setting)
-    < level
-    <= to_level(curve.points[curve.points.size - 1].setting)
-  claim (condition < curve.first_at_level(level)) == (curve.level(condition) < level)
-}
-
 // A level is the line's height rounded down, and a setting is its nearest step, with a half going
 // up.
 pub proof fn default_follows_its_lines(curve: Curve, condition: Int) {

@@ -6,7 +6,7 @@ import json { Json }
 import ./correction {
   Correction, CorrectionId, are_told_apart, can_stand_together, is_among, stand_together,
 }
-import ./lists { filter_then_map, filter_twice }
+import ./lists { filter_then_map, filter_twice, filters_swap }
 
 pub type Event = made(Entry) | copied(List<Entry>) | removed(List<CorrectionId>)
 

@@ -17,7 +17,7 @@ import ./event {
   what_lasts, what_one_event_does,
 }
 import ./ledger { AnyIds, Ledger, an_id_stands_for_one, what_a_ledger_lists }
-import ./lists { filter_then_map, filter_twice }
+import ./lists { filter_then_map, filter_twice, filters_swap }
 import ./options { Options }
 import ./rules
 

@@ -24,11 +24,6 @@ pub spec fn share(total: Int, part: Int, whole: Int) -> Int {
   if whole > 0 { total * part / whole } else { 0 }
 }
 
-pub proof fn share_grows(total: Int, less: Int, more: Int, whole: Int) {
-  require total >= 0, 0 <= less <= more
-  claim share(total, less, whole) <= share(total, more, whole)
-}
-
 expect height(0, 10, 4, 20, 1) == 12
 expect height(-4, -20, 0, -10, -3) == -18
 expect height(Int.min_value(), 0, Int.max_value(), 1000, 0) == 500

@@ -12,7 +12,13 @@ pub proof fn filter_twice<T: Exact>(
   if xs.size > 0 { filter_twice(xs[..xs.size - 1], f, g, both) }
 }
 
-// If a filter's second test fails for just the first few items, it cuts those off.
+pub proof fn filters_swap<T: Exact>(xs: [T], f: fn(T) -> Bool, g: fn(T) -> Bool) {
+  claim identical(xs.filter(f).filter(g), xs.filter(g).filter(f))
+
+  if xs.size > 0 { filters_swap(xs[..xs.size - 1], f, g) }
+}
+
+// A filter that just the first few items fail cuts those off.
 pub proof fn filter_cuts<T: Exact>(xs: [T], count: Int, f: fn(T) -> Bool) {
   require 0 <= count <= xs.size
   require every at, x in xs { f(x) == (at >= count) }

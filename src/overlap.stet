@@ -4,7 +4,7 @@
 part overlap_laws
 
 import ./bump { Bump, fades_never_fall }
-import ./curve { Curve, Level, default_never_falls, only_earlier_is_lower }
+import ./curve { Curve, Level, default_never_falls }
 import ./line
 
 // One end of a bridge: a condition, the default's level there, and its own bump's level there.

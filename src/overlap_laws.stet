@@ -75,7 +75,6 @@ pub proof fn lower_is_kept_or_leveled(curve: Curve, from: Bump, to: Bump, condit
 
   first = first_pier(curve, from, to)
   piers_are_in_order(curve, from, to)
-  only_earlier_is_lower(curve, to.start + 1, condition)
   default_never_falls(curve, condition, first.condition)
   fades_never_fall(from, base, first.base)
 }
@@ -101,7 +100,6 @@ pub proof fn upper_is_kept_or_leveled(curve: Curve, from: Bump, to: Bump, condit
   }
 
   last = last_pier(curve, from, to)
-  only_earlier_is_lower(curve, from.end, condition)
   default_never_falls(curve, last.condition, condition)
   fades_never_fall(to, last.base, base)
 }

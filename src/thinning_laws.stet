@@ -241,18 +241,7 @@ proof fn a_removal_passes_a_correction(
     event.leaves(all_but(case.start, ids), case.absent)
       == all_but(event.leaves(case.start, case.absent), ids)
   } by {
-    filter_twice(
-      case.start,
-      held => entry.spares(held),
-      held => not ids.has(held.id),
-      held => entry.spares(held) and not ids.has(held.id),
-    )
-    filter_twice(
-      case.start,
-      held => not ids.has(held.id),
-      held => entry.spares(held),
-      held => entry.spares(held) and not ids.has(held.id),
-    )
+    filters_swap(case.start, held => entry.spares(held), held => not ids.has(held.id))
   }
 }
 
@@ -323,17 +312,10 @@ proof fn removed_copies_need_not_come(
   claim admitted(left, case.start, case.absent)
     == all_but(admitted(copies, case.start, case.absent), ids)
 
-  filter_twice(
+  filters_swap(
     copies,
     entry => not ids.has(entry.correction.id),
     entry => entry.gets_in(case.start, case.absent),
-    entry => entry.gets_in(case.start, case.absent) and not ids.has(entry.correction.id),
-  )
-  filter_twice(
-    copies,
-    entry => entry.gets_in(case.start, case.absent),
-    entry => not ids.has(entry.correction.id),
-    entry => entry.gets_in(case.start, case.absent) and not ids.has(entry.correction.id),
   )
   filter_then_map(
     copies.filter(entry => entry.gets_in(case.start, case.absent)),

@@ -77,18 +77,12 @@ proof fn what_forgetting_does(before: History, history: History, ids: [Correctio
   what_a_history_lists(history)
   prove history.opened() == all_but(before.opened(), ids) by {
     listed = before.ledger.listing([])
-    filter_twice(
-      listed,
-      held => not ids.has(held.id),
+    filter_same(
+      all_but(listed, ids),
       held => not history.set_aside().has(held.id),
-      held => not ids.has(held.id) and not before.set_aside().has(held.id),
-    )
-    filter_twice(
-      listed,
       held => not before.set_aside().has(held.id),
-      held => not ids.has(held.id),
-      held => not ids.has(held.id) and not before.set_aside().has(held.id),
     )
+    filters_swap(listed, held => not ids.has(held.id), held => not before.set_aside().has(held.id))
   }
 
   left = AnyIds { ids: history.set_aside() }.ids
@@ -351,18 +345,7 @@ proof fn finality_unlists(before: History, history: History, finals: [Correction
   finality_changes_no_view(before, history, [])
   what_a_history_lists(history)
   listed = before.ledger.listing([])
-  filter_twice(
-    listed,
-    held => not finals.has(held.id),
-    held => not before.set_aside().has(held.id),
-    held => not finals.has(held.id) and not before.set_aside().has(held.id),
-  )
-  filter_twice(
-    listed,
-    held => not before.set_aside().has(held.id),
-    held => not finals.has(held.id),
-    held => not finals.has(held.id) and not before.set_aside().has(held.id),
-  )
+  filters_swap(listed, held => not finals.has(held.id), held => not before.set_aside().has(held.id))
   if before.overfills() { filter_all(listed, held => not finals.has(held.id)) }
 }
 
@@ -611,18 +594,7 @@ proof fn striking_in_a_flurry_removes(
   case = Case { start: before.midway(earlier, absent), absent }
   prove history.midway(flurry, absent) == all_but(case.start, left) by {
     start = before.ledger.without(absent)
-    filter_twice(
-      start,
-      held => not left.has(held.id),
-      held => flurry.entry.spares(held),
-      held => not left.has(held.id) and flurry.entry.spares(held),
-    )
-    filter_twice(
-      start,
-      held => flurry.entry.spares(held),
-      held => not left.has(held.id),
-      held => not left.has(held.id) and flurry.entry.spares(held),
-    )
+    filters_swap(start, held => not left.has(held.id), held => flurry.entry.spares(held))
   }
 
   prove case.fits(before.ledger.all() + [latest], false)
