@@ -3,6 +3,10 @@
 part copy_laws, flurry_laws, history_laws, old_saves, replay_laws, undoing_laws
 
 import json { Json }
+import ./contradiction {
+  are_rejudged, either_rejudging_will_do, has_originals, is_judged, judged, rejudged,
+  rejudging_brings_the_same, rejudging_twice, second_thoughts,
+}
 import ./correction {
   Correction, CorrectionId, are_consistent, are_told_apart, distinct_ids_count_once,
   fewer_have_distinct_ids, have_distinct_ids, ids_of, is_among, repeat_an_id, same_choices,
@@ -680,104 +684,4 @@ fn continues_flurry(
 
   (next.at - previous.at).abs() <= options.flurry_gap
     and curve.is_within(options.reach_percent, previous.condition, next.condition)
-}
-
-// The listed corrections that a new one takes back.
-fn second_thoughts(
-  curve: Curve,
-  options: Options,
-  listed: [Correction],
-  newer: Correction,
-) -> List<Correction> {
-  claim result == rules.taken_back_by(curve, options, listed, newer)
-
-  grace = options.grace_period else return []
-  listed.filter(
-    older => (newer.at - older.at).abs() <= grace and contradicts(curve, options, older, newer)
-  )
-}
-
-// For a copy, `listed` has the corrections that it could be a copy of.
-fn judged(
-  curve: Curve,
-  options: Options,
-  earlier: [Correction],
-  correction: Correction,
-  listed: [Correction] = [],
-) -> Entry {
-  proved require are_told_apart(earlier)
-  claim result.correction == correction
-    and is_judged(result, curve, options, earlier)
-    and has_originals(result, listed)
-
-  too_close = earlier.filter(held => is_too_close(curve, options, held, correction))
-  prove every held in earlier {
-    correction.can_stand_with(held) or rules.clash(curve, options, held, correction)
-  } by {
-    what_cannot_stand_clashes(curve, options, held, correction)
-  }
-
-  Entry {
-    correction,
-    too_close: too_close.map(held => held.id),
-    originals: same_choices(listed, correction),
-  }
-}
-
-// Judges the copies that have come during a flurry against where it has moved to.
-fn rejudged(
-  curve: Curve,
-  options: Options,
-  moved: Correction,
-  listed: [Correction],
-  since: [Event],
-) -> List<Event> {
-  claim are_rejudged(result, since, curve, options, moved, listed)
-
-  since.map(event => match event {
-    :copied(copies) =>
-      Event.copied(copies.map(entry => rejudged_copy(curve, options, moved, listed, entry)))
-    else => event
-  })
-}
-
-fn rejudged_copy(
-  curve: Curve,
-  options: Options,
-  moved: Correction,
-  listed: [Correction],
-  entry: Entry,
-) -> Entry {
-  claim is_rejudged(result, entry, curve, options, moved, listed)
-
-  var too_close = entry.too_close.filter(id => id != moved.id)
-  if is_too_close(curve, options, moved, entry.correction) { too_close.push(moved.id) }
-  Entry {
-    correction: entry.correction,
-    too_close,
-    originals: same_choices(listed + [moved], entry.correction),
-  }
-}
-
-fn is_too_close(curve: Curve, options: Options, older: Correction, newer: Correction) -> Bool {
-  claim result == (newer.can_stand_with(older) and rules.clash(curve, options, older, newer))
-
-  newer.can_stand_with(older) and contradicts(curve, options, older, newer)
-}
-
-// Keeping both would make the curve fall, or jump between readings that a sensor can't tell apart.
-fn contradicts(curve: Curve, options: Options, older: Correction, newer: Correction) -> Bool {
-  claim result == rules.clash(curve, options, older, newer)
-
-  (older.condition < newer.condition and older.setting > newer.setting)
-    or (older.condition > newer.condition and older.setting < newer.setting)
-    or is_same_condition(curve, options.tolerance_percent, older.condition, newer.condition)
-}
-
-fn is_same_condition(curve: Curve, tolerance: Percent, a: Int, b: Int) -> Bool {
-  claim if a == b { result }
-  claim if result { (a - b).abs() * 100 <= max(a.abs(), b.abs()) * tolerance }
-
-  (low, high) = (i128(min(a, b)), i128(max(a, b)))
-  (high - low) * 100 <= max(high, -low) * i128(tolerance) and curve.is_within(tolerance, a, b)
 }
