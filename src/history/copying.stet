@@ -1,0 +1,64 @@
+// Copying another context's corrections into this one.
+
+part of history
+
+// Adds copies, and returns those that nothing in force keeps out. They come before all the others.
+pub fn History.put_first(
+  edit self,
+  curve: Curve,
+  options: Options,
+  copies: [Correction],
+) -> List<Correction> {
+  proved require @holds_together() and @can_put_first(copies)
+  spec was = old self
+  claim @holds_together() and @lists_as(was) and @adds_only(was, copies)
+  claim every id: CorrectionId {
+    copies.any(held => held.id == id)
+      or ((if @has_id(id) { was.has_id(id) }) and if @remembers_id(id) { was.remembers_id(id) })
+  }
+
+  claim if was.is_sound(curve.limits) and every held in copies { curve.limits.has(held.setting) } {
+    @is_sound(curve.limits)
+  }
+
+  claim @is_copied_into(was, curve, options, copies) and @loses_nothing_of(was)
+  claim result == was.spares(curve, options, copies, [])
+    and @corrections == result + was.corrections
+  claim copies.is_empty() or not @corrections.is_empty() by {
+    if was.corrections.is_empty() {
+      filter_all(copies, held => was.lets_in(curve, options, held, []))
+    }
+  }
+
+  proof what_a_history_has(self)
+  (kept, listed) = (@kept(), @listed())
+  entries = copies.map(held => judged(curve, options, kept, held, listed))
+  prove was.judges(entries, curve, options, copies)
+  gained = let_in(entries, @corrections, [])
+  spec added = entries
+  @add_copies(entries, gained)
+  proof judged_copies_are_spared(was, self, curve, options, copies, added)
+  gained
+}
+
+fn History.add_copies(edit self, take entries: List<Entry>, gained: [Correction]) {
+  spec was = old self
+  spec copying = Event.copied(old entries)
+  proved require @holds_together() and @can_put_first(copying.brings())
+  proved require gained == admitted(entries, @corrections, [])
+  claim @is_coherent() and @fits_the_list() and @lists_as(was) and @adds_only(was, copying.brings())
+  claim @corrections == gained + was.corrections and @is_followed_by(was, copying)
+
+  @corrections = gained + @corrections
+  if edit @flurry is some(flurry) {
+    // The flurry may yet move onto any of the earlier ones.
+    event.add(edit flurry.since, flurry.earlier(@ledger), false, :copied(entries))
+    flurry.gained.extend(gained.map(held => held.id))
+    proof copies_join_a_flurry(was, self, copying)
+  } else {
+    @ledger.add(:copied(entries))
+    spec added = @ledger
+    @ledger.settle()
+    proof copies_join_a_ledger(was, self, added, copying)
+  }
+}

@@ -1,0 +1,74 @@
+// The correction that can still be adjusted, and what happens when it ends.
+
+part of history
+
+// The correction that can still be adjusted, and what it will do to the ledger if it isn't.
+pub data Flurry {
+  entry: Entry,
+  taken_back: List<CorrectionId>,
+
+  // Whether it pushes the oldest off the list. That one is only final once the flurry ends, since a
+  // later adjustment may make room by taking another back.
+  overfills: Bool,
+
+  // The copyings and removals since it began, if there's been a copying. They come after its
+  // correction, wherever that ends up.
+  since: List<Event> = [],
+
+  // Those that other calls have put in force meanwhile. A copy among them is reported if it's lost.
+  gained: List<CorrectionId> = [],
+}
+
+fn Flurry.events(self) -> List<Event> {
+  claim result == @run()
+
+  [Event.made(@entry)] + @since
+}
+
+// All that could be in force before the first copying of this flurry.
+fn Flurry.earlier(self, ledger: Ledger) -> List<Correction> {
+  claim result == ledger.all() + [@entry.correction]
+
+  ledger.kept() + [@entry.correction]
+}
+
+// Enters the flurry in the ledger. That changes neither what's in force nor what's listed.
+fn History.end_flurry(edit self) {
+  proved require @holds_together()
+  spec was = old self
+  claim @holds_together() and @flurry is none and @corrections == was.corrections
+  claim was.ends_as(@ledger) and @keeps_only_from(was)
+
+  proof if @flurry is none { no_flurry_ends_as_it_is(self) }
+  flurry = @flurry.take() else return
+
+  // It retires any copy that's the same choice, and taking it back would take that too.
+  copies = @ledger.copies_of(flurry.entry.correction)
+  spec ids = copies
+  proof a_flurry_can_be_entered(was, flurry, ids)
+  @ledger.add_all([Event.removed(copies)] + flurry.events())
+  spec entered = @ledger
+  proof what_entering_does(was, flurry, ids, entered)
+  @ledger.forget(flurry.taken_back)
+  proof what_ending_does(was, flurry, entered, @ledger)
+  spec full = @ledger
+  if flurry.overfills { @ledger.make_oldest_final() }
+  prove was.ends_as(@ledger) by { a_full_list_ends_as_it_stands(was, flurry, full, @ledger) }
+  proof what_an_ending_keeps(was, self)
+}
+
+fn History.make_pushed_off_final(edit self) {
+  proved require @holds_together() and not @opened().is_empty()
+  spec was = old self
+  claim @holds_together() and @keeps_only_from(was) and @goes_on_from(was) and not @overfills()
+  claim @corrections == was.corrections
+    and @on_list() == was.on_list()
+    and @set_aside() == was.set_aside()
+  claim @ledger.stands_for(was.ledger) and @since() == was.since()
+
+  edit flurry = @flurry else return
+  if not flurry.overfills { return }
+  flurry.overfills = false
+  @ledger.make_oldest_final()
+  proof finality_changes_no_view(was, self, [])
+}

@@ -1,0 +1,76 @@
+// Checking a history that comes from a save, and fitting it to the loader's range.
+
+part of history
+
+pub fn History.ids(self) -> List<CorrectionId> {
+  claim every id: CorrectionId { result.has(id) == @has_id(id) }
+
+  @kept().map(held => held.id)
+}
+
+pub fn History.repeats_an_id(self) -> Bool {
+  claim result == not @has_distinct_ids()
+
+  repeat_an_id(@kept())
+}
+
+// Whether a history that comes from outside is one that these methods could have made.
+pub fn History.is_usable(self) -> Bool {
+  proved require @has_distinct_ids()
+  claim result == @holds_together()
+
+  if not @ledger.is_usable() { return false }
+  if @flurry is some(flurry) and not flurry.can_follow(@ledger) { return false }
+  @ledger.listed().size <= most_listed
+    and @listed().size <= most_listed
+    and @corrections == @in_force()
+}
+
+fn Flurry.can_follow(self, ledger: Ledger) -> Bool {
+  claim result
+    == (@fits(ledger)
+      and if @overfills {
+        @taken_back.is_empty() and [0, most_listed].has(ledger.listing([]).size)
+      })
+
+  listed = ledger.listed()
+  event.are_usable(@since)
+    and @since.all(event => match event {
+      :made(_) => false
+      :copied(_) => true
+      :removed(ids) => not ids.has(@entry.correction.id)
+    })
+    and @taken_back.all(id => listed.any(held => held.id == id and not @entry.spares(held)))
+    and (not @overfills or (@taken_back.is_empty() and [0, most_listed].has(listed.size)))
+}
+
+// Removes the corrections that are outside these limits.
+pub fn History.narrowed(take self, limits: Limits) -> History {
+  proved require @holds_together()
+  proved require every held in @corrections { limits.has(held.setting) }
+  claim result.is_narrowed_from(old self, limits)
+
+  outside = @remembered().filter(held => not limits.has(held.setting)).map(held => held.id)
+  proof what_a_history_has(self)
+  proof filter_all(@corrections, held => not outside.has(held.id))
+  prove every held: Correction {
+    if @remembers(held) { limits.has(held.setting) or outside.has(held.id) }
+  }
+
+  prove if @is_sound(limits) { outside.is_empty() }
+
+  if not outside.is_empty() { @remove(outside) }
+  self
+}
+
+// Those that are in force, are listed or may yet return.
+fn History.remembered(self) -> List<Correction> {
+  claim every held: Correction { result.has(held) == @remembers(held) }
+
+  var held = unremoved(@ledger.settled, @ledger.events)
+  if @flurry is some(flurry) {
+    held = unremoved(held + [flurry.entry.correction], flurry.since)
+  }
+
+  held + @ledger.listed()
+}

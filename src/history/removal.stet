@@ -1,0 +1,141 @@
+// Removing corrections. Unlike taking back, that leaves retired what they retired.
+
+part of history
+
+// Removes corrections for good, even if they're retired. Nothing takes their place.
+pub fn History.remove(edit self, gone: [CorrectionId]) {
+  proved require @holds_together()
+  spec was = old self
+  claim @holds_together() and @keeps_only_from(was) and @is_done_with(was)
+  claim every held: Correction {
+    if @remembers(held) { not gone.has(held.id) }
+  }
+
+  claim @corrections == all_but(was.corrections, gone)
+  claim @is_listed_after(was, gone)
+  claim if was.flurry is some(flurry) and gone.has(flurry.entry.correction.id) {
+    @flurry is none
+  } else {
+    @goes_on_from(was) and @has_the_base_of(was, gone)
+  }
+
+  if @flurry is some(flurry) and gone.has(flurry.entry.correction.id) { @end_flurry() }
+  spec ended = self
+  if @open().any(held => gone.has(held.id)) { @make_pushed_off_final() }
+  spec settled = self
+  proof what_a_history_has(self)
+  prove @on_list() == was.on_list()
+  proof if was.has_flurry_among(gone) { an_ending_judges_alike(was, ended) }
+  proof finality_judges_alike(ended, self)
+  prove @judges_as(was)
+  @unlist(gone)
+  spec unlisted = self
+  @strike(gone)
+  prove @keeps_only_from(ended)
+  proof if ended.flurry is not none { removing_keeps_the_base(was, settled, unlisted, self, gone) }
+}
+
+// The copies that are the same choice as this correction.
+pub fn History.copies_of(self, original: Correction) -> List<CorrectionId> {
+  proved require @holds_together()
+  claim every id in result {
+    not @on_list().any(held => held.id == id)
+      and any held in @all() { held.id == id and held.is_same_choice(original) }
+  }
+
+  proof the_listed_are_no_copies(self)
+  flurry = @flurry else return @ledger.copies_of(original)
+  @ledger.copies_of(original) + same_choices(corrections_in(flurry.since), original)
+}
+
+// Takes these off the list, along with those up to the last older one that they contradict.
+fn History.unlist(edit self, gone: [CorrectionId]) {
+  proved require @holds_together() and not @has_flurry_among(gone)
+  proved require if @overfills() {
+    every held in @opened() { not gone.has(held.id) }
+  }
+
+  spec was = old self
+  claim @holds_together()
+    and @keeps_only_from(was)
+    and @goes_on_from(was)
+    and @corrections == was.corrections
+  claim @is_listed_after(was, gone) and every id in gone { not @ledger.is_listed(id) }
+  claim @has_the_base_of(was, []) and @ledger.is_thinned_from(was.ledger)
+
+  proof what_a_history_lists(self)
+  open = @open()
+  count = @count_made_final(open, gone)
+  finals = (open[..count] + open.filter(held => gone.has(held.id))).map(held => held.id)
+  prove every id: CorrectionId {
+    finals.has(id)
+      == (open[..count].any(held => held.id == id)
+        or (gone.has(id) and open.any(held => held.id == id)))
+  }
+
+  // One that the flurry has taken back stays so, if it could never return.
+  listed = @ledger.listed()
+  var given_up = List<CorrectionId>()
+  for at, held in listed {
+    invariant every id in given_up { @set_aside().has(id) }
+    invariant every done in listed[..at] {
+      if @set_aside().has(done.id) and gone.has(done.id) { given_up.has(done.id) }
+    }
+
+    if open.has(held) { continue }
+    if gone.has(held.id) or @is_contradicted(listed, at, finals) { given_up.push(held.id) }
+  }
+
+  prove if @overfills() { given_up.is_empty() and finals.is_empty() }
+
+  @forget(given_up)
+  proof giving_up_changes_no_view(was, self, given_up)
+  spec thinned = self
+  @ledger.make_final(finals)
+  proof finality_unlists(thinned, self, finals)
+  proof the_list_is_cut(was, self, gone, finals, count)
+  prove @has_the_base_of(was, []) by { unlisting_keeps_the_base(was, thinned, self, given_up) }
+}
+
+// How many of the oldest become final when these are removed.
+fn History.count_made_final(self, listed: [Correction], gone: [CorrectionId]) -> Int {
+  claim @is_cut_at(listed, gone, result)
+
+  for at, held in reverse listed {
+    if not gone.has(held.id) and @is_contradicted(listed, at, gone) { return at + 1 }
+  }
+
+  0
+}
+
+// Whether one that's listed later, and has one of these ids, contradicts the one at this place.
+fn History.is_contradicted(self, listed: [Correction], at: Int, ids: [CorrectionId]) -> Bool {
+  require 0 <= at < listed.size
+
+  listed[at + 1..].any(later => ids.has(later.id) and @ledger.contradicts(later.id, listed[at]))
+}
+
+// Removes corrections that aren't listed.
+fn History.strike(edit self, gone: [CorrectionId]) {
+  proved require @holds_together()
+    and not @has_flurry_among(gone)
+    and every id in gone { not @ledger.is_listed(id) }
+  spec was = old self
+  claim @holds_together() and @keeps_only_from(was) and @goes_on_from(was) and @lists_as(was)
+  claim @corrections == all_but(was.corrections, gone) and @has_the_base_of(was, gone)
+  claim every held: Correction {
+    if @remembers(held) { not gone.has(held.id) }
+  }
+
+  var left: List<CorrectionId> = gone
+  if edit @flurry is some(flurry) {
+    proof what_a_flurry_brings(flurry)
+    left = event.remove(edit flurry.since, flurry.earlier(@ledger), @ledger.listed_ids, gone)
+    flurry.gained.retain(id => not gone.has(id))
+  }
+
+  spec ids = left
+  @ledger.add(:removed(left))
+  @corrections.retain(held => not gone.has(held.id))
+  proof striking_removes(was, self, gone, ids)
+}

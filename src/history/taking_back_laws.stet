@@ -1,0 +1,230 @@
+// What taking back does to a history.
+
+part of history
+
+// Whether it's that history without some listed corrections and their copies, though its list of
+// those in force may be out of date.
+spec fn History.forgets(self, before: History, ids: [CorrectionId]) -> Bool {
+  @is_coherent()
+    and @keeps_only_from(before)
+    and @goes_on_from(before)
+    and @overfills() == before.overfills()
+    and @corrections == before.corrections
+    and @set_aside() == before.set_aside().filter(id => not ids.has(id))
+    and @opened() == all_but(before.opened(), ids)
+    and @without([]) == before.without(ids)
+    and (every id in ids { not @has_id(id) })
+    and @ledger.forgets(before.ledger, ids)
+}
+
+// Whether its ledger and what has come during its flurry have nothing that the other's didn't.
+spec fn History.is_thinned_from(self, before: History) -> Bool {
+  @ledger.is_sound()
+    and @ledger.is_thinned_from(before.ledger)
+    and @flurry?.entry == before.flurry?.entry
+    and (every held in @ledger.listing([]) { before.ledger.listing([]).has(held) })
+    and (every id in @set_aside() { before.set_aside().has(id) and @ledger.is_listed(id) })
+    and if @flurry is some(flurry) {
+      is_thinned(flurry.since, before.since(), @ledger.all() + [flurry.entry.correction])
+    }
+}
+
+proof fn thinning_keeps_it_coherent(before: History, history: History) {
+  require before.is_coherent(), history.is_thinned_from(before)
+  claim history.is_coherent()
+  claim history.keeps_only_from(before)
+
+  if before.flurry is some(earlier) and history.flurry is some(flurry) {
+    what_a_flurry_brings(earlier)
+    what_a_flurry_brings(flurry)
+    what_a_ledger_lists(history.ledger, [])
+    what_a_ledger_lists(before.ledger, [])
+    distinct_ids_count_once(before.ledger.listing([]))
+    prove flurry.fits(history.ledger)
+  }
+
+  prove is_among(history.all(), before.all())
+  fewer_have_distinct_ids(history.all(), before.all())
+  prove every held: Correction {
+    if history.remembers(held) { before.remembers(held) }
+  } by {
+    what_lasts(history.ledger.events, held)
+    what_lasts(before.since(), held)
+  }
+}
+
+proof fn what_forgetting_does(before: History, history: History, ids: [CorrectionId]) {
+  require before.is_coherent(), before.ledger.lists(ids), history.ledger.forgets(before.ledger, ids)
+  require history.corrections == before.corrections, history.flurry?.entry == before.flurry?.entry
+  require history.overfills() == before.overfills(),
+    history.set_aside() == before.set_aside().filter(id => not ids.has(id))
+  require if history.flurry is some(flurry) {
+    earlier = history.ledger.all() + [flurry.entry.correction]
+    is_thinned(flurry.since, before.since(), earlier)
+      and (if before.since().is_empty() { flurry.since.is_empty() })
+      and every case: Case {
+        if case.fits(earlier, false) {
+          after(case.start, flurry.since, case.absent)
+            == after(case.start, before.since(), case.absent + ids)
+        }
+      }
+  }
+
+  claim history.forgets(before, ids)
+
+  what_a_history_lists(before)
+  thinning_keeps_it_coherent(before, history)
+  what_a_history_lists(history)
+  prove history.opened() == all_but(before.opened(), ids) by {
+    listed = before.ledger.listing([])
+    filter_same(
+      all_but(listed, ids),
+      held => not history.set_aside().has(held.id),
+      held => not before.set_aside().has(held.id),
+    )
+    filters_swap(listed, held => not ids.has(held.id), held => not before.set_aside().has(held.id))
+  }
+
+  left = AnyIds { ids: history.set_aside() }.ids
+  prove history.ledger.without(left) == before.ledger.without(left + ids)
+  if before.flurry is some(earlier) and history.flurry is some(flurry) {
+    a_flurry_has_its_own_ids(before, earlier)
+    a_flurry_has_its_own_ids(history, flurry)
+    fewer_have_distinct_ids(brought(flurry.since), brought(earlier.since))
+    what_a_ledger_lists(before.ledger, [])
+    prove every id in ids { before.ledger.has_id(id) }
+    prove every id in ids { not history.has_id(id) }
+    a_flurry_comes_midway(before, earlier, ids)
+    a_flurry_comes_midway(history, flurry, [])
+    absent = ids + earlier.taken_back
+    only_the_involved_matter(before.ledger.settled, before.ledger.events, left + ids, absent)
+    case = Case { start: history.midway(flurry, left), absent: left }
+    prove case.start == before.midway(earlier, absent)
+    prove after(case.start, flurry.since, case.absent)
+      == after(case.start, earlier.since, case.absent + ids)
+    only_the_involved_matter(case.start, earlier.since, left + ids, absent)
+  }
+
+  prove history.without([]) == before.without(ids)
+}
+
+proof fn finality_changes_no_view(before: History, history: History, gone: [CorrectionId]) {
+  require before.is_coherent(), history.ledger.is_sound(), history.ledger.stands_for(before.ledger)
+  require history.flurry?.entry == before.flurry?.entry,
+    history.since() == before.since(),
+    history.set_aside() == before.set_aside()
+  require history.ledger.lists(gone + history.set_aside())
+  require every held in history.ledger.listing([]) { before.ledger.listing([]).has(held) }
+  claim history.is_coherent() and history.keeps_only_from(before)
+  claim history.without(gone) == before.without(gone)
+
+  thinning_keeps_it_coherent(before, history)
+  what_a_history_lists(history)
+  absent = AnyIds { ids: gone + history.set_aside() }.ids
+  prove history.ledger.without(absent) == before.ledger.without(absent)
+}
+
+// Whether this is that history with a listed correction taken back.
+pub spec fn History.is_withdrawn_from(self, before: History, id: CorrectionId) -> Bool {
+  if before.flurry?.entry.correction.id == id {
+    @flurry is none
+      and any ended: Ledger { before.ends_as(ended) and lacks_only(@ledger, ended, id) }
+  } else {
+    @goes_on_from(before)
+      and @set_aside() == before.set_aside()
+      and lacks_only(@ledger, before.ledger, id)
+  }
+}
+
+spec fn lacks_only(ledger: Ledger, before: Ledger, id: CorrectionId) -> Bool {
+  opaque
+
+  before.is_listed(id)
+    and (every held in ledger.all() { before.all().has(held) and held.id != id })
+    and before.lists(ledger.listed_ids)
+    and (if ledger.has_copies() { before.has_copies() })
+    and every gone: AnyIds {
+      if ledger.lists(gone.ids) { ledger.without(gone.ids) == before.without(gone.ids + [id]) }
+    }
+}
+
+// `settled` is the history once any that the flurry has pushed off the list is final.
+proof fn forgetting_withdraws(
+  before: History,
+  settled: History,
+  history: History,
+  id: CorrectionId,
+) {
+  require settled.holds_together(),
+    not settled.overfills(),
+    settled.ledger.is_listed(id),
+    not settled.set_aside().has(id)
+  require settled.ledger.stands_for(before.ledger), history.forgets(settled, [id])
+  claim lacks_only(history.ledger, before.ledger, id)
+  claim history.set_aside() == settled.set_aside()
+  claim history.on_list() == settled.on_list().filter(held => held.id != id)
+  claim history.fits_the_list()
+
+  what_a_history_lists(settled)
+  filter_all(settled.set_aside(), other => not [id].has(other))
+  filter_same(settled.opened(), held => not [id].has(held.id), held => held.id != id)
+  if settled.flurry is some(flurry) {
+    filter_join(settled.opened(), [flurry.entry.correction], held => held.id != id)
+  }
+
+  fewer_have_distinct_ids(history.ledger.all(), before.ledger.all())
+  prove every gone: AnyIds {
+    if history.ledger.lists(gone.ids) {
+      history.ledger.without(gone.ids) == before.ledger.without(gone.ids + [id])
+    }
+  } by {
+    more = AnyIds { ids: gone.ids + [id] }.ids
+    prove settled.ledger.without(more) == before.ledger.without(more)
+  }
+}
+
+proof fn taking_back_only_costs_copies(history: History, id: CorrectionId) {
+  require history.holds_together()
+  claim every held in history.corrections {
+    if held.id != id and not history.is_undecided(held) { history.without([id]).has(held) }
+  } by {
+    taking_back_keeps(history, id, held)
+  }
+}
+
+proof fn taking_back_keeps(history: History, id: CorrectionId, held: Correction) {
+  spec (ledger, fewer, more) = (history.ledger, history.set_aside(), [id] + history.set_aside())
+
+  require history.is_coherent(),
+    history.without([]).has(held),
+    held.id != id,
+    not history.is_undecided(held)
+
+  claim history.without([id]).has(held)
+
+  if history.flurry is some(flurry) {
+    a_flurry_has_its_own_ids(history, flurry)
+    a_flurry_comes_midway(history, flurry, [])
+    a_flurry_comes_midway(history, flurry, [id])
+    what_is_brought(flurry.since)
+    what_is_in_force_lasts(history.midway(flurry, fewer), flurry.since, fewer)
+    prove history.midway(flurry, fewer).has(held)
+    prove not fewer.has(held.id) by {
+      what_a_ledger_lists(ledger, [])
+      an_id_stands_for_one(ledger)
+    }
+
+    only_a_copy_is_put_out(ledger.settled, ledger.settled, ledger.events, fewer, more, held)
+    prove history.midway(flurry, more).has(held)
+    only_a_copy_is_put_out(
+      history.midway(flurry, fewer),
+      history.midway(flurry, more),
+      flurry.since,
+      fewer,
+      more,
+      held,
+    )
+  } else {
+    only_a_copy_is_put_out(ledger.settled, ledger.settled, ledger.events, [], [id], held)
+  }
+}
