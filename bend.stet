@@ -153,7 +153,7 @@ pub fn Learner.adjust(edit self, context: Str, condition: Int, setting: Int, at:
 
 // A context's corrections that are in force, oldest first.
 pub fn Learner.corrections(self, context: Str) -> [Correction] {
-  claim every held in result { @remembers(context, held.id) }
+  claim every held in result { @has_live_id(context, held.id) }
 
   if @histories.get(context) is some(history) { history.corrections } else { [] }
 }
@@ -161,7 +161,7 @@ pub fn Learner.corrections(self, context: Str) -> [Correction] {
 // A context's latest corrections, in force or retired, oldest first. There are at most 20.
 pub fn Learner.recent(self, context: Str) -> List<Correction> {
   claim result == @listed(context) and result.size <= 20
-  claim every held in result { @remembers(context, held.id) }
+  claim every held in result { @has_live_id(context, held.id) }
 
   if @histories.get(context) is some(history) { history.listed() } else { [] }
 }
@@ -179,7 +179,7 @@ pub fn Learner.contexts(self) -> List<Text> {
 pub fn Learner.take_back(edit self, context: Str, id: CorrectionId) -> List<Correction>
     fails NotListed {
   claim succeeds == (old self).listed(context).any(held => held.id == id)
-  claim if succeeds { not @remembers(context, id) } else { identical(self, old self) }
+  claim if succeeds { not @has_live_id(context, id) } else { identical(self, old self) }
   claim @differs_only_in(context, old self)
   claim if succeeds {
     @history(context).is_withdrawn_from((old self).history(context), id)
@@ -225,9 +225,9 @@ pub fn Learner.remove(edit self, context: Str, id: CorrectionId) -> Bool {
   claim @listed(context) == rules.listed_after(
     (old self).listed(context),
     id,
-    older => (old self).history(context).retires(id, older),
+    older => (old self).history(context).was_judged_to_contradict(id, older),
   )
-  claim not @remembers(context, id) and @differs_only_in(context, old self)
+  claim not @has_live_id(context, id) and @differs_only_in(context, old self)
 
   edit history = @histories.get(context) else return false
   removed = history.corrections.first_where(held => held.id == id)
@@ -259,7 +259,7 @@ pub fn Learner.copy_context(edit self, source: Str, destination: Str) -> List<Co
   } else {
     any made: List<Correction> {
       rules.are_copies(made, originals, old @last_id)
-        and result == was.spares(@default_curve, @options, made, [])
+        and result == was.copies_let_in(@default_curve, @options, made, [])
         and @history(destination).is_copied_into(was, @default_curve, @options, made)
     }
   }
@@ -271,7 +271,7 @@ pub fn Learner.copy_context(edit self, source: Str, destination: Str) -> List<Co
     @default_curve.limits.has(held.setting) and Int(held.id) > old @last_id
   }
 
-  @histories.get_or_insert(destination, History()).put_first(@default_curve, @options, copies)
+  @histories.get_or_insert(destination, History()).copy_in(@default_curve, @options, copies)
 }
 
 // Removes all of one context's corrections.
@@ -324,17 +324,17 @@ internal spec fn Learner.flurry_to_join(self, context: Str, condition: Int, at: 
 }
 
 // Whether a correction is in force, is listed or could return.
-spec fn Learner.remembers(self, context: Str, id: CorrectionId) -> Bool {
-  @history(context).remembers_id(id)
+spec fn Learner.has_live_id(self, context: Str, id: CorrectionId) -> Bool {
+  @history(context).has_live_id(id)
 }
 
-// Whether all that it remembers is new or was remembered before, and isn't among those that a
-// flurry had taken back when it ended.
+// Whether all that's live is new or was live before, and isn't among those that a flurry had taken
+// back when it ended.
 spec fn Learner.revives_nothing_since(self, before: Learner) -> Bool {
   every context: Text {
     every id: CorrectionId {
-      if @remembers(context, id) and Int(id) <= before.last_id {
-        before.remembers(context, id)
+      if @has_live_id(context, id) and Int(id) <= before.last_id {
+        before.has_live_id(context, id)
           and if before.flurry(context) is some(flurry) and flurry.taken_back.has(id) {
             @flurry(context)?.entry.correction.id == flurry.entry.correction.id
           }

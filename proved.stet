@@ -164,7 +164,7 @@ pub proof fn no_two_corrections_share_an_id(learner: Learner, one: Text, other: 
     }
   }
 
-  prove every a in learner.corrections(one) { learner.history(one).has_id(a.id) } by {
+  prove every a in learner.corrections(one) { learner.history(one).stores_id(a.id) } by {
     what_a_history_has(learner.history(one))
   }
 }

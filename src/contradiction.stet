@@ -5,7 +5,9 @@ part contradiction_laws
 
 import ./correction { Correction, CorrectionId, are_told_apart, same_choices }
 import ./curve { Curve, Percent }
-import ./event { Case, Entry, Event, admitted, after, brought, can_come_after, each_fits, lasts }
+import ./event {
+  Case, Entry, Event, admitted, after, brought, can_come_after, each_fits, is_unremoved,
+}
 import ./options { Options }
 import ./rules
 

@@ -78,8 +78,8 @@ pub proof fn rejudging_brings_the_same(
   claim if each_fits(before) { each_fits(events) }
   claim if can_come_after(before, moved.id) { can_come_after(events, moved.id) }
   claim every held: Correction {
-    lasts(true, events, held) == lasts(true, before, held)
-      and lasts(false, events, held) == lasts(false, before, held)
+    is_unremoved(true, events, held) == is_unremoved(true, before, held)
+      and is_unremoved(false, events, held) == is_unremoved(false, before, held)
   }
 
   if events.last() is some(last) {

@@ -114,7 +114,7 @@ pub fn made_in(events: [Event]) -> List<Correction> {
 // Those of the earlier ones, and of those that the events bring, that haven't been removed.
 pub fn unremoved(take earlier: List<Correction>, events: [Event]) -> List<Correction> {
   claim every held: Correction {
-    result.has(held) == lasts((old earlier).has(held), events, held)
+    result.has(held) == is_unremoved((old earlier).has(held), events, held)
   }
 
   for event in events {
@@ -139,7 +139,7 @@ pub fn Event.involves(self, ids: [CorrectionId]) -> Bool {
 
 // Drops these corrections and their copies, as if they had never been made. Other copies may then
 // be sure to stay out, so each is added afresh.
-pub fn forget(
+pub fn take_back(
   edit events: List<Event>,
   earlier: [Correction],
   is_certain: Bool,
@@ -161,7 +161,7 @@ pub fn forget(
     spec done = events
     left = event.without(ids)
     if left is some(rest) { add(edit events, earlier, is_certain, rest) }
-    proof forgetting_goes_on(events, done, all[..at], event, left, earlier, is_certain, ids)
+    proof taking_back_goes_on(events, done, all[..at], event, left, earlier, is_certain, ids)
   }
 }
 

@@ -58,10 +58,10 @@ pub spec fn is_copied(events: [Event], held: Correction) -> Bool {
 }
 
 // Whether a correction was there at the start or has been brought, and hasn't been removed since.
-pub spec fn lasts(was_there: Bool, events: [Event], held: Correction) -> Bool {
+pub spec fn is_unremoved(was_there: Bool, events: [Event], held: Correction) -> Bool {
   last = events.last() else return was_there
   last.brings().has(held)
-    or (lasts(was_there, events[..events.size - 1], held)
+    or (is_unremoved(was_there, events[..events.size - 1], held)
       and not (last is :removed(ids) and ids.has(held.id)))
 }
 
@@ -127,25 +127,34 @@ pub proof fn replays_join(
   if then.size > 0 { replays_join(start, first, then[..then.size - 1], absent) }
 }
 
-pub proof fn lasting_joins(was_there: Bool, first: [Event], then: [Event], held: Correction) {
-  claim lasts(was_there, first + then, held) == lasts(lasts(was_there, first, held), then, held)
+pub proof fn unremoved_joins(was_there: Bool, first: [Event], then: [Event], held: Correction) {
+  claim is_unremoved(was_there, first + then, held)
+    == is_unremoved(is_unremoved(was_there, first, held), then, held)
 
-  if then.size > 0 { lasting_joins(was_there, first, then[..then.size - 1], held) }
+  if then.size > 0 {
+    unremoved_joins(was_there, first, then[..then.size - 1], held)
+  }
 }
 
-pub proof fn what_lasts(events: [Event], held: Correction) {
-  claim if lasts(false, events, held) { lasts(true, events, held) and brought(events).has(held) }
+pub proof fn what_is_unremoved(events: [Event], held: Correction) {
+  claim if is_unremoved(false, events, held) {
+    is_unremoved(true, events, held) and brought(events).has(held)
+  }
 
-  if events.size > 0 { what_lasts(events[..events.size - 1], held) }
+  if events.size > 0 { what_is_unremoved(events[..events.size - 1], held) }
 }
 
-pub proof fn what_is_in_force_lasts(start: [Correction], events: [Event], absent: [CorrectionId]) {
+pub proof fn what_is_in_force_is_unremoved(
+  start: [Correction],
+  events: [Event],
+  absent: [CorrectionId],
+) {
   claim every held in after(start, events, absent) {
-    lasts(start.has(held), events, held) and (start.has(held) or brought(events).has(held))
+    is_unremoved(start.has(held), events, held) and (start.has(held) or brought(events).has(held))
   }
 
   if events.size > 0 {
-    what_is_in_force_lasts(start, events[..events.size - 1], absent)
+    what_is_in_force_is_unremoved(start, events[..events.size - 1], absent)
   }
 }
 

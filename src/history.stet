@@ -14,6 +14,10 @@
 //   move. Its events stay out of the ledger until it ends, so that straying does nothing for good.
 // - A History is a ledger, any flurry, and the result of replaying the two.
 //
+// A history *stores* every correction that any of those mention. One is *live* if it's in force, is
+// listed or may yet return. A removed one isn't, though it stays stored while it has a say in an
+// earlier copying.
+//
 // Each job has a part in history/, and a file named NAME_laws.stet has the proofs for NAME.stet.
 
 part history/adjusting, history/copying, history/flurry, history/loading, history/old_saves
@@ -34,10 +38,10 @@ import ./correction {
 import ./curve { Curve, Limits, Percent }
 import ./event {
   Case, Entry, Event, admitted, after, all_but, are_listed, brought, can_come_after, can_replace,
-  corrections_in, each_fits, is_copied, is_thinned, lasting_joins, lasts, let_in, made,
+  corrections_in, each_fits, is_copied, is_thinned, unremoved_joins, is_unremoved, let_in, made,
   only_a_copy_is_put_out, only_the_involved_matter, replay, replays_join, runs_join,
-  the_latest_stays, unremoved, what_is_brought, what_is_in_force_fits, what_is_in_force_lasts,
-  what_lasts, what_one_event_does,
+  the_latest_stays, unremoved, what_is_brought, what_is_in_force_fits,
+  what_is_in_force_is_unremoved, what_is_unremoved, what_one_event_does,
 }
 import ./ledger { AnyIds, Ledger, an_id_stands_for_one, what_a_ledger_lists }
 import ./lists { filter_then_map, filter_twice, filters_swap }

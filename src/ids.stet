@@ -7,7 +7,7 @@ import ./history { History }
 pub spec fn are_up_to(contexts: Map<Text, History>, last_id: Int) -> Bool {
   every _, history in contexts {
     every id: CorrectionId {
-      if history.has_id(id) { Int(id) <= last_id }
+      if history.stores_id(id) { Int(id) <= last_id }
     }
   }
 }
@@ -20,7 +20,7 @@ pub spec fn are_unique(contexts: Map<Text, History>) -> Bool {
 }
 
 spec fn share_none(one: History, other: History) -> Bool {
-  every id: CorrectionId { not (one.has_id(id) and other.has_id(id)) }
+  every id: CorrectionId { not (one.stores_id(id) and other.stores_id(id)) }
 }
 
 // The same test, for contexts that come from outside.
@@ -30,12 +30,12 @@ pub fn has_repeat(contexts: Map<Text, History>) -> Bool {
   var taken = Set<CorrectionId>()
   for _, history in contexts {
     invariant every id in taken {
-      any name, done in contexts { not _rest.has(name) and done.has_id(id) }
+      any name, done in contexts { not _rest.has(name) and done.stores_id(id) }
     }
 
     invariant every name, done in contexts {
       _rest.has(name) or every id: CorrectionId {
-        if done.has_id(id) { taken.has(id) }
+        if done.stores_id(id) { taken.has(id) }
       }
     }
 

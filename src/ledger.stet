@@ -9,9 +9,10 @@ import ./correction {
 }
 import ./event {
   Case, Event, after, all_but, are_listed, brought, can_replace, copies_in, corrections_in,
-  each_fits, is_copied, is_thinned, lacks_made, lasting_joins, lasts, listed_in, made, made_in,
-  only_the_involved_matter, replay, replays_join, runs_join, what_is_brought, what_is_in_force_fits,
-  what_is_in_force_lasts, what_is_made_is_no_copy, what_lasts, what_one_event_does,
+  each_fits, is_copied, is_thinned, lacks_made, unremoved_joins, is_unremoved, listed_in, made,
+  made_in, only_the_involved_matter, replay, replays_join, runs_join, what_is_brought,
+  what_is_in_force_fits, what_is_in_force_is_unremoved, what_is_made_is_no_copy, what_is_unremoved,
+  what_one_event_does,
 }
 import ./lists { filter_cuts, filter_keeps_order, filter_twice }
 
@@ -71,8 +72,8 @@ pub fn Ledger.copies_of(self, original: Correction) -> List<CorrectionId> {
     + same_choices(copies_in(@events), original)
 }
 
-// Whether the correction that was made with this id contradicts an earlier one.
-pub fn Ledger.contradicts(self, newer: CorrectionId, older: Correction) -> Bool {
+// Whether the correction that was made with this id contradicts an earlier one, as judged then.
+pub fn Ledger.was_judged_to_contradict(self, newer: CorrectionId, older: Correction) -> Bool {
   @events.any(
     event => event is :made(entry) and entry.correction.id == newer and not entry.spares(older)
   )
@@ -114,14 +115,14 @@ pub fn Ledger.add_all(edit self, events: [Event]) {
 }
 
 // Drops listed corrections and their copies, as if they had never been made.
-pub fn Ledger.forget(edit self, ids: [CorrectionId]) {
+pub fn Ledger.take_back(edit self, ids: [CorrectionId]) {
   proved require @is_sound() and every id in ids { @is_listed(id) }
   spec was = old self
-  claim @forgets(was, ids)
+  claim @has_taken_back(was, ids)
 
-  event.forget(edit @events, @settled, true, ids)
+  event.take_back(edit @events, @settled, true, ids)
   @listed_ids.retain(id => not ids.has(id))
-  proof forgetting_unlists(was, self, ids)
+  proof taking_back_unlists(was, self, ids)
   prove every gone: AnyIds { @without(gone.ids) == was.without(gone.ids + ids) }
 
   @settle()

@@ -20,14 +20,14 @@ pub spec fn Ledger.without(self, absent: [CorrectionId]) -> [Correction] {
   after(@settled, @events, absent)
 }
 
-pub spec fn Ledger.has_id(self, id: CorrectionId) -> Bool {
+pub spec fn Ledger.stores_id(self, id: CorrectionId) -> Bool {
   any held in @all() { held.id == id }
 }
 
 // Whether it has this correction, and not just for the sake of a copying that came before its
 // removal.
-pub spec fn Ledger.holds(self, held: Correction) -> Bool {
-  lasts(@settled.has(held), @events, held)
+pub spec fn Ledger.has_unremoved(self, held: Correction) -> Bool {
+  is_unremoved(@settled.has(held), @events, held)
 }
 
 pub spec fn Ledger.is_copy_of(self, held: Correction, original: Correction) -> Bool {
@@ -57,7 +57,7 @@ pub spec fn Ledger.can_add(self, events: [Event]) -> Bool {
 pub spec fn Ledger.is_thinned_from(self, before: Ledger) -> Bool {
   is_among(@all(), before.all())
     and (every held: Correction {
-      if @holds(held) { before.holds(held) }
+      if @has_unremoved(held) { before.has_unremoved(held) }
     })
     and (every held: Correction {
       if is_copied(@events, held) { is_copied(before.events, held) }
@@ -86,8 +86,8 @@ pub spec fn Ledger.unlists(self, before: Ledger, ids: [CorrectionId]) -> Bool {
 }
 
 // Whether it's that ledger as if these corrections had never been made.
-pub spec fn Ledger.forgets(self, before: Ledger, ids: [CorrectionId]) -> Bool {
-  @unlists(before, ids) and (every id in ids { not @has_id(id) }) and every gone: AnyIds {
+pub spec fn Ledger.has_taken_back(self, before: Ledger, ids: [CorrectionId]) -> Bool {
+  @unlists(before, ids) and (every id in ids { not @stores_id(id) }) and every gone: AnyIds {
     if @lists(gone.ids) { @without(gone.ids) == before.without(gone.ids + ids) }
   }
 }
@@ -103,7 +103,7 @@ pub spec fn Ledger.adds(self, before: Ledger, events: [Event]) -> Bool {
       @is_listed(id) == (before.is_listed(id) or made(events).any(held => held.id == id))
     })
     and (every held: Correction {
-      if @holds(held) { lasts(before.holds(held), events, held) }
+      if @has_unremoved(held) { is_unremoved(before.has_unremoved(held), events, held) }
     })
     and (every held: Correction {
       if is_copied(@events, held) { is_copied(before.events, held) or is_copied(events, held) }
@@ -186,7 +186,7 @@ proof fn corrections_are_added(before: Ledger, ledger: Ledger, next: Event) {
   what_one_event_does(next)
   runs_join(before.events, [next])
   an_id_stands_for_one(before)
-  prove every held in next.brings() { not before.has_id(held.id) }
+  prove every held in next.brings() { not before.stores_id(held.id) }
   prove made(ledger.events) == made(before.events) + made([next])
   prove is_among(ledger.all(), before.all() + brought([next]))
   fewer_have_distinct_ids(ledger.all(), before.all() + brought([next]))
@@ -226,9 +226,9 @@ proof fn a_removal_is_added(
   what_a_ledger_lists(before, [])
   prove ledger.is_sound()
   prove every held: Correction {
-    if ledger.holds(held) { before.holds(held) and not ids.has(held.id) }
+    if ledger.has_unremoved(held) { before.has_unremoved(held) and not ids.has(held.id) }
   } by {
-    lasting_joins(before.settled.has(held), [Event.removed(left)], ledger.events, held)
+    unremoved_joins(before.settled.has(held), [Event.removed(left)], ledger.events, held)
   }
 
   prove every gone: AnyIds {
@@ -270,7 +270,7 @@ proof fn adding_goes_on(
   }
 }
 
-proof fn forgetting_unlists(before: Ledger, ledger: Ledger, ids: [CorrectionId]) {
+proof fn taking_back_unlists(before: Ledger, ledger: Ledger, ids: [CorrectionId]) {
   require before.is_sound(), before.lists(ids)
   require ledger.settled == before.settled, ledger.copy_ids == before.copy_ids
   require ledger.listed_ids == before.listed_ids.filter(id => not ids.has(id))
@@ -320,15 +320,15 @@ proof fn settling_changes_nothing(before: Ledger, ledger: Ledger, past: [Event])
   runs_join(past, ledger.events)
   what_is_brought(past)
   what_is_in_force_fits(before.settled, past, [])
-  what_is_in_force_lasts(before.settled, past, [])
+  what_is_in_force_is_unremoved(before.settled, past, [])
   fewer_have_distinct_ids(ledger.all(), before.all())
   prove every held in made(past) { not before.is_listed(held.id) }
   filter_none(made(past), held => before.is_listed(held.id))
   filter_join(made(past), made(ledger.events), held => before.is_listed(held.id))
   prove every held: Correction {
-    if ledger.holds(held) { before.holds(held) }
+    if ledger.has_unremoved(held) { before.has_unremoved(held) }
   } by {
-    lasting_joins(before.settled.has(held), past, ledger.events, held)
-    what_lasts(ledger.events, held)
+    unremoved_joins(before.settled.has(held), past, ledger.events, held)
+    what_is_unremoved(ledger.events, held)
   }
 }

@@ -14,8 +14,10 @@ pub spec fn is_thinned(new: [Event], old_run: [Event], earlier: [Correction]) ->
       if can_come_after(old_run, id) { can_come_after(new, id) }
     })
     and every held: Correction {
-      (if lasts(false, new, held) { lasts(false, old_run, held) })
-        and if earlier.has(held) and lasts(true, new, held) { lasts(true, old_run, held) }
+      (if is_unremoved(false, new, held) { is_unremoved(false, old_run, held) })
+        and if earlier.has(held) and is_unremoved(true, new, held) {
+          is_unremoved(true, old_run, held)
+        }
     }
 }
 
@@ -58,7 +60,7 @@ pub spec fn are_listed(ids: [CorrectionId], events: [Event], listed: [Correction
   }
 }
 
-// Whether that's what's left of the event once these corrections are forgotten.
+// Whether that's what's left of the event once these corrections are taken back.
 spec fn Event.is_left_as(self, left: Event?, ids: [CorrectionId]) -> Bool {
   rest = left else return self is :made(entry) and ids.has(entry.correction.id)
   is_thinned([rest], [self], [])
@@ -68,7 +70,7 @@ spec fn Event.is_left_as(self, left: Event?, ids: [CorrectionId]) -> Bool {
     }
 }
 
-proof fn forgetting_goes_on(
+proof fn taking_back_goes_on(
   events: [Event],
   done: [Event],
   old_run: [Event],
@@ -114,17 +116,18 @@ proof fn thinning_a_part_thins_all(
   runs_join(first + old_run, then)
   prove every held: Correction {
     every was_there: Bool {
-      if (not was_there or earlier.has(held)) and lasts(was_there, first + new + then, held) {
-        lasts(was_there, first + old_run + then, held)
+      if (not was_there or earlier.has(held))
+          and is_unremoved(was_there, first + new + then, held) {
+        is_unremoved(was_there, first + old_run + then, held)
       }
     }
   } by {
-    lasting_joins(was_there, first, new, held)
-    lasting_joins(was_there, first + new, then, held)
-    lasting_joins(was_there, first, old_run, held)
-    lasting_joins(was_there, first + old_run, then, held)
-    what_lasts(first, held)
-    what_lasts(then, held)
+    unremoved_joins(was_there, first, new, held)
+    unremoved_joins(was_there, first + new, then, held)
+    unremoved_joins(was_there, first, old_run, held)
+    unremoved_joins(was_there, first + old_run, then, held)
+    what_is_unremoved(first, held)
+    what_is_unremoved(then, held)
   }
 }
 
@@ -155,7 +158,7 @@ proof fn a_part_replaces(
   } by {
     replays_join(case.start, first, new, case.absent)
     replays_join(case.start, first, old_run, case.absent)
-    what_is_in_force_lasts(case.start, first, case.absent)
+    what_is_in_force_is_unremoved(case.start, first, case.absent)
     there = Case { start: after(case.start, first, case.absent), absent: case.absent }
     prove there.fits(earlier + brought(first), false) and are_listed(there.absent, old_run, listed)
   }
@@ -204,8 +207,8 @@ pub proof fn what_one_event_does(event: Event) {
   }
 
   claim every held: Correction {
-    lasts(false, [event], held) == event.brings().has(held)
-      and lasts(true, [event], held)
+    is_unremoved(false, [event], held) == event.brings().has(held)
+      and is_unremoved(true, [event], held)
         == (event.brings().has(held) or not (event is :removed(ids) and ids.has(held.id)))
   }
 }
@@ -219,8 +222,10 @@ proof fn what_two_events_do(one: Event, other: Event) {
   }
 
   claim every held: Correction {
-    lasts(false, [one, other], held) == lasts(lasts(false, [one], held), [other], held)
-      and lasts(true, [one, other], held) == lasts(lasts(true, [one], held), [other], held)
+    is_unremoved(false, [one, other], held)
+        == is_unremoved(is_unremoved(false, [one], held), [other], held)
+      and is_unremoved(true, [one, other], held)
+        == is_unremoved(is_unremoved(true, [one], held), [other], held)
   }
 }
 

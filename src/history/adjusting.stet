@@ -25,7 +25,7 @@ pub fn History.record(
   options: Options,
   adjustment: Correction,
 ) -> Outcome {
-  proved require @holds_together() and not @has_id(adjustment.id)
+  proved require @holds_together() and not @stores_id(adjustment.id)
   spec was = old self
   claim @holds_together() and @corrections.has(result.correction)
   claim @adds_only(was, [result.correction])
@@ -34,12 +34,12 @@ pub fn History.record(
   }
 
   claim every id: CorrectionId {
-    (if @has_id(id) { was.has_id(id) or id == adjustment.id })
-      and if @remembers_id(id) { was.remembers_id(id) or id == adjustment.id }
+    (if @stores_id(id) { was.stores_id(id) or id == adjustment.id })
+      and if @has_live_id(id) { was.has_live_id(id) or id == adjustment.id }
   }
 
   claim if result.correction.id == adjustment.id {
-    (every id in was.set_aside() { not @has_id(id) })
+    (every id in was.set_aside() { not @stores_id(id) })
       and every held in was.corrections { @corrections.has(held) or result.retired.has(held) }
   } else {
     was.corrections.any(held => held.id == result.correction.id)
@@ -75,16 +75,17 @@ pub fn History.record(
   spec later = since
   prove every held: Correction {
     if held != correction
-        and (@ledger.listing([]).has(held) or lasts(@ledger.holds(held), later, held)) {
-      was.remembers(held)
+        and (@ledger.listing([]).has(held)
+          or is_unremoved(@ledger.has_unremoved(held), later, held)) {
+      was.is_live(held)
     }
   }
 
   proof what_a_history_has(was)
   proof what_a_history_lists(was)
-  prove every id in was.set_aside() { was.has_id(id) }
+  prove every id in was.set_aside() { was.stores_id(id) }
   prove was.flurry?.entry.correction.id != adjustment.id
-  outcome = @aim(curve, options, correction, since, gained)
+  outcome = @set_flurry(curve, options, correction, since, gained)
   proof if @flurry is some(flurry) { what_a_flurry_brings(flurry) }
   outcome
 }
@@ -105,7 +106,7 @@ fn continues_flurry(
 }
 
 // Makes this correction the flurry's, in place of any that it had.
-fn History.aim(
+fn History.set_flurry(
   edit self,
   curve: Curve,
   options: Options,
@@ -113,7 +114,7 @@ fn History.aim(
   take since: List<Event>,
   take gained: List<CorrectionId>,
 ) -> Outcome {
-  proved require @holds_together() and @can_aim(correction, since)
+  proved require @holds_together() and @can_set_flurry(correction, since)
   claim @holds_together() and @corrections.has(correction) and result.correction == correction
   claim identical(@ledger, old @ledger) and @since() == old since
   claim @is_judged_by(curve, options) and @follows_from(result, curve, options)
@@ -161,7 +162,7 @@ fn Flurry.baseline(self, earlier: [Correction]) -> List<Correction> {
   copies = corrections_in(@since.reversed())
   proof what_is_brought(@since.reversed())
   proof what_is_brought(@since)
-  proof what_is_in_force_lasts(earlier, @since, [])
+  proof what_is_in_force_is_unremoved(earlier, @since, [])
   prove every held: Correction { copies.has(held) == brought(@since).has(held) }
   prove every held in without_it + copies { (earlier + brought(@since)).has(held) }
   (copy_ids, ids) = (ids_of(copies), ids_of(without_it))

@@ -87,7 +87,7 @@ pub spec fn History.is_judged_by(self, curve: Curve, options: Options) -> Bool {
   is_judged(flurry.entry, curve, options, @ledger.all())
 }
 
-spec fn History.can_aim(self, correction: Correction, since: [Event]) -> Bool {
+spec fn History.can_set_flurry(self, correction: Correction, since: [Event]) -> Bool {
   have_distinct_ids(@ledger.all() + [correction] + brought(since))
     and each_fits(since)
     and can_come_after(since, correction.id)
@@ -102,12 +102,14 @@ proof fn a_flurry_can_move(
 ) {
   require history.holds_together(), history.flurry?.entry.correction.id == moved.id
   require are_rejudged(since, history.since(), curve, options, moved, history.ledger.listing([]))
-  claim history.can_aim(moved, since)
+  claim history.can_set_flurry(moved, since)
   claim every held in history.ledger.all() + brought(since) { history.all().has(held) }
   claim every held: Correction {
-    if held != moved and lasts(history.ledger.holds(held), since, held) { history.remembers(held) }
+    if held != moved and is_unremoved(history.ledger.has_unremoved(held), since, held) {
+      history.is_live(held)
+    }
   } by {
-    what_lasts(history.since(), held)
+    what_is_unremoved(history.since(), held)
   }
 
   rejudging_brings_the_same(
@@ -125,11 +127,11 @@ proof fn a_flurry_can_start(before: History, ended: History, correction: Correct
   require ended.holds_together(),
     ended.flurry is none,
     ended.keeps_only_from(before),
-    not before.has_id(correction.id)
-  claim ended.can_aim(correction, [])
+    not before.stores_id(correction.id)
+  claim ended.can_set_flurry(correction, [])
 }
 
-// The flurry is what `aim` makes of a correction.
+// The flurry is what `set_flurry` makes of a correction.
 proof fn a_flurry_fits(
   history: History,
   flurry: Flurry,
@@ -142,7 +144,7 @@ proof fn a_flurry_fits(
 
   require history.flurry == flurry,
     history.is_judged_by(curve, options),
-    history.can_aim(newer, flurry.since)
+    history.can_set_flurry(newer, flurry.since)
   require ledger.is_sound(), ledger.listing([]).size <= most_listed
   require taken_back == rules.taken_back_by(curve, options, ledger.listing([]), newer)
   require flurry.taken_back == taken_back.map(held => held.id)
@@ -178,7 +180,7 @@ proof fn a_flurry_leaves_by_the_rules(
   claim history.midway(flurry, absent)
     == rules.left_by(curve, options, history.ledger.without(absent), flurry.entry.correction)
 
-  what_is_in_force_lasts(history.ledger.settled, history.ledger.events, absent)
+  what_is_in_force_is_unremoved(history.ledger.settled, history.ledger.events, absent)
   filter_same(
     history.ledger.without(absent),
     held => flurry.entry.spares(held),
@@ -207,9 +209,9 @@ proof fn what_a_flurry_retires(history: History, flurry: Flurry, curve: Curve, o
   a_flurry_comes_midway(history, flurry, [])
   a_flurry_leaves_by_the_rules(history, flurry, curve, options, gone)
   what_is_brought(flurry.since)
-  what_is_in_force_lasts(ledger.settled, ledger.events, [])
-  what_is_in_force_lasts(before, flurry.since, [])
-  what_is_in_force_lasts(history.midway(flurry, gone), flurry.since, gone)
+  what_is_in_force_is_unremoved(ledger.settled, ledger.events, [])
+  what_is_in_force_is_unremoved(before, flurry.since, [])
+  what_is_in_force_is_unremoved(history.midway(flurry, gone), flurry.since, gone)
   prove every held in before {
     if rules.clash(curve, options, held, latest) { not history.corrections.has(held) }
   }

@@ -3,18 +3,18 @@
 part of history
 
 // Adds copies, and returns those that nothing in force keeps out. They come before all the others.
-pub fn History.put_first(
+pub fn History.copy_in(
   edit self,
   curve: Curve,
   options: Options,
   copies: [Correction],
 ) -> List<Correction> {
-  proved require @holds_together() and @can_put_first(copies)
+  proved require @holds_together() and @can_copy_in(copies)
   spec was = old self
   claim @holds_together() and @lists_as(was) and @adds_only(was, copies)
   claim every id: CorrectionId {
     copies.any(held => held.id == id)
-      or ((if @has_id(id) { was.has_id(id) }) and if @remembers_id(id) { was.remembers_id(id) })
+      or ((if @stores_id(id) { was.stores_id(id) }) and if @has_live_id(id) { was.has_live_id(id) })
   }
 
   claim if was.is_sound(curve.limits) and every held in copies { curve.limits.has(held.setting) } {
@@ -22,7 +22,7 @@ pub fn History.put_first(
   }
 
   claim @is_copied_into(was, curve, options, copies) and @loses_nothing_of(was)
-  claim result == was.spares(curve, options, copies, [])
+  claim result == was.copies_let_in(curve, options, copies, [])
     and @corrections == result + was.corrections
   claim copies.is_empty() or not @corrections.is_empty() by {
     if was.corrections.is_empty() {
@@ -37,14 +37,14 @@ pub fn History.put_first(
   gained = let_in(entries, @corrections, [])
   spec added = entries
   @add_copies(entries, gained)
-  proof judged_copies_are_spared(was, self, curve, options, copies, added)
+  proof judged_copies_are_let_in(was, self, curve, options, copies, added)
   gained
 }
 
 fn History.add_copies(edit self, take entries: List<Entry>, gained: [Correction]) {
   spec was = old self
   spec copying = Event.copied(old entries)
-  proved require @holds_together() and @can_put_first(copying.brings())
+  proved require @holds_together() and @can_copy_in(copying.brings())
   proved require gained == admitted(entries, @corrections, [])
   claim @is_coherent() and @fits_the_list() and @lists_as(was) and @adds_only(was, copying.brings())
   claim @corrections == gained + was.corrections and @is_followed_by(was, copying)

@@ -3,15 +3,15 @@
 part of history
 
 // Whether these fit one curve, and have ids of their own.
-spec fn History.can_put_first(self, copies: [Correction]) -> Bool {
-  (every held in copies { not @has_id(held.id) })
+spec fn History.can_copy_in(self, copies: [Correction]) -> Bool {
+  (every held in copies { not @stores_id(held.id) })
     and have_distinct_ids(copies)
     and stand_together(copies)
 }
 
 // The copies that nothing contradicts of what would be in force without those that are gone, and
 // that aren't the same choice as one of those.
-pub spec fn History.spares(
+pub spec fn History.copies_let_in(
   self,
   curve: Curve,
   options: Options,
@@ -32,7 +32,7 @@ spec fn History.lets_in(
     and every own in @on_list() { not (gone.has(own.id) and own.is_same_choice(held)) }
 }
 
-// Whether whichever of its own are taken back, it has the rest after the copies that they spare.
+// Whether whichever of its own are taken back, it has the rest after the copies that they let in.
 pub spec fn History.is_copied_into(
   self,
   before: History,
@@ -43,7 +43,7 @@ pub spec fn History.is_copied_into(
   every gone: AnyIds {
     if before.could_take_back(gone.ids) {
       @without(gone.ids)
-        == before.spares(curve, options, copies, gone.ids) + before.without(gone.ids)
+        == before.copies_let_in(curve, options, copies, gone.ids) + before.without(gone.ids)
     }
   }
 }
@@ -107,9 +107,9 @@ proof fn copies_join_a_flurry(before: History, history: History, copying: Event)
     prove is_among(history.all(), before.all() + copying.brings())
     fewer_have_distinct_ids(history.all(), before.all() + copying.brings())
     prove every held: Correction {
-      if history.remembers(held) { before.remembers(held) or copying.brings().has(held) }
+      if history.is_live(held) { before.is_live(held) or copying.brings().has(held) }
     } by {
-      what_lasts(before.ledger.events, held)
+      what_is_unremoved(before.ledger.events, held)
     }
 
     prove every gone: AnyIds {
@@ -174,9 +174,9 @@ proof fn judged_copies_get_in_by_the_rules(
   require history.is_coherent(), history.judges(entries, curve, options, copies)
 
   claim admitted(entries, history.without(gone), absent)
-    == history.spares(curve, options, copies, gone)
+    == history.copies_let_in(curve, options, copies, gone)
   claim admitted(entries, history.without(gone), gone)
-    == history.spares(curve, options, copies, gone)
+    == history.copies_let_in(curve, options, copies, gone)
 
   what_would_be_in_force(history, gone)
   what_a_history_lists(history)
@@ -203,7 +203,7 @@ proof fn judged_copies_get_in_by_the_rules(
   )
 }
 
-proof fn judged_copies_are_spared(
+proof fn judged_copies_are_let_in(
   before: History,
   history: History,
   curve: Curve,
@@ -214,13 +214,14 @@ proof fn judged_copies_are_spared(
   require before.holds_together(), before.judges(entries, curve, options, copies)
   require history.is_followed_by(before, Event.copied(entries))
   claim history.is_copied_into(before, curve, options, copies) and history.loses_nothing_of(before)
-  claim admitted(entries, before.corrections, []) == before.spares(curve, options, copies, [])
-  claim history.without([]) == before.spares(curve, options, copies, []) + before.corrections
+  claim admitted(entries, before.corrections, [])
+    == before.copies_let_in(curve, options, copies, [])
+  claim history.without([]) == before.copies_let_in(curve, options, copies, []) + before.corrections
 
   prove every gone: AnyIds {
     if before.could_take_back(gone.ids) {
       history.without(gone.ids)
-        == before.spares(curve, options, copies, gone.ids) + before.without(gone.ids)
+        == before.copies_let_in(curve, options, copies, gone.ids) + before.without(gone.ids)
     }
   } by {
     judged_copies_get_in_by_the_rules(before, curve, options, copies, entries, gone.ids)

@@ -49,7 +49,7 @@ fn History.end_flurry(edit self) {
   @ledger.add_all([Event.removed(copies)] + flurry.events())
   spec entered = @ledger
   proof what_entering_does(was, flurry, ids, entered)
-  @ledger.forget(flurry.taken_back)
+  @ledger.take_back(flurry.taken_back)
   proof what_ending_does(was, flurry, entered, @ledger)
   spec full = @ledger
   if flurry.overfills { @ledger.make_oldest_final() }

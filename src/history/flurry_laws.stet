@@ -5,7 +5,7 @@ part of history
 // Whether this ledger is the history with its flurry entered.
 pub spec fn History.ends_as(self, ledger: Ledger) -> Bool {
   @passes_to(ledger)
-    and (every id in @set_aside() { not ledger.has_id(id) })
+    and (every id in @set_aside() { not ledger.stores_id(id) })
     and ledger.listing([]) == @on_list()
     and ledger.without([]) == @corrections
     and every gone: AnyIds {
@@ -18,7 +18,7 @@ spec fn History.passes_to(self, ledger: Ledger) -> Bool {
   ledger.is_sound()
     and (every held in ledger.all() { @all().has(held) })
     and (every held: Correction {
-      if ledger.holds(held) { @remembers(held) }
+      if ledger.has_unremoved(held) { @is_live(held) }
     })
     and (if ledger.has_copies() { @ledger.has_copies() or @since().size > 0 })
     and every event: Event {
@@ -65,7 +65,7 @@ proof fn a_flurry_retires_its_copies(
   claim after(start, [Event.removed(copies)] + flurry.run(), absent)
     == after(history.start(flurry, absent), flurry.run(), absent)
 
-  what_is_in_force_lasts(ledger.settled, ledger.events, absent)
+  what_is_in_force_is_unremoved(ledger.settled, ledger.events, absent)
   prove every held in start { copies.has(held.id) == ledger.is_copy_of(held, latest) }
   replays_join(start, [Event.removed(copies)], flurry.run(), absent)
   if not absent.has(latest.id) {
@@ -121,15 +121,15 @@ proof fn what_entering_does(
   }
 
   prove every held: Correction {
-    if entered.holds(held) { history.remembers(held) }
+    if entered.has_unremoved(held) { history.is_live(held) }
   } by {
-    lasting_joins(
-      lasts(ledger.holds(held), [Event.removed(copies)], held),
+    unremoved_joins(
+      is_unremoved(ledger.has_unremoved(held), [Event.removed(copies)], held),
       [Event.made(flurry.entry)],
       flurry.since,
       held,
     )
-    what_lasts(flurry.since, held)
+    what_is_unremoved(flurry.since, held)
   }
 
   prove every event: Event {
@@ -152,7 +152,7 @@ proof fn what_entering_does(
 // Whether the ledger is the history with its flurry entered, but may still list one too many.
 spec fn History.fills(self, flurry: Flurry, ledger: Ledger) -> Bool {
   @passes_to(ledger)
-    and (every id in flurry.taken_back { not ledger.has_id(id) })
+    and (every id in flurry.taken_back { not ledger.stores_id(id) })
     and ledger.listing([]) == @opened() + [flurry.entry.correction]
     and every gone: AnyIds {
       if ledger.lists(gone.ids) { ledger.without(gone.ids) == @without(gone.ids) }
@@ -171,7 +171,7 @@ proof fn thinning_passes_on(history: History, before: Ledger, ledger: Ledger) {
 
 proof fn what_ending_does(history: History, flurry: Flurry, entered: Ledger, ledger: Ledger) {
   require history.is_coherent(), history.flurry == flurry, history.is_entered_in(flurry, entered)
-  require ledger.forgets(entered, flurry.taken_back)
+  require ledger.has_taken_back(entered, flurry.taken_back)
   claim history.fills(flurry, ledger)
 
   thinning_passes_on(history, entered, ledger)

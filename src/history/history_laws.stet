@@ -10,7 +10,8 @@ pub spec fn History.all(self) -> [Correction] {
   if @flurry is some(flurry) { @ledger.all() + brought(flurry.run()) } else { @ledger.all() }
 }
 
-pub spec fn History.has_id(self, id: CorrectionId) -> Bool {
+// Whether it has a correction with this id at all, live or not.
+pub spec fn History.stores_id(self, id: CorrectionId) -> Bool {
   any held in @all() { held.id == id }
 }
 
@@ -18,15 +19,19 @@ pub spec fn History.has_distinct_ids(self) -> Bool { have_distinct_ids(@all()) }
 
 // Whether it's in force, is listed or may yet return. One that's been removed is none of those,
 // even while it's kept for the sake of an earlier copying.
-pub spec fn History.remembers(self, held: Correction) -> Bool {
+pub spec fn History.is_live(self, held: Correction) -> Bool {
   @ledger.listing([]).has(held)
-    or lasts(@ledger.holds(held) or @flurry?.entry.correction == held, @since(), held)
+    or is_unremoved(
+      @ledger.has_unremoved(held) or @flurry?.entry.correction == held,
+      @since(),
+      held,
+    )
 }
 
-pub spec fn History.remembers_id(self, id: CorrectionId) -> Bool {
+pub spec fn History.has_live_id(self, id: CorrectionId) -> Bool {
   opaque
 
-  any held in @all() { held.id == id and @remembers(held) }
+  any held in @all() { held.id == id and @is_live(held) }
 }
 
 // Whether it's a copy whose copying could yet turn out otherwise.
@@ -38,13 +43,13 @@ pub spec fn History.keeps_only_from(self, before: History) -> Bool { @adds_only(
 
 pub spec fn History.adds_only(self, before: History, added: [Correction]) -> Bool {
   (every held in @all() { before.all().has(held) or added.has(held) }) and every held: Correction {
-    if @remembers(held) { before.remembers(held) or added.has(held) }
+    if @is_live(held) { before.is_live(held) or added.has(held) }
   }
 }
 
 // Whether, if that history's flurry has ended, what it took back is gone.
 pub spec fn History.is_done_with(self, before: History) -> Bool {
-  @flurry is not none or every id in before.set_aside() { not @has_id(id) }
+  @flurry is not none or every id in before.set_aside() { not @stores_id(id) }
 }
 
 // Those that the flurry has taken back so far.
@@ -72,11 +77,11 @@ pub spec fn History.on_list(self) -> [Correction] {
 }
 
 // Whether a listed correction contradicts an older one, as that was judged when it was made.
-pub spec fn History.retires(self, newer: CorrectionId, older: Correction) -> Bool {
+pub spec fn History.was_judged_to_contradict(self, newer: CorrectionId, older: Correction) -> Bool {
   if @flurry is some(flurry) and newer == flurry.entry.correction.id {
     not flurry.entry.spares(older)
   } else {
-    @ledger.contradicts(newer, older)
+    @ledger.was_judged_to_contradict(newer, older)
   }
 }
 
@@ -105,13 +110,13 @@ pub spec fn History.is_sound(self, limits: Limits) -> Bool {
   }
 
   claim if result {
-    every held in @corrections + @on_list() { @all().has(held) and @remembers(held) }
+    every held in @corrections + @on_list() { @all().has(held) and @is_live(held) }
   } by {
     what_a_history_has(self)
   }
 
   @holds_together() and every held: Correction {
-    if @remembers(held) { limits.has(held.setting) }
+    if @is_live(held) { limits.has(held.setting) }
   }
 }
 
@@ -189,11 +194,11 @@ proof fn a_flurry_comes_midway(history: History, flurry: Flurry, gone: [Correcti
   claim history.without(gone) == after(history.midway(flurry, absent), flurry.since, absent)
   claim every held in history.midway(flurry, absent) {
     held == flurry.entry.correction
-      or (history.ledger.holds(held) and history.ledger.all().has(held))
+      or (history.ledger.has_unremoved(held) and history.ledger.all().has(held))
   }
 
   replays_join(history.start(flurry, absent), [Event.made(flurry.entry)], flurry.since, absent)
-  what_is_in_force_lasts(history.ledger.settled, history.ledger.events, absent)
+  what_is_in_force_is_unremoved(history.ledger.settled, history.ledger.events, absent)
 }
 
 // How the parts of a history that has a flurry add up.
@@ -203,9 +208,9 @@ proof fn a_flurry_has_its_own_ids(history: History, flurry: Flurry) {
   require history.is_coherent(), history.flurry == flurry
 
   claim history.all() == history.ledger.all() + [latest] + brought(flurry.since)
-  claim not history.ledger.has_id(latest.id)
+  claim not history.ledger.stores_id(latest.id)
   claim every held in brought(flurry.since) {
-    held.id != latest.id and not history.ledger.has_id(held.id)
+    held.id != latest.id and not history.ledger.stores_id(held.id)
   }
 
   claim history.ledger.lists(flurry.taken_back) and not history.ledger.is_listed(latest.id)
@@ -216,15 +221,15 @@ proof fn a_flurry_has_its_own_ids(history: History, flurry: Flurry) {
 
 proof fn what_would_be_in_force(history: History, gone: [CorrectionId]) {
   require history.is_coherent()
-  claim every held in history.without(gone) { history.all().has(held) and history.remembers(held) }
+  claim every held in history.without(gone) { history.all().has(held) and history.is_live(held) }
 
   if history.flurry is some(flurry) {
     absent = gone + flurry.taken_back
     a_flurry_comes_midway(history, flurry, gone)
     what_a_flurry_brings(flurry)
-    what_is_in_force_lasts(history.midway(flurry, absent), flurry.since, absent)
-    prove every held in history.without(gone) { history.remembers(held) } by {
-      what_lasts(flurry.since, held)
+    what_is_in_force_is_unremoved(history.midway(flurry, absent), flurry.since, absent)
+    prove every held in history.without(gone) { history.is_live(held) } by {
+      what_is_unremoved(flurry.since, held)
     }
   }
 }
@@ -255,7 +260,7 @@ proof fn what_is_in_force_is_in_order(history: History) {
 
 proof fn what_a_history_lists(history: History) {
   require history.is_coherent()
-  claim every held in history.on_list() { history.all().has(held) and history.remembers(held) }
+  claim every held in history.on_list() { history.all().has(held) and history.is_live(held) }
   claim history.opened() == all_but(history.ledger.listing([]), history.set_aside())
   claim every held in history.ledger.listing([]) { history.all().has(held) }
   claim every id: CorrectionId {
@@ -278,14 +283,14 @@ pub proof fn what_a_history_has(history: History) {
   require history.holds_together()
   claim are_told_apart(history.all())
   claim stand_together(history.corrections) and have_distinct_ids(history.corrections)
-  claim every held in history.corrections { history.all().has(held) and history.remembers(held) }
-  claim every held in history.on_list() { history.all().has(held) and history.remembers(held) }
+  claim every held in history.corrections { history.all().has(held) and history.is_live(held) }
+  claim every held in history.on_list() { history.all().has(held) and history.is_live(held) }
   claim if history.flurry is some(flurry) { history.corrections.has(flurry.entry.correction) }
   claim every held: Correction {
-    if history.remembers(held) { history.all().has(held) }
+    if history.is_live(held) { history.all().has(held) }
   } by {
-    what_lasts(history.since(), held)
-    what_lasts(history.ledger.events, held)
+    what_is_unremoved(history.since(), held)
+    what_is_unremoved(history.ledger.events, held)
     if history.flurry is some(flurry) { what_a_flurry_brings(flurry) }
   }
 

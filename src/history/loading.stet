@@ -3,7 +3,7 @@
 part of history
 
 pub fn History.ids(self) -> List<CorrectionId> {
-  claim every id: CorrectionId { result.has(id) == @has_id(id) }
+  claim every id: CorrectionId { result.has(id) == @stores_id(id) }
 
   @kept().map(held => held.id)
 }
@@ -50,11 +50,11 @@ pub fn History.narrowed(take self, limits: Limits) -> History {
   proved require every held in @corrections { limits.has(held.setting) }
   claim result.is_narrowed_from(old self, limits)
 
-  outside = @remembered().filter(held => not limits.has(held.setting)).map(held => held.id)
+  outside = @live().filter(held => not limits.has(held.setting)).map(held => held.id)
   proof what_a_history_has(self)
   proof filter_all(@corrections, held => not outside.has(held.id))
   prove every held: Correction {
-    if @remembers(held) { limits.has(held.setting) or outside.has(held.id) }
+    if @is_live(held) { limits.has(held.setting) or outside.has(held.id) }
   }
 
   prove if @is_sound(limits) { outside.is_empty() }
@@ -64,8 +64,8 @@ pub fn History.narrowed(take self, limits: Limits) -> History {
 }
 
 // Those that are in force, are listed or may yet return.
-fn History.remembered(self) -> List<Correction> {
-  claim every held: Correction { result.has(held) == @remembers(held) }
+fn History.live(self) -> List<Correction> {
+  claim every held: Correction { result.has(held) == @is_live(held) }
 
   var held = unremoved(@ledger.settled, @ledger.events)
   if @flurry is some(flurry) {

@@ -8,7 +8,7 @@ pub fn History.remove(edit self, gone: [CorrectionId]) {
   spec was = old self
   claim @holds_together() and @keeps_only_from(was) and @is_done_with(was)
   claim every held: Correction {
-    if @remembers(held) { not gone.has(held.id) }
+    if @is_live(held) { not gone.has(held.id) }
   }
 
   claim @corrections == all_but(was.corrections, gone)
@@ -28,9 +28,9 @@ pub fn History.remove(edit self, gone: [CorrectionId]) {
   proof if was.has_flurry_among(gone) { an_ending_judges_alike(was, ended) }
   proof finality_judges_alike(ended, self)
   prove @judges_as(was)
-  @unlist(gone)
+  @take_off_list(gone)
   spec unlisted = self
-  @strike(gone)
+  @remove_unlisted(gone)
   prove @keeps_only_from(ended)
   proof if ended.flurry is not none { removing_keeps_the_base(was, settled, unlisted, self, gone) }
 }
@@ -49,7 +49,7 @@ pub fn History.copies_of(self, original: Correction) -> List<CorrectionId> {
 }
 
 // Takes these off the list, along with those up to the last older one that they contradict.
-fn History.unlist(edit self, gone: [CorrectionId]) {
+fn History.take_off_list(edit self, gone: [CorrectionId]) {
   proved require @holds_together() and not @has_flurry_among(gone)
   proved require if @overfills() {
     every held in @opened() { not gone.has(held.id) }
@@ -88,7 +88,7 @@ fn History.unlist(edit self, gone: [CorrectionId]) {
 
   prove if @overfills() { given_up.is_empty() and finals.is_empty() }
 
-  @forget(given_up)
+  @take_back_for_good(given_up)
   proof giving_up_changes_no_view(was, self, given_up)
   spec thinned = self
   @ledger.make_final(finals)
@@ -112,11 +112,13 @@ fn History.count_made_final(self, listed: [Correction], gone: [CorrectionId]) ->
 fn History.is_contradicted(self, listed: [Correction], at: Int, ids: [CorrectionId]) -> Bool {
   require 0 <= at < listed.size
 
-  listed[at + 1..].any(later => ids.has(later.id) and @ledger.contradicts(later.id, listed[at]))
+  listed[at + 1..].any(
+    later => ids.has(later.id) and @ledger.was_judged_to_contradict(later.id, listed[at])
+  )
 }
 
 // Removes corrections that aren't listed.
-fn History.strike(edit self, gone: [CorrectionId]) {
+fn History.remove_unlisted(edit self, gone: [CorrectionId]) {
   proved require @holds_together()
     and not @has_flurry_among(gone)
     and every id in gone { not @ledger.is_listed(id) }
@@ -124,7 +126,7 @@ fn History.strike(edit self, gone: [CorrectionId]) {
   claim @holds_together() and @keeps_only_from(was) and @goes_on_from(was) and @lists_as(was)
   claim @corrections == all_but(was.corrections, gone) and @has_the_base_of(was, gone)
   claim every held: Correction {
-    if @remembers(held) { not gone.has(held.id) }
+    if @is_live(held) { not gone.has(held.id) }
   }
 
   var left: List<CorrectionId> = gone
@@ -137,5 +139,5 @@ fn History.strike(edit self, gone: [CorrectionId]) {
   spec ids = left
   @ledger.add(:removed(left))
   @corrections.retain(held => not gone.has(held.id))
-  proof striking_removes(was, self, gone, ids)
+  proof what_removing_the_unlisted_does(was, self, gone, ids)
 }

@@ -6,7 +6,11 @@ part of history
 pub spec fn History.is_listed_after(self, before: History, gone: [CorrectionId]) -> Bool {
   every id in gone {
     if every held in before.on_list() { held.id == id or not gone.has(held.id) } {
-      @on_list() == rules.listed_after(before.on_list(), id, older => before.retires(id, older))
+      @on_list() == rules.listed_after(
+        before.on_list(),
+        id,
+        older => before.was_judged_to_contradict(id, older),
+      )
     }
   }
 }
@@ -14,7 +18,9 @@ pub spec fn History.is_listed_after(self, before: History, gone: [CorrectionId])
 // Whether each that's listed contradicts the same older ones in both.
 spec fn History.judges_as(self, before: History) -> Bool {
   every held in @on_list() {
-    every older: Correction { @retires(held.id, older) == before.retires(held.id, older) }
+    every older: Correction {
+      @was_judged_to_contradict(held.id, older) == before.was_judged_to_contradict(held.id, older)
+    }
   }
 }
 
@@ -58,7 +64,7 @@ proof fn finality_judges_alike(before: History, history: History) {
 
 spec fn History.is_lost(self, listed: [Correction], at: Int, gone: [CorrectionId]) -> Bool {
   0 <= at < listed.size and not gone.has(listed[at].id) and any later in listed[at + 1..] {
-    gone.has(later.id) and @ledger.contradicts(later.id, listed[at])
+    gone.has(later.id) and @ledger.was_judged_to_contradict(later.id, listed[at])
   }
 }
 
@@ -70,7 +76,7 @@ spec fn History.is_cut_at(self, listed: [Correction], gone: [CorrectionId], coun
 
 proof fn giving_up_changes_no_view(before: History, history: History, ids: [CorrectionId]) {
   require before.holds_together(),
-    history.forgets(before, ids),
+    history.has_taken_back(before, ids),
     every id in ids { before.set_aside().has(id) }
   require if before.overfills() { ids.is_empty() }
   claim history.holds_together() and history.opened() == before.opened()
@@ -154,8 +160,11 @@ proof fn the_list_is_cut(
 
   prove every id in gone {
     if every held in before.on_list() { held.id == id or not gone.has(held.id) } {
-      history.on_list()
-        == rules.listed_after(before.on_list(), id, older => before.retires(id, older))
+      history.on_list() == rules.listed_after(
+        before.on_list(),
+        id,
+        older => before.was_judged_to_contradict(id, older),
+      )
     }
   } by {
     one_removal_cuts_the_list(before, history, gone, id, count)
@@ -182,13 +191,16 @@ proof fn one_removal_cuts_the_list(
   require history.opened() == all_but(open[count..], gone)
   require gone.has(id), every held in listed { held.id == id or not gone.has(held.id) }
 
-  claim history.on_list() == rules.listed_after(listed, id, older => before.retires(id, older))
+  claim history.on_list()
+    == rules.listed_after(listed, id, older => before.was_judged_to_contradict(id, older))
 
   prove every held in open { gone.has(held.id) == (held.id == id) }
   if open.find_where(held => held.id == id) is some(at) {
     prove listed[..open.size] == open and listed.find_where(held => held.id == id) == at
 
-    prove (listed[..at].find_last_where(older => before.retires(id, older)) else -1) == count - 1
+    prove (listed[..at].find_last_where(older => before.was_judged_to_contradict(id, older))
+        else -1)
+      == count - 1
     filter_same(open[count..], held => not gone.has(held.id), held => held.id != id)
   }
 }
@@ -200,7 +212,7 @@ proof fn unlisting_keeps_the_base(
   given_up: [CorrectionId],
 ) {
   require history.is_coherent(),
-    thinned.ledger.forgets(before.ledger, given_up),
+    thinned.ledger.has_taken_back(before.ledger, given_up),
     history.ledger.stands_for(thinned.ledger)
   require history.set_aside() == thinned.set_aside(),
     every id in given_up { before.set_aside().has(id) }
@@ -235,7 +247,7 @@ proof fn a_removal_takes_just_those(
   claim ledger.without(absent) == all_but(before.without(absent), ids)
 }
 
-proof fn striking_removes(
+proof fn what_removing_the_unlisted_does(
   before: History,
   history: History,
   gone: List<CorrectionId>,
@@ -266,7 +278,7 @@ proof fn striking_removes(
   claim history.holds_together()
   claim history.has_the_base_of(before, gone)
   claim every held: Correction {
-    if history.remembers(held) { not gone.has(held.id) }
+    if history.is_live(held) { not gone.has(held.id) }
   }
 
   what_a_history_lists(before)
@@ -274,21 +286,23 @@ proof fn striking_removes(
   prove history.ledger.is_sound() and history.ledger.listing([]) == before.ledger.listing([])
   prove is_among(history.ledger.all(), before.ledger.all())
   prove every held: Correction {
-    if history.ledger.holds(held) { before.ledger.holds(held) and not left.has(held.id) }
+    if history.ledger.has_unremoved(held) {
+      before.ledger.has_unremoved(held) and not left.has(held.id)
+    }
   }
 
   a_removal_takes_just_those(before.ledger, history.ledger, left, before.set_aside())
   a_removal_takes_just_those(before.ledger, history.ledger, left, [])
   what_a_ledger_lists(history.ledger, before.set_aside())
   if before.flurry is some(earlier) and history.flurry is some(flurry) {
-    striking_in_a_flurry_keeps_less(before, history, earlier, flurry, gone, left)
-    striking_in_a_flurry_removes(before, history, earlier, flurry, gone, left)
+    removal_in_a_flurry_keeps_less(before, history, earlier, flurry, gone, left)
+    removal_in_a_flurry_takes_just_those(before, history, earlier, flurry, gone, left)
   } else {
     fewer_have_distinct_ids(history.ledger.all(), before.ledger.all())
   }
 }
 
-proof fn striking_in_a_flurry_keeps_less(
+proof fn removal_in_a_flurry_keeps_less(
   before: History,
   history: History,
   earlier: Flurry,
@@ -308,7 +322,9 @@ proof fn striking_in_a_flurry_keeps_less(
     history.ledger.listing([]) == before.ledger.listing([]),
     is_among(history.ledger.all(), before.ledger.all())
   require every held: Correction {
-    if history.ledger.holds(held) { before.ledger.holds(held) and not left.has(held.id) }
+    if history.ledger.has_unremoved(held) {
+      before.ledger.has_unremoved(held) and not left.has(held.id)
+    }
   }
 
   require is_thinned(new, plain, before.ledger.all() + [latest])
@@ -316,16 +332,16 @@ proof fn striking_in_a_flurry_keeps_less(
   claim history.is_coherent() and not left.has(latest.id)
   claim every held in history.all() { before.all().has(held) }
   claim every held: Correction {
-    if history.remembers(held) and not before.ledger.listing([]).has(held) {
-      before.remembers(held) and not gone.has(held.id)
+    if history.is_live(held) and not before.ledger.listing([]).has(held) {
+      before.is_live(held) and not gone.has(held.id)
     }
   } by {
-    was_there = before.ledger.holds(held) or held == latest
-    what_lasts(before.ledger.events, held)
-    what_lasts(flurry.since, held)
-    lasting_joins(was_there, [Event.removed(left)], flurry.since, held)
-    prove if history.remembers(held) and not before.ledger.listing([]).has(held) {
-      lasts(was_there, new, held)
+    was_there = before.ledger.has_unremoved(held) or held == latest
+    what_is_unremoved(before.ledger.events, held)
+    what_is_unremoved(flurry.since, held)
+    unremoved_joins(was_there, [Event.removed(left)], flurry.since, held)
+    prove if history.is_live(held) and not before.ledger.listing([]).has(held) {
+      is_unremoved(was_there, new, held)
     }
   }
 
@@ -340,7 +356,7 @@ proof fn striking_in_a_flurry_keeps_less(
   fewer_have_distinct_ids(history.all(), before.all())
 }
 
-proof fn striking_in_a_flurry_removes(
+proof fn removal_in_a_flurry_takes_just_those(
   before: History,
   history: History,
   earlier: Flurry,

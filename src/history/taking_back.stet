@@ -7,7 +7,7 @@ pub fn History.take_back(edit self, id: CorrectionId) -> List<Correction> {
   proved require @holds_together() and @on_list().any(held => held.id == id)
 
   spec was = old self
-  claim @holds_together() and @keeps_only_from(was) and not @has_id(id)
+  claim @holds_together() and @keeps_only_from(was) and not @stores_id(id)
   claim @corrections == was.without([id]) and @is_done_with(was)
   claim every held in was.corrections {
     held.id == id or was.is_undecided(held) or @corrections.has(held)
@@ -33,12 +33,12 @@ pub fn History.take_back(edit self, id: CorrectionId) -> List<Correction> {
   spec settled = self
   proof what_a_history_has(self)
   prove @ledger.is_listed(id) and not @set_aside().has(id) and @without([id]) == was.without([id])
-  @forget([id])
-  proof forgetting_withdraws(ended, settled, self, id)
+  @take_back_for_good([id])
+  proof taking_back_withdraws(ended, settled, self, id)
   prove @is_withdrawn_from(was, id)
   prove @keeps_only_from(ended)
   prove @keeps_only_from(was)
-  prove @is_done_with(was) and not @has_id(id)
+  prove @is_done_with(was) and not @stores_id(id)
   @refresh()
 }
 
@@ -68,16 +68,16 @@ fn History.refresh(edit self) -> List<Correction> {
 }
 
 // Drops corrections that the ledger lists, along with their copies.
-fn History.forget(edit self, ids: [CorrectionId]) {
+fn History.take_back_for_good(edit self, ids: [CorrectionId]) {
   proved require @is_coherent() and @ledger.lists(ids)
   spec was = old self
-  claim @forgets(was, ids)
+  claim @has_taken_back(was, ids)
 
-  @ledger.forget(ids)
+  @ledger.take_back(ids)
   if edit @flurry is some(flurry) {
     flurry.taken_back.retain(id => not ids.has(id))
-    event.forget(edit flurry.since, flurry.earlier(@ledger), false, ids)
+    event.take_back(edit flurry.since, flurry.earlier(@ledger), false, ids)
   }
 
-  proof what_forgetting_does(was, self, ids)
+  proof what_taking_back_does(was, self, ids)
 }

@@ -4,7 +4,7 @@ part of history
 
 // Whether it's that history without some listed corrections and their copies, though its list of
 // those in force may be out of date.
-spec fn History.forgets(self, before: History, ids: [CorrectionId]) -> Bool {
+spec fn History.has_taken_back(self, before: History, ids: [CorrectionId]) -> Bool {
   @is_coherent()
     and @keeps_only_from(before)
     and @goes_on_from(before)
@@ -13,8 +13,8 @@ spec fn History.forgets(self, before: History, ids: [CorrectionId]) -> Bool {
     and @set_aside() == before.set_aside().filter(id => not ids.has(id))
     and @opened() == all_but(before.opened(), ids)
     and @without([]) == before.without(ids)
-    and (every id in ids { not @has_id(id) })
-    and @ledger.forgets(before.ledger, ids)
+    and (every id in ids { not @stores_id(id) })
+    and @ledger.has_taken_back(before.ledger, ids)
 }
 
 // Whether its ledger and what has come during its flurry have nothing that the other's didn't.
@@ -46,15 +46,17 @@ proof fn thinning_keeps_it_coherent(before: History, history: History) {
   prove is_among(history.all(), before.all())
   fewer_have_distinct_ids(history.all(), before.all())
   prove every held: Correction {
-    if history.remembers(held) { before.remembers(held) }
+    if history.is_live(held) { before.is_live(held) }
   } by {
-    what_lasts(history.ledger.events, held)
-    what_lasts(before.since(), held)
+    what_is_unremoved(history.ledger.events, held)
+    what_is_unremoved(before.since(), held)
   }
 }
 
-proof fn what_forgetting_does(before: History, history: History, ids: [CorrectionId]) {
-  require before.is_coherent(), before.ledger.lists(ids), history.ledger.forgets(before.ledger, ids)
+proof fn what_taking_back_does(before: History, history: History, ids: [CorrectionId]) {
+  require before.is_coherent(),
+    before.ledger.lists(ids),
+    history.ledger.has_taken_back(before.ledger, ids)
   require history.corrections == before.corrections, history.flurry?.entry == before.flurry?.entry
   require history.overfills() == before.overfills(),
     history.set_aside() == before.set_aside().filter(id => not ids.has(id))
@@ -70,7 +72,7 @@ proof fn what_forgetting_does(before: History, history: History, ids: [Correctio
       }
   }
 
-  claim history.forgets(before, ids)
+  claim history.has_taken_back(before, ids)
 
   what_a_history_lists(before)
   thinning_keeps_it_coherent(before, history)
@@ -92,8 +94,8 @@ proof fn what_forgetting_does(before: History, history: History, ids: [Correctio
     a_flurry_has_its_own_ids(history, flurry)
     fewer_have_distinct_ids(brought(flurry.since), brought(earlier.since))
     what_a_ledger_lists(before.ledger, [])
-    prove every id in ids { before.ledger.has_id(id) }
-    prove every id in ids { not history.has_id(id) }
+    prove every id in ids { before.ledger.stores_id(id) }
+    prove every id in ids { not history.stores_id(id) }
     a_flurry_comes_midway(before, earlier, ids)
     a_flurry_comes_midway(history, flurry, [])
     absent = ids + earlier.taken_back
@@ -149,7 +151,7 @@ spec fn lacks_only(ledger: Ledger, before: Ledger, id: CorrectionId) -> Bool {
 }
 
 // `settled` is the history once any that the flurry has pushed off the list is final.
-proof fn forgetting_withdraws(
+proof fn taking_back_withdraws(
   before: History,
   settled: History,
   history: History,
@@ -159,7 +161,7 @@ proof fn forgetting_withdraws(
     not settled.overfills(),
     settled.ledger.is_listed(id),
     not settled.set_aside().has(id)
-  require settled.ledger.stands_for(before.ledger), history.forgets(settled, [id])
+  require settled.ledger.stands_for(before.ledger), history.has_taken_back(settled, [id])
   claim lacks_only(history.ledger, before.ledger, id)
   claim history.set_aside() == settled.set_aside()
   claim history.on_list() == settled.on_list().filter(held => held.id != id)
@@ -207,7 +209,7 @@ proof fn taking_back_keeps(history: History, id: CorrectionId, held: Correction)
     a_flurry_comes_midway(history, flurry, [])
     a_flurry_comes_midway(history, flurry, [id])
     what_is_brought(flurry.since)
-    what_is_in_force_lasts(history.midway(flurry, fewer), flurry.since, fewer)
+    what_is_in_force_is_unremoved(history.midway(flurry, fewer), flurry.since, fewer)
     prove history.midway(flurry, fewer).has(held)
     prove not fewer.has(held.id) by {
       what_a_ledger_lists(ledger, [])
