@@ -300,7 +300,7 @@ pub fn the_others_alone_give_the_same(
     invariant learner.history(context).replays(curve, options, made)
     invariant learner.history(context).flurry?.entry.correction == flurry?.correction
     invariant if flurry is some(latest) {
-      learner.history(context).set_aside() == latest.taken_back.map(held => held.id)
+      learner.history(context).taken_back() == latest.taken_back.map(held => held.id)
         and learner.has_given(latest.correction.id)
     }
 

@@ -123,7 +123,7 @@ pub proof fn either_rejudging_will_do(
 ) {
   require are_rejudged(one, first, curve, options, moved, listed),
     are_rejudged(other, first, curve, options, moved, listed)
-  claim after(case.start, one, case.absent) == after(case.start, other, case.absent)
+  claim after(case.start, one, case.taken_back) == after(case.start, other, case.taken_back)
 
   if first.size > 0 {
     last = first.size - 1
@@ -137,14 +137,14 @@ pub proof fn either_rejudging_will_do(
       listed,
       case,
     )
-    in_force = after(case.start, one[..last], case.absent)
+    in_force = after(case.start, one[..last], case.taken_back)
     if one[last] is :copied(these) and other[last] is :copied(those) {
       prove every at, entry in these {
         (every id: CorrectionId { entry.originals.has(id) == those[at].originals.has(id) })
           and every held in in_force { entry.spares(held) == those[at].spares(held) }
       }
 
-      like_copies_are_admitted_alike(these, those, in_force, case.absent)
+      like_copies_are_admitted_alike(these, those, in_force, case.taken_back)
     }
   }
 }
@@ -153,21 +153,21 @@ proof fn like_copies_are_admitted_alike(
   these: [Entry],
   those: [Entry],
   in_force: [Correction],
-  absent: [CorrectionId],
+  taken_back: [CorrectionId],
 ) {
   require these.size == those.size and every at, entry in these {
     entry.correction == those[at].correction
-      and entry.gets_in(in_force, absent) == those[at].gets_in(in_force, absent)
+      and entry.gets_in(in_force, taken_back) == those[at].gets_in(in_force, taken_back)
   }
 
-  claim admitted(these, in_force, absent) == admitted(those, in_force, absent)
+  claim admitted(these, in_force, taken_back) == admitted(those, in_force, taken_back)
 
   if these.size > 0 {
     like_copies_are_admitted_alike(
       these[..these.size - 1],
       those[..these.size - 1],
       in_force,
-      absent,
+      taken_back,
     )
   }
 }

@@ -30,29 +30,29 @@ pub fn Entry.spares(self, earlier: Correction) -> Bool {
   @correction.can_stand_with(earlier) and not @too_close.has(earlier.id)
 }
 
-// What's in force after some events, if the absent corrections had never been made.
+// What's in force after some events, if those that are taken back had never been made.
 pub fn replay(
   take in_force: List<Correction>,
   events: [Event],
-  absent: [CorrectionId],
+  taken_back: [CorrectionId],
 ) -> List<Correction> {
-  claim result == after(old in_force, events, absent)
+  claim result == after(old in_force, events, taken_back)
 
-  for event in events { event.apply(edit in_force, absent) }
+  for event in events { event.apply(edit in_force, taken_back) }
 
   in_force
 }
 
-fn Event.apply(self, edit in_force: List<Correction>, absent: [CorrectionId]) {
-  claim in_force == @leaves(old in_force, absent)
+fn Event.apply(self, edit in_force: List<Correction>, taken_back: [CorrectionId]) {
+  claim in_force == @leaves(old in_force, taken_back)
 
   match self {
     :made(entry) => {
-      if absent.has(entry.correction.id) { return }
+      if taken_back.has(entry.correction.id) { return }
       in_force.retain(held => entry.spares(held))
       in_force.push(entry.correction)
     }
-    :copied(copies) => in_force = let_in(copies, in_force, absent) + in_force
+    :copied(copies) => in_force = let_in(copies, in_force, taken_back) + in_force
     :removed(ids) => {
       gone = Set.of(ids)
       in_force.retain(held => not gone.has(held.id))
@@ -62,11 +62,15 @@ fn Event.apply(self, edit in_force: List<Correction>, absent: [CorrectionId]) {
 
 // The copies that contradict nothing in force. They aren't judged against each other, since they
 // may date from other options.
-pub fn let_in(copies: [Entry], in_force: [Correction], absent: [CorrectionId]) -> List<Correction> {
-  claim result == admitted(copies, in_force, absent)
+pub fn let_in(
+  copies: [Entry],
+  in_force: [Correction],
+  taken_back: [CorrectionId],
+) -> List<Correction> {
+  claim result == admitted(copies, in_force, taken_back)
 
   copies
-    .filter(entry => not entry.goes_with(absent) and in_force.all(held => entry.spares(held)))
+    .filter(entry => not entry.goes_with(taken_back) and in_force.all(held => entry.spares(held)))
     .map(entry => entry.correction)
 }
 
@@ -150,7 +154,7 @@ pub fn take_back(
   claim if was.is_empty() { events.is_empty() }
   claim every case: Case {
     if case.fits(earlier, is_certain) {
-      after(case.start, events, case.absent) == after(case.start, was, case.absent + ids)
+      after(case.start, events, case.taken_back) == after(case.start, was, case.taken_back + ids)
     }
   }
 
@@ -172,13 +176,14 @@ fn Event.without(self, ids: [CorrectionId]) -> Event? {
   left = copies.filter(entry => not entry.goes_with(ids))
   proof some_copies_are_fewer(copies, entry => not entry.goes_with(ids))
   prove every case: Case {
-    admitted(left, case.start, case.absent) == admitted(copies, case.start, case.absent + ids)
+    admitted(left, case.start, case.taken_back)
+      == admitted(copies, case.start, case.taken_back + ids)
   } by {
     filter_twice(
       copies,
       entry => not entry.goes_with(ids),
-      entry => entry.gets_in(case.start, case.absent),
-      entry => entry.gets_in(case.start, case.absent + ids),
+      entry => entry.gets_in(case.start, case.taken_back),
+      entry => entry.gets_in(case.start, case.taken_back + ids),
     )
   }
 
@@ -192,8 +197,8 @@ pub fn add(edit events: List<Event>, earlier: [Correction], is_certain: Bool, ev
   claim is_thinned(events, was + [event], earlier) and lacks_made(events, was + [event], [])
   claim every case: Case {
     if case.fits(earlier, is_certain) {
-      after(case.start, events, case.absent)
-        == event.leaves(after(case.start, was, case.absent), case.absent)
+      after(case.start, events, case.taken_back)
+        == event.leaves(after(case.start, was, case.taken_back), case.taken_back)
     }
   }
 
@@ -203,16 +208,16 @@ pub fn add(edit events: List<Event>, earlier: [Correction], is_certain: Bool, ev
   proof some_copies_are_fewer(copies, entry => not entry.is_shut_out(earlier, is_certain, events))
   prove every case: Case {
     if case.fits(earlier, is_certain) {
-      admitted(left, after(case.start, was, case.absent), case.absent)
-        == admitted(copies, after(case.start, was, case.absent), case.absent)
+      admitted(left, after(case.start, was, case.taken_back), case.taken_back)
+        == admitted(copies, after(case.start, was, case.taken_back), case.taken_back)
     }
   } by {
-    in_force = after(case.start, was, case.absent)
+    in_force = after(case.start, was, case.taken_back)
     filter_twice(
       copies,
       entry => not entry.is_shut_out(earlier, is_certain, events),
-      entry => entry.gets_in(in_force, case.absent),
-      entry => entry.gets_in(in_force, case.absent),
+      entry => entry.gets_in(in_force, case.taken_back),
+      entry => entry.gets_in(in_force, case.taken_back),
     )
   }
 
@@ -224,7 +229,7 @@ pub fn add(edit events: List<Event>, earlier: [Correction], is_certain: Bool, ev
 fn Entry.is_shut_out(self, earlier: [Correction], is_certain: Bool, events: [Event]) -> Bool {
   claim every case: Case {
     if result and case.fits(earlier, is_certain) {
-      not @gets_in(after(case.start, events, case.absent), case.absent)
+      not @gets_in(after(case.start, events, case.taken_back), case.taken_back)
     }
   }
 
@@ -234,11 +239,11 @@ fn Entry.is_shut_out(self, earlier: [Correction], is_certain: Bool, events: [Eve
   for at, event in events {
     invariant every case: Case {
       if case.fits(earlier, is_certain) {
-        (every held in after(case.start, events[..at], case.absent) {
+        (every held in after(case.start, events[..at], case.taken_back) {
           @spares(held) or rivals.has(held)
         })
           and if is_out {
-            not @gets_in(after(case.start, events[..at], case.absent), case.absent)
+            not @gets_in(after(case.start, events[..at], case.taken_back), case.taken_back)
           }
       }
     }
@@ -246,8 +251,8 @@ fn Entry.is_shut_out(self, earlier: [Correction], is_certain: Bool, events: [Eve
     is_out = @is_out_after(event, is_out, rivals)
     @add_rivals(edit rivals, event)
     prove every case: Case {
-      after(case.start, events[..at + 1], case.absent)
-        == event.leaves(after(case.start, events[..at], case.absent), case.absent)
+      after(case.start, events[..at + 1], case.taken_back)
+        == event.leaves(after(case.start, events[..at], case.taken_back), case.taken_back)
     }
   }
 
@@ -259,8 +264,8 @@ fn Entry.is_out_after(self, event: Event, was_out: Bool, rivals: [Correction]) -
   claim every case: Case {
     if result
         and (every held in case.start { @spares(held) or rivals.has(held) })
-        and (if was_out { not @gets_in(case.start, case.absent) }) {
-      not @gets_in(event.leaves(case.start, case.absent), case.absent)
+        and (if was_out { not @gets_in(case.start, case.taken_back) }) {
+      not @gets_in(event.leaves(case.start, case.taken_back), case.taken_back)
     }
   }
 

@@ -2,12 +2,12 @@
 
 part of event
 
-// What's in force after an event, if the absent corrections had never been made.
-pub spec fn Event.leaves(self, in_force: [Correction], absent: [CorrectionId]) -> [Correction] {
+// What's in force after an event, if those that are taken back had never been made.
+pub spec fn Event.leaves(self, in_force: [Correction], taken_back: [CorrectionId]) -> [Correction] {
   match self {
-    :made(entry) if absent.has(entry.correction.id) => in_force
+    :made(entry) if taken_back.has(entry.correction.id) => in_force
     :made(entry) => in_force.filter(held => entry.spares(held)) + [entry.correction]
-    :copied(copies) => admitted(copies, in_force, absent) + in_force
+    :copied(copies) => admitted(copies, in_force, taken_back) + in_force
     :removed(ids) => all_but(in_force, ids)
   }
 }
@@ -19,18 +19,22 @@ pub spec fn all_but(corrections: [Correction], ids: [CorrectionId]) -> [Correcti
 pub spec fn admitted(
   copies: [Entry],
   in_force: [Correction],
-  absent: [CorrectionId],
+  taken_back: [CorrectionId],
 ) -> [Correction] {
-  copies.filter(entry => entry.gets_in(in_force, absent)).map(entry => entry.correction)
+  copies.filter(entry => entry.gets_in(in_force, taken_back)).map(entry => entry.correction)
 }
 
-pub spec fn Entry.gets_in(self, in_force: [Correction], absent: [CorrectionId]) -> Bool {
-  (every id in @originals { not absent.has(id) }) and every held in in_force { @spares(held) }
+pub spec fn Entry.gets_in(self, in_force: [Correction], taken_back: [CorrectionId]) -> Bool {
+  (every id in @originals { not taken_back.has(id) }) and every held in in_force { @spares(held) }
 }
 
-pub spec fn after(start: [Correction], events: [Event], absent: [CorrectionId]) -> [Correction] {
+pub spec fn after(
+  start: [Correction],
+  events: [Event],
+  taken_back: [CorrectionId],
+) -> [Correction] {
   last = events.last() else return start
-  last.leaves(after(start, events[..events.size - 1], absent), absent)
+  last.leaves(after(start, events[..events.size - 1], taken_back), taken_back)
 }
 
 pub spec fn Event.brings(self) -> [Correction] {
@@ -77,7 +81,7 @@ pub spec fn can_come_after(events: [Event], id: CorrectionId) -> Bool {
 }
 
 // What a run of events might start from, and which corrections might be taken back.
-pub spec data Case { start: List<Correction>, absent: List<CorrectionId> }
+pub spec data Case { start: List<Correction>, taken_back: List<CorrectionId> }
 
 pub spec fn Case.fits(self, earlier: [Correction], is_certain: Bool) -> Bool {
   (every held in @start { earlier.has(held) })
@@ -120,11 +124,14 @@ pub proof fn replays_join(
   start: [Correction],
   first: [Event],
   then: [Event],
-  absent: [CorrectionId],
+  taken_back: [CorrectionId],
 ) {
-  claim after(start, first + then, absent) == after(after(start, first, absent), then, absent)
+  claim after(start, first + then, taken_back)
+    == after(after(start, first, taken_back), then, taken_back)
 
-  if then.size > 0 { replays_join(start, first, then[..then.size - 1], absent) }
+  if then.size > 0 {
+    replays_join(start, first, then[..then.size - 1], taken_back)
+  }
 }
 
 pub proof fn unremoved_joins(was_there: Bool, first: [Event], then: [Event], held: Correction) {
@@ -147,14 +154,14 @@ pub proof fn what_is_unremoved(events: [Event], held: Correction) {
 pub proof fn what_is_in_force_is_unremoved(
   start: [Correction],
   events: [Event],
-  absent: [CorrectionId],
+  taken_back: [CorrectionId],
 ) {
-  claim every held in after(start, events, absent) {
+  claim every held in after(start, events, taken_back) {
     is_unremoved(start.has(held), events, held) and (start.has(held) or brought(events).has(held))
   }
 
   if events.size > 0 {
-    what_is_in_force_is_unremoved(start, events[..events.size - 1], absent)
+    what_is_in_force_is_unremoved(start, events[..events.size - 1], taken_back)
   }
 }
 
@@ -168,26 +175,30 @@ proof fn some_copies_are_fewer(copies: [Entry], keeps: fn(Entry) -> Bool) {
 }
 
 // Whichever are taken back, those in force fit one curve, and none is there twice.
-pub proof fn what_is_in_force_fits(start: [Correction], events: [Event], absent: [CorrectionId]) {
-  claim is_among(after(start, events, absent), start + brought(events))
+pub proof fn what_is_in_force_fits(
+  start: [Correction],
+  events: [Event],
+  taken_back: [CorrectionId],
+) {
+  claim is_among(after(start, events, taken_back), start + brought(events))
   claim if stand_together(start) and each_fits(events) {
-    stand_together(after(start, events, absent))
+    stand_together(after(start, events, taken_back))
   }
 
   if events.last() is some(last) {
-    what_is_in_force_fits(start, events[..events.size - 1], absent)
-    an_event_leaves_what_fits(last, after(start, events[..events.size - 1], absent), absent)
+    what_is_in_force_fits(start, events[..events.size - 1], taken_back)
+    an_event_leaves_what_fits(last, after(start, events[..events.size - 1], taken_back), taken_back)
   }
 }
 
-proof fn an_event_leaves_what_fits(event: Event, start: [Correction], absent: [CorrectionId]) {
-  claim is_among(event.leaves(start, absent), start + event.brings())
+proof fn an_event_leaves_what_fits(event: Event, start: [Correction], taken_back: [CorrectionId]) {
+  claim is_among(event.leaves(start, taken_back), start + event.brings())
   claim if stand_together(start) and stand_together(event.brings()) {
-    stand_together(event.leaves(start, absent))
+    stand_together(event.leaves(start, taken_back))
   }
 
   if event is :copied(copies) {
-    some_copies_are_fewer(copies, entry => entry.gets_in(start, absent))
+    some_copies_are_fewer(copies, entry => entry.gets_in(start, taken_back))
   }
 }
 
@@ -247,13 +258,13 @@ pub proof fn only_a_copy_is_put_out(
 pub proof fn the_latest_stays(
   start: [Correction],
   events: [Event],
-  absent: [CorrectionId],
+  taken_back: [CorrectionId],
   held: Correction,
 ) {
   require start.has(held), can_come_after(events, held.id)
-  claim after(start, events, absent).has(held)
+  claim after(start, events, taken_back).has(held)
 
   if events.size > 0 {
-    the_latest_stays(start, events[..events.size - 1], absent, held)
+    the_latest_stays(start, events[..events.size - 1], taken_back, held)
   }
 }

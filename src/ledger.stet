@@ -47,18 +47,18 @@ pub fn Ledger.kept(self) -> List<Correction> {
   @settled + corrections_in(@events)
 }
 
-// Those that are listed, or would be without the absent ones.
-pub fn Ledger.listed(self, absent: [CorrectionId] = []) -> List<Correction> {
-  claim result == @listing(absent)
+// Those that are listed, or would be if these were taken back.
+pub fn Ledger.listed(self, taken_back: [CorrectionId] = []) -> List<Correction> {
+  claim result == @listing(taken_back)
 
-  made_in(@events).filter(held => @is_listed(held.id) and not absent.has(held.id))
+  made_in(@events).filter(held => @is_listed(held.id) and not taken_back.has(held.id))
 }
 
-// Those that are in force, or would be without the absent ones.
-pub fn Ledger.in_force(self, absent: [CorrectionId] = []) -> List<Correction> {
-  claim result == @without(absent)
+// Those that are in force, or would be if these were taken back.
+pub fn Ledger.in_force(self, taken_back: [CorrectionId] = []) -> List<Correction> {
+  claim result == @without(taken_back)
 
-  replay(@settled, @events, absent)
+  replay(@settled, @events, taken_back)
 }
 
 // The copies that are the same choice as this correction.

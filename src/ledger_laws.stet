@@ -8,16 +8,16 @@ pub spec data AnyIds { ids: List<CorrectionId> }
 // What `kept` returns.
 pub spec fn Ledger.all(self) -> [Correction] { @settled + brought(@events) }
 
-pub spec fn Ledger.listing(self, absent: [CorrectionId]) -> [Correction] {
-  made(@events).filter(held => @is_listed(held.id) and not absent.has(held.id))
+pub spec fn Ledger.listing(self, taken_back: [CorrectionId]) -> [Correction] {
+  made(@events).filter(held => @is_listed(held.id) and not taken_back.has(held.id))
 }
 
 pub spec fn Ledger.lists(self, ids: [CorrectionId]) -> Bool {
   every id in ids { @is_listed(id) }
 }
 
-pub spec fn Ledger.without(self, absent: [CorrectionId]) -> [Correction] {
-  after(@settled, @events, absent)
+pub spec fn Ledger.without(self, taken_back: [CorrectionId]) -> [Correction] {
+  after(@settled, @events, taken_back)
 }
 
 pub spec fn Ledger.stores_id(self, id: CorrectionId) -> Bool {
@@ -147,11 +147,11 @@ pub proof fn an_id_stands_for_one(ledger: Ledger) {
   }
 }
 
-pub proof fn what_a_ledger_lists(ledger: Ledger, absent: [CorrectionId]) {
+pub proof fn what_a_ledger_lists(ledger: Ledger, taken_back: [CorrectionId]) {
   require ledger.is_sound()
-  claim ledger.listing(absent) == all_but(ledger.listing([]), absent)
-  claim have_distinct_ids(ledger.listing(absent))
-  claim every held in ledger.listing(absent) { ledger.all().has(held) }
+  claim ledger.listing(taken_back) == all_but(ledger.listing([]), taken_back)
+  claim have_distinct_ids(ledger.listing(taken_back))
+  claim every held in ledger.listing(taken_back) { ledger.all().has(held) }
   claim every id: CorrectionId {
     ledger.is_listed(id) == ledger.listing([]).any(held => held.id == id)
   }
@@ -159,14 +159,14 @@ pub proof fn what_a_ledger_lists(ledger: Ledger, absent: [CorrectionId]) {
   an_id_stands_for_one(ledger)
   filter_keeps_order(
     made(ledger.events),
-    held => ledger.is_listed(held.id) and not absent.has(held.id),
+    held => ledger.is_listed(held.id) and not taken_back.has(held.id),
     (a, b) => a.id != b.id,
   )
   filter_twice(
     made(ledger.events),
     held => ledger.is_listed(held.id),
-    held => not absent.has(held.id),
-    held => ledger.is_listed(held.id) and not absent.has(held.id),
+    held => not taken_back.has(held.id),
+    held => ledger.is_listed(held.id) and not taken_back.has(held.id),
   )
 }
 
@@ -236,9 +236,9 @@ proof fn a_removal_is_added(
       ledger.without(gone.ids) == all_but(before.without(gone.ids), ids)
     }
   } by {
-    case = Case { start: before.settled, absent: gone.ids }
-    prove after(case.start, new, case.absent) == after(case.start, plain, case.absent)
-    replays_join(case.start, [Event.removed(left)], ledger.events, case.absent)
+    case = Case { start: before.settled, taken_back: gone.ids }
+    prove after(case.start, new, case.taken_back) == after(case.start, plain, case.taken_back)
+    replays_join(case.start, [Event.removed(left)], ledger.events, case.taken_back)
   }
 }
 

@@ -47,8 +47,8 @@ pub spec fn can_replace(
       if event is :made(entry) and listed.has(entry.correction.id) { new.has(event) }
     })
     and every case: Case {
-      if case.fits(earlier, false) and are_listed(case.absent, old_run, listed) {
-        after(case.start, new, case.absent) == after(case.start, old_run, case.absent)
+      if case.fits(earlier, false) and are_listed(case.taken_back, old_run, listed) {
+        after(case.start, new, case.taken_back) == after(case.start, old_run, case.taken_back)
       }
     }
 }
@@ -66,7 +66,7 @@ spec fn Event.is_left_as(self, left: Event?, ids: [CorrectionId]) -> Bool {
   is_thinned([rest], [self], [])
     and (self is :copied(_) and rest is :copied(_) or rest == self and not @involves(ids))
     and every case: Case {
-      rest.leaves(case.start, case.absent) == @leaves(case.start, case.absent + ids)
+      rest.leaves(case.start, case.taken_back) == @leaves(case.start, case.taken_back + ids)
     }
 }
 
@@ -151,16 +151,17 @@ proof fn a_part_replaces(
   runs_join(first + old_run, then)
   prove listed_in(first + new + then, listed) == listed_in(first + old_run + then, listed)
   prove every case: Case {
-    if case.fits(earlier, false) and are_listed(case.absent, first + old_run + then, listed) {
-      after(case.start, first + new + then, case.absent)
-        == after(case.start, first + old_run + then, case.absent)
+    if case.fits(earlier, false) and are_listed(case.taken_back, first + old_run + then, listed) {
+      after(case.start, first + new + then, case.taken_back)
+        == after(case.start, first + old_run + then, case.taken_back)
     }
   } by {
-    replays_join(case.start, first, new, case.absent)
-    replays_join(case.start, first, old_run, case.absent)
-    what_is_in_force_is_unremoved(case.start, first, case.absent)
-    there = Case { start: after(case.start, first, case.absent), absent: case.absent }
-    prove there.fits(earlier + brought(first), false) and are_listed(there.absent, old_run, listed)
+    replays_join(case.start, first, new, case.taken_back)
+    replays_join(case.start, first, old_run, case.taken_back)
+    what_is_in_force_is_unremoved(case.start, first, case.taken_back)
+    there = Case { start: after(case.start, first, case.taken_back), taken_back: case.taken_back }
+    prove there.fits(earlier + brought(first), false)
+      and are_listed(there.taken_back, old_run, listed)
   }
 
   replacing_twice(first + new + then, first + old_run + then, plain, earlier, listed)
@@ -203,7 +204,7 @@ pub proof fn what_one_event_does(event: Event) {
   claim brought([event]) == event.brings()
   claim made([event]) == if event is :made(entry) { [entry.correction] } else { [] }
   claim every case: Case {
-    after(case.start, [event], case.absent) == event.leaves(case.start, case.absent)
+    after(case.start, [event], case.taken_back) == event.leaves(case.start, case.taken_back)
   }
 
   claim every held: Correction {
@@ -217,8 +218,8 @@ proof fn what_two_events_do(one: Event, other: Event) {
   claim brought([one, other]) == one.brings() + other.brings()
   claim made([one, other]) == made([one]) + made([other])
   claim every case: Case {
-    after(case.start, [one, other], case.absent)
-      == other.leaves(one.leaves(case.start, case.absent), case.absent)
+    after(case.start, [one, other], case.taken_back)
+      == other.leaves(one.leaves(case.start, case.taken_back), case.taken_back)
   }
 
   claim every held: Correction {
@@ -243,8 +244,8 @@ proof fn a_removal_passes_a_correction(
   claim can_replace([removal, event], [event, removal], before, listed)
 
   prove every case: Case {
-    event.leaves(all_but(case.start, ids), case.absent)
-      == all_but(event.leaves(case.start, case.absent), ids)
+    event.leaves(all_but(case.start, ids), case.taken_back)
+      == all_but(event.leaves(case.start, case.taken_back), ids)
   } by {
     filters_swap(case.start, held => entry.spares(held), held => not ids.has(held.id))
   }
@@ -267,8 +268,8 @@ proof fn a_removal_absorbs_a_correction(
   claim can_replace([Event.removed(more)], [event, Event.removed(ids)], before, listed)
 
   prove every case: Case {
-    if case.fits(before, false) and not case.absent.has(entry.correction.id) {
-      all_but(case.start, more) == all_but(event.leaves(case.start, case.absent), ids)
+    if case.fits(before, false) and not case.taken_back.has(entry.correction.id) {
+      all_but(case.start, more) == all_but(event.leaves(case.start, case.taken_back), ids)
     }
   } by {
     filter_twice(
@@ -314,16 +315,16 @@ proof fn removed_copies_need_not_come(
   case: Case,
 ) {
   require left == copies.filter(entry => not ids.has(entry.correction.id))
-  claim admitted(left, case.start, case.absent)
-    == all_but(admitted(copies, case.start, case.absent), ids)
+  claim admitted(left, case.start, case.taken_back)
+    == all_but(admitted(copies, case.start, case.taken_back), ids)
 
   filters_swap(
     copies,
     entry => not ids.has(entry.correction.id),
-    entry => entry.gets_in(case.start, case.absent),
+    entry => entry.gets_in(case.start, case.taken_back),
   )
   filter_then_map(
-    copies.filter(entry => entry.gets_in(case.start, case.absent)),
+    copies.filter(entry => entry.gets_in(case.start, case.taken_back)),
     entry => not ids.has(entry.correction.id),
     entry => entry.correction,
     held => not ids.has(held.id),
@@ -357,15 +358,15 @@ proof fn a_removal_passes_copies(
   what_one_event_does(removal)
   prove every case: Case {
     if case.fits(before, false) {
-      Event.copied(left).leaves(all_but(case.start, ids), case.absent)
-        == all_but(Event.copied(copies).leaves(case.start, case.absent), ids)
+      Event.copied(left).leaves(all_but(case.start, ids), case.taken_back)
+        == all_but(Event.copied(copies).leaves(case.start, case.taken_back), ids)
     }
   } by {
     removed_copies_need_not_come(copies, left, ids, case)
     filter_same(
       left,
-      entry => entry.gets_in(all_but(case.start, ids), case.absent),
-      entry => entry.gets_in(case.start, case.absent),
+      entry => entry.gets_in(all_but(case.start, ids), case.taken_back),
+      entry => entry.gets_in(case.start, case.taken_back),
     )
   }
 }
@@ -397,12 +398,12 @@ proof fn a_removal_stops_at_copies(
   what_one_event_does(Event.removed(fewer))
   prove every case: Case {
     if case.fits(before, false) {
-      all_but(Event.copied(left).leaves(case.start, case.absent), fewer)
-        == all_but(Event.copied(copies).leaves(case.start, case.absent), ids)
+      all_but(Event.copied(left).leaves(case.start, case.taken_back), fewer)
+        == all_but(Event.copied(copies).leaves(case.start, case.taken_back), ids)
     }
   } by {
     removed_copies_need_not_come(copies, left, ids, case)
-    filter_all(admitted(left, case.start, case.absent), held => not fewer.has(held.id))
+    filter_all(admitted(left, case.start, case.taken_back), held => not fewer.has(held.id))
     filter_same(case.start, held => not fewer.has(held.id), held => not ids.has(held.id))
   }
 }

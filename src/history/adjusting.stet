@@ -39,7 +39,7 @@ pub fn History.record(
   }
 
   claim if result.correction.id == adjustment.id {
-    (every id in was.set_aside() { not @stores_id(id) })
+    (every id in was.taken_back() { not @stores_id(id) })
       and every held in was.corrections { @corrections.has(held) or result.retired.has(held) }
   } else {
     was.corrections.any(held => held.id == result.correction.id)
@@ -83,7 +83,7 @@ pub fn History.record(
 
   proof what_a_history_has(was)
   proof what_a_history_lists(was)
-  prove every id in was.set_aside() { was.stores_id(id) }
+  prove every id in was.taken_back() { was.stores_id(id) }
   prove was.flurry?.entry.correction.id != adjustment.id
   outcome = @set_flurry(curve, options, correction, since, gained)
   proof if @flurry is some(flurry) { what_a_flurry_brings(flurry) }

@@ -172,17 +172,17 @@ proof fn a_flurry_leaves_by_the_rules(
   flurry: Flurry,
   curve: Curve,
   options: Options,
-  absent: [CorrectionId],
+  taken_back: [CorrectionId],
 ) {
   require history.flurry == flurry,
     history.is_judged_by(curve, options),
-    not absent.has(flurry.entry.correction.id)
-  claim history.midway(flurry, absent)
-    == rules.left_by(curve, options, history.ledger.without(absent), flurry.entry.correction)
+    not taken_back.has(flurry.entry.correction.id)
+  claim history.midway(flurry, taken_back)
+    == rules.left_by(curve, options, history.ledger.without(taken_back), flurry.entry.correction)
 
-  what_is_in_force_is_unremoved(history.ledger.settled, history.ledger.events, absent)
+  what_is_in_force_is_unremoved(history.ledger.settled, history.ledger.events, taken_back)
   filter_same(
-    history.ledger.without(absent),
+    history.ledger.without(taken_back),
     held => flurry.entry.spares(held),
     held => not rules.clash(curve, options, held, flurry.entry.correction),
   )
@@ -308,7 +308,7 @@ pub proof fn both_ways_end_alike(
         options,
         latest,
         listed,
-        Case { start, absent: flurry.taken_back },
+        Case { start, taken_back: flurry.taken_back },
       )
     }
   }

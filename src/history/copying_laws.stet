@@ -74,7 +74,7 @@ spec fn History.judges(
 spec fn History.is_followed_by(self, before: History, event: Event) -> Bool {
   (if @flurry is not none { identical(@ledger, before.ledger) }) and every gone: AnyIds {
     if before.could_take_back(gone.ids) {
-      @without(gone.ids) == event.leaves(before.without(gone.ids), gone.ids + before.set_aside())
+      @without(gone.ids) == event.leaves(before.without(gone.ids), gone.ids + before.taken_back())
     }
   }
 }
@@ -83,7 +83,7 @@ proof fn copies_join_a_flurry(before: History, history: History, copying: Event)
   require before.is_coherent(), before.fits_the_list(), copying is :copied(_)
   require have_distinct_ids(before.all() + copying.brings()), stand_together(copying.brings())
   require identical(history.ledger, before.ledger), history.flurry?.entry == before.flurry?.entry
-  require history.set_aside() == before.set_aside(), history.overfills() == before.overfills()
+  require history.taken_back() == before.taken_back(), history.overfills() == before.overfills()
   require before.flurry is some(flurry)
     and is_thinned(
       history.since(),
@@ -92,8 +92,8 @@ proof fn copies_join_a_flurry(before: History, history: History, copying: Event)
     )
     and every case: Case {
       if case.fits(before.ledger.all() + [flurry.entry.correction], false) {
-        after(case.start, history.since(), case.absent)
-          == copying.leaves(after(case.start, flurry.since, case.absent), case.absent)
+        after(case.start, history.since(), case.taken_back)
+          == copying.leaves(after(case.start, flurry.since, case.taken_back), case.taken_back)
       }
     }
 
@@ -114,18 +114,18 @@ proof fn copies_join_a_flurry(before: History, history: History, copying: Event)
 
     prove every gone: AnyIds {
       history.without(gone.ids)
-        == copying.leaves(before.without(gone.ids), gone.ids + before.set_aside())
+        == copying.leaves(before.without(gone.ids), gone.ids + before.taken_back())
     } by {
       a_flurry_comes_midway(before, earlier, gone.ids)
       a_flurry_comes_midway(history, flurry, gone.ids)
       case = Case {
         start: before.midway(earlier, gone.ids + earlier.taken_back),
-        absent: gone.ids + earlier.taken_back,
+        taken_back: gone.ids + earlier.taken_back,
       }
 
-      prove history.midway(flurry, case.absent) == case.start
-      prove after(case.start, flurry.since, case.absent)
-        == copying.leaves(after(case.start, earlier.since, case.absent), case.absent)
+      prove history.midway(flurry, case.taken_back) == case.start
+      prove after(case.start, flurry.since, case.taken_back)
+        == copying.leaves(after(case.start, earlier.since, case.taken_back), case.taken_back)
     }
   }
 }
@@ -169,18 +169,18 @@ proof fn judged_copies_get_in_by_the_rules(
   entries: [Entry],
   gone: [CorrectionId],
 ) {
-  spec absent = gone + history.set_aside()
+  spec taken_back = gone + history.taken_back()
 
   require history.is_coherent(), history.judges(entries, curve, options, copies)
 
-  claim admitted(entries, history.without(gone), absent)
+  claim admitted(entries, history.without(gone), taken_back)
     == history.copies_let_in(curve, options, copies, gone)
   claim admitted(entries, history.without(gone), gone)
     == history.copies_let_in(curve, options, copies, gone)
 
   what_would_be_in_force(history, gone)
   what_a_history_lists(history)
-  prove every own in history.on_list() { not history.set_aside().has(own.id) }
+  prove every own in history.on_list() { not history.taken_back().has(own.id) }
   prove every entry in entries {
     entry.gets_in(history.without(gone), gone)
       == history.lets_in(curve, options, entry.correction, gone)
@@ -192,7 +192,7 @@ proof fn judged_copies_get_in_by_the_rules(
 
   filter_same(
     entries,
-    entry => entry.gets_in(history.without(gone), absent),
+    entry => entry.gets_in(history.without(gone), taken_back),
     entry => entry.gets_in(history.without(gone), gone),
   )
   filter_then_map(

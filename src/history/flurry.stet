@@ -63,7 +63,7 @@ fn History.make_pushed_off_final(edit self) {
   claim @holds_together() and @keeps_only_from(was) and @goes_on_from(was) and not @overfills()
   claim @corrections == was.corrections
     and @on_list() == was.on_list()
-    and @set_aside() == was.set_aside()
+    and @taken_back() == was.taken_back()
   claim @ledger.stands_for(was.ledger) and @since() == was.since()
 
   edit flurry = @flurry else return

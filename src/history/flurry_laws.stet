@@ -5,7 +5,7 @@ part of history
 // Whether this ledger is the history with its flurry entered.
 pub spec fn History.ends_as(self, ledger: Ledger) -> Bool {
   @passes_to(ledger)
-    and (every id in @set_aside() { not ledger.stores_id(id) })
+    and (every id in @taken_back() { not ledger.stores_id(id) })
     and ledger.listing([]) == @on_list()
     and ledger.without([]) == @corrections
     and every gone: AnyIds {
@@ -52,31 +52,31 @@ proof fn a_flurry_retires_its_copies(
   history: History,
   flurry: Flurry,
   copies: List<CorrectionId>,
-  absent: [CorrectionId],
+  taken_back: [CorrectionId],
 ) {
   spec (ledger, latest) = (history.ledger, flurry.entry.correction)
-  spec start = ledger.without(absent)
+  spec start = ledger.without(taken_back)
 
   require ledger.is_sound(), history.flurry == flurry
   require every id: CorrectionId {
     copies.has(id) == any held in ledger.all() { held.id == id and ledger.is_copy_of(held, latest) }
   }
 
-  claim after(start, [Event.removed(copies)] + flurry.run(), absent)
-    == after(history.start(flurry, absent), flurry.run(), absent)
+  claim after(start, [Event.removed(copies)] + flurry.run(), taken_back)
+    == after(history.start(flurry, taken_back), flurry.run(), taken_back)
 
-  what_is_in_force_is_unremoved(ledger.settled, ledger.events, absent)
+  what_is_in_force_is_unremoved(ledger.settled, ledger.events, taken_back)
   prove every held in start { copies.has(held.id) == ledger.is_copy_of(held, latest) }
-  replays_join(start, [Event.removed(copies)], flurry.run(), absent)
-  if not absent.has(latest.id) {
+  replays_join(start, [Event.removed(copies)], flurry.run(), taken_back)
+  if not taken_back.has(latest.id) {
     filter_twice(
       start,
       held => not copies.has(held.id),
       held => flurry.entry.spares(held),
       held => flurry.entry.spares(held),
     )
-    replays_join(start, [Event.made(flurry.entry)], flurry.since, absent)
-    replays_join(all_but(start, copies), [Event.made(flurry.entry)], flurry.since, absent)
+    replays_join(start, [Event.made(flurry.entry)], flurry.since, taken_back)
+    replays_join(all_but(start, copies), [Event.made(flurry.entry)], flurry.since, taken_back)
   }
 }
 
@@ -143,9 +143,9 @@ proof fn what_entering_does(
       entered.without(gone.ids + flurry.taken_back) == history.without(gone.ids)
     }
   } by {
-    absent = AnyIds { ids: gone.ids + flurry.taken_back }.ids
-    prove are_listed(absent, ledger.events, ledger.listed_ids)
-    a_flurry_retires_its_copies(history, flurry, copies, absent)
+    taken_back = AnyIds { ids: gone.ids + flurry.taken_back }.ids
+    prove are_listed(taken_back, ledger.events, ledger.listed_ids)
+    a_flurry_retires_its_copies(history, flurry, copies, taken_back)
   }
 }
 

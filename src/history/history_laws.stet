@@ -49,11 +49,11 @@ pub spec fn History.adds_only(self, before: History, added: [Correction]) -> Boo
 
 // Whether, if that history's flurry has ended, what it took back is gone.
 pub spec fn History.is_done_with(self, before: History) -> Bool {
-  @flurry is not none or every id in before.set_aside() { not @stores_id(id) }
+  @flurry is not none or every id in before.taken_back() { not @stores_id(id) }
 }
 
 // Those that the flurry has taken back so far.
-pub spec fn History.set_aside(self) -> [CorrectionId] {
+pub spec fn History.taken_back(self) -> [CorrectionId] {
   if @flurry is some(flurry) { flurry.taken_back } else { [] }
 }
 
@@ -68,7 +68,7 @@ spec fn History.has_flurry_among(self, ids: [CorrectionId]) -> Bool {
 }
 
 // What `open` returns.
-pub spec fn History.opened(self) -> [Correction] { @ledger.listing(@set_aside()) }
+pub spec fn History.opened(self) -> [Correction] { @ledger.listing(@taken_back()) }
 
 // What `listed` returns.
 pub spec fn History.on_list(self) -> [Correction] {
@@ -88,14 +88,14 @@ pub spec fn History.was_judged_to_contradict(self, newer: CorrectionId, older: C
 // Those that would be in force if the ones with these ids were taken back.
 pub spec fn History.without(self, gone: [CorrectionId]) -> [Correction] {
   flurry = @flurry else return @ledger.without(gone)
-  absent = gone + flurry.taken_back
-  after(@start(flurry, absent), flurry.run(), absent)
+  taken_back = gone + flurry.taken_back
+  after(@start(flurry, taken_back), flurry.run(), taken_back)
 }
 
 // What the flurry starts from. If it's taken back, its copies go too.
-spec fn History.start(self, flurry: Flurry, absent: [CorrectionId]) -> [Correction] {
-  if not absent.has(flurry.entry.correction.id) { return @ledger.without(absent) }
-  @ledger.without(absent).filter(held => not @ledger.is_copy_of(held, flurry.entry.correction))
+spec fn History.start(self, flurry: Flurry, taken_back: [CorrectionId]) -> [Correction] {
+  if not taken_back.has(flurry.entry.correction.id) { return @ledger.without(taken_back) }
+  @ledger.without(taken_back).filter(held => not @ledger.is_copy_of(held, flurry.entry.correction))
 }
 
 pub spec fn History.could_take_back(self, gone: [CorrectionId]) -> Bool {
@@ -150,7 +150,7 @@ spec fn History.fits_the_list(self) -> Bool {
   size <= most_listed
     and @on_list().size <= most_listed
     and if @overfills() {
-      @set_aside().size == 0 and (size == 0 or size == most_listed)
+      @taken_back().size == 0 and (size == 0 or size == most_listed)
     }
 }
 
@@ -168,37 +168,45 @@ pub spec fn History.lists_as(self, before: History) -> Bool {
   @on_list() == before.on_list()
     and @ledger.listing([]) == before.ledger.listing([])
     and @flurry?.entry == before.flurry?.entry
-    and @set_aside() == before.set_aside()
+    and @taken_back() == before.taken_back()
 }
 
 proof fn what_a_flurry_brings(flurry: Flurry) {
   claim brought(flurry.run()) == [flurry.entry.correction] + brought(flurry.since)
   claim every case: Case {
-    after(case.start, flurry.run(), case.absent)
-      == after(Event.made(flurry.entry).leaves(case.start, case.absent), flurry.since, case.absent)
+    after(case.start, flurry.run(), case.taken_back) == after(
+      Event.made(flurry.entry).leaves(case.start, case.taken_back),
+      flurry.since,
+      case.taken_back,
+    )
   } by {
-    replays_join(case.start, [Event.made(flurry.entry)], flurry.since, case.absent)
+    replays_join(case.start, [Event.made(flurry.entry)], flurry.since, case.taken_back)
   }
 }
 
 // What's in force when the flurry's correction has been made, and before any copying after it.
-spec fn History.midway(self, flurry: Flurry, absent: [CorrectionId]) -> [Correction] {
-  Event.made(flurry.entry).leaves(@start(flurry, absent), absent)
+spec fn History.midway(self, flurry: Flurry, taken_back: [CorrectionId]) -> [Correction] {
+  Event.made(flurry.entry).leaves(@start(flurry, taken_back), taken_back)
 }
 
 proof fn a_flurry_comes_midway(history: History, flurry: Flurry, gone: [CorrectionId]) {
-  spec absent = gone + flurry.taken_back
+  spec taken_back = gone + flurry.taken_back
 
   require history.flurry == flurry
 
-  claim history.without(gone) == after(history.midway(flurry, absent), flurry.since, absent)
-  claim every held in history.midway(flurry, absent) {
+  claim history.without(gone) == after(history.midway(flurry, taken_back), flurry.since, taken_back)
+  claim every held in history.midway(flurry, taken_back) {
     held == flurry.entry.correction
       or (history.ledger.has_unremoved(held) and history.ledger.all().has(held))
   }
 
-  replays_join(history.start(flurry, absent), [Event.made(flurry.entry)], flurry.since, absent)
-  what_is_in_force_is_unremoved(history.ledger.settled, history.ledger.events, absent)
+  replays_join(
+    history.start(flurry, taken_back),
+    [Event.made(flurry.entry)],
+    flurry.since,
+    taken_back,
+  )
+  what_is_in_force_is_unremoved(history.ledger.settled, history.ledger.events, taken_back)
 }
 
 // How the parts of a history that has a flurry add up.
@@ -224,10 +232,10 @@ proof fn what_would_be_in_force(history: History, gone: [CorrectionId]) {
   claim every held in history.without(gone) { history.all().has(held) and history.is_live(held) }
 
   if history.flurry is some(flurry) {
-    absent = gone + flurry.taken_back
+    taken_back = gone + flurry.taken_back
     a_flurry_comes_midway(history, flurry, gone)
     what_a_flurry_brings(flurry)
-    what_is_in_force_is_unremoved(history.midway(flurry, absent), flurry.since, absent)
+    what_is_in_force_is_unremoved(history.midway(flurry, taken_back), flurry.since, taken_back)
     prove every held in history.without(gone) { history.is_live(held) } by {
       what_is_unremoved(flurry.since, held)
     }
@@ -242,7 +250,7 @@ proof fn what_is_in_force_is_in_order(history: History) {
   claim stand_together(history.without([])) and have_distinct_ids(history.without([]))
   claim if history.flurry is some(flurry) { history.without([]).has(flurry.entry.correction) }
 
-  what_is_in_force_fits(ledger.settled, ledger.events, history.set_aside())
+  what_is_in_force_fits(ledger.settled, ledger.events, history.taken_back())
   if history.flurry is some(flurry) {
     a_flurry_has_its_own_ids(history, flurry)
     what_is_in_force_fits(ledger.without(flurry.taken_back), flurry.run(), flurry.taken_back)
@@ -261,16 +269,16 @@ proof fn what_is_in_force_is_in_order(history: History) {
 proof fn what_a_history_lists(history: History) {
   require history.is_coherent()
   claim every held in history.on_list() { history.all().has(held) and history.is_live(held) }
-  claim history.opened() == all_but(history.ledger.listing([]), history.set_aside())
+  claim history.opened() == all_but(history.ledger.listing([]), history.taken_back())
   claim every held in history.ledger.listing([]) { history.all().has(held) }
   claim every id: CorrectionId {
     history.ledger.is_listed(id) == history.ledger.listing([]).any(held => held.id == id)
   }
 
-  claim history.ledger.lists(history.set_aside())
+  claim history.ledger.lists(history.taken_back())
     and not history.has_flurry_among(history.ledger.listed_ids)
 
-  what_a_ledger_lists(history.ledger, history.set_aside())
+  what_a_ledger_lists(history.ledger, history.taken_back())
   what_a_ledger_lists(history.ledger, [])
   if history.flurry is some(flurry) {
     a_flurry_has_its_own_ids(history, flurry)

@@ -77,9 +77,9 @@ fn History.take_off_list(edit self, gone: [CorrectionId]) {
   listed = @ledger.listed()
   var given_up = List<CorrectionId>()
   for at, held in listed {
-    invariant every id in given_up { @set_aside().has(id) }
+    invariant every id in given_up { @taken_back().has(id) }
     invariant every done in listed[..at] {
-      if @set_aside().has(done.id) and gone.has(done.id) { given_up.has(done.id) }
+      if @taken_back().has(done.id) and gone.has(done.id) { given_up.has(done.id) }
     }
 
     if open.has(held) { continue }

@@ -28,10 +28,10 @@ spec fn History.judges_as(self, before: History) -> Bool {
 // If it moves off what it has taken back, it loses no other either, except for a copy.
 pub spec fn History.has_the_base_of(self, before: History, gone: [CorrectionId]) -> Bool {
   if before.flurry is not none and before.since().is_empty() {
-    @ledger.without(@set_aside()) == all_but(before.ledger.without(before.set_aside()), gone)
+    @ledger.without(@taken_back()) == all_but(before.ledger.without(before.taken_back()), gone)
       and every held in before.ledger.without([]) {
         gone.has(held.id)
-          or before.set_aside().has(held.id)
+          or before.taken_back().has(held.id)
           or before.is_undecided(held)
           or @ledger.without([]).has(held)
       }
@@ -77,34 +77,34 @@ spec fn History.is_cut_at(self, listed: [Correction], gone: [CorrectionId], coun
 proof fn giving_up_changes_no_view(before: History, history: History, ids: [CorrectionId]) {
   require before.holds_together(),
     history.has_taken_back(before, ids),
-    every id in ids { before.set_aside().has(id) }
+    every id in ids { before.taken_back().has(id) }
   require if before.overfills() { ids.is_empty() }
   claim history.holds_together() and history.opened() == before.opened()
-  claim history.ledger.without(history.set_aside()) == before.ledger.without(before.set_aside())
+  claim history.ledger.without(history.taken_back()) == before.ledger.without(before.taken_back())
 
   what_a_history_lists(before)
   what_a_history_lists(history)
   filter_all(before.opened(), held => not ids.has(held.id))
 
-  left = AnyIds { ids: history.set_aside() }.ids
+  left = AnyIds { ids: history.taken_back() }.ids
   only_the_involved_matter(
     before.ledger.settled,
     before.ledger.events,
     left + ids,
-    before.set_aside(),
+    before.taken_back(),
   )
   only_the_involved_matter(
     before.ledger.settled,
     before.ledger.events,
-    ids + before.set_aside(),
-    before.set_aside(),
+    ids + before.taken_back(),
+    before.taken_back(),
   )
   if before.flurry is some(flurry) {
     only_the_involved_matter(
-      before.ledger.without(before.set_aside()),
+      before.ledger.without(before.taken_back()),
       flurry.run(),
-      ids + before.set_aside(),
-      before.set_aside(),
+      ids + before.taken_back(),
+      before.taken_back(),
     )
   }
 
@@ -116,7 +116,7 @@ proof fn finality_unlists(before: History, history: History, finals: [Correction
     history.corrections == before.corrections,
     history.flurry == before.flurry
   require history.ledger.unlists(before.ledger, finals), history.ledger.stands_for(before.ledger)
-  require every id in finals { not before.set_aside().has(id) and not before.overfills() }
+  require every id in finals { not before.taken_back().has(id) and not before.overfills() }
   claim history.holds_together() and history.keeps_only_from(before)
   claim history.opened() == all_but(before.opened(), finals)
 
@@ -124,7 +124,11 @@ proof fn finality_unlists(before: History, history: History, finals: [Correction
   finality_changes_no_view(before, history, [])
   what_a_history_lists(history)
   listed = before.ledger.listing([])
-  filters_swap(listed, held => not finals.has(held.id), held => not before.set_aside().has(held.id))
+  filters_swap(
+    listed,
+    held => not finals.has(held.id),
+    held => not before.taken_back().has(held.id),
+  )
   if before.overfills() { filter_all(listed, held => not finals.has(held.id)) }
 }
 
@@ -152,7 +156,7 @@ proof fn the_list_is_cut(
 
   claim history.is_listed_after(before, gone)
 
-  what_a_ledger_lists(before.ledger, before.set_aside())
+  what_a_ledger_lists(before.ledger, before.taken_back())
   prove all_but(open, finals) == all_but(open[count..], gone) by {
     filter_none(open[..count], held => not finals.has(held.id))
     filter_same(open[count..], held => not finals.has(held.id), held => not gone.has(held.id))
@@ -214,15 +218,15 @@ proof fn unlisting_keeps_the_base(
   require history.is_coherent(),
     thinned.ledger.has_taken_back(before.ledger, given_up),
     history.ledger.stands_for(thinned.ledger)
-  require history.set_aside() == thinned.set_aside(),
-    every id in given_up { before.set_aside().has(id) }
-  require thinned.ledger.without(thinned.set_aside()) == before.ledger.without(before.set_aside())
+  require history.taken_back() == thinned.taken_back(),
+    every id in given_up { before.taken_back().has(id) }
+  require thinned.ledger.without(thinned.taken_back()) == before.ledger.without(before.taken_back())
   claim history.has_the_base_of(before, [])
 
-  (aside, nothing) = (AnyIds { ids: history.set_aside() }, AnyIds { ids: [] })
-  prove history.ledger.without(aside.ids) == thinned.ledger.without(aside.ids)
+  (so_far, nothing) = (AnyIds { ids: history.taken_back() }, AnyIds { ids: [] })
+  prove history.ledger.without(so_far.ids) == thinned.ledger.without(so_far.ids)
   prove every held in before.ledger.without([]) {
-    if not before.set_aside().has(held.id) and not before.is_undecided(held) {
+    if not before.taken_back().has(held.id) and not before.is_undecided(held) {
       history.ledger.without([]).has(held)
     }
   } by {
@@ -241,10 +245,10 @@ proof fn a_removal_takes_just_those(
   before: Ledger,
   ledger: Ledger,
   ids: List<CorrectionId>,
-  absent: [CorrectionId],
+  taken_back: [CorrectionId],
 ) {
-  require ledger.adds(before, [Event.removed(ids)]), before.lists(absent)
-  claim ledger.without(absent) == all_but(before.without(absent), ids)
+  require ledger.adds(before, [Event.removed(ids)]), before.lists(taken_back)
+  claim ledger.without(taken_back) == all_but(before.without(taken_back), ids)
 }
 
 proof fn what_removing_the_unlisted_does(
@@ -262,7 +266,7 @@ proof fn what_removing_the_unlisted_does(
   require history.ledger.adds(before.ledger, [Event.removed(left)]),
     history.corrections == all_but(before.corrections, gone)
   require history.flurry?.entry == before.flurry?.entry,
-    history.set_aside() == before.set_aside(),
+    history.taken_back() == before.taken_back(),
     history.overfills() == before.overfills()
   require if before.since().is_empty() { left == gone and history.since().is_empty() }
   require if before.flurry is some(flurry) {
@@ -291,9 +295,9 @@ proof fn what_removing_the_unlisted_does(
     }
   }
 
-  a_removal_takes_just_those(before.ledger, history.ledger, left, before.set_aside())
+  a_removal_takes_just_those(before.ledger, history.ledger, left, before.taken_back())
   a_removal_takes_just_those(before.ledger, history.ledger, left, [])
-  what_a_ledger_lists(history.ledger, before.set_aside())
+  what_a_ledger_lists(history.ledger, before.taken_back())
   if before.flurry is some(earlier) and history.flurry is some(flurry) {
     removal_in_a_flurry_keeps_less(before, history, earlier, flurry, gone, left)
     removal_in_a_flurry_takes_just_those(before, history, earlier, flurry, gone, left)
@@ -365,14 +369,14 @@ proof fn removal_in_a_flurry_takes_just_those(
   left: List<CorrectionId>,
 ) {
   spec (new, plain) = ([Event.removed(left)] + flurry.since, earlier.since + [Event.removed(gone)])
-  spec (latest, absent) = (flurry.entry.correction, flurry.taken_back)
+  spec (latest, taken_back) = (flurry.entry.correction, flurry.taken_back)
 
   require before.is_coherent(),
     before.flurry == earlier,
     history.flurry == flurry,
     not left.has(latest.id)
   require flurry.entry == earlier.entry, flurry.taken_back == earlier.taken_back
-  require history.ledger.without(absent) == all_but(before.ledger.without(absent), left)
+  require history.ledger.without(taken_back) == all_but(before.ledger.without(taken_back), left)
   require can_replace(new, plain, before.ledger.all() + [latest], before.ledger.listed_ids)
 
   claim history.without([]) == all_but(before.without([]), gone)
@@ -380,20 +384,20 @@ proof fn removal_in_a_flurry_takes_just_those(
   a_flurry_has_its_own_ids(before, earlier)
   a_flurry_comes_midway(before, earlier, [])
   a_flurry_comes_midway(history, flurry, [])
-  case = Case { start: before.midway(earlier, absent), absent }
-  prove history.midway(flurry, absent) == all_but(case.start, left) by {
-    start = before.ledger.without(absent)
+  case = Case { start: before.midway(earlier, taken_back), taken_back }
+  prove history.midway(flurry, taken_back) == all_but(case.start, left) by {
+    start = before.ledger.without(taken_back)
     filters_swap(start, held => not left.has(held.id), held => flurry.entry.spares(held))
   }
 
   prove case.fits(before.ledger.all() + [latest], false)
-    and are_listed(case.absent, plain, before.ledger.listed_ids)
-  prove after(case.start, new, case.absent) == after(case.start, plain, case.absent) by {
+    and are_listed(case.taken_back, plain, before.ledger.listed_ids)
+  prove after(case.start, new, case.taken_back) == after(case.start, plain, case.taken_back) by {
     unfold can_replace(new, plain, before.ledger.all() + [latest], before.ledger.listed_ids)
   }
 
-  replays_join(case.start, [Event.removed(left)], flurry.since, absent)
-  prove after(case.start, [Event.removed(left)], absent) == all_but(case.start, left)
+  replays_join(case.start, [Event.removed(left)], flurry.since, taken_back)
+  prove after(case.start, [Event.removed(left)], taken_back) == all_but(case.start, left)
 }
 
 proof fn removing_keeps_the_base(
@@ -406,7 +410,7 @@ proof fn removing_keeps_the_base(
   require settled.is_coherent(),
     settled.ledger.stands_for(before.ledger),
     settled.goes_on_from(before),
-    settled.set_aside() == before.set_aside()
+    settled.taken_back() == before.taken_back()
   require unlisted.goes_on_from(settled),
     unlisted.has_the_base_of(settled, []),
     history.has_the_base_of(unlisted, gone)

@@ -50,14 +50,14 @@ proof fn a_flurry_replays(
   claim history.without(gone)
     == rules.replayed(curve, options, all.filter(held => not gone.has(held.id)))
 
-  (ledger, absent) = (history.ledger, gone + history.set_aside())
-  listed = AnyIds { ids: absent.filter(id => history.flurry?.entry.correction.id != id) }.ids
-  rest = choices.filter(held => not absent.has(held.id))
+  (ledger, taken_back) = (history.ledger, gone + history.taken_back())
+  listed = AnyIds { ids: taken_back.filter(id => history.flurry?.entry.correction.id != id) }.ids
+  rest = choices.filter(held => not taken_back.has(held.id))
   what_a_history_lists(history)
-  filter_same(choices, held => not absent.has(held.id), held => not listed.has(held.id))
+  filter_same(choices, held => not taken_back.has(held.id), held => not listed.has(held.id))
   prove ledger.lists(listed) and ledger.without(listed) == rules.replayed(curve, options, rest)
   what_is_brought(ledger.events)
-  prove every event in ledger.events { event.treats_alike(absent, listed) } by {
+  prove every event in ledger.events { event.treats_alike(taken_back, listed) } by {
     prove every held in event.brings() {
       ledger.all().has(held) and not is_copied(ledger.events, held)
     }
@@ -69,24 +69,24 @@ proof fn a_flurry_replays(
     if history.flurry is some(flurry) { a_flurry_has_its_own_ids(history, flurry) }
   }
 
-  only_the_involved_matter(ledger.settled, ledger.events, absent, listed)
+  only_the_involved_matter(ledger.settled, ledger.events, taken_back, listed)
   if history.flurry is some(flurry) {
     a_flurry_has_its_own_ids(history, flurry)
     a_flurry_comes_midway(history, flurry, gone)
     if gone.has(flurry.entry.correction.id) {
       filter_all(
-        ledger.without(absent),
+        ledger.without(taken_back),
         held => not ledger.is_copy_of(held, flurry.entry.correction),
       )
     } else {
-      a_flurry_leaves_by_the_rules(history, flurry, curve, options, absent)
+      a_flurry_leaves_by_the_rules(history, flurry, curve, options, taken_back)
     }
 
     filter_twice(
       choices,
       held => not flurry.taken_back.has(held.id),
       held => not gone.has(held.id),
-      held => not absent.has(held.id),
+      held => not taken_back.has(held.id),
     )
     filter_join(
       choices.filter(held => not flurry.taken_back.has(held.id)),
@@ -127,7 +127,7 @@ proof fn an_ended_flurry_replays(
   if history.flurry is some(flurry) { what_a_flurry_brings(flurry) }
 
   prove every held in ended.all() {
-    not history.set_aside().has(held.id)
+    not history.taken_back().has(held.id)
       and (choices.has(held) or history.flurry?.entry.correction == held)
   }
 

@@ -32,7 +32,7 @@ pub fn History.take_back(edit self, id: CorrectionId) -> List<Correction> {
   @make_pushed_off_final()
   spec settled = self
   proof what_a_history_has(self)
-  prove @ledger.is_listed(id) and not @set_aside().has(id) and @without([id]) == was.without([id])
+  prove @ledger.is_listed(id) and not @taken_back().has(id) and @without([id]) == was.without([id])
   @take_back_for_good([id])
   proof taking_back_withdraws(ended, settled, self, id)
   prove @is_withdrawn_from(was, id)
@@ -52,7 +52,7 @@ fn History.refresh(edit self) -> List<Correction> {
   spec was = old self
   claim @holds_together() and @corrections == was.without([]) and @on_list() == was.on_list()
   claim identical(@ledger, was.ledger) and @flurry?.entry == was.flurry?.entry
-  claim @since() == was.since() and @set_aside() == was.set_aside() and @all() == was.all()
+  claim @since() == was.since() and @taken_back() == was.taken_back() and @all() == was.all()
   claim result == @corrections.filter(held => not was.corrections.has(held))
 
   proof what_would_be_in_force(self, [])

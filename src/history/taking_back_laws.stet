@@ -10,7 +10,7 @@ spec fn History.has_taken_back(self, before: History, ids: [CorrectionId]) -> Bo
     and @goes_on_from(before)
     and @overfills() == before.overfills()
     and @corrections == before.corrections
-    and @set_aside() == before.set_aside().filter(id => not ids.has(id))
+    and @taken_back() == before.taken_back().filter(id => not ids.has(id))
     and @opened() == all_but(before.opened(), ids)
     and @without([]) == before.without(ids)
     and (every id in ids { not @stores_id(id) })
@@ -23,7 +23,7 @@ spec fn History.is_thinned_from(self, before: History) -> Bool {
     and @ledger.is_thinned_from(before.ledger)
     and @flurry?.entry == before.flurry?.entry
     and (every held in @ledger.listing([]) { before.ledger.listing([]).has(held) })
-    and (every id in @set_aside() { before.set_aside().has(id) and @ledger.is_listed(id) })
+    and (every id in @taken_back() { before.taken_back().has(id) and @ledger.is_listed(id) })
     and if @flurry is some(flurry) {
       is_thinned(flurry.since, before.since(), @ledger.all() + [flurry.entry.correction])
     }
@@ -59,15 +59,15 @@ proof fn what_taking_back_does(before: History, history: History, ids: [Correcti
     history.ledger.has_taken_back(before.ledger, ids)
   require history.corrections == before.corrections, history.flurry?.entry == before.flurry?.entry
   require history.overfills() == before.overfills(),
-    history.set_aside() == before.set_aside().filter(id => not ids.has(id))
+    history.taken_back() == before.taken_back().filter(id => not ids.has(id))
   require if history.flurry is some(flurry) {
     earlier = history.ledger.all() + [flurry.entry.correction]
     is_thinned(flurry.since, before.since(), earlier)
       and (if before.since().is_empty() { flurry.since.is_empty() })
       and every case: Case {
         if case.fits(earlier, false) {
-          after(case.start, flurry.since, case.absent)
-            == after(case.start, before.since(), case.absent + ids)
+          after(case.start, flurry.since, case.taken_back)
+            == after(case.start, before.since(), case.taken_back + ids)
         }
       }
   }
@@ -81,13 +81,13 @@ proof fn what_taking_back_does(before: History, history: History, ids: [Correcti
     listed = before.ledger.listing([])
     filter_same(
       all_but(listed, ids),
-      held => not history.set_aside().has(held.id),
-      held => not before.set_aside().has(held.id),
+      held => not history.taken_back().has(held.id),
+      held => not before.taken_back().has(held.id),
     )
-    filters_swap(listed, held => not ids.has(held.id), held => not before.set_aside().has(held.id))
+    filters_swap(listed, held => not ids.has(held.id), held => not before.taken_back().has(held.id))
   }
 
-  left = AnyIds { ids: history.set_aside() }.ids
+  left = AnyIds { ids: history.taken_back() }.ids
   prove history.ledger.without(left) == before.ledger.without(left + ids)
   if before.flurry is some(earlier) and history.flurry is some(flurry) {
     a_flurry_has_its_own_ids(before, earlier)
@@ -98,13 +98,13 @@ proof fn what_taking_back_does(before: History, history: History, ids: [Correcti
     prove every id in ids { not history.stores_id(id) }
     a_flurry_comes_midway(before, earlier, ids)
     a_flurry_comes_midway(history, flurry, [])
-    absent = ids + earlier.taken_back
-    only_the_involved_matter(before.ledger.settled, before.ledger.events, left + ids, absent)
-    case = Case { start: history.midway(flurry, left), absent: left }
-    prove case.start == before.midway(earlier, absent)
-    prove after(case.start, flurry.since, case.absent)
-      == after(case.start, earlier.since, case.absent + ids)
-    only_the_involved_matter(case.start, earlier.since, left + ids, absent)
+    taken_back = ids + earlier.taken_back
+    only_the_involved_matter(before.ledger.settled, before.ledger.events, left + ids, taken_back)
+    case = Case { start: history.midway(flurry, left), taken_back: left }
+    prove case.start == before.midway(earlier, taken_back)
+    prove after(case.start, flurry.since, case.taken_back)
+      == after(case.start, earlier.since, case.taken_back + ids)
+    only_the_involved_matter(case.start, earlier.since, left + ids, taken_back)
   }
 
   prove history.without([]) == before.without(ids)
@@ -114,16 +114,16 @@ proof fn finality_changes_no_view(before: History, history: History, gone: [Corr
   require before.is_coherent(), history.ledger.is_sound(), history.ledger.stands_for(before.ledger)
   require history.flurry?.entry == before.flurry?.entry,
     history.since() == before.since(),
-    history.set_aside() == before.set_aside()
-  require history.ledger.lists(gone + history.set_aside())
+    history.taken_back() == before.taken_back()
+  require history.ledger.lists(gone + history.taken_back())
   require every held in history.ledger.listing([]) { before.ledger.listing([]).has(held) }
   claim history.is_coherent() and history.keeps_only_from(before)
   claim history.without(gone) == before.without(gone)
 
   thinning_keeps_it_coherent(before, history)
   what_a_history_lists(history)
-  absent = AnyIds { ids: gone + history.set_aside() }.ids
-  prove history.ledger.without(absent) == before.ledger.without(absent)
+  taken_back = AnyIds { ids: gone + history.taken_back() }.ids
+  prove history.ledger.without(taken_back) == before.ledger.without(taken_back)
 }
 
 // Whether this is that history with a listed correction taken back.
@@ -133,7 +133,7 @@ pub spec fn History.is_withdrawn_from(self, before: History, id: CorrectionId) -
       and any ended: Ledger { before.ends_as(ended) and lacks_only(@ledger, ended, id) }
   } else {
     @goes_on_from(before)
-      and @set_aside() == before.set_aside()
+      and @taken_back() == before.taken_back()
       and lacks_only(@ledger, before.ledger, id)
   }
 }
@@ -160,15 +160,15 @@ proof fn taking_back_withdraws(
   require settled.holds_together(),
     not settled.overfills(),
     settled.ledger.is_listed(id),
-    not settled.set_aside().has(id)
+    not settled.taken_back().has(id)
   require settled.ledger.stands_for(before.ledger), history.has_taken_back(settled, [id])
   claim lacks_only(history.ledger, before.ledger, id)
-  claim history.set_aside() == settled.set_aside()
+  claim history.taken_back() == settled.taken_back()
   claim history.on_list() == settled.on_list().filter(held => held.id != id)
   claim history.fits_the_list()
 
   what_a_history_lists(settled)
-  filter_all(settled.set_aside(), other => not [id].has(other))
+  filter_all(settled.taken_back(), other => not [id].has(other))
   filter_same(settled.opened(), held => not [id].has(held.id), held => held.id != id)
   if settled.flurry is some(flurry) {
     filter_join(settled.opened(), [flurry.entry.correction], held => held.id != id)
@@ -195,7 +195,7 @@ proof fn taking_back_only_costs_copies(history: History, id: CorrectionId) {
 }
 
 proof fn taking_back_keeps(history: History, id: CorrectionId, held: Correction) {
-  spec (ledger, fewer, more) = (history.ledger, history.set_aside(), [id] + history.set_aside())
+  spec (ledger, fewer, more) = (history.ledger, history.taken_back(), [id] + history.taken_back())
 
   require history.is_coherent(),
     history.without([]).has(held),
