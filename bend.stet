@@ -115,7 +115,7 @@ pub fn Learner.adjust(edit self, context: Str, condition: Int, setting: Int, at:
         or older.id == result.correction.id
         or ((old self).flurry_to_join(context, condition, at) is not none
           and @flurry(context) is some(now)
-          and not now.counts(@history(context).ledger.without([]), older))
+          and not now.counts(@history(context).ledger.in_force_spec([]), older))
     }
   }
 
@@ -160,7 +160,7 @@ pub fn Learner.corrections(self, context: Str) -> [Correction] {
 
 // A context's latest corrections, in force or retired, oldest first. There are at most 20.
 pub fn Learner.recent(self, context: Str) -> List<Correction> {
-  claim result == @listed(context) and result.size <= 20
+  claim result == @recent_spec(context) and result.size <= 20
   claim every held in result { @has_live_id(context, held.id) }
 
   if @histories.get(context) is some(history) { history.listed() } else { [] }
@@ -178,15 +178,15 @@ pub fn Learner.contexts(self) -> List<Text> {
 // force, oldest first.
 pub fn Learner.take_back(edit self, context: Str, id: CorrectionId) -> List<Correction>
     fails NotListed {
-  claim succeeds == (old self).listed(context).any(held => held.id == id)
+  claim succeeds == (old self).recent_spec(context).any(held => held.id == id)
   claim if succeeds { not @has_live_id(context, id) } else { identical(self, old self) }
   claim @differs_only_in(context, old self)
   claim if succeeds {
     @history(context).is_withdrawn_from((old self).history(context), id)
-      and @corrections(context) == (old self).history(context).without([id])
+      and @corrections(context) == (old self).history(context).in_force_spec([id])
       and result
         == @corrections(context).filter(held => not (old self).corrections(context).has(held))
-      and @listed(context) == (old self).listed(context).filter(held => held.id != id)
+      and @recent_spec(context) == (old self).recent_spec(context).filter(held => held.id != id)
   }
 
   // It costs nothing but a copy, and ends no flurry but its own.
@@ -222,8 +222,8 @@ pub fn Learner.remove(edit self, context: Str, id: CorrectionId) -> Bool {
     }
   }
 
-  claim @listed(context) == rules.listed_after(
-    (old self).listed(context),
+  claim @recent_spec(context) == rules.listed_after(
+    (old self).recent_spec(context),
     id,
     older => (old self).history(context).was_judged_to_contradict(id, older),
   )
@@ -277,7 +277,7 @@ pub fn Learner.copy_context(edit self, source: Str, destination: Str) -> List<Co
 // Removes all of one context's corrections.
 pub fn Learner.reset_context(edit self, context: Str) {
   claim @corrections(context).is_empty()
-    and @listed(context).is_empty()
+    and @recent_spec(context).is_empty()
     and @differs_only_in(context, old self)
 
   _ = @histories.swap_remove(context)
@@ -286,7 +286,7 @@ pub fn Learner.reset_context(edit self, context: Str) {
 // Removes every correction.
 pub fn Learner.reset(edit self) {
   claim every context: Text {
-    @corrections(context).is_empty() and @listed(context).is_empty()
+    @corrections(context).is_empty() and @recent_spec(context).is_empty()
   }
 
   @histories.clear()
@@ -311,8 +311,9 @@ internal spec fn Learner.history(self, context: Str) -> History {
   @histories.get(context) else History()
 }
 
-// What `recent` returns.
-internal spec fn Learner.listed(self, context: Str) -> [Correction] { @history(context).on_list() }
+internal spec fn Learner.recent_spec(self, context: Str) -> [Correction] {
+  @history(context).listed_spec()
+}
 
 internal spec fn Learner.flurry(self, context: Str) -> Flurry? { @history(context).flurry }
 

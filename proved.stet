@@ -271,7 +271,7 @@ pub fn a_detour_leaves_no_trace(
     learner.options,
   )
   prove wanderer.corrections(context) == direct.corrections(context)
-  prove wanderer.listed(context) == direct.listed(context)
+  prove wanderer.recent_spec(context) == direct.recent_spec(context)
   last.correction.id == first.correction.id
     and wanderer.corrections(context) == direct.corrections(context)
     and wanderer.recent(context) == direct.recent(context)

@@ -6,7 +6,8 @@ part contradiction_laws
 import ./correction { Correction, CorrectionId, are_told_apart, same_choices }
 import ./curve { Curve, Percent }
 import ./event {
-  Case, Entry, Event, admitted, after, brought, can_come_after, each_fits, is_unremoved,
+  Case, Entry, Event, can_come_after, corrections_in_spec, each_fits, is_unremoved, let_in_spec,
+  replay_spec,
 }
 import ./options { Options }
 import ./rules

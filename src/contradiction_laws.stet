@@ -74,7 +74,7 @@ pub proof fn rejudging_brings_the_same(
   listed: [Correction],
 ) {
   require are_rejudged(events, before, curve, options, moved, listed)
-  claim brought(events) == brought(before)
+  claim corrections_in_spec(events) == corrections_in_spec(before)
   claim if each_fits(before) { each_fits(events) }
   claim if can_come_after(before, moved.id) { can_come_after(events, moved.id) }
   claim every held: Correction {
@@ -91,7 +91,7 @@ pub proof fn rejudging_brings_the_same(
       moved,
       listed,
     )
-    prove last.brings() == before[before.size - 1].brings()
+    prove last.corrections_spec() == before[before.size - 1].corrections_spec()
   }
 }
 
@@ -123,7 +123,8 @@ pub proof fn either_rejudging_will_do(
 ) {
   require are_rejudged(one, first, curve, options, moved, listed),
     are_rejudged(other, first, curve, options, moved, listed)
-  claim after(case.start, one, case.taken_back) == after(case.start, other, case.taken_back)
+  claim replay_spec(case.start, one, case.taken_back)
+    == replay_spec(case.start, other, case.taken_back)
 
   if first.size > 0 {
     last = first.size - 1
@@ -137,7 +138,7 @@ pub proof fn either_rejudging_will_do(
       listed,
       case,
     )
-    in_force = after(case.start, one[..last], case.taken_back)
+    in_force = replay_spec(case.start, one[..last], case.taken_back)
     if one[last] is :copied(these) and other[last] is :copied(those) {
       prove every at, entry in these {
         (every id: CorrectionId { entry.originals.has(id) == those[at].originals.has(id) })
@@ -160,7 +161,7 @@ proof fn like_copies_are_admitted_alike(
       and entry.gets_in(in_force, taken_back) == those[at].gets_in(in_force, taken_back)
   }
 
-  claim admitted(these, in_force, taken_back) == admitted(those, in_force, taken_back)
+  claim let_in_spec(these, in_force, taken_back) == let_in_spec(those, in_force, taken_back)
 
   if these.size > 0 {
     like_copies_are_admitted_alike(

@@ -36,7 +36,7 @@ pub fn replay(
   events: [Event],
   taken_back: [CorrectionId],
 ) -> List<Correction> {
-  claim result == after(old in_force, events, taken_back)
+  claim result == replay_spec(old in_force, events, taken_back)
 
   for event in events { event.apply(edit in_force, taken_back) }
 
@@ -44,7 +44,7 @@ pub fn replay(
 }
 
 fn Event.apply(self, edit in_force: List<Correction>, taken_back: [CorrectionId]) {
-  claim in_force == @leaves(old in_force, taken_back)
+  claim in_force == @apply_spec(old in_force, taken_back)
 
   match self {
     :made(entry) => {
@@ -67,7 +67,7 @@ pub fn let_in(
   in_force: [Correction],
   taken_back: [CorrectionId],
 ) -> List<Correction> {
-  claim result == admitted(copies, in_force, taken_back)
+  claim result == let_in_spec(copies, in_force, taken_back)
 
   copies
     .filter(entry => not entry.goes_with(taken_back) and in_force.all(held => entry.spares(held)))
@@ -75,7 +75,7 @@ pub fn let_in(
 }
 
 fn Event.corrections(self) -> List<Correction> {
-  claim result == @brings()
+  claim result == @corrections_spec()
 
   match self {
     :made(entry) => [entry.correction]
@@ -86,7 +86,7 @@ fn Event.corrections(self) -> List<Correction> {
 
 // The corrections that these events bring, whether or not they're in force.
 pub fn corrections_in(events: [Event]) -> List<Correction> {
-  claim result == brought(events)
+  claim result == corrections_in_spec(events)
 
   var corrections = List<Correction>()
   for event in events { corrections.append(event.corrections()) }
@@ -105,7 +105,7 @@ pub fn copies_in(events: [Event]) -> List<Correction> {
 
 // Just the others.
 pub fn made_in(events: [Event]) -> List<Correction> {
-  claim result == made(events)
+  claim result == made_in_spec(events)
 
   var corrections = List<Correction>()
   for event in events {
@@ -154,7 +154,8 @@ pub fn take_back(
   claim if was.is_empty() { events.is_empty() }
   claim every case: Case {
     if case.fits(earlier, is_certain) {
-      after(case.start, events, case.taken_back) == after(case.start, was, case.taken_back + ids)
+      replay_spec(case.start, events, case.taken_back)
+        == replay_spec(case.start, was, case.taken_back + ids)
     }
   }
 
@@ -176,8 +177,8 @@ fn Event.without(self, ids: [CorrectionId]) -> Event? {
   left = copies.filter(entry => not entry.goes_with(ids))
   proof some_copies_are_fewer(copies, entry => not entry.goes_with(ids))
   prove every case: Case {
-    admitted(left, case.start, case.taken_back)
-      == admitted(copies, case.start, case.taken_back + ids)
+    let_in_spec(left, case.start, case.taken_back)
+      == let_in_spec(copies, case.start, case.taken_back + ids)
   } by {
     filter_twice(
       copies,
@@ -197,22 +198,22 @@ pub fn add(edit events: List<Event>, earlier: [Correction], is_certain: Bool, ev
   claim is_thinned(events, was + [event], earlier) and lacks_made(events, was + [event], [])
   claim every case: Case {
     if case.fits(earlier, is_certain) {
-      after(case.start, events, case.taken_back)
-        == event.leaves(after(case.start, was, case.taken_back), case.taken_back)
+      replay_spec(case.start, events, case.taken_back)
+        == event.apply_spec(replay_spec(case.start, was, case.taken_back), case.taken_back)
     }
   }
 
-  proof filter_all(made(was + [event]), held => true)
+  proof filter_all(made_in_spec(was + [event]), held => true)
   :copied(copies) = event else return events.push(event)
   left = copies.filter(entry => not entry.is_shut_out(earlier, is_certain, events))
   proof some_copies_are_fewer(copies, entry => not entry.is_shut_out(earlier, is_certain, events))
   prove every case: Case {
     if case.fits(earlier, is_certain) {
-      admitted(left, after(case.start, was, case.taken_back), case.taken_back)
-        == admitted(copies, after(case.start, was, case.taken_back), case.taken_back)
+      let_in_spec(left, replay_spec(case.start, was, case.taken_back), case.taken_back)
+        == let_in_spec(copies, replay_spec(case.start, was, case.taken_back), case.taken_back)
     }
   } by {
-    in_force = after(case.start, was, case.taken_back)
+    in_force = replay_spec(case.start, was, case.taken_back)
     filter_twice(
       copies,
       entry => not entry.is_shut_out(earlier, is_certain, events),
@@ -229,7 +230,7 @@ pub fn add(edit events: List<Event>, earlier: [Correction], is_certain: Bool, ev
 fn Entry.is_shut_out(self, earlier: [Correction], is_certain: Bool, events: [Event]) -> Bool {
   claim every case: Case {
     if result and case.fits(earlier, is_certain) {
-      not @gets_in(after(case.start, events, case.taken_back), case.taken_back)
+      not @gets_in(replay_spec(case.start, events, case.taken_back), case.taken_back)
     }
   }
 
@@ -239,11 +240,11 @@ fn Entry.is_shut_out(self, earlier: [Correction], is_certain: Bool, events: [Eve
   for at, event in events {
     invariant every case: Case {
       if case.fits(earlier, is_certain) {
-        (every held in after(case.start, events[..at], case.taken_back) {
+        (every held in replay_spec(case.start, events[..at], case.taken_back) {
           @spares(held) or rivals.has(held)
         })
           and if is_out {
-            not @gets_in(after(case.start, events[..at], case.taken_back), case.taken_back)
+            not @gets_in(replay_spec(case.start, events[..at], case.taken_back), case.taken_back)
           }
       }
     }
@@ -251,8 +252,8 @@ fn Entry.is_shut_out(self, earlier: [Correction], is_certain: Bool, events: [Eve
     is_out = @is_out_after(event, is_out, rivals)
     @add_rivals(edit rivals, event)
     prove every case: Case {
-      after(case.start, events[..at + 1], case.taken_back)
-        == event.leaves(after(case.start, events[..at], case.taken_back), case.taken_back)
+      replay_spec(case.start, events[..at + 1], case.taken_back)
+        == event.apply_spec(replay_spec(case.start, events[..at], case.taken_back), case.taken_back)
     }
   }
 
@@ -265,7 +266,7 @@ fn Entry.is_out_after(self, event: Event, was_out: Bool, rivals: [Correction]) -
     if result
         and (every held in case.start { @spares(held) or rivals.has(held) })
         and (if was_out { not @gets_in(case.start, case.taken_back) }) {
-      not @gets_in(event.leaves(case.start, case.taken_back), case.taken_back)
+      not @gets_in(event.apply_spec(case.start, case.taken_back), case.taken_back)
     }
   }
 
@@ -279,7 +280,7 @@ fn Entry.is_out_after(self, event: Event, was_out: Bool, rivals: [Correction]) -
 
 fn Entry.add_rivals(self, edit rivals: List<Correction>, event: Event) {
   claim every held in old rivals { rivals.has(held) }
-  claim every held in event.brings() { @spares(held) or rivals.has(held) }
+  claim every held in event.corrections_spec() { @spares(held) or rivals.has(held) }
 
   match event {
     :made(entry) => if not @spares(entry.correction) { rivals.push(entry.correction) }
@@ -308,7 +309,7 @@ pub fn remove(
   listed: [CorrectionId],
   take ids: List<CorrectionId>,
 ) -> List<CorrectionId> {
-  proved require are_told_apart(earlier + brought(events))
+  proved require are_told_apart(earlier + corrections_in_spec(events))
   spec plain = old events + [Event.removed(old ids)]
   claim can_replace([Event.removed(result)] + events, plain, earlier, listed)
   claim if (old events).is_empty() { result == old ids and events.is_empty() }
@@ -316,7 +317,7 @@ pub fn remove(
   var before = earlier + corrections_in(events), later = List<Event>()
   while events.pop() is some(event) {
     invariant can_replace(events + [Event.removed(ids)] + later, plain, earlier, listed)
-    invariant before == earlier + brought(events) and are_told_apart(before)
+    invariant before == earlier + corrections_in_spec(events) and are_told_apart(before)
     invariant if (old events).is_empty() {
       events.is_empty() and later.is_empty() and ids == old ids
     }

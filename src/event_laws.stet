@@ -3,11 +3,15 @@
 part of event
 
 // What's in force after an event, if those that are taken back had never been made.
-pub spec fn Event.leaves(self, in_force: [Correction], taken_back: [CorrectionId]) -> [Correction] {
+pub spec fn Event.apply_spec(
+  self,
+  in_force: [Correction],
+  taken_back: [CorrectionId],
+) -> [Correction] {
   match self {
     :made(entry) if taken_back.has(entry.correction.id) => in_force
     :made(entry) => in_force.filter(held => entry.spares(held)) + [entry.correction]
-    :copied(copies) => admitted(copies, in_force, taken_back) + in_force
+    :copied(copies) => let_in_spec(copies, in_force, taken_back) + in_force
     :removed(ids) => all_but(in_force, ids)
   }
 }
@@ -16,7 +20,7 @@ pub spec fn all_but(corrections: [Correction], ids: [CorrectionId]) -> [Correcti
   corrections.filter(held => not ids.has(held.id))
 }
 
-pub spec fn admitted(
+pub spec fn let_in_spec(
   copies: [Entry],
   in_force: [Correction],
   taken_back: [CorrectionId],
@@ -28,16 +32,16 @@ pub spec fn Entry.gets_in(self, in_force: [Correction], taken_back: [CorrectionI
   (every id in @originals { not taken_back.has(id) }) and every held in in_force { @spares(held) }
 }
 
-pub spec fn after(
+pub spec fn replay_spec(
   start: [Correction],
   events: [Event],
   taken_back: [CorrectionId],
 ) -> [Correction] {
   last = events.last() else return start
-  last.leaves(after(start, events[..events.size - 1], taken_back), taken_back)
+  last.apply_spec(replay_spec(start, events[..events.size - 1], taken_back), taken_back)
 }
 
-pub spec fn Event.brings(self) -> [Correction] {
+pub spec fn Event.corrections_spec(self) -> [Correction] {
   match self {
     :made(entry) => [entry.correction]
     :copied(copies) => copies.map(entry => entry.correction)
@@ -45,32 +49,31 @@ pub spec fn Event.brings(self) -> [Correction] {
   }
 }
 
-// What `corrections_in` returns.
-pub spec fn brought(events: [Event]) -> [Correction] {
+pub spec fn corrections_in_spec(events: [Event]) -> [Correction] {
   last = events.last() else return []
-  brought(events[..events.size - 1]) + last.brings()
+  corrections_in_spec(events[..events.size - 1]) + last.corrections_spec()
 }
 
-// What `made_in` returns.
-pub spec fn made(events: [Event]) -> [Correction] {
+pub spec fn made_in_spec(events: [Event]) -> [Correction] {
   last = events.last() else return []
-  made(events[..events.size - 1]) + if last is :made(entry) { [entry.correction] } else { [] }
+  made_in_spec(events[..events.size - 1])
+    + if last is :made(entry) { [entry.correction] } else { [] }
 }
 
 pub spec fn is_copied(events: [Event], held: Correction) -> Bool {
-  any event in events { event is :copied(_) and event.brings().has(held) }
+  any event in events { event is :copied(_) and event.corrections_spec().has(held) }
 }
 
 // Whether a correction was there at the start or has been brought, and hasn't been removed since.
 pub spec fn is_unremoved(was_there: Bool, events: [Event], held: Correction) -> Bool {
   last = events.last() else return was_there
-  last.brings().has(held)
+  last.corrections_spec().has(held)
     or (is_unremoved(was_there, events[..events.size - 1], held)
       and not (last is :removed(ids) and ids.has(held.id)))
 }
 
 pub spec fn each_fits(events: [Event]) -> Bool {
-  every event in events { stand_together(event.brings()) }
+  every event in events { stand_together(event.corrections_spec()) }
 }
 
 // Whether they could happen while this correction is the latest, and is in force.
@@ -92,30 +95,33 @@ pub spec fn Case.fits(self, earlier: [Correction], is_certain: Bool) -> Bool {
 
 pub proof fn what_is_brought(events: [Event]) {
   claim every held: Correction {
-    brought(events).has(held) == any event in events { event.brings().has(held) }
+    corrections_in_spec(events).has(held)
+      == any event in events { event.corrections_spec().has(held) }
   }
 
   claim every held: Correction {
-    made(events).has(held)
+    made_in_spec(events).has(held)
       == any event in events { event is :made(entry) and entry.correction == held }
   }
 
   claim every held: Correction {
-    brought(events).has(held) == (made(events).has(held) or is_copied(events, held))
+    corrections_in_spec(events).has(held)
+      == (made_in_spec(events).has(held) or is_copied(events, held))
   }
 
   if events.size > 0 { what_is_brought(events[..events.size - 1]) }
 }
 
 pub proof fn what_is_made_is_no_copy(events: [Event], held: Correction) {
-  claim made(events).count_of(held) + Int(is_copied(events, held)) <= brought(events).count_of(held)
+  claim made_in_spec(events).count_of(held) + Int(is_copied(events, held))
+    <= corrections_in_spec(events).count_of(held)
 
   if events.last() is some(last) { what_is_made_is_no_copy(events[..events.size - 1], held) }
 }
 
 pub proof fn runs_join(first: [Event], then: [Event]) {
-  claim brought(first + then) == brought(first) + brought(then)
-  claim made(first + then) == made(first) + made(then)
+  claim corrections_in_spec(first + then) == corrections_in_spec(first) + corrections_in_spec(then)
+  claim made_in_spec(first + then) == made_in_spec(first) + made_in_spec(then)
 
   if then.size > 0 { runs_join(first, then[..then.size - 1]) }
 }
@@ -126,8 +132,8 @@ pub proof fn replays_join(
   then: [Event],
   taken_back: [CorrectionId],
 ) {
-  claim after(start, first + then, taken_back)
-    == after(after(start, first, taken_back), then, taken_back)
+  claim replay_spec(start, first + then, taken_back)
+    == replay_spec(replay_spec(start, first, taken_back), then, taken_back)
 
   if then.size > 0 {
     replays_join(start, first, then[..then.size - 1], taken_back)
@@ -145,7 +151,7 @@ pub proof fn unremoved_joins(was_there: Bool, first: [Event], then: [Event], hel
 
 pub proof fn what_is_unremoved(events: [Event], held: Correction) {
   claim if is_unremoved(false, events, held) {
-    is_unremoved(true, events, held) and brought(events).has(held)
+    is_unremoved(true, events, held) and corrections_in_spec(events).has(held)
   }
 
   if events.size > 0 { what_is_unremoved(events[..events.size - 1], held) }
@@ -156,8 +162,9 @@ pub proof fn what_is_in_force_is_unremoved(
   events: [Event],
   taken_back: [CorrectionId],
 ) {
-  claim every held in after(start, events, taken_back) {
-    is_unremoved(start.has(held), events, held) and (start.has(held) or brought(events).has(held))
+  claim every held in replay_spec(start, events, taken_back) {
+    is_unremoved(start.has(held), events, held)
+      and (start.has(held) or corrections_in_spec(events).has(held))
   }
 
   if events.size > 0 {
@@ -180,21 +187,25 @@ pub proof fn what_is_in_force_fits(
   events: [Event],
   taken_back: [CorrectionId],
 ) {
-  claim is_among(after(start, events, taken_back), start + brought(events))
+  claim is_among(replay_spec(start, events, taken_back), start + corrections_in_spec(events))
   claim if stand_together(start) and each_fits(events) {
-    stand_together(after(start, events, taken_back))
+    stand_together(replay_spec(start, events, taken_back))
   }
 
   if events.last() is some(last) {
     what_is_in_force_fits(start, events[..events.size - 1], taken_back)
-    an_event_leaves_what_fits(last, after(start, events[..events.size - 1], taken_back), taken_back)
+    an_event_leaves_what_fits(
+      last,
+      replay_spec(start, events[..events.size - 1], taken_back),
+      taken_back,
+    )
   }
 }
 
 proof fn an_event_leaves_what_fits(event: Event, start: [Correction], taken_back: [CorrectionId]) {
-  claim is_among(event.leaves(start, taken_back), start + event.brings())
-  claim if stand_together(start) and stand_together(event.brings()) {
-    stand_together(event.leaves(start, taken_back))
+  claim is_among(event.apply_spec(start, taken_back), start + event.corrections_spec())
+  claim if stand_together(start) and stand_together(event.corrections_spec()) {
+    stand_together(event.apply_spec(start, taken_back))
   }
 
   if event is :copied(copies) {
@@ -220,11 +231,11 @@ pub proof fn only_the_involved_matter(
   other: [CorrectionId],
 ) {
   require every event in events { event.treats_alike(one, other) }
-  claim after(start, events, one) == after(start, events, other)
+  claim replay_spec(start, events, one) == replay_spec(start, events, other)
 
   if events.last() is some(last) {
     only_the_involved_matter(start, events[..events.size - 1], one, other)
-    in_force = after(start, events[..events.size - 1], one)
+    in_force = replay_spec(start, events[..events.size - 1], one)
     if last is :copied(copies) {
       filter_same(
         copies,
@@ -248,7 +259,9 @@ pub proof fn only_a_copy_is_put_out(
   require not more.has(held.id),
     not is_copied(events, held),
     if start.has(held) { other_start.has(held) }
-  claim if after(start, events, fewer).has(held) { after(other_start, events, more).has(held) }
+  claim if replay_spec(start, events, fewer).has(held) {
+    replay_spec(other_start, events, more).has(held)
+  }
 
   if events.size > 0 {
     only_a_copy_is_put_out(start, other_start, events[..events.size - 1], fewer, more, held)
@@ -262,7 +275,7 @@ pub proof fn the_latest_stays(
   held: Correction,
 ) {
   require start.has(held), can_come_after(events, held.id)
-  claim after(start, events, taken_back).has(held)
+  claim replay_spec(start, events, taken_back).has(held)
 
   if events.size > 0 {
     the_latest_stays(start, events[..events.size - 1], taken_back, held)

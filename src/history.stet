@@ -18,7 +18,9 @@
 // listed or may yet return. A removed one isn't, though it stays stored while it has a say in an
 // earlier copying.
 //
-// Each job has a part in history/, and a file named NAME_laws.stet has the proofs for NAME.stet.
+// Each job has a part in history/, and a file named NAME_laws.stet has the proofs for NAME.stet. A
+// spec function named NAME_spec says what NAME should give. Keep the two apart, however alike they
+// look, or one slip would change both.
 
 part history/adjusting, history/copying, history/flurry, history/loading, history/old_saves
 part history/removal, history/taking_back
@@ -37,10 +39,10 @@ import ./correction {
 }
 import ./curve { Curve, Limits, Percent }
 import ./event {
-  Case, Entry, Event, admitted, after, all_but, are_listed, brought, can_come_after, can_replace,
-  corrections_in, each_fits, is_copied, is_thinned, unremoved_joins, is_unremoved, let_in, made,
-  only_a_copy_is_put_out, only_the_involved_matter, replay, replays_join, runs_join,
-  the_latest_stays, unremoved, what_is_brought, what_is_in_force_fits,
+  Case, Entry, Event, all_but, are_listed, can_come_after, can_replace, corrections_in,
+  corrections_in_spec, each_fits, is_copied, is_thinned, is_unremoved, let_in, let_in_spec,
+  made_in_spec, only_a_copy_is_put_out, only_the_involved_matter, replay, replay_spec, replays_join,
+  runs_join, the_latest_stays, unremoved, unremoved_joins, what_is_brought, what_is_in_force_fits,
   what_is_in_force_is_unremoved, what_is_unremoved, what_one_event_does,
 }
 import ./ledger { AnyIds, Ledger, an_id_stands_for_one, what_a_ledger_lists }
@@ -70,9 +72,9 @@ pub fn History.is_blank(self) -> Bool { self == History() }
 
 // The recent corrections, in force or retired, oldest first.
 pub fn History.listed(self) -> List<Correction> {
-  claim result == @on_list()
+  claim result == @listed_spec()
 
-  var listed = @open()
+  var listed = @earlier_listed()
   flurry = @flurry else return listed
   listed.push(flurry.entry.correction)
   if flurry.overfills { _ = listed.remove(0) }
@@ -80,15 +82,15 @@ pub fn History.listed(self) -> List<Correction> {
 }
 
 // The ledger's listed corrections, without those that the flurry has taken back.
-fn History.open(self) -> List<Correction> {
-  claim result == @opened()
+fn History.earlier_listed(self) -> List<Correction> {
+  claim result == @earlier_listed_spec()
 
   if @flurry is some(flurry) { @ledger.listed(flurry.taken_back) } else { @ledger.listed() }
 }
 
 fn History.in_force(self) -> List<Correction> {
   proved require @is_coherent()
-  claim result == @without([])
+  claim result == @in_force_spec([])
 
   flurry = @flurry else return @ledger.in_force()
   proof a_flurry_has_its_own_ids(self, flurry)
@@ -96,9 +98,9 @@ fn History.in_force(self) -> List<Correction> {
 }
 
 // Every correction that it has, in force or not.
-fn History.kept(self) -> List<Correction> {
-  claim result == @all()
+fn History.stored(self) -> List<Correction> {
+  claim result == @stored_spec()
 
-  flurry = @flurry else return @ledger.kept()
-  @ledger.kept() + corrections_in(flurry.events())
+  flurry = @flurry else return @ledger.stored()
+  @ledger.stored() + corrections_in(flurry.events())
 }

@@ -8,11 +8,11 @@ import ./correction {
   have_distinct_ids, ids_of, is_among, same_choices, stand_together,
 }
 import ./event {
-  Case, Event, after, all_but, are_listed, brought, can_replace, copies_in, corrections_in,
-  each_fits, is_copied, is_thinned, lacks_made, unremoved_joins, is_unremoved, listed_in, made,
-  made_in, only_the_involved_matter, replay, replays_join, runs_join, what_is_brought,
-  what_is_in_force_fits, what_is_in_force_is_unremoved, what_is_made_is_no_copy, what_is_unremoved,
-  what_one_event_does,
+  Case, Event, all_but, are_listed, can_replace, copies_in, corrections_in, corrections_in_spec,
+  each_fits, is_copied, is_thinned, is_unremoved, lacks_made, listed_in, made_in, made_in_spec,
+  only_the_involved_matter, replay, replay_spec, replays_join, runs_join, unremoved_joins,
+  what_is_brought, what_is_in_force_fits, what_is_in_force_is_unremoved, what_is_made_is_no_copy,
+  what_is_unremoved, what_one_event_does,
 }
 import ./lists { filter_cuts, filter_keeps_order, filter_twice }
 
@@ -41,22 +41,22 @@ pub fn Ledger.new(
 pub fn Ledger.is_listed(self, id: CorrectionId) -> Bool { @listed_ids.has(id) }
 
 // Every correction that it has, in force or not.
-pub fn Ledger.kept(self) -> List<Correction> {
-  claim result == @all()
+pub fn Ledger.stored(self) -> List<Correction> {
+  claim result == @stored_spec()
 
   @settled + corrections_in(@events)
 }
 
 // Those that are listed, or would be if these were taken back.
 pub fn Ledger.listed(self, taken_back: [CorrectionId] = []) -> List<Correction> {
-  claim result == @listing(taken_back)
+  claim result == @listed_spec(taken_back)
 
   made_in(@events).filter(held => @is_listed(held.id) and not taken_back.has(held.id))
 }
 
 // Those that are in force, or would be if these were taken back.
 pub fn Ledger.in_force(self, taken_back: [CorrectionId] = []) -> List<Correction> {
-  claim result == @without(taken_back)
+  claim result == @in_force_spec(taken_back)
 
   replay(@settled, @events, taken_back)
 }
@@ -64,7 +64,7 @@ pub fn Ledger.in_force(self, taken_back: [CorrectionId] = []) -> List<Correction
 // The copies that are the same choice as this correction.
 pub fn Ledger.copies_of(self, original: Correction) -> List<CorrectionId> {
   claim every id: CorrectionId {
-    result.has(id) == any held in @all() { held.id == id and @is_copy_of(held, original) }
+    result.has(id) == any held in @stored_spec() { held.id == id and @is_copy_of(held, original) }
   }
 
   proof what_is_brought(@events)
@@ -123,7 +123,9 @@ pub fn Ledger.take_back(edit self, ids: [CorrectionId]) {
   event.take_back(edit @events, @settled, true, ids)
   @listed_ids.retain(id => not ids.has(id))
   proof taking_back_unlists(was, self, ids)
-  prove every gone: AnyIds { @without(gone.ids) == was.without(gone.ids + ids) }
+  prove every gone: AnyIds {
+    @in_force_spec(gone.ids) == was.in_force_spec(gone.ids + ids)
+  }
 
   @settle()
 }
@@ -137,7 +139,7 @@ pub fn Ledger.make_final(edit self, ids: [CorrectionId]) {
   @listed_ids.retain(id => not ids.has(id))
   proof filter_keeps_order(was.listed_ids, id => not ids.has(id), (a, b) => a != b)
   proof filter_twice(
-    made(@events),
+    made_in_spec(@events),
     held => was.is_listed(held.id),
     held => not ids.has(held.id),
     held => @is_listed(held.id),
@@ -147,13 +149,13 @@ pub fn Ledger.make_final(edit self, ids: [CorrectionId]) {
 }
 
 pub fn Ledger.make_oldest_final(edit self) {
-  proved require @is_sound() and @listing([]).size > 0
+  proved require @is_sound() and @listed_spec([]).size > 0
   spec was = old self
-  claim @is_sound() and @stands_for(was) and @listing([]) == was.listing([])[1..]
+  claim @is_sound() and @stands_for(was) and @listed_spec([]) == was.listed_spec([])[1..]
 
   oldest = [@listed()[0].id]
   proof what_a_ledger_lists(self, [])
-  proof filter_cuts(@listing([]), 1, held => not oldest.has(held.id))
+  proof filter_cuts(@listed_spec([]), 1, held => not oldest.has(held.id))
   @make_final(oldest)
 }
 
@@ -164,7 +166,7 @@ pub fn Ledger.settle(edit self) {
   claim @is_sound()
     and @stands_for(was)
     and @listed_ids == was.listed_ids
-    and @listing([]) == was.listing([])
+    and @listed_spec([]) == was.listed_spec([])
 
   count = @events.find_where(event => event.involves(@listed_ids)) else @events.size
   if count == 0 { return }
@@ -179,7 +181,7 @@ pub fn Ledger.settle(edit self) {
 
 // Whether a ledger that comes from outside is one that these methods could have made.
 pub fn Ledger.is_usable(self) -> Bool {
-  proved require have_distinct_ids(@all())
+  proved require have_distinct_ids(@stored_spec())
   claim result == @is_sound()
 
   for at, id in @listed_ids {

@@ -5,23 +5,22 @@ part of ledger
 // Unlike a claim about every List, one about every one of these covers two lists that are joined.
 pub spec data AnyIds { ids: List<CorrectionId> }
 
-// What `kept` returns.
-pub spec fn Ledger.all(self) -> [Correction] { @settled + brought(@events) }
+pub spec fn Ledger.stored_spec(self) -> [Correction] { @settled + corrections_in_spec(@events) }
 
-pub spec fn Ledger.listing(self, taken_back: [CorrectionId]) -> [Correction] {
-  made(@events).filter(held => @is_listed(held.id) and not taken_back.has(held.id))
+pub spec fn Ledger.listed_spec(self, taken_back: [CorrectionId]) -> [Correction] {
+  made_in_spec(@events).filter(held => @is_listed(held.id) and not taken_back.has(held.id))
 }
 
 pub spec fn Ledger.lists(self, ids: [CorrectionId]) -> Bool {
   every id in ids { @is_listed(id) }
 }
 
-pub spec fn Ledger.without(self, taken_back: [CorrectionId]) -> [Correction] {
-  after(@settled, @events, taken_back)
+pub spec fn Ledger.in_force_spec(self, taken_back: [CorrectionId]) -> [Correction] {
+  replay_spec(@settled, @events, taken_back)
 }
 
 pub spec fn Ledger.stores_id(self, id: CorrectionId) -> Bool {
-  any held in @all() { held.id == id }
+  any held in @stored_spec() { held.id == id }
 }
 
 // Whether it has this correction, and not just for the sake of a copying that came before its
@@ -40,22 +39,22 @@ pub spec fn Ledger.has_copies(self) -> Bool {
 }
 
 pub spec fn Ledger.is_sound(self) -> Bool {
-  have_distinct_ids(@all())
+  have_distinct_ids(@stored_spec())
     and stand_together(@settled)
     and each_fits(@events)
     and @listed_ids.all_distinct(id => id)
     and every id in @listed_ids {
-      any held in made(@events) { held.id == id }
+      any held in made_in_spec(@events) { held.id == id }
     }
 }
 
 pub spec fn Ledger.can_add(self, events: [Event]) -> Bool {
-  have_distinct_ids(@all() + brought(events)) and each_fits(events)
+  have_distinct_ids(@stored_spec() + corrections_in_spec(events)) and each_fits(events)
 }
 
 // Whether it has nothing that the other didn't, and each listed correction is as it was judged.
 pub spec fn Ledger.is_thinned_from(self, before: Ledger) -> Bool {
-  is_among(@all(), before.all())
+  is_among(@stored_spec(), before.stored_spec())
     and (every held: Correction {
       if @has_unremoved(held) { before.has_unremoved(held) }
     })
@@ -73,7 +72,7 @@ pub spec fn Ledger.is_thinned_from(self, before: Ledger) -> Bool {
 // Whether it's that ledger, but for corrections that have become final.
 pub spec fn Ledger.stands_for(self, before: Ledger) -> Bool {
   @is_thinned_from(before) and before.lists(@listed_ids) and every gone: AnyIds {
-    if @lists(gone.ids) { @without(gone.ids) == before.without(gone.ids) }
+    if @lists(gone.ids) { @in_force_spec(gone.ids) == before.in_force_spec(gone.ids) }
   }
 }
 
@@ -81,14 +80,16 @@ pub spec fn Ledger.stands_for(self, before: Ledger) -> Bool {
 pub spec fn Ledger.unlists(self, before: Ledger, ids: [CorrectionId]) -> Bool {
   @is_sound()
     and @is_thinned_from(before)
-    and @listing([]) == all_but(before.listing([]), ids)
+    and @listed_spec([]) == all_but(before.listed_spec([]), ids)
     and every id: CorrectionId { @is_listed(id) == (before.is_listed(id) and not ids.has(id)) }
 }
 
 // Whether it's that ledger as if these corrections had never been made.
 pub spec fn Ledger.has_taken_back(self, before: Ledger, ids: [CorrectionId]) -> Bool {
   @unlists(before, ids) and (every id in ids { not @stores_id(id) }) and every gone: AnyIds {
-    if @lists(gone.ids) { @without(gone.ids) == before.without(gone.ids + ids) }
+    if @lists(gone.ids) {
+      @in_force_spec(gone.ids) == before.in_force_spec(gone.ids + ids)
+    }
   }
 }
 
@@ -97,10 +98,10 @@ pub spec fn Ledger.adds(self, before: Ledger, events: [Event]) -> Bool {
   opaque
 
   @is_sound()
-    and is_among(@all(), before.all() + brought(events))
-    and @listing([]) == before.listing([]) + made(events)
+    and is_among(@stored_spec(), before.stored_spec() + corrections_in_spec(events))
+    and @listed_spec([]) == before.listed_spec([]) + made_in_spec(events)
     and (every id: CorrectionId {
-      @is_listed(id) == (before.is_listed(id) or made(events).any(held => held.id == id))
+      @is_listed(id) == (before.is_listed(id) or made_in_spec(events).any(held => held.id == id))
     })
     and (every held: Correction {
       if @has_unremoved(held) { is_unremoved(before.has_unremoved(held), events, held) }
@@ -118,7 +119,7 @@ pub spec fn Ledger.adds(self, before: Ledger, events: [Event]) -> Bool {
     })
     and every gone: AnyIds {
       if are_listed(gone.ids, before.events, before.listed_ids) {
-        @without(gone.ids) == after(before.without(gone.ids), events, gone.ids)
+        @in_force_spec(gone.ids) == replay_spec(before.in_force_spec(gone.ids), events, gone.ids)
       }
     }
 }
@@ -126,44 +127,46 @@ pub spec fn Ledger.adds(self, before: Ledger, events: [Event]) -> Bool {
 // What follows from its having no id twice.
 pub proof fn an_id_stands_for_one(ledger: Ledger) {
   require ledger.is_sound()
-  claim are_told_apart(ledger.all())
-  claim every held in made(ledger.events) {
-    ledger.all().has(held) and not ledger.settled.has(held) and not is_copied(ledger.events, held)
+  claim are_told_apart(ledger.stored_spec())
+  claim every held in made_in_spec(ledger.events) {
+    ledger.stored_spec().has(held)
+      and not ledger.settled.has(held)
+      and not is_copied(ledger.events, held)
   } by {
     what_is_made_is_no_copy(ledger.events, held)
-    count_of_positive(made(ledger.events), held)
+    count_of_positive(made_in_spec(ledger.events), held)
     count_of_positive(ledger.settled, held)
-    prove ledger.all().count_of(held) <= 1
+    prove ledger.stored_spec().count_of(held) <= 1
   }
 
-  claim have_distinct_ids(made(ledger.events)) by {
+  claim have_distinct_ids(made_in_spec(ledger.events)) by {
     prove every held: Correction {
-      made(ledger.events).count_of(held) <= ledger.all().count_of(held)
+      made_in_spec(ledger.events).count_of(held) <= ledger.stored_spec().count_of(held)
     } by {
       what_is_made_is_no_copy(ledger.events, held)
     }
 
-    fewer_have_distinct_ids(made(ledger.events), ledger.all())
+    fewer_have_distinct_ids(made_in_spec(ledger.events), ledger.stored_spec())
   }
 }
 
 pub proof fn what_a_ledger_lists(ledger: Ledger, taken_back: [CorrectionId]) {
   require ledger.is_sound()
-  claim ledger.listing(taken_back) == all_but(ledger.listing([]), taken_back)
-  claim have_distinct_ids(ledger.listing(taken_back))
-  claim every held in ledger.listing(taken_back) { ledger.all().has(held) }
+  claim ledger.listed_spec(taken_back) == all_but(ledger.listed_spec([]), taken_back)
+  claim have_distinct_ids(ledger.listed_spec(taken_back))
+  claim every held in ledger.listed_spec(taken_back) { ledger.stored_spec().has(held) }
   claim every id: CorrectionId {
-    ledger.is_listed(id) == ledger.listing([]).any(held => held.id == id)
+    ledger.is_listed(id) == ledger.listed_spec([]).any(held => held.id == id)
   }
 
   an_id_stands_for_one(ledger)
   filter_keeps_order(
-    made(ledger.events),
+    made_in_spec(ledger.events),
     held => ledger.is_listed(held.id) and not taken_back.has(held.id),
     (a, b) => a.id != b.id,
   )
   filter_twice(
-    made(ledger.events),
+    made_in_spec(ledger.events),
     held => ledger.is_listed(held.id),
     held => not taken_back.has(held.id),
     held => ledger.is_listed(held.id) and not taken_back.has(held.id),
@@ -175,10 +178,10 @@ proof fn corrections_are_added(before: Ledger, ledger: Ledger, next: Event) {
 
   require before.is_sound(), before.can_add([next]), next is not :removed(_)
   require ledger.settled == before.settled, ledger.copy_ids == before.copy_ids
-  require ledger.listed_ids == before.listed_ids + made([next]).map(held => held.id)
+  require ledger.listed_ids == before.listed_ids + made_in_spec([next]).map(held => held.id)
   require is_thinned(ledger.events, events, before.settled), lacks_made(ledger.events, events, [])
   require every gone: AnyIds {
-    ledger.without(gone.ids) == next.leaves(before.without(gone.ids), gone.ids)
+    ledger.in_force_spec(gone.ids) == next.apply_spec(before.in_force_spec(gone.ids), gone.ids)
   }
 
   claim ledger.adds(before, [next])
@@ -186,17 +189,17 @@ proof fn corrections_are_added(before: Ledger, ledger: Ledger, next: Event) {
   what_one_event_does(next)
   runs_join(before.events, [next])
   an_id_stands_for_one(before)
-  prove every held in next.brings() { not before.stores_id(held.id) }
-  prove made(ledger.events) == made(before.events) + made([next])
-  prove is_among(ledger.all(), before.all() + brought([next]))
-  fewer_have_distinct_ids(ledger.all(), before.all() + brought([next]))
+  prove every held in next.corrections_spec() { not before.stores_id(held.id) }
+  prove made_in_spec(ledger.events) == made_in_spec(before.events) + made_in_spec([next])
+  prove is_among(ledger.stored_spec(), before.stored_spec() + corrections_in_spec([next]))
+  fewer_have_distinct_ids(ledger.stored_spec(), before.stored_spec() + corrections_in_spec([next]))
   prove ledger.is_sound()
   filter_same(
-    made(before.events),
+    made_in_spec(before.events),
     held => before.is_listed(held.id),
     held => ledger.is_listed(held.id),
   )
-  prove ledger.listing([]) == before.listing([]) + made([next])
+  prove ledger.listed_spec([]) == before.listed_spec([]) + made_in_spec([next])
   what_is_brought(before.events)
 }
 
@@ -219,10 +222,10 @@ proof fn a_removal_is_added(
   runs_join([Event.removed(left)], ledger.events)
   runs_join(before.events, [Event.removed(ids)])
   prove is_thinned(new, plain, before.settled)
-  prove is_among(ledger.all(), before.all())
-  fewer_have_distinct_ids(ledger.all(), before.all())
+  prove is_among(ledger.stored_spec(), before.stored_spec())
+  fewer_have_distinct_ids(ledger.stored_spec(), before.stored_spec())
   prove listed_in(new, before.listed_ids) == listed_in(plain, before.listed_ids)
-  prove ledger.listing([]) == before.listing([])
+  prove ledger.listed_spec([]) == before.listed_spec([])
   what_a_ledger_lists(before, [])
   prove ledger.is_sound()
   prove every held: Correction {
@@ -233,11 +236,12 @@ proof fn a_removal_is_added(
 
   prove every gone: AnyIds {
     if are_listed(gone.ids, before.events, before.listed_ids) {
-      ledger.without(gone.ids) == all_but(before.without(gone.ids), ids)
+      ledger.in_force_spec(gone.ids) == all_but(before.in_force_spec(gone.ids), ids)
     }
   } by {
     case = Case { start: before.settled, taken_back: gone.ids }
-    prove after(case.start, new, case.taken_back) == after(case.start, plain, case.taken_back)
+    prove replay_spec(case.start, new, case.taken_back)
+      == replay_spec(case.start, plain, case.taken_back)
     replays_join(case.start, [Event.removed(left)], ledger.events, case.taken_back)
   }
 }
@@ -247,7 +251,10 @@ proof fn the_next_can_be_added(before: Ledger, ledger: Ledger, events: [Event], 
   claim ledger.is_sound() and ledger.can_add([events[at]])
 
   runs_join(events[..at] + [events[at]], events[at + 1..])
-  fewer_have_distinct_ids(ledger.all() + brought([events[at]]), before.all() + brought(events))
+  fewer_have_distinct_ids(
+    ledger.stored_spec() + corrections_in_spec([events[at]]),
+    before.stored_spec() + corrections_in_spec(events),
+  )
 }
 
 proof fn adding_goes_on(
@@ -277,23 +284,23 @@ proof fn taking_back_unlists(before: Ledger, ledger: Ledger, ids: [CorrectionId]
   require is_thinned(ledger.events, before.events, before.settled),
     lacks_made(ledger.events, before.events, ids)
   claim ledger.unlists(before, ids)
-  claim every held in ledger.all() { not ids.has(held.id) } by {
-    prove before.all().has(held)
-    prove if ids.has(held.id) { made(before.events).has(held) }
+  claim every held in ledger.stored_spec() { not ids.has(held.id) } by {
+    prove before.stored_spec().has(held)
+    prove if ids.has(held.id) { made_in_spec(before.events).has(held) }
   }
 
-  fewer_have_distinct_ids(ledger.all(), before.all())
+  fewer_have_distinct_ids(ledger.stored_spec(), before.stored_spec())
   an_id_stands_for_one(before)
   what_is_brought(ledger.events)
   filter_keeps_order(before.listed_ids, id => not ids.has(id), (a, b) => a != b)
   filter_twice(
-    made(before.events),
+    made_in_spec(before.events),
     held => not ids.has(held.id),
     held => ledger.is_listed(held.id),
     held => ledger.is_listed(held.id),
   )
   filter_twice(
-    made(before.events),
+    made_in_spec(before.events),
     held => before.is_listed(held.id),
     held => not ids.has(held.id),
     held => ledger.is_listed(held.id),
@@ -303,16 +310,21 @@ proof fn taking_back_unlists(before: Ledger, ledger: Ledger, ids: [CorrectionId]
 proof fn settling_changes_nothing(before: Ledger, ledger: Ledger, past: [Event]) {
   require before.is_sound(), before.events == past + ledger.events
   require every event in past { not event.involves(before.listed_ids) }
-  require ledger.settled == after(before.settled, past, []), ledger.listed_ids == before.listed_ids
+  require ledger.settled == replay_spec(before.settled, past, []),
+    ledger.listed_ids == before.listed_ids
   require if ledger.copy_ids.size > 0 { before.has_copies() }
   claim ledger.is_sound()
   claim ledger.is_thinned_from(before)
-  claim ledger.listing([]) == before.listing([])
+  claim ledger.listed_spec([]) == before.listed_spec([])
   claim every gone: AnyIds {
-    if ledger.lists(gone.ids) { ledger.without(gone.ids) == before.without(gone.ids) }
+    if ledger.lists(gone.ids) {
+      ledger.in_force_spec(gone.ids) == before.in_force_spec(gone.ids)
+    }
   } by {
     replays_join(before.settled, past, ledger.events, gone.ids)
-    prove if ledger.lists(gone.ids) { after(before.settled, past, gone.ids) == ledger.settled } by {
+    prove if ledger.lists(gone.ids) {
+      replay_spec(before.settled, past, gone.ids) == ledger.settled
+    } by {
       only_the_involved_matter(before.settled, past, gone.ids, [])
     }
   }
@@ -321,10 +333,10 @@ proof fn settling_changes_nothing(before: Ledger, ledger: Ledger, past: [Event])
   what_is_brought(past)
   what_is_in_force_fits(before.settled, past, [])
   what_is_in_force_is_unremoved(before.settled, past, [])
-  fewer_have_distinct_ids(ledger.all(), before.all())
-  prove every held in made(past) { not before.is_listed(held.id) }
-  filter_none(made(past), held => before.is_listed(held.id))
-  filter_join(made(past), made(ledger.events), held => before.is_listed(held.id))
+  fewer_have_distinct_ids(ledger.stored_spec(), before.stored_spec())
+  prove every held in made_in_spec(past) { not before.is_listed(held.id) }
+  filter_none(made_in_spec(past), held => before.is_listed(held.id))
+  filter_join(made_in_spec(past), made_in_spec(ledger.events), held => before.is_listed(held.id))
   prove every held: Correction {
     if ledger.has_unremoved(held) { before.has_unremoved(held) }
   } by {

@@ -4,7 +4,7 @@ part of event
 
 // Whether the new events bring nothing that the old ones didn't, and undo no removal.
 pub spec fn is_thinned(new: [Event], old_run: [Event], earlier: [Correction]) -> Bool {
-  is_among(brought(new), brought(old_run))
+  is_among(corrections_in_spec(new), corrections_in_spec(old_run))
     and (if each_fits(old_run) { each_fits(new) })
     and (every event in new { event is not :made(_) or old_run.has(event) })
     and (every held: Correction {
@@ -23,13 +23,13 @@ pub spec fn is_thinned(new: [Event], old_run: [Event], earlier: [Correction]) ->
 
 // Whether the new events make the same corrections as the old ones, but for these.
 pub spec fn lacks_made(new: [Event], old_run: [Event], ids: [CorrectionId]) -> Bool {
-  made(new) == all_but(made(old_run), ids) and every event in old_run {
+  made_in_spec(new) == all_but(made_in_spec(old_run), ids) and every event in old_run {
     if event is :made(entry) and not ids.has(entry.correction.id) { new.has(event) }
   }
 }
 
 pub spec fn listed_in(events: [Event], listed: [CorrectionId]) -> [Correction] {
-  made(events).filter(held => listed.has(held.id))
+  made_in_spec(events).filter(held => listed.has(held.id))
 }
 
 // Whether the new events list the same, and leave the same whichever listed ones are taken back.
@@ -48,7 +48,8 @@ pub spec fn can_replace(
     })
     and every case: Case {
       if case.fits(earlier, false) and are_listed(case.taken_back, old_run, listed) {
-        after(case.start, new, case.taken_back) == after(case.start, old_run, case.taken_back)
+        replay_spec(case.start, new, case.taken_back)
+          == replay_spec(case.start, old_run, case.taken_back)
       }
     }
 }
@@ -66,7 +67,7 @@ spec fn Event.is_left_as(self, left: Event?, ids: [CorrectionId]) -> Bool {
   is_thinned([rest], [self], [])
     and (self is :copied(_) and rest is :copied(_) or rest == self and not @involves(ids))
     and every case: Case {
-      rest.leaves(case.start, case.taken_back) == @leaves(case.start, case.taken_back + ids)
+      rest.apply_spec(case.start, case.taken_back) == @apply_spec(case.start, case.taken_back + ids)
     }
 }
 
@@ -95,7 +96,7 @@ proof fn taking_back_goes_on(
   runs_join(old_run, [event])
   if left is some(rest) {
     runs_join(done, [rest])
-    filter_all(made(done + [rest]), held => true)
+    filter_all(made_in_spec(done + [rest]), held => true)
     prove is_thinned(done + [rest], old_run + [event], earlier)
   }
 }
@@ -107,7 +108,7 @@ proof fn thinning_a_part_thins_all(
   then: [Event],
   earlier: [Correction],
 ) {
-  require is_thinned(new, old_run, earlier + brought(first))
+  require is_thinned(new, old_run, earlier + corrections_in_spec(first))
   claim is_thinned(first + new + then, first + old_run + then, earlier)
 
   runs_join(first, new)
@@ -141,7 +142,7 @@ proof fn a_part_replaces(
   listed: [CorrectionId],
 ) {
   require can_replace(first + old_run + then, plain, earlier, listed)
-  require can_replace(new, old_run, earlier + brought(first), listed)
+  require can_replace(new, old_run, earlier + corrections_in_spec(first), listed)
   claim can_replace(first + new + then, plain, earlier, listed)
 
   thinning_a_part_thins_all(first, new, old_run, then, earlier)
@@ -152,15 +153,19 @@ proof fn a_part_replaces(
   prove listed_in(first + new + then, listed) == listed_in(first + old_run + then, listed)
   prove every case: Case {
     if case.fits(earlier, false) and are_listed(case.taken_back, first + old_run + then, listed) {
-      after(case.start, first + new + then, case.taken_back)
-        == after(case.start, first + old_run + then, case.taken_back)
+      replay_spec(case.start, first + new + then, case.taken_back)
+        == replay_spec(case.start, first + old_run + then, case.taken_back)
     }
   } by {
     replays_join(case.start, first, new, case.taken_back)
     replays_join(case.start, first, old_run, case.taken_back)
     what_is_in_force_is_unremoved(case.start, first, case.taken_back)
-    there = Case { start: after(case.start, first, case.taken_back), taken_back: case.taken_back }
-    prove there.fits(earlier + brought(first), false)
+    there = Case {
+      start: replay_spec(case.start, first, case.taken_back),
+      taken_back: case.taken_back,
+    }
+
+    prove there.fits(earlier + corrections_in_spec(first), false)
       and are_listed(there.taken_back, old_run, listed)
   }
 
@@ -201,25 +206,26 @@ spec fn Fate.around(self, ids: List<CorrectionId>) -> [Event] {
 
 // All that a short run does, in terms of its events.
 pub proof fn what_one_event_does(event: Event) {
-  claim brought([event]) == event.brings()
-  claim made([event]) == if event is :made(entry) { [entry.correction] } else { [] }
+  claim corrections_in_spec([event]) == event.corrections_spec()
+  claim made_in_spec([event]) == if event is :made(entry) { [entry.correction] } else { [] }
   claim every case: Case {
-    after(case.start, [event], case.taken_back) == event.leaves(case.start, case.taken_back)
+    replay_spec(case.start, [event], case.taken_back)
+      == event.apply_spec(case.start, case.taken_back)
   }
 
   claim every held: Correction {
-    is_unremoved(false, [event], held) == event.brings().has(held)
+    is_unremoved(false, [event], held) == event.corrections_spec().has(held)
       and is_unremoved(true, [event], held)
-        == (event.brings().has(held) or not (event is :removed(ids) and ids.has(held.id)))
+        == (event.corrections_spec().has(held) or not (event is :removed(ids) and ids.has(held.id)))
   }
 }
 
 proof fn what_two_events_do(one: Event, other: Event) {
-  claim brought([one, other]) == one.brings() + other.brings()
-  claim made([one, other]) == made([one]) + made([other])
+  claim corrections_in_spec([one, other]) == one.corrections_spec() + other.corrections_spec()
+  claim made_in_spec([one, other]) == made_in_spec([one]) + made_in_spec([other])
   claim every case: Case {
-    after(case.start, [one, other], case.taken_back)
-      == other.leaves(one.leaves(case.start, case.taken_back), case.taken_back)
+    replay_spec(case.start, [one, other], case.taken_back)
+      == other.apply_spec(one.apply_spec(case.start, case.taken_back), case.taken_back)
   }
 
   claim every held: Correction {
@@ -244,8 +250,8 @@ proof fn a_removal_passes_a_correction(
   claim can_replace([removal, event], [event, removal], before, listed)
 
   prove every case: Case {
-    event.leaves(all_but(case.start, ids), case.taken_back)
-      == all_but(event.leaves(case.start, case.taken_back), ids)
+    event.apply_spec(all_but(case.start, ids), case.taken_back)
+      == all_but(event.apply_spec(case.start, case.taken_back), ids)
   } by {
     filters_swap(case.start, held => entry.spares(held), held => not ids.has(held.id))
   }
@@ -269,7 +275,7 @@ proof fn a_removal_absorbs_a_correction(
 
   prove every case: Case {
     if case.fits(before, false) and not case.taken_back.has(entry.correction.id) {
-      all_but(case.start, more) == all_but(event.leaves(case.start, case.taken_back), ids)
+      all_but(case.start, more) == all_but(event.apply_spec(case.start, case.taken_back), ids)
     }
   } by {
     filter_twice(
@@ -315,8 +321,8 @@ proof fn removed_copies_need_not_come(
   case: Case,
 ) {
   require left == copies.filter(entry => not ids.has(entry.correction.id))
-  claim admitted(left, case.start, case.taken_back)
-    == all_but(admitted(copies, case.start, case.taken_back), ids)
+  claim let_in_spec(left, case.start, case.taken_back)
+    == all_but(let_in_spec(copies, case.start, case.taken_back), ids)
 
   filters_swap(
     copies,
@@ -358,8 +364,8 @@ proof fn a_removal_passes_copies(
   what_one_event_does(removal)
   prove every case: Case {
     if case.fits(before, false) {
-      Event.copied(left).leaves(all_but(case.start, ids), case.taken_back)
-        == all_but(Event.copied(copies).leaves(case.start, case.taken_back), ids)
+      Event.copied(left).apply_spec(all_but(case.start, ids), case.taken_back)
+        == all_but(Event.copied(copies).apply_spec(case.start, case.taken_back), ids)
     }
   } by {
     removed_copies_need_not_come(copies, left, ids, case)
@@ -398,12 +404,12 @@ proof fn a_removal_stops_at_copies(
   what_one_event_does(Event.removed(fewer))
   prove every case: Case {
     if case.fits(before, false) {
-      all_but(Event.copied(left).leaves(case.start, case.taken_back), fewer)
-        == all_but(Event.copied(copies).leaves(case.start, case.taken_back), ids)
+      all_but(Event.copied(left).apply_spec(case.start, case.taken_back), fewer)
+        == all_but(Event.copied(copies).apply_spec(case.start, case.taken_back), ids)
     }
   } by {
     removed_copies_need_not_come(copies, left, ids, case)
-    filter_all(admitted(left, case.start, case.taken_back), held => not fewer.has(held.id))
+    filter_all(let_in_spec(left, case.start, case.taken_back), held => not fewer.has(held.id))
     filter_same(case.start, held => not fewer.has(held.id), held => not ids.has(held.id))
   }
 }

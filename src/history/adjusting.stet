@@ -75,7 +75,7 @@ pub fn History.record(
   spec later = since
   prove every held: Correction {
     if held != correction
-        and (@ledger.listing([]).has(held)
+        and (@ledger.listed_spec([]).has(held)
           or is_unremoved(@ledger.has_unremoved(held), later, held)) {
       was.is_live(held)
     }
@@ -122,7 +122,7 @@ fn History.set_flurry(
   listed = @ledger.listed()
   taken_back = second_thoughts(curve, options, listed, correction)
   flurry = Flurry {
-    entry: judged(curve, options, @ledger.kept(), correction),
+    entry: judged(curve, options, @ledger.stored(), correction),
     taken_back: taken_back.map(held => held.id),
     overfills: taken_back.is_empty() and listed.size == most_listed,
     since,
@@ -132,14 +132,14 @@ fn History.set_flurry(
   // Most of the time goes on replaying the ledger, so that's only done where it has to be.
   earlier = if @flurry is none { @corrections } else { @ledger.in_force() }
   left = if taken_back.is_empty() { earlier } else { @ledger.in_force(flurry.taken_back) }
-  prove earlier == @ledger.without([]) and left == @ledger.without(flurry.taken_back)
+  prove earlier == @ledger.in_force_spec([]) and left == @ledger.in_force_spec(flurry.taken_back)
   @corrections = replay(left, flurry.events(), flurry.taken_back)
   @flurry = flurry
   proof a_flurry_fits(self, flurry, curve, options, taken_back)
   proof what_a_flurry_retires(self, flurry, curve, options)
   before = flurry.baseline(earlier)
   proof what_a_history_has(self)
-  prove every held in before { flurry.counts(earlier, held) and @all().has(held) }
+  prove every held in before { flurry.counts(earlier, held) and @stored_spec().has(held) }
   retired = lacking(before, @corrections)
   proof filter_same(
     @corrections,
@@ -153,7 +153,7 @@ fn History.set_flurry(
 // What an adjustment's outcome compares with: those in force before the flurry, and the copies that
 // have come since, if they'd be in force without it or have been put in force during it.
 fn Flurry.baseline(self, earlier: [Correction]) -> List<Correction> {
-  proved require are_told_apart(earlier + brought(@since))
+  proved require are_told_apart(earlier + corrections_in_spec(@since))
   claim every held: Correction { result.has(held) == @counts(earlier, held) }
   claim if @since.is_empty() { result == earlier }
 
@@ -163,8 +163,8 @@ fn Flurry.baseline(self, earlier: [Correction]) -> List<Correction> {
   proof what_is_brought(@since.reversed())
   proof what_is_brought(@since)
   proof what_is_in_force_is_unremoved(earlier, @since, [])
-  prove every held: Correction { copies.has(held) == brought(@since).has(held) }
-  prove every held in without_it + copies { (earlier + brought(@since)).has(held) }
+  prove every held: Correction { copies.has(held) == corrections_in_spec(@since).has(held) }
+  prove every held in without_it + copies { (earlier + corrections_in_spec(@since)).has(held) }
   (copy_ids, ids) = (ids_of(copies), ids_of(without_it))
   prove every held in copies { ids.has(held.id) == without_it.has(held) }
   prove every held in without_it { copy_ids.has(held.id) == copies.has(held) }

@@ -6,11 +6,11 @@ part of history
 // correction.
 pub spec fn History.follows_from(self, outcome: Outcome, curve: Curve, options: Options) -> Bool {
   flurry = @flurry else return false
-  (latest, before) = (outcome.correction, @ledger.without([]))
+  (latest, before) = (outcome.correction, @ledger.in_force_spec([]))
   flurry.entry.correction == latest
     and @is_left_by_the_rules(curve, options)
     and flurry.taken_back == outcome.taken_back.map(held => held.id)
-    and outcome.taken_back == rules.taken_back_by(curve, options, @ledger.listing([]), latest)
+    and outcome.taken_back == rules.taken_back_by(curve, options, @ledger.listed_spec([]), latest)
     and outcome.came_back
       == @corrections.filter(held => held != latest and not flurry.counts(before, held))
     and (every held: Correction {
@@ -26,11 +26,14 @@ pub spec fn History.follows_from(self, outcome: Outcome, curve: Curve, options: 
 pub spec fn History.is_left_by_the_rules(self, curve: Curve, options: Options) -> Bool {
   flurry = @flurry else return false
   (latest, gone) = (flurry.entry.correction, flurry.taken_back)
-  counted = @ledger.listing(gone) + [latest]
-  gone == rules.taken_back_by(curve, options, @ledger.listing([]), latest).map(held => held.id)
-    and @corrections
-      == after(rules.left_by(curve, options, @ledger.without(gone), latest), flurry.since, gone)
-    and @on_list() == counted[max(counted.size - 20, 0)..]
+  counted = @ledger.listed_spec(gone) + [latest]
+  gone == rules.taken_back_by(curve, options, @ledger.listed_spec([]), latest).map(held => held.id)
+    and @corrections == replay_spec(
+      rules.left_by(curve, options, @ledger.in_force_spec(gone), latest),
+      flurry.since,
+      gone,
+    )
+    and @listed_spec() == counted[max(counted.size - 20, 0)..]
 }
 
 // Whether it retires just those that its correction contradicts, and copies that are put out.
@@ -40,7 +43,7 @@ pub spec fn History.retires_by_the_rules(
   curve: Curve,
   options: Options,
 ) -> Bool {
-  before = @ledger.without([])
+  before = @ledger.in_force_spec([])
   (every held in before {
     if rules.clash(curve, options, held, flurry.entry.correction) { not @corrections.has(held) }
   })
@@ -54,7 +57,8 @@ pub spec fn History.retires_by_the_rules(
 
 // Whether an outcome counts this correction as having been in force before the flurry.
 pub spec fn Flurry.counts(self, before: [Correction], held: Correction) -> Bool {
-  after(before, @since, []).has(held) or (brought(@since).has(held) and @gained.has(held.id))
+  replay_spec(before, @since, []).has(held)
+    or (corrections_in_spec(@since).has(held) and @gained.has(held.id))
 }
 
 // Whether this is that history after an adjustment, which goes on with its flurry or starts one.
@@ -74,7 +78,7 @@ pub spec fn History.is_adjusted_from(
           curve,
           options,
           flurry.entry.correction,
-          @ledger.listing([]),
+          @ledger.listed_spec([]),
         )
     } else {
       before.ends_as(@ledger) and flurry.since.is_empty()
@@ -84,11 +88,11 @@ pub spec fn History.is_adjusted_from(
 // Whether the flurry contradicts just what the rule says, which a load may change.
 pub spec fn History.is_judged_by(self, curve: Curve, options: Options) -> Bool {
   flurry = @flurry else return true
-  is_judged(flurry.entry, curve, options, @ledger.all())
+  is_judged(flurry.entry, curve, options, @ledger.stored_spec())
 }
 
 spec fn History.can_set_flurry(self, correction: Correction, since: [Event]) -> Bool {
-  have_distinct_ids(@ledger.all() + [correction] + brought(since))
+  have_distinct_ids(@ledger.stored_spec() + [correction] + corrections_in_spec(since))
     and each_fits(since)
     and can_come_after(since, correction.id)
 }
@@ -101,9 +105,19 @@ proof fn a_flurry_can_move(
   since: [Event],
 ) {
   require history.holds_together(), history.flurry?.entry.correction.id == moved.id
-  require are_rejudged(since, history.since(), curve, options, moved, history.ledger.listing([]))
+  require are_rejudged(
+    since,
+    history.since(),
+    curve,
+    options,
+    moved,
+    history.ledger.listed_spec([]),
+  )
   claim history.can_set_flurry(moved, since)
-  claim every held in history.ledger.all() + brought(since) { history.all().has(held) }
+  claim every held in history.ledger.stored_spec() + corrections_in_spec(since) {
+    history.stored_spec().has(held)
+  }
+
   claim every held: Correction {
     if held != moved and is_unremoved(history.ledger.has_unremoved(held), since, held) {
       history.is_live(held)
@@ -118,7 +132,7 @@ proof fn a_flurry_can_move(
     curve,
     options,
     moved,
-    history.ledger.listing([]),
+    history.ledger.listed_spec([]),
   )
   if history.flurry is some(flurry) { a_flurry_has_its_own_ids(history, flurry) }
 }
@@ -145,25 +159,27 @@ proof fn a_flurry_fits(
   require history.flurry == flurry,
     history.is_judged_by(curve, options),
     history.can_set_flurry(newer, flurry.since)
-  require ledger.is_sound(), ledger.listing([]).size <= most_listed
-  require taken_back == rules.taken_back_by(curve, options, ledger.listing([]), newer)
+  require ledger.is_sound(), ledger.listed_spec([]).size <= most_listed
+  require taken_back == rules.taken_back_by(curve, options, ledger.listed_spec([]), newer)
   require flurry.taken_back == taken_back.map(held => held.id)
-  require flurry.overfills == (taken_back.size == 0 and ledger.listing([]).size == most_listed)
+  require flurry.overfills == (taken_back.size == 0 and ledger.listed_spec([]).size == most_listed)
   require history.corrections
-    == after(ledger.without(flurry.taken_back), flurry.run(), flurry.taken_back)
+    == replay_spec(ledger.in_force_spec(flurry.taken_back), flurry.events_spec(), flurry.taken_back)
 
   claim history.is_coherent()
   claim history.fits_the_list()
-  claim history.corrections == history.without([]) by { a_flurry_has_its_own_ids(history, flurry) }
+  claim history.corrections == history.in_force_spec([]) by {
+    a_flurry_has_its_own_ids(history, flurry)
+  }
 
-  spec counted = ledger.listing(flurry.taken_back) + [newer]
-  claim history.on_list() == counted[max(counted.size - 20, 0)..]
+  spec counted = ledger.listed_spec(flurry.taken_back) + [newer]
+  claim history.listed_spec() == counted[max(counted.size - 20, 0)..]
 
   what_a_flurry_brings(flurry)
   what_a_ledger_lists(ledger, flurry.taken_back)
   what_a_ledger_lists(ledger, [])
   if taken_back.size > 0 {
-    prove ledger.listing([]).has(taken_back[0]) and flurry.taken_back.has(taken_back[0].id)
+    prove ledger.listed_spec([]).has(taken_back[0]) and flurry.taken_back.has(taken_back[0].id)
   }
 }
 
@@ -177,12 +193,16 @@ proof fn a_flurry_leaves_by_the_rules(
   require history.flurry == flurry,
     history.is_judged_by(curve, options),
     not taken_back.has(flurry.entry.correction.id)
-  claim history.midway(flurry, taken_back)
-    == rules.left_by(curve, options, history.ledger.without(taken_back), flurry.entry.correction)
+  claim history.midway(flurry, taken_back) == rules.left_by(
+    curve,
+    options,
+    history.ledger.in_force_spec(taken_back),
+    flurry.entry.correction,
+  )
 
   what_is_in_force_is_unremoved(history.ledger.settled, history.ledger.events, taken_back)
   filter_same(
-    history.ledger.without(taken_back),
+    history.ledger.in_force_spec(taken_back),
     held => flurry.entry.spares(held),
     held => not rules.clash(curve, options, held, flurry.entry.correction),
   )
@@ -190,15 +210,18 @@ proof fn a_flurry_leaves_by_the_rules(
 
 proof fn what_a_flurry_retires(history: History, flurry: Flurry, curve: Curve, options: Options) {
   spec (ledger, gone, latest) = (history.ledger, flurry.taken_back, flurry.entry.correction)
-  spec before = ledger.without([])
+  spec before = ledger.in_force_spec([])
 
   require history.holds_together(), history.flurry == flurry, history.is_judged_by(curve, options)
 
-  claim history.corrections
-    == after(rules.left_by(curve, options, ledger.without(gone), latest), flurry.since, gone)
-  claim are_told_apart(before + brought(flurry.since))
+  claim history.corrections == replay_spec(
+    rules.left_by(curve, options, ledger.in_force_spec(gone), latest),
+    flurry.since,
+    gone,
+  )
+  claim are_told_apart(before + corrections_in_spec(flurry.since))
   claim every held: Correction {
-    if flurry.counts(before, held) { history.all().has(held) }
+    if flurry.counts(before, held) { history.stored_spec().has(held) }
   }
 
   claim history.retires_by_the_rules(flurry, curve, options)
@@ -216,7 +239,7 @@ proof fn what_a_flurry_retires(history: History, flurry: Flurry, curve: Curve, o
     if rules.clash(curve, options, held, latest) { not history.corrections.has(held) }
   }
 
-  prove every held in after(before, flurry.since, []) {
+  prove every held in replay_spec(before, flurry.since, []) {
     if not rules.clash(curve, options, held, latest) and not history.is_undecided(held) {
       history.corrections.has(held)
     }
@@ -238,9 +261,10 @@ proof fn either_ending_will_do(
 ) {
   require identical(one, other) or (history.ends_as(one) and history.ends_as(other))
 
-  spec gone = rules.taken_back_by(curve, options, one.listing([]), newer).map(held => held.id)
-  claim one.listing([]) == other.listing([])
-  claim one.without(gone) == other.without(gone) and one.listing(gone) == other.listing(gone)
+  spec gone = rules.taken_back_by(curve, options, one.listed_spec([]), newer).map(held => held.id)
+  claim one.listed_spec([]) == other.listed_spec([])
+  claim one.in_force_spec(gone) == other.in_force_spec(gone)
+    and one.listed_spec(gone) == other.listed_spec(gone)
 
   if not identical(one, other) {
     // The same goes for both, and so their lists are the same without those that are gone.
@@ -271,12 +295,12 @@ pub proof fn both_ways_end_alike(
   require other.flurry?.entry.correction == one.flurry?.entry.correction
   require one.is_left_by_the_rules(curve, options), other.is_left_by_the_rules(curve, options)
 
-  claim one.corrections == other.corrections and one.on_list() == other.on_list()
+  claim one.corrections == other.corrections and one.listed_spec() == other.listed_spec()
 
   if one.flurry is some(flurry)
       and strayed.flurry is some(detour)
       and straight.flurry is some(direct) {
-    (latest, listed) = (flurry.entry.correction, one.ledger.listing([]))
+    (latest, listed) = (flurry.entry.correction, one.ledger.listed_spec([]))
     either_ending_will_do(first, one.ledger, other.ledger, curve, options, latest)
     if first.flurry?.entry.correction.id == id {
       rejudging_twice(
@@ -299,7 +323,7 @@ pub proof fn both_ways_end_alike(
         latest,
         listed,
       )
-      start = rules.left_by(curve, options, one.ledger.without(flurry.taken_back), latest)
+      start = rules.left_by(curve, options, one.ledger.in_force_spec(flurry.taken_back), latest)
       either_rejudging_will_do(
         first.since(),
         one.since(),

@@ -31,7 +31,7 @@ pub fn History.copy_in(
   }
 
   proof what_a_history_has(self)
-  (kept, listed) = (@kept(), @listed())
+  (kept, listed) = (@stored(), @listed())
   entries = copies.map(held => judged(curve, options, kept, held, listed))
   prove was.judges(entries, curve, options, copies)
   gained = let_in(entries, @corrections, [])
@@ -44,9 +44,12 @@ pub fn History.copy_in(
 fn History.add_copies(edit self, take entries: List<Entry>, gained: [Correction]) {
   spec was = old self
   spec copying = Event.copied(old entries)
-  proved require @holds_together() and @can_copy_in(copying.brings())
-  proved require gained == admitted(entries, @corrections, [])
-  claim @is_coherent() and @fits_the_list() and @lists_as(was) and @adds_only(was, copying.brings())
+  proved require @holds_together() and @can_copy_in(copying.corrections_spec())
+  proved require gained == let_in_spec(entries, @corrections, [])
+  claim @is_coherent()
+    and @fits_the_list()
+    and @lists_as(was)
+    and @adds_only(was, copying.corrections_spec())
   claim @corrections == gained + was.corrections and @is_followed_by(was, copying)
 
   @corrections = gained + @corrections

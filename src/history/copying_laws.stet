@@ -28,8 +28,8 @@ spec fn History.lets_in(
   held: Correction,
   gone: [CorrectionId],
 ) -> Bool {
-  (every own in @without(gone) { not rules.clash(curve, options, own, held) })
-    and every own in @on_list() { not (gone.has(own.id) and own.is_same_choice(held)) }
+  (every own in @in_force_spec(gone) { not rules.clash(curve, options, own, held) })
+    and every own in @listed_spec() { not (gone.has(own.id) and own.is_same_choice(held)) }
 }
 
 // Whether whichever of its own are taken back, it has the rest after the copies that they let in.
@@ -42,8 +42,8 @@ pub spec fn History.is_copied_into(
 ) -> Bool {
   every gone: AnyIds {
     if before.could_take_back(gone.ids) {
-      @without(gone.ids)
-        == before.copies_let_in(curve, options, copies, gone.ids) + before.without(gone.ids)
+      @in_force_spec(gone.ids)
+        == before.copies_let_in(curve, options, copies, gone.ids) + before.in_force_spec(gone.ids)
     }
   }
 }
@@ -53,7 +53,7 @@ pub spec fn History.is_copied_into(
 pub spec fn History.loses_nothing_of(self, before: History) -> Bool {
   (if @flurry is not none { identical(@ledger, before.ledger) }) and every gone: AnyIds {
     if before.could_take_back(gone.ids) {
-      every held in before.without(gone.ids) { @without(gone.ids).has(held) }
+      every held in before.in_force_spec(gone.ids) { @in_force_spec(gone.ids).has(held) }
     }
   }
 }
@@ -66,7 +66,7 @@ spec fn History.judges(
   copies: [Correction],
 ) -> Bool {
   entries.map(entry => entry.correction) == copies and every entry in entries {
-    is_judged(entry, curve, options, @all()) and has_originals(entry, @on_list())
+    is_judged(entry, curve, options, @stored_spec()) and has_originals(entry, @listed_spec())
   }
 }
 
@@ -74,47 +74,54 @@ spec fn History.judges(
 spec fn History.is_followed_by(self, before: History, event: Event) -> Bool {
   (if @flurry is not none { identical(@ledger, before.ledger) }) and every gone: AnyIds {
     if before.could_take_back(gone.ids) {
-      @without(gone.ids) == event.leaves(before.without(gone.ids), gone.ids + before.taken_back())
+      @in_force_spec(gone.ids)
+        == event.apply_spec(before.in_force_spec(gone.ids), gone.ids + before.taken_back())
     }
   }
 }
 
 proof fn copies_join_a_flurry(before: History, history: History, copying: Event) {
   require before.is_coherent(), before.fits_the_list(), copying is :copied(_)
-  require have_distinct_ids(before.all() + copying.brings()), stand_together(copying.brings())
+  require have_distinct_ids(before.stored_spec() + copying.corrections_spec()),
+    stand_together(copying.corrections_spec())
   require identical(history.ledger, before.ledger), history.flurry?.entry == before.flurry?.entry
   require history.taken_back() == before.taken_back(), history.overfills() == before.overfills()
   require before.flurry is some(flurry)
     and is_thinned(
       history.since(),
       flurry.since + [copying],
-      before.ledger.all() + [flurry.entry.correction],
+      before.ledger.stored_spec() + [flurry.entry.correction],
     )
     and every case: Case {
-      if case.fits(before.ledger.all() + [flurry.entry.correction], false) {
-        after(case.start, history.since(), case.taken_back)
-          == copying.leaves(after(case.start, flurry.since, case.taken_back), case.taken_back)
+      if case.fits(before.ledger.stored_spec() + [flurry.entry.correction], false) {
+        replay_spec(case.start, history.since(), case.taken_back) == copying.apply_spec(
+          replay_spec(case.start, flurry.since, case.taken_back),
+          case.taken_back,
+        )
       }
     }
 
   claim history.is_coherent() and history.fits_the_list() and history.lists_as(before)
-  claim history.adds_only(before, copying.brings())
+  claim history.adds_only(before, copying.corrections_spec())
   claim history.is_followed_by(before, copying)
 
   if before.flurry is some(earlier) and history.flurry is some(flurry) {
     what_a_flurry_brings(earlier)
     what_a_flurry_brings(flurry)
-    prove is_among(history.all(), before.all() + copying.brings())
-    fewer_have_distinct_ids(history.all(), before.all() + copying.brings())
+    prove is_among(history.stored_spec(), before.stored_spec() + copying.corrections_spec())
+    fewer_have_distinct_ids(
+      history.stored_spec(),
+      before.stored_spec() + copying.corrections_spec(),
+    )
     prove every held: Correction {
-      if history.is_live(held) { before.is_live(held) or copying.brings().has(held) }
+      if history.is_live(held) { before.is_live(held) or copying.corrections_spec().has(held) }
     } by {
       what_is_unremoved(before.ledger.events, held)
     }
 
     prove every gone: AnyIds {
-      history.without(gone.ids)
-        == copying.leaves(before.without(gone.ids), gone.ids + before.taken_back())
+      history.in_force_spec(gone.ids)
+        == copying.apply_spec(before.in_force_spec(gone.ids), gone.ids + before.taken_back())
     } by {
       a_flurry_comes_midway(before, earlier, gone.ids)
       a_flurry_comes_midway(history, flurry, gone.ids)
@@ -124,8 +131,10 @@ proof fn copies_join_a_flurry(before: History, history: History, copying: Event)
       }
 
       prove history.midway(flurry, case.taken_back) == case.start
-      prove after(case.start, flurry.since, case.taken_back)
-        == copying.leaves(after(case.start, earlier.since, case.taken_back), case.taken_back)
+      prove replay_spec(case.start, flurry.since, case.taken_back) == copying.apply_spec(
+        replay_spec(case.start, earlier.since, case.taken_back),
+        case.taken_back,
+      )
     }
   }
 }
@@ -141,23 +150,24 @@ proof fn copies_join_a_ledger(before: History, history: History, added: Ledger, 
   require ledger.is_sound(),
     ledger.stands_for(added),
     ledger.listed_ids == added.listed_ids,
-    ledger.listing([]) == added.listing([])
+    ledger.listed_spec([]) == added.listed_spec([])
 
   claim history.is_coherent() and history.fits_the_list() and history.lists_as(before)
-  claim history.adds_only(before, copying.brings())
+  claim history.adds_only(before, copying.corrections_spec())
   claim history.is_followed_by(before, copying)
 
   what_one_event_does(copying)
-  prove added.listing([]) == before.ledger.listing([])
-    and is_among(added.all(), before.all() + copying.brings())
-  fewer_have_distinct_ids(ledger.all(), before.all() + copying.brings())
+  prove added.listed_spec([]) == before.ledger.listed_spec([])
+    and is_among(added.stored_spec(), before.stored_spec() + copying.corrections_spec())
+  fewer_have_distinct_ids(ledger.stored_spec(), before.stored_spec() + copying.corrections_spec())
   prove every gone: AnyIds {
     if before.could_take_back(gone.ids) {
-      ledger.without(gone.ids) == copying.leaves(before.without(gone.ids), gone.ids)
+      ledger.in_force_spec(gone.ids) == copying.apply_spec(before.in_force_spec(gone.ids), gone.ids)
     }
   } by {
     prove before.ledger.lists(gone.ids) and ledger.lists(gone.ids)
-    prove added.without(gone.ids) == after(before.ledger.without(gone.ids), [copying], gone.ids)
+    prove added.in_force_spec(gone.ids)
+      == replay_spec(before.ledger.in_force_spec(gone.ids), [copying], gone.ids)
   }
 }
 
@@ -173,31 +183,31 @@ proof fn judged_copies_get_in_by_the_rules(
 
   require history.is_coherent(), history.judges(entries, curve, options, copies)
 
-  claim admitted(entries, history.without(gone), taken_back)
+  claim let_in_spec(entries, history.in_force_spec(gone), taken_back)
     == history.copies_let_in(curve, options, copies, gone)
-  claim admitted(entries, history.without(gone), gone)
+  claim let_in_spec(entries, history.in_force_spec(gone), gone)
     == history.copies_let_in(curve, options, copies, gone)
 
   what_would_be_in_force(history, gone)
   what_a_history_lists(history)
-  prove every own in history.on_list() { not history.taken_back().has(own.id) }
+  prove every own in history.listed_spec() { not history.taken_back().has(own.id) }
   prove every entry in entries {
-    entry.gets_in(history.without(gone), gone)
+    entry.gets_in(history.in_force_spec(gone), gone)
       == history.lets_in(curve, options, entry.correction, gone)
   } by {
-    prove every own in history.on_list() {
+    prove every own in history.listed_spec() {
       if own.is_same_choice(entry.correction) { entry.originals.has(own.id) }
     }
   }
 
   filter_same(
     entries,
-    entry => entry.gets_in(history.without(gone), taken_back),
-    entry => entry.gets_in(history.without(gone), gone),
+    entry => entry.gets_in(history.in_force_spec(gone), taken_back),
+    entry => entry.gets_in(history.in_force_spec(gone), gone),
   )
   filter_then_map(
     entries,
-    entry => entry.gets_in(history.without(gone), gone),
+    entry => entry.gets_in(history.in_force_spec(gone), gone),
     entry => entry.correction,
     held => history.lets_in(curve, options, held, gone),
   )
@@ -214,14 +224,15 @@ proof fn judged_copies_are_let_in(
   require before.holds_together(), before.judges(entries, curve, options, copies)
   require history.is_followed_by(before, Event.copied(entries))
   claim history.is_copied_into(before, curve, options, copies) and history.loses_nothing_of(before)
-  claim admitted(entries, before.corrections, [])
+  claim let_in_spec(entries, before.corrections, [])
     == before.copies_let_in(curve, options, copies, [])
-  claim history.without([]) == before.copies_let_in(curve, options, copies, []) + before.corrections
+  claim history.in_force_spec([])
+    == before.copies_let_in(curve, options, copies, []) + before.corrections
 
   prove every gone: AnyIds {
     if before.could_take_back(gone.ids) {
-      history.without(gone.ids)
-        == before.copies_let_in(curve, options, copies, gone.ids) + before.without(gone.ids)
+      history.in_force_spec(gone.ids)
+        == before.copies_let_in(curve, options, copies, gone.ids) + before.in_force_spec(gone.ids)
     }
   } by {
     judged_copies_get_in_by_the_rules(before, curve, options, copies, entries, gone.ids)

@@ -20,16 +20,16 @@ pub data Flurry {
 }
 
 fn Flurry.events(self) -> List<Event> {
-  claim result == @run()
+  claim result == @events_spec()
 
   [Event.made(@entry)] + @since
 }
 
 // All that could be in force before the first copying of this flurry.
 fn Flurry.earlier(self, ledger: Ledger) -> List<Correction> {
-  claim result == ledger.all() + [@entry.correction]
+  claim result == ledger.stored_spec() + [@entry.correction]
 
-  ledger.kept() + [@entry.correction]
+  ledger.stored() + [@entry.correction]
 }
 
 // Enters the flurry in the ledger. That changes neither what's in force nor what's listed.
@@ -58,11 +58,11 @@ fn History.end_flurry(edit self) {
 }
 
 fn History.make_pushed_off_final(edit self) {
-  proved require @holds_together() and not @opened().is_empty()
+  proved require @holds_together() and not @earlier_listed_spec().is_empty()
   spec was = old self
   claim @holds_together() and @keeps_only_from(was) and @goes_on_from(was) and not @overfills()
   claim @corrections == was.corrections
-    and @on_list() == was.on_list()
+    and @listed_spec() == was.listed_spec()
     and @taken_back() == was.taken_back()
   claim @ledger.stands_for(was.ledger) and @since() == was.since()
 

@@ -6,17 +6,17 @@ part of history
 pub spec fn History.ends_as(self, ledger: Ledger) -> Bool {
   @passes_to(ledger)
     and (every id in @taken_back() { not ledger.stores_id(id) })
-    and ledger.listing([]) == @on_list()
-    and ledger.without([]) == @corrections
+    and ledger.listed_spec([]) == @listed_spec()
+    and ledger.in_force_spec([]) == @corrections
     and every gone: AnyIds {
-      if ledger.lists(gone.ids) { ledger.without(gone.ids) == @without(gone.ids) }
+      if ledger.lists(gone.ids) { ledger.in_force_spec(gone.ids) == @in_force_spec(gone.ids) }
     }
 }
 
 // Whether the ledger is sound and has nothing new, and what it lists is as it was judged.
 spec fn History.passes_to(self, ledger: Ledger) -> Bool {
   ledger.is_sound()
-    and (every held in ledger.all() { @all().has(held) })
+    and (every held in ledger.stored_spec() { @stored_spec().has(held) })
     and (every held: Correction {
       if ledger.has_unremoved(held) { @is_live(held) }
     })
@@ -34,17 +34,20 @@ proof fn no_flurry_ends_as_it_is(history: History) {
 }
 
 proof fn a_flurry_can_be_entered(history: History, flurry: Flurry, copies: List<CorrectionId>) {
-  spec events = [Event.removed(copies)] + flurry.run()
+  spec events = [Event.removed(copies)] + flurry.events_spec()
 
   require history.is_coherent(), history.flurry == flurry
 
   claim history.ledger.can_add(events)
-  claim brought(events) == brought(flurry.run()) and made(events) == [flurry.entry.correction]
+  claim corrections_in_spec(events) == corrections_in_spec(flurry.events_spec())
+    and made_in_spec(events) == [flurry.entry.correction]
 
-  runs_join([Event.removed(copies)], flurry.run())
+  runs_join([Event.removed(copies)], flurry.events_spec())
   runs_join([Event.made(flurry.entry)], flurry.since)
   what_is_brought(flurry.since)
-  prove if made(flurry.since).size > 0 { made(flurry.since).has(made(flurry.since)[0]) }
+  prove if made_in_spec(flurry.since).size > 0 {
+    made_in_spec(flurry.since).has(made_in_spec(flurry.since)[0])
+  }
 }
 
 // Retiring its copies first makes no difference, unless the flurry is taken back.
@@ -55,19 +58,20 @@ proof fn a_flurry_retires_its_copies(
   taken_back: [CorrectionId],
 ) {
   spec (ledger, latest) = (history.ledger, flurry.entry.correction)
-  spec start = ledger.without(taken_back)
+  spec start = ledger.in_force_spec(taken_back)
 
   require ledger.is_sound(), history.flurry == flurry
   require every id: CorrectionId {
-    copies.has(id) == any held in ledger.all() { held.id == id and ledger.is_copy_of(held, latest) }
+    copies.has(id)
+      == any held in ledger.stored_spec() { held.id == id and ledger.is_copy_of(held, latest) }
   }
 
-  claim after(start, [Event.removed(copies)] + flurry.run(), taken_back)
-    == after(history.start(flurry, taken_back), flurry.run(), taken_back)
+  claim replay_spec(start, [Event.removed(copies)] + flurry.events_spec(), taken_back)
+    == replay_spec(history.start(flurry, taken_back), flurry.events_spec(), taken_back)
 
   what_is_in_force_is_unremoved(ledger.settled, ledger.events, taken_back)
   prove every held in start { copies.has(held.id) == ledger.is_copy_of(held, latest) }
-  replays_join(start, [Event.removed(copies)], flurry.run(), taken_back)
+  replays_join(start, [Event.removed(copies)], flurry.events_spec(), taken_back)
   if not taken_back.has(latest.id) {
     filter_twice(
       start,
@@ -85,10 +89,10 @@ spec fn History.is_entered_in(self, flurry: Flurry, ledger: Ledger) -> Bool {
   @passes_to(ledger)
     and ledger.lists(flurry.taken_back)
     and not flurry.taken_back.has(flurry.entry.correction.id)
-    and ledger.listing([]) == @ledger.listing([]) + [flurry.entry.correction]
+    and ledger.listed_spec([]) == @ledger.listed_spec([]) + [flurry.entry.correction]
     and every gone: AnyIds {
       if ledger.lists(gone.ids) {
-        ledger.without(gone.ids + flurry.taken_back) == @without(gone.ids)
+        ledger.in_force_spec(gone.ids + flurry.taken_back) == @in_force_spec(gone.ids)
       }
     }
 }
@@ -100,11 +104,12 @@ proof fn what_entering_does(
   entered: Ledger,
 ) {
   spec (ledger, latest) = (history.ledger, flurry.entry.correction)
-  spec events = [Event.removed(copies)] + flurry.run()
+  spec events = [Event.removed(copies)] + flurry.events_spec()
 
   require history.is_coherent(), history.flurry == flurry, entered.adds(ledger, events)
   require every id: CorrectionId {
-    copies.has(id) == any held in ledger.all() { held.id == id and ledger.is_copy_of(held, latest) }
+    copies.has(id)
+      == any held in ledger.stored_spec() { held.id == id and ledger.is_copy_of(held, latest) }
   }
 
   claim history.is_entered_in(flurry, entered)
@@ -116,8 +121,8 @@ proof fn what_entering_does(
     entered.is_listed(id) == (ledger.is_listed(id) or id == latest.id)
   }
 
-  prove every held in entered.all() { history.all().has(held) } by {
-    fewer_have_distinct_ids(entered.all(), history.all())
+  prove every held in entered.stored_spec() { history.stored_spec().has(held) } by {
+    fewer_have_distinct_ids(entered.stored_spec(), history.stored_spec())
   }
 
   prove every held: Correction {
@@ -140,7 +145,7 @@ proof fn what_entering_does(
   prove history.passes_to(entered)
   prove every gone: AnyIds {
     if entered.lists(gone.ids) {
-      entered.without(gone.ids + flurry.taken_back) == history.without(gone.ids)
+      entered.in_force_spec(gone.ids + flurry.taken_back) == history.in_force_spec(gone.ids)
     }
   } by {
     taken_back = AnyIds { ids: gone.ids + flurry.taken_back }.ids
@@ -153,9 +158,9 @@ proof fn what_entering_does(
 spec fn History.fills(self, flurry: Flurry, ledger: Ledger) -> Bool {
   @passes_to(ledger)
     and (every id in flurry.taken_back { not ledger.stores_id(id) })
-    and ledger.listing([]) == @opened() + [flurry.entry.correction]
+    and ledger.listed_spec([]) == @earlier_listed_spec() + [flurry.entry.correction]
     and every gone: AnyIds {
-      if ledger.lists(gone.ids) { ledger.without(gone.ids) == @without(gone.ids) }
+      if ledger.lists(gone.ids) { ledger.in_force_spec(gone.ids) == @in_force_spec(gone.ids) }
     }
 }
 
@@ -164,9 +169,10 @@ proof fn thinning_passes_on(history: History, before: Ledger, ledger: Ledger) {
     ledger.is_sound(),
     ledger.is_thinned_from(before),
     before.lists(ledger.listed_ids)
-  claim history.passes_to(ledger) and every held in ledger.all() { before.all().has(held) }
+  claim history.passes_to(ledger)
+    and every held in ledger.stored_spec() { before.stored_spec().has(held) }
 
-  fewer_have_distinct_ids(ledger.all(), before.all())
+  fewer_have_distinct_ids(ledger.stored_spec(), before.stored_spec())
 }
 
 proof fn what_ending_does(history: History, flurry: Flurry, entered: Ledger, ledger: Ledger) {
@@ -177,7 +183,7 @@ proof fn what_ending_does(history: History, flurry: Flurry, entered: Ledger, led
   thinning_passes_on(history, entered, ledger)
   what_a_ledger_lists(history.ledger, flurry.taken_back)
   filter_join(
-    history.ledger.listing([]),
+    history.ledger.listed_spec([]),
     [flurry.entry.correction],
     held => not flurry.taken_back.has(held.id),
   )
@@ -191,7 +197,9 @@ proof fn a_full_list_ends_as_it_stands(
 ) {
   require history.holds_together(), history.flurry == flurry, history.fills(flurry, full)
   require if flurry.overfills {
-    ledger.is_sound() and ledger.stands_for(full) and ledger.listing([]) == full.listing([])[1..]
+    ledger.is_sound()
+      and ledger.stands_for(full)
+      and ledger.listed_spec([]) == full.listed_spec([])[1..]
   } else {
     identical(ledger, full)
   }
@@ -200,7 +208,7 @@ proof fn a_full_list_ends_as_it_stands(
 
   if flurry.overfills { thinning_passes_on(history, full, ledger) }
   nothing = AnyIds { ids: [] }
-  prove ledger.without(nothing.ids) == history.without(nothing.ids)
+  prove ledger.in_force_spec(nothing.ids) == history.in_force_spec(nothing.ids)
 }
 
 proof fn what_an_ending_keeps(before: History, ended: History) {

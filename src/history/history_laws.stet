@@ -2,25 +2,27 @@
 
 part of history
 
-// What `events` returns.
-spec fn Flurry.run(self) -> [Event] { [Event.made(@entry)] + @since }
+spec fn Flurry.events_spec(self) -> [Event] { [Event.made(@entry)] + @since }
 
-// What `kept` returns.
-pub spec fn History.all(self) -> [Correction] {
-  if @flurry is some(flurry) { @ledger.all() + brought(flurry.run()) } else { @ledger.all() }
+pub spec fn History.stored_spec(self) -> [Correction] {
+  if @flurry is some(flurry) {
+    @ledger.stored_spec() + corrections_in_spec(flurry.events_spec())
+  } else {
+    @ledger.stored_spec()
+  }
 }
 
 // Whether it has a correction with this id at all, live or not.
 pub spec fn History.stores_id(self, id: CorrectionId) -> Bool {
-  any held in @all() { held.id == id }
+  any held in @stored_spec() { held.id == id }
 }
 
-pub spec fn History.has_distinct_ids(self) -> Bool { have_distinct_ids(@all()) }
+pub spec fn History.has_distinct_ids(self) -> Bool { have_distinct_ids(@stored_spec()) }
 
 // Whether it's in force, is listed or may yet return. One that's been removed is none of those,
 // even while it's kept for the sake of an earlier copying.
 pub spec fn History.is_live(self, held: Correction) -> Bool {
-  @ledger.listing([]).has(held)
+  @ledger.listed_spec([]).has(held)
     or is_unremoved(
       @ledger.has_unremoved(held) or @flurry?.entry.correction == held,
       @since(),
@@ -31,7 +33,7 @@ pub spec fn History.is_live(self, held: Correction) -> Bool {
 pub spec fn History.has_live_id(self, id: CorrectionId) -> Bool {
   opaque
 
-  any held in @all() { held.id == id and @is_live(held) }
+  any held in @stored_spec() { held.id == id and @is_live(held) }
 }
 
 // Whether it's a copy whose copying could yet turn out otherwise.
@@ -42,9 +44,10 @@ pub spec fn History.is_undecided(self, held: Correction) -> Bool {
 pub spec fn History.keeps_only_from(self, before: History) -> Bool { @adds_only(before, []) }
 
 pub spec fn History.adds_only(self, before: History, added: [Correction]) -> Bool {
-  (every held in @all() { before.all().has(held) or added.has(held) }) and every held: Correction {
-    if @is_live(held) { before.is_live(held) or added.has(held) }
-  }
+  (every held in @stored_spec() { before.stored_spec().has(held) or added.has(held) })
+    and every held: Correction {
+      if @is_live(held) { before.is_live(held) or added.has(held) }
+    }
 }
 
 // Whether, if that history's flurry has ended, what it took back is gone.
@@ -67,13 +70,11 @@ spec fn History.has_flurry_among(self, ids: [CorrectionId]) -> Bool {
   @flurry is some(flurry) and ids.has(flurry.entry.correction.id)
 }
 
-// What `open` returns.
-pub spec fn History.opened(self) -> [Correction] { @ledger.listing(@taken_back()) }
+pub spec fn History.earlier_listed_spec(self) -> [Correction] { @ledger.listed_spec(@taken_back()) }
 
-// What `listed` returns.
-pub spec fn History.on_list(self) -> [Correction] {
-  flurry = @flurry else return @opened()
-  (@opened() + [flurry.entry.correction])[Int(flurry.overfills)..]
+pub spec fn History.listed_spec(self) -> [Correction] {
+  flurry = @flurry else return @earlier_listed_spec()
+  (@earlier_listed_spec() + [flurry.entry.correction])[Int(flurry.overfills)..]
 }
 
 // Whether a listed correction contradicts an older one, as that was judged when it was made.
@@ -86,20 +87,21 @@ pub spec fn History.was_judged_to_contradict(self, newer: CorrectionId, older: C
 }
 
 // Those that would be in force if the ones with these ids were taken back.
-pub spec fn History.without(self, gone: [CorrectionId]) -> [Correction] {
-  flurry = @flurry else return @ledger.without(gone)
+pub spec fn History.in_force_spec(self, gone: [CorrectionId]) -> [Correction] {
+  flurry = @flurry else return @ledger.in_force_spec(gone)
   taken_back = gone + flurry.taken_back
-  after(@start(flurry, taken_back), flurry.run(), taken_back)
+  replay_spec(@start(flurry, taken_back), flurry.events_spec(), taken_back)
 }
 
 // What the flurry starts from. If it's taken back, its copies go too.
 spec fn History.start(self, flurry: Flurry, taken_back: [CorrectionId]) -> [Correction] {
-  if not taken_back.has(flurry.entry.correction.id) { return @ledger.without(taken_back) }
-  @ledger.without(taken_back).filter(held => not @ledger.is_copy_of(held, flurry.entry.correction))
+  if not taken_back.has(flurry.entry.correction.id) { return @ledger.in_force_spec(taken_back) }
+  @ledger.in_force_spec(taken_back)
+    .filter(held => not @ledger.is_copy_of(held, flurry.entry.correction))
 }
 
 pub spec fn History.could_take_back(self, gone: [CorrectionId]) -> Bool {
-  every id in gone { @on_list().any(held => held.id == id) }
+  every id in gone { @listed_spec().any(held => held.id == id) }
 }
 
 pub spec fn History.is_sound(self, limits: Limits) -> Bool {
@@ -110,7 +112,7 @@ pub spec fn History.is_sound(self, limits: Limits) -> Bool {
   }
 
   claim if result {
-    every held in @corrections + @on_list() { @all().has(held) and @is_live(held) }
+    every held in @corrections + @listed_spec() { @stored_spec().has(held) and @is_live(held) }
   } by {
     what_a_history_has(self)
   }
@@ -130,7 +132,7 @@ pub spec fn History.is_narrowed_from(self, before: History, limits: Limits) -> B
 
 // What's true of every history, whatever its range.
 pub spec fn History.holds_together(self) -> Bool {
-  @is_coherent() and @fits_the_list() and @corrections == @without([])
+  @is_coherent() and @fits_the_list() and @corrections == @in_force_spec([])
 }
 
 // Whether its flurry could be entered in its ledger.
@@ -140,15 +142,15 @@ spec fn History.is_coherent(self) -> Bool {
 
 spec fn Flurry.fits(self, ledger: Ledger) -> Bool {
   each_fits(@since) and can_come_after(@since, @entry.correction.id) and every id in @taken_back {
-    any held in ledger.listing([]) { held.id == id and not @entry.spares(held) }
+    any held in ledger.listed_spec([]) { held.id == id and not @entry.spares(held) }
   }
 }
 
 // Only an old save's flurry overfills a list that's empty.
 spec fn History.fits_the_list(self) -> Bool {
-  size = @ledger.listing([]).size
+  size = @ledger.listed_spec([]).size
   size <= most_listed
-    and @on_list().size <= most_listed
+    and @listed_spec().size <= most_listed
     and if @overfills() {
       @taken_back().size == 0 and (size == 0 or size == most_listed)
     }
@@ -165,17 +167,18 @@ pub spec fn History.goes_on_from(self, before: History) -> Bool {
 
 // Whether it has the same list and flurry.
 pub spec fn History.lists_as(self, before: History) -> Bool {
-  @on_list() == before.on_list()
-    and @ledger.listing([]) == before.ledger.listing([])
+  @listed_spec() == before.listed_spec()
+    and @ledger.listed_spec([]) == before.ledger.listed_spec([])
     and @flurry?.entry == before.flurry?.entry
     and @taken_back() == before.taken_back()
 }
 
 proof fn what_a_flurry_brings(flurry: Flurry) {
-  claim brought(flurry.run()) == [flurry.entry.correction] + brought(flurry.since)
+  claim corrections_in_spec(flurry.events_spec())
+    == [flurry.entry.correction] + corrections_in_spec(flurry.since)
   claim every case: Case {
-    after(case.start, flurry.run(), case.taken_back) == after(
-      Event.made(flurry.entry).leaves(case.start, case.taken_back),
+    replay_spec(case.start, flurry.events_spec(), case.taken_back) == replay_spec(
+      Event.made(flurry.entry).apply_spec(case.start, case.taken_back),
       flurry.since,
       case.taken_back,
     )
@@ -186,7 +189,7 @@ proof fn what_a_flurry_brings(flurry: Flurry) {
 
 // What's in force when the flurry's correction has been made, and before any copying after it.
 spec fn History.midway(self, flurry: Flurry, taken_back: [CorrectionId]) -> [Correction] {
-  Event.made(flurry.entry).leaves(@start(flurry, taken_back), taken_back)
+  Event.made(flurry.entry).apply_spec(@start(flurry, taken_back), taken_back)
 }
 
 proof fn a_flurry_comes_midway(history: History, flurry: Flurry, gone: [CorrectionId]) {
@@ -194,10 +197,11 @@ proof fn a_flurry_comes_midway(history: History, flurry: Flurry, gone: [Correcti
 
   require history.flurry == flurry
 
-  claim history.without(gone) == after(history.midway(flurry, taken_back), flurry.since, taken_back)
+  claim history.in_force_spec(gone)
+    == replay_spec(history.midway(flurry, taken_back), flurry.since, taken_back)
   claim every held in history.midway(flurry, taken_back) {
     held == flurry.entry.correction
-      or (history.ledger.has_unremoved(held) and history.ledger.all().has(held))
+      or (history.ledger.has_unremoved(held) and history.ledger.stored_spec().has(held))
   }
 
   replays_join(
@@ -215,9 +219,10 @@ proof fn a_flurry_has_its_own_ids(history: History, flurry: Flurry) {
 
   require history.is_coherent(), history.flurry == flurry
 
-  claim history.all() == history.ledger.all() + [latest] + brought(flurry.since)
+  claim history.stored_spec()
+    == history.ledger.stored_spec() + [latest] + corrections_in_spec(flurry.since)
   claim not history.ledger.stores_id(latest.id)
-  claim every held in brought(flurry.since) {
+  claim every held in corrections_in_spec(flurry.since) {
     held.id != latest.id and not history.ledger.stores_id(held.id)
   }
 
@@ -229,14 +234,16 @@ proof fn a_flurry_has_its_own_ids(history: History, flurry: Flurry) {
 
 proof fn what_would_be_in_force(history: History, gone: [CorrectionId]) {
   require history.is_coherent()
-  claim every held in history.without(gone) { history.all().has(held) and history.is_live(held) }
+  claim every held in history.in_force_spec(gone) {
+    history.stored_spec().has(held) and history.is_live(held)
+  }
 
   if history.flurry is some(flurry) {
     taken_back = gone + flurry.taken_back
     a_flurry_comes_midway(history, flurry, gone)
     what_a_flurry_brings(flurry)
     what_is_in_force_is_unremoved(history.midway(flurry, taken_back), flurry.since, taken_back)
-    prove every held in history.without(gone) { history.is_live(held) } by {
+    prove every held in history.in_force_spec(gone) { history.is_live(held) } by {
       what_is_unremoved(flurry.since, held)
     }
   }
@@ -247,13 +254,17 @@ proof fn what_is_in_force_is_in_order(history: History) {
 
   require history.is_coherent()
 
-  claim stand_together(history.without([])) and have_distinct_ids(history.without([]))
-  claim if history.flurry is some(flurry) { history.without([]).has(flurry.entry.correction) }
+  claim stand_together(history.in_force_spec([])) and have_distinct_ids(history.in_force_spec([]))
+  claim if history.flurry is some(flurry) { history.in_force_spec([]).has(flurry.entry.correction) }
 
   what_is_in_force_fits(ledger.settled, ledger.events, history.taken_back())
   if history.flurry is some(flurry) {
     a_flurry_has_its_own_ids(history, flurry)
-    what_is_in_force_fits(ledger.without(flurry.taken_back), flurry.run(), flurry.taken_back)
+    what_is_in_force_fits(
+      ledger.in_force_spec(flurry.taken_back),
+      flurry.events_spec(),
+      flurry.taken_back,
+    )
     a_flurry_comes_midway(history, flurry, [])
     the_latest_stays(
       history.midway(flurry, flurry.taken_back),
@@ -263,16 +274,20 @@ proof fn what_is_in_force_is_in_order(history: History) {
     )
   }
 
-  fewer_have_distinct_ids(history.without([]), history.all())
+  fewer_have_distinct_ids(history.in_force_spec([]), history.stored_spec())
 }
 
 proof fn what_a_history_lists(history: History) {
   require history.is_coherent()
-  claim every held in history.on_list() { history.all().has(held) and history.is_live(held) }
-  claim history.opened() == all_but(history.ledger.listing([]), history.taken_back())
-  claim every held in history.ledger.listing([]) { history.all().has(held) }
+  claim every held in history.listed_spec() {
+    history.stored_spec().has(held) and history.is_live(held)
+  }
+
+  claim history.earlier_listed_spec()
+    == all_but(history.ledger.listed_spec([]), history.taken_back())
+  claim every held in history.ledger.listed_spec([]) { history.stored_spec().has(held) }
   claim every id: CorrectionId {
-    history.ledger.is_listed(id) == history.ledger.listing([]).any(held => held.id == id)
+    history.ledger.is_listed(id) == history.ledger.listed_spec([]).any(held => held.id == id)
   }
 
   claim history.ledger.lists(history.taken_back())
@@ -289,13 +304,19 @@ proof fn what_a_history_lists(history: History) {
 
 pub proof fn what_a_history_has(history: History) {
   require history.holds_together()
-  claim are_told_apart(history.all())
+  claim are_told_apart(history.stored_spec())
   claim stand_together(history.corrections) and have_distinct_ids(history.corrections)
-  claim every held in history.corrections { history.all().has(held) and history.is_live(held) }
-  claim every held in history.on_list() { history.all().has(held) and history.is_live(held) }
+  claim every held in history.corrections {
+    history.stored_spec().has(held) and history.is_live(held)
+  }
+
+  claim every held in history.listed_spec() {
+    history.stored_spec().has(held) and history.is_live(held)
+  }
+
   claim if history.flurry is some(flurry) { history.corrections.has(flurry.entry.correction) }
   claim every held: Correction {
-    if history.is_live(held) { history.all().has(held) }
+    if history.is_live(held) { history.stored_spec().has(held) }
   } by {
     what_is_unremoved(history.since(), held)
     what_is_unremoved(history.ledger.events, held)
@@ -309,15 +330,17 @@ pub proof fn what_a_history_has(history: History) {
 
 proof fn the_listed_are_no_copies(history: History) {
   require history.is_coherent()
-  claim every own in history.on_list() {
-    (every held in brought(history.since()) { held.id != own.id })
-      and every held in history.ledger.all() {
+  claim every own in history.listed_spec() {
+    (every held in corrections_in_spec(history.since()) { held.id != own.id })
+      and every held in history.ledger.stored_spec() {
         held.id != own.id
           or not (history.ledger.settled.has(held) or is_copied(history.ledger.events, held))
       }
   }
 
-  claim every held in history.ledger.all() + brought(history.since()) { history.all().has(held) }
+  claim every held in history.ledger.stored_spec() + corrections_in_spec(history.since()) {
+    history.stored_spec().has(held)
+  }
 
   an_id_stands_for_one(history.ledger)
   if history.flurry is some(flurry) { a_flurry_has_its_own_ids(history, flurry) }

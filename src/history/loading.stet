@@ -5,13 +5,13 @@ part of history
 pub fn History.ids(self) -> List<CorrectionId> {
   claim every id: CorrectionId { result.has(id) == @stores_id(id) }
 
-  @kept().map(held => held.id)
+  @stored().map(held => held.id)
 }
 
 pub fn History.repeats_an_id(self) -> Bool {
   claim result == not @has_distinct_ids()
 
-  repeat_an_id(@kept())
+  repeat_an_id(@stored())
 }
 
 // Whether a history that comes from outside is one that these methods could have made.
@@ -30,7 +30,7 @@ fn Flurry.can_follow(self, ledger: Ledger) -> Bool {
   claim result
     == (@fits(ledger)
       and if @overfills {
-        @taken_back.is_empty() and [0, most_listed].has(ledger.listing([]).size)
+        @taken_back.is_empty() and [0, most_listed].has(ledger.listed_spec([]).size)
       })
 
   listed = ledger.listed()

@@ -21,10 +21,10 @@ pub fn History.remove(edit self, gone: [CorrectionId]) {
 
   if @flurry is some(flurry) and gone.has(flurry.entry.correction.id) { @end_flurry() }
   spec ended = self
-  if @open().any(held => gone.has(held.id)) { @make_pushed_off_final() }
+  if @earlier_listed().any(held => gone.has(held.id)) { @make_pushed_off_final() }
   spec settled = self
   proof what_a_history_has(self)
-  prove @on_list() == was.on_list()
+  prove @listed_spec() == was.listed_spec()
   proof if was.has_flurry_among(gone) { an_ending_judges_alike(was, ended) }
   proof finality_judges_alike(ended, self)
   prove @judges_as(was)
@@ -39,8 +39,8 @@ pub fn History.remove(edit self, gone: [CorrectionId]) {
 pub fn History.copies_of(self, original: Correction) -> List<CorrectionId> {
   proved require @holds_together()
   claim every id in result {
-    not @on_list().any(held => held.id == id)
-      and any held in @all() { held.id == id and held.is_same_choice(original) }
+    not @listed_spec().any(held => held.id == id)
+      and any held in @stored_spec() { held.id == id and held.is_same_choice(original) }
   }
 
   proof the_listed_are_no_copies(self)
@@ -52,7 +52,7 @@ pub fn History.copies_of(self, original: Correction) -> List<CorrectionId> {
 fn History.take_off_list(edit self, gone: [CorrectionId]) {
   proved require @holds_together() and not @has_flurry_among(gone)
   proved require if @overfills() {
-    every held in @opened() { not gone.has(held.id) }
+    every held in @earlier_listed_spec() { not gone.has(held.id) }
   }
 
   spec was = old self
@@ -64,7 +64,7 @@ fn History.take_off_list(edit self, gone: [CorrectionId]) {
   claim @has_the_base_of(was, []) and @ledger.is_thinned_from(was.ledger)
 
   proof what_a_history_lists(self)
-  open = @open()
+  open = @earlier_listed()
   count = @count_made_final(open, gone)
   finals = (open[..count] + open.filter(held => gone.has(held.id))).map(held => held.id)
   prove every id: CorrectionId {

@@ -5,9 +5,9 @@ part of history
 // Whether its list is what the rule makes of that history's, if just one that was on it is removed.
 pub spec fn History.is_listed_after(self, before: History, gone: [CorrectionId]) -> Bool {
   every id in gone {
-    if every held in before.on_list() { held.id == id or not gone.has(held.id) } {
-      @on_list() == rules.listed_after(
-        before.on_list(),
+    if every held in before.listed_spec() { held.id == id or not gone.has(held.id) } {
+      @listed_spec() == rules.listed_after(
+        before.listed_spec(),
         id,
         older => before.was_judged_to_contradict(id, older),
       )
@@ -17,7 +17,7 @@ pub spec fn History.is_listed_after(self, before: History, gone: [CorrectionId])
 
 // Whether each that's listed contradicts the same older ones in both.
 spec fn History.judges_as(self, before: History) -> Bool {
-  every held in @on_list() {
+  every held in @listed_spec() {
     every older: Correction {
       @was_judged_to_contradict(held.id, older) == before.was_judged_to_contradict(held.id, older)
     }
@@ -28,12 +28,13 @@ spec fn History.judges_as(self, before: History) -> Bool {
 // If it moves off what it has taken back, it loses no other either, except for a copy.
 pub spec fn History.has_the_base_of(self, before: History, gone: [CorrectionId]) -> Bool {
   if before.flurry is not none and before.since().is_empty() {
-    @ledger.without(@taken_back()) == all_but(before.ledger.without(before.taken_back()), gone)
-      and every held in before.ledger.without([]) {
+    @ledger.in_force_spec(@taken_back())
+        == all_but(before.ledger.in_force_spec(before.taken_back()), gone)
+      and every held in before.ledger.in_force_spec([]) {
         gone.has(held.id)
           or before.taken_back().has(held.id)
           or before.is_undecided(held)
-          or @ledger.without([]).has(held)
+          or @ledger.in_force_spec([]).has(held)
       }
   }
 }
@@ -46,7 +47,7 @@ proof fn an_ending_judges_alike(before: History, history: History) {
   what_is_brought(before.ledger.events)
   prove every event in before.ledger.events {
     if event is :made(entry) {
-      before.ledger.all().has(entry.correction)
+      before.ledger.stored_spec().has(entry.correction)
         and before.flurry?.entry.correction.id != entry.correction.id
     }
   }
@@ -79,12 +80,13 @@ proof fn giving_up_changes_no_view(before: History, history: History, ids: [Corr
     history.has_taken_back(before, ids),
     every id in ids { before.taken_back().has(id) }
   require if before.overfills() { ids.is_empty() }
-  claim history.holds_together() and history.opened() == before.opened()
-  claim history.ledger.without(history.taken_back()) == before.ledger.without(before.taken_back())
+  claim history.holds_together() and history.earlier_listed_spec() == before.earlier_listed_spec()
+  claim history.ledger.in_force_spec(history.taken_back())
+    == before.ledger.in_force_spec(before.taken_back())
 
   what_a_history_lists(before)
   what_a_history_lists(history)
-  filter_all(before.opened(), held => not ids.has(held.id))
+  filter_all(before.earlier_listed_spec(), held => not ids.has(held.id))
 
   left = AnyIds { ids: history.taken_back() }.ids
   only_the_involved_matter(
@@ -101,14 +103,14 @@ proof fn giving_up_changes_no_view(before: History, history: History, ids: [Corr
   )
   if before.flurry is some(flurry) {
     only_the_involved_matter(
-      before.ledger.without(before.taken_back()),
-      flurry.run(),
+      before.ledger.in_force_spec(before.taken_back()),
+      flurry.events_spec(),
       ids + before.taken_back(),
       before.taken_back(),
     )
   }
 
-  prove before.without(ids) == before.without([])
+  prove before.in_force_spec(ids) == before.in_force_spec([])
 }
 
 proof fn finality_unlists(before: History, history: History, finals: [CorrectionId]) {
@@ -118,12 +120,12 @@ proof fn finality_unlists(before: History, history: History, finals: [Correction
   require history.ledger.unlists(before.ledger, finals), history.ledger.stands_for(before.ledger)
   require every id in finals { not before.taken_back().has(id) and not before.overfills() }
   claim history.holds_together() and history.keeps_only_from(before)
-  claim history.opened() == all_but(before.opened(), finals)
+  claim history.earlier_listed_spec() == all_but(before.earlier_listed_spec(), finals)
 
   what_a_history_lists(before)
   finality_changes_no_view(before, history, [])
   what_a_history_lists(history)
-  listed = before.ledger.listing([])
+  listed = before.ledger.listed_spec([])
   filters_swap(
     listed,
     held => not finals.has(held.id),
@@ -139,7 +141,7 @@ proof fn the_list_is_cut(
   finals: [CorrectionId],
   count: Int,
 ) {
-  spec open = before.opened()
+  spec open = before.earlier_listed_spec()
 
   require before.is_coherent(),
     before.is_cut_at(open, gone, count),
@@ -149,7 +151,7 @@ proof fn the_list_is_cut(
     every held in open { not gone.has(held.id) }
   }
 
-  require history.opened() == all_but(open, finals)
+  require history.earlier_listed_spec() == all_but(open, finals)
   require every held in open {
     finals.has(held.id) == (gone.has(held.id) or open[..count].any(older => older.id == held.id))
   }
@@ -163,9 +165,9 @@ proof fn the_list_is_cut(
   }
 
   prove every id in gone {
-    if every held in before.on_list() { held.id == id or not gone.has(held.id) } {
-      history.on_list() == rules.listed_after(
-        before.on_list(),
+    if every held in before.listed_spec() { held.id == id or not gone.has(held.id) } {
+      history.listed_spec() == rules.listed_after(
+        before.listed_spec(),
         id,
         older => before.was_judged_to_contradict(id, older),
       )
@@ -182,7 +184,7 @@ proof fn one_removal_cuts_the_list(
   id: CorrectionId,
   count: Int,
 ) {
-  spec (open, listed) = (before.opened(), before.on_list())
+  spec (open, listed) = (before.earlier_listed_spec(), before.listed_spec())
 
   require have_distinct_ids(open),
     before.is_cut_at(open, gone, count),
@@ -192,10 +194,10 @@ proof fn one_removal_cuts_the_list(
     every held in open { not gone.has(held.id) }
   }
 
-  require history.opened() == all_but(open[count..], gone)
+  require history.earlier_listed_spec() == all_but(open[count..], gone)
   require gone.has(id), every held in listed { held.id == id or not gone.has(held.id) }
 
-  claim history.on_list()
+  claim history.listed_spec()
     == rules.listed_after(listed, id, older => before.was_judged_to_contradict(id, older))
 
   prove every held in open { gone.has(held.id) == (held.id == id) }
@@ -220,14 +222,15 @@ proof fn unlisting_keeps_the_base(
     history.ledger.stands_for(thinned.ledger)
   require history.taken_back() == thinned.taken_back(),
     every id in given_up { before.taken_back().has(id) }
-  require thinned.ledger.without(thinned.taken_back()) == before.ledger.without(before.taken_back())
+  require thinned.ledger.in_force_spec(thinned.taken_back())
+    == before.ledger.in_force_spec(before.taken_back())
   claim history.has_the_base_of(before, [])
 
   (so_far, nothing) = (AnyIds { ids: history.taken_back() }, AnyIds { ids: [] })
-  prove history.ledger.without(so_far.ids) == thinned.ledger.without(so_far.ids)
-  prove every held in before.ledger.without([]) {
+  prove history.ledger.in_force_spec(so_far.ids) == thinned.ledger.in_force_spec(so_far.ids)
+  prove every held in before.ledger.in_force_spec([]) {
     if not before.taken_back().has(held.id) and not before.is_undecided(held) {
-      history.ledger.without([]).has(held)
+      history.ledger.in_force_spec([]).has(held)
     }
   } by {
     only_a_copy_is_put_out(
@@ -248,7 +251,7 @@ proof fn a_removal_takes_just_those(
   taken_back: [CorrectionId],
 ) {
   require ledger.adds(before, [Event.removed(ids)]), before.lists(taken_back)
-  claim ledger.without(taken_back) == all_but(before.without(taken_back), ids)
+  claim ledger.in_force_spec(taken_back) == all_but(before.in_force_spec(taken_back), ids)
 }
 
 proof fn what_removing_the_unlisted_does(
@@ -273,7 +276,7 @@ proof fn what_removing_the_unlisted_does(
     can_replace(
       new,
       plain,
-      before.ledger.all() + [flurry.entry.correction],
+      before.ledger.stored_spec() + [flurry.entry.correction],
       before.ledger.listed_ids,
     )
   }
@@ -287,8 +290,9 @@ proof fn what_removing_the_unlisted_does(
 
   what_a_history_lists(before)
   what_one_event_does(Event.removed(left))
-  prove history.ledger.is_sound() and history.ledger.listing([]) == before.ledger.listing([])
-  prove is_among(history.ledger.all(), before.ledger.all())
+  prove history.ledger.is_sound()
+    and history.ledger.listed_spec([]) == before.ledger.listed_spec([])
+  prove is_among(history.ledger.stored_spec(), before.ledger.stored_spec())
   prove every held: Correction {
     if history.ledger.has_unremoved(held) {
       before.ledger.has_unremoved(held) and not left.has(held.id)
@@ -302,7 +306,7 @@ proof fn what_removing_the_unlisted_does(
     removal_in_a_flurry_keeps_less(before, history, earlier, flurry, gone, left)
     removal_in_a_flurry_takes_just_those(before, history, earlier, flurry, gone, left)
   } else {
-    fewer_have_distinct_ids(history.ledger.all(), before.ledger.all())
+    fewer_have_distinct_ids(history.ledger.stored_spec(), before.ledger.stored_spec())
   }
 }
 
@@ -323,20 +327,20 @@ proof fn removal_in_a_flurry_keeps_less(
     not gone.has(latest.id)
   require flurry.entry == earlier.entry, flurry.taken_back == earlier.taken_back
   require history.ledger.is_sound(),
-    history.ledger.listing([]) == before.ledger.listing([]),
-    is_among(history.ledger.all(), before.ledger.all())
+    history.ledger.listed_spec([]) == before.ledger.listed_spec([]),
+    is_among(history.ledger.stored_spec(), before.ledger.stored_spec())
   require every held: Correction {
     if history.ledger.has_unremoved(held) {
       before.ledger.has_unremoved(held) and not left.has(held.id)
     }
   }
 
-  require is_thinned(new, plain, before.ledger.all() + [latest])
+  require is_thinned(new, plain, before.ledger.stored_spec() + [latest])
 
   claim history.is_coherent() and not left.has(latest.id)
-  claim every held in history.all() { before.all().has(held) }
+  claim every held in history.stored_spec() { before.stored_spec().has(held) }
   claim every held: Correction {
-    if history.is_live(held) and not before.ledger.listing([]).has(held) {
+    if history.is_live(held) and not before.ledger.listed_spec([]).has(held) {
       before.is_live(held) and not gone.has(held.id)
     }
   } by {
@@ -344,7 +348,7 @@ proof fn removal_in_a_flurry_keeps_less(
     what_is_unremoved(before.ledger.events, held)
     what_is_unremoved(flurry.since, held)
     unremoved_joins(was_there, [Event.removed(left)], flurry.since, held)
-    prove if history.is_live(held) and not before.ledger.listing([]).has(held) {
+    prove if history.is_live(held) and not before.ledger.listed_spec([]).has(held) {
       is_unremoved(was_there, new, held)
     }
   }
@@ -356,8 +360,8 @@ proof fn removal_in_a_flurry_keeps_less(
   prove can_come_after(plain, latest.id)
     and can_come_after(new, latest.id)
     and new[0] == Event.removed(left)
-  prove is_among(history.all(), before.all())
-  fewer_have_distinct_ids(history.all(), before.all())
+  prove is_among(history.stored_spec(), before.stored_spec())
+  fewer_have_distinct_ids(history.stored_spec(), before.stored_spec())
 }
 
 proof fn removal_in_a_flurry_takes_just_those(
@@ -376,28 +380,30 @@ proof fn removal_in_a_flurry_takes_just_those(
     history.flurry == flurry,
     not left.has(latest.id)
   require flurry.entry == earlier.entry, flurry.taken_back == earlier.taken_back
-  require history.ledger.without(taken_back) == all_but(before.ledger.without(taken_back), left)
-  require can_replace(new, plain, before.ledger.all() + [latest], before.ledger.listed_ids)
+  require history.ledger.in_force_spec(taken_back)
+    == all_but(before.ledger.in_force_spec(taken_back), left)
+  require can_replace(new, plain, before.ledger.stored_spec() + [latest], before.ledger.listed_ids)
 
-  claim history.without([]) == all_but(before.without([]), gone)
+  claim history.in_force_spec([]) == all_but(before.in_force_spec([]), gone)
 
   a_flurry_has_its_own_ids(before, earlier)
   a_flurry_comes_midway(before, earlier, [])
   a_flurry_comes_midway(history, flurry, [])
   case = Case { start: before.midway(earlier, taken_back), taken_back }
   prove history.midway(flurry, taken_back) == all_but(case.start, left) by {
-    start = before.ledger.without(taken_back)
+    start = before.ledger.in_force_spec(taken_back)
     filters_swap(start, held => not left.has(held.id), held => flurry.entry.spares(held))
   }
 
-  prove case.fits(before.ledger.all() + [latest], false)
+  prove case.fits(before.ledger.stored_spec() + [latest], false)
     and are_listed(case.taken_back, plain, before.ledger.listed_ids)
-  prove after(case.start, new, case.taken_back) == after(case.start, plain, case.taken_back) by {
-    unfold can_replace(new, plain, before.ledger.all() + [latest], before.ledger.listed_ids)
+  prove replay_spec(case.start, new, case.taken_back)
+      == replay_spec(case.start, plain, case.taken_back) by {
+    unfold can_replace(new, plain, before.ledger.stored_spec() + [latest], before.ledger.listed_ids)
   }
 
   replays_join(case.start, [Event.removed(left)], flurry.since, taken_back)
-  prove after(case.start, [Event.removed(left)], taken_back) == all_but(case.start, left)
+  prove replay_spec(case.start, [Event.removed(left)], taken_back) == all_but(case.start, left)
 }
 
 proof fn removing_keeps_the_base(
@@ -422,7 +428,8 @@ proof fn removing_keeps_the_base(
 pub spec fn History.are_the_same_choice(self, ids: [CorrectionId], id: CorrectionId) -> Bool {
   every other in ids {
     other == id or any held in @corrections {
-      held.id == id and any twin in @all() { twin.id == other and twin.is_same_choice(held) }
+      held.id == id
+        and any twin in @stored_spec() { twin.id == other and twin.is_same_choice(held) }
     }
   }
 }

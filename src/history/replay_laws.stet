@@ -21,9 +21,9 @@ spec fn ledger_replays(
 ) -> Bool {
   opaque
 
-  (every held in ledger.all() { choices.has(held) }) and every gone: AnyIds {
+  (every held in ledger.stored_spec() { choices.has(held) }) and every gone: AnyIds {
     if ledger.lists(gone.ids) {
-      ledger.without(gone.ids)
+      ledger.in_force_spec(gone.ids)
         == rules.replayed(curve, options, choices.filter(held => not gone.ids.has(held.id)))
     }
   }
@@ -47,7 +47,7 @@ proof fn a_flurry_replays(
   require history.holds_together(), history.replays(curve, options, choices)
   require history.could_take_back(gone)
 
-  claim history.without(gone)
+  claim history.in_force_spec(gone)
     == rules.replayed(curve, options, all.filter(held => not gone.has(held.id)))
 
   (ledger, taken_back) = (history.ledger, gone + history.taken_back())
@@ -55,15 +55,16 @@ proof fn a_flurry_replays(
   rest = choices.filter(held => not taken_back.has(held.id))
   what_a_history_lists(history)
   filter_same(choices, held => not taken_back.has(held.id), held => not listed.has(held.id))
-  prove ledger.lists(listed) and ledger.without(listed) == rules.replayed(curve, options, rest)
+  prove ledger.lists(listed)
+    and ledger.in_force_spec(listed) == rules.replayed(curve, options, rest)
   what_is_brought(ledger.events)
   prove every event in ledger.events { event.treats_alike(taken_back, listed) } by {
-    prove every held in event.brings() {
-      ledger.all().has(held) and not is_copied(ledger.events, held)
+    prove every held in event.corrections_spec() {
+      ledger.stored_spec().has(held) and not is_copied(ledger.events, held)
     }
 
     if event is :copied(copies) and copies.size > 0 {
-      prove event.brings().has(copies[0].correction)
+      prove event.corrections_spec().has(copies[0].correction)
     }
 
     if history.flurry is some(flurry) { a_flurry_has_its_own_ids(history, flurry) }
@@ -75,7 +76,7 @@ proof fn a_flurry_replays(
     a_flurry_comes_midway(history, flurry, gone)
     if gone.has(flurry.entry.correction.id) {
       filter_all(
-        ledger.without(taken_back),
+        ledger.in_force_spec(taken_back),
         held => not ledger.is_copy_of(held, flurry.entry.correction),
       )
     } else {
@@ -126,7 +127,7 @@ proof fn an_ended_flurry_replays(
 
   if history.flurry is some(flurry) { what_a_flurry_brings(flurry) }
 
-  prove every held in ended.all() {
+  prove every held in ended.stored_spec() {
     not history.taken_back().has(held.id)
       and (choices.has(held) or history.flurry?.entry.correction == held)
   }
@@ -134,7 +135,7 @@ proof fn an_ended_flurry_replays(
   what_a_ledger_lists(ended, [])
   prove every gone: AnyIds {
     if ended.lists(gone.ids) {
-      ended.without(gone.ids)
+      ended.in_force_spec(gone.ids)
         == rules.replayed(curve, options, all.filter(held => not gone.ids.has(held.id)))
     }
   } by {
@@ -216,7 +217,7 @@ proof fn what_lacks_one_replays(
 
   prove every gone: AnyIds {
     if now.lists(gone.ids) {
-      now.without(gone.ids)
+      now.in_force_spec(gone.ids)
         == rules.replayed(curve, options, others.filter(held => not gone.ids.has(held.id)))
     }
   } by {

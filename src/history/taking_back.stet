@@ -4,17 +4,17 @@ part of history
 
 // Drops a listed correction as if it had never been made, and returns those that come back.
 pub fn History.take_back(edit self, id: CorrectionId) -> List<Correction> {
-  proved require @holds_together() and @on_list().any(held => held.id == id)
+  proved require @holds_together() and @listed_spec().any(held => held.id == id)
 
   spec was = old self
   claim @holds_together() and @keeps_only_from(was) and not @stores_id(id)
-  claim @corrections == was.without([id]) and @is_done_with(was)
+  claim @corrections == was.in_force_spec([id]) and @is_done_with(was)
   claim every held in was.corrections {
     held.id == id or was.is_undecided(held) or @corrections.has(held)
   }
 
   claim result == @corrections.filter(held => not was.corrections.has(held))
-  claim @on_list() == was.on_list().filter(held => held.id != id)
+  claim @listed_spec() == was.listed_spec().filter(held => held.id != id)
   claim @flurry?.entry.correction
     == if was.flurry?.entry.correction.id == id { none } else { was.flurry?.entry.correction }
 
@@ -25,14 +25,16 @@ pub fn History.take_back(edit self, id: CorrectionId) -> List<Correction> {
   if @flurry?.entry.correction.id == id { @end_flurry() }
   spec ended = self
   proof what_a_ledger_lists(@ledger, [])
-  prove @on_list() == was.on_list() and @could_take_back([id])
-  prove @without([id]) == was.without([id])
+  prove @listed_spec() == was.listed_spec() and @could_take_back([id])
+  prove @in_force_spec([id]) == was.in_force_spec([id])
 
   // Taking one back makes room on the list, but not for one that has left it.
   @make_pushed_off_final()
   spec settled = self
   proof what_a_history_has(self)
-  prove @ledger.is_listed(id) and not @taken_back().has(id) and @without([id]) == was.without([id])
+  prove @ledger.is_listed(id)
+    and not @taken_back().has(id)
+    and @in_force_spec([id]) == was.in_force_spec([id])
   @take_back_for_good([id])
   proof taking_back_withdraws(ended, settled, self, id)
   prove @is_withdrawn_from(was, id)
@@ -46,13 +48,17 @@ pub fn History.take_back(edit self, id: CorrectionId) -> List<Correction> {
 fn History.refresh(edit self) -> List<Correction> {
   proved require @is_coherent() and @fits_the_list()
   proved require every a in @corrections {
-    every b in @all() { a.id != b.id or a == b }
+    every b in @stored_spec() { a.id != b.id or a == b }
   }
 
   spec was = old self
-  claim @holds_together() and @corrections == was.without([]) and @on_list() == was.on_list()
+  claim @holds_together()
+    and @corrections == was.in_force_spec([])
+    and @listed_spec() == was.listed_spec()
   claim identical(@ledger, was.ledger) and @flurry?.entry == was.flurry?.entry
-  claim @since() == was.since() and @taken_back() == was.taken_back() and @all() == was.all()
+  claim @since() == was.since()
+    and @taken_back() == was.taken_back()
+    and @stored_spec() == was.stored_spec()
   claim result == @corrections.filter(held => not was.corrections.has(held))
 
   proof what_would_be_in_force(self, [])

@@ -11,8 +11,8 @@ spec fn History.has_taken_back(self, before: History, ids: [CorrectionId]) -> Bo
     and @overfills() == before.overfills()
     and @corrections == before.corrections
     and @taken_back() == before.taken_back().filter(id => not ids.has(id))
-    and @opened() == all_but(before.opened(), ids)
-    and @without([]) == before.without(ids)
+    and @earlier_listed_spec() == all_but(before.earlier_listed_spec(), ids)
+    and @in_force_spec([]) == before.in_force_spec(ids)
     and (every id in ids { not @stores_id(id) })
     and @ledger.has_taken_back(before.ledger, ids)
 }
@@ -22,10 +22,10 @@ spec fn History.is_thinned_from(self, before: History) -> Bool {
   @ledger.is_sound()
     and @ledger.is_thinned_from(before.ledger)
     and @flurry?.entry == before.flurry?.entry
-    and (every held in @ledger.listing([]) { before.ledger.listing([]).has(held) })
+    and (every held in @ledger.listed_spec([]) { before.ledger.listed_spec([]).has(held) })
     and (every id in @taken_back() { before.taken_back().has(id) and @ledger.is_listed(id) })
     and if @flurry is some(flurry) {
-      is_thinned(flurry.since, before.since(), @ledger.all() + [flurry.entry.correction])
+      is_thinned(flurry.since, before.since(), @ledger.stored_spec() + [flurry.entry.correction])
     }
 }
 
@@ -39,12 +39,12 @@ proof fn thinning_keeps_it_coherent(before: History, history: History) {
     what_a_flurry_brings(flurry)
     what_a_ledger_lists(history.ledger, [])
     what_a_ledger_lists(before.ledger, [])
-    distinct_ids_count_once(before.ledger.listing([]))
+    distinct_ids_count_once(before.ledger.listed_spec([]))
     prove flurry.fits(history.ledger)
   }
 
-  prove is_among(history.all(), before.all())
-  fewer_have_distinct_ids(history.all(), before.all())
+  prove is_among(history.stored_spec(), before.stored_spec())
+  fewer_have_distinct_ids(history.stored_spec(), before.stored_spec())
   prove every held: Correction {
     if history.is_live(held) { before.is_live(held) }
   } by {
@@ -61,13 +61,13 @@ proof fn what_taking_back_does(before: History, history: History, ids: [Correcti
   require history.overfills() == before.overfills(),
     history.taken_back() == before.taken_back().filter(id => not ids.has(id))
   require if history.flurry is some(flurry) {
-    earlier = history.ledger.all() + [flurry.entry.correction]
+    earlier = history.ledger.stored_spec() + [flurry.entry.correction]
     is_thinned(flurry.since, before.since(), earlier)
       and (if before.since().is_empty() { flurry.since.is_empty() })
       and every case: Case {
         if case.fits(earlier, false) {
-          after(case.start, flurry.since, case.taken_back)
-            == after(case.start, before.since(), case.taken_back + ids)
+          replay_spec(case.start, flurry.since, case.taken_back)
+            == replay_spec(case.start, before.since(), case.taken_back + ids)
         }
       }
   }
@@ -77,8 +77,8 @@ proof fn what_taking_back_does(before: History, history: History, ids: [Correcti
   what_a_history_lists(before)
   thinning_keeps_it_coherent(before, history)
   what_a_history_lists(history)
-  prove history.opened() == all_but(before.opened(), ids) by {
-    listed = before.ledger.listing([])
+  prove history.earlier_listed_spec() == all_but(before.earlier_listed_spec(), ids) by {
+    listed = before.ledger.listed_spec([])
     filter_same(
       all_but(listed, ids),
       held => not history.taken_back().has(held.id),
@@ -88,11 +88,11 @@ proof fn what_taking_back_does(before: History, history: History, ids: [Correcti
   }
 
   left = AnyIds { ids: history.taken_back() }.ids
-  prove history.ledger.without(left) == before.ledger.without(left + ids)
+  prove history.ledger.in_force_spec(left) == before.ledger.in_force_spec(left + ids)
   if before.flurry is some(earlier) and history.flurry is some(flurry) {
     a_flurry_has_its_own_ids(before, earlier)
     a_flurry_has_its_own_ids(history, flurry)
-    fewer_have_distinct_ids(brought(flurry.since), brought(earlier.since))
+    fewer_have_distinct_ids(corrections_in_spec(flurry.since), corrections_in_spec(earlier.since))
     what_a_ledger_lists(before.ledger, [])
     prove every id in ids { before.ledger.stores_id(id) }
     prove every id in ids { not history.stores_id(id) }
@@ -102,12 +102,12 @@ proof fn what_taking_back_does(before: History, history: History, ids: [Correcti
     only_the_involved_matter(before.ledger.settled, before.ledger.events, left + ids, taken_back)
     case = Case { start: history.midway(flurry, left), taken_back: left }
     prove case.start == before.midway(earlier, taken_back)
-    prove after(case.start, flurry.since, case.taken_back)
-      == after(case.start, earlier.since, case.taken_back + ids)
+    prove replay_spec(case.start, flurry.since, case.taken_back)
+      == replay_spec(case.start, earlier.since, case.taken_back + ids)
     only_the_involved_matter(case.start, earlier.since, left + ids, taken_back)
   }
 
-  prove history.without([]) == before.without(ids)
+  prove history.in_force_spec([]) == before.in_force_spec(ids)
 }
 
 proof fn finality_changes_no_view(before: History, history: History, gone: [CorrectionId]) {
@@ -116,14 +116,14 @@ proof fn finality_changes_no_view(before: History, history: History, gone: [Corr
     history.since() == before.since(),
     history.taken_back() == before.taken_back()
   require history.ledger.lists(gone + history.taken_back())
-  require every held in history.ledger.listing([]) { before.ledger.listing([]).has(held) }
+  require every held in history.ledger.listed_spec([]) { before.ledger.listed_spec([]).has(held) }
   claim history.is_coherent() and history.keeps_only_from(before)
-  claim history.without(gone) == before.without(gone)
+  claim history.in_force_spec(gone) == before.in_force_spec(gone)
 
   thinning_keeps_it_coherent(before, history)
   what_a_history_lists(history)
   taken_back = AnyIds { ids: gone + history.taken_back() }.ids
-  prove history.ledger.without(taken_back) == before.ledger.without(taken_back)
+  prove history.ledger.in_force_spec(taken_back) == before.ledger.in_force_spec(taken_back)
 }
 
 // Whether this is that history with a listed correction taken back.
@@ -142,11 +142,13 @@ spec fn lacks_only(ledger: Ledger, before: Ledger, id: CorrectionId) -> Bool {
   opaque
 
   before.is_listed(id)
-    and (every held in ledger.all() { before.all().has(held) and held.id != id })
+    and (every held in ledger.stored_spec() { before.stored_spec().has(held) and held.id != id })
     and before.lists(ledger.listed_ids)
     and (if ledger.has_copies() { before.has_copies() })
     and every gone: AnyIds {
-      if ledger.lists(gone.ids) { ledger.without(gone.ids) == before.without(gone.ids + [id]) }
+      if ledger.lists(gone.ids) {
+        ledger.in_force_spec(gone.ids) == before.in_force_spec(gone.ids + [id])
+      }
     }
 }
 
@@ -164,31 +166,31 @@ proof fn taking_back_withdraws(
   require settled.ledger.stands_for(before.ledger), history.has_taken_back(settled, [id])
   claim lacks_only(history.ledger, before.ledger, id)
   claim history.taken_back() == settled.taken_back()
-  claim history.on_list() == settled.on_list().filter(held => held.id != id)
+  claim history.listed_spec() == settled.listed_spec().filter(held => held.id != id)
   claim history.fits_the_list()
 
   what_a_history_lists(settled)
   filter_all(settled.taken_back(), other => not [id].has(other))
-  filter_same(settled.opened(), held => not [id].has(held.id), held => held.id != id)
+  filter_same(settled.earlier_listed_spec(), held => not [id].has(held.id), held => held.id != id)
   if settled.flurry is some(flurry) {
-    filter_join(settled.opened(), [flurry.entry.correction], held => held.id != id)
+    filter_join(settled.earlier_listed_spec(), [flurry.entry.correction], held => held.id != id)
   }
 
-  fewer_have_distinct_ids(history.ledger.all(), before.ledger.all())
+  fewer_have_distinct_ids(history.ledger.stored_spec(), before.ledger.stored_spec())
   prove every gone: AnyIds {
     if history.ledger.lists(gone.ids) {
-      history.ledger.without(gone.ids) == before.ledger.without(gone.ids + [id])
+      history.ledger.in_force_spec(gone.ids) == before.ledger.in_force_spec(gone.ids + [id])
     }
   } by {
     more = AnyIds { ids: gone.ids + [id] }.ids
-    prove settled.ledger.without(more) == before.ledger.without(more)
+    prove settled.ledger.in_force_spec(more) == before.ledger.in_force_spec(more)
   }
 }
 
 proof fn taking_back_only_costs_copies(history: History, id: CorrectionId) {
   require history.holds_together()
   claim every held in history.corrections {
-    if held.id != id and not history.is_undecided(held) { history.without([id]).has(held) }
+    if held.id != id and not history.is_undecided(held) { history.in_force_spec([id]).has(held) }
   } by {
     taking_back_keeps(history, id, held)
   }
@@ -198,11 +200,11 @@ proof fn taking_back_keeps(history: History, id: CorrectionId, held: Correction)
   spec (ledger, fewer, more) = (history.ledger, history.taken_back(), [id] + history.taken_back())
 
   require history.is_coherent(),
-    history.without([]).has(held),
+    history.in_force_spec([]).has(held),
     held.id != id,
     not history.is_undecided(held)
 
-  claim history.without([id]).has(held)
+  claim history.in_force_spec([id]).has(held)
 
   if history.flurry is some(flurry) {
     a_flurry_has_its_own_ids(history, flurry)
