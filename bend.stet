@@ -130,7 +130,7 @@ pub fn Learner.adjust(edit self, context: Str, condition: Int, setting: Int, at:
   claim if succeeds {
     result.correction == Correction { id: result.correction.id, condition, setting, at }
       and if (old self).flurry_to_join(context, condition, at) is some(joined) {
-        result.correction.id == joined.entry.correction.id
+        result.correction.id == joined.id()
       } else {
         Int(result.correction.id) == old @last_id + 1
       }
@@ -197,8 +197,8 @@ pub fn Learner.take_back(edit self, context: Str, id: CorrectionId) -> List<Corr
   }
 
   claim if succeeds {
-    previous = (old self).flurry(context)?.entry.correction
-    @flurry(context)?.entry.correction == if previous?.id == id { none } else { previous }
+    previous = (old self).flurry(context)?.correction()
+    @flurry(context)?.correction() == if previous?.id == id { none } else { previous }
   }
 
   edit history = @histories.get(context) else fail NotListed { id }
@@ -214,8 +214,8 @@ pub fn Learner.remove(edit self, context: Str, id: CorrectionId) -> Bool {
   claim result == (old self).corrections(context).any(held => held.id == id)
   claim @corrections(context) == (old self).corrections(context).filter(held => held.id != id)
   claim @corrections(context).size == (old self).corrections(context).size - Int(result)
-  claim if (old self).flurry(context)?.entry.correction.id == id { @flurry(context) is none }
-  claim if (old self).flurry(context) is some(flurry) and flurry.entry.correction.id != id {
+  claim if (old self).flurry(context)?.id() == id { @flurry(context) is none }
+  claim if (old self).flurry(context) is some(flurry) and flurry.id() != id {
     @history(context).goes_on_from((old self).history(context)) and any gone: List<CorrectionId> {
       (old self).history(context).are_the_same_choice(gone, id)
         and @history(context).has_the_base_of((old self).history(context), gone)
@@ -320,7 +320,7 @@ internal spec fn Learner.flurry(self, context: Str) -> Flurry? { @history(contex
 // The flurry that an adjustment at this condition and time would be part of.
 internal spec fn Learner.flurry_to_join(self, context: Str, condition: Int, at: Moment) -> Flurry? {
   flurry = try @flurry(context)
-  previous = (flurry.entry.correction.condition, flurry.entry.correction.at)
+  previous = (flurry.correction().condition, flurry.correction().at)
   if rules.are_close(@default_curve, @options, previous, (condition, at)) { flurry } else { none }
 }
 
@@ -337,7 +337,7 @@ spec fn Learner.revives_nothing_since(self, before: Learner) -> Bool {
       if @has_live_id(context, id) and Int(id) <= before.last_id {
         before.has_live_id(context, id)
           and if before.flurry(context) is some(flurry) and flurry.taken_back.has(id) {
-            @flurry(context)?.entry.correction.id == flurry.entry.correction.id
+            @flurry(context)?.id() == flurry.id()
           }
       }
     }

@@ -298,7 +298,7 @@ pub fn the_others_alone_give_the_same(
   for act in acts {
     invariant learner.default_curve == curve and learner.options == options
     invariant learner.history(context).replays(curve, options, made)
-    invariant learner.history(context).flurry?.entry.correction == flurry?.correction
+    invariant learner.history(context).flurry?.correction() == flurry?.correction
     invariant if flurry is some(latest) {
       learner.history(context).taken_back() == latest.taken_back.map(held => held.id)
         and learner.has_given(latest.correction.id)

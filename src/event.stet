@@ -23,6 +23,8 @@ pub data Entry {
   originals: List<CorrectionId> = [],
 }
 
+pub fn Entry.id(self) -> CorrectionId { @correction.id }
+
 pub fn Entry.goes_with(self, ids: [CorrectionId]) -> Bool { @originals.any(id => ids.has(id)) }
 
 // Whether it can be in force along with an earlier one.
@@ -48,7 +50,7 @@ fn Event.apply(self, edit in_force: List<Correction>, taken_back: [CorrectionId]
 
   match self {
     :made(entry) => {
-      if taken_back.has(entry.correction.id) { return }
+      if taken_back.has(entry.id()) { return }
       in_force.retain(held => entry.spares(held))
       in_force.push(entry.correction)
     }
@@ -135,7 +137,7 @@ pub fn unremoved(take earlier: List<Correction>, events: [Event]) -> List<Correc
 // Whether taking back one of these corrections would change what the event does.
 pub fn Event.involves(self, ids: [CorrectionId]) -> Bool {
   match self {
-    :made(entry) => ids.has(entry.correction.id)
+    :made(entry) => ids.has(entry.id())
     :copied(copies) => copies.any(entry => entry.goes_with(ids))
     :removed(_) => false
   }
@@ -271,7 +273,7 @@ fn Entry.is_out_after(self, event: Event, was_out: Bool, rivals: [Correction]) -
   }
 
   match event {
-    :made(entry) if @originals.has(entry.correction.id) and not @spares(entry.correction) => true
+    :made(entry) if @originals.has(entry.id()) and not @spares(entry.correction) => true
     :made(entry) => was_out and rivals.all(held => entry.spares(held))
     :copied(copies) => was_out or copies.any(entry => entry.stands_in_for(self))
     :removed(ids) => was_out and not rivals.any(held => ids.has(held.id))
@@ -356,23 +358,19 @@ fn Event.meet(
 
   gone = Set.of(ids)
   match self {
-    :made(entry) if not gone.has(entry.correction.id) => {
+    :made(entry) if not gone.has(entry.id()) => {
       proof a_removal_passes_a_correction(entry, ids, before, listed)
       :passes(self)
     }
-    :made(entry) if listed.has(entry.correction.id) => :stops(self)
+    :made(entry) if listed.has(entry.id()) => :stops(self)
     :made(entry) => {
       ids.extend(before.filter(held => not entry.spares(held)).map(held => held.id))
       proof a_removal_absorbs_a_correction(entry, old ids, ids, before, listed)
       :absorbs
     }
     :copied(copies) => {
-      left = copies.filter(entry => not gone.has(entry.correction.id))
-      proof filter_same(
-        copies,
-        entry => not gone.has(entry.correction.id),
-        entry => not ids.has(entry.correction.id),
-      )
+      left = copies.filter(entry => not gone.has(entry.id()))
+      proof filter_same(copies, entry => not gone.has(entry.id()), entry => not ids.has(entry.id()))
       earlier = before.filter(held => gone.has(held.id))
       if earlier.all(held => left.all(entry => entry.spares(held))) {
         proof a_removal_passes_copies(copies, left, ids, before, listed)

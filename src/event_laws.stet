@@ -9,7 +9,7 @@ pub spec fn Event.apply_spec(
   taken_back: [CorrectionId],
 ) -> [Correction] {
   match self {
-    :made(entry) if taken_back.has(entry.correction.id) => in_force
+    :made(entry) if taken_back.has(entry.id()) => in_force
     :made(entry) => in_force.filter(held => entry.spares(held)) + [entry.correction]
     :copied(copies) => let_in_spec(copies, in_force, taken_back) + in_force
     :removed(ids) => all_but(in_force, ids)
@@ -215,7 +215,7 @@ proof fn an_event_leaves_what_fits(event: Event, start: [Correction], taken_back
 
 pub spec fn Event.treats_alike(self, one: [CorrectionId], other: [CorrectionId]) -> Bool {
   match self {
-    :made(entry) => one.has(entry.correction.id) == other.has(entry.correction.id)
+    :made(entry) => one.has(entry.id()) == other.has(entry.id())
     :copied(copies) => every entry in copies {
       every id in entry.originals { one.has(id) == other.has(id) }
     }

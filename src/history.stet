@@ -76,7 +76,7 @@ pub fn History.listed(self) -> List<Correction> {
 
   var listed = @earlier_listed()
   flurry = @flurry else return listed
-  listed.push(flurry.entry.correction)
+  listed.push(flurry.correction())
   if flurry.overfills { _ = listed.remove(0) }
   listed
 }

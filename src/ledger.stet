@@ -74,9 +74,7 @@ pub fn Ledger.copies_of(self, original: Correction) -> List<CorrectionId> {
 
 // Whether the correction that was made with this id contradicts an earlier one, as judged then.
 pub fn Ledger.was_judged_to_contradict(self, newer: CorrectionId, older: Correction) -> Bool {
-  @events.any(
-    event => event is :made(entry) and entry.correction.id == newer and not entry.spares(older)
-  )
+  @events.any(event => event is :made(entry) and entry.id() == newer and not entry.spares(older))
 }
 
 // Adds what has happened next. A correction that's made is listed, and one that's removed isn't.
@@ -94,7 +92,7 @@ pub fn Ledger.add(edit self, next: Event) {
     @copy_ids.retain(id => not gone.has(id))
     proof a_removal_is_added(was, self, ids, left)
   } else {
-    if next is :made(entry) { @listed_ids.push(entry.correction.id) }
+    if next is :made(entry) { @listed_ids.push(entry.id()) }
     event.add(edit @events, @settled, true, next)
 
     proof corrections_are_added(was, self, next)

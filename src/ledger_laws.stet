@@ -63,7 +63,7 @@ pub spec fn Ledger.is_thinned_from(self, before: Ledger) -> Bool {
     })
     and (if @copy_ids.size > 0 { before.has_copies() })
     and every event: Event {
-      if event is :made(entry) and @is_listed(entry.correction.id) {
+      if event is :made(entry) and @is_listed(entry.id()) {
         @events.has(event) == before.events.has(event)
       }
     }
@@ -115,7 +115,7 @@ pub spec fn Ledger.adds(self, before: Ledger, events: [Event]) -> Bool {
     })
     and (every event in events { event is not :made(_) or @events.has(event) })
     and (every event in before.events {
-      if event is :made(entry) and before.is_listed(entry.correction.id) { @events.has(event) }
+      if event is :made(entry) and before.is_listed(entry.id()) { @events.has(event) }
     })
     and every gone: AnyIds {
       if are_listed(gone.ids, before.events, before.listed_ids) {

@@ -24,7 +24,7 @@ pub spec fn is_thinned(new: [Event], old_run: [Event], earlier: [Correction]) ->
 // Whether the new events make the same corrections as the old ones, but for these.
 pub spec fn lacks_made(new: [Event], old_run: [Event], ids: [CorrectionId]) -> Bool {
   made_in_spec(new) == all_but(made_in_spec(old_run), ids) and every event in old_run {
-    if event is :made(entry) and not ids.has(entry.correction.id) { new.has(event) }
+    if event is :made(entry) and not ids.has(entry.id()) { new.has(event) }
   }
 }
 
@@ -44,7 +44,7 @@ pub spec fn can_replace(
   is_thinned(new, old_run, earlier)
     and listed_in(new, listed) == listed_in(old_run, listed)
     and (every event in old_run {
-      if event is :made(entry) and listed.has(entry.correction.id) { new.has(event) }
+      if event is :made(entry) and listed.has(entry.id()) { new.has(event) }
     })
     and every case: Case {
       if case.fits(earlier, false) and are_listed(case.taken_back, old_run, listed) {
@@ -57,13 +57,13 @@ pub spec fn can_replace(
 // Whether these ids leave out every correction that the events make and that's final.
 pub spec fn are_listed(ids: [CorrectionId], events: [Event], listed: [CorrectionId]) -> Bool {
   every event in events {
-    if event is :made(entry) and ids.has(entry.correction.id) { listed.has(entry.correction.id) }
+    if event is :made(entry) and ids.has(entry.id()) { listed.has(entry.id()) }
   }
 }
 
 // Whether that's what's left of the event once these corrections are taken back.
 spec fn Event.is_left_as(self, left: Event?, ids: [CorrectionId]) -> Bool {
-  rest = left else return self is :made(entry) and ids.has(entry.correction.id)
+  rest = left else return self is :made(entry) and ids.has(entry.id())
   is_thinned([rest], [self], [])
     and (self is :copied(_) and rest is :copied(_) or rest == self and not @involves(ids))
     and every case: Case {
@@ -245,7 +245,7 @@ proof fn a_removal_passes_a_correction(
   spec event = Event.made(entry)
   spec removal = Event.removed(ids)
 
-  require not ids.has(entry.correction.id)
+  require not ids.has(entry.id())
 
   claim can_replace([removal, event], [event, removal], before, listed)
 
@@ -266,7 +266,7 @@ proof fn a_removal_absorbs_a_correction(
 ) {
   spec event = Event.made(entry)
 
-  require ids.has(entry.correction.id), not listed.has(entry.correction.id)
+  require ids.has(entry.id()), not listed.has(entry.id())
   require every held in before {
     more.has(held.id) == (ids.has(held.id) or not entry.spares(held))
   }
@@ -274,7 +274,7 @@ proof fn a_removal_absorbs_a_correction(
   claim can_replace([Event.removed(more)], [event, Event.removed(ids)], before, listed)
 
   prove every case: Case {
-    if case.fits(before, false) and not case.taken_back.has(entry.correction.id) {
+    if case.fits(before, false) and not case.taken_back.has(entry.id()) {
       all_but(case.start, more) == all_but(event.apply_spec(case.start, case.taken_back), ids)
     }
   } by {
@@ -320,18 +320,18 @@ proof fn removed_copies_need_not_come(
   ids: [CorrectionId],
   case: Case,
 ) {
-  require left == copies.filter(entry => not ids.has(entry.correction.id))
+  require left == copies.filter(entry => not ids.has(entry.id()))
   claim let_in_spec(left, case.start, case.taken_back)
     == all_but(let_in_spec(copies, case.start, case.taken_back), ids)
 
   filters_swap(
     copies,
-    entry => not ids.has(entry.correction.id),
+    entry => not ids.has(entry.id()),
     entry => entry.gets_in(case.start, case.taken_back),
   )
   filter_then_map(
     copies.filter(entry => entry.gets_in(case.start, case.taken_back)),
-    entry => not ids.has(entry.correction.id),
+    entry => not ids.has(entry.id()),
     entry => entry.correction,
     held => not ids.has(held.id),
   )
@@ -346,7 +346,7 @@ proof fn a_removal_passes_copies(
 ) {
   spec removal = Event.removed(ids)
 
-  require left == copies.filter(entry => not ids.has(entry.correction.id))
+  require left == copies.filter(entry => not ids.has(entry.id()))
   require every held in before {
     not ids.has(held.id) or every entry in left { entry.spares(held) }
   }
@@ -356,7 +356,7 @@ proof fn a_removal_passes_copies(
     can_replace([removal], [Event.copied(copies), removal], before, listed)
   }
 
-  some_copies_are_fewer(copies, entry => not ids.has(entry.correction.id))
+  some_copies_are_fewer(copies, entry => not ids.has(entry.id()))
   what_two_events_do(Event.copied(copies), removal)
   what_two_events_do(removal, Event.copied(left))
   what_one_event_does(Event.copied(copies))
@@ -385,7 +385,7 @@ proof fn a_removal_stops_at_copies(
   before: [Correction],
   listed: [CorrectionId],
 ) {
-  require left == copies.filter(entry => not ids.has(entry.correction.id))
+  require left == copies.filter(entry => not ids.has(entry.id()))
   require every id in fewer { ids.has(id) }
   require every held in before { fewer.has(held.id) == ids.has(held.id) }
   claim can_replace(
@@ -395,7 +395,7 @@ proof fn a_removal_stops_at_copies(
     listed,
   )
 
-  some_copies_are_fewer(copies, entry => not ids.has(entry.correction.id))
+  some_copies_are_fewer(copies, entry => not ids.has(entry.id()))
   what_two_events_do(Event.copied(copies), Event.removed(ids))
   what_two_events_do(Event.copied(left), Event.removed(fewer))
   what_one_event_does(Event.copied(copies))

@@ -50,10 +50,10 @@ pub fn History.record(
       and rules.are_close(
         curve,
         options,
-        (flurry.entry.correction.condition, flurry.entry.correction.at),
+        (flurry.correction().condition, flurry.correction().at),
         (adjustment.condition, adjustment.at),
       ) {
-    result.correction.id == flurry.entry.correction.id
+    result.correction.id == flurry.id()
   } else {
     result.correction.id == adjustment.id
   }
@@ -61,9 +61,8 @@ pub fn History.record(
   claim @is_adjusted_from(was, curve, options) and @follows_from(result, curve, options)
 
   var correction = adjustment, since = List<Event>(), gained = List<CorrectionId>()
-  if @flurry is some(flurry)
-      and continues_flurry(curve, options, flurry.entry.correction, adjustment) {
-    correction.id = flurry.entry.correction.id
+  if @flurry is some(flurry) and continues_flurry(curve, options, flurry.correction(), adjustment) {
+    correction.id = flurry.id()
     since = rejudged(curve, options, correction, @ledger.listed(), flurry.since)
     gained = flurry.gained
     proof a_flurry_can_move(self, curve, options, correction, since)
@@ -84,7 +83,7 @@ pub fn History.record(
   proof what_a_history_has(was)
   proof what_a_history_lists(was)
   prove every id in was.taken_back() { was.stores_id(id) }
-  prove was.flurry?.entry.correction.id != adjustment.id
+  prove was.flurry?.id() != adjustment.id
   outcome = @set_flurry(curve, options, correction, since, gained)
   proof if @flurry is some(flurry) { what_a_flurry_brings(flurry) }
   outcome

@@ -7,7 +7,7 @@ part of history
 pub spec fn History.follows_from(self, outcome: Outcome, curve: Curve, options: Options) -> Bool {
   flurry = @flurry else return false
   (latest, before) = (outcome.correction, @ledger.in_force_spec([]))
-  flurry.entry.correction == latest
+  flurry.correction() == latest
     and @is_left_by_the_rules(curve, options)
     and flurry.taken_back == outcome.taken_back.map(held => held.id)
     and outcome.taken_back == rules.taken_back_by(curve, options, @ledger.listed_spec([]), latest)
@@ -25,7 +25,7 @@ pub spec fn History.follows_from(self, outcome: Outcome, curve: Curve, options: 
 // Whether what's in force and listed are what the rules make of the flurry's correction.
 pub spec fn History.is_left_by_the_rules(self, curve: Curve, options: Options) -> Bool {
   flurry = @flurry else return false
-  (latest, gone) = (flurry.entry.correction, flurry.taken_back)
+  (latest, gone) = (flurry.correction(), flurry.taken_back)
   counted = @ledger.listed_spec(gone) + [latest]
   gone == rules.taken_back_by(curve, options, @ledger.listed_spec([]), latest).map(held => held.id)
     and @corrections == replay_spec(
@@ -45,11 +45,11 @@ pub spec fn History.retires_by_the_rules(
 ) -> Bool {
   before = @ledger.in_force_spec([])
   (every held in before {
-    if rules.clash(curve, options, held, flurry.entry.correction) { not @corrections.has(held) }
+    if rules.clash(curve, options, held, flurry.correction()) { not @corrections.has(held) }
   })
     and every held: Correction {
       if flurry.counts(before, held) and not @corrections.has(held) {
-        rules.clash(curve, options, held, flurry.entry.correction)
+        rules.clash(curve, options, held, flurry.correction())
           or (@is_undecided(held) and flurry.taken_back.size + flurry.since.size > 0)
       }
     }
@@ -70,14 +70,14 @@ pub spec fn History.is_adjusted_from(
 ) -> Bool {
   @is_judged_by(curve, options)
     and @flurry is some(flurry)
-    and if before.flurry?.entry.correction.id == flurry.entry.correction.id {
+    and if before.flurry?.id() == flurry.id() {
       identical(@ledger, before.ledger)
         and are_rejudged(
           flurry.since,
           before.since(),
           curve,
           options,
-          flurry.entry.correction,
+          flurry.correction(),
           @ledger.listed_spec([]),
         )
     } else {
@@ -104,7 +104,7 @@ proof fn a_flurry_can_move(
   moved: Correction,
   since: [Event],
 ) {
-  require history.holds_together(), history.flurry?.entry.correction.id == moved.id
+  require history.holds_together(), history.flurry?.id() == moved.id
   require are_rejudged(
     since,
     history.since(),
@@ -154,7 +154,7 @@ proof fn a_flurry_fits(
   taken_back: [Correction],
 ) {
   spec ledger = history.ledger
-  spec newer = flurry.entry.correction
+  spec newer = flurry.correction()
 
   require history.flurry == flurry,
     history.is_judged_by(curve, options),
@@ -192,24 +192,20 @@ proof fn a_flurry_leaves_by_the_rules(
 ) {
   require history.flurry == flurry,
     history.is_judged_by(curve, options),
-    not taken_back.has(flurry.entry.correction.id)
-  claim history.midway(flurry, taken_back) == rules.left_by(
-    curve,
-    options,
-    history.ledger.in_force_spec(taken_back),
-    flurry.entry.correction,
-  )
+    not taken_back.has(flurry.id())
+  claim history.midway(flurry, taken_back)
+    == rules.left_by(curve, options, history.ledger.in_force_spec(taken_back), flurry.correction())
 
   what_is_in_force_is_unremoved(history.ledger.settled, history.ledger.events, taken_back)
   filter_same(
     history.ledger.in_force_spec(taken_back),
     held => flurry.entry.spares(held),
-    held => not rules.clash(curve, options, held, flurry.entry.correction),
+    held => not rules.clash(curve, options, held, flurry.correction()),
   )
 }
 
 proof fn what_a_flurry_retires(history: History, flurry: Flurry, curve: Curve, options: Options) {
-  spec (ledger, gone, latest) = (history.ledger, flurry.taken_back, flurry.entry.correction)
+  spec (ledger, gone, latest) = (history.ledger, flurry.taken_back, flurry.correction())
   spec before = ledger.in_force_spec([])
 
   require history.holds_together(), history.flurry == flurry, history.is_judged_by(curve, options)
@@ -285,14 +281,14 @@ pub proof fn both_ways_end_alike(
   curve: Curve,
   options: Options,
 ) {
-  spec id = one.flurry?.entry.correction.id
+  spec id = one.flurry?.id()
 
   require strayed.is_adjusted_from(first, curve, options),
     one.is_adjusted_from(strayed, curve, options)
   require straight.is_adjusted_from(first, curve, options),
     other.is_adjusted_from(straight, curve, options)
-  require strayed.flurry?.entry.correction.id == id, straight.flurry?.entry.correction.id == id
-  require other.flurry?.entry.correction == one.flurry?.entry.correction
+  require strayed.flurry?.id() == id, straight.flurry?.id() == id
+  require other.flurry?.correction() == one.flurry?.correction()
   require one.is_left_by_the_rules(curve, options), other.is_left_by_the_rules(curve, options)
 
   claim one.corrections == other.corrections and one.listed_spec() == other.listed_spec()
@@ -300,16 +296,16 @@ pub proof fn both_ways_end_alike(
   if one.flurry is some(flurry)
       and strayed.flurry is some(detour)
       and straight.flurry is some(direct) {
-    (latest, listed) = (flurry.entry.correction, one.ledger.listed_spec([]))
+    (latest, listed) = (flurry.correction(), one.ledger.listed_spec([]))
     either_ending_will_do(first, one.ledger, other.ledger, curve, options, latest)
-    if first.flurry?.entry.correction.id == id {
+    if first.flurry?.id() == id {
       rejudging_twice(
         first.since(),
         detour.since,
         one.since(),
         curve,
         options,
-        detour.entry.correction,
+        detour.correction(),
         latest,
         listed,
       )
@@ -319,7 +315,7 @@ pub proof fn both_ways_end_alike(
         other.since(),
         curve,
         options,
-        direct.entry.correction,
+        direct.correction(),
         latest,
         listed,
       )

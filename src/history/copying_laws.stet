@@ -90,10 +90,10 @@ proof fn copies_join_a_flurry(before: History, history: History, copying: Event)
     and is_thinned(
       history.since(),
       flurry.since + [copying],
-      before.ledger.stored_spec() + [flurry.entry.correction],
+      before.ledger.stored_spec() + [flurry.correction()],
     )
     and every case: Case {
-      if case.fits(before.ledger.stored_spec() + [flurry.entry.correction], false) {
+      if case.fits(before.ledger.stored_spec() + [flurry.correction()], false) {
         replay_spec(case.start, history.since(), case.taken_back) == copying.apply_spec(
           replay_spec(case.start, flurry.since, case.taken_back),
           case.taken_back,

@@ -19,6 +19,11 @@ pub data Flurry {
   gained: List<CorrectionId> = [],
 }
 
+// Where it has got to.
+pub fn Flurry.correction(self) -> Correction { @entry.correction }
+
+pub fn Flurry.id(self) -> CorrectionId { @entry.id() }
+
 fn Flurry.events(self) -> List<Event> {
   claim result == @events_spec()
 
@@ -27,9 +32,9 @@ fn Flurry.events(self) -> List<Event> {
 
 // All that could be in force before the first copying of this flurry.
 fn Flurry.earlier(self, ledger: Ledger) -> List<Correction> {
-  claim result == ledger.stored_spec() + [@entry.correction]
+  claim result == ledger.stored_spec() + [@correction()]
 
-  ledger.stored() + [@entry.correction]
+  ledger.stored() + [@correction()]
 }
 
 // Enters the flurry in the ledger. That changes neither what's in force nor what's listed.
@@ -43,7 +48,7 @@ fn History.end_flurry(edit self) {
   flurry = @flurry.take() else return
 
   // It retires any copy that's the same choice, and taking it back would take that too.
-  copies = @ledger.copies_of(flurry.entry.correction)
+  copies = @ledger.copies_of(flurry.correction())
   spec ids = copies
   proof a_flurry_can_be_entered(was, flurry, ids)
   @ledger.add_all([Event.removed(copies)] + flurry.events())

@@ -22,7 +22,7 @@ spec fn History.passes_to(self, ledger: Ledger) -> Bool {
     })
     and (if ledger.has_copies() { @ledger.has_copies() or @since().size > 0 })
     and every event: Event {
-      if event is :made(entry) and ledger.is_listed(entry.correction.id) {
+      if event is :made(entry) and ledger.is_listed(entry.id()) {
         ledger.events.has(event) == (@ledger.events.has(event) or @flurry?.entry == entry)
       }
     }
@@ -40,7 +40,7 @@ proof fn a_flurry_can_be_entered(history: History, flurry: Flurry, copies: List<
 
   claim history.ledger.can_add(events)
   claim corrections_in_spec(events) == corrections_in_spec(flurry.events_spec())
-    and made_in_spec(events) == [flurry.entry.correction]
+    and made_in_spec(events) == [flurry.correction()]
 
   runs_join([Event.removed(copies)], flurry.events_spec())
   runs_join([Event.made(flurry.entry)], flurry.since)
@@ -57,7 +57,7 @@ proof fn a_flurry_retires_its_copies(
   copies: List<CorrectionId>,
   taken_back: [CorrectionId],
 ) {
-  spec (ledger, latest) = (history.ledger, flurry.entry.correction)
+  spec (ledger, latest) = (history.ledger, flurry.correction())
   spec start = ledger.in_force_spec(taken_back)
 
   require ledger.is_sound(), history.flurry == flurry
@@ -88,8 +88,8 @@ proof fn a_flurry_retires_its_copies(
 spec fn History.is_entered_in(self, flurry: Flurry, ledger: Ledger) -> Bool {
   @passes_to(ledger)
     and ledger.lists(flurry.taken_back)
-    and not flurry.taken_back.has(flurry.entry.correction.id)
-    and ledger.listed_spec([]) == @ledger.listed_spec([]) + [flurry.entry.correction]
+    and not flurry.taken_back.has(flurry.id())
+    and ledger.listed_spec([]) == @ledger.listed_spec([]) + [flurry.correction()]
     and every gone: AnyIds {
       if ledger.lists(gone.ids) {
         ledger.in_force_spec(gone.ids + flurry.taken_back) == @in_force_spec(gone.ids)
@@ -103,7 +103,7 @@ proof fn what_entering_does(
   copies: List<CorrectionId>,
   entered: Ledger,
 ) {
-  spec (ledger, latest) = (history.ledger, flurry.entry.correction)
+  spec (ledger, latest) = (history.ledger, flurry.correction())
   spec events = [Event.removed(copies)] + flurry.events_spec()
 
   require history.is_coherent(), history.flurry == flurry, entered.adds(ledger, events)
@@ -158,7 +158,7 @@ proof fn what_entering_does(
 spec fn History.fills(self, flurry: Flurry, ledger: Ledger) -> Bool {
   @passes_to(ledger)
     and (every id in flurry.taken_back { not ledger.stores_id(id) })
-    and ledger.listed_spec([]) == @earlier_listed_spec() + [flurry.entry.correction]
+    and ledger.listed_spec([]) == @earlier_listed_spec() + [flurry.correction()]
     and every gone: AnyIds {
       if ledger.lists(gone.ids) { ledger.in_force_spec(gone.ids) == @in_force_spec(gone.ids) }
     }
@@ -184,7 +184,7 @@ proof fn what_ending_does(history: History, flurry: Flurry, entered: Ledger, led
   what_a_ledger_lists(history.ledger, flurry.taken_back)
   filter_join(
     history.ledger.listed_spec([]),
-    [flurry.entry.correction],
+    [flurry.correction()],
     held => not flurry.taken_back.has(held.id),
   )
 }

@@ -23,11 +23,7 @@ pub spec fn History.has_distinct_ids(self) -> Bool { have_distinct_ids(@stored_s
 // even while it's kept for the sake of an earlier copying.
 pub spec fn History.is_live(self, held: Correction) -> Bool {
   @ledger.listed_spec([]).has(held)
-    or is_unremoved(
-      @ledger.has_unremoved(held) or @flurry?.entry.correction == held,
-      @since(),
-      held,
-    )
+    or is_unremoved(@ledger.has_unremoved(held) or @flurry?.correction() == held, @since(), held)
 }
 
 pub spec fn History.has_live_id(self, id: CorrectionId) -> Bool {
@@ -67,19 +63,19 @@ pub spec fn History.since(self) -> [Event] {
 spec fn History.overfills(self) -> Bool { @flurry is some(flurry) and flurry.overfills }
 
 spec fn History.has_flurry_among(self, ids: [CorrectionId]) -> Bool {
-  @flurry is some(flurry) and ids.has(flurry.entry.correction.id)
+  @flurry is some(flurry) and ids.has(flurry.id())
 }
 
 pub spec fn History.earlier_listed_spec(self) -> [Correction] { @ledger.listed_spec(@taken_back()) }
 
 pub spec fn History.listed_spec(self) -> [Correction] {
   flurry = @flurry else return @earlier_listed_spec()
-  (@earlier_listed_spec() + [flurry.entry.correction])[Int(flurry.overfills)..]
+  (@earlier_listed_spec() + [flurry.correction()])[Int(flurry.overfills)..]
 }
 
 // Whether a listed correction contradicts an older one, as that was judged when it was made.
 pub spec fn History.was_judged_to_contradict(self, newer: CorrectionId, older: Correction) -> Bool {
-  if @flurry is some(flurry) and newer == flurry.entry.correction.id {
+  if @flurry is some(flurry) and newer == flurry.id() {
     not flurry.entry.spares(older)
   } else {
     @ledger.was_judged_to_contradict(newer, older)
@@ -95,9 +91,9 @@ pub spec fn History.in_force_spec(self, gone: [CorrectionId]) -> [Correction] {
 
 // What the flurry starts from. If it's taken back, its copies go too.
 spec fn History.start(self, flurry: Flurry, taken_back: [CorrectionId]) -> [Correction] {
-  if not taken_back.has(flurry.entry.correction.id) { return @ledger.in_force_spec(taken_back) }
+  if not taken_back.has(flurry.id()) { return @ledger.in_force_spec(taken_back) }
   @ledger.in_force_spec(taken_back)
-    .filter(held => not @ledger.is_copy_of(held, flurry.entry.correction))
+    .filter(held => not @ledger.is_copy_of(held, flurry.correction()))
 }
 
 pub spec fn History.could_take_back(self, gone: [CorrectionId]) -> Bool {
@@ -126,7 +122,7 @@ pub spec fn History.is_narrowed_from(self, before: History, limits: Limits) -> B
   @is_sound(limits)
     and @keeps_only_from(before)
     and @corrections == before.corrections
-    and @flurry?.entry.correction == before.flurry?.entry.correction
+    and @flurry?.correction() == before.flurry?.correction()
     and if before.is_sound(limits) { identical(self, before) }
 }
 
@@ -141,7 +137,7 @@ spec fn History.is_coherent(self) -> Bool {
 }
 
 spec fn Flurry.fits(self, ledger: Ledger) -> Bool {
-  each_fits(@since) and can_come_after(@since, @entry.correction.id) and every id in @taken_back {
+  each_fits(@since) and can_come_after(@since, @id()) and every id in @taken_back {
     any held in ledger.listed_spec([]) { held.id == id and not @entry.spares(held) }
   }
 }
@@ -175,7 +171,7 @@ pub spec fn History.lists_as(self, before: History) -> Bool {
 
 proof fn what_a_flurry_brings(flurry: Flurry) {
   claim corrections_in_spec(flurry.events_spec())
-    == [flurry.entry.correction] + corrections_in_spec(flurry.since)
+    == [flurry.correction()] + corrections_in_spec(flurry.since)
   claim every case: Case {
     replay_spec(case.start, flurry.events_spec(), case.taken_back) == replay_spec(
       Event.made(flurry.entry).apply_spec(case.start, case.taken_back),
@@ -200,7 +196,7 @@ proof fn a_flurry_comes_midway(history: History, flurry: Flurry, gone: [Correcti
   claim history.in_force_spec(gone)
     == replay_spec(history.midway(flurry, taken_back), flurry.since, taken_back)
   claim every held in history.midway(flurry, taken_back) {
-    held == flurry.entry.correction
+    held == flurry.correction()
       or (history.ledger.has_unremoved(held) and history.ledger.stored_spec().has(held))
   }
 
@@ -215,7 +211,7 @@ proof fn a_flurry_comes_midway(history: History, flurry: Flurry, gone: [Correcti
 
 // How the parts of a history that has a flurry add up.
 proof fn a_flurry_has_its_own_ids(history: History, flurry: Flurry) {
-  spec latest = flurry.entry.correction
+  spec latest = flurry.correction()
 
   require history.is_coherent(), history.flurry == flurry
 
@@ -255,7 +251,7 @@ proof fn what_is_in_force_is_in_order(history: History) {
   require history.is_coherent()
 
   claim stand_together(history.in_force_spec([])) and have_distinct_ids(history.in_force_spec([]))
-  claim if history.flurry is some(flurry) { history.in_force_spec([]).has(flurry.entry.correction) }
+  claim if history.flurry is some(flurry) { history.in_force_spec([]).has(flurry.correction()) }
 
   what_is_in_force_fits(ledger.settled, ledger.events, history.taken_back())
   if history.flurry is some(flurry) {
@@ -270,7 +266,7 @@ proof fn what_is_in_force_is_in_order(history: History) {
       history.midway(flurry, flurry.taken_back),
       flurry.since,
       flurry.taken_back,
-      flurry.entry.correction,
+      flurry.correction(),
     )
   }
 
@@ -314,7 +310,7 @@ pub proof fn what_a_history_has(history: History) {
     history.stored_spec().has(held) and history.is_live(held)
   }
 
-  claim if history.flurry is some(flurry) { history.corrections.has(flurry.entry.correction) }
+  claim if history.flurry is some(flurry) { history.corrections.has(flurry.correction()) }
   claim every held: Correction {
     if history.is_live(held) { history.stored_spec().has(held) }
   } by {

@@ -38,7 +38,7 @@ fn Flurry.can_follow(self, ledger: Ledger) -> Bool {
     and @since.all(event => match event {
       :made(_) => false
       :copied(_) => true
-      :removed(ids) => not ids.has(@entry.correction.id)
+      :removed(ids) => not ids.has(@id())
     })
     and @taken_back.all(id => listed.any(held => held.id == id and not @entry.spares(held)))
     and (not @overfills or (@taken_back.is_empty() and [0, most_listed].has(listed.size)))
@@ -68,9 +68,7 @@ fn History.live(self) -> List<Correction> {
   claim every held: Correction { result.has(held) == @is_live(held) }
 
   var held = unremoved(@ledger.settled, @ledger.events)
-  if @flurry is some(flurry) {
-    held = unremoved(held + [flurry.entry.correction], flurry.since)
-  }
+  if @flurry is some(flurry) { held = unremoved(held + [flurry.correction()], flurry.since) }
 
   held + @ledger.listed()
 }

@@ -13,13 +13,13 @@ pub fn History.remove(edit self, gone: [CorrectionId]) {
 
   claim @corrections == all_but(was.corrections, gone)
   claim @is_listed_after(was, gone)
-  claim if was.flurry is some(flurry) and gone.has(flurry.entry.correction.id) {
+  claim if was.flurry is some(flurry) and gone.has(flurry.id()) {
     @flurry is none
   } else {
     @goes_on_from(was) and @has_the_base_of(was, gone)
   }
 
-  if @flurry is some(flurry) and gone.has(flurry.entry.correction.id) { @end_flurry() }
+  if @flurry is some(flurry) and gone.has(flurry.id()) { @end_flurry() }
   spec ended = self
   if @earlier_listed().any(held => gone.has(held.id)) { @make_pushed_off_final() }
   spec settled = self

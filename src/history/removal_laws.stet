@@ -47,12 +47,11 @@ proof fn an_ending_judges_alike(before: History, history: History) {
   what_is_brought(before.ledger.events)
   prove every event in before.ledger.events {
     if event is :made(entry) {
-      before.ledger.stored_spec().has(entry.correction)
-        and before.flurry?.entry.correction.id != entry.correction.id
+      before.ledger.stored_spec().has(entry.correction) and before.flurry?.id() != entry.id()
     }
   }
 
-  prove if before.flurry is some(flurry) and history.ledger.is_listed(flurry.entry.correction.id) {
+  prove if before.flurry is some(flurry) and history.ledger.is_listed(flurry.id()) {
     history.ledger.events.has(Event.made(flurry.entry))
   }
 }
@@ -276,7 +275,7 @@ proof fn what_removing_the_unlisted_does(
     can_replace(
       new,
       plain,
-      before.ledger.stored_spec() + [flurry.entry.correction],
+      before.ledger.stored_spec() + [flurry.correction()],
       before.ledger.listed_ids,
     )
   }
@@ -319,7 +318,7 @@ proof fn removal_in_a_flurry_keeps_less(
   left: List<CorrectionId>,
 ) {
   spec (new, plain) = ([Event.removed(left)] + flurry.since, earlier.since + [Event.removed(gone)])
-  spec latest = flurry.entry.correction
+  spec latest = flurry.correction()
 
   require before.is_coherent(),
     before.flurry == earlier,
@@ -373,7 +372,7 @@ proof fn removal_in_a_flurry_takes_just_those(
   left: List<CorrectionId>,
 ) {
   spec (new, plain) = ([Event.removed(left)] + flurry.since, earlier.since + [Event.removed(gone)])
-  spec (latest, taken_back) = (flurry.entry.correction, flurry.taken_back)
+  spec (latest, taken_back) = (flurry.correction(), flurry.taken_back)
 
   require before.is_coherent(),
     before.flurry == earlier,

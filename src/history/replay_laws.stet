@@ -9,7 +9,7 @@ pub spec fn History.replays(self, curve: Curve, options: Options, choices: [Corr
   @is_judged_by(curve, options)
     and @since().is_empty()
     and not @ledger.has_copies()
-    and (every held in choices { @flurry?.entry.correction.id != held.id })
+    and (every held in choices { @flurry?.id() != held.id })
     and ledger_replays(@ledger, curve, options, choices)
 }
 
@@ -32,7 +32,7 @@ spec fn ledger_replays(
 // Those that were made, once the flurry has ended.
 pub spec fn History.made_by_its_end(self, choices: [Correction]) -> [Correction] {
   flurry = @flurry else return choices
-  choices.filter(held => not flurry.taken_back.has(held.id)) + [flurry.entry.correction]
+  choices.filter(held => not flurry.taken_back.has(held.id)) + [flurry.correction()]
 }
 
 proof fn a_flurry_replays(
@@ -51,7 +51,7 @@ proof fn a_flurry_replays(
     == rules.replayed(curve, options, all.filter(held => not gone.has(held.id)))
 
   (ledger, taken_back) = (history.ledger, gone + history.taken_back())
-  listed = AnyIds { ids: taken_back.filter(id => history.flurry?.entry.correction.id != id) }.ids
+  listed = AnyIds { ids: taken_back.filter(id => history.flurry?.id() != id) }.ids
   rest = choices.filter(held => not taken_back.has(held.id))
   what_a_history_lists(history)
   filter_same(choices, held => not taken_back.has(held.id), held => not listed.has(held.id))
@@ -74,10 +74,10 @@ proof fn a_flurry_replays(
   if history.flurry is some(flurry) {
     a_flurry_has_its_own_ids(history, flurry)
     a_flurry_comes_midway(history, flurry, gone)
-    if gone.has(flurry.entry.correction.id) {
+    if gone.has(flurry.id()) {
       filter_all(
         ledger.in_force_spec(taken_back),
-        held => not ledger.is_copy_of(held, flurry.entry.correction),
+        held => not ledger.is_copy_of(held, flurry.correction()),
       )
     } else {
       a_flurry_leaves_by_the_rules(history, flurry, curve, options, taken_back)
@@ -91,12 +91,12 @@ proof fn a_flurry_replays(
     )
     filter_join(
       choices.filter(held => not flurry.taken_back.has(held.id)),
-      [flurry.entry.correction],
+      [flurry.correction()],
       held => not gone.has(held.id),
     )
     prove all.filter(held => not gone.has(held.id))
-      == if gone.has(flurry.entry.correction.id) { rest } else { rest + [flurry.entry.correction] }
-    prove (rest + [flurry.entry.correction])[..rest.size] == rest
+      == if gone.has(flurry.id()) { rest } else { rest + [flurry.correction()] }
+    prove (rest + [flurry.correction()])[..rest.size] == rest
   }
 }
 
@@ -129,7 +129,7 @@ proof fn an_ended_flurry_replays(
 
   prove every held in ended.stored_spec() {
     not history.taken_back().has(held.id)
-      and (choices.has(held) or history.flurry?.entry.correction == held)
+      and (choices.has(held) or history.flurry?.correction() == held)
   }
 
   what_a_ledger_lists(ended, [])
@@ -150,11 +150,11 @@ pub proof fn an_adjustment_replays(
   options: Options,
   choices: [Correction],
 ) {
-  spec is_same_flurry = before.flurry?.entry.correction.id == now.flurry?.entry.correction.id
+  spec is_same_flurry = before.flurry?.id() == now.flurry?.id()
 
   require before.holds_together(), now.holds_together(), before.replays(curve, options, choices)
   require now.is_adjusted_from(before, curve, options)
-  require every held in choices { now.flurry?.entry.correction.id != held.id }
+  require every held in choices { now.flurry?.id() != held.id }
 
   claim now.replays(
     curve,
@@ -175,11 +175,7 @@ pub proof fn taking_back_replays(
   choices: [Correction],
   id: CorrectionId,
 ) {
-  spec all = if before.flurry?.entry.correction.id == id {
-    before.made_by_its_end(choices)
-  } else {
-    choices
-  }
+  spec all = if before.flurry?.id() == id { before.made_by_its_end(choices) } else { choices }
 
   require before.holds_together(),
     before.replays(curve, options, choices),
@@ -187,7 +183,7 @@ pub proof fn taking_back_replays(
 
   claim now.replays(curve, options, all.filter(held => held.id != id))
 
-  if before.flurry?.entry.correction.id == id {
+  if before.flurry?.id() == id {
     prove every ended: Ledger {
       if before.ends_as(ended) and lacks_only(now.ledger, ended, id) {
         ledger_replays(now.ledger, curve, options, all.filter(held => held.id != id))

@@ -15,14 +15,14 @@ pub fn History.take_back(edit self, id: CorrectionId) -> List<Correction> {
 
   claim result == @corrections.filter(held => not was.corrections.has(held))
   claim @listed_spec() == was.listed_spec().filter(held => held.id != id)
-  claim @flurry?.entry.correction
-    == if was.flurry?.entry.correction.id == id { none } else { was.flurry?.entry.correction }
+  claim @flurry?.correction()
+    == if was.flurry?.id() == id { none } else { was.flurry?.correction() }
 
   claim @is_withdrawn_from(was, id)
 
   proof what_a_history_has(self)
   proof taking_back_only_costs_copies(self, id)
-  if @flurry?.entry.correction.id == id { @end_flurry() }
+  if @flurry?.id() == id { @end_flurry() }
   spec ended = self
   proof what_a_ledger_lists(@ledger, [])
   prove @listed_spec() == was.listed_spec() and @could_take_back([id])

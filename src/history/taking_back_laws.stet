@@ -25,7 +25,7 @@ spec fn History.is_thinned_from(self, before: History) -> Bool {
     and (every held in @ledger.listed_spec([]) { before.ledger.listed_spec([]).has(held) })
     and (every id in @taken_back() { before.taken_back().has(id) and @ledger.is_listed(id) })
     and if @flurry is some(flurry) {
-      is_thinned(flurry.since, before.since(), @ledger.stored_spec() + [flurry.entry.correction])
+      is_thinned(flurry.since, before.since(), @ledger.stored_spec() + [flurry.correction()])
     }
 }
 
@@ -61,7 +61,7 @@ proof fn what_taking_back_does(before: History, history: History, ids: [Correcti
   require history.overfills() == before.overfills(),
     history.taken_back() == before.taken_back().filter(id => not ids.has(id))
   require if history.flurry is some(flurry) {
-    earlier = history.ledger.stored_spec() + [flurry.entry.correction]
+    earlier = history.ledger.stored_spec() + [flurry.correction()]
     is_thinned(flurry.since, before.since(), earlier)
       and (if before.since().is_empty() { flurry.since.is_empty() })
       and every case: Case {
@@ -128,7 +128,7 @@ proof fn finality_changes_no_view(before: History, history: History, gone: [Corr
 
 // Whether this is that history with a listed correction taken back.
 pub spec fn History.is_withdrawn_from(self, before: History, id: CorrectionId) -> Bool {
-  if before.flurry?.entry.correction.id == id {
+  if before.flurry?.id() == id {
     @flurry is none
       and any ended: Ledger { before.ends_as(ended) and lacks_only(@ledger, ended, id) }
   } else {
@@ -173,7 +173,7 @@ proof fn taking_back_withdraws(
   filter_all(settled.taken_back(), other => not [id].has(other))
   filter_same(settled.earlier_listed_spec(), held => not [id].has(held.id), held => held.id != id)
   if settled.flurry is some(flurry) {
-    filter_join(settled.earlier_listed_spec(), [flurry.entry.correction], held => held.id != id)
+    filter_join(settled.earlier_listed_spec(), [flurry.correction()], held => held.id != id)
   }
 
   fewer_have_distinct_ids(history.ledger.stored_spec(), before.ledger.stored_spec())
