@@ -143,19 +143,23 @@ pub fn Event.involves(self, ids: [CorrectionId]) -> Bool {
   }
 }
 
+// The functions that change a run of events are given `earlier`, which has all the corrections that
+// could be in force before its first event. This says whether they all are, or only some may be.
+pub type Certainty = all_in_force | some_in_force
+
 // Drops these corrections and their copies, as if they had never been made. Other copies may then
 // be sure to stay out, so each is added afresh.
 pub fn take_back(
   edit events: List<Event>,
   earlier: [Correction],
-  is_certain: Bool,
+  certainty: Certainty,
   ids: [CorrectionId],
 ) {
   spec was = old events
   claim is_thinned(events, was, earlier) and lacks_made(events, was, ids)
   claim if was.is_empty() { events.is_empty() }
   claim every case: Case {
-    if case.fits(earlier, is_certain) {
+    if case.fits(earlier, certainty) {
       replay_spec(case.start, events, case.taken_back)
         == replay_spec(case.start, was, case.taken_back + ids)
     }
@@ -167,8 +171,8 @@ pub fn take_back(
   for at, event in all {
     spec done = events
     left = event.without(ids)
-    if left is some(rest) { add(edit events, earlier, is_certain, rest) }
-    proof taking_back_goes_on(events, done, all[..at], event, left, earlier, is_certain, ids)
+    if left is some(rest) { add(edit events, earlier, certainty, rest) }
+    proof taking_back_goes_on(events, done, all[..at], event, left, earlier, certainty, ids)
   }
 }
 
@@ -193,13 +197,12 @@ fn Event.without(self, ids: [CorrectionId]) -> Event? {
   :copied(left)
 }
 
-// Adds an event, without any copies that could never be in force. `earlier` has all that could be
-// in force before the first event, and `is_certain` says that all of those are.
-pub fn add(edit events: List<Event>, earlier: [Correction], is_certain: Bool, event: Event) {
+// Adds an event, without any copies that could never be in force.
+pub fn add(edit events: List<Event>, earlier: [Correction], certainty: Certainty, event: Event) {
   spec was = old events
   claim is_thinned(events, was + [event], earlier) and lacks_made(events, was + [event], [])
   claim every case: Case {
-    if case.fits(earlier, is_certain) {
+    if case.fits(earlier, certainty) {
       replay_spec(case.start, events, case.taken_back)
         == event.apply_spec(replay_spec(case.start, was, case.taken_back), case.taken_back)
     }
@@ -207,10 +210,10 @@ pub fn add(edit events: List<Event>, earlier: [Correction], is_certain: Bool, ev
 
   proof filter_all(made_in_spec(was + [event]), held => true)
   :copied(copies) = event else return events.push(event)
-  left = copies.filter(entry => not entry.is_shut_out(earlier, is_certain, events))
-  proof some_copies_are_fewer(copies, entry => not entry.is_shut_out(earlier, is_certain, events))
+  left = copies.filter(entry => not entry.is_shut_out(earlier, certainty, events))
+  proof some_copies_are_fewer(copies, entry => not entry.is_shut_out(earlier, certainty, events))
   prove every case: Case {
-    if case.fits(earlier, is_certain) {
+    if case.fits(earlier, certainty) {
       let_in_spec(left, replay_spec(case.start, was, case.taken_back), case.taken_back)
         == let_in_spec(copies, replay_spec(case.start, was, case.taken_back), case.taken_back)
     }
@@ -218,7 +221,7 @@ pub fn add(edit events: List<Event>, earlier: [Correction], is_certain: Bool, ev
     in_force = replay_spec(case.start, was, case.taken_back)
     filter_twice(
       copies,
-      entry => not entry.is_shut_out(earlier, is_certain, events),
+      entry => not entry.is_shut_out(earlier, certainty, events),
       entry => entry.gets_in(in_force, case.taken_back),
       entry => entry.gets_in(in_force, case.taken_back),
     )
@@ -229,19 +232,19 @@ pub fn add(edit events: List<Event>, earlier: [Correction], is_certain: Bool, ev
 
 // Whether a copy contradicts something that's in force after these events, whatever is taken back,
 // unless that takes the copy too.
-fn Entry.is_shut_out(self, earlier: [Correction], is_certain: Bool, events: [Event]) -> Bool {
+fn Entry.is_shut_out(self, earlier: [Correction], certainty: Certainty, events: [Event]) -> Bool {
   claim every case: Case {
-    if result and case.fits(earlier, is_certain) {
+    if result and case.fits(earlier, certainty) {
       not @gets_in(replay_spec(case.start, events, case.taken_back), case.taken_back)
     }
   }
 
   var rivals = earlier.filter(held => not @spares(held))
-  var is_out = is_certain and not rivals.is_empty()
+  var is_out = certainty is :all_in_force and not rivals.is_empty()
   prove if is_out { rivals.has(rivals[0]) }
   for at, event in events {
     invariant every case: Case {
-      if case.fits(earlier, is_certain) {
+      if case.fits(earlier, certainty) {
         (every held in replay_spec(case.start, events[..at], case.taken_back) {
           @spares(held) or rivals.has(held)
         })
@@ -303,8 +306,7 @@ fn Entry.stands_in_for(self, later: Entry) -> Bool {
 
 // Removes corrections that aren't listed, along with what they retired. The removal moves back
 // through the events, and only has to be kept if it meets a copying in which one of them had a say.
-// This returns the ids that are left to remove from `earlier`, which has all that could be in force
-// before the first event.
+// This returns the ids that are left to remove from `earlier`.
 pub fn remove(
   edit events: List<Event>,
   earlier: [Correction],

@@ -86,9 +86,9 @@ pub spec fn can_come_after(events: [Event], id: CorrectionId) -> Bool {
 // What a run of events might start from, and which corrections might be taken back.
 pub spec data Case { start: List<Correction>, taken_back: List<CorrectionId> }
 
-pub spec fn Case.fits(self, earlier: [Correction], is_certain: Bool) -> Bool {
+pub spec fn Case.fits(self, earlier: [Correction], certainty: Certainty) -> Bool {
   (every held in @start { earlier.has(held) })
-    and if is_certain {
+    and if certainty is :all_in_force {
       every held in earlier { @start.has(held) }
     }
 }

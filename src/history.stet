@@ -22,8 +22,8 @@
 // spec function named NAME_spec says what NAME should give. Keep the two apart, however alike they
 // look, or one slip would change both.
 
-part history/adjusting, history/copying, history/flurry, history/loading, history/old_saves
-part history/removal, history/taking_back
+part history/adjusting, history/copying, history/events, history/flurry, history/loading
+part history/old_saves, history/removal, history/taking_back
 part history/adjusting_laws, history/copying_laws, history/flurry_laws, history/history_laws
 part history/removal_laws, history/replay_laws, history/taking_back_laws
 

@@ -93,7 +93,7 @@ pub fn Ledger.add(edit self, next: Event) {
     proof a_removal_is_added(was, self, ids, left)
   } else {
     if next is :made(entry) { @listed_ids.push(entry.id()) }
-    event.add(edit @events, @settled, true, next)
+    event.add(edit @events, @settled, :all_in_force, next)
 
     proof corrections_are_added(was, self, next)
   }
@@ -118,7 +118,7 @@ pub fn Ledger.take_back(edit self, ids: [CorrectionId]) {
   spec was = old self
   claim @has_taken_back(was, ids)
 
-  event.take_back(edit @events, @settled, true, ids)
+  event.take_back(edit @events, @settled, :all_in_force, ids)
   @listed_ids.retain(id => not ids.has(id))
   proof taking_back_unlists(was, self, ids)
   prove every gone: AnyIds {

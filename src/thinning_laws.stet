@@ -47,7 +47,7 @@ pub spec fn can_replace(
       if event is :made(entry) and listed.has(entry.id()) { new.has(event) }
     })
     and every case: Case {
-      if case.fits(earlier, false) and are_listed(case.taken_back, old_run, listed) {
+      if case.fits(earlier, :some_in_force) and are_listed(case.taken_back, old_run, listed) {
         replay_spec(case.start, new, case.taken_back)
           == replay_spec(case.start, old_run, case.taken_back)
       }
@@ -78,7 +78,7 @@ proof fn taking_back_goes_on(
   event: Event,
   left: Event?,
   earlier: [Correction],
-  is_certain: Bool,
+  certainty: Certainty,
   ids: [CorrectionId],
 ) {
   require is_thinned(done, old_run, earlier),
@@ -152,7 +152,8 @@ proof fn a_part_replaces(
   runs_join(first + old_run, then)
   prove listed_in(first + new + then, listed) == listed_in(first + old_run + then, listed)
   prove every case: Case {
-    if case.fits(earlier, false) and are_listed(case.taken_back, first + old_run + then, listed) {
+    if case.fits(earlier, :some_in_force)
+        and are_listed(case.taken_back, first + old_run + then, listed) {
       replay_spec(case.start, first + new + then, case.taken_back)
         == replay_spec(case.start, first + old_run + then, case.taken_back)
     }
@@ -165,7 +166,7 @@ proof fn a_part_replaces(
       taken_back: case.taken_back,
     }
 
-    prove there.fits(earlier + corrections_in_spec(first), false)
+    prove there.fits(earlier + corrections_in_spec(first), :some_in_force)
       and are_listed(there.taken_back, old_run, listed)
   }
 
@@ -274,7 +275,7 @@ proof fn a_removal_absorbs_a_correction(
   claim can_replace([Event.removed(more)], [event, Event.removed(ids)], before, listed)
 
   prove every case: Case {
-    if case.fits(before, false) and not case.taken_back.has(entry.id()) {
+    if case.fits(before, :some_in_force) and not case.taken_back.has(entry.id()) {
       all_but(case.start, more) == all_but(event.apply_spec(case.start, case.taken_back), ids)
     }
   } by {
@@ -363,7 +364,7 @@ proof fn a_removal_passes_copies(
   what_one_event_does(Event.copied(left))
   what_one_event_does(removal)
   prove every case: Case {
-    if case.fits(before, false) {
+    if case.fits(before, :some_in_force) {
       Event.copied(left).apply_spec(all_but(case.start, ids), case.taken_back)
         == all_but(Event.copied(copies).apply_spec(case.start, case.taken_back), ids)
     }
@@ -403,7 +404,7 @@ proof fn a_removal_stops_at_copies(
   what_one_event_does(Event.removed(ids))
   what_one_event_does(Event.removed(fewer))
   prove every case: Case {
-    if case.fits(before, false) {
+    if case.fits(before, :some_in_force) {
       all_but(Event.copied(left).apply_spec(case.start, case.taken_back), fewer)
         == all_but(Event.copied(copies).apply_spec(case.start, case.taken_back), ids)
     }

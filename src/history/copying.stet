@@ -40,28 +40,3 @@ pub fn History.copy_in(
   proof judged_copies_are_let_in(was, self, curve, options, copies, added)
   gained
 }
-
-fn History.add_copies(edit self, take entries: List<Entry>, gained: [Correction]) {
-  spec was = old self
-  spec copying = Event.copied(old entries)
-  proved require @holds_together() and @can_copy_in(copying.corrections_spec())
-  proved require gained == let_in_spec(entries, @corrections, [])
-  claim @is_coherent()
-    and @fits_the_list()
-    and @lists_as(was)
-    and @adds_only(was, copying.corrections_spec())
-  claim @corrections == gained + was.corrections and @is_followed_by(was, copying)
-
-  @corrections = gained + @corrections
-  if edit @flurry is some(flurry) {
-    // The flurry may yet move onto any of the earlier ones.
-    event.add(edit flurry.since, flurry.earlier(@ledger), false, :copied(entries))
-    flurry.gained.extend(gained.map(held => held.id))
-    proof copies_join_a_flurry(was, self, copying)
-  } else {
-    @ledger.add(:copied(entries))
-    spec added = @ledger
-    @ledger.settle()
-    proof copies_join_a_ledger(was, self, added, copying)
-  }
-}

@@ -93,7 +93,7 @@ proof fn copies_join_a_flurry(before: History, history: History, copying: Event)
       before.ledger.stored_spec() + [flurry.correction()],
     )
     and every case: Case {
-      if case.fits(before.ledger.stored_spec() + [flurry.correction()], false) {
+      if case.fits(before.ledger.stored_spec() + [flurry.correction()], :some_in_force) {
         replay_spec(case.start, history.since(), case.taken_back) == copying.apply_spec(
           replay_spec(case.start, flurry.since, case.taken_back),
           case.taken_back,

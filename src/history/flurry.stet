@@ -30,13 +30,6 @@ fn Flurry.events(self) -> List<Event> {
   [Event.made(@entry)] + @since
 }
 
-// All that could be in force before the first copying of this flurry.
-fn Flurry.earlier(self, ledger: Ledger) -> List<Correction> {
-  claim result == ledger.stored_spec() + [@correction()]
-
-  ledger.stored() + [@correction()]
-}
-
 // Enters the flurry in the ledger. That changes neither what's in force nor what's listed.
 fn History.end_flurry(edit self) {
   proved require @holds_together()

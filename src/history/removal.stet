@@ -116,28 +116,3 @@ fn History.is_contradicted(self, listed: [Correction], at: Int, ids: [Correction
     later => ids.has(later.id) and @ledger.was_judged_to_contradict(later.id, listed[at])
   )
 }
-
-// Removes corrections that aren't listed.
-fn History.remove_unlisted(edit self, gone: [CorrectionId]) {
-  proved require @holds_together()
-    and not @has_flurry_among(gone)
-    and every id in gone { not @ledger.is_listed(id) }
-  spec was = old self
-  claim @holds_together() and @keeps_only_from(was) and @goes_on_from(was) and @lists_as(was)
-  claim @corrections == all_but(was.corrections, gone) and @has_the_base_of(was, gone)
-  claim every held: Correction {
-    if @is_live(held) { not gone.has(held.id) }
-  }
-
-  var left: List<CorrectionId> = gone
-  if edit @flurry is some(flurry) {
-    proof what_a_flurry_brings(flurry)
-    left = event.remove(edit flurry.since, flurry.earlier(@ledger), @ledger.listed_ids, gone)
-    flurry.gained.retain(id => not gone.has(id))
-  }
-
-  spec ids = left
-  @ledger.add(:removed(left))
-  @corrections.retain(held => not gone.has(held.id))
-  proof what_removing_the_unlisted_does(was, self, gone, ids)
-}

@@ -394,7 +394,7 @@ proof fn removal_in_a_flurry_takes_just_those(
     filters_swap(start, held => not left.has(held.id), held => flurry.entry.spares(held))
   }
 
-  prove case.fits(before.ledger.stored_spec() + [latest], false)
+  prove case.fits(before.ledger.stored_spec() + [latest], :some_in_force)
     and are_listed(case.taken_back, plain, before.ledger.listed_ids)
   prove replay_spec(case.start, new, case.taken_back)
       == replay_spec(case.start, plain, case.taken_back) by {

@@ -72,18 +72,3 @@ fn History.refresh(edit self) -> List<Correction> {
 
   came_back
 }
-
-// Drops corrections that the ledger lists, along with their copies.
-fn History.take_back_for_good(edit self, ids: [CorrectionId]) {
-  proved require @is_coherent() and @ledger.lists(ids)
-  spec was = old self
-  claim @has_taken_back(was, ids)
-
-  @ledger.take_back(ids)
-  if edit @flurry is some(flurry) {
-    flurry.taken_back.retain(id => not ids.has(id))
-    event.take_back(edit flurry.since, flurry.earlier(@ledger), false, ids)
-  }
-
-  proof what_taking_back_does(was, self, ids)
-}

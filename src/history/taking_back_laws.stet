@@ -65,7 +65,7 @@ proof fn what_taking_back_does(before: History, history: History, ids: [Correcti
     is_thinned(flurry.since, before.since(), earlier)
       and (if before.since().is_empty() { flurry.since.is_empty() })
       and every case: Case {
-        if case.fits(earlier, false) {
+        if case.fits(earlier, :some_in_force) {
           replay_spec(case.start, flurry.since, case.taken_back)
             == replay_spec(case.start, before.since(), case.taken_back + ids)
         }
