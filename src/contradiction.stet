@@ -3,7 +3,8 @@
 
 part contradiction_laws
 
-import ./correction { Correction, CorrectionId, are_told_apart, same_choices }
+import ./copies { originals_of }
+import ./correction { Correction, CorrectionId, are_told_apart }
 import ./curve { Curve, Percent }
 import ./event {
   Case, Entry, Event, can_come_after, corrections_in_spec, each_fits, is_unremoved, let_in_spec,
@@ -68,7 +69,7 @@ pub fn judged(
   Entry {
     correction,
     too_close: too_close.map(held => held.id),
-    originals: same_choices(listed, correction),
+    originals: originals_of(correction, listed),
   }
 }
 
@@ -103,7 +104,7 @@ fn rejudged_copy(
   Entry {
     correction: entry.correction,
     too_close,
-    originals: same_choices(listed + [moved], entry.correction),
+    originals: originals_of(entry.correction, listed + [moved]),
   }
 }
 

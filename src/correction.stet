@@ -49,14 +49,6 @@ pub fn Correction.is_same_choice(self, other: Correction) -> Bool {
   @condition == other.condition and @setting == other.setting and @at == other.at
 }
 
-pub fn same_choices(corrections: [Correction], other: Correction) -> List<CorrectionId> {
-  claim every id: CorrectionId {
-    result.has(id) == any held in corrections { held.id == id and held.is_same_choice(other) }
-  }
-
-  corrections.filter(held => held.is_same_choice(other)).map(held => held.id)
-}
-
 pub fn ids_of(corrections: [Correction]) -> Set<CorrectionId> {
   claim every id: CorrectionId { result.has(id) == corrections.any(held => held.id == id) }
 

@@ -19,7 +19,7 @@ pub data Entry {
   // or copied, since a load may bring other options.
   too_close: List<CorrectionId>,
 
-  // For a copy, the listed corrections that it's a copy of. It goes if one of them is taken back.
+  // For a copy, the listed corrections that it belongs to. See copies.stet.
   originals: List<CorrectionId> = [],
 }
 
@@ -100,9 +100,14 @@ pub fn corrections_in(events: [Event]) -> List<Correction> {
 pub fn copies_in(events: [Event]) -> List<Correction> {
   claim every held: Correction { result.has(held) == is_copied(events, held) }
 
-  copyings = events.filter(event => event is :copied(_))
-  proof what_is_brought(copyings)
-  corrections_in(copyings)
+  var copies = List<Correction>()
+  for at, event in events {
+    invariant every held: Correction { copies.has(held) == is_copied(events[..at], held) }
+
+    if event is :copied(_) { copies.append(event.corrections()) }
+  }
+
+  copies
 }
 
 // Just the others.

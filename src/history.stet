@@ -32,10 +32,10 @@ import ./contradiction {
   are_rejudged, either_rejudging_will_do, has_originals, is_judged, judged, rejudged,
   rejudging_brings_the_same, rejudging_twice, second_thoughts,
 }
+import ./copies { unsettled_copies_of }
 import ./correction {
   Correction, CorrectionId, are_consistent, are_told_apart, distinct_ids_count_once,
-  fewer_have_distinct_ids, have_distinct_ids, ids_of, is_among, repeat_an_id, same_choices,
-  stand_together,
+  fewer_have_distinct_ids, have_distinct_ids, ids_of, is_among, repeat_an_id, stand_together,
 }
 import ./curve { Curve, Limits, Percent }
 import ./event {

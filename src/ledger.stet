@@ -3,13 +3,14 @@
 part ledger_laws
 
 import json { Json }
+import ./copies { copy_ids_after, settled_copies_of, unsettled_copies_of }
 import ./correction {
   Correction, CorrectionId, are_told_apart, can_stand_together, fewer_have_distinct_ids,
-  have_distinct_ids, ids_of, is_among, same_choices, stand_together,
+  have_distinct_ids, ids_of, is_among, stand_together,
 }
 import ./event {
-  Case, Event, all_but, are_listed, can_replace, copies_in, corrections_in, corrections_in_spec,
-  each_fits, is_copied, is_thinned, is_unremoved, lacks_made, listed_in, made_in, made_in_spec,
+  Case, Event, all_but, are_listed, can_replace, corrections_in, corrections_in_spec, each_fits,
+  is_copied, is_thinned, is_unremoved, lacks_made, listed_in, made_in, made_in_spec,
   only_the_involved_matter, replay, replay_spec, replays_join, runs_join, unremoved_joins,
   what_is_brought, what_is_in_force_fits, what_is_in_force_is_unremoved, what_is_made_is_no_copy,
   what_is_unremoved, what_one_event_does,
@@ -24,7 +25,7 @@ pub type Ledger {
   // The corrections among the events that can still be taken back.
   pub readonly listed_ids: List<CorrectionId>,
 
-  // The copies among those that are settled.
+  // The copies among those that are settled. See copies.stet.
   copy_ids: List<CorrectionId> = [],
 }
 
@@ -68,8 +69,7 @@ pub fn Ledger.copies_of(self, original: Correction) -> List<CorrectionId> {
   }
 
   proof what_is_brought(@events)
-  same_choices(@settled, original).filter(id => @copy_ids.has(id))
-    + same_choices(copies_in(@events), original)
+  settled_copies_of(original, @settled, @copy_ids) + unsettled_copies_of(original, @events)
 }
 
 // Whether the correction that was made with this id contradicts an earlier one, as judged then.
@@ -168,11 +168,9 @@ pub fn Ledger.settle(edit self) {
 
   count = @events.find_where(event => event.involves(@listed_ids)) else @events.size
   if count == 0 { return }
-  copies = copies_in(@events[..count])
-  prove if not copies.is_empty() { is_copied(was.events, copies[0]) }
   @settled = replay(@settled, @events[..count], [])
-  left = ids_of(@settled)
-  @copy_ids = (@copy_ids + copies.map(held => held.id)).filter(id => left.has(id))
+  @copy_ids = copy_ids_after(@copy_ids, @events[..count], @settled)
+  prove if @copy_ids.size > 0 { @copy_ids.has(@copy_ids[0]) and was.has_copies() }
   @events.remove_range(0, count)
   proof settling_changes_nothing(was, self, was.events[..count])
 }

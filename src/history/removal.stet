@@ -44,8 +44,9 @@ pub fn History.copies_of(self, original: Correction) -> List<CorrectionId> {
   }
 
   proof the_listed_are_no_copies(self)
+  proof what_is_brought(@since())
   flurry = @flurry else return @ledger.copies_of(original)
-  @ledger.copies_of(original) + same_choices(corrections_in(flurry.since), original)
+  @ledger.copies_of(original) + unsettled_copies_of(original, flurry.since)
 }
 
 // Takes these off the list, along with those up to the last older one that they contradict.
