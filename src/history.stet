@@ -45,7 +45,7 @@ import ./event {
   runs_join, the_latest_stays, unremoved, unremoved_joins, what_is_brought, what_is_in_force_fits,
   what_is_in_force_is_unremoved, what_is_unremoved, what_one_event_does,
 }
-import ./ledger { AnyIds, Ledger, an_id_stands_for_one, what_a_ledger_lists }
+import ./ledger { AnyIds, Ledger, adding_goes_on, an_id_stands_for_one, what_a_ledger_lists }
 import ./lists { filter_then_map, filter_twice, filters_swap }
 import ./options { Options }
 import ./rules

@@ -64,9 +64,7 @@ pub fn Ledger.in_force(self, taken_back: [CorrectionId] = []) -> List<Correction
 
 // The copies that are the same choice as this correction.
 pub fn Ledger.copies_of(self, original: Correction) -> List<CorrectionId> {
-  claim every id: CorrectionId {
-    result.has(id) == any held in @stored_spec() { held.id == id and @is_copy_of(held, original) }
-  }
+  claim @are_copies_of(result, original)
 
   proof what_is_brought(@events)
   settled_copies_of(original, @settled, @copy_ids) + unsettled_copies_of(original, @events)
@@ -77,26 +75,16 @@ pub fn Ledger.was_judged_to_contradict(self, newer: CorrectionId, older: Correct
   @events.any(event => event is :made(entry) and entry.id() == newer and not entry.spares(older))
 }
 
-// Adds what has happened next. A correction that's made is listed, and one that's removed isn't.
+// Adds what has happened next. A correction that's made is listed.
 pub fn Ledger.add(edit self, next: Event) {
   proved require @is_sound() and @can_add([next])
   spec was = old self
   claim @adds(was, [next])
 
-  if next is :removed(ids) {
-    if ids.is_empty() { return }
-
-    left = event.remove(edit @events, @settled, @listed_ids, ids)
-    @settled = replay(@settled, [:removed(left)], [])
-    gone = Set.of(left)
-    @copy_ids.retain(id => not gone.has(id))
-    proof a_removal_is_added(was, self, ids, left)
-  } else {
-    if next is :made(entry) { @listed_ids.push(entry.id()) }
-    event.add(edit @events, @settled, :all_in_force, next)
-
-    proof corrections_are_added(was, self, next)
-  }
+  if next is :removed(ids) { return @remove(ids) }
+  if next is :made(entry) { @listed_ids.push(entry.id()) }
+  event.add(edit @events, @settled, :all_in_force, next)
+  proof corrections_are_added(was, self, next)
 }
 
 pub fn Ledger.add_all(edit self, events: [Event]) {
@@ -108,8 +96,34 @@ pub fn Ledger.add_all(edit self, events: [Event]) {
     spec before = self
     proof the_next_can_be_added(was, self, events, at)
     @add(next)
-    proof adding_goes_on(was, before, self, events[..at], next)
+    proof adding_goes_on(was, before, self, events[..at], [next])
   }
+}
+
+// Removes corrections that aren't listed. What they retired stays retired.
+pub fn Ledger.remove(edit self, ids: List<CorrectionId>) {
+  proved require @is_sound()
+  spec was = old self
+  claim @adds(was, [Event.removed(ids)])
+
+  if ids.is_empty() { return }
+  left = event.remove(edit @events, @settled, @listed_ids, ids)
+  @settled = replay(@settled, [:removed(left)], [])
+  gone = Set.of(left)
+  @copy_ids.retain(id => not gone.has(id))
+  proof a_removal_is_added(was, self, ids, left)
+}
+
+// Drops the copies of a correction that's about to be added. It would retire them, and they have to
+// go if it's taken back, but they came first, so they don't have it among their originals.
+//
+// One that had a say in a copying has to keep it. A save can only spell that as a `removed` event,
+// so these go the way of a removal, though the person made none.
+pub fn Ledger.drop_copies_of(edit self, original: Correction) {
+  proved require @is_sound()
+  claim @has_dropped_copies(old self, original)
+
+  @remove(@copies_of(original))
 }
 
 // Drops listed corrections and their copies, as if they had never been made.

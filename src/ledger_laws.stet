@@ -34,6 +34,12 @@ pub spec fn Ledger.is_copy_of(self, held: Correction, original: Correction) -> B
     and (is_copied(@events, held) or (@settled.has(held) and @copy_ids.has(held.id)))
 }
 
+pub spec fn Ledger.are_copies_of(self, ids: [CorrectionId], original: Correction) -> Bool {
+  every id: CorrectionId {
+    ids.has(id) == any held in @stored_spec() { held.id == id and @is_copy_of(held, original) }
+  }
+}
+
 pub spec fn Ledger.has_copies(self) -> Bool {
   @copy_ids.size > 0 or any held: Correction { is_copied(@events, held) }
 }
@@ -122,6 +128,13 @@ pub spec fn Ledger.adds(self, before: Ledger, events: [Event]) -> Bool {
         @in_force_spec(gone.ids) == replay_spec(before.in_force_spec(gone.ids), events, gone.ids)
       }
     }
+}
+
+// Whether it's that ledger with the copies of this correction out of force for good.
+pub spec fn Ledger.has_dropped_copies(self, before: Ledger, original: Correction) -> Bool {
+  any ids: List<CorrectionId> {
+    before.are_copies_of(ids, original) and @adds(before, [Event.removed(ids)])
+  }
 }
 
 // What follows from its having no id twice.
@@ -257,23 +270,33 @@ proof fn the_next_can_be_added(before: Ledger, ledger: Ledger, events: [Event], 
   )
 }
 
-proof fn adding_goes_on(
+pub proof fn adding_goes_on(
   first: Ledger,
   before: Ledger,
   ledger: Ledger,
   events: [Event],
-  next: Event,
+  more: [Event],
 ) {
-  require before.adds(first, events), ledger.adds(before, [next])
-  claim ledger.adds(first, events + [next])
+  require before.adds(first, events), ledger.adds(before, more)
+  claim ledger.adds(first, events + more)
 
-  runs_join(events, [next])
-  what_one_event_does(next)
+  runs_join(events, more)
   what_is_brought(events)
+  prove every held: Correction {
+    if ledger.has_unremoved(held) { is_unremoved(first.has_unremoved(held), events + more, held) }
+  } by {
+    unremoved_joins(first.has_unremoved(held), events, more, held)
+    what_is_unremoved(more, held)
+  }
+
   prove every gone: AnyIds {
     if are_listed(gone.ids, first.events, first.listed_ids) {
-      are_listed(gone.ids, before.events, before.listed_ids)
+      ledger.in_force_spec(gone.ids)
+        == replay_spec(first.in_force_spec(gone.ids), events + more, gone.ids)
     }
+  } by {
+    prove are_listed(gone.ids, before.events, before.listed_ids)
+    replays_join(first.in_force_spec(gone.ids), events, more, gone.ids)
   }
 }
 

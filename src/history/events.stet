@@ -73,8 +73,7 @@ fn History.remove_unlisted(edit self, gone: [CorrectionId]) {
     flurry.gained.retain(id => not gone.has(id))
   }
 
-  spec ids = left
-  @ledger.add(:removed(left))
+  @ledger.remove(left)
   @corrections.retain(held => not gone.has(held.id))
-  proof what_removing_the_unlisted_does(was, self, gone, ids)
+  proof what_removing_the_unlisted_does(was, self, gone, left)
 }

@@ -39,19 +39,20 @@ fn History.end_flurry(edit self) {
 
   proof if @flurry is none { no_flurry_ends_as_it_is(self) }
   flurry = @flurry.take() else return
+  @ledger.drop_copies_of(flurry.correction())
+  spec dropped = @ledger
+  proof a_flurry_can_be_entered(was, flurry, dropped)
 
-  // It retires any copy that's the same choice, and taking it back would take that too.
-  copies = @ledger.copies_of(flurry.correction())
-  spec ids = copies
-  proof a_flurry_can_be_entered(was, flurry, ids)
-  @ledger.add_all([Event.removed(copies)] + flurry.events())
+  @ledger.add_all(flurry.events())
   spec entered = @ledger
-  proof what_entering_does(was, flurry, ids, entered)
+  proof what_entering_does(was, flurry, dropped, entered)
+
   @ledger.take_back(flurry.taken_back)
-  proof what_ending_does(was, flurry, entered, @ledger)
   spec full = @ledger
+  proof what_ending_does(was, flurry, entered, full)
+
   if flurry.overfills { @ledger.make_oldest_final() }
-  prove was.ends_as(@ledger) by { a_full_list_ends_as_it_stands(was, flurry, full, @ledger) }
+  proof a_full_list_ends_as_it_stands(was, flurry, full, @ledger)
   proof what_an_ending_keeps(was, self)
 }
 

@@ -33,12 +33,28 @@ proof fn no_flurry_ends_as_it_is(history: History) {
   claim history.ends_as(history.ledger)
 }
 
-proof fn a_flurry_can_be_entered(history: History, flurry: Flurry, copies: List<CorrectionId>) {
+proof fn a_flurry_can_be_entered(history: History, flurry: Flurry, dropped: Ledger) {
+  require history.is_coherent(), history.flurry == flurry
+  require dropped.has_dropped_copies(history.ledger, flurry.correction())
+  claim dropped.is_sound() and dropped.can_add(flurry.events_spec())
+
+  prove dropped.is_sound() and is_among(dropped.stored_spec(), history.ledger.stored_spec())
+
+  fewer_have_distinct_ids(
+    dropped.stored_spec() + corrections_in_spec(flurry.events_spec()),
+    history.stored_spec(),
+  )
+}
+
+proof fn a_flurry_makes_one_correction(
+  history: History,
+  flurry: Flurry,
+  copies: List<CorrectionId>,
+) {
   spec events = [Event.removed(copies)] + flurry.events_spec()
 
   require history.is_coherent(), history.flurry == flurry
 
-  claim history.ledger.can_add(events)
   claim corrections_in_spec(events) == corrections_in_spec(flurry.events_spec())
     and made_in_spec(events) == [flurry.correction()]
 
@@ -50,7 +66,7 @@ proof fn a_flurry_can_be_entered(history: History, flurry: Flurry, copies: List<
   }
 }
 
-// Retiring its copies first makes no difference, unless the flurry is taken back.
+// Dropping its copies first makes no difference, unless the flurry is taken back.
 proof fn a_flurry_retires_its_copies(
   history: History,
   flurry: Flurry,
@@ -61,10 +77,7 @@ proof fn a_flurry_retires_its_copies(
   spec start = ledger.in_force_spec(taken_back)
 
   require ledger.is_sound(), history.flurry == flurry
-  require every id: CorrectionId {
-    copies.has(id)
-      == any held in ledger.stored_spec() { held.id == id and ledger.is_copy_of(held, latest) }
-  }
+  require ledger.are_copies_of(copies, latest)
 
   claim replay_spec(start, [Event.removed(copies)] + flurry.events_spec(), taken_back)
     == replay_spec(history.start(flurry, taken_back), flurry.events_spec(), taken_back)
@@ -97,7 +110,25 @@ spec fn History.is_entered_in(self, flurry: Flurry, ledger: Ledger) -> Bool {
     }
 }
 
-proof fn what_entering_does(
+proof fn what_entering_does(history: History, flurry: Flurry, dropped: Ledger, entered: Ledger) {
+  spec (ledger, latest) = (history.ledger, flurry.correction())
+
+  require history.is_coherent(), history.flurry == flurry
+  require dropped.has_dropped_copies(ledger, latest), entered.adds(dropped, flurry.events_spec())
+
+  claim history.is_entered_in(flurry, entered)
+
+  prove every copies: List<CorrectionId> {
+    if ledger.are_copies_of(copies, latest) and dropped.adds(ledger, [Event.removed(copies)]) {
+      history.is_entered_in(flurry, entered)
+    }
+  } by {
+    adding_goes_on(ledger, dropped, entered, [Event.removed(copies)], flurry.events_spec())
+    what_its_events_add(history, flurry, copies, entered)
+  }
+}
+
+proof fn what_its_events_add(
   history: History,
   flurry: Flurry,
   copies: List<CorrectionId>,
@@ -107,14 +138,11 @@ proof fn what_entering_does(
   spec events = [Event.removed(copies)] + flurry.events_spec()
 
   require history.is_coherent(), history.flurry == flurry, entered.adds(ledger, events)
-  require every id: CorrectionId {
-    copies.has(id)
-      == any held in ledger.stored_spec() { held.id == id and ledger.is_copy_of(held, latest) }
-  }
+  require ledger.are_copies_of(copies, latest)
 
   claim history.is_entered_in(flurry, entered)
 
-  a_flurry_can_be_entered(history, flurry, copies)
+  a_flurry_makes_one_correction(history, flurry, copies)
   a_flurry_has_its_own_ids(history, flurry)
   what_is_brought(ledger.events)
   prove every id: CorrectionId {
