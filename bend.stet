@@ -230,17 +230,7 @@ pub fn Learner.remove(edit self, context: Str, id: CorrectionId) -> Bool {
   claim not @has_live_id(context, id) and @differs_only_in(context, old self)
 
   edit history = @histories.get(context) else return false
-  removed = history.corrections.first_where(held => held.id == id)
-  was_in_force = removed is not none
-  proof correction.an_id_picks_out_one(history.corrections, id)
-
-  // Taking another back could otherwise put a copy of it in force.
-  var gone: List<CorrectionId> = [id]
-  if removed is some(held) { gone.extend(history.copies_of(held)) }
-  proof what_a_history_has(history)
-  prove history.are_the_same_choice(gone, id)
-  proof filter_same(history.corrections, held => not gone.has(held.id), held => held.id != id)
-  history.remove(gone)
+  was_in_force = history.remove(id)
   if history.is_blank() { _ = @histories.swap_remove(context) }
   was_in_force
 }

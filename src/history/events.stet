@@ -1,4 +1,4 @@
-// The changes that have to reach a history's events, wherever those are.
+// The calls that have to reach a history's events, wherever those are.
 //
 // The events are one run, but they're kept and saved as two lists: `Ledger.events`, and then
 // `Flurry.since`. The flurry's correction comes between them, and may yet move. So the ledger knows
@@ -12,6 +12,17 @@ fn Flurry.earlier(self, ledger: Ledger) -> List<Correction> {
   claim result == ledger.stored_spec() + [@correction()]
 
   ledger.stored() + [@correction()]
+}
+
+// The copies that are the same choice as this correction.
+fn History.copies_of(self, original: Correction) -> List<CorrectionId> {
+  proved require @holds_together()
+  claim every id in result { @is_unlisted_twin(id, original) } by {
+    a_copy_is_an_unlisted_twin(self, original, id)
+  }
+
+  flurry = @flurry else return @ledger.copies_of(original)
+  @ledger.copies_of(original) + unsettled_copies_of(original, flurry.since)
 }
 
 // Adds a copying, which has put those that are gained in force.

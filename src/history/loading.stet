@@ -59,7 +59,7 @@ pub fn History.narrowed(take self, limits: Limits) -> History {
 
   prove if @is_sound(limits) { outside.is_empty() }
 
-  if not outside.is_empty() { @remove(outside) }
+  if not outside.is_empty() { @remove_all(outside) }
   self
 }
 

@@ -2,22 +2,29 @@
 
 part of history
 
-// Removes corrections for good, even if they're retired. Nothing takes their place.
-pub fn History.remove(edit self, gone: [CorrectionId]) {
+// Removes a correction, and returns whether it was in force.
+pub fn History.remove(edit self, id: CorrectionId) -> Bool {
   proved require @holds_together()
   spec was = old self
-  claim @holds_together() and @keeps_only_from(was) and @is_done_with(was)
-  claim every held: Correction {
-    if @is_live(held) { not gone.has(held.id) }
-  }
+  claim result == was.corrections.any(held => held.id == id)
+  claim @has_removed_one(was, id)
 
-  claim @corrections == all_but(was.corrections, gone)
-  claim @is_listed_after(was, gone)
-  claim if was.flurry is some(flurry) and gone.has(flurry.id()) {
-    @flurry is none
-  } else {
-    @goes_on_from(was) and @has_the_base_of(was, gone)
-  }
+  removed = @corrections.first_where(held => held.id == id)
+  was_in_force = removed is not none
+  var gone: List<CorrectionId> = [id]
+
+  // Taking another back could otherwise put a copy of it in force.
+  if removed is some(held) { gone.extend(@copies_of(held)) }
+  @remove_all(gone)
+  proof what_removing_one_does(was, self, id, gone)
+  was_in_force
+}
+
+// Removes corrections for good, even if they're retired. Nothing takes their place.
+fn History.remove_all(edit self, gone: [CorrectionId]) {
+  proved require @holds_together()
+  spec was = old self
+  claim @has_removed(was, gone)
 
   if @flurry is some(flurry) and gone.has(flurry.id()) { @end_flurry() }
   spec ended = self
@@ -33,20 +40,6 @@ pub fn History.remove(edit self, gone: [CorrectionId]) {
   @remove_unlisted(gone)
   prove @keeps_only_from(ended)
   proof if ended.flurry is not none { removing_keeps_the_base(was, settled, unlisted, self, gone) }
-}
-
-// The copies that are the same choice as this correction.
-pub fn History.copies_of(self, original: Correction) -> List<CorrectionId> {
-  proved require @holds_together()
-  claim every id in result {
-    not @listed_spec().any(held => held.id == id)
-      and any held in @stored_spec() { held.id == id and held.is_same_choice(original) }
-  }
-
-  proof the_listed_are_no_copies(self)
-  proof what_is_brought(@since())
-  flurry = @flurry else return @ledger.copies_of(original)
-  @ledger.copies_of(original) + unsettled_copies_of(original, flurry.since)
 }
 
 // Takes these off the list, along with those up to the last older one that they contradict.

@@ -2,6 +2,99 @@
 
 part of history
 
+// Whether this is that history with these corrections removed.
+spec fn History.has_removed(self, before: History, gone: [CorrectionId]) -> Bool {
+  @holds_together()
+    and @keeps_only_from(before)
+    and @is_done_with(before)
+    and (every held: Correction {
+      if @is_live(held) { not gone.has(held.id) }
+    })
+    and @corrections == all_but(before.corrections, gone)
+    and @is_listed_after(before, gone)
+    and if before.has_flurry_among(gone) {
+      @flurry is none
+    } else {
+      @goes_on_from(before) and @has_the_base_of(before, gone)
+    }
+}
+
+// The same for one correction, which takes its copies with it if it's in force.
+pub spec fn History.has_removed_one(self, before: History, id: CorrectionId) -> Bool {
+  @holds_together()
+    and @keeps_only_from(before)
+    and @is_done_with(before)
+    and not @has_live_id(id)
+    and @corrections == before.corrections.filter(held => held.id != id)
+    and @corrections.size
+      == before.corrections.size - Int(before.corrections.any(held => held.id == id))
+    and @listed_spec() == rules.listed_after(
+      before.listed_spec(),
+      id,
+      older => before.was_judged_to_contradict(id, older),
+    )
+    and if before.flurry?.id() == id {
+      @flurry is none
+    } else {
+      @goes_on_from(before) and any gone: List<CorrectionId> {
+        before.are_the_same_choice(gone, id) and @has_the_base_of(before, gone)
+      }
+    }
+}
+
+// Whether each of these is that id, or stands for the same choice as the one in force with that id.
+pub spec fn History.are_the_same_choice(self, ids: [CorrectionId], id: CorrectionId) -> Bool {
+  every other in ids {
+    other == id or any held in @corrections {
+      held.id == id
+        and any twin in @stored_spec() { twin.id == other and twin.is_same_choice(held) }
+    }
+  }
+}
+
+spec fn History.is_unlisted_twin(self, id: CorrectionId, original: Correction) -> Bool {
+  not @listed_spec().any(held => held.id == id)
+    and @flurry?.id() != id
+    and any held in @stored_spec() { held.id == id and held.is_same_choice(original) }
+}
+
+proof fn a_copy_is_an_unlisted_twin(history: History, original: Correction, id: CorrectionId) {
+  require history.is_coherent()
+  claim every held: Correction {
+    if held.id == id
+        and held.is_same_choice(original)
+        and (is_copied(history.since(), held)
+          or (history.ledger.stored_spec().has(held)
+            and history.ledger.is_copy_of(held, original))) {
+      history.is_unlisted_twin(id, original)
+    }
+  }
+
+  the_listed_are_no_copies(history)
+  what_is_brought(history.since())
+  if history.flurry is some(flurry) { a_flurry_has_its_own_ids(history, flurry) }
+}
+
+proof fn what_removing_one_does(
+  before: History,
+  history: History,
+  id: CorrectionId,
+  gone: List<CorrectionId>,
+) {
+  require before.holds_together(), history.has_removed(before, gone), gone.has(id)
+  require every other in gone {
+    other == id
+      or any held in before.corrections { held.id == id and before.is_unlisted_twin(other, held) }
+  }
+
+  claim history.has_removed_one(before, id)
+
+  what_a_history_has(before)
+  correction.an_id_picks_out_one(before.corrections, id)
+  prove before.are_the_same_choice(gone, id)
+  filter_same(before.corrections, held => not gone.has(held.id), held => held.id != id)
+}
+
 // Whether its list is what the rule makes of that history's, if just one that was on it is removed.
 pub spec fn History.is_listed_after(self, before: History, gone: [CorrectionId]) -> Bool {
   every id in gone {
@@ -421,14 +514,4 @@ proof fn removing_keeps_the_base(
     history.has_the_base_of(unlisted, gone)
   require unlisted.ledger.is_thinned_from(settled.ledger)
   claim history.has_the_base_of(before, gone)
-}
-
-// Whether each of these is that id, or stands for the same choice as the one in force with that id.
-pub spec fn History.are_the_same_choice(self, ids: [CorrectionId], id: CorrectionId) -> Bool {
-  every other in ids {
-    other == id or any held in @corrections {
-      held.id == id
-        and any twin in @stored_spec() { twin.id == other and twin.is_same_choice(held) }
-    }
-  }
 }
