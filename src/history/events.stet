@@ -71,11 +71,7 @@ fn History.remove_unlisted(edit self, gone: [CorrectionId]) {
     and not @has_flurry_among(gone)
     and every id in gone { not @ledger.is_listed(id) }
   spec was = old self
-  claim @holds_together() and @keeps_only_from(was) and @goes_on_from(was) and @lists_as(was)
-  claim @corrections == all_but(was.corrections, gone) and @has_the_base_of(was, gone)
-  claim every held: Correction {
-    if @is_live(held) { not gone.has(held.id) }
-  }
+  claim @has_removed_unlisted(was, gone)
 
   var left: List<CorrectionId> = gone
   if edit @flurry is some(flurry) {

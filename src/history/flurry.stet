@@ -56,18 +56,19 @@ fn History.end_flurry(edit self) {
   proof what_an_ending_keeps(was, self)
 }
 
-fn History.make_pushed_off_final(edit self) {
-  proved require @holds_together() and not @earlier_listed_spec().is_empty()
+// Commits as much of the flurry as it has to, before these corrections are taken back or removed.
+fn History.commit_flurry_for(edit self, ids: [CorrectionId]) {
+  proved require @holds_together()
   spec was = old self
-  claim @holds_together() and @keeps_only_from(was) and @goes_on_from(was) and not @overfills()
-  claim @corrections == was.corrections
-    and @listed_spec() == was.listed_spec()
-    and @taken_back() == was.taken_back()
-  claim @ledger.stands_for(was.ledger) and @since() == was.since()
+  claim @is_ready_for(was, ids) by { what_committing_does(was, self, ids) }
 
   edit flurry = @flurry else return
-  if not flurry.overfills { return }
-  flurry.overfills = false
-  @ledger.make_oldest_final()
-  proof finality_changes_no_view(was, self, [])
+  if ids.has(flurry.id()) { return @end_flurry() }
+
+  // Their going makes room on the list, but not for one that has left it.
+  if flurry.overfills and ids.any(id => @ledger.is_listed(id)) {
+    proof what_a_history_lists(was)
+    flurry.overfills = false
+    @ledger.make_oldest_final()
+  }
 }

@@ -248,3 +248,59 @@ proof fn what_an_ending_keeps(before: History, ended: History) {
 
   what_a_history_lists(before)
 }
+
+// Whether it gives and lists what that history did, and its flurry has no more say about these.
+spec fn History.is_ready_for(self, before: History, ids: [CorrectionId]) -> Bool {
+  @holds_together()
+    and @keeps_only_from(before)
+    and @corrections == before.corrections
+    and @listed_spec() == before.listed_spec()
+    and not @has_flurry_among(ids)
+    and (every held in @earlier_listed_spec() { not (@overfills() and ids.has(held.id)) })
+    and (every held in before.listed_spec() {
+      if ids.has(held.id) {
+        @ledger.is_listed(held.id) and not @taken_back().has(held.id)
+      }
+    })
+    and if before.has_flurry_among(ids) {
+      @flurry is none and before.ends_as(@ledger)
+    } else {
+      @goes_on_from(before)
+        and @taken_back() == before.taken_back()
+        and @since() == before.since()
+        and @ledger.stands_for(before.ledger)
+        and every held in @ledger.listed_spec([]) { before.ledger.listed_spec([]).has(held) }
+    }
+}
+
+proof fn what_committing_does(before: History, history: History, ids: [CorrectionId]) {
+  require before.holds_together(), history.corrections == before.corrections
+  require if before.has_flurry_among(ids) {
+    history.holds_together()
+      and history.keeps_only_from(before)
+      and history.flurry is none
+      and before.ends_as(history.ledger)
+  } else if before.overfills() and any id in ids { before.ledger.is_listed(id) } {
+    history.flurry?.entry == before.flurry?.entry
+      and history.taken_back() == before.taken_back()
+      and history.since() == before.since()
+      and not history.overfills()
+      and history.ledger.is_sound()
+      and history.ledger.stands_for(before.ledger)
+      and before.ledger.listed_spec([]).size > 0
+      and history.ledger.listed_spec([]) == before.ledger.listed_spec([])[1..]
+  } else {
+    identical(history, before)
+  }
+
+  claim history.is_ready_for(before, ids)
+
+  what_a_history_lists(before)
+  if before.overfills() and not before.has_flurry_among(ids) and not history.overfills() {
+    finality_changes_no_view(before, history, [])
+    prove history.listed_spec() == before.listed_spec()
+  }
+
+  prove history.holds_together()
+  what_a_history_lists(history)
+}

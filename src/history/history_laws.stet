@@ -51,6 +51,23 @@ pub spec fn History.is_done_with(self, before: History) -> Bool {
   @flurry is not none or every id in before.taken_back() { not @stores_id(id) }
 }
 
+// Whether all that's live was live before, and what a flurry took back only while that goes on.
+pub spec fn History.revives_nothing_of(self, before: History) -> Bool {
+  every id: CorrectionId {
+    (if @stores_id(id) { before.stores_id(id) })
+      and if @has_live_id(id) {
+        before.has_live_id(id)
+          and if before.taken_back().has(id) { @flurry?.id() == before.flurry?.id() }
+      }
+  }
+}
+
+proof fn keeping_less_revives_nothing(before: History, history: History) {
+  require history.keeps_only_from(before), history.is_done_with(before)
+  require history.flurry is none or history.flurry?.id() == before.flurry?.id()
+  claim history.revives_nothing_of(before)
+}
+
 // Those that the flurry has taken back so far.
 pub spec fn History.taken_back(self) -> [CorrectionId] {
   if @flurry is some(flurry) { flurry.taken_back } else { [] }

@@ -167,6 +167,76 @@ spec fn History.is_cut_at(self, listed: [Correction], gone: [CorrectionId], coun
     and every at in count..listed.size { not @is_lost(listed, at, gone) }
 }
 
+// Whether these are taken back by the flurry, and include each such one among the first few listed
+// that's gone, or that a later one contradicts which becomes final.
+spec fn History.gives_up(
+  self,
+  given_up: [CorrectionId],
+  gone: [CorrectionId],
+  finals: [CorrectionId],
+  count: Int,
+) -> Bool {
+  listed = @ledger.listed_spec([])
+  (every id in given_up { @taken_back().has(id) }) and every at, held in listed {
+    if at < count and @taken_back().has(held.id) and not given_up.has(held.id) {
+      not gone.has(held.id) and every later in listed[at + 1..] {
+        not (finals.has(later.id) and @ledger.was_judged_to_contradict(later.id, held))
+      }
+    }
+  }
+}
+
+// Whether this is that history with these corrections off its list, as the rule has it.
+spec fn History.has_taken_off_list(self, before: History, gone: [CorrectionId]) -> Bool {
+  @holds_together()
+    and @keeps_only_from(before)
+    and @goes_on_from(before)
+    and @corrections == before.corrections
+    and @is_listed_after(before, gone)
+    and (every id in gone { not @ledger.is_listed(id) })
+    and @has_the_base_of(before, [])
+    and @ledger.is_thinned_from(before.ledger)
+}
+
+// `thinned` is the history once those that are given up are taken back.
+proof fn what_taking_off_the_list_does(
+  before: History,
+  thinned: History,
+  history: History,
+  gone: [CorrectionId],
+  count: Int,
+  finals: [CorrectionId],
+  given_up: [CorrectionId],
+) {
+  spec open = before.earlier_listed_spec()
+
+  require before.holds_together(), not before.has_flurry_among(gone)
+  require every held in open { not (before.overfills() and gone.has(held.id)) }
+  require before.is_cut_at(open, gone, count)
+  require finals == (open[..count] + open.filter(held => gone.has(held.id))).map(held => held.id)
+  require before.gives_up(given_up, gone, finals, before.ledger.listed_spec([]).size)
+  require thinned.has_taken_back(before, given_up)
+  require history.corrections == thinned.corrections, history.flurry == thinned.flurry
+  require history.ledger.unlists(thinned.ledger, finals), history.ledger.stands_for(thinned.ledger)
+
+  claim history.has_taken_off_list(before, gone)
+
+  what_a_history_lists(before)
+  prove every id: CorrectionId {
+    finals.has(id)
+      == (open[..count].any(held => held.id == id)
+        or (gone.has(id) and open.any(held => held.id == id)))
+  }
+
+  prove if before.overfills() { given_up.is_empty() and finals.is_empty() }
+  giving_up_changes_no_view(before, thinned, given_up)
+  finality_unlists(thinned, history, finals)
+  the_list_is_cut(before, history, gone, finals, count)
+  unlisting_keeps_the_base(before, thinned, history, given_up)
+  prove every id in gone { not history.ledger.is_listed(id) }
+  prove history.ledger.is_thinned_from(before.ledger)
+}
+
 proof fn giving_up_changes_no_view(before: History, history: History, ids: [CorrectionId]) {
   require before.holds_together(),
     history.has_taken_back(before, ids),
@@ -346,6 +416,18 @@ proof fn a_removal_takes_just_those(
   claim ledger.in_force_spec(taken_back) == all_but(before.in_force_spec(taken_back), ids)
 }
 
+spec fn History.has_removed_unlisted(self, before: History, gone: [CorrectionId]) -> Bool {
+  @holds_together()
+    and @keeps_only_from(before)
+    and @goes_on_from(before)
+    and @lists_as(before)
+    and @corrections == all_but(before.corrections, gone)
+    and @has_the_base_of(before, gone)
+    and every held: Correction {
+      if @is_live(held) { not gone.has(held.id) }
+    }
+}
+
 proof fn what_removing_the_unlisted_does(
   before: History,
   history: History,
@@ -500,18 +582,42 @@ proof fn removal_in_a_flurry_takes_just_those(
 
 proof fn removing_keeps_the_base(
   before: History,
-  settled: History,
+  ready: History,
   unlisted: History,
   history: History,
   gone: [CorrectionId],
 ) {
-  require settled.is_coherent(),
-    settled.ledger.stands_for(before.ledger),
-    settled.goes_on_from(before),
-    settled.taken_back() == before.taken_back()
-  require unlisted.goes_on_from(settled),
-    unlisted.has_the_base_of(settled, []),
+  require ready.is_coherent(),
+    ready.ledger.stands_for(before.ledger),
+    ready.goes_on_from(before),
+    ready.taken_back() == before.taken_back()
+  require unlisted.goes_on_from(ready),
+    unlisted.has_the_base_of(ready, []),
     history.has_the_base_of(unlisted, gone)
-  require unlisted.ledger.is_thinned_from(settled.ledger)
+  require unlisted.ledger.is_thinned_from(ready.ledger)
   claim history.has_the_base_of(before, gone)
+}
+
+proof fn what_removing_does(
+  before: History,
+  ready: History,
+  unlisted: History,
+  history: History,
+  gone: [CorrectionId],
+) {
+  require before.holds_together(), ready.is_ready_for(before, gone)
+  require unlisted.has_taken_off_list(ready, gone), history.has_removed_unlisted(unlisted, gone)
+  claim history.has_removed(before, gone)
+
+  if before.has_flurry_among(gone) {
+    an_ending_judges_alike(before, ready)
+  } else {
+    what_a_history_lists(ready)
+    finality_judges_alike(before, ready)
+    removing_keeps_the_base(before, ready, unlisted, history, gone)
+  }
+
+  prove ready.judges_as(before)
+  prove history.is_listed_after(before, gone)
+  prove history.keeps_only_from(ready)
 }

@@ -5,42 +5,22 @@ part of history
 // Drops a listed correction as if it had never been made, and returns those that come back.
 pub fn History.take_back(edit self, id: CorrectionId) -> List<Correction> {
   proved require @holds_together() and @listed_spec().any(held => held.id == id)
-
   spec was = old self
-  claim @holds_together() and @keeps_only_from(was) and not @stores_id(id)
-  claim @corrections == was.in_force_spec([id]) and @is_done_with(was)
+  claim @holds_together()
+    and @has_taken_back_one(was, id)
+    and @corrections == was.in_force_spec([id])
+  claim result == @corrections.filter(held => not was.corrections.has(held))
+  claim @revives_nothing_of(was) by { keeping_less_revives_nothing(was, self) }
   claim every held in was.corrections {
     held.id == id or was.is_undecided(held) or @corrections.has(held)
+  } by {
+    taking_back_only_costs_copies(was, id)
   }
 
-  claim result == @corrections.filter(held => not was.corrections.has(held))
-  claim @listed_spec() == was.listed_spec().filter(held => held.id != id)
-  claim @flurry?.correction()
-    == if was.flurry?.id() == id { none } else { was.flurry?.correction() }
-
-  claim @is_withdrawn_from(was, id)
-
-  proof what_a_history_has(self)
-  proof taking_back_only_costs_copies(self, id)
-  if @flurry?.id() == id { @end_flurry() }
-  spec ended = self
-  proof what_a_ledger_lists(@ledger, [])
-  prove @listed_spec() == was.listed_spec() and @could_take_back([id])
-  prove @in_force_spec([id]) == was.in_force_spec([id])
-
-  // Taking one back makes room on the list, but not for one that has left it.
-  @make_pushed_off_final()
-  spec settled = self
-  proof what_a_history_has(self)
-  prove @ledger.is_listed(id)
-    and not @taken_back().has(id)
-    and @in_force_spec([id]) == was.in_force_spec([id])
+  @commit_flurry_for([id])
+  spec ready = self
   @take_back_for_good([id])
-  proof taking_back_withdraws(ended, settled, self, id)
-  prove @is_withdrawn_from(was, id)
-  prove @keeps_only_from(ended)
-  prove @keeps_only_from(was)
-  prove @is_done_with(was) and not @stores_id(id)
+  proof what_taking_one_back_does(was, ready, self, id)
   @refresh()
 }
 

@@ -126,6 +126,17 @@ proof fn finality_changes_no_view(before: History, history: History, gone: [Corr
   prove history.ledger.in_force_spec(taken_back) == before.ledger.in_force_spec(taken_back)
 }
 
+// Whether it has and lists what that history did, but for a listed correction that's taken back.
+pub spec fn History.has_taken_back_one(self, before: History, id: CorrectionId) -> Bool {
+  @keeps_only_from(before)
+    and not @stores_id(id)
+    and @is_done_with(before)
+    and @listed_spec() == before.listed_spec().filter(held => held.id != id)
+    and @flurry?.correction()
+      == (if before.flurry?.id() == id { none } else { before.flurry?.correction() })
+    and @is_withdrawn_from(before, id)
+}
+
 // Whether this is that history with a listed correction taken back.
 pub spec fn History.is_withdrawn_from(self, before: History, id: CorrectionId) -> Bool {
   if before.flurry?.id() == id {
@@ -152,28 +163,28 @@ spec fn lacks_only(ledger: Ledger, before: Ledger, id: CorrectionId) -> Bool {
     }
 }
 
-// `settled` is the history once any that the flurry has pushed off the list is final.
+// `ready` is the history once any that the flurry has pushed off the list is final.
 proof fn taking_back_withdraws(
   before: History,
-  settled: History,
+  ready: History,
   history: History,
   id: CorrectionId,
 ) {
-  require settled.holds_together(),
-    not settled.overfills(),
-    settled.ledger.is_listed(id),
-    not settled.taken_back().has(id)
-  require settled.ledger.stands_for(before.ledger), history.has_taken_back(settled, [id])
+  require ready.holds_together(),
+    not ready.overfills(),
+    ready.ledger.is_listed(id),
+    not ready.taken_back().has(id)
+  require ready.ledger.stands_for(before.ledger), history.has_taken_back(ready, [id])
   claim lacks_only(history.ledger, before.ledger, id)
-  claim history.taken_back() == settled.taken_back()
-  claim history.listed_spec() == settled.listed_spec().filter(held => held.id != id)
+  claim history.taken_back() == ready.taken_back()
+  claim history.listed_spec() == ready.listed_spec().filter(held => held.id != id)
   claim history.fits_the_list()
 
-  what_a_history_lists(settled)
-  filter_all(settled.taken_back(), other => not [id].has(other))
-  filter_same(settled.earlier_listed_spec(), held => not [id].has(held.id), held => held.id != id)
-  if settled.flurry is some(flurry) {
-    filter_join(settled.earlier_listed_spec(), [flurry.correction()], held => held.id != id)
+  what_a_history_lists(ready)
+  filter_all(ready.taken_back(), other => not [id].has(other))
+  filter_same(ready.earlier_listed_spec(), held => not [id].has(held.id), held => held.id != id)
+  if ready.flurry is some(flurry) {
+    filter_join(ready.earlier_listed_spec(), [flurry.correction()], held => held.id != id)
   }
 
   fewer_have_distinct_ids(history.ledger.stored_spec(), before.ledger.stored_spec())
@@ -183,8 +194,41 @@ proof fn taking_back_withdraws(
     }
   } by {
     more = AnyIds { ids: gone.ids + [id] }.ids
-    prove settled.ledger.in_force_spec(more) == before.ledger.in_force_spec(more)
+    prove ready.ledger.in_force_spec(more) == before.ledger.in_force_spec(more)
   }
+}
+
+proof fn what_taking_one_back_does(
+  before: History,
+  ready: History,
+  history: History,
+  id: CorrectionId,
+) {
+  require before.holds_together(), before.listed_spec().any(held => held.id == id)
+  require ready.is_ready_for(before, [id]), history.has_taken_back(ready, [id])
+  claim history.fits_the_list() and history.in_force_spec([]) == before.in_force_spec([id])
+  claim every a in history.corrections {
+    every b in history.stored_spec() { a.id != b.id or a == b }
+  }
+
+  claim history.has_taken_back_one(before, id)
+
+  what_a_history_has(before)
+  what_a_history_lists(ready)
+  prove ready.ledger.is_listed(id) and not ready.taken_back().has(id) and not ready.overfills()
+  if before.flurry?.id() == id {
+    one = AnyIds { ids: [id] }.ids
+    prove ready.ledger.in_force_spec(one) == before.in_force_spec(one)
+    taking_back_withdraws(ready, ready, history, id)
+  } else {
+    finality_changes_no_view(before, ready, [id])
+    taking_back_withdraws(before, ready, history, id)
+  }
+
+  prove history.is_withdrawn_from(before, id)
+  prove history.keeps_only_from(before)
+  prove every held in history.corrections + history.stored_spec() { before.stored_spec().has(held) }
+  prove history.is_done_with(before) and not history.stores_id(id)
 }
 
 proof fn taking_back_only_costs_copies(history: History, id: CorrectionId) {
