@@ -28,65 +28,23 @@ pub fn History.record(
   proved require @holds_together() and not @stores_id(adjustment.id)
   spec was = old self
   claim @holds_together() and @corrections.has(result.correction)
-  claim @adds_only(was, [result.correction])
-  claim if was.is_sound(curve.limits) and curve.limits.has(adjustment.setting) {
-    @is_sound(curve.limits)
-  }
-
-  claim every id: CorrectionId {
-    (if @stores_id(id) { was.stores_id(id) or id == adjustment.id })
-      and if @has_live_id(id) { was.has_live_id(id) or id == adjustment.id }
-  }
-
-  claim if result.correction.id == adjustment.id {
-    (every id in was.taken_back() { not @stores_id(id) })
-      and every held in was.corrections { @corrections.has(held) or result.retired.has(held) }
-  } else {
-    was.corrections.any(held => held.id == result.correction.id)
-  }
-
-  claim result.correction == Correction { ..adjustment, id: result.correction.id }
-  claim if was.flurry is some(flurry)
-      and rules.are_close(
-        curve,
-        options,
-        (flurry.correction().condition, flurry.correction().at),
-        (adjustment.condition, adjustment.at),
-      ) {
-    result.correction.id == flurry.id()
-  } else {
-    result.correction.id == adjustment.id
-  }
-
+  claim result.correction == Correction { ..adjustment, id: was.id_for(curve, options, adjustment) }
   claim @is_adjusted_from(was, curve, options) and @follows_from(result, curve, options)
+  claim @adds_just_the_outcome(was, result, adjustment.id, curve.limits) by {
+    what_recording_does(was, self, result, curve, options, adjustment.id)
+  }
 
   var correction = adjustment, since = List<Event>(), gained = List<CorrectionId>()
   if @flurry is some(flurry) and continues_flurry(curve, options, flurry.correction(), adjustment) {
     correction.id = flurry.id()
     since = rejudged(curve, options, correction, @ledger.listed(), flurry.since)
     gained = flurry.gained
-    proof a_flurry_can_move(self, curve, options, correction, since)
   } else {
     @end_flurry()
-    proof a_flurry_can_start(was, self, correction)
   }
 
-  spec later = since
-  prove every held: Correction {
-    if held != correction
-        and (@ledger.listed_spec([]).has(held)
-          or is_unremoved(@ledger.has_unremoved(held), later, held)) {
-      was.is_live(held)
-    }
-  }
-
-  proof what_a_history_has(was)
-  proof what_a_history_lists(was)
-  prove every id in was.taken_back() { was.stores_id(id) }
-  prove was.flurry?.id() != adjustment.id
-  outcome = @set_flurry(curve, options, correction, since, gained)
-  proof if @flurry is some(flurry) { what_a_flurry_brings(flurry) }
-  outcome
+  proof a_flurry_can_be_set(was, self, curve, options, correction, since)
+  @set_flurry(curve, options, correction, since, gained)
 }
 
 // A sudden change of condition, as in a tunnel, starts a new correction. The pause is measured in
@@ -131,21 +89,26 @@ fn History.set_flurry(
   // Most of the time goes on replaying the ledger, so that's only done where it has to be.
   earlier = if @flurry is none { @corrections } else { @ledger.in_force() }
   left = if taken_back.is_empty() { earlier } else { @ledger.in_force(flurry.taken_back) }
-  prove earlier == @ledger.in_force_spec([]) and left == @ledger.in_force_spec(flurry.taken_back)
   @corrections = replay(left, flurry.events(), flurry.taken_back)
   @flurry = flurry
-  proof a_flurry_fits(self, flurry, curve, options, taken_back)
-  proof what_a_flurry_retires(self, flurry, curve, options)
-  before = flurry.baseline(earlier)
-  proof what_a_history_has(self)
-  prove every held in before { flurry.counts(earlier, held) and @stored_spec().has(held) }
-  retired = lacking(before, @corrections)
-  proof filter_same(
-    @corrections,
-    held => not (before + [correction]).has(held),
-    held => held != correction and not flurry.counts(earlier, held),
-  )
-  came_back = lacking(@corrections, before + [correction])
+  proof what_setting_a_flurry_does(self, flurry, curve, options, taken_back)
+  flurry.outcome(earlier, @corrections, taken_back)
+}
+
+// Compares those that are in force now with those that were before the flurry.
+fn Flurry.outcome(
+  self,
+  earlier: [Correction],
+  now: [Correction],
+  take taken_back: List<Correction>,
+) -> Outcome {
+  proved require are_told_apart(earlier + corrections_in_spec(@since) + now + [@correction()])
+  claim result.taken_back == old taken_back and @reports(result, earlier, now)
+
+  (correction, before) = (@correction(), @baseline(earlier))
+  proof what_a_baseline_tells(self, earlier, now, before)
+  retired = lacking(before, now)
+  came_back = lacking(now, before + [correction])
   Outcome { correction, retired, taken_back, came_back }
 }
 

@@ -6,20 +6,57 @@ part of history
 // correction.
 pub spec fn History.follows_from(self, outcome: Outcome, curve: Curve, options: Options) -> Bool {
   flurry = @flurry else return false
-  (latest, before) = (outcome.correction, @ledger.in_force_spec([]))
-  flurry.correction() == latest
+  flurry.reports(outcome, @ledger.in_force_spec([]), @corrections)
     and @is_left_by_the_rules(curve, options)
     and flurry.taken_back == outcome.taken_back.map(held => held.id)
-    and outcome.taken_back == rules.taken_back_by(curve, options, @ledger.listed_spec([]), latest)
-    and outcome.came_back
-      == @corrections.filter(held => held != latest and not flurry.counts(before, held))
-    and (every held: Correction {
-      outcome.retired.has(held) == (flurry.counts(before, held) and not @corrections.has(held))
-    })
-    and (if flurry.since.is_empty() {
-      outcome.retired == before.filter(held => not @corrections.has(held))
-    })
+    and outcome.taken_back
+      == rules.taken_back_by(curve, options, @ledger.listed_spec([]), outcome.correction)
     and @retires_by_the_rules(flurry, curve, options)
+}
+
+// Whether an outcome has just those that the flurry has put in and out of force.
+spec fn Flurry.reports(self, outcome: Outcome, before: [Correction], now: [Correction]) -> Bool {
+  outcome.correction == @correction()
+    and outcome.came_back == now.filter(held => held != @correction() and not @counts(before, held))
+    and (every held: Correction {
+      outcome.retired.has(held) == (@counts(before, held) and not now.has(held))
+    })
+    and if @since.is_empty() { outcome.retired == before.filter(held => not now.has(held)) }
+}
+
+// The id that an adjustment's correction gets, which is its flurry's if it goes on with that.
+pub spec fn History.id_for(self, curve: Curve, options: Options, next: Correction) -> CorrectionId {
+  previous = @flurry?.correction() else return next.id
+  if rules.are_close(curve, options, (previous.condition, previous.at), (next.condition, next.at)) {
+    previous.id
+  } else {
+    next.id
+  }
+}
+
+// Whether it has nothing that the other didn't but the outcome's correction. If that has the new
+// id, the earlier flurry is over, and all that's put out of force is reported.
+pub spec fn History.adds_just_the_outcome(
+  self,
+  before: History,
+  outcome: Outcome,
+  new_id: CorrectionId,
+  limits: Limits,
+) -> Bool {
+  @adds_only(before, [outcome.correction])
+    and (if before.is_sound(limits) and limits.has(outcome.correction.setting) {
+      @is_sound(limits)
+    })
+    and (every id: CorrectionId {
+      (if @stores_id(id) { before.stores_id(id) or id == new_id })
+        and if @has_live_id(id) { before.has_live_id(id) or id == new_id }
+    })
+    and if outcome.correction.id == new_id {
+      (every id in before.taken_back() { not @stores_id(id) })
+        and every held in before.corrections { @corrections.has(held) or outcome.retired.has(held) }
+    } else {
+      before.corrections.any(held => held.id == outcome.correction.id)
+    }
 }
 
 // Whether what's in force and listed are what the rules make of the flurry's correction.
@@ -137,15 +174,98 @@ proof fn a_flurry_can_move(
   if history.flurry is some(flurry) { a_flurry_has_its_own_ids(history, flurry) }
 }
 
-proof fn a_flurry_can_start(before: History, ended: History, correction: Correction) {
-  require ended.holds_together(),
-    ended.flurry is none,
-    ended.keeps_only_from(before),
-    not before.stores_id(correction.id)
-  claim ended.can_set_flurry(correction, [])
+// `history` is the other one as it was if the flurry goes on, and otherwise with its flurry ended.
+proof fn a_flurry_can_be_set(
+  before: History,
+  history: History,
+  curve: Curve,
+  options: Options,
+  correction: Correction,
+  since: [Event],
+) {
+  require history.holds_together()
+  require if history.flurry is some(flurry) {
+    flurry.id() == correction.id
+      and are_rejudged(
+        since,
+        flurry.since,
+        curve,
+        options,
+        correction,
+        history.ledger.listed_spec([]),
+      )
+  } else {
+    since.is_empty() and history.keeps_only_from(before) and not before.stores_id(correction.id)
+  }
+
+  claim history.can_set_flurry(correction, since)
+  claim if before.holds_together() and before.flurry is some(flurry) {
+    before.stores_id(flurry.id())
+  } by {
+    what_a_history_has(before)
+  }
+
+  if history.flurry is not none {
+    a_flurry_can_move(history, curve, options, correction, since)
+  }
 }
 
-// The flurry is what `set_flurry` makes of a correction.
+proof fn what_recording_does(
+  before: History,
+  history: History,
+  outcome: Outcome,
+  curve: Curve,
+  options: Options,
+  new_id: CorrectionId,
+) {
+  spec latest = outcome.correction
+
+  require before.holds_together(), history.holds_together(), not before.stores_id(new_id)
+  require history.is_adjusted_from(before, curve, options),
+    history.follows_from(outcome, curve, options)
+  require latest.id == new_id or before.flurry?.id() == latest.id
+
+  claim history.adds_just_the_outcome(before, outcome, new_id, curve.limits)
+
+  what_a_history_has(before)
+  what_a_history_lists(before)
+  prove every id in before.taken_back() { before.stores_id(id) }
+  prove before.flurry?.id() != new_id
+  if history.flurry is some(flurry) { what_a_flurry_brings(flurry) }
+  if latest.id != new_id {
+    a_flurry_can_move(before, curve, options, latest, history.since())
+  }
+
+  prove history.adds_only(before, [latest])
+  prove every id: CorrectionId {
+    if history.has_live_id(id) { before.has_live_id(id) or id == new_id }
+  }
+}
+
+// Whether its flurry, and what's in force, are what `set_flurry` makes of a correction.
+spec fn History.is_set_to(
+  self,
+  flurry: Flurry,
+  curve: Curve,
+  options: Options,
+  taken_back: [Correction],
+) -> Bool {
+  listed = @ledger.listed_spec([])
+  @flurry == flurry
+    and @is_judged_by(curve, options)
+    and @can_set_flurry(flurry.correction(), flurry.since)
+    and @ledger.is_sound()
+    and listed.size <= most_listed
+    and taken_back == rules.taken_back_by(curve, options, listed, flurry.correction())
+    and flurry.taken_back == taken_back.map(held => held.id)
+    and flurry.overfills == (taken_back.size == 0 and listed.size == most_listed)
+    and @corrections == replay_spec(
+      @ledger.in_force_spec(flurry.taken_back),
+      flurry.events_spec(),
+      flurry.taken_back,
+    )
+}
+
 proof fn a_flurry_fits(
   history: History,
   flurry: Flurry,
@@ -156,15 +276,7 @@ proof fn a_flurry_fits(
   spec ledger = history.ledger
   spec newer = flurry.correction()
 
-  require history.flurry == flurry,
-    history.is_judged_by(curve, options),
-    history.can_set_flurry(newer, flurry.since)
-  require ledger.is_sound(), ledger.listed_spec([]).size <= most_listed
-  require taken_back == rules.taken_back_by(curve, options, ledger.listed_spec([]), newer)
-  require flurry.taken_back == taken_back.map(held => held.id)
-  require flurry.overfills == (taken_back.size == 0 and ledger.listed_spec([]).size == most_listed)
-  require history.corrections
-    == replay_spec(ledger.in_force_spec(flurry.taken_back), flurry.events_spec(), flurry.taken_back)
+  require history.is_set_to(flurry, curve, options, taken_back)
 
   claim history.is_coherent()
   claim history.fits_the_list()
@@ -244,6 +356,59 @@ proof fn what_a_flurry_retires(history: History, flurry: Flurry, curve: Curve, o
     only_a_copy_is_put_out(ledger.settled, ledger.settled, ledger.events, [], gone, held)
     only_a_copy_is_put_out(before, history.midway(flurry, gone), flurry.since, [], gone, held)
   }
+}
+
+proof fn what_setting_a_flurry_does(
+  history: History,
+  flurry: Flurry,
+  curve: Curve,
+  options: Options,
+  taken_back: [Correction],
+) {
+  spec (ledger, latest) = (history.ledger, flurry.correction())
+
+  require history.is_set_to(flurry, curve, options, taken_back)
+
+  claim history.holds_together() and history.corrections.has(latest)
+  claim history.is_left_by_the_rules(curve, options)
+    and history.retires_by_the_rules(flurry, curve, options)
+  claim are_told_apart(
+    ledger.in_force_spec([]) + corrections_in_spec(flurry.since) + history.corrections + [latest]
+  )
+
+  a_flurry_fits(history, flurry, curve, options, taken_back)
+  what_a_flurry_retires(history, flurry, curve, options)
+  what_a_history_has(history)
+  a_flurry_has_its_own_ids(history, flurry)
+  what_is_in_force_is_unremoved(ledger.settled, ledger.events, [])
+  prove every held in ledger.in_force_spec([])
+      + corrections_in_spec(flurry.since)
+      + history.corrections
+      + [latest] {
+    history.stored_spec().has(held)
+  }
+}
+
+proof fn what_a_baseline_tells(
+  flurry: Flurry,
+  earlier: [Correction],
+  now: [Correction],
+  baseline: [Correction],
+) {
+  spec latest = flurry.correction()
+
+  require every held: Correction { baseline.has(held) == flurry.counts(earlier, held) }
+
+  claim every held in baseline { (earlier + corrections_in_spec(flurry.since)).has(held) }
+  claim now.filter(held => not (baseline + [latest]).has(held))
+    == now.filter(held => held != latest and not flurry.counts(earlier, held))
+
+  what_is_in_force_is_unremoved(earlier, flurry.since, [])
+  filter_same(
+    now,
+    held => not (baseline + [latest]).has(held),
+    held => held != latest and not flurry.counts(earlier, held),
+  )
 }
 
 // What a flurry does depends only on what `ends_as` says of the ledger that it starts from.
