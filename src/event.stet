@@ -15,8 +15,9 @@ pub Event is Json
 pub data Entry {
   correction: Correction,
 
-  // The earlier ones that only the tolerance sets against it. That's decided once, when it's made
-  // or copied, since a load may bring other options.
+  // Earlier ones that it contradicts. That's decided once, when it's made or copied, since a load
+  // may bring other options. It has all that only the tolerance sets against it. Those that would
+  // make the curve fall needn't be here, and only are in an entry that's from an old save.
   too_close: List<CorrectionId>,
 
   // For a copy, the listed corrections that it belongs to. See copies.stet.

@@ -8,7 +8,7 @@ pub data Flurry {
   taken_back: List<CorrectionId>,
 
   // Whether it pushes the oldest off the list. That one is only final once the flurry ends, since a
-  // later adjustment may make room by taking another back.
+  // later adjustment may make room by taking another back. See also `predates_the_list`.
   overfills: Bool,
 
   // The copyings and removals since it began, if there's been a copying. They come after its

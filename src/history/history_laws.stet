@@ -159,14 +159,18 @@ spec fn Flurry.fits(self, ledger: Ledger) -> Bool {
   }
 }
 
-// Only an old save's flurry overfills a list that's empty.
 spec fn History.fits_the_list(self) -> Bool {
-  size = @ledger.listed_spec([]).size
-  size <= most_listed
+  @ledger.listed_spec([]).size <= most_listed
     and @listed_spec().size <= most_listed
-    and if @overfills() {
-      @taken_back().size == 0 and (size == 0 or size == most_listed)
-    }
+    and if @flurry is some(flurry) { flurry.overfills_rightly(@ledger) }
+}
+
+// Whether it only pushes one off a list that has no room for it.
+spec fn Flurry.overfills_rightly(self, ledger: Ledger) -> Bool {
+  if @overfills {
+    @taken_back.size == 0
+      and (ledger.listed_spec([]).size == most_listed or @predates_the_list_spec(ledger))
+  }
 }
 
 // Whether it has the same flurry, which has taken back no more.

@@ -27,13 +27,10 @@ pub fn History.is_usable(self) -> Bool {
 }
 
 fn Flurry.can_follow(self, ledger: Ledger) -> Bool {
-  claim result
-    == (@fits(ledger)
-      and if @overfills {
-        @taken_back.is_empty() and [0, most_listed].has(ledger.listed_spec([]).size)
-      })
+  claim result == (@fits(ledger) and @overfills_rightly(ledger))
 
   listed = ledger.listed()
+  leaves_no_room = listed.size == most_listed or @predates_the_list(ledger)
   event.are_usable(@since)
     and @since.all(event => match event {
       :made(_) => false
@@ -41,7 +38,7 @@ fn Flurry.can_follow(self, ledger: Ledger) -> Bool {
       :removed(ids) => not ids.has(@id())
     })
     and @taken_back.all(id => listed.any(held => held.id == id and not @entry.spares(held)))
-    and (not @overfills or (@taken_back.is_empty() and [0, most_listed].has(listed.size)))
+    and (not @overfills or (leaves_no_room and @taken_back.is_empty()))
 }
 
 // Removes the corrections that are outside these limits.

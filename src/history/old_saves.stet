@@ -1,4 +1,7 @@
 // How earlier versions saved a history.
+//
+// An upgrade leaves two marks that no other call makes. Today's saves keep them, and so today's
+// code has to accept them: see `Flurry.predates_the_list` and `upgraded_entry`.
 
 part of history
 
@@ -11,12 +14,18 @@ pub History is Json {
       corrections,
       ledger: ledger.as_events(flurry?.correction, corrections),
       flurry: flurry.map(under_way => Flurry {
-        entry: Entry { correction: under_way.correction, too_close: under_way.contradicted },
+        entry: upgraded_entry(under_way.correction, under_way.contradicted),
         taken_back: under_way.taken_back,
         overfills: under_way.overfills,
       }),
     }
   }
+}
+
+// Version 2 saved all that a correction contradicts, and not just those that the tolerance sets
+// against it. The others do no harm in `too_close`, since the entry couldn't spare them anyway.
+fn upgraded_entry(correction: Correction, take contradicted: List<CorrectionId>) -> Entry {
+  Entry { correction, too_close: contradicted }
 }
 
 // A copy that its own listed original keeps out could never return, so it's left out. Those saves
@@ -31,12 +40,13 @@ fn LedgerV2.as_events(self, latest: Correction?, in_force: [Correction]) -> Ledg
       or in_force.has(held)
   )
   first = kept.find_where(held => listed_ids.has(held.id)) else kept.size
-  events = kept[first..].map(correction => Event.made(Entry {
-    correction,
-    too_close: @listings.first_where(listing => listing.id == correction.id)?.contradicted else [],
-  }))
+  events = kept[first..].map(held => Event.made(upgraded_entry(held, @contradicted_by(held.id))))
 
   Ledger(kept[..first], events, listed_ids)
+}
+
+fn LedgerV2.contradicted_by(self, id: CorrectionId) -> List<CorrectionId> {
+  @listings.first_where(listing => listing.id == id)?.contradicted else []
 }
 
 // What was saved before a ledger kept events.
@@ -55,7 +65,7 @@ data FlurryV2 {
 pub HistoryV2 is Json {
   version = 2
 
-  // A flurry goes on. Its correction is the only one on the list, and is pushed off it.
+  // A flurry goes on, as one that predates the list.
   fn upgrade(take old: HistoryV1) -> HistoryV2 {
     HistoryV1 { corrections, before_flurry } = take old
     if before_flurry is some(earlier) and corrections.last() is some(correction) {
@@ -67,6 +77,18 @@ pub HistoryV2 is Json {
 
     HistoryV2 { corrections, ledger: LedgerV2 { kept: corrections, listings: [] }, flurry: none }
   }
+}
+
+// Version 1 had no list, so a flurry from it isn't listed until its next adjustment. A save has no
+// field for that. Instead the flurry overfills a list that's empty, and so pushes itself off it.
+fn Flurry.predates_the_list(self, ledger: Ledger) -> Bool {
+  claim result == @predates_the_list_spec(ledger)
+
+  @overfills and ledger.listed().is_empty()
+}
+
+spec fn Flurry.predates_the_list_spec(self, ledger: Ledger) -> Bool {
+  @overfills and ledger.listed_spec([]).size == 0
 }
 
 // What was saved before corrections were listed.
