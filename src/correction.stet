@@ -123,3 +123,36 @@ pub proof fn fewer_have_distinct_ids(some_of: [Correction], others: [Correction]
     distinct_ids_count_once(others)
   }
 }
+
+// Whether the first is somewhere before the second.
+pub spec fn precedes(corrections: [Correction], first: Correction, second: Correction) -> Bool {
+  last = corrections.last() else return false
+  rest = corrections[..corrections.size - 1]
+  precedes(rest, first, second) or (last == second and rest.has(first))
+}
+
+pub proof fn where_one_precedes(corrections: [Correction], first: Correction, second: Correction) {
+  claim if precedes(corrections, first, second) {
+    any j in 0..corrections.size {
+      corrections[j] == second and any i in 0..j { corrections[i] == first }
+    }
+  }
+
+  if corrections.size > 0 {
+    where_one_precedes(corrections[..corrections.size - 1], first, second)
+  }
+}
+
+pub proof fn a_filter_keeps_what_precedes(
+  corrections: [Correction],
+  keeps: fn(Correction) -> Bool,
+  first: Correction,
+  second: Correction,
+) {
+  claim precedes(corrections.filter(keeps), first, second)
+    == (precedes(corrections, first, second) and keeps(first) and keeps(second))
+
+  if corrections.size > 0 {
+    a_filter_keeps_what_precedes(corrections[..corrections.size - 1], keeps, first, second)
+  }
+}

@@ -1,12 +1,13 @@
 // What has happened in a context, as far back as taking a correction back could change it.
 
-part ledger_laws
+part ledger_laws, tidiness_laws
 
 import json { Json }
 import ./copies { copy_ids_after, settled_copies_of, unsettled_copies_of }
 import ./correction {
-  Correction, CorrectionId, are_told_apart, can_stand_together, fewer_have_distinct_ids,
-  have_distinct_ids, ids_of, is_among, stand_together,
+  Correction, CorrectionId, a_filter_keeps_what_precedes, are_told_apart, can_stand_together,
+  fewer_have_distinct_ids, have_distinct_ids, ids_of, is_among, precedes, stand_together,
+  where_one_precedes,
 }
 import ./event {
   Case, Event, all_but, are_listed, can_replace, corrections_in, corrections_in_spec, each_fits,
@@ -80,6 +81,9 @@ pub fn Ledger.add(edit self, next: Event) {
   proved require @is_sound() and @can_add([next])
   spec was = old self
   claim @adds(was, [next])
+  claim if was.is_tidy() and was.keeps_its_list_through([next]) { @is_tidy() } by {
+    adding_shields_the_listed(was, self, next)
+  }
 
   if next is :removed(ids) { return @remove(ids) }
   if next is :made(entry) { @listed_ids.push(entry.id()) }
@@ -91,8 +95,11 @@ pub fn Ledger.add_all(edit self, events: [Event]) {
   proved require @is_sound() and @can_add(events)
   spec was = old self
   claim @adds(was, events)
+  claim if was.is_tidy() and was.keeps_its_list_through(events) { @is_tidy() }
 
   for at, next in events {
+    invariant if was.is_tidy() and was.keeps_its_list_through(events) { @is_tidy() }
+
     spec before = self
     proof the_next_can_be_added(was, self, events, at)
     @add(next)
@@ -105,6 +112,10 @@ pub fn Ledger.remove(edit self, ids: List<CorrectionId>) {
   proved require @is_sound()
   spec was = old self
   claim @adds(was, [Event.removed(ids)])
+  claim if was.is_settled() { @is_settled() }
+  claim if was.is_tidy() and not ids.any(id => was.is_listed(id)) { @is_tidy() } by {
+    adding_shields_the_listed(was, self, Event.removed(ids))
+  }
 
   if ids.is_empty() { return }
   left = event.remove(edit @events, @settled, @listed_ids, ids)
@@ -122,6 +133,7 @@ pub fn Ledger.remove(edit self, ids: List<CorrectionId>) {
 pub fn Ledger.drop_copies_of(edit self, original: Correction) {
   proved require @is_sound()
   claim @has_dropped_copies(old self, original)
+  claim if (old self).is_tidy() { @is_tidy() } by { an_id_stands_for_one(old self) }
 
   @remove(@copies_of(original))
 }
@@ -131,6 +143,8 @@ pub fn Ledger.take_back(edit self, ids: [CorrectionId]) {
   proved require @is_sound() and every id in ids { @is_listed(id) }
   spec was = old self
   claim @has_taken_back(was, ids)
+  claim @is_settled()
+  claim if was.is_tidy() { @is_tidy() } by { taking_back_shields_the_listed(was, self, ids) }
 
   event.take_back(edit @events, @settled, :all_in_force, ids)
   @listed_ids.retain(id => not ids.has(id))
@@ -147,6 +161,10 @@ pub fn Ledger.make_final(edit self, ids: [CorrectionId]) {
   proved require @is_sound()
   spec was = old self
   claim @unlists(was, ids) and @stands_for(was)
+  claim @is_settled()
+  claim if was.is_tidy() and was.can_make_final(ids) { @is_tidy() } by {
+    finality_shields_the_listed(was, self, ids)
+  }
 
   @listed_ids.retain(id => not ids.has(id))
   proof filter_keeps_order(was.listed_ids, id => not ids.has(id), (a, b) => a != b)
@@ -164,10 +182,12 @@ pub fn Ledger.make_oldest_final(edit self) {
   proved require @is_sound() and @listed_spec([]).size > 0
   spec was = old self
   claim @is_sound() and @stands_for(was) and @listed_spec([]) == was.listed_spec([])[1..]
+  claim @is_settled() and if was.is_tidy() { @is_tidy() }
 
   oldest = [@listed()[0].id]
   proof what_a_ledger_lists(self, [])
   proof filter_cuts(@listed_spec([]), 1, held => not oldest.has(held.id))
+  proof the_oldest_can_be_made_final(self, oldest)
   @make_final(oldest)
 }
 
@@ -179,6 +199,8 @@ pub fn Ledger.settle(edit self) {
     and @stands_for(was)
     and @listed_ids == was.listed_ids
     and @listed_spec([]) == was.listed_spec([])
+  claim @is_settled() and if was.marks_only_the_settled() { @marks_only_the_settled() }
+  claim if was.is_tidy() { @is_tidy() } by { standing_for_shields_the_listed(was, self) }
 
   count = @events.find_where(event => event.involves(@listed_ids)) else @events.size
   if count == 0 { return }
