@@ -12,7 +12,7 @@ import json
 import ./src/bump
 import ./src/correction
 import ./src/curve
-import ./src/history { Flurry, History, what_a_history_has }
+import ./src/history { Flurry, History, a_blank_history_is_tidy, what_a_history_has }
 import ./src/ids
 import ./src/options
 import ./src/rules
@@ -64,12 +64,16 @@ pub type Learner {
   claim @last_id >= 0 and ids.are_unique(@histories) and ids.are_up_to(@histories, @last_id)
   // Only a load can bring back a correction that's been dropped.
   claim every method except [load] { @revives_nothing_since(old self) }
+  claim every method except [load] {
+    if (old self).is_tidy() { @is_tidy() }
+  }
   claim every method {
     @default_curve == old @default_curve and @options == old @options and @last_id >= old @last_id
   }
 
 pub fn Learner.new(take default_curve: Curve, options: Options = Options {}) -> Learner {
   claim result.default_curve == old default_curve and result.options == options
+  claim result.is_tidy()
   claim every context: Text { result.corrections(context).is_empty() }
 
   Learner { default_curve, options, histories: Map(), last_id: 0 }
@@ -148,6 +152,7 @@ pub fn Learner.adjust(edit self, context: Str, condition: Int, setting: Int, at:
 
   @last_id += 1
   adjustment = Correction { id: CorrectionId(@last_id), condition, setting, at }
+  proof a_blank_history_is_tidy()
   @histories.get_or_insert(context, History()).record(@default_curve, @options, adjustment)
 }
 
@@ -261,6 +266,7 @@ pub fn Learner.copy_context(edit self, source: Str, destination: Str) -> List<Co
     @default_curve.limits.has(held.setting) and Int(held.id) > old @last_id
   }
 
+  proof a_blank_history_is_tidy()
   @histories.get_or_insert(destination, History()).copy_in(@default_curve, @options, copies)
 }
 
@@ -291,6 +297,9 @@ internal fn Learner.as_saved(self) -> Saved { Saved { last_id: @last_id, context
 // needn't be the one that they were made on.
 pub fn Learner.load(edit self, text: [u8]) fails LoadError {
   claim if fails { identical(self, old self) }
+  claim every written: Saved {
+    if succeeds and json.spells(text, written) and written.is_tidy() { @is_tidy() }
+  }
 
   loaded = saved.read(text, @default_curve.limits)
   @last_id = max(@last_id, loaded.last_id)
@@ -332,6 +341,11 @@ spec fn Learner.revives_nothing_since(self, before: Learner) -> Bool {
       }
     }
   }
+}
+
+// True of a new learner, and kept true by every call but a load of a text that has been edited.
+internal spec fn Learner.is_tidy(self) -> Bool {
+  every _, history in @histories { history.is_tidy() }
 }
 
 spec fn Learner.differs_only_in(self, context: Str, before: Learner) -> Bool {

@@ -2,8 +2,8 @@
 
 import ./bend { Correction, CorrectionId, Learner, Outcome }
 import ./src/history {
-  an_adjustment_replays, both_ways_end_alike, taking_back_replays, what_a_history_has,
-  what_is_in_force_replays,
+  a_tidy_history_keeps_nothing_in_vain, an_adjustment_replays, both_ways_end_alike,
+  taking_back_replays, what_a_history_has, what_is_in_force_replays,
 }
 import ./src/rules
 import ./src/shape
@@ -166,6 +166,19 @@ pub proof fn no_two_corrections_share_an_id(learner: Learner, one: Text, other: 
 
   prove every a in learner.corrections(one) { learner.history(one).stores_id(a.id) } by {
     what_a_history_has(learner.history(one))
+  }
+}
+
+// A new learner is tidy, and bend.stet claims that every call but `load` keeps it so. For that one,
+// see `an_unedited_save_is_tidy`.
+pub proof fn nothing_in_force_keeps_nothing(learner: Learner, context: Text) {
+  require learner.is_tidy()
+  require learner.corrections(context).is_empty()
+  claim learner.recent(context).is_empty() and learner.history(context).is_blank()
+  claim not learner.as_saved().contexts.has(context)
+
+  if learner.as_saved().contexts.get(context) is some(history) {
+    a_tidy_history_keeps_nothing_in_vain(history)
   }
 }
 
@@ -396,5 +409,14 @@ pub fn what_is_in_range_loads(saver: Learner, edit loader: Learner) {
     every held in saver.corrections(context) { limits.has(held.setting) }
   }
 
+  loader.load(saver.save())
+}
+
+// The loader may have any default, range and options.
+pub fn an_unedited_save_is_tidy(saver: Learner, edit loader: Learner) {
+  proved require saver.is_tidy()
+  claim if succeeds { loader.is_tidy() } else { identical(loader, old loader) }
+
+  prove saver.as_saved().is_tidy()
   loader.load(saver.save())
 }

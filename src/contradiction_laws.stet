@@ -76,7 +76,10 @@ pub proof fn rejudging_brings_the_same(
   require are_rejudged(events, before, curve, options, moved, listed)
   claim corrections_in_spec(events) == corrections_in_spec(before)
   claim if each_fits(before) { each_fits(events) }
-  claim if can_come_after(before, moved.id) { can_come_after(events, moved.id) }
+  claim every id: CorrectionId {
+    if can_come_after(before, id) { can_come_after(events, id) }
+  }
+
   claim every held: Correction {
     is_unremoved(true, events, held) == is_unremoved(true, before, held)
       and is_unremoved(false, events, held) == is_unremoved(false, before, held)

@@ -25,7 +25,7 @@
 part history/adjusting, history/copying, history/events, history/flurry, history/loading
 part history/old_saves, history/removal, history/taking_back
 part history/adjusting_laws, history/copying_laws, history/flurry_laws, history/history_laws
-part history/removal_laws, history/replay_laws, history/taking_back_laws
+part history/removal_laws, history/replay_laws, history/taking_back_laws, history/tidiness_laws
 
 import json { Json }
 import ./contradiction {
@@ -34,8 +34,9 @@ import ./contradiction {
 }
 import ./copies { unsettled_copies_of }
 import ./correction {
-  Correction, CorrectionId, are_consistent, are_told_apart, distinct_ids_count_once,
-  fewer_have_distinct_ids, have_distinct_ids, ids_of, is_among, repeat_an_id, stand_together,
+  Correction, CorrectionId, a_filter_keeps_what_precedes, are_consistent, are_told_apart,
+  distinct_ids_count_once, fewer_have_distinct_ids, have_distinct_ids, ids_of, is_among,
+  repeat_an_id, precedes, stand_together, where_one_precedes,
 }
 import ./curve { Curve, Limits, Percent }
 import ./event {
@@ -45,7 +46,10 @@ import ./event {
   runs_join, the_latest_stays, unremoved, unremoved_joins, what_is_brought, what_is_in_force_fits,
   what_is_in_force_is_unremoved, what_is_unremoved, what_one_event_does,
 }
-import ./ledger { AnyIds, Ledger, adding_goes_on, an_id_stands_for_one, what_a_ledger_lists }
+import ./ledger {
+  AnyIds, Ledger, a_tidy_ledger_keeps_nothing_in_vain, adding_goes_on, an_id_stands_for_one,
+  what_a_ledger_lists,
+}
 import ./lists { filter_then_map, filter_twice, filters_swap }
 import ./options { Options }
 import ./rules

@@ -46,6 +46,11 @@ pub spec fn Saved.holds_together(self) -> Bool {
     and every _, history in @contexts { history.holds_together() and not history.is_blank() }
 }
 
+// What's true of all that a learner saves, though a load doesn't check it.
+pub spec fn Saved.is_tidy(self) -> Bool {
+  every _, history in @contexts { history.is_tidy() }
+}
+
 pub fn Saved.narrowed(take self, limits: Limits) -> Saved {
   proved require @holds_together() and @is_in_range(limits)
   claim result.last_id == old @last_id and result.fits(limits)

@@ -30,6 +30,7 @@ pub fn History.record(
   claim @holds_together() and @corrections.has(result.correction)
   claim result.correction == Correction { ..adjustment, id: was.id_for(curve, options, adjustment) }
   claim @is_adjusted_from(was, curve, options) and @follows_from(result, curve, options)
+  claim @stays_tidy(was)
   claim @adds_just_the_outcome(was, result, adjustment.id, curve.limits) by {
     what_recording_does(was, self, result, curve, options, adjustment.id)
   }

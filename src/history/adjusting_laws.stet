@@ -199,6 +199,10 @@ proof fn a_flurry_can_be_set(
   }
 
   claim history.can_set_flurry(correction, since)
+  claim every id: CorrectionId {
+    if can_come_after(history.since(), id) { can_come_after(since, id) }
+  }
+
   claim if before.holds_together() and before.flurry is some(flurry) {
     before.stores_id(flurry.id())
   } by {

@@ -12,6 +12,7 @@ pub fn History.copy_in(
   proved require @holds_together() and @can_copy_in(copies)
   spec was = old self
   claim @holds_together() and @lists_as(was) and @adds_only(was, copies)
+  claim @stays_tidy(was)
   claim every id: CorrectionId {
     copies.any(held => held.id == id)
       or ((if @stores_id(id) { was.stores_id(id) }) and if @has_live_id(id) { was.has_live_id(id) })

@@ -35,6 +35,7 @@ fn History.add_copies(edit self, take entries: List<Entry>, gained: [Correction]
     and @fits_the_list()
     and @lists_as(was)
     and @adds_only(was, copying.corrections_spec())
+  claim @stays_tidy(was)
   claim @corrections == gained + was.corrections and @is_followed_by(was, copying)
 
   @corrections = gained + @corrections
@@ -55,6 +56,7 @@ fn History.take_back_for_good(edit self, ids: [CorrectionId]) {
   proved require @is_coherent() and @ledger.lists(ids)
   spec was = old self
   claim @has_taken_back(was, ids)
+  claim @stays_tidy(was)
 
   @ledger.take_back(ids)
   if edit @flurry is some(flurry) {
@@ -72,6 +74,7 @@ fn History.remove_unlisted(edit self, gone: [CorrectionId]) {
     and every id in gone { not @ledger.is_listed(id) }
   spec was = old self
   claim @has_removed_unlisted(was, gone)
+  claim @stays_tidy(was)
 
   var left: List<CorrectionId> = gone
   if edit @flurry is some(flurry) {
@@ -80,6 +83,7 @@ fn History.remove_unlisted(edit self, gone: [CorrectionId]) {
     flurry.gained.retain(id => not gone.has(id))
   }
 
+  proof a_removal_passes_on_nothing_listed(was, @since(), gone, left)
   @ledger.remove(left)
   @corrections.retain(held => not gone.has(held.id))
   proof what_removing_the_unlisted_does(was, self, gone, left)

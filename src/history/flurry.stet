@@ -36,12 +36,14 @@ fn History.end_flurry(edit self) {
   spec was = old self
   claim @holds_together() and @flurry is none and @corrections == was.corrections
   claim was.ends_as(@ledger) and @keeps_only_from(was)
+  claim @stays_tidy(was)
 
   proof if @flurry is none { no_flurry_ends_as_it_is(self) }
   flurry = @flurry.take() else return
   @ledger.drop_copies_of(flurry.correction())
   spec dropped = @ledger
   proof a_flurry_can_be_entered(was, flurry, dropped)
+  proof a_tidy_flurry_removes_nothing_listed(was, flurry, dropped)
 
   @ledger.add_all(flurry.events())
   spec entered = @ledger
@@ -61,6 +63,7 @@ fn History.commit_flurry_for(edit self, ids: [CorrectionId]) {
   proved require @holds_together()
   spec was = old self
   claim @is_ready_for(was, ids) by { what_committing_does(was, self, ids) }
+  claim @stays_tidy(was)
 
   edit flurry = @flurry else return
   if ids.has(flurry.id()) { return @end_flurry() }

@@ -140,6 +140,7 @@ pub spec fn History.is_narrowed_from(self, before: History, limits: Limits) -> B
     and @keeps_only_from(before)
     and @corrections == before.corrections
     and @flurry?.correction() == before.flurry?.correction()
+    and @stays_tidy(before)
     and if before.is_sound(limits) { identical(self, before) }
 }
 

@@ -9,6 +9,7 @@ pub fn History.remove(edit self, id: CorrectionId) -> Bool {
   claim result == was.corrections.any(held => held.id == id)
   claim @has_removed_one(was, id)
   claim @revives_nothing_of(was) by { keeping_less_revives_nothing(was, self) }
+  claim @stays_tidy(was)
 
   removed = @corrections.first_where(held => held.id == id)
   was_in_force = removed is not none
@@ -26,6 +27,7 @@ fn History.remove_all(edit self, gone: [CorrectionId]) {
   proved require @holds_together()
   spec was = old self
   claim @has_removed(was, gone)
+  claim @stays_tidy(was)
 
   @commit_flurry_for(gone)
   spec ready = self
@@ -41,6 +43,7 @@ fn History.take_off_list(edit self, gone: [CorrectionId]) {
   proved require every held in @earlier_listed_spec() { not (@overfills() and gone.has(held.id)) }
   spec was = old self
   claim @has_taken_off_list(was, gone)
+  claim @stays_tidy(was)
 
   open = @earlier_listed()
   count = @count_made_final(open, gone)
@@ -49,6 +52,7 @@ fn History.take_off_list(edit self, gone: [CorrectionId]) {
   proof what_a_history_lists(self)
   @take_back_for_good(given_up)
   spec thinned = self
+  proof a_removal_can_make_them_final(was, thinned, gone, count, finals, given_up)
   @ledger.make_final(finals)
   proof what_taking_off_the_list_does(was, thinned, self, gone, count, finals, given_up)
 }

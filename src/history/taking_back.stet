@@ -9,6 +9,7 @@ pub fn History.take_back(edit self, id: CorrectionId) -> List<Correction> {
   claim @holds_together()
     and @has_taken_back_one(was, id)
     and @corrections == was.in_force_spec([id])
+  claim @stays_tidy(was)
   claim result == @corrections.filter(held => not was.corrections.has(held))
   claim @revives_nothing_of(was) by { keeping_less_revives_nothing(was, self) }
   claim every held in was.corrections {
@@ -35,6 +36,7 @@ fn History.refresh(edit self) -> List<Correction> {
   claim @holds_together()
     and @corrections == was.in_force_spec([])
     and @listed_spec() == was.listed_spec()
+  claim @stays_tidy(was)
   claim identical(@ledger, was.ledger) and @flurry?.entry == was.flurry?.entry
   claim @since() == was.since()
     and @taken_back() == was.taken_back()
