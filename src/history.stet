@@ -47,10 +47,10 @@ import ./event {
   what_is_in_force_is_unremoved, what_is_unremoved, what_one_event_does,
 }
 import ./ledger {
-  AnyIds, Ledger, a_tidy_ledger_keeps_nothing_in_vain, adding_goes_on, an_id_stands_for_one,
-  what_a_ledger_lists,
+  AnyIds, Ledger, a_plain_ledger_is_tidy, a_tidy_ledger_keeps_nothing_in_vain, adding_goes_on,
+  an_id_stands_for_one, finals_spare_the_listed, what_a_ledger_lists,
 }
-import ./lists { filter_then_map, filter_twice, filters_swap }
+import ./lists { filter_keeps_order, filter_then_map, filter_twice, filters_swap }
 import ./options { Options }
 import ./rules
 

@@ -217,3 +217,56 @@ pub proof fn a_tidy_ledger_keeps_nothing_in_vain(ledger: Ledger) {
   prove if ledger.listed_ids.size > 0 { ledger.is_listed(ledger.listed_ids[0]) }
   prove if ledger.copy_ids.size > 0 { ledger.copy_ids.has(ledger.copy_ids[0]) }
 }
+
+// Whether the events just make corrections, and none that's final contradicts a listed one.
+pub spec fn finals_spare_the_listed(events: [Event], listed: [CorrectionId]) -> Bool {
+  every j, event in events {
+    event is :made(newer) and every i in 0..j {
+      if events[i] is :made(older) and listed.has(older.id()) and not listed.has(newer.id()) {
+        newer.spares(older.correction)
+      }
+    }
+  }
+}
+
+proof fn a_listed_one_outlasts_the_finals(
+  start: [Correction],
+  events: [Event],
+  listed: [CorrectionId],
+  taken_back: [CorrectionId],
+  held: Correction,
+) {
+  require finals_spare_the_listed(events, listed), listed.has(held.id), not taken_back.has(held.id)
+  require every id in listed { id == held.id or taken_back.has(id) }
+  require every event in events {
+    if event is :made(entry) and entry.id() == held.id { entry.correction == held }
+  }
+
+  claim if made_in_spec(events).has(held) { replay_spec(start, events, taken_back).has(held) }
+
+  if events.size > 0 {
+    what_is_brought(events[..events.size - 1])
+    a_listed_one_outlasts_the_finals(start, events[..events.size - 1], listed, taken_back, held)
+  }
+}
+
+// That's all that a ledger from an old save has.
+pub proof fn a_plain_ledger_is_tidy(ledger: Ledger) {
+  require ledger == Ledger(ledger.settled, ledger.events, ledger.listed_ids)
+  require ledger.is_sound(), finals_spare_the_listed(ledger.events, ledger.listed_ids)
+  claim ledger.is_tidy()
+
+  an_id_stands_for_one(ledger)
+  what_is_brought(ledger.events)
+  prove every held in ledger.listed_spec([]) {
+    ledger.in_force_spec(ledger.others_than(held)).has(held)
+  } by {
+    a_listed_one_outlasts_the_finals(
+      ledger.settled,
+      ledger.events,
+      ledger.listed_ids,
+      ledger.others_than(held),
+      held,
+    )
+  }
+}

@@ -75,3 +75,12 @@ test "in an earlier save too, what's taken back doesn't come back as a copy" {
   expect learner.take_back("reading", each(b, c).id).is_empty()
   expect learner.corrections("reading").size == 1
 }
+
+test "an old save keeps nothing once all in force is removed" {
+  var learner = Learner(phone())
+  learner.load(each(old_save, earlier_save, round_trip_save))
+  for context in learner.contexts() {
+    for held in copy learner.corrections(context) { expect learner.remove(context, held.id) }
+    expect learner.recent(context).is_empty() and not learner.save().contains(context)
+  }
+}

@@ -186,11 +186,23 @@ test "damaged text is refused" {
   expect learner.load(saved_sample.replace(good, bad)) fails :malformed(_)
 }
 
-test "a saved context with no corrections is refused" {
+test "a saved context with nothing in it is refused" {
   var learner = Learner(diagonal())
   text = saved_sample.replace(`"reading"`, `"video":{"corrections":[]},"reading"`)
   expect learner.load(text) fails :malformed("a context has no corrections")
   expect learner.contexts().is_empty()
+}
+
+test "an edited context that has events, but nothing in force, loads" {
+  var learner = Learner(phone())
+  learner.load(
+    `{"last_id":1,"contexts":{"video":{"stet_version":3,"corrections":[],"ledger":{"settled":[],`
+      + `"events":[{"made":{"correction":`
+      + `{"id":1,"condition":5,"setting":8,"at":"1970-01-01T00:00:00.000Z"},"too_close":[]}},`
+      + `{"removed":[1]}],"listed_ids":[1]}}}}`
+  )
+  expect learner.contexts().is_empty() and learner.setting("video", 5) == 13
+  expect choices_of(learner.recent("video")) == [(5, 8)]
 }
 
 // A list of saved corrections, from (id, condition) pairs.

@@ -44,6 +44,7 @@ pub spec fn History.adds_just_the_outcome(
   limits: Limits,
 ) -> Bool {
   @adds_only(before, [outcome.correction])
+    and (outcome.correction.id == new_id or before.stores_id(outcome.correction.id))
     and (if before.is_sound(limits) and limits.has(outcome.correction.setting) {
       @is_sound(limits)
     })

@@ -8,8 +8,10 @@ part of history
 pub History is Json {
   version = 3
 
-  fn upgrade(take old: HistoryV2) -> History {
-    HistoryV2 { corrections, ledger, flurry } = take old
+  fn upgrade(take saved: HistoryV2) -> History {
+    claim if (old saved).ledger.is_as_written() and result.holds_together() { result.is_tidy() }
+
+    HistoryV2 { corrections, ledger, flurry } = take saved
     History {
       corrections,
       ledger: ledger.as_events(flurry?.correction, corrections),
@@ -28,21 +30,31 @@ fn upgraded_entry(correction: Correction, take contradicted: List<CorrectionId>)
   Entry { correction, too_close: contradicted }
 }
 
-// A copy that its own listed original keeps out could never return, so it's left out. Those saves
-// don't say which are copies, but a copy has the higher id.
 fn LedgerV2.as_events(self, latest: Correction?, in_force: [Correction]) -> Ledger {
+  claim result.is_settled() and if @is_as_written() and result.is_sound() { result.is_tidy() }
+
   listed_ids = @listings.map(listing => listing.id)
   var listed = @kept.filter(held => listed_ids.has(held.id))
   if latest is some(correction) { listed.push(correction) }
-  kept = @kept.filter(
-    held => not listed.any(own => own.is_same_choice(held) and Int(own.id) < Int(held.id))
-      or listed.has(held)
-      or in_force.has(held)
-  )
+  kept = @kept.filter(held => could_return(held, listed, in_force))
   first = kept.find_where(held => listed_ids.has(held.id)) else kept.size
   events = kept[first..].map(held => Event.made(upgraded_entry(held, @contradicted_by(held.id))))
+  ledger = Ledger(kept[..first], events, listed_ids)
+  proof an_upgraded_ledger_is_tidy(
+    self,
+    held => could_return(held, listed, in_force),
+    first,
+    ledger,
+  )
+  ledger
+}
 
-  Ledger(kept[..first], events, listed_ids)
+// A copy that its own listed original keeps out could never return. Those saves don't say which are
+// copies, but a copy has the higher id.
+fn could_return(held: Correction, listed: [Correction], in_force: [Correction]) -> Bool {
+  not listed.any(own => own.is_same_choice(held) and Int(own.id) < Int(held.id))
+    or listed.has(held)
+    or in_force.has(held)
 }
 
 fn LedgerV2.contradicted_by(self, id: CorrectionId) -> List<CorrectionId> {
@@ -67,6 +79,8 @@ pub HistoryV2 is Json {
 
   // A flurry goes on, as one that predates the list.
   fn upgrade(take old: HistoryV1) -> HistoryV2 {
+    claim result.ledger.is_as_written()
+
     HistoryV1 { corrections, before_flurry } = take old
     if before_flurry is some(earlier) and corrections.last() is some(correction) {
       in_force = ids_of(corrections)

@@ -146,3 +146,45 @@ proof fn a_removal_can_make_them_final(
     }
   }
 }
+
+// Version 2 dropped all that a final correction contradicts, and refused a save that hadn't.
+spec fn LedgerV2.is_as_written(self) -> Bool {
+  every j in 0..@kept.size {
+    every i in 0..j { @could_keep(@kept[i], @kept[j]) }
+  }
+}
+
+spec fn LedgerV2.could_keep(self, older: Correction, newer: Correction) -> Bool {
+  not @listings.any(listing => listing.id == older.id)
+    or @listings.any(listing => listing.id == newer.id)
+    or newer.can_stand_with(older)
+}
+
+proof fn an_upgraded_ledger_is_tidy(
+  saved: LedgerV2,
+  keeps: fn(Correction) -> Bool,
+  first: Int,
+  ledger: Ledger,
+) {
+  spec kept = saved.kept.filter(keeps)
+
+  require ledger == Ledger(ledger.settled, ledger.events, ledger.listed_ids)
+  require ledger.listed_ids == saved.listings.map(listing => listing.id)
+  require 0 <= first, first + ledger.events.size == kept.size
+  require every at, event in ledger.events {
+    event is :made(entry)
+      and entry.correction == kept[first + at]
+      and (ledger.is_listed(entry.id()) or entry.too_close.is_empty())
+  }
+
+  claim if saved.is_as_written() and ledger.is_sound() { ledger.is_tidy() }
+
+  if saved.is_as_written() and ledger.is_sound() {
+    filter_keeps_order(saved.kept, keeps, (older, newer) => saved.could_keep(older, newer))
+    prove every j in 0..ledger.events.size {
+      every i in 0..j { saved.could_keep(kept[first + i], kept[first + j]) }
+    }
+
+    a_plain_ledger_is_tidy(ledger)
+  }
+}
