@@ -290,14 +290,24 @@ test "a correction that's removed after a copying keeps its say in it" {
   expect learner.take_back("video", y.id).is_empty() and learner.contexts() == ["reading"]
 }
 
-test "what a second thought has taken back only keeps a copy out if the flurry moves off it" {
+test "what a second thought has taken back keeps no copy out" {
+  var learner = Learner(phone())
+  _ = teach(edit learner)
+  _ = choose(edit learner, "video", 100, 6, 1h)
+  _ = choose(edit learner, "video", 20, 7, 1h + 1m)
+  (a2, b2, c2) = copy_all_three(edit learner)
+  y = choose(edit learner, "video", 21, 7, 1h + 1m + 1s)
+  expect learner.corrections("video") == [a2, b2, c2, y]
+}
+
+test "what a second thought has taken back keeps copies out once the flurry moves off it" {
   var learner = Learner(phone())
   _ = teach(edit learner)
   x = choose(edit learner, "video", 100, 6, 1h)
   _ = choose(edit learner, "video", 20, 7, 1h + 1m)
-  (a2, b2, c2) = copy_all_three(edit learner)
-  y = choose(edit learner, "video", each(21, 100), 7, 1h + 1m + 1s)
-  expect learner.corrections("video") == if y.setting == 21 { [a2, b2, c2, y] } else { [a2, x, y] }
+  (a2, _, _) = copy_all_three(edit learner)
+  y = choose(edit learner, "video", 100, 7, 1h + 1m + 1s)
+  expect learner.corrections("video") == [a2, x, y]
 }
 
 test "copying again updates no earlier copy, but replaces one that was removed" {

@@ -119,6 +119,19 @@ test "a narrower range removes several retired corrections, and leaves the other
   expect loaded.take_back("reading", r.id).is_empty() and loaded.corrections("reading") == [a, b, c]
 }
 
+test "a narrower range removes what a flurry has taken back, so that it can't return" {
+  var learner = Learner(phone()), loaded = Learner(dim_phone())
+  a = choose(edit learner, "reading", 8, 5, -2h)
+  b = choose(edit learner, "reading", 30, 100, -1h)
+  _ = choose(edit learner, "reading", 100, 5, 0s)
+  y = choose(edit learner, "reading", 20, 6, 1m)
+  loaded.load(learner.save())
+  expect loaded.recent("reading") == [a, b, y] and loaded.corrections("reading") == [a, b, y]
+  moved = choose(edit loaded, "reading", 25, 6, 1m + 1s)
+  expect loaded.recent("reading") == [a, b, moved]
+    and loaded.corrections("reading") == [a, b, moved]
+}
+
 test "what could never return isn't kept" {
   var learner = Learner(phone())
   _ = teach_four(edit learner)

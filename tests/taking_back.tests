@@ -2,9 +2,7 @@
 // tests, which is 100 at 5 lux unless a test says otherwise.
 
 import bend { Correction, Curve, Learner, NotListed, Options, OutOfRange, Outcome }
-import ./helpers {
-  after, choose, dim_phone, phone, repeat_hourly, teach, teach_four, with_and_without_a_load,
-}
+import ./helpers { after, choose, phone, repeat_hourly, teach, teach_four, with_and_without_a_load }
 
 test "the list has retired corrections too, and a flurry counts as one" {
   var learner = Learner(phone())
@@ -168,38 +166,55 @@ test "straying during a flurry takes nothing back for good, even across a save" 
     and learner.recent("reading") == [a, b, c, d, x, y]
 }
 
-test "only where a flurry ends decides whether it overfills the list" {
+test "a flurry that ends in a second thought pushes nothing off a full list" {
   var learner = Learner(phone())
   repeats = repeat_hourly(edit learner, 20)
-  (strayed, ended) = each((100, 50), (50, 100))
-  _ = choose(edit learner, "reading", strayed, 6, 19h + 1m)
-  y = choose(edit learner, "reading", ended, 6, 19h + 1m + 1s)
-  expect learner.recent("reading") == (if ended == 50 { repeats[..19] } else { repeats[1..] }) + [y]
+  _ = choose(edit learner, "reading", 100, 6, 19h + 1m)
+  y = choose(edit learner, "reading", 50, 6, 19h + 1m + 1s)
+  expect learner.recent("reading") == repeats[..19] + [y]
+}
+
+test "a flurry that only strays into a second thought still overfills the list" {
+  var learner = Learner(phone())
+  repeats = repeat_hourly(edit learner, 20)
+  _ = choose(edit learner, "reading", 50, 6, 19h + 1m)
+  y = choose(edit learner, "reading", 100, 6, 19h + 1m + 1s)
+  expect learner.recent("reading") == repeats[1..] + [y]
 }
 
 test "removing what a flurry has taken back changes nothing, except that it can't return" {
-  var learner = Learner(phone()), loaded = Learner(dim_phone())
+  var learner = Learner(phone())
   a = choose(edit learner, "reading", 8, 5, -2h)
   b = choose(edit learner, "reading", 30, 100, -1h)
   x = choose(edit learner, "reading", 100, 5, 0s)
   y = choose(edit learner, "reading", 20, 6, 1m)
-  loaded.load(learner.save())
   expect not learner.remove("reading", x.id)
-  var left = each(learner, loaded)
-  expect left.recent("reading") == [a, b, y] and left.corrections("reading") == [a, b, y]
-  moved = choose(edit left, "reading", 25, 6, 1m + 1s)
-  expect left.recent("reading") == [a, b, moved] and left.corrections("reading") == [a, b, moved]
+  expect learner.recent("reading") == [a, b, y] and learner.corrections("reading") == [a, b, y]
+  moved = choose(edit learner, "reading", 25, 6, 1m + 1s)
+  expect learner.recent("reading") == [a, b, moved]
+    and learner.corrections("reading") == [a, b, moved]
 }
 
-test "removing another during a second thought loses nothing, wherever the flurry ends" {
+test "removing another during a second thought loses nothing that it brought back" {
   var learner = Learner(phone())
   (_, b, c, d) = teach_four(edit learner)
+  _ = choose(edit learner, "reading", 100, 6, 0s)
+  y = choose(edit learner, "reading", 8, 5, 1m)
+  _ = choose(edit learner, "reading", 9, 7, 2m)
+  expect learner.remove("reading", y.id)
+  z = choose(edit learner, "reading", 10, 7, 2m + 1s)
+  expect learner.corrections("reading") == [b, c, d, z]
+}
+
+test "removing another during a second thought still lets the flurry move off it" {
+  var learner = Learner(phone())
+  _ = teach_four(edit learner)
   x = choose(edit learner, "reading", 100, 6, 0s)
   y = choose(edit learner, "reading", 8, 5, 1m)
   _ = choose(edit learner, "reading", 9, 7, 2m)
   expect learner.remove("reading", y.id)
-  z = choose(edit learner, "reading", each(10, 100), 7, 2m + 1s)
-  expect learner.corrections("reading") == if z.setting == 10 { [b, c, d, z] } else { [x, z] }
+  z = choose(edit learner, "reading", 100, 7, 2m + 1s)
+  expect learner.corrections("reading") == [x, z]
 }
 
 test "the oldest leaves a full list, and stays in force" {
