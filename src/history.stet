@@ -18,9 +18,9 @@
 // listed or may yet return. A removed one isn't, though it stays stored while it has a say in an
 // earlier copying.
 //
-// Each job has a part in history/, and a file named NAME_laws.stet has the proofs for NAME.stet. A
-// spec function named NAME_spec says what NAME should give. Keep the two apart, however alike they
-// look, or one slip would change both.
+// Each job has a part in history/. The files that end in _laws only have proofs, and the terms that
+// claims use. A spec function named NAME_spec says what NAME should give. Keep the two apart,
+// however alike they look, or one slip would change both.
 
 part history/adjusting, history/copying, history/events, history/flurry, history/loading
 part history/old_saves, history/removal, history/taking_back
@@ -35,8 +35,8 @@ import ./contradiction {
 import ./copies { unsettled_copies_of }
 import ./correction {
   Correction, CorrectionId, a_filter_keeps_what_precedes, are_consistent, are_told_apart,
-  distinct_ids_count_once, fewer_have_distinct_ids, have_distinct_ids, ids_of, is_among,
-  repeat_an_id, precedes, stand_together, where_one_precedes,
+  distinct_ids_count_once, fewer_have_distinct_ids, have_distinct_ids, ids_of, is_among, precedes,
+  repeat_an_id, stand_together, where_one_precedes,
 }
 import ./curve { Curve, Limits, Percent }
 import ./event {

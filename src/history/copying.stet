@@ -32,8 +32,8 @@ pub fn History.copy_in(
   }
 
   proof what_a_history_has(self)
-  (kept, listed) = (@stored(), @listed())
-  entries = copies.map(held => judged(curve, options, kept, held, listed))
+  (stored, listed) = (@stored(), @listed())
+  entries = copies.map(held => judged(curve, options, stored, held, listed))
   prove was.judges(entries, curve, options, copies)
   gained = let_in(entries, @corrections, [])
   spec added = entries

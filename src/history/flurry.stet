@@ -1,4 +1,4 @@
-// The correction that can still be adjusted, and what happens when it ends.
+// A flurry that's under way, and how it ends.
 
 part of history
 

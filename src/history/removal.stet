@@ -45,10 +45,12 @@ fn History.take_off_list(edit self, gone: [CorrectionId]) {
   claim @has_taken_off_list(was, gone)
   claim @stays_tidy(was)
 
-  open = @earlier_listed()
-  count = @count_made_final(open, gone)
-  finals = (open[..count] + open.filter(held => gone.has(held.id))).map(held => held.id)
-  given_up = @never_to_return(open, gone, finals)
+  earlier_listed = @earlier_listed()
+  count = @count_made_final(earlier_listed, gone)
+  finals = (earlier_listed[..count] + earlier_listed.filter(held => gone.has(held.id))).map(
+    held => held.id
+  )
+  given_up = @never_to_return(earlier_listed, gone, finals)
   proof what_a_history_lists(self)
   @take_back_for_good(given_up)
   spec thinned = self
@@ -57,15 +59,14 @@ fn History.take_off_list(edit self, gone: [CorrectionId]) {
   proof what_taking_off_the_list_does(was, thinned, self, gone, count, finals, given_up)
 }
 
-// Those that the flurry has taken back, and that have to stay so wherever it moves. `open` has the
-// ledger's other listed ones.
+// Those that the flurry has taken back, and that have to stay so wherever it moves.
 fn History.never_to_return(
   self,
-  open: [Correction],
+  earlier_listed: [Correction],
   gone: [CorrectionId],
   finals: [CorrectionId],
 ) -> List<CorrectionId> {
-  proved require open == @earlier_listed_spec()
+  proved require earlier_listed == @earlier_listed_spec()
   claim @gives_up(result, gone, finals, @ledger.listed_spec([]).size)
 
   listed = @ledger.listed()
@@ -73,7 +74,7 @@ fn History.never_to_return(
   for at, held in listed {
     invariant @gives_up(given_up, gone, finals, at)
 
-    if open.has(held) { continue }
+    if earlier_listed.has(held) { continue }
     if gone.has(held.id) or @is_contradicted(listed, at, finals) { given_up.push(held.id) }
   }
 

@@ -208,12 +208,15 @@ proof fn what_taking_off_the_list_does(
   finals: [CorrectionId],
   given_up: [CorrectionId],
 ) {
-  spec open = before.earlier_listed_spec()
+  spec earlier_listed = before.earlier_listed_spec()
 
   require before.holds_together(), not before.has_flurry_among(gone)
-  require every held in open { not (before.overfills() and gone.has(held.id)) }
-  require before.is_cut_at(open, gone, count)
-  require finals == (open[..count] + open.filter(held => gone.has(held.id))).map(held => held.id)
+  require every held in earlier_listed { not (before.overfills() and gone.has(held.id)) }
+  require before.is_cut_at(earlier_listed, gone, count)
+  require finals
+    == (earlier_listed[..count] + earlier_listed.filter(held => gone.has(held.id))).map(
+      held => held.id
+    )
   require before.gives_up(given_up, gone, finals, before.ledger.listed_spec([]).size)
   require thinned.has_taken_back(before, given_up)
   require history.corrections == thinned.corrections, history.flurry == thinned.flurry
@@ -224,8 +227,8 @@ proof fn what_taking_off_the_list_does(
   what_a_history_lists(before)
   prove every id: CorrectionId {
     finals.has(id)
-      == (open[..count].any(held => held.id == id)
-        or (gone.has(id) and open.any(held => held.id == id)))
+      == (earlier_listed[..count].any(held => held.id == id)
+        or (gone.has(id) and earlier_listed.any(held => held.id == id)))
   }
 
   prove if before.overfills() { given_up.is_empty() and finals.is_empty() }
@@ -303,27 +306,32 @@ proof fn the_list_is_cut(
   finals: [CorrectionId],
   count: Int,
 ) {
-  spec open = before.earlier_listed_spec()
+  spec earlier_listed = before.earlier_listed_spec()
 
   require before.is_coherent(),
-    before.is_cut_at(open, gone, count),
+    before.is_cut_at(earlier_listed, gone, count),
     not before.has_flurry_among(gone)
   require history.flurry?.entry == before.flurry?.entry, history.overfills() == before.overfills()
   require if before.overfills() {
-    every held in open { not gone.has(held.id) }
+    every held in earlier_listed { not gone.has(held.id) }
   }
 
-  require history.earlier_listed_spec() == all_but(open, finals)
-  require every held in open {
-    finals.has(held.id) == (gone.has(held.id) or open[..count].any(older => older.id == held.id))
+  require history.earlier_listed_spec() == all_but(earlier_listed, finals)
+  require every held in earlier_listed {
+    finals.has(held.id)
+      == (gone.has(held.id) or earlier_listed[..count].any(older => older.id == held.id))
   }
 
   claim history.is_listed_after(before, gone)
 
   what_a_ledger_lists(before.ledger, before.taken_back())
-  prove all_but(open, finals) == all_but(open[count..], gone) by {
-    filter_none(open[..count], held => not finals.has(held.id))
-    filter_same(open[count..], held => not finals.has(held.id), held => not gone.has(held.id))
+  prove all_but(earlier_listed, finals) == all_but(earlier_listed[count..], gone) by {
+    filter_none(earlier_listed[..count], held => not finals.has(held.id))
+    filter_same(
+      earlier_listed[count..],
+      held => not finals.has(held.id),
+      held => not gone.has(held.id),
+    )
   }
 
   prove every id in gone {
@@ -346,30 +354,31 @@ proof fn one_removal_cuts_the_list(
   id: CorrectionId,
   count: Int,
 ) {
-  spec (open, listed) = (before.earlier_listed_spec(), before.listed_spec())
+  spec (earlier_listed, listed) = (before.earlier_listed_spec(), before.listed_spec())
 
-  require have_distinct_ids(open),
-    before.is_cut_at(open, gone, count),
+  require have_distinct_ids(earlier_listed),
+    before.is_cut_at(earlier_listed, gone, count),
     not before.has_flurry_among(gone)
   require history.flurry?.entry == before.flurry?.entry, history.overfills() == before.overfills()
   require if before.overfills() {
-    every held in open { not gone.has(held.id) }
+    every held in earlier_listed { not gone.has(held.id) }
   }
 
-  require history.earlier_listed_spec() == all_but(open[count..], gone)
+  require history.earlier_listed_spec() == all_but(earlier_listed[count..], gone)
   require gone.has(id), every held in listed { held.id == id or not gone.has(held.id) }
 
   claim history.listed_spec()
     == rules.listed_after(listed, id, older => before.was_judged_to_contradict(id, older))
 
-  prove every held in open { gone.has(held.id) == (held.id == id) }
-  if open.find_where(held => held.id == id) is some(at) {
-    prove listed[..open.size] == open and listed.find_where(held => held.id == id) == at
+  prove every held in earlier_listed { gone.has(held.id) == (held.id == id) }
+  if earlier_listed.find_where(held => held.id == id) is some(at) {
+    prove listed[..earlier_listed.size] == earlier_listed
+      and listed.find_where(held => held.id == id) == at
 
     prove (listed[..at].find_last_where(older => before.was_judged_to_contradict(id, older))
         else -1)
       == count - 1
-    filter_same(open[count..], held => not gone.has(held.id), held => held.id != id)
+    filter_same(earlier_listed[count..], held => not gone.has(held.id), held => held.id != id)
   }
 }
 

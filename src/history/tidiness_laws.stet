@@ -75,10 +75,13 @@ proof fn a_removal_spares_what_stays_listed(
   older: Correction,
   newer: Correction,
 ) {
-  spec (listed, open) = (before.ledger.listed_spec([]), before.earlier_listed_spec())
+  spec (listed, earlier_listed) = (before.ledger.listed_spec([]), before.earlier_listed_spec())
 
-  require before.is_coherent(), before.is_cut_at(open, gone, count)
-  require finals == (open[..count] + open.filter(held => gone.has(held.id))).map(held => held.id)
+  require before.is_coherent(), before.is_cut_at(earlier_listed, gone, count)
+  require finals
+    == (earlier_listed[..count] + earlier_listed.filter(held => gone.has(held.id))).map(
+      held => held.id
+    )
   require before.gives_up(given_up, gone, finals, listed.size)
   require precedes(listed, older, newer), finals.has(newer.id)
   require not finals.has(older.id), not given_up.has(older.id)
@@ -90,21 +93,21 @@ proof fn a_removal_spares_what_stays_listed(
   if before.taken_back().has(older.id) {
     where_one_precedes(listed, older, newer)
   } else {
-    prove open.any(held => held.id == newer.id)
+    prove earlier_listed.any(held => held.id == newer.id)
     a_filter_keeps_what_precedes(listed, held => not before.taken_back().has(held.id), older, newer)
-    where_one_precedes(open, older, newer)
-    prove every j in 0..open.size {
+    where_one_precedes(earlier_listed, older, newer)
+    prove every j in 0..earlier_listed.size {
       every i in 0..j {
-        if open[i] == older and open[j] == newer {
+        if earlier_listed[i] == older and earlier_listed[j] == newer {
           not before.ledger.was_judged_to_contradict(newer.id, older)
         }
       }
     } by {
-      prove if open[i] == older and open[j] == newer {
+      prove if earlier_listed[i] == older and earlier_listed[j] == newer {
         i >= count
           and not gone.has(older.id)
           and gone.has(newer.id)
-          and not before.is_lost(open, i, gone)
+          and not before.is_lost(earlier_listed, i, gone)
       }
     }
   }
@@ -119,11 +122,14 @@ proof fn a_removal_can_make_them_final(
   finals: [CorrectionId],
   given_up: [CorrectionId],
 ) {
-  spec (listed, open) = (before.ledger.listed_spec([]), before.earlier_listed_spec())
+  spec (listed, earlier_listed) = (before.ledger.listed_spec([]), before.earlier_listed_spec())
   spec left = thinned.ledger.listed_spec([])
 
-  require before.is_coherent(), before.is_cut_at(open, gone, count)
-  require finals == (open[..count] + open.filter(held => gone.has(held.id))).map(held => held.id)
+  require before.is_coherent(), before.is_cut_at(earlier_listed, gone, count)
+  require finals
+    == (earlier_listed[..count] + earlier_listed.filter(held => gone.has(held.id))).map(
+      held => held.id
+    )
   require before.gives_up(given_up, gone, finals, listed.size)
   require thinned.ledger.unlists(before.ledger, given_up)
 
