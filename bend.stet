@@ -262,7 +262,7 @@ pub fn Learner.copy_context(edit self, source: Str, destination: Str) -> List<Co
   if source == destination or @corrections(source).is_empty() { return [] }
   copies = correction.renumbered(@corrections(source), edit @last_id)
   proof what_a_history_has(@history(source))
-  prove every held in copies {
+  prove not copies.is_empty() and every held in copies {
     @default_curve.limits.has(held.setting) and Int(held.id) > old @last_id
   }
 

@@ -230,7 +230,6 @@ pub fn a_flurry_is_one_correction(
   first = learner.adjust(context, moves[0].condition, moves[0].setting, moves[0].at)
   var last = first
   for i in 1..moves.size {
-    invariant learner.default_curve == curve and learner.options == options
     invariant before.ends_as(learner.history(context).ledger)
       and learner.history(context).since().is_empty()
       and learner.history(context).follows_from(last, curve, options)
@@ -417,6 +416,5 @@ pub fn an_unedited_save_is_tidy(saver: Learner, edit loader: Learner) {
   proved require saver.is_tidy()
   claim if succeeds { loader.is_tidy() } else { identical(loader, old loader) }
 
-  prove saver.as_saved().is_tidy()
   loader.load(saver.save())
 }

@@ -62,8 +62,6 @@ pub fn judged(
   too_close = earlier.filter(held => is_too_close(curve, options, held, correction))
   prove every held in earlier {
     correction.can_stand_with(held) or rules.clash(curve, options, held, correction)
-  } by {
-    what_cannot_stand_clashes(curve, options, held, correction)
   }
 
   Entry {

@@ -56,15 +56,6 @@ pub spec fn are_rejudged(
   }
 }
 
-proof fn what_cannot_stand_clashes(
-  curve: Curve,
-  options: Options,
-  older: Correction,
-  newer: Correction,
-) {
-  claim newer.can_stand_with(older) or rules.clash(curve, options, older, newer)
-}
-
 pub proof fn rejudging_brings_the_same(
   events: [Event],
   before: [Event],

@@ -119,9 +119,7 @@ pub proof fn fewer_have_distinct_ids(some_of: [Correction], others: [Correction]
   require is_among(some_of, others)
   claim every held in some_of { others.has(held) }
 
-  claim if have_distinct_ids(others) { have_distinct_ids(some_of) } by {
-    distinct_ids_count_once(others)
-  }
+  claim if have_distinct_ids(others) { have_distinct_ids(some_of) }
 }
 
 // Whether the first is somewhere before the second.

@@ -102,9 +102,7 @@ pub fn copies_in(events: [Event]) -> List<Correction> {
   claim every held: Correction { result.has(held) == is_copied(events, held) }
 
   var copies = List<Correction>()
-  for at, event in events {
-    invariant every held: Correction { copies.has(held) == is_copied(events[..at], held) }
-
+  for event in events {
     if event is :copied(_) { copies.append(event.corrections()) }
   }
 

@@ -98,6 +98,7 @@ pub fn Ledger.add_all(edit self, events: [Event]) {
   claim if was.is_tidy() and was.keeps_its_list_through(events) { @is_tidy() }
 
   for at, next in events {
+    // No event removes a listed correction, so the ledger is tidy after each.
     invariant if was.is_tidy() and was.keeps_its_list_through(events) { @is_tidy() }
 
     spec before = self

@@ -262,12 +262,7 @@ proof fn a_removal_is_added(
 proof fn the_next_can_be_added(before: Ledger, ledger: Ledger, events: [Event], at: Int) {
   require 0 <= at < events.size, before.can_add(events), ledger.adds(before, events[..at])
   claim ledger.is_sound() and ledger.can_add([events[at]])
-  claim if before.keeps_its_list_through(events) {
-    ledger.keeps_its_list_through([events[at]])
-  } by {
-    runs_join(events[..at], events[at..])
-    what_one_event_does(events[at])
-  }
+  claim if before.keeps_its_list_through(events) { ledger.keeps_its_list_through([events[at]]) }
 
   runs_join(events[..at] + [events[at]], events[at + 1..])
   fewer_have_distinct_ids(

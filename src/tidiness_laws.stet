@@ -168,13 +168,6 @@ proof fn standing_for_shields_the_listed(before: Ledger, ledger: Ledger) {
   require ledger.stands_for(before), ledger.listed_ids == before.listed_ids
   require ledger.listed_spec([]) == before.listed_spec([])
   claim if before.shields_the_listed() { ledger.shields_the_listed() }
-
-  prove every held in ledger.listed_spec([]) {
-    ledger.in_force_spec(ledger.others_than(held)) == before.in_force_spec(before.others_than(held))
-  } by {
-    others = AnyIds { ids: ledger.others_than(held) }.ids
-    prove ledger.in_force_spec(others) == before.in_force_spec(others)
-  }
 }
 
 proof fn the_oldest_can_be_made_final(ledger: Ledger, oldest: [CorrectionId]) {
@@ -215,7 +208,6 @@ pub proof fn a_tidy_ledger_keeps_nothing_in_vain(ledger: Ledger) {
   }
 
   prove if ledger.listed_ids.size > 0 { ledger.is_listed(ledger.listed_ids[0]) }
-  prove if ledger.copy_ids.size > 0 { ledger.copy_ids.has(ledger.copy_ids[0]) }
 }
 
 // Whether the events just make corrections, and none that's final contradicts a listed one.

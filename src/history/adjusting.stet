@@ -27,7 +27,7 @@ pub fn History.record(
 ) -> Outcome {
   proved require @holds_together() and not @stores_id(adjustment.id)
   spec was = old self
-  claim @holds_together() and @corrections.has(result.correction)
+  claim @holds_together() and @corrections.has(result.correction) and not @is_blank()
   claim result.correction == Correction { ..adjustment, id: was.id_for(curve, options, adjustment) }
   claim @is_adjusted_from(was, curve, options) and @follows_from(result, curve, options)
   claim @stays_tidy(was)

@@ -409,11 +409,6 @@ proof fn what_a_baseline_tells(
     == now.filter(held => held != latest and not flurry.counts(earlier, held))
 
   what_is_in_force_is_unremoved(earlier, flurry.since, [])
-  filter_same(
-    now,
-    held => not (baseline + [latest]).has(held),
-    held => held != latest and not flurry.counts(earlier, held),
-  )
 }
 
 // What a flurry does depends only on what `ends_as` says of the ledger that it starts from.

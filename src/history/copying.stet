@@ -25,7 +25,7 @@ pub fn History.copy_in(
   claim @is_copied_into(was, curve, options, copies) and @loses_nothing_of(was)
   claim result == was.copies_let_in(curve, options, copies, [])
     and @corrections == result + was.corrections
-  claim copies.is_empty() or not @corrections.is_empty() by {
+  claim copies.is_empty() or not (@corrections.is_empty() or @is_blank()) by {
     if was.corrections.is_empty() {
       filter_all(copies, held => was.lets_in(curve, options, held, []))
     }

@@ -157,8 +157,6 @@ proof fn copies_join_a_ledger(before: History, history: History, added: Ledger, 
   claim history.is_followed_by(before, copying)
 
   what_one_event_does(copying)
-  prove added.listed_spec([]) == before.ledger.listed_spec([])
-    and is_among(added.stored_spec(), before.stored_spec() + copying.corrections_spec())
   fewer_have_distinct_ids(ledger.stored_spec(), before.stored_spec() + copying.corrections_spec())
   prove every gone: AnyIds {
     if before.could_take_back(gone.ids) {

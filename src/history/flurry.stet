@@ -38,7 +38,6 @@ fn History.end_flurry(edit self) {
   claim was.ends_as(@ledger) and @keeps_only_from(was)
   claim @stays_tidy(was)
 
-  proof if @flurry is none { no_flurry_ends_as_it_is(self) }
   flurry = @flurry.take() else return
   @ledger.drop_copies_of(flurry.correction())
   spec dropped = @ledger

@@ -28,11 +28,6 @@ spec fn History.passes_to(self, ledger: Ledger) -> Bool {
     }
 }
 
-proof fn no_flurry_ends_as_it_is(history: History) {
-  require history.holds_together(), history.flurry is none
-  claim history.ends_as(history.ledger)
-}
-
 proof fn a_flurry_can_be_entered(history: History, flurry: Flurry, dropped: Ledger) {
   require history.is_coherent(), history.flurry == flurry
   require dropped.has_dropped_copies(history.ledger, flurry.correction())

@@ -222,12 +222,6 @@ proof fn a_flurry_comes_midway(history: History, flurry: Flurry, gone: [Correcti
       or (history.ledger.has_unremoved(held) and history.ledger.stored_spec().has(held))
   }
 
-  replays_join(
-    history.start(flurry, taken_back),
-    [Event.made(flurry.entry)],
-    flurry.since,
-    taken_back,
-  )
   what_is_in_force_is_unremoved(history.ledger.settled, history.ledger.events, taken_back)
 }
 

@@ -50,9 +50,6 @@ pub fn History.narrowed(take self, limits: Limits) -> History {
   outside = @live().filter(held => not limits.has(held.setting)).map(held => held.id)
   proof what_a_history_has(self)
   proof filter_all(@corrections, held => not outside.has(held.id))
-  prove every held: Correction {
-    if @is_live(held) { limits.has(held.setting) or outside.has(held.id) }
-  }
 
   prove if @is_sound(limits) { outside.is_empty() }
 

@@ -372,9 +372,6 @@ proof fn one_removal_cuts_the_list(
 
   prove every held in earlier_listed { gone.has(held.id) == (held.id == id) }
   if earlier_listed.find_where(held => held.id == id) is some(at) {
-    prove listed[..earlier_listed.size] == earlier_listed
-      and listed.find_where(held => held.id == id) == at
-
     prove (listed[..at].find_last_where(older => before.was_judged_to_contradict(id, older))
         else -1)
       == count - 1

@@ -59,9 +59,6 @@ proof fn a_removal_passes_on_nothing_listed(
 
   claim every id in before.ledger.listed_ids {
     if before.is_tidy() { not left.has(id) and can_come_after(since, id) }
-  } by {
-    prove if before.is_tidy() { can_come_after(plain, id) }
-    prove if before.is_tidy() { can_come_after(new, id) and new[0] == Event.removed(left) }
   }
 }
 
@@ -187,9 +184,6 @@ proof fn an_upgraded_ledger_is_tidy(
 
   if saved.is_as_written() and ledger.is_sound() {
     filter_keeps_order(saved.kept, keeps, (older, newer) => saved.could_keep(older, newer))
-    prove every j in 0..ledger.events.size {
-      every i in 0..j { saved.could_keep(kept[first + i], kept[first + j]) }
-    }
 
     a_plain_ledger_is_tidy(ledger)
   }
